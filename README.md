@@ -1,0 +1,3 @@
+# offcut
+
+Works out the most valuable way to saw any rectangular offcut into stock parts.

@@ -1,0 +1,31 @@
+const header = "name,length,width,value,grain\n"
+
+test "a list from a spreadsheet, with its columns in any order" {
+  text = "\u{feff}Grain, Name,Width,Length,Value,Note\r\nAny,\"cleat, small\", 40,150.5,0.6,oak\r\n"
+  size = Dimensions { length: 1505, width: 400 }
+  expect read_list(text) == [Part { name: "cleat, small", size, value: 60, grain: :any }]
+}
+
+fn expect_refused(row: Str, problem: Problem) {
+  expect read_list("{header}a,1,1,1,any\n{row}\n") fails BadList.bad_row(3, problem)
+}
+
+test "a bad row is refused, with its line" {
+  expect_refused(each(" ,1,1,1,any", "\"b\nc\",1,1,1,any", "b\u{1b}[2J,1,1,1,any"), :bad_name)
+  expect_refused("a,2,2,2,any", :repeated_name)
+  expect_refused(each("b,0,1,1,any", "b,1,0.05,1,any", "b,1,,1,any"), :bad_side)
+  expect_refused(each("b,1,1,0,any", "b,1,1,-1,any", "b,1,1,0.005,any"), :bad_value)
+  expect_refused(each("b,1,1,1,", "b,1,1,1,yes"), :bad_grain)
+}
+
+test "a list needs a part, and the grain is never assumed" {
+  expect read_list(header) fails BadList.no_parts
+  expect read_list("name,length,width,value\na,1,1,1\n") fails csv.RecordError { .. }
+}
+
+test "only a part with no required grain can be turned" {
+  size = Dimensions { length: 2, width: 1 }
+  part = Part { name: "a", size, value: 1, grain: :length }
+  expect part.orientations() == [size]
+  expect Part { ..part, grain: :any }.orientations() == [size, Dimensions { length: 1, width: 2 }]
+}

@@ -1,0 +1,49 @@
+// Lengths and money, as whole numbers of their smallest units, and as people write them.
+
+type Millimetres = Decimal(1)
+type Money = Decimal(2)
+
+// In tenths of a millimetre. The limit of 100 m keeps a bit for every length within 125 KB.
+pub const max_length = 1_000_000
+pub type Length = Int where 0 <= it <= max_length
+
+// A side of a part or a panel.
+pub type Side = Int where 1 <= it <= max_length
+
+// The length runs along the grain, whichever side is longer.
+pub data Dimensions { length: Side, width: Side }
+
+// In cents. The limit lets the solver add two values in a 32-bit vector lane.
+pub const max_value = 2_000_000_000
+pub type Value = u32 where it <= max_value
+
+pub fn read_length(text: Str) -> Length? { Length.of((try Millimetres.read(text)).units) }
+
+pub fn read_side(text: Str) -> Side? { Side.of(try read_length(text)) }
+
+pub fn read_value(text: Str) -> Value? { Value.of((try Money.read(text)).units) }
+
+pub fn length_text(length: Length) -> Text {
+  Millimetres.units(length).text().without_trailing_zeros()
+}
+
+pub fn money_text(cents: Int) -> Text { Money.units(cents).text() }
+
+pub fn Dimensions.turned(self) -> Dimensions { Dimensions { length: @width, width: @length } }
+
+pub fn Dimensions.fits_in(self, other: Dimensions) -> Bool {
+  @length <= other.length and @width <= other.width
+}
+
+pub Dimensions is Shown {
+  fn text(self) -> Text { "{length_text(@length)} x {length_text(@width)}" }
+}
+
+pub Dimensions is FromText {
+  misfit = "must be LENGTHxWIDTH in mm, each from 0.1 to 100000, as in 600x412.5"
+
+  fn read(text: Str) -> Dimensions? {
+    (length, width) = text.lower_ascii().cut('x')
+    Dimensions { length: try read_side(length.trim()), width: try read_side((try width).trim()) }
+  }
+}
