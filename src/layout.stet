@@ -1,0 +1,66 @@
+// The shape of a shop's table: its rows and columns, and what its entries mean.
+//
+// There's a column for each length and a row for each width at which the best plan can change.
+import ./axis { Axis }
+import ./packed
+import ./parts { Part }
+import ./units { Dimensions, Length }
+
+// `largest` is the largest offcut that the table covers.
+pub data Shop { parts: List<Part>, kerf: Length, largest: Dimensions }
+
+// The ways that a part can lie in the largest offcut.
+pub fn Shop.orientations(self, part: Part) -> List<Dimensions> {
+  part.orientations().filter(size => size.fits_in(@largest))
+}
+
+// A crosscut goes across the grain and shortens a piece. A rip goes along it and narrows one.
+pub type Direction = crosscut | rip
+
+// The first thing to do with a piece. A cut gives the column or row of the size that it leaves on
+// the near side. One that's at most halfway divides the piece, and one that's further only trims
+// it.
+pub type Entry = scrap | part(index: Size) | cut(direction: Direction, index: Size)
+
+pub data Layout { shop: Shop, lengths: Axis, widths: Axis }
+
+pub fn Layout.new(take shop: Shop) -> Layout {
+  sizes = shop.parts.flat_map(part => shop.orientations(part))
+  lengths = Axis(sizes.map(size => size.length), shop.kerf, shop.largest.length)
+  widths = Axis(sizes.map(size => size.width), shop.kerf, shop.largest.width)
+  Layout { shop, lengths, widths }
+}
+
+pub fn Layout.column_count(self) -> Size { @lengths.sizes.size }
+
+pub fn Layout.row_count(self) -> Size { @widths.sizes.size }
+
+// The axis along which such a cut is measured.
+pub fn Layout.axis(self, direction: Direction) -> read Axis {
+  match direction {
+    :crosscut => @lengths
+    :rip => @widths
+  }
+}
+
+// Entries are numbered with a rip for each row, a crosscut for each column, and then the parts.
+// A cut at size 0 would keep nothing, so it stands for scrap.
+pub fn Layout.first_cut_code(self, direction: Direction) -> u32 {
+  match direction {
+    :rip => 0
+    :crosscut => u32(@row_count())
+  }
+}
+
+pub fn Layout.part_code(self, index: Size) -> u32 { u32(@row_count() + @column_count() + index) }
+
+pub fn Layout.code_width(self) -> packed.Width { (@part_code(@shop.parts.size) - 1).bit_width() }
+
+// Returns none if no entry has this code.
+pub fn Layout.entry(self, code: u32) -> Entry? {
+  if code >= @part_code(@shop.parts.size) { return none }
+  if code >= @part_code(0) { return :part(code - @part_code(0)) }
+  direction: Direction = if code >= @first_cut_code(:crosscut) { :crosscut } else { :rip }
+  index = code - @first_cut_code(direction)
+  if index == 0 { :scrap } else { :cut(direction, index) }
+}
