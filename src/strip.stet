@@ -1,0 +1,104 @@
+// Solves 32 neighbouring rows or columns of the table side by side, one in each vector lane.
+//
+// Along a strip only one side of the piece grows, so each lane is a knapsack in one dimension. Most
+// cuts never need trying. A size is a *lead* if it's worth more than the size before it, and more
+// than any way of dividing it in this direction. Any other near piece could be shrunk or divided at
+// no loss, so some best plan is a run of leads, and the shortest of those is at most half the
+// piece.
+import arrays
+import ./axis { Axis }
+import ./units { Length, Value, max_value }
+
+pub const lanes = 32
+
+// For each lane, the value of a plan and the code of its first step. A value may be the sum of two,
+// so it can be over the limit until it's settled.
+pub data Choices { values: [u32; lanes] = [0; lanes], codes: [u32; lanes] = [0; lanes] }
+
+// Some piece is worth more than `max_value`.
+pub data TooValuable {}
+
+type Lead { index: u32, size: u32 }
+
+pub type Strip {
+  first_cut_code: u32,
+  values: List<[Value; lanes]> = [],  // for each size that's been settled
+  leads: List<Lead> = [],  // the sizes that are leads in any lane, shortest first
+  trim_codes: [u32; lanes],  // a cut at the shortest size that's worth as much as the latest one
+}
+
+pub fn Strip.new(first_cut_code: u32, size_count: Size) -> Strip {
+  var strip = Strip { first_cut_code, trim_codes: [first_cut_code; lanes] }
+  strip.values.reserve(size_count)
+  strip
+}
+
+// The best ways to divide a piece of this size in two. Every size that it could leave has to be
+// settled already.
+pub simd fn Strip.best_divisions(self, axis: Axis, kerf: Length, size: Length) -> Choices {
+  var values = [u32(0); lanes], indexes = [u32(0); lanes]
+  for lead in @leads {
+    rest = size - kerf - lead.size
+    if rest < lead.size { break }
+    near = @values[lead.index]
+    far = @values[axis.index(rest)]
+    for k in 0..lanes {
+      sum = u32(near[k]) + u32(far[k])
+      indexes[k] = if sum > values[k] { lead.index } else { indexes[k] }
+      values[k] = max(values[k], sum)
+    }
+  }
+
+  for k in 0..lanes { indexes[k] += @first_cut_code }
+  Choices { values, codes: indexes }
+}
+
+// In each lane, the more valuable choice, or `preferred` if they tie.
+pub inline fn better_of(preferred: Choices, other: Choices) -> Choices {
+  var best = Choices {}
+  for k in 0..lanes {
+    best.values[k] = max(preferred.values[k], other.values[k])
+    best.codes[k] = if other.values[k] > preferred.values[k] {
+      other.codes[k]
+    } else {
+      preferred.codes[k]
+    }
+  }
+
+  best
+}
+
+// Records the next size, given its best divisions and its best choices of any other kind. If it's
+// worth no more than a shorter size, its first step is a trim to that one.
+pub simd fn Strip.settle(edit self, size: Length, divisions: Choices, others: Choices) -> Choices {
+  index = u32(@values.size)
+  previous: [Value; lanes] = @values.last() else [0; lanes]
+  trims = Choices { values: arrays.map(previous, value => u32(value)), codes: @trim_codes }
+  best = better_of(trims, better_of(others, divisions))
+
+  cut_here = @first_cut_code + index
+  var leading_lanes = u32(0), highest = u32(0)
+  for k in 0..lanes {
+    @trim_codes[k] = if best.values[k] > previous[k] { cut_here } else { @trim_codes[k] }
+    leading_lanes |= u32(best.values[k] > max(trims.values[k], divisions.values[k]))
+    highest = max(highest, best.values[k])
+  }
+
+  if highest > max_value { fail TooValuable {} }
+  if leading_lanes != 0 { @leads.push(Lead { index, size: u32(size) }) }
+  @values.push(arrays.map(best.values, value => Value(value)))
+  best
+}
+
+// Gathers one lane from each of up to 32 choices, which turns columns into rows and back.
+pub inline fn transposed(tile: [Choices], lane: Size) -> Choices {
+  require tile.size <= lanes, lane < lanes
+
+  var gathered = Choices {}
+  for k, choices in tile {
+    gathered.values[k] = choices.values[lane]
+    gathered.codes[k] = choices.codes[lane]
+  }
+
+  gathered
+}
