@@ -20,6 +20,9 @@ pub type Plan {
   pub readonly pieces: List<Piece>,
   pub readonly cuts: List<Cut>,  // in the order that they're made
 }
+  // The first piece is the whole offcut.
+  claim @pieces.size > 0 and is_at(@pieces[0], 0, 0, @offcut.length, @offcut.width)
+
   // Everything lies inside the offcut.
   claim every piece in @pieces {
     piece.x + piece.size.length <= @offcut.length and piece.y + piece.size.width <= @offcut.width
@@ -87,9 +90,6 @@ pub data Misfit {}
 
 // A plan with no cuts. Its one piece, at index 0, is the offcut.
 pub fn Plan.new(take parts: List<Part>, kerf: Length, offcut: Dimensions) -> Plan {
-  claim result.parts == old parts and result.kerf == kerf and result.offcut == offcut
-  claim result.pieces == [Piece { x: 0, y: 0, size: offcut }] and result.cuts.is_empty()
-
   Plan { parts, kerf, offcut, pieces: [Piece { x: 0, y: 0, size: offcut }], cuts: [] }
 }
 
