@@ -30,5 +30,16 @@ pub fn Axis.new(sides: [Side], kerf: Length, limit: Side) -> Axis {
   Axis.from_bits(RankedBits.from_flags(is_sum))
 }
 
+// The bit vector, for saving.
+pub fn Axis.words(self) -> List<u32> { @bits.words() }
+
+// Returns none unless the words cover just the measurements up to `limit`, and 0 isn't a sum.
+pub fn Axis.from_words(words: [u32], limit: Side) -> Axis? {
+  if words.size != ranked_bits.words_needed(limit) { return none }
+  bits = RankedBits.from_words(words)
+  if bits.rank(0) > 0 or bits.rank(limit) < words.sum(word => word.count_ones()) { return none }
+  Axis.from_bits(bits)
+}
+
 // The index of the largest size that's at most `measurement`, which can't be over the limit.
 pub inline fn Axis.index(self, measurement: Size) -> Size { @bits.rank(measurement) }

@@ -30,3 +30,10 @@ test "a measurement maps to the longest row of parts that fits in it" (
 
   expect axis.sizes.size == Set.of(longest).size
 }
+
+test "saved words give the same axis, and impossible ones give none" {
+  axis = Axis([10, 25], 3, 40)
+  expect Axis.from_words(axis.words(), 40) == axis
+  expect Axis.from_words(axis.words(), each(31, 37, 64)) is none
+  expect Axis.from_words([1], 5) is none
+}
