@@ -39,6 +39,9 @@ fn row_size(layout: Layout) -> Size {
   packed.byte_size(layout.column_count(), layout.code_width()) + checksum_size
 }
 
+// The bytes in all the rows, which are most of the file.
+pub fn rows_size(layout: Layout) -> Size { layout.row_count() * row_size(layout) }
+
 // Solves the table and saves it. If that fails, any earlier file is kept.
 pub fn build(path: Path, layout: Layout) {
   header = bytes.encode(Header {
@@ -79,7 +82,7 @@ pub fn open(path: Path) -> TableFile {
   if header_checksum != checked.load_le32(header_size) { fail BadTable.damaged }
 
   layout = read_header(checked[..header_size]) else fail BadTable.damaged
-  if file.size() != rows_start + layout.row_count() * row_size(layout) { fail BadTable.damaged }
+  if file.size() != rows_start + rows_size(layout) { fail BadTable.damaged }
   TableFile { layout, file, header_checksum, rows_start }
 }
 

@@ -47,3 +47,16 @@ pub Dimensions is FromText {
     Dimensions { length: try read_side(length.trim()), width: try read_side((try width).trim()) }
   }
 }
+
+// The saw's width, as it's given on the command line.
+pub data Kerf { length: Length }
+
+pub Kerf is Shown {
+  fn text(self) -> Text { length_text(@length) }
+}
+
+pub Kerf is FromText {
+  misfit = "must be in mm, from 0 to 100000, to a tenth at most"
+
+  fn read(text: Str) -> Kerf? { Kerf { length: try read_length(text) } }
+}
