@@ -2,14 +2,16 @@ import cli
 import io
 import ./layout { Layout, Shop }
 import ./parts
+import ./report
 import ./strip { TooValuable }
-import ./table_file
+import ./table_file { BadTable, TableFile }
 import ./units { Dimensions, Kerf }
 
 // Works out the most valuable way to saw an offcut into stock parts. Sizes are in millimetres, as
 // LENGTHxWIDTH, and the length runs along the grain.
 type Command =
   | build(parts: cli.File, Build)  // solve every offcut for a list of parts, and save the table
+  | plan(table: cli.File, offcut: Dimensions)  // print the cuts for an offcut, such as 600x400
 
 data Build {
   largest: Dimensions,  // the largest offcut to cover, such as 2440x1220
@@ -55,11 +57,27 @@ fn build(parts_file: cli.File, options: Build) {
   }
 }
 
+fn plan_text(table: TableFile, offcut: Dimensions) -> Text {
+  largest = table.layout.shop.largest
+  if not offcut.fits_in(largest) {
+    fail Failure { message: "{offcut} is beyond this table, which goes up to {largest}" }
+  }
+
+  report.text(table.best_plan(offcut))
+}
+
+fn plan(file: cli.File, offcut: Dimensions) {
+  io.write_stdout(plan_text(table_file.open(file.path()), offcut)) catch BadTable(problem) {
+    fail Failure { message: "{file.text()}: {problem.message}" }
+  }
+}
+
 fn warn(message: Str) { io.print_error("offcut: {message}") }
 
 fn run(command: Command) {
   match command {
     :build(parts_file, options) => build(parts_file, options)
+    :plan(file, offcut) => plan(file, offcut)
   }
 }
 

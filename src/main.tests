@@ -61,3 +61,41 @@ test "whatever fails in a build, the table is the old one or the new one" with s
     check_all_or_nothing(build_example)
   })
 }
+
+test "plan prints the cuts and the value" with scenarios {
+  with_tool(() => {
+    write_file("tile.csv", "{header}tile,100,100,1.50,any\n")
+    expect run_command("build tile.csv --largest 400x250 --kerf 3 -o t").exit_code == 0
+    expected = """
+      Offcut 203 x 120: 2 parts in 2 cuts, value 3.00
+
+      Step  Cut                Gives             Leaves
+         1  rip A at 100       B (203 x 100)     scrap (203 x 17)
+         2  crosscut B at 100  tile (100 x 100)  tile (100 x 100)
+
+      Make  Part  Value
+         2  tile   3.00
+
+      """
+    expect run_command("plan t 203x120") == CommandResult { stdout: expected }
+  })
+}
+
+test "plan refuses an offcut beyond the table, and a file that isn't a sound table" with scenarios {
+  with_tool(() => {
+    expect run_command(build_example).exit_code == 0
+    expect run_command("plan t 900x500").exit_code == 0
+    expect run_command("plan t 900.1x500")
+      == refusal("900.1 x 500 is beyond this table, which goes up to 900 x 500")
+    expect run_command("plan t 500x900")
+      == refusal("500 x 900 is beyond this table, which goes up to 900 x 500")
+    expect run_command("plan t 500").exit_code == 2
+    expect run_command("plan parts.csv 9x9")
+      == refusal("parts.csv: it isn't a table of cutting plans")
+
+    var contents = read_file_bytes("t") else panic("the table was built")
+    contents[contents.size - 5] ^= 1
+    write_file("t", contents)
+    expect run_command("plan t 900x500") == refusal("t: the table is damaged, so build it again")
+  })
+}
