@@ -11,7 +11,7 @@ import ./units { Dimensions, Kerf }
 // LENGTHxWIDTH, and the length runs along the grain.
 type Command =
   | build(parts: cli.File, Build)  // solve every offcut for a list of parts, and save the table
-  | plan(table: cli.File, offcut: Dimensions)  // print the cuts for an offcut, such as 600x400
+  | plan(table: cli.File, offcut: Dimensions?)  // print an offcut's cuts, or read offcuts by lines
 
 data Build {
   largest: Dimensions,  // the largest offcut to cover, such as 2440x1220
@@ -66,18 +66,50 @@ fn plan_text(table: TableFile, offcut: Dimensions) -> Text {
   report.text(table.best_plan(offcut))
 }
 
-fn plan(file: cli.File, offcut: Dimensions) {
-  io.write_stdout(plan_text(table_file.open(file.path()), offcut)) catch BadTable(problem) {
-    fail Failure { message: "{file.text()}: {problem.message}" }
+fn answer(table: TableFile, line: [u8]) -> Text {
+  typed = line.utf8_lossy()
+  offcut = Dimensions.read(typed) else fail Failure { message: "\"{typed}\" {Dimensions.misfit}" }
+  plan_text(table, offcut)
+}
+
+// Answers each line as it arrives. A mistyped one is reported, and doesn't end the session.
+fn plan_each_line(table: TableFile) -> u8 {
+  if Terminal.is_terminal(:input) {
+    io.print_error(
+      "Enter each offcut as LENGTHxWIDTH, with the grain along the length. Ctrl-D ends."
+    )
   }
+
+  var exit_code = u8(0)
+  io.each_stdin_line(line => {
+    if line.trim().is_empty() { return }
+    io.write_stdout("{answer(table, line)}\n") catch Failure(failure) {
+      warn(failure.message)
+      exit_code = 1
+    }
+  })
+
+  exit_code
+}
+
+fn plan(path: Path, offcut: Dimensions?) -> u8 {
+  table = table_file.open(path)
+  size = offcut else return plan_each_line(table)
+  io.write_stdout(plan_text(table, size))
+  0
 }
 
 fn warn(message: Str) { io.print_error("offcut: {message}") }
 
-fn run(command: Command) {
+fn run(command: Command) -> u8 {
   match command {
-    :build(parts_file, options) => build(parts_file, options)
-    :plan(file, offcut) => plan(file, offcut)
+    :build(parts_file, options) => {
+      build(parts_file, options)
+      0
+    }
+    :plan(file, offcut) => plan(file.path(), offcut) catch BadTable(problem) {
+      fail Failure { message: "{file.text()}: {problem.message}" }
+    }
   }
 }
 
@@ -89,8 +121,6 @@ fn main() -> u8 {
       io.Error(error) => warn(error.unquoted())
     }
 
-    return 1
+    1
   }
-
-  0
 }

@@ -99,3 +99,31 @@ test "plan refuses an offcut beyond the table, and a file that isn't a sound tab
     expect run_command("plan t 900x500") == refusal("t: the table is damaged, so build it again")
   })
 }
+
+test "plan answers each line of its input, and carries on after a mistake" with scenarios {
+  with_tool(() => {
+    expect run_command(build_example).exit_code == 0
+    plans = "{run_command("plan t 600x400").stdout}\n{run_command("plan t 80x80").stdout}\n"
+    expect run_command("plan t", input: "600x400\r\n\n80 x 80") == CommandResult { stdout: plans }
+    expect run_command("plan t", input: "600x400\n600\n901x9\n80x80\n") == CommandResult {
+      exit_code: 1,
+      stdout: plans,
+      stderr: """
+        offcut: "600" must be LENGTHxWIDTH in mm, each from 0.1 to 100000, as in 600x412.5
+        offcut: 901 x 9 is beyond this table, which goes up to 900 x 500
+
+        """,
+    }
+  })
+}
+
+test "a worker at a terminal gets each plan at once" with scenarios {
+  with_tool(() => {
+    expect run_command(build_example).exit_code == 0
+    session = scenarios.start_command("plan t", has_terminal: true)
+    expect scenarios.becomes_true(1s, () => session.terminal_output().contains("Enter each offcut"))
+    session.type_text("75x75\n")
+    expect scenarios.becomes_true(1s, () => session.terminal_output().contains("corner block"))
+    session.signal(:kill)
+  })
+}
