@@ -1,4 +1,8 @@
+import system { FakeDisk }
+import ./layout { Layout, Shop }
+import ./model { SmallShop }
 import ./parts { Part }
+import ./table_file
 import ./units { Dimensions }
 
 fn plan_for(length: units.Side, width: units.Side) -> Plan {
@@ -39,4 +43,79 @@ test "an offcut that's too small, and one that's already a part" {
 test "labels never run out" {
   expect [0, 25, 26, 27, 701, 702].map(number => label(number))
     == ["A", "Z", "AA", "AB", "ZZ", "AAA"]
+}
+
+// Follows a printed plan as a worker would, knowing only the shop's list and the offcut.
+type Worker { shop: Shop, bench: Map<Text, Dimensions>, made: Map<Text, Int> = Map() }
+
+fn Worker.put_down(edit self, name: Str, size: Dimensions) {
+  if @shop.parts.first_where(part => part.name == name) is some(part) {
+    turned = Dimensions { length: size.width, width: size.length }
+    expect size == part.size or (turned == part.size and part.grain is :any)
+    @made.increment(name)
+  } else if name != "scrap" {
+    expect not @bench.has(name)
+    @bench[name] = size
+  }
+}
+
+fn Worker.follow(edit self, step: Str) {
+  [_, verb, name, "at", mark, near_name, ..] = step.words().list() else panic("not a step")
+  piece = @bench.swap_remove(name) else panic("no such piece is on the bench")
+  at = units.read_side(mark) else panic("not a measurement")
+  is_rip = verb == "rip"
+  side = if is_rip { piece.width } else { piece.length }
+  expect at < side and (is_rip or verb == "crosscut")
+
+  near = if is_rip { Dimensions { ..piece, width: at } } else { Dimensions { ..piece, length: at } }
+  @put_down(near_name, near)
+  (_, some(after_near)) = step.cut_text("{near_name} ({near})") else panic("a size is wrong")
+  leaves = after_near.trim()
+
+  rest = side - at - @shop.kerf
+  if rest <= 0 {
+    expect leaves == "dust"
+    return
+  }
+
+  far = if is_rip {
+    Dimensions { ..piece, width: rest }
+  } else {
+    Dimensions { ..piece, length: rest }
+  }
+
+  @put_down(leaves.strip_suffix(" ({far})") else panic("a size is wrong"), far)
+}
+
+fn expect_worker_gets_best_value(shop: Shop) {
+  table_file.build("t", Layout(shop))
+  printed = text(table_file.open("t").best_plan(shop.largest))
+  best = model.best_values(shop)[shop.largest.length][shop.largest.width]
+  expect printed.lines()[0].ends_with("value {money_text(best)}")
+  if best == 0 { return }
+
+  sections = printed.split_text("\n\n").list()
+  listed = sections[sections.size - 1].lines()[1..].map(line => line.words().list())
+  var worker = Worker { shop, bench: Map() }
+  if sections.size == 2 {
+    worker.put_down(listed[0][1], shop.largest)
+  } else {
+    worker.put_down("A", shop.largest)
+    for step in sections[1].lines()[1..] { worker.follow(step) }
+  }
+
+  expect worker.bench.is_empty() and worker.made.size == listed.size
+  for words in listed { expect worker.made.get(words[1]) == words[0].to_int() }
+  expect shop.parts.sum(part => (worker.made.get(part.name) else 0) * part.value) == best
+}
+
+with Fs, Disk, FileInfo, FileControl = FakeDisk.new()
+
+test "a worker who follows the printed steps gets the printed parts" (small: SmallShop) {
+  expect_worker_gets_best_value(small.shop())
+}
+
+test "so does one whose plan mixes many parts" {
+  largest = Dimensions { length: 110, width: 75 }
+  expect_worker_gets_best_value(model.competitive_shop(each(1, 2, 3, 4, 5), 6, largest))
 }
