@@ -1,6 +1,45 @@
 #!/bin/sh
-# Tries the built program, $PROGRAM, in an empty folder.
+# Tries the built program, $PROGRAM, at full size, on real cores and with real vector instructions.
 set -eu
+export LC_ALL=C
 
-printf 'name,length,width,value,grain\ntile,100,100,1.50,any\n' > parts.csv
-"$PROGRAM" build parts.csv --largest 400x250 --kerf 3 -o shop.table | grep -q "3 lengths by 2 widths"
+header='name,length,width,value,grain'
+
+expect_summary() {
+  "$PROGRAM" plan "$1" "$2" > plan
+  head -n 1 plan | grep -qx "$3" || { echo "expected '$3', but got: $(head -n 1 plan)"; exit 1; }
+}
+
+# Forty parts of awkward sizes, in units of 1/$1 mm, each worth roughly its area.
+forty_parts() {
+  echo "$header"
+  awk -v scale="$1" 'BEGIN {
+    for (i = 1; i <= 40; i++) {
+      l = (40 * scale + i * i * 7919 % (500 * scale)) / scale
+      w = (40 * scale + i * i * 104729 % (250 * scale)) / scale
+      printf "p%d,%.1f,%.1f,%.2f,%s\n", i, l, w, l * w * (50 + i % 7) / 500000, i % 2 ? "any" : "length"
+    }
+  }'
+}
+
+# A whole sheet in whole millimetres. The value is from a plain search of every cut at every size.
+forty_parts 1 > coarse.csv
+"$PROGRAM" build coarse.csv --largest 2440x1220 --kerf 3 -o coarse.table
+expect_summary coarse.table 2440x1220 'Offcut .*, value 325.79'
+
+STET_CORES=1 "$PROGRAM" build coarse.csv --largest 2440x1220 --kerf 3 -o one_core.table
+cmp coarse.table one_core.table
+
+# The same sheet to a tenth of a millimetre has over 200 million sizes. As an offcut grows by small
+# steps, its value never falls.
+forty_parts 10 > fine.csv
+"$PROGRAM" build fine.csv --largest 2440x1220 --kerf 3.2 -o fine.table
+awk 'BEGIN { for (i = 1; i <= 2000; i++) printf "%.1fx%.1f\n", 40 + i * 1.2, 20 + i * 0.6 }' |
+  "$PROGRAM" plan fine.table > plans
+awk '/^Offcut/ { if ($NF + 0 < last) fell = 1; last = $NF + 0; n++ }
+  END { exit fell || n != 2000 || last < 300 }' plans
+
+# The longest sides that are allowed hold 970 tiles each way.
+printf '%s\ntile,100,100,1.50,any\n' "$header" > tile.csv
+"$PROGRAM" build tile.csv --largest 100000x100000 --kerf 3 -o tile.table
+expect_summary tile.table 100000x100000 'Offcut .*: 940,900 parts in 940,901 cuts, value 1411350.00'
