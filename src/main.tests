@@ -69,9 +69,9 @@ test "plan prints the cuts and the value" with scenarios {
     expected = """
       Offcut 203 x 120: 2 parts in 2 cuts, value 3.00
 
-      Step  Cut                Gives             Leaves
-         1  rip A at 100       B (203 x 100)     scrap (203 x 17)
-         2  crosscut B at 100  tile (100 x 100)  tile (100 x 100)
+      Step  Cut                      Gives                Leaves
+         1  rip piece A at 100       piece B (203 x 100)  scrap (203 x 17)
+         2  crosscut piece B at 100  tile (100 x 100)     tile (100 x 100)
 
       Make  Part  Value
          2  tile   3.00

@@ -23,14 +23,14 @@ fn label(number: Size) -> Text {
   if number < 26 { "{letter}" } else { "{label(number / 26 - 1)}{letter}" }
 }
 
-// A part goes by its name, and only a piece that will be sawn again gets a label.
+// Only a piece that will be sawn again gets a label. It says "piece", since shops letter parts too.
 fn piece_names(plan: Plan) -> List<Text> {
   var names = List<Text>(), labelled = 0
   for piece in plan.pieces {
     names.push(match piece.fate {
       :spare => "scrap"
       :part(index) => plan.parts[index].name
-      :sawn => label(labelled)
+      :sawn => "piece {label(labelled)}"
     })
 
     if piece.fate is :sawn { labelled += 1 }

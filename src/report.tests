@@ -20,10 +20,10 @@ test "the cuts in order, and then the parts" {
   expect text(plan) == """
     Offcut 85 x 20: 2 parts in 3 cuts, value 1.50
 
-    Step  Cut                 Gives             Leaves
-       1  rip A at 10         B (85 x 10)       scrap (85 x 7)
-       2  crosscut B at 40.5  slat (40.5 x 10)  C (41.5 x 10)
-       3  crosscut C at 40.5  slat (40.5 x 10)  dust
+    Step  Cut                       Gives              Leaves
+       1  rip piece A at 10         piece B (85 x 10)  scrap (85 x 7)
+       2  crosscut piece B at 40.5  slat (40.5 x 10)   piece C (41.5 x 10)
+       3  crosscut piece C at 40.5  slat (40.5 x 10)   dust
 
     Make  Part  Value
        2  slat   1.50
@@ -101,7 +101,7 @@ fn expect_worker_gets_best_value(shop: Shop) {
     worker.put_down(listed[0][1], shop.largest)
   } else {
     worker.put_down("A", shop.largest)
-    for step in sections[1].lines()[1..] { worker.follow(step) }
+    for step in sections[1].lines()[1..] { worker.follow(step.replace("piece ", "")) }
   }
 
   expect worker.bench.is_empty() and worker.made.size == listed.size
