@@ -1,5 +1,6 @@
 import cli
 import io
+import sockets
 import ./layout { Layout, Shop }
 import ./parts
 import ./report
@@ -104,7 +105,10 @@ fn warn(message: Str) { io.print_error("offcut: {message}") }
 fn run(command: Command) -> u8 {
   match command {
     :build(parts_file, options) => {
-      build(parts_file, options)
+      // A signal cancels the build, which removes its unfinished and maybe very large file.
+      (_, received) =
+        sockets.until_signal([:int, :term, :hup], 30s, () => build(parts_file, options))
+      if received is some(signal) { Signals.exit_with_signal(signal) }
       0
     }
     :plan(file, offcut) => plan(file.path(), offcut) catch BadTable(problem) {

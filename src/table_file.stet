@@ -9,6 +9,7 @@
 import bytes { Bytes }
 import crc
 import io
+import tasks
 import ./axis { Axis }
 import ./layout { Layout, Shop }
 import ./packed
@@ -58,6 +59,9 @@ pub fn build(path: Path, layout: Layout) {
       add(codes)
       add(row_checksum(header_checksum, row, codes).le_bytes())
       row += 1
+
+      // Solving never waits, so this is where it learns of Ctrl-C.
+      if not tasks.yield_now() { fail io.error(path, :canceled) }
     })
   })
 }

@@ -43,3 +43,17 @@ awk '/^Offcut/ { if ($NF + 0 < last) fell = 1; last = $NF + 0; n++ }
 printf '%s\ntile,100,100,1.50,any\n' "$header" > tile.csv
 "$PROGRAM" build tile.csv --largest 100000x100000 --kerf 3 -o tile.table
 expect_summary tile.table 100000x100000 'Offcut .*: 940,900 parts in 940,901 cuts, value 1411350.00'
+
+# A build that's stopped keeps the old table, and leaves nothing beside it.
+printf '%s\nspeck,0.1,0.1,0.01,any\n' "$header" > speck.csv
+mkdir stopped
+cp coarse.table stopped/table
+"$PROGRAM" build speck.csv --largest 2000x2000 --kerf 0 -o stopped/table 2> /dev/null &
+build=$!
+while [ "$(ls -A stopped)" = table ] && kill -0 "$build"; do sleep 0.1; done
+kill "$build"
+code=0
+wait "$build" || code=$?
+[ "$code" = 143 ]
+[ "$(ls -A stopped)" = table ]
+cmp coarse.table stopped/table
