@@ -12,3 +12,14 @@
 4. A larger offcut never gets a less valuable plan.
 5. No other way of sawing the offcut with such cuts is worth more, and the value that I'm told is that of the parts that I get.
 6. A damaged table is refused, and never gives me a wrong plan.
+
+## Other rules
+- An offcut that's longer or wider than the table's largest is refused. It's never turned or planned in part.
+- An offcut in which no part fits is not a failure. It gets a plan worth 0.00.
+- Sides are from 0.1 mm to 100 m, and the kerf may be 0. A measurement finer than a tenth, or a value finer than a cent, is refused and not rounded.
+- A build fails if some offcut would be worth over 20,000,000.00. The table's size has no limit but memory, at about four bytes for each size, and `build` prints how many sizes there are before it starts.
+- A part needs a name of its own, a value above 0 and a stated grain. Other columns are ignored.
+- A part that doesn't fit in the largest offcut gets a warning, and the build goes on.
+- `build` won't save the table over the list of parts.
+- A piece is trimmed to what its plan uses before it's divided. Among plans of equal value, the one that's printed needn't have the fewest cuts.
+- When `plan` reads lines, it skips blank ones, and reports a bad one and carries on, ending with exit code 1. A damaged table ends it at once.
