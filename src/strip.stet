@@ -5,7 +5,6 @@
 // than any way of dividing it in this direction. Any other near piece could be shrunk or divided at
 // no loss, so some best plan is a run of leads, and the shortest of those is at most half the
 // piece.
-import arrays
 import ./axis { Axis }
 import ./units { Length, Value, max_value }
 
@@ -72,21 +71,27 @@ pub inline fn better_of(preferred: Choices, other: Choices) -> Choices {
 // worth no more than a shorter size, its first step is a trim to that one.
 pub simd fn Strip.settle(edit self, size: Length, divisions: Choices, others: Choices) -> Choices {
   index = u32(@values.size)
-  previous: [Value; lanes] = @values.last() else [0; lanes]
-  trims = Choices { values: arrays.map(previous, value => u32(value)), codes: @trim_codes }
+  var trims = Choices { codes: @trim_codes }
+  if @values.last() is some(previous) {
+    for k in 0..lanes { trims.values[k] = previous[k] }
+  }
+
   best = better_of(trims, better_of(others, divisions))
 
   cut_here = @first_cut_code + index
   var leading_lanes = u32(0), highest = u32(0)
   for k in 0..lanes {
-    @trim_codes[k] = if best.values[k] > previous[k] { cut_here } else { @trim_codes[k] }
+    @trim_codes[k] = if best.values[k] > trims.values[k] { cut_here } else { @trim_codes[k] }
     leading_lanes |= u32(best.values[k] > max(trims.values[k], divisions.values[k]))
     highest = max(highest, best.values[k])
   }
 
   if highest > max_value { fail TooValuable {} }
   if leading_lanes != 0 { @leads.push(Lead { index, size: u32(size) }) }
-  @values.push(arrays.map(best.values, value => Value(value)))
+
+  var settled = [Value(0); lanes]
+  for k in 0..lanes { settled[k] = best.values[k] }
+  @values.push(settled)
   best
 }
 
