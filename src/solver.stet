@@ -119,6 +119,7 @@ fn Columns.settle(
 fn pack_row(layout: Layout, columns: [Columns], row: Size) -> List<u8> {
   var writer = packed.Writer(layout.code_width())
   for number, strip in columns {
+    // allow(slow-guard): one comparison for each cell is little beside the work of solving it.
     writer.add(strip.band[row].codes[..min(lanes, layout.column_count() - number * lanes)])
   }
 
