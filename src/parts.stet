@@ -15,6 +15,11 @@ pub fn Part.orientations(self) -> List<Dimensions> {
   }
 }
 
+// Whether this is one of its orientations.
+pub inline fn Part.can_lie_as(self, size: Dimensions) -> Bool {
+  size == @size or (@grain is :any and size == @size.turned())
+}
+
 pub type BadList = no_parts | bad_row(line: Size, problem: Problem)
 
 pub table Problem | message: Str {

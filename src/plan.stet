@@ -14,7 +14,7 @@ pub type Fate = spare | sawn | part(index: Size)
 pub data Cut { piece: Size, direction: Direction, at: Side, near: Size, far: Size? }
 
 pub type Plan {
-  pub readonly parts: List<Part>,
+  pub readonly parts: [Part],
   pub readonly kerf: Length,
   pub readonly offcut: Dimensions,
   pub readonly pieces: List<Piece>,
@@ -88,9 +88,16 @@ spec fn is_made_by(part: Part, size: Dimensions) -> Bool {
 // A step that the piece doesn't allow.
 pub data Misfit {}
 
+// Room for this many saves most plans from growing their lists.
+const usual_cuts = 63
+
 // A plan with no cuts. Its one piece, at index 0, is the offcut.
-pub fn Plan.new(take parts: List<Part>, kerf: Length, offcut: Dimensions) -> Plan {
-  Plan { parts, kerf, offcut, pieces: [Piece { x: 0, y: 0, size: offcut }], cuts: [] }
+pub fn Plan.new(parts: [Part], kerf: Length, offcut: Dimensions) -> Plan {
+  var pieces = List<Piece>(), cuts = List<Cut>()
+  pieces.reserve(2 * usual_cuts + 1)
+  cuts.reserve(usual_cuts)
+  pieces.push(Piece { x: 0, y: 0, size: offcut })
+  Plan { parts, kerf, offcut, pieces, cuts }
 }
 
 // The side of the piece along which such a cut is measured.
@@ -131,9 +138,9 @@ pub fn Plan.saw(edit self, index: Size, direction: Direction, at: Side) -> Cut {
 
 pub fn Plan.keep(edit self, index: Size, part: Size) {
   require index < @pieces.size, @pieces[index].fate is :spare, part < @parts.size
-  claim succeeds == is_made_by(@parts[part], @pieces[index].size)
+  tested claim succeeds == is_made_by(@parts[part], @pieces[index].size)
 
-  if not @parts[part].orientations().has(@pieces[index].size) { fail Misfit {} }
+  if not @parts[part].can_lie_as(@pieces[index].size) { fail Misfit {} }
   @pieces[index].fate = :part(part)
 }
 

@@ -1,10 +1,10 @@
 fn size(length: Side, width: Side) -> Dimensions { Dimensions { length, width } }
 
+const slat = Part { name: "slat", size: size(40, 10), value: 7, grain: :length }
+const stock: List<Part> = [slat, Part { ..slat, name: "cleat", value: 2, grain: :any }]
+
 // The kerf is 3.
-fn plan_for(offcut: Dimensions) -> Plan {
-  slat = Part { name: "slat", size: size(40, 10), value: 7, grain: :length }
-  Plan([slat, Part { ..slat, name: "cleat", value: 2, grain: :any }], 3, offcut)
-}
+fn plan_for(offcut: Dimensions) -> Plan { Plan(stock, 3, offcut) }
 
 test "the kerf comes out of the far piece" {
   var plan = plan_for(size(100, 50))

@@ -5,9 +5,17 @@ import ./parts { Part }
 import ./table_file
 import ./units { Dimensions }
 
+const slat = Part {
+  name: "slat",
+  size: Dimensions { length: 405, width: 100 },
+  value: 75,
+  grain: :any,
+}
+
+const stock: List<Part> = [Part { ..slat, name: "unused" }, slat]
+
 fn plan_for(length: units.Side, width: units.Side) -> Plan {
-  slat = Part { name: "slat", size: Dimensions { length: 405, width: 100 }, value: 75, grain: :any }
-  Plan([Part { ..slat, name: "unused" }, slat], 30, Dimensions { length, width })
+  Plan(stock, 30, Dimensions { length, width })
 }
 
 test "the cuts in order, and then the parts" {
@@ -89,7 +97,8 @@ fn Worker.follow(edit self, step: Str) {
 
 fn expect_worker_gets_best_value(shop: Shop) {
   table_file.build("t", Layout(shop))
-  printed = text(table_file.open("t").best_plan(shop.largest))
+  table = table_file.open("t")
+  printed = text(table.best_plan(shop.largest))
   best = model.best_values(shop)[shop.largest.length][shop.largest.width]
   expect printed.lines()[0].ends_with("value {money_text(best)}")
   if best == 0 { return }

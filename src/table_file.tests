@@ -11,10 +11,10 @@ fn saved_table() -> List<u8> {
 }
 
 // The offcuts' first steps are in every row between them.
-fn plan_every_width(contents: [u8]) -> List<Plan> {
+fn plan_every_width(contents: [u8]) -> List<Int> {
   io.save("t", contents)
   table = open("t")
-  List.filled_by(panel.width, i => table.best_plan(Dimensions { ..panel, width: i + 1 }))
+  List.filled_by(panel.width, i => table.best_plan(Dimensions { ..panel, width: i + 1 }).value())
 }
 
 test "a saved table gives the best plans" (small: SmallShop) {
