@@ -3,7 +3,7 @@ import io
 import sockets
 import ./layout { Layout, Shop }
 import ./parts
-import ./report
+import ./report { Printer }
 import ./strip { TooValuable }
 import ./table_file { BadTable, TableFile }
 import ./units { Dimensions, Kerf }
@@ -58,19 +58,21 @@ fn build(parts_file: cli.File, options: Build) {
   }
 }
 
-fn plan_text(table: TableFile, offcut: Dimensions) -> Text {
+fn add_plan(table: TableFile, edit printer: Printer, offcut: Dimensions) {
   largest = table.layout.shop.largest
   if not offcut.fits_in(largest) {
     fail Failure { message: "{offcut} is beyond this table, which goes up to {largest}" }
   }
 
-  report.text(table.best_plan(offcut))
+  printer.add(table.best_plan(offcut))
 }
 
-fn answer(table: TableFile, line: [u8]) -> Text {
+fn answer(table: TableFile, edit printer: Printer, line: [u8]) {
   typed = line.utf8_lossy()
   offcut = Dimensions.read(typed) else fail Failure { message: "\"{typed}\" {Dimensions.misfit}" }
-  plan_text(table, offcut)
+  add_plan(table, edit printer, offcut)
+  printer.add_blank_line()
+  io.write_stdout(printer.take_text())
 }
 
 // Answers each line as it arrives. A mistyped one is reported, and doesn't end the session.
@@ -81,10 +83,10 @@ fn plan_each_line(table: TableFile) -> u8 {
     )
   }
 
-  var exit_code = u8(0)
+  var exit_code = u8(0), printer = Printer(table.layout.shop.parts)
   io.each_stdin_line(line => {
     if line.trim().is_empty() { return }
-    io.write_stdout("{answer(table, line)}\n") catch Failure(failure) {
+    answer(table, edit printer, line) catch Failure(failure) {
       warn(failure.message)
       exit_code = 1
     }
@@ -96,7 +98,9 @@ fn plan_each_line(table: TableFile) -> u8 {
 fn plan(path: Path, offcut: Dimensions?) -> u8 {
   table = table_file.open(path)
   size = offcut else return plan_each_line(table)
-  io.write_stdout(plan_text(table, size))
+  var printer = Printer(table.layout.shop.parts)
+  add_plan(table, edit printer, size)
+  io.write_stdout(printer.take_text())
   0
 }
 

@@ -144,16 +144,6 @@ pub fn Plan.keep(edit self, index: Size, part: Size) {
   @pieces[index].fate = :part(part)
 }
 
-// How many of each part the plan makes.
-pub fn Plan.quantities(self) -> List<Int> {
-  var quantities = List.filled(@parts.size, 0)
-  for piece in @pieces {
-    if piece.fate is :part(index) { quantities[index] += 1 }
-  }
-
-  quantities
-}
-
 // In cents.
 pub fn Plan.value(self) -> Int {
   @pieces.sum(piece => if piece.fate is :part(index) { Int(@parts[index].value) } else { 0 })

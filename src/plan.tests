@@ -1,3 +1,5 @@
+import ./plain_report
+
 fn size(length: Side, width: Side) -> Dimensions { Dimensions { length, width } }
 
 const slat = Part { name: "slat", size: size(40, 10), value: 7, grain: :length }
@@ -33,5 +35,5 @@ test "only a piece of the right size, with the right grain, is a part" {
   expect plan.keep(2, 0) fails Misfit {}
   _ = plan.saw(2, :rip, 10)
   plan.keep(3, 0)
-  expect plan.quantities() == [1, 1] and plan.value() == 9
+  expect plain_report.quantities_made(plan) == [1, 1] and plan.value() == 9
 }

@@ -1,20 +1,74 @@
 // A plan, as the worker reads it.
+//
+// Each table is measured first. Its space is then filled with blanks, and the words are written
+// over those from left to right, eight bytes at a time.
 import unicode
+import ./layout { Direction }
+import ./parts { Part }
 import ./plan { Plan }
-import ./units { length_text, money_text }
+import ./units { Dimensions }
+import ./words { Word }
 
-pub fn text(plan: Plan) -> Text {
-  quantities = plan.quantities()
-  part_count = quantities.sum()
-  if part_count == 0 {
-    return "Offcut {plan.offcut}: no part fits, value {money_text(0)}\n"
+// Text that's kept in a printer's `spellings`, and takes up `width` columns on a terminal.
+type Name { start: Size, size: Size, width: Size }
+
+// A piece, as a step describes it: "shelf (564 x 280)". The name runs up to the bracket.
+type Cell { name: Name, length: Word, width: Word }
+
+// Collects the text of plans that all have the same list of parts.
+pub type Printer {
+  text: List<u8> = [],
+  spellings: List<u8> = [],
+  listed_names: List<Name> = [],  // for each part, as the table of parts has it
+  part_names: List<Name> = [],    // for each part, as a step has it
+  labels: List<Name> = [],        // "piece A (" and so on, as many as have been needed
+  longest: Size = 0,              // no name has more bytes, or takes more columns
+
+  // These are about the plan that's being added.
+  cells: List<Cell> = [],  // for each piece
+  quantities: List<Size>,  // for each part
+  made: List<Size> = [],   // the parts whose quantity isn't 0
+}
+
+// A name is copied in blocks of this size.
+const block = 16
+
+// The most that a line takes apart from its names, with room to write past its end.
+const line_room = 128
+
+const scrap = Name { start: 0, size: 7, width: 7 }
+const dust = Word("dust")
+const times = Word(" x ")
+const close = Word(")")
+const line_end = Word("\n")
+const gap = 2
+
+pub fn Printer.new(parts: [Part]) -> Printer {
+  var printer = Printer { quantities: List.filled(parts.size, 0) }
+  _ = printer.spell("scrap (")
+  for part in parts {
+    printer.listed_names.push(printer.spell(part.name))
+    printer.part_names.push(printer.spell("{part.name} ("))
   }
 
-  counts = "{part_count.with_noun("part", "parts")} in {plan.cuts.size.with_noun("cut", "cuts")}"
-  var sections: List<Text> = ["Offcut {plan.offcut}: {counts}, value {money_text(plan.value())}\n"]
-  if not plan.cuts.is_empty() { sections.push(cuts_table(plan)) }
-  sections.push(parts_table(plan, quantities))
-  sections.join("\n")
+  printer
+}
+
+fn Printer.spell(edit self, text: Str) -> Name {
+  (shown, width) = as_shown(text)
+  name = Name { start: @spellings.size, size: shown.size, width }
+  @spellings.extend(shown)
+  @spellings.grow_to(name.start + max(name.size, 1).round_up(block), ' ')
+  @longest = max(@longest, max(name.size, name.width))
+  name
+}
+
+// How text appears in a table, which drops some invisible marks, and how wide it is there.
+fn as_shown(text: Str) -> (Text, Size) {
+  if text.bytes.all(byte => byte is ' '..='~') { return (text, text.size) }
+  table = unicode.format_table([[text, "|"], ["", "|"]], [])
+  [shown, padding] = table.lines() else panic("a table has a line for each row")
+  (shown.trim_suffix("  |"), padding.size - "  |".size)
 }
 
 // Names the pieces A to Z, then AA and so on, like a spreadsheet's columns.
@@ -23,43 +77,202 @@ fn label(number: Size) -> Text {
   if number < 26 { "{letter}" } else { "{label(number / 26 - 1)}{letter}" }
 }
 
+pub fn Printer.size(self) -> Size { @text.size }
+
+// Returns all that's been added, and starts afresh.
+pub fn Printer.take_text(edit self) -> List<u8> { @text.take() }
+
+pub fn Printer.add_blank_line(edit self) { @text.push('\n') }
+
+pub fn Printer.add(edit self, plan: Plan) {
+  require plan.parts.size == @quantities.size
+
+  @describe_pieces(plan)
+  @add_heading(plan)
+  if @made.is_empty() { return }
+  if not plan.cuts.is_empty() { @add_cuts(plan) }
+  @add_parts(plan)
+}
+
 // Only a piece that will be sawn again gets a label. It says "piece", since shops letter parts too.
-fn piece_names(plan: Plan) -> List<Text> {
-  var names = List<Text>(), labelled = 0
+fn Printer.describe_pieces(edit self, plan: Plan) {
+  while @labels.size < plan.cuts.size { @labels.push(@spell("piece {label(@labels.size)} (")) }
+  for index in @made { @quantities[index] = 0 }
+  @made.clear()
+  @cells.clear()
+
+  var labelled = 0
   for piece in plan.pieces {
-    names.push(match piece.fate {
-      :spare => "scrap"
-      :part(index) => plan.parts[index].name
-      :sawn => "piece {label(labelled)}"
-    })
-
-    if piece.fate is :sawn { labelled += 1 }
-  }
-
-  names
-}
-
-fn cuts_table(plan: Plan) -> Text {
-  names = piece_names(plan)
-  var rows: List<List<Text>> = [["Step", "Cut", "Gives", "Leaves"]]
-  for number, cut in plan.cuts {
-    action = "{cut.direction.name} {names[cut.piece]} at {length_text(cut.at)}"
-    near = "{names[cut.near]} ({plan.pieces[cut.near].size})"
-    far = if cut.far is some(index) { "{names[index]} ({plan.pieces[index].size})" } else { "dust" }
-    rows.push(["{number + 1}", action, near, far])
-  }
-
-  unicode.format_table(rows, [:right])
-}
-
-fn parts_table(plan: Plan, quantities: [Int]) -> Text {
-  var rows: List<List<Text>> = [["Make", "Part", "Value"]]
-  for index, part in plan.parts {
-    quantity = quantities[index]
-    if quantity > 0 {
-      rows.push(["{quantity}", part.name, money_text(quantity * part.value)])
+    var name = scrap
+    match piece.fate {
+      :spare => {}
+      :sawn => {
+        name = @labels[labelled]
+        labelled += 1
+      }
+      :part(index) => {
+        name = @part_names[index]
+        if @quantities[index] == 0 { @made.push(index) }
+        @quantities[index] += 1
+      }
     }
+
+    Dimensions { length, width } = piece.size
+    @cells.push(Cell { name, length: words.length(length), width: words.length(width) })
   }
 
-  unicode.format_table(rows, [:right, :left, :right])
+  @made.sort()
+}
+
+// Adds blanks to the text, and returns where they start.
+fn make_room(edit text: List<u8>, size: Size) -> Size {
+  text.grow_by(size, ' ')
+  text.size - size
+}
+
+fn Printer.add_heading(edit self, plan: Plan) {
+  var at = make_room(edit @text, 2 * line_room)
+  edit out = @text[..]
+  at = put_text(edit out, at, "Offcut ")
+  at = @cells[0].put_size(edit out, at)
+  if @made.is_empty() {
+    at = put_text(edit out, at, ": no part fits")
+  } else {
+    at = put_text(edit out, at, ": ")
+    at = put_count(edit out, at, @made.sum(index => @quantities[index]), "part")
+    at = put_text(edit out, at, " in ")
+    at = put_count(edit out, at, plan.cuts.size, "cut")
+  }
+
+  at = put_text(edit out, at, ", value ")
+  at = words.put_money(
+    edit out,
+    at,
+    @made.sum(index => @quantities[index] * plan.parts[index].value),
+  )
+  @text.truncate(line_end.put(edit out, at))
+}
+
+fn Printer.add_cuts(edit self, plan: Plan) {
+  cells = @cells[..]
+  spellings = @spellings[..]
+  var action_width = 0, near_width = 0
+  for cut in plan.cuts {
+    near = cells[cut.near]
+    (verb, mark) = near.how_to_cut(cut.direction)
+    action_width = max(action_width, verb.size + cells[cut.piece].name.size + mark.size)
+    near_width = max(near_width, near.columns())
+  }
+
+  // The columns' places in a line. Beside what was measured, an action has " " and "at ", and
+  // doesn't have the label's "(".
+  step_end = max(words.number_size(plan.cuts.size), "Step".size)
+  action_start = step_end + gap
+  near_start = action_start + action_width + 3 + gap
+  far_start = near_start + near_width + gap
+
+  var at = make_room(edit @text, far_start + line_room)
+  edit heading = @text[at + 1..]
+  _ = put_text(edit heading, step_end - "Step".size, "Step")
+  _ = put_text(edit heading, action_start, "Cut")
+  _ = put_text(edit heading, near_start, "Gives")
+  end = at + 1 + put_text(edit heading, far_start, "Leaves\n")
+  @text[at] = '\n'
+  at = end
+
+  most = far_start + 2 * @longest + line_room
+  for index, cut in plan.cuts {
+    if @text.size < at + most { @text.grow_to(at + most + 1024, ' ') }
+    edit line = @text[at..]
+    near = cells[cut.near]
+    (verb, mark) = near.how_to_cut(cut.direction)
+    words.put_number_ending_at(edit line, step_end, index + 1)
+    var x = verb.put(edit line, action_start) + 1
+    x = cells[cut.piece].name.put(spellings, edit line, x) - "(".size
+    _ = mark.put(edit line, put_text(edit line, x, "at "))
+
+    x = near.put(spellings, edit line, near_start) + near_width - near.columns() + gap
+    x = if cut.far is some(far) {
+      cells[far].put(spellings, edit line, x)
+    } else {
+      dust.put(edit line, x)
+    }
+
+    line[x] = '\n'
+    at += x + 1
+  }
+
+  @text.truncate(at)
+}
+
+fn Printer.add_parts(edit self, plan: Plan) {
+  var count_width = "Make".size, name_width = "Part".size, value_width = "Value".size
+  for index in @made {
+    count_width = max(count_width, words.number_size(@quantities[index]))
+    name_width = max(name_width, @listed_names[index].width)
+    value_width = max(value_width, words.money_size(@quantities[index] * plan.parts[index].value))
+  }
+
+  name_start = count_width + gap
+  end = name_start + name_width + gap + value_width
+  var at = make_room(edit @text, (@made.size + 1) * (end + 1 + @longest) + line_room)
+  edit out = @text[..]
+  at = line_end.put(edit out, at)
+  _ = put_text(edit out, at + count_width - "Make".size, "Make  Part")
+  at = put_text(edit out, at + end - "Value".size, "Value\n")
+  for index in @made {
+    name = @listed_names[index]
+    cents = @quantities[index] * plan.parts[index].value
+    words.put_number_ending_at(edit out, at + count_width, @quantities[index])
+    _ = name.put(@spellings, edit out, at + name_start)
+    value_start = at + end + name.size - name.width - words.money_size(cents)
+    at = line_end.put(edit out, words.put_money(edit out, value_start, cents))
+  }
+
+  @text.truncate(at)
+}
+
+const crosscut = Word("crosscut")
+const rip = Word("rip")
+
+// The verb and the mark of the cut that gives this as its near piece.
+inline fn Cell.how_to_cut(self, direction: Direction) -> (Word, Word) {
+  match direction {
+    :crosscut => (crosscut, @length)
+    :rip => (rip, @width)
+  }
+}
+
+inline fn Cell.columns(self) -> Size {
+  @name.width + @length.size + times.size + @width.size + close.size
+}
+
+// Each of these writes at `at`, and returns where its text ends.
+
+inline fn Cell.put(self, spellings: [u8], edit out: [u8], at: Size) -> Size {
+  close.put(edit out, @put_size(edit out, @name.put(spellings, edit out, at)))
+}
+
+inline fn Cell.put_size(self, edit out: [u8], at: Size) -> Size {
+  @width.put(edit out, times.put(edit out, @length.put(edit out, at)))
+}
+
+inline fn Name.put(self, spellings: [u8], edit out: [u8], at: Size) -> Size {
+  var done = 0
+  loop {
+    out[at + done..at + done + block].copy_from(spellings[@start + done..@start + done + block])
+    done += block
+    if done >= @size { return at + @size }
+  }
+}
+
+inline fn put_text(edit out: [u8], at: Size, text: Str) -> Size {
+  out[at..at + text.size].copy_from(text)
+  at + text.size
+}
+
+inline fn put_count(edit out: [u8], at: Size, count: Size, noun: Str) -> Size {
+  if count >= 1000 { return put_text(edit out, at, count.with_noun(noun)) }
+  end = put_text(edit out, words.number(count).put(edit out, at) + 1, noun)
+  if count == 1 { end } else { put_text(edit out, end, "s") }
 }

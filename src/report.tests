@@ -2,6 +2,7 @@ import system { FakeDisk }
 import ./layout { Layout, Shop }
 import ./model { SmallShop }
 import ./parts { Part }
+import ./plain_report
 import ./table_file
 import ./units { Dimensions }
 
@@ -16,6 +17,15 @@ const stock: List<Part> = [Part { ..slat, name: "unused" }, slat]
 
 fn plan_for(length: units.Side, width: units.Side) -> Plan {
   Plan(stock, 30, Dimensions { length, width })
+}
+
+// Every plan that's printed here is compared with the plain version too.
+fn text(plan: Plan) -> Text {
+  var printer = Printer(plan.parts)
+  printer.add(plan)
+  printed = printer.take_text().into_text() else panic("a plan is printed as UTF-8")
+  expect printed == plain_report.text(plan)
+  printed
 }
 
 test "the cuts in order, and then the parts" {
@@ -51,6 +61,64 @@ test "an offcut that's too small, and one that's already a part" {
 test "labels never run out" {
   expect [0, 25, 26, 27, 701, 702].map(number => label(number))
     == ["A", "Z", "AA", "AB", "ZZ", "AAA"]
+}
+
+// A row of `count` copies of the part.
+fn row_of(parts: [Part], count: Size) -> Plan {
+  Dimensions { length, width } = parts[0].size
+  var plan = Plan(parts, 0, Dimensions { length: length * count, width }), rest = 0
+  for _ in 1..count {
+    cut = plan.saw(rest, :crosscut, length)
+    plan.keep(cut.near, 0)
+    rest = cut.far else panic("there's room for another")
+  }
+
+  plan.keep(rest, 0)
+  plan
+}
+
+test "columns line up whatever a part is called" (name: Text) {
+  _ = text(row_of([Part { ..slat, name }], 3))
+}
+
+test "so do those with long, wide, joined and invisible characters" {
+  name = each(
+    "x".repeat(each(13, 14, 15, 22, 23, 300)),
+    "hyllplan för köket",
+    "棚板の前面",
+    "e\u{301}\u{200e}",
+    "a\u{600}",
+    "👩\u{200d}🔧",
+  )
+
+  _ = text(row_of([Part { ..slat, name }], each(1, 2, 30)))
+}
+
+test "counts, lengths and values of every number of digits" {
+  (count, length, value) = each(
+    (1, 1_000_000, units.max_value),
+    (2, 499_999, units.max_value),
+    (9, 11_111, 11),
+    (10, 9_999, 1),
+    (101, 1, 999),
+    (1_000, 1_000, 100),
+    (10_002, 7, 12_345),
+  )
+
+  part = Part { ..slat, size: Dimensions { length, width: length }, value: units.Value(value) }
+  _ = text(row_of([part], count))
+}
+
+test "one plan leaves nothing behind for the next" {
+  var printer = Printer(stock), expected = ""
+  for count in [40, 1, 3] {
+    plan = row_of(stock, count)
+    printer.add(plan)
+    printer.add_blank_line()
+    expected.add("{plain_report.text(plan)}\n")
+  }
+
+  expect printer.take_text() == expected.bytes
 }
 
 // Follows a printed plan as a worker would, knowing only the shop's list and the offcut.
@@ -100,7 +168,7 @@ fn expect_worker_gets_best_value(shop: Shop) {
   table = table_file.open("t")
   printed = text(table.best_plan(shop.largest))
   best = model.best_values(shop)[shop.largest.length][shop.largest.width]
-  expect printed.lines()[0].ends_with("value {money_text(best)}")
+  expect printed.lines()[0].ends_with("value {units.money_text(best)}")
   if best == 0 { return }
 
   sections = printed.split_text("\n\n").list()
