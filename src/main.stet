@@ -1,11 +1,11 @@
 import cli
 import io
 import sockets
+import ./answers { Mistake }
 import ./layout { Layout, Shop }
 import ./parts
-import ./report { Printer }
 import ./strip { TooValuable }
-import ./table_file { BadTable, TableFile }
+import ./table_file { BadTable }
 import ./units { Dimensions, Kerf }
 
 // Works out the most valuable way to saw an offcut into stock parts. Sizes are in millimetres, as
@@ -58,50 +58,20 @@ fn build(parts_file: cli.File, options: Build) {
   }
 }
 
-fn add_plan(table: TableFile, edit printer: Printer, offcut: Dimensions) {
-  largest = table.layout.shop.largest
-  if not offcut.fits_in(largest) {
-    fail Failure { message: "{offcut} is beyond this table, which goes up to {largest}" }
+fn plan(path: Path, offcut: Dimensions?) -> u8 {
+  table = table_file.open(path)
+  if offcut is some(size) {
+    answers.print_plan(table, size) catch Mistake { message } { fail Failure { message } }
+    return 0
   }
 
-  printer.add(table.best_plan(offcut))
-}
-
-fn answer(table: TableFile, edit printer: Printer, line: [u8]) {
-  typed = line.utf8_lossy()
-  offcut = Dimensions.read(typed) else fail Failure { message: "\"{typed}\" {Dimensions.misfit}" }
-  add_plan(table, edit printer, offcut)
-  printer.add_blank_line()
-  io.write_stdout(printer.take_text())
-}
-
-// Answers each line as it arrives. A mistyped one is reported, and doesn't end the session.
-fn plan_each_line(table: TableFile) -> u8 {
   if Terminal.is_terminal(:input) {
     io.print_error(
       "Enter each offcut as LENGTHxWIDTH, with the grain along the length. Ctrl-D ends."
     )
   }
 
-  var exit_code = u8(0), printer = Printer(table.layout.shop.parts)
-  io.each_stdin_line(line => {
-    if line.trim().is_empty() { return }
-    answer(table, edit printer, line) catch Failure(failure) {
-      warn(failure.message)
-      exit_code = 1
-    }
-  })
-
-  exit_code
-}
-
-fn plan(path: Path, offcut: Dimensions?) -> u8 {
-  table = table_file.open(path)
-  size = offcut else return plan_each_line(table)
-  var printer = Printer(table.layout.shop.parts)
-  add_plan(table, edit printer, size)
-  io.write_stdout(printer.take_text())
-  0
+  if answers.print_each_line(table) == 0 { 0 } else { 1 }
 }
 
 fn warn(message: Str) { io.print_error("offcut: {message}") }

@@ -117,6 +117,40 @@ test "plan answers each line of its input, and carries on after a mistake" with 
   })
 }
 
+test "a long list is answered in order, by several cores" with scenarios {
+  with_tool(() => {
+    expect run_command(build_example).exit_code == 0
+    offcuts = ["600x400", "80x80", "9x9", "396x140", "900x75", "333.3x222.2", "75x500"]
+    plans = offcuts.map(offcut => "{run_command("plan t {offcut}").stdout}\n")
+    var input = "\u{feff}", expected = CommandResult { exit_code: 1 }
+    for number in 0..600 {
+      input.add("{offcuts[number % offcuts.size]}\r\n")
+      expected.stdout.add(plans[number % offcuts.size])
+      if number % 250 == 0 {
+        input.add("901x{number + 1}\n")
+        expected.stderr.add(
+          "offcut: 901 x {number + 1} is beyond this table, which goes up to 900 x 500\n"
+        )
+      }
+    }
+
+    expect run_command("plan t", input: input) == expected
+  })
+}
+
+test "a damaged table ends a list at the first offcut that needs the damaged part" with scenarios {
+  with_tool(() => {
+    expect run_command(build_example).exit_code == 0
+    var contents = read_file_bytes("t") else panic("the table was built")
+    contents[contents.size - 5] ^= 1
+    write_file("t", contents)
+    expect run_command("plan t", input: "80x80\n900x500\n80x80\n") == CommandResult {
+      ..refusal("t: the table is damaged, so build it again"),
+      stdout: "{run_command("plan t 80x80").stdout}\n",
+    }
+  })
+}
+
 test "a worker at a terminal gets each plan at once" with scenarios {
   with_tool(() => {
     expect run_command(build_example).exit_code == 0

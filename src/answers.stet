@@ -1,0 +1,144 @@
+// Answers the offcuts that are asked for, one or many.
+import cores
+import io
+import ./report { Printer }
+import ./table_file { TableFile }
+import ./units { Dimensions }
+
+// An offcut that can't be planned, with the message for the user.
+pub data Mistake { message: Text }
+
+fn add_plan(table: TableFile, edit printer: Printer, offcut: Dimensions) {
+  largest = table.layout.shop.largest
+  if not offcut.fits_in(largest) {
+    fail Mistake { message: "{offcut} is beyond this table, which goes up to {largest}" }
+  }
+
+  printer.add(table.best_plan(offcut))
+}
+
+pub fn print_plan(table: TableFile, offcut: Dimensions) {
+  var printer = Printer(table.layout.shop.parts)
+  add_plan(table, edit printer, offcut)
+  io.write_stdout(printer.take_text())
+}
+
+fn answer(table: TableFile, edit printer: Printer, line: [u8]) {
+  if line.trim().is_empty() { return }
+  typed = line.utf8_lossy()
+  offcut = Dimensions.read(typed) else fail Mistake { message: "\"{typed}\" {Dimensions.misfit}" }
+  add_plan(table, edit printer, offcut)
+  printer.add_blank_line()
+}
+
+// About a hundred offcuts, whose plans usually fit in a core's own cache.
+const batch_bytes = 1024
+
+// A batch stops here, so that plans of a million parts aren't all held at once.
+const most_text_bytes = 4 << 20
+
+const byte_order_mark = "\u{feff}"
+
+// `taken` bytes of the buffer have been handed out.
+type Input {
+  buffer: List<u8> = [],
+  taken: Size = 0,
+  has_begun: Bool = false,
+  has_ended: Bool = false,
+}
+
+// Returns the next whole lines. It never waits once it has one, since a worker may be waiting too.
+fn Input.next_batch(edit self) -> List<u8>? {
+  if not @buffer[@taken..].has('\n') { @read_line() }
+  rest = @buffer[@taken..]
+  if rest.is_empty() { return none }
+
+  last = rest.first_items(batch_bytes).find_last('\n') else rest.find('\n') else (rest.size - 1)
+  batch = rest[..last + 1].list()
+  @taken += batch.size
+  batch
+}
+
+// Reads on until a line or the input ends.
+fn Input.read_line(edit self) {
+  @buffer.remove_range(0, @taken)
+  @taken = 0
+  while not @has_ended {
+    chunk = io.read_stdin_chunk()
+    @has_ended = chunk is none
+    if chunk is some(bytes) {
+      @buffer.extend(bytes)
+      if bytes.has('\n') { break }
+    }
+  }
+
+  if not @has_begun and @buffer.starts_with(byte_order_mark) { @taken = byte_order_mark.size }
+  @has_begun = true
+}
+
+type Answers {
+  text: List<u8>,
+  mistakes: List<(Size, Mistake)>,  // each with its place in the text
+  unanswered: List<List<u8>>,
+}
+
+// If the table fails, that line and the rest are left for `print`, so that the failure comes after
+// the plans before it.
+fn answer_batch(table: TableFile, take printer: Printer, batch: [u8]) -> Answers {
+  var mistakes = List<(Size, Mistake)>(), answered = 0
+  lines = batch.lines()
+  for line in lines {
+    if printer.size() >= most_text_bytes { break }
+    answer(table, edit printer, line) catch e {
+      Mistake(mistake) = e else break
+      mistakes.push((printer.size(), mistake))
+    }
+
+    answered += 1
+  }
+
+  unanswered = lines[answered..].map(line => line.list())
+  Answers { text: printer.take_text(), mistakes, unanswered }
+}
+
+fn Answers.print(self, table: TableFile, printer: Printer, edit mistake_count: Size) {
+  var printed = 0
+  for (place, mistake) in @mistakes {
+    io.write_stdout(@text[printed..place])
+    printed = place
+    report_mistake(mistake, edit mistake_count)
+  }
+
+  io.write_stdout(@text[printed..])
+  if @unanswered.is_empty() { return }
+
+  var own_printer = copy printer
+  for line in @unanswered {
+    answer(table, edit own_printer, line) catch Mistake(mistake) {
+      report_mistake(mistake, edit mistake_count)
+    }
+
+    io.write_stdout(own_printer.take_text())
+  }
+}
+
+fn report_mistake(mistake: Mistake, edit count: Size) {
+  io.print_error("offcut: {mistake.message}")
+  count += 1
+}
+
+// Answers the lines of standard input as they arrive, in order, with a batch of them on each core.
+// A mistyped one is reported, and doesn't end the session. Returns how many of those there were.
+pub fn print_each_line(table: TableFile) -> Size {
+  printer = Printer(table.layout.shop.parts)
+  (mistake_count, _) = cores.fold_stream(
+    Input {},
+    Input.next_batch,
+    :in_order,
+    Size(0),
+    batch => answer_batch(table, printer, batch),
+    (edit count, take answers) => answers.print(table, printer, edit count),
+  )
+
+  mistake_count
+}
