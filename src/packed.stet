@@ -39,12 +39,10 @@ pub fn Writer.finish(take self) -> List<u8> {
   @bytes
 }
 
-pub fn get(bytes: [u8], width: Width, index: Size) -> u32 {
-  first_bit = index * width
-  var word = u64(0)
-  for byte in reverse bytes[first_bit / 8..byte_size(index + 1, width)] {
-    word = (word << 8) | u64(byte)
-  }
+pub inline fn get(bytes: [u8], width: Width, index: Size) -> u32 {
+  require byte_size(index + 1, width) <= bytes.size
 
+  first_bit = index * width
+  word = bytes.le64(first_bit / 8) else bytes[first_bit / 8..].load_le64_padded()
   u32((word >> (first_bit % 8)) & ((u64(1) << width) - 1))
 }

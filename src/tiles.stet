@@ -1,0 +1,122 @@
+// A table's first cuts, packed into runs.
+//
+// Nearly every first cut is a trim to a *corner*: a size that's worth more than any shorter or
+// narrower one. So only the corners' codes are stored, each with the *run* of columns in its row
+// that would be trimmed back to it. A cell that's in no run is ripped to the nearest row that has
+// one in its column, or is scrap if there's none.
+//
+// The table is divided into tiles, so that a run's place takes three bytes. A tile's bytes are the
+// rows of its runs, their first columns, their last columns, and then their packed codes.
+import masks
+import ./layout { Layout }
+import ./packed
+
+// Rows and columns count from 1 in each tile. A run that began in an earlier tile has 0 for
+// `first`, and its code is the trim to its corner. Where two runs overlap, the later one counts.
+pub data Run { row: u8, first: u8, last: u8, code: u32 }
+
+pub const max_band = 255
+
+// The runs have to be in order of their rows, and then of their first columns.
+pub fn pack(runs: [Run], code_width: packed.Width) -> List<u8> {
+  var writer = packed.Writer(code_width)
+  writer.add(runs.map(run => run.code))
+  concat([
+    runs.map(run => run.row),
+    runs.map(run => run.first),
+    runs.map(run => run.last),
+    writer.finish(),
+  ])
+}
+
+pub fn byte_size(run_count: Size, code_width: packed.Width) -> Size {
+  3 * run_count + packed.byte_size(run_count, code_width)
+}
+
+const lanes = 64
+
+// A search reads this many bytes past the end of a tile, and ignores them.
+pub const padding = lanes
+
+// Returns the last run that has this column, and isn't past this row.
+pub simd fn find_run(
+  tile: [u8],
+  run_count: Size,
+  code_width: packed.Width,
+  column: u8,
+  row: u8,
+) -> Run? {
+  var end = run_count
+  while end > 0 {
+    start = max(end - lanes, 0)
+    if tile[start] <= row {
+      rows = tile[start..start + lanes]
+      firsts = tile[run_count + start..run_count + start + lanes]
+      lasts = tile[2 * run_count + start..2 * run_count + start + lanes]
+      found = masks.bitmask_x64(
+        k => (rows[k] <= row) & (firsts[k] <= column) & (column <= lasts[k])
+      ) <<% ((lanes - (end - start)) & 63)
+      if found != 0 {
+        k = end - start - 1 - found.leading_zeros()
+        code = packed.get(tile[3 * run_count..], code_width, start + k)
+        return Run { row: rows[k], first: firsts[k], last: lasts[k], code }
+      }
+    }
+
+    end = start
+  }
+
+  none
+}
+
+// How one axis is divided among the tiles. Index 0 has no runs, and counts as part of the first
+// band.
+pub type Bands {
+  befores: List<u32>,  // for each band, the index before its first
+  band_of: List<u32>,  // for each index
+}
+
+// `sizes` has the number of indexes in each band. Returns none unless they cover the axis.
+pub fn Bands.of(sizes: [u8], index_count: Size) -> Bands? {
+  if sizes.is_empty() or sizes.sum(size => Int(size)) != index_count - 1 { return none }
+  var bands = Bands { befores: [], band_of: [0] }
+  for band, size in sizes {
+    bands.befores.push(u32(bands.band_of.size - 1))
+    bands.band_of.grow_by(size, u32(band))
+  }
+
+  bands
+}
+
+// The tiles are numbered along each band of rows in turn.
+pub data Tiling { columns: Bands, rows: Bands }
+
+pub fn Tiling.tile_count(self) -> Size { @columns.befores.size * @rows.befores.size }
+
+// The code of a cell's first step. `find` is `find_run` for the tile with that number.
+pub inline fn Tiling.code_at<E>(
+  self,
+  layout: Layout,
+  column: Size,
+  row: Size,
+  find: fn(Size, u8, u8) -> Run? fails E,
+) -> u32 {
+  column_band = Int(@columns.band_of[column])
+  column_before = @columns.befores[column_band]
+  column_in_tile = u8(column - column_before)
+  var row_band = Int(@rows.band_of[row])
+  var row_in_tile = u8(row - @rows.befores[row_band])
+  loop {
+    if find(row_band * @columns.befores.size + column_band, column_in_tile, row_in_tile)
+        is some(run) {
+      run_row = @rows.befores[row_band] + run.row
+      if run_row < row { return layout.first_cut_code(:rip) + run_row }
+      if run.first == 0 or run.first == column_in_tile { return run.code }
+      return layout.first_cut_code(:crosscut) + column_before + run.first
+    }
+
+    if row_band == 0 { return layout.first_cut_code(:rip) }
+    row_band -= 1
+    row_in_tile = max_band
+  }
+}
