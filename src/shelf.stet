@@ -1,0 +1,301 @@
+// The best plans of one strip of the table, and the search for pairs of them that are worth
+// joining.
+//
+// Sizes here are *positions*: a side with one kerf added, in steps of the largest unit that
+// measures every part. So the positions of two pieces add up to that of the piece that they're cut
+// from.
+// *Along* is the direction in which they add, and *across* is the other, in which a strip is a few
+// positions wide and a pair needs only the larger of its two.
+//
+// A *lead* is a piece that can't be divided along the strip without loss. The shortest best cut of
+// any piece gives a lead, and leaves a piece whose own cut is no shorter. Few such pairs beat the
+// plans that are known already. To find those, each piece has a *waste*: its position, less what
+// its value would need at the best part's rate. Wastes add too, and once the least in a block has
+// been taken off they fit in a byte, so one lead is tried against 64 pieces at once. That test
+// never turns down a pair that matters, and the few that pass it are checked exactly.
+import masks
+
+pub const max_band = 255
+
+// The positions along a strip are solved in bands of this size. It's no more than any part's
+// position, so both halves of a piece are in earlier bands than the piece.
+pub type BandSize = Int where 1 <= it <= max_band
+
+// `across` counts from the start of its band. `limit` is a `limit_for` its shortest best cut.
+pub data Piece { value: u32, position: u16, across: u8, limit: u8 }
+
+pub const lead_limit = u8(255)
+
+// A rough size for a cut. Rounding only lets a few needless pairs through.
+pub inline fn limit_for(cut: u16) -> u8 { u8(min(cut >> 4, lead_limit - 1)) }
+
+// A plan for a cell of the tile that's being solved. `cut` is the position of its lead.
+pub data Offer { value: u32, cut: u16, along: u8, across: u8 }
+
+// For each position of a band, the value to beat. It's larger than a band, so any byte can index
+// it.
+pub type Values = [u32; 256]
+
+const lanes = 64
+
+// Up to 64 pieces of one band. Their wastes are counted from `least_waste`.
+type Block { leads: u64, first: u32, least_waste: i32, count: u8, least_lead_waste: u8 }
+
+// A lead, and a bit for each piece from `far` on that passed the rough test with it.
+type Hit { mask: u64, lead: u32, far: u32 }
+
+// Space that one search after another can use.
+pub type Scratch { hits: List<Hit> = [], pub readonly effort: Int = 0 }
+
+pub fn Scratch.new() -> Scratch { Scratch {} }
+
+pub type Shelf {
+  band: BandSize,
+  gauge: Gauge,
+  pieces: List<Piece> = [],
+  blocks: List<Block> = [],
+  band_starts: List<u32> = [0],  // for each band, its first block
+
+  // For each block, its pieces' wastes, then their places in the band, and then their limits. A
+  // vector is loaded whole, so there's padding at the end.
+  lane_bytes: List<u8> = List.filled(lanes, u8(0)),
+}
+
+// Measures waste, in units of which a band has about 256 to 512.
+type Gauge {
+  per_position: Int where 1 <= it <= 256,
+  per_cent: u32,  // times 2 to the power of `shift`
+  shift: Int where 0 <= it < 64,
+}
+
+// Rounding down makes the wastes of two pieces add up to that of their sum, or one more.
+inline fn Gauge.waste(self, place: u8, value: u32) -> Int {
+  Int(place) * @per_position - Int((u64(value) * u64(@per_cent)) >> (@shift + 1))
+}
+
+// No piece in the strip may be worth more than `cents_per_position` for each position along it.
+pub fn Shelf.new(band: BandSize, cents_per_position: F64) -> Shelf {
+  per_position = 256.ceil_div(band)
+  var per_cent = 2.0 * F64(per_position) / cents_per_position, shift = 0
+  while per_cent < F64(1 << 30) and shift < 62 {
+    per_cent *= 2.0
+    shift += 1
+  }
+
+  // A lower rate than the true one would only make the test less sharp.
+  gauge = Gauge { per_position, per_cent: u32(per_cent.to_int_clamped(0, 1 << 31)), shift }
+  Shelf { band, gauge }
+}
+
+// Adds a piece of the band that's being solved.
+pub inline fn Shelf.add(edit self, piece: Piece) { @pieces.push(piece) }
+
+// Makes the pieces that have been added ready to search, and moves on to the next band.
+pub simd fn Shelf.close_band(edit self) {
+  origin = (@band_starts.size - 1) * @band
+  gauge = @gauge
+  var first = (@lane_bytes.size - lanes) / 3
+  while first < @pieces.size {
+    count = min(@pieces.size - first, lanes)
+    var places = [u8(0); lanes], limits = [u8(0); lanes], full_wastes = [0; lanes]
+    var least = Int.max_value()
+    for k, piece in @pieces[first..first + count] {
+      places[k] = u8(piece.position - origin)
+      limits[k] = piece.limit
+      full_wastes[k] = gauge.waste(places[k], piece.value)
+      least = min(least, full_wastes[k])
+    }
+
+    var wastes = [u8(0); lanes], least_lead_waste = u8(255)
+    for k in 0..lanes { wastes[k] = u8((full_wastes[k] - least).clamp(0, 255)) }
+    for k in 0..lanes {
+      least_lead_waste =
+        min(least_lead_waste, if limits[k] == lead_limit { wastes[k] } else { 255 })
+    }
+
+    @lane_bytes.grow_by(3 * count, 0)
+    edit bytes = @lane_bytes[3 * first..]
+    bytes[..lanes].copy_from(wastes)
+    bytes[count..count + lanes].copy_from(places)
+    bytes[2 * count..2 * count + lanes].copy_from(limits)
+    @blocks.push(Block {
+      leads: masks.bitmask_x64(k => limits[k] == lead_limit),
+      first: u32(first),
+      least_waste: i32(least + origin * gauge.per_position),
+      count: u8(count),
+      least_lead_waste,
+    })
+
+    first += count
+  }
+
+  @band_starts.push(u32(@blocks.size))
+}
+
+// Adds an offer for each pair that ends in the first `size` positions of the band that's being
+// solved, and beats the value there.
+pub fn Shelf.search(
+  self,
+  to_beat: Values,
+  size: BandSize,
+  edit scratch: Scratch,
+  edit offers: List<Offer>,
+) {
+  hit_count = @find_hits(to_beat, size, edit scratch)
+  @check_hits(to_beat, size, edit scratch, hit_count, edit offers)
+}
+
+inline fn lanes_at(bytes: [u8], at: Size) -> [u8; lanes] {
+  var row = [u8(0); lanes]
+  from = bytes[at..at + lanes]
+  for k in 0..lanes { row[k] = from[k] }
+  row
+}
+
+// Returns the most that a pair may waste anywhere in the band, and for each four positions, how
+// much less than that it may waste there.
+inline fn Shelf.allowances(self, to_beat: Values, size: BandSize) -> (Int, [u8; lanes]) {
+  nothing = -(1 << 40)
+  gauge = @gauge
+  var wastes = [0; 256], groups = [0; lanes], most = nothing, shortfalls = [u8(0); lanes]
+  for k in 0..256 {
+    wastes[k] = if k < size { gauge.waste(u8(k), to_beat[k]) } else { nothing }
+  }
+
+  for k in 0..lanes {
+    groups[k] =
+      max(max(wastes[4 * k], wastes[4 * k + 1]), max(wastes[4 * k + 2], wastes[4 * k + 3]))
+  }
+
+  for k in 0..lanes { most = max(most, groups[k]) }
+  for k in 0..lanes { shortfalls[k] = u8((most - groups[k]).clamp(0, 255)) }
+  (most + (@band_starts.size - 1) * @band * gauge.per_position + 1, shortfalls)
+}
+
+// The rough test. Returns the number of hits that it left in `scratch`.
+simd fn Shelf.find_hits(self, to_beat: Values, size: BandSize, edit scratch: Scratch) -> Size {
+  (most_waste, shortfalls) = @allowances(to_beat, size)
+  target = @band_starts.size - 1
+  bytes = @lane_bytes[..]
+  blocks = @blocks[..]
+  starts = @band_starts[..]
+  band = u8(@band)
+  var hit_count = 0, effort = 0
+
+  // A lead in band b pairs with a piece in band `target - b`, or in the one before if their places
+  // add up to more than a band.
+  for lead_band in 1..=target / 2 {
+    limit = limit_for(u16(lead_band * @band))
+    carry_end = Int(starts[target - lead_band])
+    far_start = Int(starts[max(lead_band, target - lead_band - 1)])
+    far_end = Int(starts[target - lead_band + 1])
+    for leads in blocks[starts[lead_band]..starts[lead_band + 1]] {
+      if leads.leads == 0 { continue }
+      lead_wastes = lanes_at(bytes, 3 * Int(leads.first))
+      lead_places = lanes_at(bytes, 3 * Int(leads.first) + leads.count)
+      for far in far_start..far_end {
+        fars = blocks[far]
+        room = most_waste - leads.least_waste - fars.least_waste
+        effort += 1
+        if room < leads.least_lead_waste { continue }
+
+        // A byte's 255 stands for any waste from there up.
+        low_room = u8(min(room, 255))
+        high_room = u8(min(room - low_room, 255))
+        var rooms = [u8(0); lanes]
+        for k in 0..lanes {
+          rooms[k] = low_room.saturating_sub(lead_wastes[k]).saturating_add(high_room)
+        }
+
+        var waiting = leads.leads & masks.bitmask_x64(k => lead_wastes[k] <= low_room)
+
+        wastes = lanes_at(bytes, 3 * Int(fars.first))
+        places = lanes_at(bytes, 3 * Int(fars.first) + fars.count)
+        limits = lanes_at(bytes, 3 * Int(fars.first) + 2 * Int(fars.count))
+        eligible =
+          masks.bitmask_x64(k => limits[k] >= limit) & (~u64(0) >> ((lanes - fars.count) & 63))
+
+        // Places are taken modulo 256, where taking off a carry may go below 0.
+        must_carry = if far < carry_end { ~u64(0) } else { u64(0) }
+        var carry_from = [u8(0); lanes], shifted = [u8(0); lanes]
+        for k in 0..lanes {
+          carry_from[k] = band -% places[k]
+          shifted[k] = places[k] -% (band & u8.wrap(must_carry))
+        }
+
+        if scratch.hits.size < hit_count + lanes {
+          scratch.hits.grow_by(1024, Hit { mask: 0, lead: 0, far: 0 })
+        }
+
+        edit hits = scratch.hits[hit_count..hit_count + lanes]
+        var found = 0
+        while waiting != 0 {
+          lead = waiting.trailing_zeros() & 63
+          waiting = masks.clear_first_set_bit(waiting)
+          place = lead_places[lead]
+          allowed = rooms[lead]
+          var needs = [u8(0); lanes]
+          for k in 0..lanes {
+            needs[k] = shortfalls[Int((shifted[k] +% place) >> 2)].saturating_add(wastes[k])
+          }
+
+          in_band = masks.bitmask_x64(k => place < carry_from[k]) ^ must_carry
+          mask = masks.bitmask_x64(k => needs[k] <= allowed) & in_band & eligible
+          hits[found] = Hit { mask, lead: leads.first + u32(lead), far: fars.first }
+          found += Int(mask != 0)
+        }
+
+        hit_count += found
+      }
+    }
+  }
+
+  scratch.effort += 4 * effort
+  hit_count
+}
+
+// The exact test. Each round takes one pair from every hit, so that nothing has to branch.
+simd fn Shelf.check_hits(
+  self,
+  to_beat: Values,
+  size: BandSize,
+  edit scratch: Scratch,
+  hit_count: Size,
+  edit offers: List<Offer>,
+) {
+  origin = (@band_starts.size - 1) * @band
+  pieces = @pieces[..]
+  var count = hit_count, offer_count = offers.size
+  while count > 0 {
+    scratch.effort += count
+    offers.grow_to(offer_count + count, Offer { value: 0, cut: 0, along: 0, across: 0 })
+    edit hits = scratch.hits[..count]
+    edit out = offers[..]
+    var kept = 0
+    for index in 0..hits.size {
+      Hit { mask, lead: lead_index, far: first_far } = copy hits[index]
+      lead = pieces[lead_index]
+      far = pieces[Int(first_far) + mask.trailing_zeros()]
+      along = u8(Int(lead.position) + far.position - origin)
+      value = lead.value + far.value
+      out[offer_count] = Offer {
+        value,
+        cut: lead.position,
+        along,
+        across: max(lead.across, far.across),
+      }
+
+      offer_count += Int(
+        (value > to_beat[along]) & (limit_for(lead.position) <= far.limit) & (along < size)
+      )
+
+      rest = masks.clear_first_set_bit(mask)
+      hits[kept] = Hit { mask: rest, lead: lead_index, far: first_far }
+      kept += Int(rest != 0)
+    }
+
+    count = kept
+  }
+
+  offers.truncate(offer_count)
+}
