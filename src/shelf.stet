@@ -32,9 +32,8 @@ pub inline fn limit_for(cut: u16) -> u8 { u8(min(cut >> 4, lead_limit - 1)) }
 // A plan for a cell of the tile that's being solved. `cut` is the position of its lead.
 pub data Offer { value: u32, cut: u16, along: u8, across: u8 }
 
-// For each position of a band, the value to beat. It's larger than a band, so any byte can index
-// it.
-pub type Values = [u32; 256]
+// A value for each position of a band. Any byte can index it, with room for a vector after that.
+pub type Values = [u32; 288]
 
 const lanes = 64
 
