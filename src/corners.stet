@@ -12,6 +12,20 @@ pub data PackedTile { run_count: u16 = 0, bytes: List<u8> = [] }
 // Totals for the tiles that have been solved.
 pub data Progress { cells: Int = 0, runs: Int = 0, effort: Int = 0 }
 
+fn cell_count(layout: Layout) -> Int { layout.column_count() * layout.row_count() }
+
+// A tile takes as long to start as some hundreds of cells take to solve one by one.
+pub fn is_worth_trying(layout: Layout, grid: Grid) -> Bool {
+  cell_count(layout) >= 400 * grid.lengths.band_count() * grid.widths.band_count()
+}
+
+// Whether the corners are few enough to take less time and memory than visiting every size would.
+// The allowance lets a hard start pass, and bounds the work that's lost by giving up.
+pub fn Progress.is_paying(self, layout: Layout) -> Bool {
+  cells = @cells + cell_count(layout) / 64
+  @runs <= cells / 6 and @effort <= 16 * cells
+}
+
 // Returns the tiles along each band of rows in turn, or none if `may_go_on`, which is asked after
 // each diagonal, says to give up.
 pub fn solve<E>(

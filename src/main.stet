@@ -48,7 +48,7 @@ fn build(parts_file: cli.File, options: Build) {
   lengths = (layout.column_count() - 1).with_noun("length", "lengths")
   widths = (layout.row_count() - 1).with_noun("width", "widths")
   megabytes = table_file.rows_size(layout).ceil_div(1_000_000)
-  io.write_stdout("Solving {lengths} by {widths}, for a table of about {megabytes} MB\n")
+  io.write_stdout("Solving {lengths} by {widths}, for a table of up to about {megabytes} MB\n")
 
   table_file.build(options.out.path(), layout) catch TooValuable {} {
     limit = units.money_text(units.max_value)
@@ -59,7 +59,7 @@ fn build(parts_file: cli.File, options: Build) {
 }
 
 fn plan(path: Path, offcut: Dimensions?) -> u8 {
-  table = table_file.open(path)
+  var table = table_file.open(path)
   if offcut is some(size) {
     answers.print_plan(table, size) catch Mistake { message } { fail Failure { message } }
     return 0
@@ -71,6 +71,7 @@ fn plan(path: Path, offcut: Dimensions?) -> u8 {
     )
   }
 
+  table.load()
   if answers.print_each_line(table) == 0 { 0 } else { 1 }
 }
 

@@ -19,7 +19,7 @@ test "build says how large the table is, and which parts can't be made" with sce
   with_tool(() => {
     write_file("two.csv", "{header}tile,100,100,1,any\nrail,50,400,1,length\n")
     expect run_command("build two.csv --largest 400x250 --kerf 3 -o t") == CommandResult {
-      stdout: "Solving 3 lengths by 2 widths, for a table of about 1 MB\n",
+      stdout: "Solving 3 lengths by 2 widths, for a table of up to about 1 MB\n",
       stderr: "offcut: rail doesn't fit in 400 x 250, so no plan will make it\n",
     }
 

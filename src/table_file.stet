@@ -1,68 +1,122 @@
-// A solved table on disk. A plan reads only the rows that it needs, so a large table is as quick to
-// use as a small one. Numbers are little-endian.
+// A solved table on disk. A plan reads only the rows or tiles that it needs, so a large table is as
+// quick to use as a small one. Numbers are little-endian.
 //
-//   8 bytes    "OFFCUTS1"
+//   8 bytes    "OFFCUTS1" for a table of whole rows, or "OFFCUTS2" for one of tiles
 //   4 bytes    the size of the header
-//   header     the shop and the two bit vectors
+//   header     the shop and the two bit vectors, and for tiles, their sizes and numbers of runs
 //   4 bytes    the header's CRC-32
 //   each row   its packed codes, padded to a whole byte, and then 4 bytes of CRC-32
+//   or tile    its packed runs (see tiles.stet), and then 4 bytes of CRC-32
 import bytes { Bytes }
 import crc
 import io
 import tasks
 import ./axis { Axis }
+import ./corners { PackedTile }
+import ./grid { Grid }
 import ./layout { Layout, Shop }
 import ./packed
 import ./plan { Misfit, Plan }
 import ./planner
 import ./solver
+import ./tiles { Bands, Tiling }
 import ./units { Dimensions }
 
 const magic = "OFFCUTS1"
+const tiled_magic = "OFFCUTS2"
 const header_start = 12
 const checksum_size = 4
 
 data Header { shop: Shop, lengths: List<u32>, widths: List<u32> }
 
+data TiledHeader {
+  header: Header,
+  column_bands: List<u8>,
+  row_bands: List<u8>,
+  run_counts: List<u16>,
+}
+
 Header is Bytes { is_saved = true }
+TiledHeader is Bytes { is_saved = true }
 
 pub table BadTable | message: Str {
   not_a_table      | "it isn't a table of cutting plans"
   damaged          | "the table is damaged, so build it again"
 }
 
-// A row's checksum also depends on its place and its header, so a stray row doesn't pass.
-fn row_checksum(header_checksum: u32, row: Size, codes: [u8]) -> u32 {
-  crc.crc32(header_checksum ^ u32(row), codes)
+// A record is a row or a tile. Its checksum also depends on its place and its header, so a stray
+// one doesn't pass.
+fn record_checksum(header_checksum: u32, number: Size, contents: [u8]) -> u32 {
+  crc.crc32(header_checksum ^ u32(number), contents)
 }
 
 fn row_size(layout: Layout) -> Size {
   packed.byte_size(layout.column_count(), layout.code_width()) + checksum_size
 }
 
-// The bytes in all the rows, which are most of the file.
+// The bytes in all the rows. A table is only saved as tiles if those take less.
 pub fn rows_size(layout: Layout) -> Size { layout.row_count() * row_size(layout) }
 
 // Solves the table and saves it. If that fails, any earlier file is kept.
 pub fn build(path: Path, layout: Layout) {
-  header = bytes.encode(Header {
-    shop: layout.shop,
-    lengths: layout.lengths.words(),
-    widths: layout.widths.words(),
+  if Grid.of(layout) is some(grid) and corners.is_worth_trying(layout, grid) {
+    solved = corners.solve(layout, grid, progress => {
+      stop_if_canceled(path)
+      progress.is_paying(layout)
+    })
+
+    if solved is some(all)
+        and all.sum(tile => tile.bytes.size + checksum_size) < rows_size(layout) {
+      return save_tiles(path, layout, grid, all)
+    }
+  }
+
+  build_rows(path, layout)
+}
+
+// Solving never waits, so this is where it learns of Ctrl-C.
+fn stop_if_canceled(path: Path) {
+  if not tasks.yield_now() { fail io.error(path, :canceled) }
+}
+
+fn header_of(layout: Layout) -> Header {
+  Header { shop: layout.shop, lengths: layout.lengths.words(), widths: layout.widths.words() }
+}
+
+fn framed(kind: Str, header: [u8]) -> List<u8> {
+  concat([kind, u32(header.size).le_bytes(), header, crc.crc32(0, header).le_bytes()])
+}
+
+fn build_rows(path: Path, layout: Layout) {
+  header = bytes.encode(header_of(layout))
+  header_checksum = crc.crc32(0, header)
+  io.save_with(path, add => {
+    add(framed(magic, header))
+    var row = 0
+    solver.solve(layout, add_row: codes => {
+      add(codes)
+      add(record_checksum(header_checksum, row, codes).le_bytes())
+      row += 1
+      stop_if_canceled(path)
+    })
+  })
+}
+
+fn save_tiles(path: Path, layout: Layout, grid: Grid, solved: [PackedTile]) {
+  header = bytes.encode(TiledHeader {
+    header: header_of(layout),
+    column_bands: grid.lengths.band_sizes(),
+    row_bands: grid.widths.band_sizes(),
+    run_counts: solved.map(tile => tile.run_count),
   })
 
   header_checksum = crc.crc32(0, header)
   io.save_with(path, add => {
-    add(concat([magic, u32(header.size).le_bytes(), header, header_checksum.le_bytes()]))
-    var row = 0
-    solver.solve(layout, add_row: codes => {
-      add(codes)
-      add(row_checksum(header_checksum, row, codes).le_bytes())
-      row += 1
-
-      // Solving never waits, so this is where it learns of Ctrl-C.
-      if not tasks.yield_now() { fail io.error(path, :canceled) }
-    })
+    add(framed(tiled_magic, header))
+    for number, tile in solved {
+      add(tile.bytes)
+      add(record_checksum(header_checksum, number, tile.bytes).le_bytes())
+    }
   })
 }
 
@@ -70,50 +124,133 @@ pub type TableFile {
   pub readonly layout: Layout,
   file: io.File,
   header_checksum: u32,
-  rows_start: Size,
+  records_start: Size,
+  tiled: Tiled?,
+  loaded: List<u8>? = none,  // all the tiles, checked and then padded
+}
+
+// `start` is counted from the first tile.
+type Place { start: Size, run_count: u16 }
+
+type Tiled { tiling: Tiling, code_width: packed.Width, places: List<Place>, size: Size }
+
+fn Tiled.record_size(self, number: Size) -> Size {
+  tiles.byte_size(@places[number].run_count, @code_width) + checksum_size
 }
 
 pub fn open(path: Path) -> TableFile {
   file = io.open(path)
   start = file.read_exact(0, header_start) else fail BadTable.not_a_table
-  if not start.starts_with(magic) { fail BadTable.not_a_table }
+  is_tiled = start.starts_with(tiled_magic)
+  if not is_tiled and not start.starts_with(magic) { fail BadTable.not_a_table }
 
   header_size = Int(start.load_le32(magic.size))
-  rows_start = header_start + header_size + checksum_size
-  if rows_start > file.size() { fail BadTable.damaged }
+  records_start = header_start + header_size + checksum_size
+  if records_start > file.size() { fail BadTable.damaged }
   checked = file.read_exact(header_start, header_size + checksum_size) else fail BadTable.damaged
   header_checksum = crc.crc32(0, checked[..header_size])
   if header_checksum != checked.load_le32(header_size) { fail BadTable.damaged }
 
-  layout = read_header(checked[..header_size]) else fail BadTable.damaged
-  if file.size() != rows_start + rows_size(layout) { fail BadTable.damaged }
-  TableFile { layout, file, header_checksum, rows_start }
+  (layout, tiled) = read_header(checked[..header_size], is_tiled) else fail BadTable.damaged
+  if file.size() != records_start + (tiled?.size else rows_size(layout)) { fail BadTable.damaged }
+  TableFile { layout, file, header_checksum, records_start, tiled }
 }
 
-fn read_header(encoded: [u8]) -> Layout? {
-  header = try bytes.try_decode<Header>(encoded)
+fn read_header(encoded: [u8], is_tiled: Bool) -> (Layout, Tiled?)? {
+  if not is_tiled {
+    return (try layout_of(try bytes.try_decode<Header>(encoded)), none)
+  }
+
+  header = try bytes.try_decode<TiledHeader>(encoded)
+  layout = try layout_of(header.header)
+  tiling = Tiling {
+    columns: try Bands.of(header.column_bands, layout.column_count()),
+    rows: try Bands.of(header.row_bands, layout.row_count()),
+  }
+
+  if header.run_counts.size != tiling.tile_count() { return none }
+  var tiled = Tiled { tiling, code_width: layout.code_width(), places: [], size: 0 }
+  for number, run_count in header.run_counts {
+    tiled.places.push(Place { start: tiled.size, run_count })
+    tiled.size += tiled.record_size(number)
+  }
+
+  (layout, tiled)
+}
+
+fn layout_of(header: Header) -> Layout? {
   lengths = try Axis.from_words(header.lengths, header.shop.largest.length)
   widths = try Axis.from_words(header.widths, header.shop.largest.width)
   Layout { shop: header.shop, lengths, widths }
 }
 
-fn TableFile.read_row(self, row: Size) -> List<u8> {
-  size = row_size(@layout)
-  var codes = @file.read_exact(@rows_start + row * size, size) else fail BadTable.damaged
-  checksum = codes.load_le32(size - checksum_size)
-  codes.truncate(size - checksum_size)
-  if checksum != row_checksum(@header_checksum, row, codes) { fail BadTable.damaged }
-  codes
+fn TableFile.is_sound(self, number: Size, record: [u8]) -> Bool {
+  end = record.size - checksum_size
+  record.load_le32(end) == record_checksum(@header_checksum, number, record[..end])
+}
+
+fn TableFile.read_record(self, number: Size, start: Size, size: Size) -> List<u8> {
+  record = @file.read_exact(@records_start + start, size) else fail BadTable.damaged
+  if not @is_sound(number, record) { fail BadTable.damaged }
+  record
+}
+
+// Reads all the tiles at once, ahead of many plans. If any is damaged, they're left to be read one
+// by one, so that only a plan that needs that one is refused. Whole rows are too large to load.
+pub fn TableFile.load(edit self) {
+  tiled = @tiled else return
+  var contents = List.filled(tiled.size + tiles.padding, u8(0))
+  if @file.read_at(@records_start, edit contents[..tiled.size]) < tiled.size { return }
+  for number, place in tiled.places {
+    if not @is_sound(number, contents[place.start..place.start + tiled.record_size(number)]) {
+      return
+    }
+  }
+
+  @loaded = contents
 }
 
 pub fn TableFile.best_plan(self, offcut: Dimensions) -> Plan {
   require offcut.fits_in(@layout.shop.largest)
 
-  var rows = Map<Size, List<u8>>()
-  planner.best_plan(@layout, offcut, (column, row) => {
-    if not rows.has(row) { rows[row] = @read_row(row) }
-    packed.get(rows[row], @layout.code_width(), column)
-  }) catch Misfit {} {
+  {
+    tiled = @tiled else return @plan_from_rows(offcut)
+    loaded = @loaded else return @plan_from_tiles(tiled, offcut)
+    @plan_from_memory(tiled, loaded, offcut)
+  } catch Misfit {} {
     fail BadTable.damaged
   }
+}
+
+fn TableFile.plan_from_rows(self, offcut: Dimensions) -> Plan {
+  var rows = Map<Size, List<u8>>()
+  size = row_size(@layout)
+  planner.best_plan(@layout, offcut, (column, row) => {
+    if not rows.has(row) { rows[row] = @read_record(row, row * size, size) }
+    packed.get(rows[row], @layout.code_width(), column)
+  })
+}
+
+fn TableFile.plan_from_tiles(self, tiled: Tiled, offcut: Dimensions) -> Plan {
+  var seen = Map<Size, List<u8>>()
+  planner.best_plan(@layout, offcut, (column, row) => {
+    tiled.tiling.code_at(@layout, column, row, (number, x, y) => {
+      Place { start, run_count } = tiled.places[number]
+      if not seen.has(number) {
+        seen[number] =
+          @read_record(number, start, tiled.record_size(number)) + [u8(0); tiles.padding]
+      }
+
+      tiles.find_run(seen[number], run_count, tiled.code_width, x, y)
+    })
+  })
+}
+
+fn TableFile.plan_from_memory(self, tiled: Tiled, loaded: [u8], offcut: Dimensions) -> Plan {
+  planner.best_plan(@layout, offcut, (column, row) => {
+    tiled.tiling.code_at(@layout, column, row, (number, x, y) => {
+      Place { start, run_count } = tiled.places[number]
+      tiles.find_run(loaded[start..], run_count, tiled.code_width, x, y)
+    })
+  })
 }

@@ -5,22 +5,47 @@ with Fs, Disk, FileInfo, FileControl = FakeDisk.new()
 
 const panel = Dimensions { length: 40, width: 30 }
 
-fn saved_table() -> List<u8> {
-  build("t", Layout(model.competitive_shop(1, 6, panel)))
+type Kind = rows | tiles
+
+// A table that's this small would always be saved as rows.
+fn build_as(kind: Kind, layout: Layout) {
+  if kind is :tiles and Grid.of(layout) is some(grid) {
+    solved = corners.solve(layout, grid, _ => true) else panic("it wasn't told to give up")
+    save_tiles("t", layout, grid, solved)
+  } else {
+    build_rows("t", layout)
+  }
+}
+
+fn saved_table(kind: Kind) -> List<u8> {
+  build_as(kind, Layout(model.competitive_shop(1, 6, panel)))
   io.read("t")
 }
 
-// The offcuts' first steps are in every row between them.
-fn plan_every_width(contents: [u8]) -> List<Int> {
+// The offcuts' first steps are in every row and every tile between them.
+fn plan_every_width(contents: [u8], is_loaded: Bool = false) -> List<Int> {
   io.save("t", contents)
-  table = open("t")
-  List.filled_by(panel.width, i => table.best_plan(Dimensions { ..panel, width: i + 1 }).value())
+  var table = open("t"), values = List<Int>()
+  if is_loaded { table.load() }
+  for width in 1..=panel.width {
+    for length in lengths_to_try(table) {
+      values.push(table.best_plan(Dimensions { length, width }).value())
+    }
+  }
+
+  values
 }
 
-test "a saved table gives the best plans" (small: SmallShop) {
+// No part is under 6, so neither is a band.
+fn lengths_to_try(table: TableFile) -> List<units.Side> {
+  if table.tiled is none { [panel.length] } else { [1, 7, 13, 19, 25, 31, 37, panel.length] }
+}
+
+test "a saved table gives the best plans" (small: SmallShop, kind: Kind, is_loaded: Bool) {
   shop = small.shop()
-  build("t", Layout(shop))
-  table = open("t")
+  build_as(kind, Layout(shop))
+  var table = open("t")
+  if is_loaded { table.load() }
   expect table.layout == Layout(shop)
 
   best = model.best_values(shop)
@@ -31,21 +56,22 @@ test "a saved table gives the best plans" (small: SmallShop) {
 }
 
 test "a change to any byte is noticed" {
-  contents = saved_table()
-  expect plan_every_width(contents).size == panel.width
+  (kind, is_loaded) = each((Kind.rows, false), (Kind.tiles, false), (Kind.tiles, true))
+  contents = saved_table(kind)
+  expect plan_every_width(contents, is_loaded).size == panel.width * lengths_to_try(open("t")).size
   for at in 0..contents.size {
     var changed = copy contents
     changed[at] ^= u8(1) << (at % 8)
     if at < magic.size {
-      expect plan_every_width(changed) fails BadTable.not_a_table
+      expect plan_every_width(changed, is_loaded) fails BadTable.not_a_table
     } else {
-      expect plan_every_width(changed) fails BadTable.damaged
+      expect plan_every_width(changed, is_loaded) fails BadTable.damaged
     }
   }
 }
 
 test "a table that's cut short or too long isn't opened" {
-  contents = saved_table()
+  contents = saved_table(each(Kind.all))
   for size in 0..contents.size {
     io.save("t", contents[..size])
     if size < header_start {
@@ -60,9 +86,47 @@ test "a table that's cut short or too long isn't opened" {
 }
 
 test "a sound row in the wrong place is noticed" {
-  var contents = saved_table()
+  var contents = saved_table(:rows)
   size = row_size(open("t").layout)
   last = contents.size - size
   contents.copy_items(last - size, last, size)
   expect plan_every_width(contents) fails BadTable.damaged
+}
+
+test "a table that's taken for the other kind is refused" {
+  var contents = saved_table(each(Kind.all))
+  contents[magic.size - 1] ^= '1' ^ '2'
+  expect plan_every_width(contents) fails BadTable.damaged
+}
+
+test "a table is saved as tiles if its corners are few, and as rows if they're many" {
+  var shop = model.competitive_shop(1, 30, Dimensions { length: 700, width: 600 })
+
+  // With one part worth far more than the rest, few mixtures can compete.
+  shop.parts[0].value *= 5
+  build("t", Layout(shop))
+  expect io.read("t").starts_with(tiled_magic) and io.read("t").size < rows_size(Layout(shop))
+
+  for edit part in shop.parts {
+    part.value = units.Value((part.size.length + shop.kerf) * (part.size.width + shop.kerf))
+  }
+
+  layout = Layout(shop)
+  expect Grid.of(layout) is some(grid) and corners.is_worth_trying(layout, grid)
+  build("t", layout)
+  expect io.read("t").starts_with(magic)
+}
+
+// The program wrote this before it had tiles, from the example's list.
+const old_table: [u8] = embed "../test/old.table"
+
+test "an old table still opens, and gives the plans that a new one does" {
+  io.save("old", old_table)
+  old_file = open("old")
+  build_as(:tiles, old_file.layout)
+  new_file = open("t")
+  for i in 1..=60 {
+    offcut = Dimensions { length: 100 * i, width: 4000 - 50 * i }
+    expect old_file.best_plan(offcut) == new_file.best_plan(offcut)
+  }
 }
