@@ -173,10 +173,15 @@ inline fn Shelf.allowances(self, to_beat: Values, size: BandSize) -> (Int, [u8; 
 
 // The rough test. Returns the number of hits that it left in `scratch`.
 simd fn Shelf.find_hits(self, to_beat: Values, size: BandSize, edit scratch: Scratch) -> Size {
+  // A shelf has seldom stayed in the cache since its last search.
+  for at in 0..@blocks.size by 2 { @blocks.prefetch(at) }
+  for at in 0..@lane_bytes.size by 64 { @lane_bytes.prefetch(at) }
+
   (most_waste, shortfalls) = @allowances(to_beat, size)
   target = @band_starts.size - 1
   bytes = @lane_bytes[..]
   blocks = @blocks[..]
+  pieces = @pieces[..]
   starts = @band_starts[..]
   band = u8(@band)
   var hit_count = 0, effort = 0
@@ -242,6 +247,8 @@ simd fn Shelf.find_hits(self, to_beat: Values, size: BandSize, edit scratch: Scr
           mask = masks.bitmask_x64(k => needs[k] <= allowed) & in_band & eligible
           hits[found] = Hit { mask, lead: leads.first + u32(lead), far: fars.first }
           found += Int(mask != 0)
+          pieces.prefetch(Int(leads.first) + lead)
+          pieces.prefetch(Int(fars.first) + mask.trailing_zeros())
         }
 
         hit_count += found
