@@ -35,6 +35,13 @@ pub data Offer { value: u32, cut: u16, along: u8, across: u8 }
 // A value for each position of a band. Any byte can index it, with room for a vector after that.
 pub type Values = [u32; 288]
 
+// Zeros, up to the end of the table.
+pub fn no_values(size: BandSize) -> Values {
+  var values: Values = [u32.max_value(); 288]
+  values[..size].fill(0)
+  values
+}
+
 const lanes = 64
 
 // Up to 64 pieces of one band. Their wastes are counted from `least_waste`.
@@ -131,8 +138,8 @@ pub simd fn Shelf.close_band(edit self) {
   @band_starts.push(u32(@blocks.size))
 }
 
-// Adds an offer for each pair that ends in the first `size` positions of the band that's being
-// solved, and beats the value there.
+// Adds an offer for each pair that ends in the band that's being solved, and beats the value there.
+// The table may end after `size` positions of it, and the values past those must be unbeatable.
 pub fn Shelf.search(
   self,
   to_beat: Values,
@@ -141,7 +148,7 @@ pub fn Shelf.search(
   edit offers: List<Offer>,
 ) {
   hit_count = @find_hits(to_beat, size, edit scratch)
-  @check_hits(to_beat, size, edit scratch, hit_count, edit offers)
+  @check_hits(to_beat, edit scratch, hit_count, edit offers)
 }
 
 inline fn lanes_at(bytes: [u8], at: Size) -> [u8; lanes] {
@@ -189,7 +196,7 @@ simd fn Shelf.find_hits(self, to_beat: Values, size: BandSize, edit scratch: Scr
   // A lead in band b pairs with a piece in band `target - b`, or in the one before if their places
   // add up to more than a band.
   for lead_band in 1..=target / 2 {
-    limit = limit_for(u16(lead_band * @band))
+    lead_origin = u16(lead_band * @band)
     carry_end = Int(starts[target - lead_band])
     far_start = Int(starts[max(lead_band, target - lead_band - 1)])
     far_end = Int(starts[target - lead_band + 1])
@@ -197,6 +204,11 @@ simd fn Shelf.find_hits(self, to_beat: Values, size: BandSize, edit scratch: Scr
       if leads.leads == 0 { continue }
       lead_wastes = lanes_at(bytes, 3 * Int(leads.first))
       lead_places = lanes_at(bytes, 3 * Int(leads.first) + leads.count)
+      var lead_cuts = [u8(0); lanes]
+      for k in 0..lanes {
+        lead_cuts[k] = limit_for(lead_origin.saturating_add(u16(lead_places[k])))
+      }
+
       for far in far_start..far_end {
         fars = blocks[far]
         room = most_waste - leads.least_waste - fars.least_waste
@@ -216,8 +228,7 @@ simd fn Shelf.find_hits(self, to_beat: Values, size: BandSize, edit scratch: Scr
         wastes = lanes_at(bytes, 3 * Int(fars.first))
         places = lanes_at(bytes, 3 * Int(fars.first) + fars.count)
         limits = lanes_at(bytes, 3 * Int(fars.first) + 2 * Int(fars.count))
-        eligible =
-          masks.bitmask_x64(k => limits[k] >= limit) & (~u64(0) >> ((lanes - fars.count) & 63))
+        filled = ~u64(0) >> ((lanes - fars.count) & 63)
 
         // Places are taken modulo 256, where taking off a carry may go below 0.
         must_carry = if far < carry_end { ~u64(0) } else { u64(0) }
@@ -238,13 +249,15 @@ simd fn Shelf.find_hits(self, to_beat: Values, size: BandSize, edit scratch: Scr
           waiting = masks.clear_first_set_bit(waiting)
           place = lead_places[lead]
           allowed = rooms[lead]
+          cut = lead_cuts[lead]
           var needs = [u8(0); lanes]
           for k in 0..lanes {
             needs[k] = shortfalls[Int((shifted[k] +% place) >> 2)].saturating_add(wastes[k])
           }
 
           in_band = masks.bitmask_x64(k => place < carry_from[k]) ^ must_carry
-          mask = masks.bitmask_x64(k => needs[k] <= allowed) & in_band & eligible
+          in_order = masks.bitmask_x64(k => cut <= limits[k])
+          mask = masks.bitmask_x64(k => needs[k] <= allowed) & in_band & in_order & filled
           hits[found] = Hit { mask, lead: leads.first + u32(lead), far: fars.first }
           found += Int(mask != 0)
           pieces.prefetch(Int(leads.first) + lead)
@@ -264,7 +277,6 @@ simd fn Shelf.find_hits(self, to_beat: Values, size: BandSize, edit scratch: Scr
 simd fn Shelf.check_hits(
   self,
   to_beat: Values,
-  size: BandSize,
   edit scratch: Scratch,
   hit_count: Size,
   edit offers: List<Offer>,
@@ -291,9 +303,7 @@ simd fn Shelf.check_hits(
         across: max(lead.across, far.across),
       }
 
-      offer_count += Int(
-        (value > to_beat[along]) & (limit_for(lead.position) <= far.limit) & (along < size)
-      )
+      offer_count += Int(value > to_beat[along])
 
       rest = masks.clear_first_set_bit(mask)
       hits[kept] = Hit { mask: rest, lead: lead_index, far: first_far }

@@ -26,7 +26,7 @@ fn expect_plain_offers(seed: u64, band: BandSize, target: Target, rate: F64, spr
   }
 
   size = 1 + rng.below(band)
-  var to_beat: Values = [0; 288], scratch = Scratch(), offers = List<Offer>()
+  var to_beat = no_values(size), scratch = Scratch(), offers = List<Offer>()
   for k in 0..size {
     to_beat[k] = worth(edit rng, target * band + k, rate, spread)
   }

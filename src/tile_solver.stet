@@ -43,8 +43,7 @@ fn shelves_for(grid: Grid, across: Ruler, band: Size, along: Ruler) -> List<Shel
 }
 
 pub fn Columns.new(grid: Grid, band: Size) -> Columns {
-  var values: Values = [0; 288]
-  values[grid.lengths.size_of(band)..].fill(u32.max_value())
+  values = shelf.no_values(grid.lengths.size_of(band))
   Columns { band, shelves: shelves_for(grid, grid.lengths, band, grid.widths), values }
 }
 
@@ -92,7 +91,8 @@ simd fn find_rips(
   rows: Rows,
   edit scratch: Scratch,
 ) -> Chains {
-  var rips = Chains {}, to_beat: Values = [0; 288]
+  size = grid.widths.size_of(rows.band)
+  var rips = Chains {}, to_beat = shelf.no_values(size)
   rips.offers.reserve(4096)
   rips.links.reserve(4096)
   for stretch in rows.entering {
@@ -102,7 +102,7 @@ simd fn find_rips(
   for strip, pieces in columns.shelves {
     link_rips(edit rips, edit to_beat)
     spread_upward(edit to_beat, columns.values[strip << grid.lengths.strip_shift])
-    pieces.search(to_beat, grid.widths.size_of(rows.band), edit scratch, edit rips.offers)
+    pieces.search(to_beat, size, edit scratch, edit rips.offers)
   }
 
   for seed in seeds {
