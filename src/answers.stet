@@ -3,32 +3,36 @@ import cores
 import io
 import ./report { Printer }
 import ./table_file { TableFile }
+import ./tiles { Memo }
 import ./units { Dimensions }
 
 // An offcut that can't be planned, with the message for the user.
 pub data Mistake { message: Text }
 
-fn add_plan(table: TableFile, edit printer: Printer, offcut: Dimensions) {
+// What one core keeps from one plan to the next.
+type Desk { printer: Printer, memo: Memo = Memo(12) }
+
+fn add_plan(table: TableFile, edit desk: Desk, offcut: Dimensions) {
   largest = table.layout.shop.largest
   if not offcut.fits_in(largest) {
     fail Mistake { message: "{offcut} is beyond this table, which goes up to {largest}" }
   }
 
-  printer.add(table.best_plan(offcut))
+  desk.printer.add(table.best_plan(offcut, edit desk.memo))
 }
 
 pub fn print_plan(table: TableFile, offcut: Dimensions) {
-  var printer = Printer(table.layout.shop.parts)
-  add_plan(table, edit printer, offcut)
-  io.write_stdout(printer.take_text())
+  var desk = Desk { printer: Printer(table.layout.shop.parts) }
+  add_plan(table, edit desk, offcut)
+  io.write_stdout(desk.printer.take_text())
 }
 
-fn answer(table: TableFile, edit printer: Printer, line: [u8]) {
+fn answer(table: TableFile, edit desk: Desk, line: [u8]) {
   if line.trim().is_empty() { return }
   typed = line.utf8_lossy()
   offcut = Dimensions.read(typed) else fail Mistake { message: "\"{typed}\" {Dimensions.misfit}" }
-  add_plan(table, edit printer, offcut)
-  printer.add_blank_line()
+  add_plan(table, edit desk, offcut)
+  desk.printer.add_blank_line()
 }
 
 // About a hundred offcuts, whose plans usually fit in a core's own cache.
@@ -85,20 +89,20 @@ type Answers {
 // If the table fails, that line and the rest are left for `print`, so that the failure comes after
 // the plans before it.
 fn answer_batch(table: TableFile, take printer: Printer, batch: [u8]) -> Answers {
-  var mistakes = List<(Size, Mistake)>(), answered = 0
+  var desk = Desk { printer }, mistakes = List<(Size, Mistake)>(), answered = 0
   lines = batch.lines()
   for line in lines {
-    if printer.size() >= most_text_bytes { break }
-    answer(table, edit printer, line) catch e {
+    if desk.printer.size() >= most_text_bytes { break }
+    answer(table, edit desk, line) catch e {
       Mistake(mistake) = e else break
-      mistakes.push((printer.size(), mistake))
+      mistakes.push((desk.printer.size(), mistake))
     }
 
     answered += 1
   }
 
   unanswered = lines[answered..].map(line => line.list())
-  Answers { text: printer.take_text(), mistakes, unanswered }
+  Answers { text: desk.printer.take_text(), mistakes, unanswered }
 }
 
 fn Answers.print(self, table: TableFile, printer: Printer, edit mistake_count: Size) {
@@ -112,13 +116,13 @@ fn Answers.print(self, table: TableFile, printer: Printer, edit mistake_count: S
   io.write_stdout(@text[printed..])
   if @unanswered.is_empty() { return }
 
-  var own_printer = copy printer
+  var desk = Desk { printer }
   for line in @unanswered {
-    answer(table, edit own_printer, line) catch Mistake(mistake) {
+    answer(table, edit desk, line) catch Mistake(mistake) {
       report_mistake(mistake, edit mistake_count)
     }
 
-    io.write_stdout(own_printer.take_text())
+    io.write_stdout(desk.printer.take_text())
   }
 }
 

@@ -25,10 +25,10 @@ fn expect_same_first_steps(shop: Shop, max_band: BandSize) {
     rows: Bands.of(grid.widths.band_sizes(), layout.row_count()) else panic("bands cover it"),
   }
 
-  var row = 0
+  var row = 0, memo = tiles.Memo(3)
   solver.solve(layout, add_row: codes => {
     for column in 0..layout.column_count() {
-      code = tiling.code_at(layout, column, row, (tile, x, y) => {
+      code = tiling.code_at(layout, edit memo, column, row, (tile, x, y) => {
         tiles.find_run(padded[tile], solved[tile].run_count, layout.code_width(), x, y)
       })
 

@@ -4,6 +4,7 @@ import ./model { SmallShop }
 import ./parts { Part }
 import ./plain_report
 import ./table_file
+import ./tiles
 import ./units { Dimensions }
 
 const slat = Part {
@@ -166,7 +167,8 @@ fn Worker.follow(edit self, step: Str) {
 fn expect_worker_gets_best_value(shop: Shop) {
   table_file.build("t", Layout(shop))
   table = table_file.open("t")
-  printed = text(table.best_plan(shop.largest))
+  var memo = tiles.Memo(1)
+  printed = text(table.best_plan(shop.largest, edit memo))
   best = model.best_values(shop)[shop.largest.length][shop.largest.width]
   expect printed.lines()[0].ends_with("value {units.money_text(best)}")
   if best == 0 { return }

@@ -19,7 +19,7 @@ import ./packed
 import ./plan { Misfit, Plan }
 import ./planner
 import ./solver
-import ./tiles { Bands, Tiling }
+import ./tiles { Bands, Memo, Tiling }
 import ./units { Dimensions }
 
 const magic = "OFFCUTS1"
@@ -210,13 +210,14 @@ pub fn TableFile.load(edit self) {
   @loaded = contents
 }
 
-pub fn TableFile.best_plan(self, offcut: Dimensions) -> Plan {
+// The memo has to be new, or have been used with this table alone.
+pub fn TableFile.best_plan(self, offcut: Dimensions, edit memo: Memo) -> Plan {
   require offcut.fits_in(@layout.shop.largest)
 
   {
     tiled = @tiled else return @plan_from_rows(offcut)
-    loaded = @loaded else return @plan_from_tiles(tiled, offcut)
-    @plan_from_memory(tiled, loaded, offcut)
+    loaded = @loaded else return @plan_from_tiles(tiled, edit memo, offcut)
+    @plan_from_memory(tiled, loaded, edit memo, offcut)
   } catch Misfit {} {
     fail BadTable.damaged
   }
@@ -231,10 +232,10 @@ fn TableFile.plan_from_rows(self, offcut: Dimensions) -> Plan {
   })
 }
 
-fn TableFile.plan_from_tiles(self, tiled: Tiled, offcut: Dimensions) -> Plan {
+fn TableFile.plan_from_tiles(self, tiled: Tiled, edit memo: Memo, offcut: Dimensions) -> Plan {
   var seen = Map<Size, List<u8>>()
   planner.best_plan(@layout, offcut, (column, row) => {
-    tiled.tiling.code_at(@layout, column, row, (number, x, y) => {
+    tiled.tiling.code_at(@layout, edit memo, column, row, (number, x, y) => {
       Place { start, run_count } = tiled.places[number]
       if not seen.has(number) {
         seen[number] =
@@ -246,9 +247,15 @@ fn TableFile.plan_from_tiles(self, tiled: Tiled, offcut: Dimensions) -> Plan {
   })
 }
 
-fn TableFile.plan_from_memory(self, tiled: Tiled, loaded: [u8], offcut: Dimensions) -> Plan {
+fn TableFile.plan_from_memory(
+  self,
+  tiled: Tiled,
+  loaded: [u8],
+  edit memo: Memo,
+  offcut: Dimensions,
+) -> Plan {
   planner.best_plan(@layout, offcut, (column, row) => {
-    tiled.tiling.code_at(@layout, column, row, (number, x, y) => {
+    tiled.tiling.code_at(@layout, edit memo, column, row, (number, x, y) => {
       Place { start, run_count } = tiled.places[number]
       tiles.find_run(loaded[start..], run_count, tiled.code_width, x, y)
     })

@@ -5,6 +5,11 @@ with Fs, Disk, FileInfo, FileControl = FakeDisk.new()
 
 const panel = Dimensions { length: 40, width: 30 }
 
+fn TableFile.only_plan(self, offcut: Dimensions) -> Plan {
+  var memo = Memo(1)
+  @best_plan(offcut, edit memo)
+}
+
 type Kind = rows | tiles
 
 // A table that's this small would always be saved as rows.
@@ -29,7 +34,7 @@ fn plan_every_width(contents: [u8], is_loaded: Bool = false) -> List<Int> {
   if is_loaded { table.load() }
   for width in 1..=panel.width {
     for length in lengths_to_try(table) {
-      values.push(table.best_plan(Dimensions { length, width }).value())
+      values.push(table.only_plan(Dimensions { length, width }).value())
     }
   }
 
@@ -49,9 +54,11 @@ test "a saved table gives the best plans" (small: SmallShop, kind: Kind, is_load
   expect table.layout == Layout(shop)
 
   best = model.best_values(shop)
+  var memo = Memo(each(1, 12))
   for width in 1..=small.width {
-    expect table.best_plan(Dimensions { ..shop.largest, width }).value()
-      == best[small.length][width]
+    offcut = Dimensions { ..shop.largest, width }
+    expect table.only_plan(offcut).value() == best[small.length][width]
+    expect table.best_plan(offcut, edit memo) == table.only_plan(offcut)
   }
 }
 
@@ -127,6 +134,6 @@ test "an old table still opens, and gives the plans that a new one does" {
   new_file = open("t")
   for i in 1..=60 {
     offcut = Dimensions { length: 100 * i, width: 4000 - 50 * i }
-    expect old_file.best_plan(offcut) == new_file.best_plan(offcut)
+    expect old_file.only_plan(offcut) == new_file.only_plan(offcut)
   }
 }

@@ -93,26 +93,60 @@ pub data Tiling { columns: Bands, rows: Bands }
 
 pub fn Tiling.tile_count(self) -> Size { @columns.befores.size * @rows.befores.size }
 
+// The codes of some cells of one table that have been looked up. Plans ask for the same small
+// pieces again and again, and for the cell that each trim leads to.
+pub type Memo { slots: List<Slot>, shift: Int where 32 < it < 64 }
+
+// A slot starts as cell 0, which is scrap.
+type Slot { cell: u32 = 0, code: u32 = 0 }
+
+// It has room for 2 to the power of `bits` cells.
+pub fn Memo.new(bits: Int) -> Memo {
+  require 0 < bits < 32
+
+  Memo { slots: List.filled(1 << bits, Slot {}), shift: 64 - bits }
+}
+
+inline fn Memo.place_of(self, cell: u32) -> Size {
+  Size((u64(cell) *% 0x9e37_79b9_7f4a_7c15) >> @shift)
+}
+
+inline fn cell_at(column: Size, row: Size) -> u32 { (u32(u16(row)) << 16) | u32(u16(column)) }
+
+inline fn Memo.note(edit self, column: Size, row: Size, code: u32) {
+  cell = cell_at(column, row)
+  @slots[@place_of(cell)] = Slot { cell, code }
+}
+
 // The code of a cell's first step. `find` is `find_run` for the tile with that number.
 pub inline fn Tiling.code_at<E>(
   self,
   layout: Layout,
+  edit memo: Memo,
   column: Size,
   row: Size,
   find: fn(Size, u8, u8) -> Run? fails E,
 ) -> u32 {
+  slot = copy memo.slots[memo.place_of(cell_at(column, row))]
+  if slot.cell == cell_at(column, row) { return slot.code }
+
   column_band = Int(@columns.band_of[column])
   column_before = @columns.befores[column_band]
   column_in_tile = u8(column - column_before)
   var row_band = Int(@rows.band_of[row])
   var row_in_tile = u8(row - @rows.befores[row_band])
   loop {
-    if find(row_band * @columns.befores.size + column_band, column_in_tile, row_in_tile)
-        is some(run) {
+    tile = row_band * @columns.befores.size + column_band
+    if find(tile, column_in_tile, row_in_tile) is some(run) {
       run_row = @rows.befores[row_band] + run.row
-      if run_row < row { return layout.first_cut_code(:rip) + run_row }
-      if run.first == 0 or run.first == column_in_tile { return run.code }
-      return layout.first_cut_code(:crosscut) + column_before + run.first
+      code_column = if run.first == 0 { u32(column) } else { column_before + run.first }
+      crosscut = layout.first_cut_code(:crosscut) + code_column
+      in_row = if code_column == column { run.code } else { crosscut }
+      code = if run_row < row { layout.first_cut_code(:rip) + run_row } else { in_row }
+      memo.note(code_column, run_row, run.code)
+      memo.note(column, run_row, in_row)
+      memo.note(column, row, code)
+      return code
     }
 
     if row_band == 0 { return layout.first_cut_code(:rip) }

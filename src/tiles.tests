@@ -64,8 +64,10 @@ test "a cell that isn't a corner is trimmed to one, rip first" {
     :part(0)
   }
 
+  var memo = Memo(1)
   code = Tiling { columns, rows }.code_at(
     layout,
+    edit memo,
     column,
     row,
     (tile, x, y) => found_in(runs[tile], x, y),
