@@ -10,7 +10,7 @@ import ./units { Dimensions }
 pub data Mistake { message: Text }
 
 // What one core keeps from one plan to the next.
-type Desk { printer: Printer, memo: Memo = Memo(12) }
+type Desk { printer: Printer, memo: Memo = Memo(13) }
 
 fn add_plan(table: TableFile, edit desk: Desk, offcut: Dimensions) {
   largest = table.layout.shop.largest
@@ -35,8 +35,8 @@ fn answer(table: TableFile, edit desk: Desk, line: [u8]) {
   desk.printer.add_blank_line()
 }
 
-// About a hundred offcuts, whose plans usually fit in a core's own cache.
-const batch_bytes = 1024
+// About two hundred offcuts, whose plans usually fit in a core's own cache.
+const batch_bytes = 2048
 
 // A batch stops here, so that plans of a million parts aren't all held at once.
 const most_text_bytes = 4 << 20

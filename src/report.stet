@@ -13,19 +13,21 @@ import ./words { Word }
 type Name { start: Size, size: Size, width: Size }
 
 // A piece, as a step describes it: "shelf (564 x 280)". The name runs up to the bracket.
-type Cell { name: Name, length: Word, width: Word }
+type Cell { name: Name, sides: [Word; 2] }
 
 // Collects the text of plans that all have the same list of parts.
 pub type Printer {
   text: List<u8> = [],
   spellings: List<u8> = [],
   listed_names: List<Name> = [],  // for each part, as the table of parts has it
-  part_names: List<Name> = [],    // for each part, as a step has it
-  labels: List<Name> = [],        // "piece A (" and so on, as many as have been needed
-  longest: Size = 0,              // no name has more bytes, or takes more columns
+
+  // As the steps have them: scrap, the parts, and then as many labels as have been needed.
+  names: List<Name> = [],
+  longest: Size = 0,  // no name has more bytes, or takes more columns
 
   // These are about the plan that's being added.
   cells: List<Cell> = [],  // for each piece
+  kept: List<Size> = [],   // the parts that it makes, counted from 1
   quantities: List<Size>,  // for each part
   made: List<Size> = [],   // the parts whose quantity isn't 0
 }
@@ -36,7 +38,6 @@ const block = 16
 // The most that a line takes apart from its names, with room to write past its end.
 const line_room = 128
 
-const scrap = Name { start: 0, size: 7, width: 7 }
 const dust = Word("dust")
 const times = Word(" x ")
 const close = Word(")")
@@ -45,10 +46,10 @@ const gap = 2
 
 pub fn Printer.new(parts: [Part]) -> Printer {
   var printer = Printer { quantities: List.filled(parts.size, 0) }
-  _ = printer.spell("scrap (")
+  printer.names.push(printer.spell("scrap ("))
   for part in parts {
     printer.listed_names.push(printer.spell(part.name))
-    printer.part_names.push(printer.spell("{part.name} ("))
+    printer.names.push(printer.spell("{part.name} ("))
   }
 
   printer
@@ -96,31 +97,42 @@ pub fn Printer.add(edit self, plan: Plan) {
 
 // Only a piece that will be sawn again gets a label. It says "piece", since shops letter parts too.
 fn Printer.describe_pieces(edit self, plan: Plan) {
-  while @labels.size < plan.cuts.size { @labels.push(@spell("piece {label(@labels.size)} (")) }
-  for index in @made { @quantities[index] = 0 }
-  @made.clear()
-  @cells.clear()
-
-  var labelled = 0
-  for piece in plan.pieces {
-    var name = scrap
-    match piece.fate {
-      :spare => {}
-      :sawn => {
-        name = @labels[labelled]
-        labelled += 1
-      }
-      :part(index) => {
-        name = @part_names[index]
-        if @quantities[index] == 0 { @made.push(index) }
-        @quantities[index] += 1
-      }
-    }
-
-    Dimensions { length, width } = piece.size
-    @cells.push(Cell { name, length: words.length(length), width: words.length(width) })
+  first_label = 1 + plan.parts.size
+  while @names.size < first_label + plan.cuts.size {
+    @names.push(@spell("piece {label(@names.size - first_label)} ("))
   }
 
+  // No piece's fate can be guessed from the last one's, so this loop doesn't branch on it.
+  @cells.grow_to(plan.pieces.size, Cell { name: @names[0], sides: [dust, dust] })
+  @kept.grow_to(plan.pieces.size, 0)
+  edit cells = @cells[..plan.pieces.size]
+  edit kept = @kept[..plan.pieces.size]
+  names = @names[..]
+  var next_label = first_label, kept_count = 0
+  for k, piece in plan.pieces {
+    is_sawn = Int(piece.fate is :sawn)
+    part_number = if piece.fate is :part(index) { index + 1 } else { 0 }
+    Dimensions { length, width } = piece.size
+    cells[k] = Cell {
+      name: names[part_number + is_sawn * next_label],
+      sides: [words.length(length), words.length(width)],
+    }
+
+    next_label += is_sawn
+    kept[kept_count] = part_number
+    kept_count += Int(part_number != 0)
+  }
+
+  for index in @made { @quantities[index] = 0 }
+  @made.grow_to(kept_count, 0)
+  var made_count = 0
+  for part_number in kept[..kept_count] {
+    @made[made_count] = part_number - 1
+    made_count += Int(@quantities[part_number - 1] == 0)
+    @quantities[part_number - 1] += 1
+  }
+
+  @made.truncate(made_count)
   @made.sort()
 }
 
@@ -232,19 +244,15 @@ fn Printer.add_parts(edit self, plan: Plan) {
   @text.truncate(at)
 }
 
-const crosscut = Word("crosscut")
-const rip = Word("rip")
+const verbs = [Word("crosscut"), Word("rip")]
 
 // The verb and the mark of the cut that gives this as its near piece.
 inline fn Cell.how_to_cut(self, direction: Direction) -> (Word, Word) {
-  match direction {
-    :crosscut => (crosscut, @length)
-    :rip => (rip, @width)
-  }
+  (verbs[Int(direction)], @sides[Int(direction)])
 }
 
 inline fn Cell.columns(self) -> Size {
-  @name.width + @length.size + times.size + @width.size + close.size
+  @name.width + @sides[0].size + times.size + @sides[1].size + close.size
 }
 
 // Each of these writes at `at`, and returns where its text ends.
@@ -254,7 +262,7 @@ inline fn Cell.put(self, spellings: [u8], edit out: [u8], at: Size) -> Size {
 }
 
 inline fn Cell.put_size(self, edit out: [u8], at: Size) -> Size {
-  @width.put(edit out, times.put(edit out, @length.put(edit out, at)))
+  @sides[1].put(edit out, times.put(edit out, @sides[0].put(edit out, at)))
 }
 
 inline fn Name.put(self, spellings: [u8], edit out: [u8], at: Size) -> Size {
