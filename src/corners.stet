@@ -19,11 +19,18 @@ pub fn is_worth_trying(layout: Layout, grid: Grid) -> Bool {
   cell_count(layout) >= 400 * grid.lengths.band_count() * grid.widths.band_count()
 }
 
-// Whether the corners are few enough to take less time and memory than visiting every size would.
-// The allowance lets a hard start pass, and bounds the work that's lost by giving up.
+// Whether the corners are few enough to go on with, when visiting every size could be done instead.
+// The numbers are from timing both ways.
 pub fn Progress.is_paying(self, layout: Layout) -> Bool {
-  cells = @cells + cell_count(layout) / 64
-  @runs <= cells / 6 and @effort <= 16 * cells
+  total = cell_count(layout)
+  done = @cells + total / 64  // A hard start may pass.
+
+  // A run takes ten times a cell's memory while it's being solved, and nearly three times in the
+  // file.
+  has_room = @runs <= 1_000_000 + total / 10 and 4 * @runs <= done
+
+  // A cell costs about 8 in effort, and the tiles to come are about twice as hard as those so far.
+  has_room and 2 * @effort / done * (total - @cells) <= 8 * total
 }
 
 // Returns the tiles along each band of rows in turn, or none if `may_go_on`, which is asked after

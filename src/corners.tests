@@ -96,3 +96,12 @@ test "it reports its progress, and gives up when it's told to" {
   expect solved.map(all => all.sum(tile => Int(tile.run_count))) == last.runs
   expect solve(layout, grid, progress => progress.runs < 10) is none
 }
+
+test "corners are given up if they're crowded, or costly while there's far to go" {
+  layout = Layout(model.competitive_shop(1, 7, Dimensions { length: 900, width: 900 }))
+  total = cell_count(layout)
+  expect Progress { cells: total / 4, runs: total / 100, effort: total }.is_paying(layout)
+  expect not Progress { cells: total / 4, runs: total / 8, effort: total }.is_paying(layout)
+  expect not Progress { cells: total / 4, runs: total / 100, effort: 3 * total }.is_paying(layout)
+  expect Progress { cells: total - 9, runs: total / 100, effort: 30 * total }.is_paying(layout)
+}
