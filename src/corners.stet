@@ -25,12 +25,12 @@ pub fn Progress.is_paying(self, layout: Layout) -> Bool {
   total = cell_count(layout)
   done = @cells + total / 64  // A hard start may pass.
 
-  // A run takes ten times a cell's memory while it's being solved, and nearly three times in the
-  // file.
-  has_room = @runs <= 1_000_000 + total / 10 and 4 * @runs <= done
+  // A run takes ten times a cell's memory while it's solved, and three times its place in the file.
+  if @runs > min(1_000_000 + total / 10, total / 2) { return false }
+  if 4 * @runs > done and 4 * @cells <= total { return false }
 
   // A cell costs about 8 in effort, and the tiles to come are about twice as hard as those so far.
-  has_room and 2 * @effort / done * (total - @cells) <= 8 * total
+  2 * @effort / done * (total - @cells) <= 8 * total
 }
 
 // Returns the tiles along each band of rows in turn, or none if `may_go_on`, which is asked after

@@ -47,7 +47,7 @@ fn build(parts_file: cli.File, options: Build) {
   layout = Layout(shop)
   lengths = (layout.column_count() - 1).with_noun("length", "lengths")
   widths = (layout.row_count() - 1).with_noun("width", "widths")
-  megabytes = table_file.rows_size(layout).ceil_div(1_000_000)
+  megabytes = table_file.most_megabytes(layout)
   io.write_stdout("Solving {lengths} by {widths}, for a table of up to about {megabytes} MB\n")
 
   table_file.build(options.out.path(), layout) catch TooValuable {} {

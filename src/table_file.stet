@@ -54,8 +54,13 @@ fn row_size(layout: Layout) -> Size {
   packed.byte_size(layout.column_count(), layout.code_width()) + checksum_size
 }
 
-// The bytes in all the rows. A table is only saved as tiles if those take less.
-pub fn rows_size(layout: Layout) -> Size { layout.row_count() * row_size(layout) }
+// The bytes in all the rows.
+fn rows_size(layout: Layout) -> Size { layout.row_count() * row_size(layout) }
+
+const megabyte = 1_000_000
+
+// Apart from its header, a table takes no more than this, which is what whole rows would.
+pub fn most_megabytes(layout: Layout) -> Size { rows_size(layout).ceil_div(megabyte) }
 
 // Solves the table and saves it. If that fails, any earlier file is kept.
 pub fn build(path: Path, layout: Layout) {
@@ -66,7 +71,7 @@ pub fn build(path: Path, layout: Layout) {
     })
 
     if solved is some(all)
-        and all.sum(tile => tile.bytes.size + checksum_size) < rows_size(layout) {
+        and all.sum(tile => tile.bytes.size + checksum_size) <= most_megabytes(layout) * megabyte {
       return save_tiles(path, layout, grid, all)
     }
   }
