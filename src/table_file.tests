@@ -1,3 +1,4 @@
+import random
 import system { FakeDisk }
 import ./model { SmallShop }
 
@@ -136,4 +137,25 @@ test "an old table still opens, and gives the plans that a new one does" {
     offcut = Dimensions { length: 100 * i, width: 4000 - 50 * i }
     expect old_file.only_plan(offcut) == new_file.only_plan(offcut)
   }
+}
+
+test "tiles of nonsense with sound checksums give a plan or are refused, and never panic" (
+  small: SmallShop,
+  seed: u64,
+) {
+  layout = Layout(small.shop())
+  grid = Grid.of(layout) else return
+  var rng = random.new(seed)
+  nonsense = List.filled_by(grid.lengths.band_count() * grid.widths.band_count(), _ => {
+    run_count = rng.below(5)
+    size = tiles.byte_size(run_count, layout.code_width())
+    PackedTile {
+      run_count: u16(run_count),
+      bytes: List.filled_by(size, _ => u8(rng.below(if rng.below(2) == 0 { 3 } else { 256 }))),
+    }
+  })
+
+  save_tiles("t", layout, grid, nonsense)
+  table = open("t")
+  _ = table.only_plan(layout.shop.largest) catch BadTable.damaged { return }
 }

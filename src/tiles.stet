@@ -15,7 +15,8 @@ import ./packed
 // `first`, and its code is the trim to its corner. Where two runs overlap, the later one counts.
 pub data Run { row: u8, first: u8, last: u8, code: u32 }
 
-pub const max_band = 255
+// A tiled table has no more columns or rows than this.
+pub const max_indexes = 1 << 16
 
 // The runs have to be in order of their rows, and then of their first columns.
 pub fn pack(runs: [Run], code_width: packed.Width) -> List<u8> {
@@ -78,6 +79,7 @@ pub type Bands {
 
 // `sizes` has the number of indexes in each band. Returns none unless they cover the axis.
 pub fn Bands.of(sizes: [u8], index_count: Size) -> Bands? {
+  if index_count > max_indexes { return none }
   if sizes.is_empty() or sizes.sum(size => Int(size)) != index_count - 1 { return none }
   var bands = Bands { befores: [], band_of: [0] }
   for band, size in sizes {
@@ -151,6 +153,6 @@ pub inline fn Tiling.code_at<E>(
 
     if row_band == 0 { return layout.first_cut_code(:rip) }
     row_band -= 1
-    row_in_tile = max_band
+    row_in_tile = u8(@rows.befores[row_band + 1] - @rows.befores[row_band])
   }
 }

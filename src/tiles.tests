@@ -36,6 +36,8 @@ test "bands have to cover the axis exactly, and may be empty" {
   expect Bands.of([0, 2, 0, 1], 4) == Bands { befores: [0, 0, 2, 2], band_of: [0, 1, 1, 3] }
   expect Bands.of([0, 2, 0, 1], each(3, 5)) is none
   expect Bands.of([], 1) is none
+  expect Bands.of(List.filled(257, u8(255)), max_indexes) is not none
+  expect Bands.of(List.filled(257, u8(255)) + [1], max_indexes + 1) is none
 }
 
 test "a cell that isn't a corner is trimmed to one, rip first" {

@@ -44,6 +44,20 @@ printf '%s\ntile,100,100,1.50,any\n' "$header" > tile.csv
 "$PROGRAM" build tile.csv --largest 100000x100000 --kerf 3 -o tile.table
 expect_summary tile.table 100000x100000 'Offcut .*: 940,900 parts in 940,901 cuts, value 1411350.00'
 
+# Plans of over 4 MB each are answered one at a time, in order, with any mistake in its place.
+code=0
+printf '30000x30000\nbad\n100x100\n30000x29000\n' | "$PROGRAM" plan tile.table > plans 2>&1 || code=$?
+[ "$code" = 1 ]
+[ "$(grep -i '^offcut' plans | cut -d : -f 1 | tr '\n' ,)" = \
+  'Offcut 30000 x 30000,offcut,Offcut 100 x 100,Offcut 30000 x 29000,' ]
+
+# Parts that are each worth just their area with the kerf leave too many corners, so every size is
+# solved. The value is what the program gave before it had corners.
+forty_parts 1 | awk -F , -v OFS=, 'NR > 1 { $4 = sprintf("%.2f", ($2 + 3) * ($3 + 3) / 100) } 1' > even.csv
+"$PROGRAM" build even.csv --largest 2440x1220 --kerf 3 -o even.table
+[ "$(head -c 8 even.table)" = OFFCUTS1 ] && [ "$(head -c 8 coarse.table)" = OFFCUTS2 ] || exit 1
+expect_summary even.table 2440x1220 'Offcut .*, value 29876.85'
+
 # A build that's stopped keeps the old table, and leaves nothing beside it.
 printf '%s\nspeck,0.1,0.1,0.01,any\n' "$header" > speck.csv
 mkdir stopped
