@@ -138,7 +138,7 @@ pub fn Plan.saw(edit self, index: Size, direction: Direction, at: Side) -> Cut {
 
 pub fn Plan.keep(edit self, index: Size, part: Size) {
   require index < @pieces.size, @pieces[index].fate is :spare, part < @parts.size
-  tested claim succeeds == is_made_by(@parts[part], @pieces[index].size)
+  claim succeeds == is_made_by(@parts[part], @pieces[index].size)
 
   if not @parts[part].can_lie_as(@pieces[index].size) { fail Misfit {} }
   @pieces[index].fate = :part(part)

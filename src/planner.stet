@@ -14,7 +14,7 @@ pub fn best_plan<E>(
   require offcut.fits_in(layout.shop.largest)
 
   // The plan's own claims are about this offcut, this saw and these parts.
-  tested claim if succeeds {
+  claim if succeeds {
     result.offcut == offcut
       and result.kerf == layout.shop.kerf
       and result.parts == layout.shop.parts
