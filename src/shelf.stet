@@ -29,6 +29,12 @@ pub const lead_limit = u8(255)
 // A rough size for a cut. Rounding only lets a few needless pairs through.
 pub inline fn limit_for(cut: u16) -> u8 { u8(min(cut >> 4, lead_limit - 1)) }
 
+// False if no pair that it could be the far piece of ends at this position or later. It's true of a
+// lead.
+inline fn Piece.may_reach(self, position: Size) -> Bool {
+  (@limit >= lead_limit - 1) | (Int(@position) + ((Int(@limit) + 1) << 4) > position)
+}
+
 // A plan for a cell of the tile that's being solved. `cut` is the position of its lead.
 pub data Offer { value: u32, cut: u16, along: u8, across: u8 }
 
@@ -60,6 +66,7 @@ pub type Shelf {
   gauge: Gauge,
   pieces: List<Piece> = [],
   blocks: List<Block> = [],
+  swept: Size = 0,               // the bands before this won't be swept again
   band_starts: List<u32> = [0],  // for each band, its first block
 
   // For each block, its pieces' wastes, then their places in the band, and then their limits. A
@@ -97,12 +104,49 @@ pub fn Shelf.new(band: BandSize, cents_per_position: F64) -> Shelf {
 pub inline fn Shelf.add(edit self, piece: Piece) { @pieces.push(piece) }
 
 // Makes the pieces that have been added ready to search, and moves on to the next band.
-pub simd fn Shelf.close_band(edit self) {
+pub fn Shelf.close_band(edit self) {
+  @index_band(@pieces.size)
+  if @band_starts.size - 1 >= @swept + sweep_bands + young_bands { @sweep() }
+}
+
+// A sweep covers at least this many new bands, and the youngest are swept again by the next.
+const sweep_bands = 10
+const young_bands = 3
+
+// A piece that isn't a lead is of no more use once every lead that it may follow is too short to
+// reach the band that's being solved. That's about half of them, after a few bands.
+fn Shelf.sweep(edit self) {
+  target = @band_starts.size - 1
+  first_block = Int(@band_starts[@swept])
+  first = if @blocks.get(first_block) is some(block) { Int(block.first) } else { @pieces.size }
+  var ends = List<Size>(), kept = first
+  for band in @swept..target {
+    for block in @blocks[@band_starts[band]..@band_starts[band + 1]] {
+      for index in Int(block.first)..Int(block.first) + block.count {
+        piece = copy @pieces[index]
+        @pieces[kept] = piece
+        kept += Int(piece.may_reach(target * @band))
+      }
+    }
+
+    ends.push(kept)
+  }
+
+  @pieces.truncate(kept)
+  @blocks.truncate(first_block)
+  @band_starts.truncate(@swept + 1)
+  @lane_bytes.truncate(3 * first + lanes)
+  for end in ends { @index_band(end) }
+  @swept = target - young_bands
+}
+
+// Makes the blocks of the next band, whose pieces end at `end`.
+simd fn Shelf.index_band(edit self, end: Size) {
   origin = (@band_starts.size - 1) * @band
   gauge = @gauge
   var first = (@lane_bytes.size - lanes) / 3
-  while first < @pieces.size {
-    count = min(@pieces.size - first, lanes)
+  while first < end {
+    count = min(end - first, lanes)
     var places = [u8(0); lanes], limits = [u8(0); lanes], full_wastes = [0; lanes]
     var least = Int.max_value()
     for k, piece in @pieces[first..first + count] {

@@ -5,7 +5,7 @@ type Spread = Int where 1 <= it <= 100
 
 // Values are up to `spread` percent under the best rate, so wastes run from close to far over a
 // byte.
-fn expect_plain_offers(seed: u64, band: BandSize, target: Target, rate: F64, spread: Spread) {
+fn expect_plain_offers(seed: u64, band: BandSize, target: Size, rate: F64, spread: Spread) {
   var rng = random.new(seed), shelf = Shelf(band, rate), pieces = List<Piece>()
   shelf.close_band()
   for earlier in 1..target {
@@ -74,4 +74,8 @@ test "a search finds just the pairs that trying every one does" (
 
 test "so does one among pieces that waste almost nothing" {
   expect_plain_offers(each(1, 2), each(1, 8, 166, 255), 6, each(0.3, 1000.0), 1)
+}
+
+test "so does one after pieces have been swept away" {
+  expect_plain_offers(3, each(1, 20, 255), each(13, 14, 23, 26), 3.0, 3)
 }
