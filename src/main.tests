@@ -138,6 +138,14 @@ test "a long list is answered in order, by several cores" with scenarios {
   })
 }
 
+test "a byte-order mark is only dropped from the very start of a list" with scenarios {
+  with_tool(() => {
+    expect run_command(build_example).exit_code == 0
+    result = run_command("plan t", input: "\u{feff}" + "\u{feff}9x9\n".repeat(700))
+    expect result.stdout == "" and result.stderr.count("must be LENGTHxWIDTH") == 700
+  })
+}
+
 test "a damaged table ends a list at the first offcut that needs the damaged part" with scenarios {
   with_tool(() => {
     expect run_command(build_example).exit_code == 0

@@ -68,8 +68,8 @@ fn Printer.spell(edit self, text: Str) -> Name {
 fn as_shown(text: Str) -> (Text, Size) {
   if text.bytes.all(byte => byte is ' '..='~') { return (text, text.size) }
   table = unicode.format_table([[text, "|"], ["", "|"]], [])
-  [shown, padding] = table.lines() else panic("a table has a line for each row")
-  (shown.trim_suffix("  |"), padding.size - "  |".size)
+  (shown, some(padding)) = table.cut('\n') else panic("a table has a line for each row")
+  (shown.trim_suffix("  |"), padding.size - "  |\n".size)
 }
 
 // Names the pieces A to Z, then AA and so on, like a spreadsheet's columns.

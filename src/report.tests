@@ -89,6 +89,7 @@ test "so do those with long, wide, joined and invisible characters" {
     "棚板の前面",
     "e\u{301}\u{200e}",
     "a\u{600}",
+    "\u{feff}",
     "👩\u{200d}🔧",
   )
 
