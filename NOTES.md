@@ -4,6 +4,7 @@
 - **May the blade run off the edge?** A 100 mm part comes out of a 101 mm offcut with a 3 mm saw: the cut takes the spare millimetre as dust and leaves no second piece. Asking for a whole kerf there would give the 101 mm offcut a worse plan than a 100 mm one, which the spec forbids.
 - **Are millimetres, to a tenth, the right unit?** The spec names none. A shop that works in inches has to convert, rounding parts and the kerf up and offcuts down.
 - **Does the shop want any number of each part?** The list is taken as standing, with no quotas, so a plan may be all one part.
+- **May the packed table leave its trims implicit?** The spec has it hold the first cut for each size. It still answers with each one, and holds no values, but a run of sizes whose first cut only trims them to the same smaller size is stored once.
 
 ## Rules that must always hold
 1. Every plan fits inside my offcut, with the saw's width allowed at each cut.
@@ -17,9 +18,10 @@
 - An offcut that's longer or wider than the table's largest is refused. It's never turned or planned in part.
 - An offcut in which no part fits is not a failure. It gets a plan worth 0.00.
 - Sides are from 0.1 mm to 100 m, and the kerf may be 0. A measurement finer than a tenth, or a value finer than a cent, is refused and not rounded.
-- A build fails if some offcut would be worth over 20,000,000.00. The table's size has no limit but memory, at about four bytes for each size, and `build` prints how many sizes there are before it starts.
+- A build fails if some offcut would be worth over 20,000,000.00. The table's size has no limit but memory, and before it starts, `build` prints how many sizes there are and the most that the file could take. It usually takes far less.
 - A part needs a name of its own, a value above 0 and a stated grain. Other columns are ignored.
 - A part that doesn't fit in the largest offcut gets a warning, and the build goes on.
+- A table that an earlier version built still opens, and gives the same plans. An earlier version takes most new tables for some other kind of file.
 - `build` won't save the table over the list of parts.
 - A piece is trimmed to what its plan uses before it's divided. Among plans of equal value, the one that's printed needn't have the fewest cuts.
-- When `plan` reads lines, it skips blank ones, and reports a bad one and carries on, ending with exit code 1. A damaged table ends it at once.
+- When `plan` reads lines, it skips blank ones, and reports a bad one and carries on, ending with exit code 1. A damaged table ends it at the first offcut that needs the damaged part.

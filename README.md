@@ -6,7 +6,7 @@ Works out the most valuable way to saw any rectangular offcut into stock parts, 
 Build the program with `stet build -o tmp/offcut`, and then:
 
     $ tmp/offcut build example/parts.csv --largest 2440x1220 --kerf 3.2 --out tmp/shop.table
-    Solving 7,810 lengths by 2,194 widths, for a table of about 31 MB
+    Solving 7,810 lengths by 2,194 widths, for a table of up to about 31 MB
     $ tmp/offcut plan tmp/shop.table 700x330
     Offcut 700 x 330: 8 parts in 12 cuts, value 22.35
 
@@ -37,16 +37,18 @@ Given no size, `plan` reads one offcut on each line, for a worker at the saw.
 - The exit code is 2 for a wrong command line, and 1 for any other failure.
 
 ## How it works
-The best plan can only change at a sum of part sizes with a kerf between each two. One ranked bit vector marks those lengths and another those widths (src/axis.stet), so counting ones turns a measurement into a column or a row. Each cell holds just its first cut, in as few bits as the table needs (src/layout.stet). A plan follows those cuts, and reads only the rows that they lead to. The solver works on 32 rows or columns at a time, on every core (src/solver.stet).
+The best plan can only change at a sum of part sizes with a kerf between each two. One ranked bit vector marks those lengths and another those widths (src/axis.stet), so counting ones turns a measurement into a column or a row. The table holds just each cell's first cut, and no values (src/layout.stet). A plan follows those cuts, and reads only the parts of the file that they lead to.
 
-For 40 parts and offcuts of up to 2440 x 1220, on four cores:
+For most lists, about 99 cells in 100 are worth no more than a shorter or narrower one, and their first cut only trims them to it. The rest are *corners*. The table is packed as runs of cells that share a corner (src/tiles.stet), and the solver finds just the corners, by joining smaller ones in pairs, on every core (src/corners.stet, src/tile_solver.stet, src/shelf.stet).
 
-| Parts and kerf measured to | Sizes solved | Time to build | Memory | Table |
-|-|-|-|-|-|
-| 1 mm | 2.5 million | under 0.1 s | 20 MB | 4 MB |
-| 0.1 mm | 227 million | 4 s | 1 GB | 426 MB |
+Where that wouldn't pay, `build` solves and stores every cell instead (src/solver.stet), which gives the very same plans. That happens if there are very few sizes, if nearly all mixtures of parts tie, if parts are only a millimetre or so, if a side is over 65,535 of the steps that the parts are measured in, or if values near the limit. It takes about four bytes of memory for each size, can take minutes, and writes a table of the size that `build` printed. Tables from before there were corners are of that kind, and still open.
 
-So round part sizes to whole millimetres where you can. Parts and a kerf of only a millimetre or so leave little to do side by side, and can take minutes.
+For offcuts of up to 2440 x 1220 and a 3.2 mm kerf, on four cores (test/load.sh):
+
+| List | Sizes solved | Time to build | Memory | Table | 50,000 plans by lines |
+|-|-|-|-|-|-|
+| 60 parts, to 0.1 mm | 235 million | 0.08 s | 24 MB | 2.7 MB | 0.05 s |
+| 200 parts, to 1 mm | 63 million | 0.09 s | 38 MB | 4.1 MB | 0.04 s |
 
 ## What's proved
 These hold for every plan that's worked out, whatever is in the table's cells (src/plan.stet, src/planner.stet):
@@ -57,7 +59,7 @@ These hold for every plan that's worked out, whatever is in the table's cells (s
 A plan with no cuts would meet all three, and they don't cover reading the list or printing the plan.
 
 ## What's only tested
-- That the plan is the most valuable one, and that a larger offcut never gets a less valuable plan. Generated shops are compared, at every offcut size, with a plain search of every cut.
-- That a worker who follows the printed steps gets the printed parts and value.
-- Reading the list, the bit vectors and the packing.
-- That a failed or stopped build keeps the old table, and that a damaged table is refused. Checksums on the header, and on each row that a plan reads, are checked at run time.
+- That the plan is the most valuable one, and that a larger offcut never gets a less valuable plan. Generated shops are solved cell by cell and compared, at every offcut size, with a plain search of every cut. The corners then have to give every cell the same first cut.
+- That a worker who follows the printed steps gets the printed parts and value. The fast printer is compared with a plain one.
+- Reading the list, the bit vectors, the packing, and that lines are answered in order.
+- That a failed or stopped build keeps the old table, and that a damaged table is refused. Checksums on the header, and on each row or tile that a plan reads, are checked at run time.

@@ -1,9 +1,7 @@
-// The best plans of one strip of the table, and the search for pairs of them that are worth
-// joining.
+// The best plans of one strip of the table, and the search for pairs that are worth joining.
 //
 // Sizes here are *positions*: a side with one kerf added, in steps of the largest unit that
-// measures every part. So the positions of two pieces add up to that of the piece that they're cut
-// from.
+// measures every part. So two pieces' positions add up to that of the piece that they're cut from.
 // *Along* is the direction in which they add, and *across* is the other, in which a strip is a few
 // positions wide and a pair needs only the larger of its two.
 //
@@ -29,8 +27,7 @@ pub const lead_limit = u8(255)
 // A rough size for a cut. Rounding only lets a few needless pairs through.
 pub inline fn limit_for(cut: u16) -> u8 { u8(min(cut >> 4, lead_limit - 1)) }
 
-// False if no pair that it could be the far piece of ends at this position or later. It's true of a
-// lead.
+// False if it's of no use to any pair that ends at this position or later. A lead always may be.
 inline fn Piece.may_reach(self, position: Size) -> Bool {
   (@limit >= lead_limit - 1) | (Int(@position) + ((Int(@limit) + 1) << 4) > position)
 }

@@ -70,8 +70,7 @@ pub simd fn find_run(
   none
 }
 
-// How one axis is divided among the tiles. Index 0 has no runs, and counts as part of the first
-// band.
+// How one axis is divided among the tiles. Index 0 has no runs, and belongs to the first band.
 pub type Bands {
   befores: List<u32>,  // for each band, the index before its first
   band_of: List<u32>,  // for each index
