@@ -1,6 +1,7 @@
 // A cutting plan. It can only be changed by sawing a piece in two or by keeping one as a part, so
 // its claims hold whatever chose those steps.
 import ./layout { Direction }
+import ./optimum { is_made_by, worth }
 import ./parts { Part }
 import ./units { Dimensions, Length, Side }
 
@@ -41,9 +42,12 @@ pub type Plan {
   // Each part comes out at its listed size, and isn't turned if its grain matters.
   claim every piece in @pieces {
     if piece.fate is :part(index) {
-      index < @parts.size and is_made_by(@parts[index], piece.size)
+      index < @parts.size and is_made_by(@parts[index], piece.size.length, piece.size.width)
     }
   }
+
+  // No way of sawing can get more from the offcut than it's worth.
+  claim prospect(@parts, @kerf, @pieces) <= worth(@parts, @kerf, @offcut.length, @offcut.width)
 
 spec fn are_apart(a: Piece, b: Piece, kerf: Int) -> Bool {
   a.x + a.size.length + kerf <= b.x
@@ -79,10 +83,22 @@ spec fn is_through_cut(cut: Cut, pieces: [Piece], kerf: Int) -> Bool {
   }
 }
 
-spec fn is_made_by(part: Part, size: Dimensions) -> Bool {
-  is_as_listed = size.length == part.size.length and size.width == part.size.width
-  is_turned = size.length == part.size.width and size.width == part.size.length
-  is_as_listed or (is_turned and part.grain is :any)
+// The most that the pieces could yet be worth, if each spare one were sawn as well as it can be.
+pub spec fn prospect(parts: [Part], kerf: Length, pieces: [Piece]) -> Int {
+  pieces.sum(piece => piece_prospect(parts, kerf, piece))
+}
+
+pub spec fn piece_prospect(parts: [Part], kerf: Length, piece: Piece) -> Int {
+  if piece.fate is :spare {
+    worth(parts, kerf, piece.size.length, piece.size.width)
+  } else {
+    price(parts, piece)
+  }
+}
+
+// The listed value of the part that a piece is kept as, or 0 if it isn't kept.
+pub spec fn price(parts: [Part], piece: Piece) -> Int {
+  if piece.fate is :part(index) and index < parts.size { parts[index].value } else { 0 }
 }
 
 // A step that the piece doesn't allow.
@@ -124,6 +140,12 @@ pub fn Plan.saw(edit self, index: Size, direction: Direction, at: Side) -> Cut {
   end = piece.side(direction)
   if at >= end { fail Misfit {} }
 
+  proof if direction is :crosscut {
+    optimum.no_crosscut_is_better(@parts, @kerf, piece.size.length, piece.size.width, at)
+  } else {
+    optimum.no_rip_is_better(@parts, @kerf, piece.size.length, piece.size.width, at)
+  }
+
   @pieces[index].fate = :sawn
   near = @pieces.size
   @pieces.push(piece.slice(direction, 0, at))
@@ -138,13 +160,23 @@ pub fn Plan.saw(edit self, index: Size, direction: Direction, at: Side) -> Cut {
 
 pub fn Plan.keep(edit self, index: Size, part: Size) {
   require index < @pieces.size, @pieces[index].fate is :spare, part < @parts.size
-  claim succeeds == is_made_by(@parts[part], @pieces[index].size)
+  claim succeeds == is_made_by(@parts[part], @pieces[index].size.length, @pieces[index].size.width)
 
   if not @parts[part].can_lie_as(@pieces[index].size) { fail Misfit {} }
+  proof optimum.no_part_is_better(
+    @parts,
+    @kerf,
+    part,
+    @pieces[index].size.length,
+    @pieces[index].size.width,
+  )
   @pieces[index].fate = :part(part)
 }
 
 // In cents.
 pub fn Plan.value(self) -> Int {
+  claim result == @pieces.sum(piece => price(@parts, piece))
+  claim result <= worth(@parts, @kerf, @offcut.length, @offcut.width)
+
   @pieces.sum(piece => if piece.fate is :part(index) { Int(@parts[index].value) } else { 0 })
 }
