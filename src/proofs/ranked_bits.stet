@@ -40,3 +40,22 @@ pub proof fn count_grows(words: [u32], start: Int, end: Int) {
   require start <= end
   claim ones_below(words, start) <= ones_below(words, end)
 }
+
+pub proof fn counts_grow(words: [u32]) {
+  claim every end in 0..=words.size * word_bits {
+    every start in 0..end {
+      ones_below(words, start) + Int(is_one(words, start)) <= ones_below(words, end)
+    }
+  }
+}
+
+pub proof fn count_of_words(words: [u32], count: Int) {
+  require 0 <= count <= words.size
+  claim ones_below(words, count * word_bits) == words[..count].sum(word => word.count_ones())
+  decreases count
+
+  if count > 0 {
+    count_of_words(words, count - 1)
+    count_in_word(words, count - 1, word_bits - 1)
+  }
+}

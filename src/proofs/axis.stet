@@ -1,0 +1,118 @@
+part of axis
+
+proof fn count_is_index(axis: Axis, measurement: Int) {
+  spec count = ones_below(axis.bits.plain(), measurement + 1)
+  claim count < axis.sizes.size
+  claim every index, size in axis.sizes { (index <= count) == (size <= max(measurement, 0)) }
+
+  words = axis.bits.plain()
+  ranked_bits.counts_grow(words)
+  ranked_bits.count_grows(words, measurement + 1, max(measurement + 1, 32 * words.size))
+  ranked_bits.count_over_zeros(words, 32 * words.size, max(measurement + 1, 32 * words.size))
+  prove every index in 1..axis.sizes.size {
+    is_one(words, axis.sizes[index])
+      and ones_below(words, axis.sizes[index]) == index - 1
+      and ones_below(words, axis.sizes[index] + 1) == index
+  } by {
+    prove axis.sizes[1..][index - 1] == axis.sizes[index]
+  }
+
+  prove every index in 1..axis.sizes.size {
+    (index <= count) == (axis.sizes[index] <= max(measurement, 0))
+  } by {
+    if axis.sizes[index] <= measurement {
+      ranked_bits.count_grows(words, axis.sizes[index] + 1, measurement + 1)
+    } else {
+      ranked_bits.count_grows(words, measurement + 1, axis.sizes[index])
+    }
+  }
+}
+
+// The sizes rise, and all but the first are sums.
+pub proof fn size_is_sum(axis: Axis, index: Int) {
+  require 0 <= index < axis.sizes.size
+  claim axis.index_of(axis.sizes[index]) == index
+  claim (index > 0) == axis.has(axis.sizes[index]) and (index > 0) == (axis.sizes[index] > 0)
+
+  if index > 0 { prove axis.sizes[1..][index - 1] == axis.sizes[index] }
+}
+
+pub proof fn sum_is_size(axis: Axis, size: Int) {
+  require axis.has(size)
+  claim size > 0 and axis.sizes[axis.index_of(size)] == size
+
+  index = axis.index_of(size)
+  words = axis.bits.plain()
+  prove index == ones_below(words, size) + 1
+  prove axis.sizes[1..][index - 1] == axis.sizes[index]
+  if axis.sizes[index] < size { ranked_bits.count_grows(words, axis.sizes[index] + 1, size) }
+}
+
+pub proof fn sizes_rise(axis: Axis) {
+  claim every j in 0..axis.sizes.size {
+    every i in 0..j { axis.sizes[i] < axis.sizes[j] }
+  }
+
+  prove every j in 0..axis.sizes.size {
+    every i in 0..j { axis.sizes[i] < axis.sizes[j] }
+  } by {
+    size_is_sum(axis, i)
+  }
+}
+
+spec fn are_closed(is_sum: [Bool], kerf: Length) -> Bool {
+  every a in 1..is_sum.size {
+    every b in 1..is_sum.size {
+      if is_sum[a] and is_sum[b] and a + kerf + b < is_sum.size { is_sum[a + kerf + b] }
+    }
+  }
+}
+
+spec fn is_explained(is_sum: [Bool], sides: [Side], kerf: Length, size: Int) -> Bool {
+  any side in sides {
+    size == side or (0 <= size - kerf - side < is_sum.size and is_sum[size - kerf - side])
+  }
+}
+
+spec fn has_side_added(before: [Bool], after: [Bool], side: Side, kerf: Length) -> Bool {
+  after.size == before.size and every size in 0..after.size {
+    after[size]
+      == (before[size] or size == side or (side + kerf <= size and after[size - side - kerf]))
+  }
+}
+
+proof fn one_more_side(before: [Bool], after: [Bool], sides: [Side], side: Side, kerf: Length) {
+  require has_side_added(before, after, side, kerf), are_closed(before, kerf), sides.has(side)
+  require after.size > 0, not after[0]
+  require every size in 1..before.size {
+    if before[size] { is_explained(before, sides, kerf, size) }
+  }
+
+  claim are_closed(after, kerf)
+  claim every size in 1..after.size {
+    if after[size] { is_explained(after, sides, kerf, size) }
+  }
+
+  prove every a in 1..after.size {
+    every b in 1..after.size {
+      if after[a] and after[b] and a + kerf + b < after.size { after[a + kerf + b] }
+    }
+  } by {
+    pair_is_sum(before, after, side, kerf, a, b)
+  }
+}
+
+proof fn pair_is_sum(before: [Bool], after: [Bool], side: Side, kerf: Length, a: Int, b: Int) {
+  require has_side_added(before, after, side, kerf), are_closed(before, kerf)
+  require 0 < a, 0 < b, a + kerf + b < after.size, after[a], after[b], not after[0]
+  claim after[a + kerf + b]
+  decreases a + b
+
+  if a != side and b != side {
+    if not before[a] {
+      pair_is_sum(before, after, side, kerf, a - side - kerf, b)
+    } else {
+      if not before[b] { pair_is_sum(before, after, side, kerf, a, b - side - kerf) }
+    }
+  }
+}
