@@ -29,6 +29,8 @@ pub spec fn Axis.index_of(self, measurement: Int) -> Int {
   ones_below(@bits.plain(), measurement + 1)
 }
 
+pub spec fn Axis.round_down(self, measurement: Int) -> Int { @sizes[@index_of(measurement)] }
+
 // Whether it takes every measurement up to `limit`, and has no size beyond that.
 pub spec fn Axis.ends_at(self, limit: Int) -> Bool {
   @bits.plain().size == limit / 32 + 1 and every size in @sizes { size <= limit }

@@ -1,7 +1,10 @@
 // The shape of a shop's table: its rows and columns, and what its entries mean.
 //
 // There's a column for each length and a row for each width at which the best plan can change.
+part proofs/layout
+
 import ./axis { Axis }
+import ./optimum { is_made_by }
 import ./packed
 import ./parts { Part }
 import ./units { Dimensions, Length }
@@ -11,7 +14,13 @@ pub data Shop { parts: List<Part>, kerf: Length, largest: Dimensions }
 
 // The ways that a part can lie in the largest offcut.
 pub fn Shop.orientations(self, part: Part) -> List<Dimensions> {
+  claim every size: Dimensions { result.has(size) == @can_make(part, size.length, size.width) }
+
   part.orientations().filter(size => size.fits_in(@largest))
+}
+
+pub spec fn Shop.can_make(self, part: Part, length: Int, width: Int) -> Bool {
+  is_made_by(part, length, width) and length <= @largest.length and width <= @largest.width
 }
 
 // A crosscut goes across the grain and shortens a piece. A rip goes along it and narrows one.
@@ -24,10 +33,62 @@ pub type Entry = scrap | part(index: Size) | cut(direction: Direction, index: Si
 
 pub data Layout { shop: Shop, lengths: Axis, widths: Axis }
 
+// Whether there's a column and a row for every size at which the best plan can change.
+pub spec fn Layout.is_complete(self) -> Bool {
+  Dimensions { length, width } = @shop.largest
+  @lengths.ends_at(length)
+    and @lengths.is_closed(@shop.kerf, length)
+    and @widths.ends_at(width)
+    and @widths.is_closed(@shop.kerf, width)
+    and every part in @shop.parts {
+      @has_cell_for(part, part.size.length, part.size.width)
+        and @has_cell_for(part, part.size.width, part.size.length)
+    }
+}
+
+spec fn Layout.has_cell_for(self, part: Part, length: Int, width: Int) -> Bool {
+  if @shop.can_make(part, length, width) {
+    @lengths.has(length) and @widths.has(width)
+  } else {
+    true
+  }
+}
+
+pub spec fn Layout.worth(self, length: Int, width: Int) -> Int {
+  optimum.worth(@shop.parts, @shop.kerf, length, width)
+}
+
+// A piece is worth just what its cell's size is, so no other size needs storing.
+pub proof fn only_sums_matter(layout: Layout, length: Int, width: Int) {
+  require layout.is_complete(),
+    length <= layout.shop.largest.length,
+    width <= layout.shop.largest.width
+  claim layout.worth(length, width)
+    == layout.worth(layout.lengths.round_down(length), layout.widths.round_down(width))
+
+  rounding_loses_nothing(layout, length, width)
+}
+
 pub fn Layout.new(take shop: Shop) -> Layout {
+  claim result.is_complete() and result.shop == old shop
+
   sizes = shop.parts.flat_map(part => shop.orientations(part))
   lengths = Axis(sizes.map(size => size.length), shop.kerf, shop.largest.length)
   widths = Axis(sizes.map(size => size.width), shop.kerf, shop.largest.width)
+  prove every size in sizes {
+    if size.fits_in(shop.largest) { lengths.has(size.length) and widths.has(size.width) }
+  }
+
+  prove every part in shop.parts {
+    every size in shop.orientations(part) { sizes.has(size) }
+  }
+
+  prove every part in shop.parts {
+    shop.orientations(part).has(part.size) == shop.can_make(part, part.size.length, part.size.width)
+      and shop.orientations(part).has(part.size.turned())
+        == shop.can_make(part, part.size.width, part.size.length)
+  }
+
   Layout { shop, lengths, widths }
 }
 

@@ -116,3 +116,23 @@ proof fn pair_is_sum(before: [Bool], after: [Bool], side: Side, kerf: Length, a:
     }
   }
 }
+
+// Two pieces that fit side by side still do once all three sizes are rounded down.
+pub proof fn rounded_pair_fits(axis: Axis, kerf: Length, limit: Int, a: Int, b: Int, whole: Int) {
+  require axis.is_closed(kerf, limit), a + kerf + b <= whole <= limit
+  require axis.round_down(a) > 0, axis.round_down(b) > 0
+  claim axis.round_down(a) + kerf + axis.round_down(b) <= axis.round_down(whole)
+
+  size_is_sum(axis, axis.index_of(a))
+  size_is_sum(axis, axis.index_of(b))
+  unfold axis.is_closed(kerf, limit)
+  sum_is_size(axis, axis.round_down(a) + kerf + axis.round_down(b))
+  rounding_keeps_order(axis, axis.round_down(a) + kerf + axis.round_down(b), whole)
+}
+
+pub proof fn rounding_keeps_order(axis: Axis, a: Int, b: Int) {
+  require a <= b
+  claim axis.index_of(a) <= axis.index_of(b) and axis.round_down(a) <= axis.round_down(b)
+
+  sizes_rise(axis)
+}

@@ -1,0 +1,132 @@
+part of layout
+
+// The worth of a piece whose side is `along` in the direction that such a cut is measured in.
+pub spec fn Layout.worth_along(self, direction: Direction, along: Int, across: Int) -> Int {
+  if direction is :crosscut { @worth(along, across) } else { @worth(across, along) }
+}
+
+// A piece is worth at least any two that can be cut from it.
+pub proof fn pair_is_no_better(
+  layout: Layout,
+  direction: Direction,
+  a: Int,
+  b: Int,
+  whole: Int,
+  across: Int,
+) {
+  require a + layout.shop.kerf + b <= whole, a <= whole, b <= whole
+  claim layout.worth_along(direction, a, across) + layout.worth_along(direction, b, across)
+    <= layout.worth_along(direction, whole, across)
+
+  Shop { parts, kerf, .. } = layout.shop
+  longer_is_no_worse(layout, direction, a, whole, across)
+  longer_is_no_worse(layout, direction, b, whole, across)
+  longer_is_no_worse(layout, direction, b, whole - a - kerf, across)
+  if a > 0 and b > 0 {
+    if direction is :crosscut {
+      optimum.no_crosscut_is_better(parts, kerf, whole, across, a)
+    } else {
+      optimum.no_rip_is_better(parts, kerf, across, whole, a)
+    }
+  }
+}
+
+pub proof fn longer_is_no_worse(
+  layout: Layout,
+  direction: Direction,
+  along: Int,
+  longer: Int,
+  across: Int,
+) {
+  require along <= longer
+  claim layout.worth_along(direction, along, across)
+    <= layout.worth_along(direction, longer, across)
+
+  larger_is_no_worse(layout, along, across, longer, across)
+  larger_is_no_worse(layout, across, along, across, longer)
+}
+
+pub proof fn larger_is_no_worse(layout: Layout, length: Int, width: Int, longer: Int, wider: Int) {
+  require length <= longer, width <= wider
+  claim layout.worth(length, width) <= layout.worth(longer, wider)
+
+  optimum.larger_is_no_worse(layout.shop.parts, layout.shop.kerf, length, width, longer, wider)
+}
+
+pub proof fn part_has_cell(layout: Layout, part: Part, length: Int, width: Int) {
+  require layout.is_complete(),
+    layout.shop.parts.has(part),
+    layout.shop.can_make(part, length, width)
+  claim layout.lengths.round_down(length) == length and layout.widths.round_down(width) == width
+
+  axis.sum_is_size(layout.lengths, length)
+  axis.sum_is_size(layout.widths, width)
+}
+
+proof fn rounding_loses_nothing(layout: Layout, length: Int, width: Int) {
+  require layout.is_complete(),
+    length <= layout.shop.largest.length,
+    width <= layout.shop.largest.width
+  claim layout.worth(length, width)
+    == layout.worth(layout.lengths.round_down(length), layout.widths.round_down(width))
+  decreases max(length, 0) + max(width, 0)
+
+  if length <= 0 or width <= 0 { return }
+  Shop { parts, kerf, largest } = layout.shop
+  (lengths, widths) = (layout.lengths, layout.widths)
+  (cell_length, cell_width) = (lengths.round_down(length), widths.round_down(width))
+  best = layout.worth(cell_length, cell_width)
+  larger_is_no_worse(layout, cell_length, cell_width, length, width)
+  optimum.worth_is_attained(parts, kerf, length, width)
+
+  prove every index, part in parts {
+    if is_made_by(part, length, width) { part.value <= best }
+  } by {
+    part_has_cell(layout, part, length, width)
+    optimum.no_part_is_better(parts, kerf, index, length, width)
+  }
+
+  prove every at in 1..length {
+    layout.worth(at, width) + layout.worth(length - at - kerf, width) <= best
+  } by {
+    rounding_loses_nothing(layout, at, width)
+    rounding_loses_nothing(layout, length - at - kerf, width)
+    rounded_cut(layout, :crosscut, lengths, largest.length, length, at, cell_width)
+  }
+
+  prove every at in 1..width {
+    layout.worth(length, at) + layout.worth(length, width - at - kerf) <= best
+  } by {
+    rounding_loses_nothing(layout, length, at)
+    rounding_loses_nothing(layout, length, width - at - kerf)
+    rounded_cut(layout, :rip, widths, largest.width, width, at, cell_length)
+  }
+}
+
+proof fn rounded_cut(
+  layout: Layout,
+  direction: Direction,
+  sums: Axis,
+  limit: Int,
+  whole: Int,
+  at: Int,
+  across: Int,
+) {
+  spec near = sums.round_down(at)
+  spec far = sums.round_down(whole - at - layout.shop.kerf)
+
+  require sums.is_closed(layout.shop.kerf, limit), 0 < at < whole <= limit
+
+  claim layout.worth_along(direction, near, across) + layout.worth_along(direction, far, across)
+    <= layout.worth_along(direction, sums.round_down(whole), across)
+
+  kerf = layout.shop.kerf
+  axis.rounding_keeps_order(sums, at, whole)
+  axis.rounding_keeps_order(sums, whole - at - kerf, whole)
+  longer_is_no_worse(layout, direction, near, sums.round_down(whole), across)
+  longer_is_no_worse(layout, direction, far, sums.round_down(whole), across)
+  if near > 0 and far > 0 {
+    axis.rounded_pair_fits(sums, kerf, limit, at, whole - at - kerf, whole)
+    pair_is_no_better(layout, direction, near, far, sums.round_down(whole), across)
+  }
+}
