@@ -35,6 +35,8 @@ pub data Layout { shop: Shop, lengths: Axis, widths: Axis }
 
 // Whether there's a column and a row for every size at which the best plan can change.
 pub spec fn Layout.is_complete(self) -> Bool {
+  opaque
+
   Dimensions { length, width } = @shop.largest
   @lengths.ends_at(length)
     and @lengths.is_closed(@shop.kerf, length)
@@ -124,4 +126,28 @@ pub fn Layout.entry(self, code: u32) -> Entry? {
   direction: Direction = if code >= @first_cut_code(:crosscut) { :crosscut } else { :rip }
   index = code - @first_cut_code(direction)
   if index == 0 { :scrap } else { :cut(direction, index) }
+}
+
+// Whether some best plan for the cell starts as this code says. A worthless cell has to be scrap.
+pub spec fn Layout.is_best_step(self, column: Int, row: Int, code: Int) -> Bool {
+  opaque
+
+  (lengths, widths) = (@lengths.sizes, @widths.sizes)
+  if not (0 <= column < lengths.size and 0 <= row < widths.size) { return false }
+
+  (length, width) = (lengths[column], widths[row])
+  (crosscut, part) = (code - widths.size, code - widths.size - lengths.size)
+  best = @worth(length, width)
+  if best == 0 {
+    code == 0 or crosscut == 0
+  } else if 0 < code < row {
+    @worth(length, widths[code]) + @worth(length, width - widths[code] - @shop.kerf) == best
+  } else if 0 < crosscut < column {
+    @worth(lengths[crosscut], width) + @worth(length - lengths[crosscut] - @shop.kerf, width)
+      == best
+  } else {
+    0 <= part < @shop.parts.size
+      and is_made_by(@shop.parts[part], length, width)
+      and @shop.parts[part].value == best
+  }
 }
