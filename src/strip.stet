@@ -5,7 +5,10 @@
 // than any way of dividing it in this direction. Any other near piece could be shrunk or divided at
 // no loss, so some best plan is a run of leads, and the shortest of those is at most half the
 // piece.
+part proofs/strip
+
 import ./axis { Axis }
+import ./layout { Direction, Layout }
 import ./units { Length, Value, max_value }
 
 pub const lanes = 32
@@ -27,6 +30,8 @@ pub type Strip {
 }
 
 pub fn Strip.new(first_cut_code: u32, size_count: Size) -> Strip {
+  claim result.is_new(first_cut_code)
+
   var strip = Strip { first_cut_code, trim_codes: [first_cut_code; lanes] }
   strip.values.reserve(size_count)
   strip
@@ -35,8 +40,14 @@ pub fn Strip.new(first_cut_code: u32, size_count: Size) -> Strip {
 // The best ways to divide a piece of this size in two. Every size that it could leave has to be
 // settled already.
 pub simd fn Strip.best_divisions(self, axis: Axis, kerf: Length, size: Length) -> Choices {
+  claim if @has_leads_in_order() { @has_best_leads(axis, kerf, size, result) }
+
   var values = [u32(0); lanes], indexes = [u32(0); lanes]
-  for lead in @leads {
+  for tried, lead in @leads {
+    invariant every k in 0..lanes {
+      @is_best_lead(@leads[..tried], axis, kerf, size, k, values[k], indexes[k])
+    }
+
     rest = size - kerf - lead.size
     if rest < lead.size { break }
     near = @values[lead.index]
@@ -54,6 +65,12 @@ pub simd fn Strip.best_divisions(self, axis: Axis, kerf: Length, size: Length) -
 
 // In each lane, the more valuable choice, or `preferred` if they tie.
 pub inline fn better_of(preferred: Choices, other: Choices) -> Choices {
+  claim every k in 0..lanes {
+    result.values[k] == max(preferred.values[k], other.values[k])
+      and result.codes[k]
+        == if other.values[k] > preferred.values[k] { other.codes[k] } else { preferred.codes[k] }
+  }
+
   var best = Choices {}
   for k in 0..lanes {
     best.values[k] = max(preferred.values[k], other.values[k])
@@ -70,6 +87,9 @@ pub inline fn better_of(preferred: Choices, other: Choices) -> Choices {
 // Records the next size, given its best divisions and its best choices of any other kind. If it's
 // worth no more than a shorter size, its first step is a trim to that one.
 pub simd fn Strip.settle(edit self, size: Length, divisions: Choices, others: Choices) -> Choices {
+  claim fails == any k in 0..lanes { max(divisions.values[k], others.values[k]) > max_value }
+  claim if succeeds { is_settling(old self, self, size, divisions, others, result) }
+
   index = u32(@values.size)
   var trims = Choices { codes: @trim_codes }
   if @values.last() is some(previous) {
@@ -98,6 +118,13 @@ pub simd fn Strip.settle(edit self, size: Length, divisions: Choices, others: Ch
 // Gathers one lane from each of up to 32 choices, which turns columns into rows and back.
 pub inline fn transposed(tile: [Choices], lane: Size) -> Choices {
   require tile.size <= lanes, lane < lanes
+  claim every k in 0..lanes {
+    if k < tile.size {
+      result.values[k] == tile[k].values[lane] and result.codes[k] == tile[k].codes[lane]
+    } else {
+      result.values[k] == 0
+    }
+  }
 
   var gathered = Choices {}
   for k, choices in tile {

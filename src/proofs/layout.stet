@@ -130,3 +130,32 @@ proof fn rounded_cut(
     pair_is_no_better(layout, direction, near, far, sums.round_down(whole), across)
   }
 }
+
+// Whether no cut in this direction that leaves two pieces of some worth gives more than `value`.
+pub spec fn Layout.beats_divisions(
+  self,
+  direction: Direction,
+  along: Int,
+  across: Int,
+  value: Int,
+) -> Bool {
+  every at in 1..along {
+    near = @worth_along(direction, at, across)
+    far = @worth_along(direction, along - at - @shop.kerf, across)
+    if near > 0 and far > 0 { near + far <= value }
+  }
+}
+
+pub proof fn one_side_rounds_down(layout: Layout, length: Int, width: Int) {
+  require layout.is_complete(),
+    length <= layout.shop.largest.length,
+    width <= layout.shop.largest.width
+  claim layout.worth(length, width) == layout.worth(layout.lengths.round_down(length), width)
+  claim layout.worth(length, width) == layout.worth(length, layout.widths.round_down(width))
+
+  only_sums_matter(layout, length, width)
+  only_sums_matter(layout, layout.lengths.round_down(length), width)
+  only_sums_matter(layout, length, layout.widths.round_down(width))
+  axis.size_is_sum(layout.lengths, layout.lengths.index_of(length))
+  axis.size_is_sum(layout.widths, layout.widths.index_of(width))
+}
