@@ -64,6 +64,8 @@ pub fn most_megabytes(layout: Layout) -> Size { rows_size(layout).ceil_div(megab
 
 // Solves the table and saves it. If that fails, any earlier file is kept.
 pub fn build(path: Path, layout: Layout) {
+  proved require layout.is_complete()
+
   if Grid.of(layout) is some(grid) and corners.is_worth_trying(layout, grid) {
     solved = corners.solve(layout, grid, progress => {
       stop_if_canceled(path)
@@ -93,6 +95,8 @@ fn framed(kind: Str, header: [u8]) -> List<u8> {
 }
 
 fn build_rows(path: Path, layout: Layout) {
+  proved require layout.is_complete()
+
   header = bytes.encode(header_of(layout))
   header_checksum = crc.crc32(0, header)
   io.save_with(path, add => {

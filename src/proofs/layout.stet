@@ -159,3 +159,57 @@ pub proof fn one_side_rounds_down(layout: Layout, length: Int, width: Int) {
   axis.size_is_sum(layout.lengths, layout.lengths.index_of(length))
   axis.size_is_sum(layout.widths, layout.widths.index_of(width))
 }
+
+pub spec fn Layout.cell_worth(self, column: Int, row: Int) -> Int {
+  @worth(@lengths.sizes.get(column) else 0, @widths.sizes.get(row) else 0)
+}
+
+// Whether no part of this length, and at most this wide, is worth more than `value`.
+pub spec fn Layout.beats_parts(self, length: Int, width: Int, value: Int) -> Bool {
+  every part in @shop.parts {
+    every narrower in 1..=width {
+      if is_made_by(part, length, narrower) { part.value <= value }
+    }
+  }
+}
+
+// A piece is worth no more than a shorter one, a part, or a division into two pieces of some worth.
+pub proof fn nothing_else_is_better(layout: Layout, length: Int, width: Int, value: Int) {
+  require layout.worth(length - 1, width) <= value, layout.beats_parts(length, width, value)
+  require layout.beats_divisions(:crosscut, length, width, value),
+    layout.beats_divisions(:rip, width, length, value)
+  claim layout.worth(length, width) <= value
+
+  narrower_is_no_better(layout, length, width, value, width)
+}
+
+proof fn narrower_is_no_better(layout: Layout, length: Int, width: Int, value: Int, narrower: Int) {
+  require layout.worth(length - 1, width) <= value, layout.beats_parts(length, width, value)
+  require layout.beats_divisions(:crosscut, length, width, value),
+    layout.beats_divisions(:rip, width, length, value)
+  require narrower <= width
+  claim layout.worth(length, narrower) <= value
+  decreases max(narrower, 0)
+
+  if narrower <= 0 { return }
+  kerf = layout.shop.kerf
+  optimum.worth_is_attained(layout.shop.parts, kerf, length, narrower)
+  prove every at in 1..length {
+    layout.worth(at, narrower) + layout.worth(length - at - kerf, narrower) <= value
+  } by {
+    larger_is_no_worse(layout, at, narrower, at, width)
+    larger_is_no_worse(layout, length - at - kerf, narrower, length - at - kerf, width)
+    larger_is_no_worse(layout, at, width, length - 1, width)
+    larger_is_no_worse(layout, length - at - kerf, width, length - 1, width)
+    prove layout.worth_along(:crosscut, at, width) == layout.worth(at, width)
+  }
+
+  prove every at in 1..narrower {
+    layout.worth(length, at) + layout.worth(length, narrower - at - kerf) <= value
+  } by {
+    narrower_is_no_better(layout, length, width, value, at)
+    narrower_is_no_better(layout, length, width, value, narrower - at - kerf)
+    larger_is_no_worse(layout, length, narrower - at - kerf, length, width - at - kerf)
+    prove layout.worth_along(:rip, at, length) == layout.worth(length, at)
+  }
+}
