@@ -7,6 +7,8 @@
 //
 // The table is divided into tiles, so that a run's place takes three bytes. A tile's bytes are the
 // rows of its runs, their first columns, their last columns, and then their packed codes.
+part proofs/tiles
+
 import masks
 import ./layout { Layout }
 import ./packed
@@ -18,16 +20,40 @@ pub data Run { row: u8, first: u8, last: u8, code: u32 }
 // A tiled table has no more columns or rows than this.
 pub const max_indexes = 1 << 16
 
+// The runs that a tile's bytes stand for.
+pub spec fn runs_in(tile: [u8], count: Size, code_width: packed.Width) -> [Run] {
+  opaque
+
+  claim result.size == count
+  claim every index, run in result { run == run_in(tile, count, code_width, index) }
+
+  range_list(0, count).map(index => run_in(tile, count, code_width, index))
+}
+
+spec fn run_in(tile: [u8], count: Size, code_width: packed.Width, index: Int) -> Run {
+  Run {
+    row: tile.get(index) else 0,
+    first: tile.get(count + index) else 0,
+    last: tile.get(2 * count + index) else 0,
+    code: u32(packed.number_in(tile[min(3 * count, tile.size)..], code_width, index)),
+  }
+}
+
 // The runs have to be in order of their rows, and then of their first columns.
 pub fn pack(runs: [Run], code_width: packed.Width) -> List<u8> {
+  claim result.size == 3 * runs.size + (runs.size * code_width + 7) / 8
+  claim runs_in(result, runs.size, code_width) == runs
+
   var writer = packed.Writer(code_width)
   writer.add(runs.map(run => run.code))
-  concat([
-    runs.map(run => run.row),
-    runs.map(run => run.first),
-    runs.map(run => run.last),
-    writer.finish(),
-  ])
+  (rows, firsts, lasts) =
+    (runs.map(run => run.row), runs.map(run => run.first), runs.map(run => run.last))
+  codes = writer.finish()
+  tile = concat([rows, firsts, lasts, codes])
+  prove tile == rows + firsts + lasts + codes
+  prove tile[3 * runs.size..] == codes
+  prove every index, run in runs { run == run_in(tile, runs.size, code_width, index) }
+  tile
 }
 
 pub fn byte_size(run_count: Size, code_width: packed.Width) -> Size {
@@ -39,6 +65,28 @@ const lanes = 64
 // A search reads this many bytes past the end of a tile, and ignores them.
 pub const padding = lanes
 
+spec fn Run.matches(self, column: Int, row: Int) -> Bool {
+  @row <= row and @first <= column <= @last
+}
+
+pub spec fn is_last_match(runs: [Run], column: Int, row: Int, found: Run?) -> Bool {
+  if found is some(run) {
+    any index in 0..runs.size {
+      runs[index] == run
+        and run.matches(column, row)
+        and every later in index + 1..runs.size { not runs[later].matches(column, row) }
+    }
+  } else {
+    every run in runs { not run.matches(column, row) }
+  }
+}
+
+pub spec fn are_in_rows(runs: [Run]) -> Bool {
+  every j in 0..runs.size {
+    every i in 0..j { runs[i].row <= runs[j].row }
+  }
+}
+
 // Returns the last run that has this column, and isn't past this row.
 pub simd fn find_run(
   tile: [u8],
@@ -47,19 +95,33 @@ pub simd fn find_run(
   column: u8,
   row: u8,
 ) -> Run? {
+  spec runs = runs_in(tile, run_count, code_width)
+  claim if are_in_rows(runs) { is_last_match(runs, column, row, result) }
+
   var end = run_count
   while end > 0 {
+    invariant end <= run_count
+    invariant if are_in_rows(runs) {
+      every later in end..run_count { not runs[later].matches(column, row) }
+    }
+
     start = max(end - lanes, 0)
     if tile[start] <= row {
       rows = tile[start..start + lanes]
       firsts = tile[run_count + start..run_count + start + lanes]
       lasts = tile[2 * run_count + start..2 * run_count + start + lanes]
-      found = masks.bitmask_x64(
-        k => (rows[k] <= row) & (firsts[k] <= column) & (column <= lasts[k])
-      ) <<% ((lanes - (end - start)) & 63)
+      matches =
+        masks.bitmask_x64(k => (rows[k] <= row) & (firsts[k] <= column) & (column <= lasts[k]))
+      found = matches <<% ((lanes - (end - start)) & 63)
+      prove every index in start..end {
+        has_bit(matches, index - start) == runs[index].matches(column, row)
+      }
+
+      proof highest_bit(matches, end - start)
       if found != 0 {
         k = end - start - 1 - found.leading_zeros()
         code = packed.get(tile[3 * run_count..], code_width, start + k)
+        prove runs[start + k] == Run { row: rows[k], first: firsts[k], last: lasts[k], code }
         return Run { row: rows[k], first: firsts[k], last: lasts[k], code }
       }
     }

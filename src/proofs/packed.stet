@@ -108,3 +108,15 @@ proof fn last_bytes_move(
     low_bits.written_number_reads_back(after, before, before.size, pending, index * width, width)
   }
 }
+
+// A number is the same wherever its bytes are kept, and whatever comes after them.
+pub proof fn numbers_move(bytes: [u8], start: Int, end: Int, width: Width, count: Int) {
+  require 0 <= start <= end <= bytes.size, (count * width + 7) / 8 <= end - start
+  claim every index in 0..count {
+    number_in(bytes[start..], width, index) == number_in(bytes[start..end], width, index)
+  } by {
+    prove (index + 1) * width <= count * width
+    low_bits.slice_has_same_number(bytes, start, end, index * width, width)
+    low_bits.slice_has_same_number(bytes, start, bytes.size, index * width, width)
+  }
+}

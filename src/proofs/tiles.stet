@@ -1,0 +1,29 @@
+part of tiles
+
+proof fn highest_bit(mask: u64, count: Int) {
+  spec shifted = mask <<% ((lanes - count) & 63)
+  spec highest = if shifted == 0 { -1 } else { count - 1 - shifted.leading_zeros() }
+
+  require 0 < count <= lanes
+
+  claim highest < count and (shifted == 0 or (highest >= 0 and has_bit(mask, highest)))
+  claim every k in 0..64 {
+    if highest < k < count { not has_bit(mask, k) }
+  } by {
+    cases count
+  }
+}
+
+// A tile has the same runs wherever its bytes are kept, and whatever comes after them.
+pub proof fn runs_move(bytes: [u8], start: Int, tile: [u8], count: Size, code_width: packed.Width) {
+  require 0 <= start, start + tile.size <= bytes.size, bytes[start..start + tile.size] == tile
+  require tile.size == 3 * count + (count * code_width + 7) / 8
+  claim runs_in(bytes[start..], count, code_width) == runs_in(tile, count, code_width)
+
+  packed.numbers_move(bytes, start + 3 * count, start + tile.size, code_width, count)
+  prove bytes[start..][3 * count..] == bytes[start + 3 * count..]
+  prove tile[3 * count..] == bytes[start + 3 * count..start + tile.size]
+  prove every index in 0..count {
+    run_in(bytes[start..], count, code_width, index) == run_in(tile, count, code_width, index)
+  }
+}
