@@ -10,7 +10,7 @@
 part proofs/tiles
 
 import masks
-import ./layout { Layout }
+import ./layout { Layout, trim_is_best }
 import ./packed
 
 // Rows and columns count from 1 in each tile. A run that began in an earlier tile has 0 for
@@ -137,18 +137,60 @@ pub type Bands {
   befores: List<u32>,  // for each band, the index before its first
   band_of: List<u32>,  // for each index
 }
+  claim @befores.size > 0
+    and @befores[0] == 0
+    and 0 < @band_of.size <= max_indexes
+    and @band_of[0] == 0
+  claim every index, band in @band_of {
+    band < @befores.size
+      and (index == 0 or @befores[band] < index <= index_before(@befores, @band_of.size, band + 1))
+  }
+
+spec fn index_before(befores: [u32], index_count: Int, band: Int) -> Int {
+  if 0 <= band < befores.size { befores[band] } else { index_count - 1 }
+}
+
+pub spec fn Bands.count(self) -> Int { @befores.size }
+
+// The last index before a band, or of the last band if this is the one after it.
+pub spec fn Bands.before(self, band: Int) -> Int { index_before(@befores, @band_of.size, band) }
+
+pub spec fn total(sizes: [u8], count: Int) -> Int {
+  if 0 < count <= sizes.size { total(sizes, count - 1) + sizes[count - 1] } else { 0 }
+}
+
+pub spec fn Bands.has_sizes(self, sizes: [u8]) -> Bool {
+  @count() == sizes.size and every band in 0..=sizes.size { @before(band) == total(sizes, band) }
+}
 
 // `sizes` has the number of indexes in each band. Returns none unless they cover the axis.
 pub fn Bands.of(sizes: [u8], index_count: Size) -> Bands? {
-  if index_count > max_indexes { return none }
-  if sizes.is_empty() or sizes.sum(size => Int(size)) != index_count - 1 { return none }
-  var bands = Bands { befores: [], band_of: [0] }
-  for band, size in sizes {
-    bands.befores.push(u32(bands.band_of.size - 1))
-    bands.band_of.grow_by(size, u32(band))
+  claim if result is some(bands) { bands.has_sizes(sizes) }
+  claim (result is not none)
+    == (index_count <= max_indexes
+      and sizes.size > 0
+      and total(sizes, sizes.size) == index_count - 1)
+
+  prove every count in 0..=sizes.size {
+    total(sizes, count) == sizes[..count].sum(size => Int(size))
   }
 
-  bands
+  if index_count > max_indexes { return none }
+  if sizes.is_empty() or sizes.sum(size => Int(size)) != index_count - 1 { return none }
+  var befores = List<u32>(), band_of: List<u32> = [0]
+  for band, size in sizes {
+    invariant befores.size == band and band_of.size == total(sizes, band) + 1 and band_of[0] == 0
+    invariant every earlier, before in befores { before == total(sizes, earlier) }
+    invariant every index in 1..band_of.size {
+      band_of[index] < band
+        and total(sizes, band_of[index]) < index <= total(sizes, band_of[index] + 1)
+    }
+
+    befores.push(u32(band_of.size - 1))
+    band_of.grow_by(size, u32(band))
+  }
+
+  Bands { befores, band_of }
 }
 
 // The tiles are numbered along each band of rows in turn.
@@ -163,9 +205,17 @@ pub type Memo { slots: List<Slot>, shift: Int where 32 < it < 64 }
 // A slot starts as cell 0, which is scrap.
 type Slot { cell: u32 = 0, code: u32 = 0 }
 
+// Whether every code that it holds is a best first step for its cell.
+pub spec fn Memo.is_right(self, layout: Layout) -> Bool {
+  every slot in @slots {
+    layout.is_best_step(slot.cell % max_indexes, slot.cell / max_indexes, slot.code)
+  }
+}
+
 // It has room for 2 to the power of `bits` cells.
 pub fn Memo.new(bits: Int) -> Memo {
   require 0 < bits < 32
+  claim every layout: Layout { result.is_right(layout) }
 
   Memo { slots: List.filled(1 << bits, Slot {}), shift: 64 - bits }
 }
@@ -174,7 +224,11 @@ inline fn Memo.place_of(self, cell: u32) -> Size {
   Size((u64(cell) *% 0x9e37_79b9_7f4a_7c15) >> @shift)
 }
 
-inline fn cell_at(column: Size, row: Size) -> u32 { (u32(u16(row)) << 16) | u32(u16(column)) }
+inline fn cell_at(column: Size, row: Size) -> u32 {
+  claim result % max_indexes == column and result / max_indexes == row
+
+  (u32(u16(row)) << 16) | u32(u16(column))
+}
 
 inline fn Memo.note(edit self, column: Size, row: Size, code: u32) {
   cell = cell_at(column, row)
@@ -190,6 +244,13 @@ pub inline fn Tiling.code_at<E>(
   row: Size,
   find: fn(Size, u8, u8) -> Run? fails E,
 ) -> u32 {
+  spec was_right =
+    (old memo).is_right(layout) and column < layout.column_count() and row < layout.row_count()
+
+  // If the tiles are right, so is the answer, whatever was looked up before.
+  claim not (was_right and has_right_answers(self, layout))
+    or (memo.is_right(layout) and if succeeds { layout.is_best_step(column, row, result) })
+
   slot = copy memo.slots[memo.place_of(cell_at(column, row))]
   if slot.cell == cell_at(column, row) { return slot.code }
 
@@ -199,9 +260,22 @@ pub inline fn Tiling.code_at<E>(
   var row_band = Int(@rows.band_of[row])
   var row_in_tile = u8(row - @rows.befores[row_band])
   loop {
-    tile = row_band * @columns.befores.size + column_band
-    if find(tile, column_in_tile, row_in_tile) is some(run) {
+    invariant identical(memo, old memo)
+      and row_band < @rows.befores.size
+      and @rows.before(row_band) + row_in_tile <= row
+    invariant not has_right_answers(self, layout)
+      or layout.cell_worth(column, @rows.before(row_band) + row_in_tile)
+        == layout.cell_worth(column, row)
+
+    if ask(column_band, row_band, @columns.befores.size, column_in_tile, row_in_tile, find)
+        is some(run) {
       run_row = @rows.befores[row_band] + run.row
+      proof if was_right
+          and layout.cell_worth(column, run_row) == layout.cell_worth(column, row) > 0
+          and run_row < row {
+        trim_is_best(layout, column, row, column, run_row)
+      }
+
       code_column = if run.first == 0 { u32(column) } else { column_before + run.first }
       crosscut = layout.first_cut_code(:crosscut) + code_column
       in_row = if code_column == column { run.code } else { crosscut }
@@ -216,4 +290,84 @@ pub inline fn Tiling.code_at<E>(
     row_band -= 1
     row_in_tile = u8(@rows.befores[row_band + 1] - @rows.befores[row_band])
   }
+}
+
+// Every tile is searched through this, so that a claim can name what was found.
+inline fn ask<E>(
+  column_band: Size,
+  row_band: Size,
+  across: Size,
+  x: u8,
+  y: u8,
+  find: fn(Size, u8, u8) -> Run? fails E,
+) -> Run? {
+  find(row_band * across + column_band, x, y)
+}
+
+spec fn has_right_answers(tiling: Tiling, layout: Layout) -> Bool {
+  every ask(column_band, row_band, _, x, y, _) returned found {
+    Origin {
+      layout,
+      column: tiling.columns.before(column_band),
+      row: tiling.rows.before(row_band),
+    }.is_right_answer(x, y, found)
+  }
+}
+
+// The column and the row that come just before a tile.
+pub spec data Origin { layout: Layout, column: Int, row: Int }
+
+pub spec fn Origin.worth(self, x: Int, y: Int) -> Int { @layout.cell_worth(@column + x, @row + y) }
+
+// Whether the run stands for a best first step in each of its cells.
+pub spec fn Origin.is_sound(self, run: Run) -> Bool {
+  trim = @layout.row_count() + @column + run.first
+  (run.first > 0 or @column > 0) and every x in max(run.first, 1)..=run.last {
+    code = if run.first == 0 or x == run.first { Int(run.code) } else { trim }
+    @worth(x, run.row) > 0 and @layout.is_best_step(@column + x, @row + run.row, code)
+  }
+}
+
+// Whether a tile of this size has sound runs, and one for each cell that's worth more than the one
+// below it.
+pub spec fn Origin.has_right_runs(self, columns: Int, rows: Int, runs: [Run]) -> Bool {
+  opaque
+
+  are_in_rows(runs) and (every run in runs { @is_sound(run) }) and every x in 1..=columns {
+    every y in 1..=rows {
+      @worth(x, y) == @worth(x, y - 1)
+        or any run in runs { run.row == y and run.first <= x <= run.last }
+    }
+  }
+}
+
+// Whether this is the run that a cell would be ripped to.
+pub spec fn Origin.is_right_answer(self, x: Int, y: Int, found: Run?) -> Bool {
+  if found is some(run) {
+    run.matches(x, y) and @is_sound(run) and @worth(x, run.row) == @worth(x, y)
+  } else {
+    @worth(x, 0) == @worth(x, y)
+  }
+}
+
+pub proof fn last_match_is_right(
+  origin: Origin,
+  columns: Int,
+  rows: Int,
+  runs: [Run],
+  x: Int,
+  y: Int,
+  found: Run?,
+) {
+  require origin.has_right_runs(columns, rows, runs), is_last_match(runs, x, y, found)
+  require 0 <= x <= columns, 0 <= y <= rows, x > 0 or origin.column == 0
+  claim origin.is_right_answer(x, y, found)
+
+  unfold origin.has_right_runs(columns, rows, runs)
+  lowest = if found is some(run) { Int(run.row) } else { 0 }
+  prove every run in runs {
+    if run.matches(x, y) { run.row <= lowest and found is not none }
+  }
+
+  prove every row in lowest..=y { origin.worth(x, row) == origin.worth(x, lowest) }
 }

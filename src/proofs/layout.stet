@@ -213,3 +213,38 @@ proof fn narrower_is_no_better(layout: Layout, length: Int, width: Int, value: I
     prove layout.worth_along(:rip, at, length) == layout.worth(length, at)
   }
 }
+
+// A cut that trims a cell to one that's worth as much is a best one.
+pub proof fn trim_is_best(layout: Layout, column: Int, row: Int, to_column: Int, to_row: Int) {
+  spec rows = layout.widths.sizes.size
+
+  require 0 <= to_column <= column < layout.lengths.sizes.size, 0 <= to_row <= row < rows
+  require layout.cell_worth(to_column, to_row) == layout.cell_worth(column, row) > 0
+
+  claim if to_column == column and to_row < row { layout.is_best_step(column, row, to_row) }
+  claim if to_row == row and to_column < column {
+    layout.is_best_step(column, row, rows + to_column)
+  }
+
+  (lengths, widths, kerf) = (layout.lengths.sizes, layout.widths.sizes, layout.shop.kerf)
+  axis.sizes_rise(layout.lengths)
+  axis.sizes_rise(layout.widths)
+  pair_is_no_better(
+    layout,
+    :rip,
+    widths[to_row],
+    widths[row] - widths[to_row] - kerf,
+    widths[row],
+    lengths[column],
+  )
+  pair_is_no_better(
+    layout,
+    :crosscut,
+    lengths[to_column],
+    lengths[column] - lengths[to_column] - kerf,
+    lengths[column],
+    widths[row],
+  )
+  unfold layout.is_best_step(column, row, to_row)
+  unfold layout.is_best_step(column, row, rows + to_column)
+}
