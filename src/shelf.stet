@@ -11,6 +11,8 @@
 // its value would need at the best part's rate. Wastes add too, and once the least in a block has
 // been taken off they fit in a byte, so one lead is tried against 64 pieces at once. That test
 // never turns down a pair that matters, and the few that pass it are checked exactly.
+part proofs/shelf
+
 import masks
 
 pub const max_band = 255
@@ -59,9 +61,9 @@ pub type Scratch { hits: List<Hit> = [], pub readonly effort: Int = 0 }
 pub fn Scratch.new() -> Scratch { Scratch {} }
 
 pub type Shelf {
-  band: BandSize,
+  pub readonly band: BandSize,
   gauge: Gauge,
-  pieces: List<Piece> = [],
+  pub readonly pieces: List<Piece> = [],
   blocks: List<Block> = [],
   swept: Size = 0,               // the bands before this won't be swept again
   band_starts: List<u32> = [0],  // for each band, its first block
@@ -80,11 +82,18 @@ type Gauge {
 
 // Rounding down makes the wastes of two pieces add up to that of their sum, or one more.
 inline fn Gauge.waste(self, place: u8, value: u32) -> Int {
+  claim result == @waste_at(place, value)
+
   Int(place) * @per_position - Int((u64(value) * u64(@per_cent)) >> (@shift + 1))
 }
 
 // No piece in the strip may be worth more than `cents_per_position` for each position along it.
 pub fn Shelf.new(band: BandSize, cents_per_position: F64) -> Shelf {
+  claim result.is_closed()
+    and result.band == band
+    and result.target() == 0
+    and result.pieces.size == 0
+
   per_position = 256.ceil_div(band)
   var per_cent = 2.0 * F64(per_position) / cents_per_position, shift = 0
   while per_cent < F64(1 << 30) and shift < 62 {
@@ -98,12 +107,37 @@ pub fn Shelf.new(band: BandSize, cents_per_position: F64) -> Shelf {
 }
 
 // Adds a piece of the band that's being solved.
-pub inline fn Shelf.add(edit self, piece: Piece) { @pieces.push(piece) }
+pub inline fn Shelf.add(edit self, piece: Piece) {
+  proved require @is_open(), @target() * @band <= piece.position < (@target() + 1) * @band
+  claim @is_open()
+    and @pieces == old @pieces + [piece]
+    and @target() == old @target()
+    and @band == old @band
+
+  spec before = self
+  @pieces.push(piece)
+  proof adding_keeps_order(before, self, piece)
+}
 
 // Makes the pieces that have been added ready to search, and moves on to the next band.
 pub fn Shelf.close_band(edit self) {
+  proved require @is_open()
+  claim @is_closed() and @target() == old @target() + 1 and @band == old @band
+  claim is_swept(old @pieces, @pieces, @target() * @band)
+
   @index_band(@pieces.size)
   if @band_starts.size - 1 >= @swept + sweep_bands + young_bands { @sweep() }
+}
+
+// Whether `after` has just some of the pieces, and all those that a pair which ends at `origin` or
+// later may use.
+pub spec fn is_swept(before: [Piece], after: [Piece], origin: Int) -> Bool {
+  (every piece in after { before.has(piece) })
+    and every piece in before { piece.is_spent(origin) or after.has(piece) }
+}
+
+pub spec fn Piece.is_spent(self, origin: Int) -> Bool {
+  @limit < lead_limit - 1 and @position + 16 * (@limit + 1) <= origin
 }
 
 // A sweep covers at least this many new bands, and the youngest are swept again by the next.
@@ -113,70 +147,158 @@ const young_bands = 3
 // A piece that isn't a lead is of no more use once every lead that it may follow is too short to
 // reach the band that's being solved. That's about half of them, after a few bands.
 fn Shelf.sweep(edit self) {
+  proved require @is_closed(), @swept <= @target()
+  claim @is_closed() and @target() == old @target() and @band == old @band
+  claim is_swept(old @pieces, @pieces, @target() * @band)
+
+  spec before = self
+  proof bands_are_in_order(before)
   target = @band_starts.size - 1
   first_block = Int(@band_starts[@swept])
-  first = if @blocks.get(first_block) is some(block) { Int(block.first) } else { @pieces.size }
+  first = @first_piece(@swept)
   var ends = List<Size>(), kept = first
   for band in @swept..target {
-    for block in @blocks[@band_starts[band]..@band_starts[band + 1]] {
-      for index in Int(block.first)..Int(block.first) + block.count {
-        piece = copy @pieces[index]
-        @pieces[kept] = piece
-        kept += Int(piece.may_reach(target * @band))
-      }
+    invariant ends.size == band - @swept and identical(self, Shelf { ..before, pieces: @pieces })
+    invariant is_packed_down(before, @pieces, ends, kept, before.band_start(band))
+
+    (start, end) = (@first_piece(band), @first_piece(band + 1))
+    for index in start..end {
+      invariant identical(self, Shelf { ..before, pieces: @pieces })
+      invariant is_packed_down(before, @pieces, ends, kept, index)
+
+      spec (earlier, was_kept) = (@pieces, kept)
+      piece = copy @pieces[index]
+      @pieces[kept] = piece
+      kept += Int(piece.may_reach(target * @band))
+      proof one_more_piece(before, earlier, @pieces, ends, was_kept, kept, index)
     }
 
+    proof one_more_band(before, @pieces, ends, kept)
     ends.push(kept)
   }
 
+  spec packed = @pieces
   @pieces.truncate(kept)
   @blocks.truncate(first_block)
   @band_starts.truncate(@swept + 1)
   @lane_bytes.truncate(3 * first + lanes)
-  for end in ends { @index_band(end) }
+  proof truncating_keeps_order(before, packed, self, ends, kept)
+  spec (swept, pieces) = (@swept, @pieces)
+  for done, end in ends {
+    invariant @is_indexed()
+      and @target() == swept + done
+      and @band == before.band
+      and @pieces == pieces
+    invariant @indexed() == if done == 0 { first } else { ends[done - 1] }
+
+    @index_band(end)
+  }
+
+  spec reindexed = self
   @swept = target - young_bands
+  prove @is_indexed() by { unfold reindexed.is_indexed() }
+}
+
+inline fn Shelf.first_piece(self, band: Size) -> Size {
+  if @blocks.get(@band_starts[band]) is some(block) { Int(block.first) } else { @pieces.size }
 }
 
 // Makes the blocks of the next band, whose pieces end at `end`.
 simd fn Shelf.index_band(edit self, end: Size) {
+  proved require @is_indexed(), @indexed() <= end <= @pieces.size
+  proved require every index in @indexed()..end { @pieces[index].position / @band == @target() }
+  claim @is_indexed() and @indexed() == end and @target() == old @target() + 1
+  claim @pieces == old @pieces and @band == old @band and @swept == old @swept
+
+  spec before = self
   origin = (@band_starts.size - 1) * @band
-  gauge = @gauge
   var first = (@lane_bytes.size - lanes) / 3
   while first < end {
+    invariant first <= end and first == @indexed() and @has_right_blocks()
+    invariant before.blocks.is_prefix_of(@blocks)
+      and identical(self, Shelf { ..before, blocks: @blocks, lane_bytes: @lane_bytes })
+
     count = min(end - first, lanes)
-    var places = [u8(0); lanes], limits = [u8(0); lanes], full_wastes = [0; lanes]
-    var least = Int.max_value()
-    for k, piece in @pieces[first..first + count] {
-      places[k] = u8(piece.position - origin)
-      limits[k] = piece.limit
-      full_wastes[k] = gauge.waste(places[k], piece.value)
-      least = min(least, full_wastes[k])
+    spec earlier = self
+    prove every index in first..end {
+      @pieces[index].position - origin == @pieces[index].position % @band
     }
 
-    var wastes = [u8(0); lanes], least_lead_waste = u8(255)
-    for k in 0..lanes { wastes[k] = u8((full_wastes[k] - least).clamp(0, 255)) }
-    for k in 0..lanes {
-      least_lead_waste =
-        min(least_lead_waste, if limits[k] == lead_limit { wastes[k] } else { 255 })
-    }
-
-    @lane_bytes.grow_by(3 * count, 0)
-    edit bytes = @lane_bytes[3 * first..]
-    bytes[..lanes].copy_from(wastes)
-    bytes[count..count + lanes].copy_from(places)
-    bytes[2 * count..2 * count + lanes].copy_from(limits)
-    @blocks.push(Block {
-      leads: masks.bitmask_x64(k => limits[k] == lead_limit),
-      first: u32(first),
-      least_waste: i32(least + origin * gauge.per_position),
-      count: u8(count),
-      least_lead_waste,
-    })
-
+    @index_block(first, count, origin)
+    proof one_more_block(earlier, self)
     first += count
   }
 
   @band_starts.push(u32(@blocks.size))
+  proof one_more_start(before, self)
+}
+
+inline fn Shelf.index_block(edit self, first: Size, count: Size, origin: Size) {
+  proved require 0 < count <= lanes,
+    @lane_bytes.size == 3 * first + lanes,
+    first + count <= @pieces.size
+  proved require every index in first..first + count {
+    @pieces[index].position - origin == @pieces[index].position % @band
+  }
+
+  claim has_one_more_block(old self, self)
+    and @blocks[@blocks.size - 1].first == first
+    and @blocks[@blocks.size - 1].count == count
+
+  gauge = @gauge
+  var places = [u8(0); lanes], limits = [u8(0); lanes], full_wastes = [0; lanes]
+  var least = Int.max_value()
+  for k, piece in @pieces[first..first + count] {
+    invariant every i in 0..k {
+      earlier = @pieces[first + i]
+      places[i] == earlier.position - origin
+        and limits[i] == earlier.limit
+        and full_wastes[i] == gauge.waste_at(places[i], earlier.value)
+        and least <= full_wastes[i]
+    }
+
+    places[k] = u8(piece.position - origin)
+    limits[k] = piece.limit
+    full_wastes[k] = gauge.waste(places[k], piece.value)
+    least = min(least, full_wastes[k])
+  }
+
+  var wastes = [u8(0); lanes], least_lead_waste = u8(255)
+  for k in 0..lanes { wastes[k] = u8((full_wastes[k] - least).clamp(0, 255)) }
+  for k in 0..lanes {
+    invariant every i in 0..k {
+      if limits[i] == lead_limit { least_lead_waste <= wastes[i] }
+    }
+
+    least_lead_waste = min(least_lead_waste, if limits[k] == lead_limit { wastes[k] } else { 255 })
+  }
+
+  @lane_bytes.grow_by(3 * count, 0)
+  edit bytes = @lane_bytes[3 * first..]
+  bytes[..lanes].copy_from(wastes)
+  bytes[count..count + lanes].copy_from(places)
+  bytes[2 * count..2 * count + lanes].copy_from(limits)
+  block = Block {
+    leads: masks.bitmask_x64(k => limits[k] == lead_limit),
+    first: u32(first),
+    least_waste: i32(least + origin * gauge.per_position),
+    count: u8(count),
+    least_lead_waste,
+  }
+
+  prove every k in 0..count {
+    @lane_bytes[3 * first + k] == wastes[k]
+      and @lane_bytes[3 * first + count + k] == places[k]
+      and @lane_bytes[3 * first + 2 * count + k] == limits[k]
+  }
+
+  prove every k in 0..count {
+    wastes[k] + block.least_waste
+      <= gauge.waste_at(@pieces[first + k].position, @pieces[first + k].value)
+  }
+
+  prove is_block(block, @pieces, @lane_bytes, @band, gauge)
+  @blocks.push(block)
 }
 
 // Adds an offer for each pair that ends in the band that's being solved, and beats the value there.
