@@ -11,7 +11,7 @@
 // its value would need at the best part's rate. Wastes add too, and once the least in a block has
 // been taken off they fit in a byte, so one lead is tried against 64 pieces at once. That test
 // never turns down a pair that matters, and the few that pass it are checked exactly.
-part proofs/shelf
+part proofs/shelf, proofs/shelf_search
 
 import masks
 
@@ -301,6 +301,50 @@ inline fn Shelf.index_block(edit self, first: Size, count: Size, origin: Size) {
   @blocks.push(block)
 }
 
+// Whether it's a lead and a piece that may follow it, which together beat the value where they end.
+pub spec fn Shelf.is_worth_joining(
+  self,
+  lead: Piece,
+  far: Piece,
+  to_beat: Values,
+  size: BandSize,
+) -> Bool {
+  along = lead.position + far.position - @target() * @band
+  lead.limit == lead_limit
+    and @band <= lead.position <= far.position
+    and limit_for(lead.position) <= far.limit
+    and 0 <= along < size
+    and lead.value + far.value > to_beat[along]
+}
+
+pub spec fn Shelf.is_join(self, offer: Offer, lead: Piece, far: Piece) -> Bool {
+  offer.value == lead.value + far.value
+    and offer.cut == lead.position
+    and offer.across == max(lead.across, far.across)
+    and @target() * @band + offer.along == lead.position + far.position
+}
+
+// Whether it joins two of the pieces, and beats the value where they end.
+pub spec fn Shelf.is_real(self, offer: Offer, to_beat: Values) -> Bool {
+  opaque
+
+  offer.value > to_beat[offer.along] and any lead in @pieces {
+    any far in @pieces { @is_join(offer, lead, far) }
+  }
+}
+
+pub spec fn Shelf.has_offered_all(self, to_beat: Values, size: BandSize, offers: [Offer]) -> Bool {
+  opaque
+
+  every lead in @pieces {
+    every far in @pieces {
+      if @is_worth_joining(lead, far, to_beat, size) {
+        any offer in offers { @is_join(offer, lead, far) }
+      }
+    }
+  }
+}
+
 // Adds an offer for each pair that ends in the band that's being solved, and beats the value there.
 // The table may end after `size` positions of it, and the values past those must be unbeatable.
 pub fn Shelf.search(
@@ -310,11 +354,22 @@ pub fn Shelf.search(
   edit scratch: Scratch,
   edit offers: List<Offer>,
 ) {
+  proved require @is_closed(), size <= @band
+  claim (old offers).is_prefix_of(offers)
+  claim every index in old offers.size..offers.size { @is_real(offers[index], to_beat) }
+
+  // The rough test misses nothing, at whatever rate the gauge measures waste.
+  claim @has_offered_all(to_beat, size, offers)
+
   hit_count = @find_hits(to_beat, size, edit scratch)
+  spec hits = scratch.hits
   @check_hits(to_beat, edit scratch, hit_count, edit offers)
+  proof hits_are_offered(self, to_beat, size, hits, hit_count, offers)
 }
 
 inline fn lanes_at(bytes: [u8], at: Size) -> [u8; lanes] {
+  claim at + lanes <= bytes.size and every k in 0..lanes { result[k] == bytes[at + k] }
+
   var row = [u8(0); lanes]
   from = bytes[at..at + lanes]
   for k in 0..lanes { row[k] = from[k] }
@@ -324,6 +379,8 @@ inline fn lanes_at(bytes: [u8], at: Size) -> [u8; lanes] {
 // Returns the most that a pair may waste anywhere in the band, and for each four positions, how
 // much less than that it may waste there.
 inline fn Shelf.allowances(self, to_beat: Values, size: BandSize) -> (Int, [u8; lanes]) {
+  claim @allows(to_beat, size, result.0, result.1)
+
   nothing = -(1 << 40)
   gauge = @gauge
   var wastes = [0; 256], groups = [0; lanes], most = nothing, shortfalls = [u8(0); lanes]
@@ -338,11 +395,16 @@ inline fn Shelf.allowances(self, to_beat: Values, size: BandSize) -> (Int, [u8; 
 
   for k in 0..lanes { most = max(most, groups[k]) }
   for k in 0..lanes { shortfalls[k] = u8((most - groups[k]).clamp(0, 255)) }
+  prove every k in 0..size { gauge.waste_at(k, to_beat[k]) == wastes[k] <= groups[k / 4] }
+  prove every k in 0..lanes { groups[k] + shortfalls[k] <= most }
   (most + (@band_starts.size - 1) * @band * gauge.per_position + 1, shortfalls)
 }
 
 // The rough test. Returns the number of hits that it left in `scratch`.
 simd fn Shelf.find_hits(self, to_beat: Values, size: BandSize, edit scratch: Scratch) -> Size {
+  proved require @is_closed(), size <= @band
+  claim @has_hit_leads(to_beat, size, scratch.hits, result, @pieces.size)
+
   // A shelf has seldom stayed in the cache since its last search.
   for at in 0..@blocks.size by 2 { @blocks.prefetch(at) }
   for at in 0..@lane_bytes.size by 64 { @lane_bytes.prefetch(at) }
@@ -358,12 +420,19 @@ simd fn Shelf.find_hits(self, to_beat: Values, size: BandSize, edit scratch: Scr
 
   // A lead in band b pairs with a piece in band `target - b`, or in the one before if their places
   // add up to more than a band.
-  for lead_band in 1..=target / 2 {
+  proof search_begins(self, to_beat, size, scratch.hits)
+  for lead_band in 1..target / 2 + 1 {
+    invariant @has_hit_leads(to_beat, size, scratch.hits, hit_count, @band_start(lead_band))
+
     lead_origin = u16(lead_band * @band)
     carry_end = Int(starts[target - lead_band])
     far_start = Int(starts[max(lead_band, target - lead_band - 1)])
     far_end = Int(starts[target - lead_band + 1])
-    for leads in blocks[starts[lead_band]..starts[lead_band + 1]] {
+    for number in Int(starts[lead_band])..Int(starts[lead_band + 1]) {
+      invariant @has_hit_leads(to_beat, size, scratch.hits, hit_count, block_start(blocks, number))
+
+      leads = blocks[number]
+      proof block_begins(self, to_beat, size, scratch.hits, hit_count, lead_band, number)
       if leads.leads == 0 { continue }
       lead_wastes = lanes_at(bytes, 3 * Int(leads.first))
       lead_places = lanes_at(bytes, 3 * Int(leads.first) + leads.count)
@@ -373,67 +442,151 @@ simd fn Shelf.find_hits(self, to_beat: Values, size: BandSize, edit scratch: Scr
       }
 
       for far in far_start..far_end {
+        invariant @has_hit_leads(to_beat, size, scratch.hits, hit_count, leads.first)
+        invariant @has_hit_block(
+          to_beat,
+          size,
+          scratch.hits,
+          hit_count,
+          leads,
+          block_start(blocks, far),
+        )
+
         fars = blocks[far]
         room = most_waste - leads.least_waste - fars.least_waste
         effort += 1
-        if room < leads.least_lead_waste { continue }
-
-        // A byte's 255 stands for any waste from there up.
-        low_room = u8(min(room, 255))
-        high_room = u8(min(room - low_room, 255))
-        var rooms = [u8(0); lanes]
-        for k in 0..lanes {
-          rooms[k] = low_room.saturating_sub(lead_wastes[k]).saturating_add(high_room)
-        }
-
-        var waiting = leads.leads & masks.bitmask_x64(k => lead_wastes[k] <= low_room)
-
-        wastes = lanes_at(bytes, 3 * Int(fars.first))
-        places = lanes_at(bytes, 3 * Int(fars.first) + fars.count)
-        limits = lanes_at(bytes, 3 * Int(fars.first) + 2 * Int(fars.count))
-        filled = ~u64(0) >> ((lanes - fars.count) & 63)
-
-        // Places are taken modulo 256, where taking off a carry may go below 0.
-        must_carry = if far < carry_end { ~u64(0) } else { u64(0) }
-        var carry_from = [u8(0); lanes], shifted = [u8(0); lanes]
-        for k in 0..lanes {
-          carry_from[k] = band -% places[k]
-          shifted[k] = places[k] -% (band & u8.wrap(must_carry))
-        }
-
-        if scratch.hits.size < hit_count + lanes {
-          scratch.hits.grow_by(1024, Hit { mask: 0, lead: 0, far: 0 })
-        }
-
-        edit hits = scratch.hits[hit_count..hit_count + lanes]
-        var found = 0
-        while waiting != 0 {
-          lead = waiting.trailing_zeros() & 63
-          waiting = masks.clear_first_set_bit(waiting)
-          place = lead_places[lead]
-          allowed = rooms[lead]
-          cut = lead_cuts[lead]
-          var needs = [u8(0); lanes]
-          for k in 0..lanes {
-            needs[k] = shortfalls[Int((shifted[k] +% place) >> 2)].saturating_add(wastes[k])
+        spec (earlier, earlier_count) = (scratch.hits, hit_count)
+        spec trial = Trial { shelf: self, to_beat, size, leads, fars }
+        proof wanted_pairs_pass(trial, most_waste, shortfalls, lead_band, number, far)
+        if room >= leads.least_lead_waste {
+          if scratch.hits.size < hit_count + lanes {
+            scratch.hits.grow_by(1024, Hit { mask: 0, lead: 0, far: 0 })
           }
 
-          in_band = masks.bitmask_x64(k => place < carry_from[k]) ^ must_carry
-          in_order = masks.bitmask_x64(k => cut <= limits[k])
-          mask = masks.bitmask_x64(k => needs[k] <= allowed) & in_band & in_order & filled
-          hits[found] = Hit { mask, lead: leads.first + u32(lead), far: fars.first }
-          found += Int(mask != 0)
-          pieces.prefetch(Int(leads.first) + lead)
-          pieces.prefetch(Int(fars.first) + mask.trailing_zeros())
+          edit hits = scratch.hits[hit_count..hit_count + lanes]
+          lead_lanes = Leads { wastes: lead_wastes, places: lead_places, cuts: lead_cuts }
+          hit_count += try_blocks(
+            bytes,
+            pieces,
+            band,
+            shortfalls,
+            leads,
+            lead_lanes,
+            fars,
+            room,
+            far < carry_end,
+            edit hits,
+            proof_only(trial),
+          )
         }
 
-        hit_count += found
+        proof one_more_trial(trial, earlier, earlier_count, scratch.hits, hit_count)
       }
+
+      proof block_ends(self, to_beat, size, scratch.hits, hit_count, lead_band, number)
     }
   }
 
+  proof search_ends(self, to_beat, size, scratch.hits, hit_count)
   scratch.effort += 4 * effort
   hit_count
+}
+
+// A block's lanes, for trying its leads.
+type Leads { wastes: [u8; lanes], places: [u8; lanes], cuts: [u8; lanes] }
+
+// Tries each lead of one block against all of another block. Returns the number of hits.
+inline fn try_blocks(
+  bytes: [u8],
+  pieces: [Piece],
+  band: u8,
+  shortfalls: [u8; lanes],
+  leads: Block,
+  lead_lanes: Leads,
+  fars: Block,
+  room: Int,
+  carries: Bool,
+  edit hits: [Hit],
+  trial: ProofOnly<Trial>,
+) -> Size {
+  proved require trial.leads == leads,
+    trial.fars == fars,
+    trial.shelf.lane_bytes == bytes,
+    trial.shelf.band == band
+  proved require trial.wanted_pairs_pass(shortfalls, room, carries), trial.has_lanes(lead_lanes)
+  claim result <= hits.size and trial.has_hit(hits, 0, result, 0)
+
+  // A byte's 255 stands for any waste from there up.
+  low_room = u8(min(room, 255))
+  high_room = u8(min(room - low_room, 255))
+  var rooms = [u8(0); lanes]
+  for k in 0..lanes {
+    rooms[k] = low_room.saturating_sub(lead_lanes.wastes[k]).saturating_add(high_room)
+  }
+
+  var waiting = leads.leads & masks.bitmask_x64(k => lead_lanes.wastes[k] <= low_room)
+
+  wastes = lanes_at(bytes, 3 * Int(fars.first))
+  places = lanes_at(bytes, 3 * Int(fars.first) + fars.count)
+  limits = lanes_at(bytes, 3 * Int(fars.first) + 2 * Int(fars.count))
+  filled = ~u64(0) >> ((lanes - fars.count) & 63)
+
+  // Places are taken modulo 256, where taking off a carry may go below 0.
+  must_carry = if carries { ~u64(0) } else { u64(0) }
+  var carry_from = [u8(0); lanes], shifted = [u8(0); lanes]
+  for k in 0..lanes {
+    carry_from[k] = band -% places[k]
+    shifted[k] = places[k] -% (band & u8.wrap(must_carry))
+  }
+
+  prove every k in 0..lanes {
+    carry_from[k] == band -% places[k]
+      and shifted[k] == if carries { places[k] -% band } else { places[k] }
+  }
+
+  prove every k in 0..lanes {
+    if lead_lanes.wastes[k] <= room { rooms[k] >= min(room - lead_lanes.wastes[k], 255) }
+  }
+
+  var found = 0
+  while waiting != 0 {
+    invariant 0 <= found <= hits.size and trial.has_hit(hits, 0, found, waiting)
+
+    spec (earlier, was_found, was_waiting) = (hits, found, waiting)
+    lead = waiting.trailing_zeros() & 63
+    waiting = masks.clear_first_set_bit(waiting)
+    place = lead_lanes.places[lead]
+    allowed = rooms[lead]
+    cut = lead_lanes.cuts[lead]
+    var needs = [u8(0); lanes]
+    for k in 0..lanes {
+      needs[k] = shortfalls[Int((shifted[k] +% place) >> 2)].saturating_add(wastes[k])
+    }
+
+    in_band = masks.bitmask_x64(k => place < carry_from[k]) ^ must_carry
+    in_order = masks.bitmask_x64(k => cut <= limits[k])
+    in_room = masks.bitmask_x64(k => needs[k] <= allowed)
+    mask = in_room & in_band & in_order & filled
+    prove every k in 0..lanes {
+      if trial.is_wanted(lead, k) { has_bit(mask, k) }
+    } by {
+      prove trial.passes(shortfalls, room, carries, lead, k)
+      prove place == trial.byte(leads, 1, lead) and places[k] == trial.byte(fars, 1, k)
+      places_add(band, place, places[k], carries)
+      prove shifted[k] +% place == place + places[k] - if carries { Int(band) } else { 0 }
+      prove has_bit(in_room, k) and has_bit(in_order, k)
+      prove has_bit(in_band, k)
+      prove has_bit(filled, k)
+    }
+
+    hits[found] = Hit { mask, lead: leads.first + u32(lead), far: fars.first }
+    found += Int(mask != 0)
+    proof one_more_lead(trial, earlier, was_found, was_waiting, hits, found, waiting, lead)
+    pieces.prefetch(Int(leads.first) + lead)
+    pieces.prefetch(Int(fars.first) + mask.trailing_zeros())
+  }
+
+  found
 }
 
 // The exact test. Each round takes one pair from every hit, so that nothing has to branch.
@@ -444,16 +597,46 @@ simd fn Shelf.check_hits(
   hit_count: Size,
   edit offers: List<Offer>,
 ) {
+  claim @has_real_offers(to_beat, old offers, offers, offers.size)
+  claim @is_checking(to_beat, old scratch.hits, hit_count, [], 0, 0, 0, offers, offers.size)
+
+  spec (found, given) = (scratch.hits, offers)
   origin = (@band_starts.size - 1) * @band
   pieces = @pieces[..]
   var count = hit_count, offer_count = offers.size
   while count > 0 {
+    invariant offer_count <= offers.size and @has_real_offers(to_beat, given, offers, offer_count)
+    invariant count >= 0
+      and @is_checking(to_beat, found, hit_count, scratch.hits, 0, 0, count, offers, offer_count)
+
+    spec (all_hits, earlier_offers) = (scratch.hits, offers)
     scratch.effort += count
     offers.grow_to(offer_count + count, Offer { value: 0, cut: 0, along: 0, across: 0 })
     edit hits = scratch.hits[..count]
     edit out = offers[..]
     var kept = 0
+    proof checking_moves(
+      self,
+      to_beat,
+      found,
+      hit_count,
+      all_hits,
+      0,
+      0,
+      count,
+      earlier_offers,
+      offer_count,
+      hits,
+      count,
+      out,
+    )
     for index in 0..hits.size {
+      invariant 0 <= kept <= index
+        and offer_count <= out.size
+        and @has_real_offers(to_beat, given, out, offer_count)
+      invariant @is_checking(to_beat, found, hit_count, hits, kept, index, count, out, offer_count)
+
+      spec (was_hits, was_kept, was_out, was_count) = (hits, kept, out, offer_count)
       Hit { mask, lead: lead_index, far: first_far } = copy hits[index]
       lead = pieces[lead_index]
       far = pieces[Int(first_far) + mask.trailing_zeros()]
@@ -471,10 +654,37 @@ simd fn Shelf.check_hits(
       rest = masks.clear_first_set_bit(mask)
       hits[kept] = Hit { mask: rest, lead: lead_index, far: first_far }
       kept += Int(rest != 0)
+      prove @is_join(out[was_count], lead, far)
+      prove if offer_count > was_count { @is_real(out[was_count], to_beat) }
+      proof one_more_pair(
+        self, to_beat, found, hit_count, was_hits, was_kept, index, was_out, was_count, hits, kept,
+        out, offer_count,
+      )
     }
 
+    spec (last_hits, last_out) = (hits, out)
+    proof checking_moves(
+      self, to_beat, found, hit_count, last_hits, kept, count, count, last_out, offer_count,
+      scratch.hits, kept, offers,
+    )
     count = kept
   }
 
+  spec padded = offers
   offers.truncate(offer_count)
+  proof checking_moves(
+    self,
+    to_beat,
+    found,
+    hit_count,
+    scratch.hits,
+    0,
+    0,
+    0,
+    padded,
+    offer_count,
+    [],
+    0,
+    offers,
+  )
 }
