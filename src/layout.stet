@@ -19,8 +19,45 @@ pub fn Shop.orientations(self, part: Part) -> List<Dimensions> {
   part.orientations().filter(size => size.fits_in(@largest))
 }
 
+// The same for all the parts.
+pub fn Shop.all_orientations(self) -> List<Dimensions> {
+  claim every size in result {
+    @has_side(:crosscut, size.length) and @has_side(:rip, size.width)
+  }
+
+  claim every part in @parts {
+    (not @can_make(part, part.size.length, part.size.width) or result.has(part.size))
+      and (not @can_make(part, part.size.width, part.size.length) or result.has(part.size.turned()))
+  }
+
+  sizes = @parts.flat_map(part => @orientations(part))
+  prove every part in @parts {
+    every size in @orientations(part) { sizes.has(size) }
+  }
+
+  prove every part in @parts {
+    @orientations(part).has(part.size) == @can_make(part, part.size.length, part.size.width)
+      and @orientations(part).has(part.size.turned())
+        == @can_make(part, part.size.width, part.size.length)
+  }
+
+  sizes
+}
+
 pub spec fn Shop.can_make(self, part: Part, length: Int, width: Int) -> Bool {
   is_made_by(part, length, width) and length <= @largest.length and width <= @largest.width
+}
+
+// Whether some part can lie so that a cut in this direction would measure this side.
+pub spec fn Shop.has_side(self, direction: Direction, side: Int) -> Bool {
+  opaque
+
+  any part in @parts {
+    Dimensions { length, width } = part.size
+    (@can_make(part, length, width) and side == if direction is :crosscut { length } else { width })
+      or (@can_make(part, width, length)
+        and side == if direction is :crosscut { width } else { length })
+  }
 }
 
 // A crosscut goes across the grain and shortens a piece. A rip goes along it and narrows one.
@@ -56,6 +93,24 @@ spec fn Layout.has_cell_for(self, part: Part, length: Int, width: Int) -> Bool {
   }
 }
 
+// Whether it has no other sizes than sums of the parts' sides, with a kerf between each two.
+pub spec fn Layout.has_only_sums(self, direction: Direction) -> Bool {
+  opaque
+
+  sums = if direction is :crosscut { @lengths } else { @widths }
+  every size in 1..=units.max_length {
+    if sums.has(size) {
+      any side in 1..=size {
+        @shop.has_side(direction, side) and (side == size or sums.has(size - @shop.kerf - side))
+      }
+    }
+  }
+}
+
+pub spec fn Layout.is_exact(self) -> Bool {
+  @is_complete() and @has_only_sums(:crosscut) and @has_only_sums(:rip)
+}
+
 pub spec fn Layout.worth(self, length: Int, width: Int) -> Int {
   optimum.worth(@shop.parts, @shop.kerf, length, width)
 }
@@ -72,23 +127,25 @@ pub proof fn only_sums_matter(layout: Layout, length: Int, width: Int) {
 }
 
 pub fn Layout.new(take shop: Shop) -> Layout {
-  claim result.is_complete() and result.shop == old shop
+  claim result.is_exact() and result.shop == old shop
 
-  sizes = shop.parts.flat_map(part => shop.orientations(part))
+  sizes = shop.all_orientations()
   lengths = Axis(sizes.map(size => size.length), shop.kerf, shop.largest.length)
   widths = Axis(sizes.map(size => size.width), shop.kerf, shop.largest.width)
   prove every size in sizes {
     if size.fits_in(shop.largest) { lengths.has(size.length) and widths.has(size.width) }
   }
 
-  prove every part in shop.parts {
-    every size in shop.orientations(part) { sizes.has(size) }
+  prove every size in 1..=units.max_length {
+    if lengths.has(size) { size <= shop.largest.length }
+  } by {
+    axis.sum_is_size(lengths, size)
   }
 
-  prove every part in shop.parts {
-    shop.orientations(part).has(part.size) == shop.can_make(part, part.size.length, part.size.width)
-      and shop.orientations(part).has(part.size.turned())
-        == shop.can_make(part, part.size.width, part.size.length)
+  prove every size in 1..=units.max_length {
+    if widths.has(size) { size <= shop.largest.width }
+  } by {
+    axis.sum_is_size(widths, size)
   }
 
   Layout { shop, lengths, widths }
