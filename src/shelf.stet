@@ -42,6 +42,10 @@ pub type Values = [u32; 288]
 
 // Zeros, up to the end of the table.
 pub fn no_values(size: BandSize) -> Values {
+  claim every at in 0..288 {
+    result[at] == if at < size { 0 } else { u32.max_value() }
+  }
+
   var values: Values = [u32.max_value(); 288]
   values[..size].fill(0)
   values

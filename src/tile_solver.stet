@@ -6,9 +6,14 @@
 //
 // A corner's first step is the one that solver.stet would choose: the first part that's listed, or
 // else the shortest rip, or else the shortest crosscut.
+part proofs/rack, proofs/rips
+
 import masks
-import ./grid { Grid, Ruler }
-import ./layout { Layout }
+import ./grid {
+  Grid, Ruler, Sheet, corner_has_step, first_band_is_worthless, part_is_best_step, strips_cover,
+  values_add,
+}
+import ./layout { Direction, Layout }
 import ./shelf { BandSize, Offer, Piece, Scratch, Shelf, Values, lead_limit, limit_for }
 import ./tiles { Run }
 
@@ -73,7 +78,7 @@ pub fn solve(
   edit rows: Rows,
 ) -> Solved {
   var scratch = Scratch()
-  rips = find_rips(grid, seeds, columns, rows, edit scratch)
+  rips = find_rips(proof_only(layout), grid, seeds, columns, rows, edit scratch)
   stretches = settle_rows(layout, grid, seeds, rips, edit columns, edit rows, edit scratch)
   runs = hand_on(layout, grid, stretches, edit columns, edit rows)
 
@@ -85,41 +90,93 @@ pub fn solve(
 
 // A part or an entering stretch is offered as a rip at 0, so that it wins a tie.
 simd fn find_rips(
+  layout: ProofOnly<Layout>,
   grid: Grid,
   seeds: [Seed],
   columns: Columns,
   rows: Rows,
   edit scratch: Scratch,
 ) -> Chains {
+  spec tile = Tile { sheet: Sheet { layout, grid }, column_band: columns.band, row_band: rows.band }
+  proved require tile.is_right(),
+    tile.has_seeds(seeds),
+    columns.is_ready(tile),
+    tile.are_entering(rows.entering, 0)
+  claim tile.are_rips(result.offers) and result.is_chained(:rip, 0, result.offers.size)
+
   size = grid.widths.size_of(rows.band)
   var rips = Chains {}, to_beat = shelf.no_values(size)
   rips.offers.reserve(4096)
   rips.links.reserve(4096)
-  for stretch in rows.entering {
+  for done, stretch in rows.entering {
+    invariant rips.offers.size == done
+    invariant every i, offer in rips.offers {
+      offer == Offer { value: rows.entering[i].value, cut: 0, along: rows.entering[i].y, across: 0 }
+    }
+
     rips.offers.push(Offer { value: stretch.value, cut: 0, along: stretch.y, across: 0 })
   }
 
+  proof rips_begin(tile, rows.entering, rips.offers)
   for strip, pieces in columns.shelves {
+    spec x = grid.lengths.strip_start(strip)
+
+    invariant rips.links.size <= rips.offers.size and rips.is_chained(:rip, 0, rips.links.size)
+    invariant tile.has_rips_before(x, rips.offers) and tile.is_beatable(x, to_beat)
+
+    spec (unlinked, given) = (to_beat, rips.offers)
+    proof strips_cover(grid.lengths, tile.width(), strip)
     link_rips(edit rips, edit to_beat)
+    spec linked = to_beat
     spread_upward(edit to_beat, columns.values[strip << grid.lengths.strip_shift])
+    proof still_beatable(tile, x, given, unlinked, linked, to_beat)
+    spec chained = rips
     pieces.search(to_beat, size, edit scratch, edit rips.offers)
+    proof strip_has_rips(tile, strip, pieces, to_beat, given, rips.offers)
+    proof chains_stay(chained, rips, :rip)
   }
 
-  for seed in seeds {
+  spec joined = rips
+  proof strips_cover(grid.lengths, tile.width(), columns.shelves.size)
+  for done, seed in seeds {
+    invariant rips.offers.size == joined.offers.size + done
+      and joined.offers.is_prefix_of(rips.offers)
+    invariant every i in 0..done {
+      rips.offers[joined.offers.size + i]
+        == Offer { value: seeds[i].value, cut: 0, along: seeds[i].y, across: seeds[i].x }
+    }
+
     rips.offers.push(Offer { value: seed.value, cut: 0, along: seed.y, across: seed.x })
   }
 
+  proof rips_end(
+    tile,
+    grid.lengths.strip_start(columns.shelves.size),
+    seeds,
+    joined.offers,
+    rips.offers,
+  )
+  proof chains_stay(joined, rips, :rip)
   link_rips(edit rips, edit to_beat)
   rips
 }
 
 // Chains the new offers, which the strips to their right then have to beat.
 inline fn link_rips(edit rips: Chains, edit to_beat: Values) {
+  proved require rips.links.size <= rips.offers.size, rips.is_chained(:rip, 0, rips.links.size)
+  claim rips.offers == old rips.offers
+    and rips.links.size == rips.offers.size
+    and rips.is_chained(:rip, 0, rips.offers.size)
+  claim is_raised_by(old to_beat, to_beat, rips.offers)
+
   first = rips.links.size
   rips.links.grow_to(rips.offers.size, 0)
   edit links = rips.links[..]
   offers = rips.offers[..links.size]
   for index in first..links.size {
+    invariant are_chained(offers, links, rips.heads, :rip, 0, index)
+      and is_raised_by(old to_beat, to_beat, offers)
+
     offer = offers[index]
     links[index] = rips.heads[offer.along]
     rips.heads[offer.along] = u32(index + 1)
@@ -129,11 +186,28 @@ inline fn link_rips(edit rips: Chains, edit to_beat: Values) {
 
 // Makes each value the largest of itself, those before it and `floor`.
 inline fn spread_upward(edit values: Values, floor: u32) {
+  claim every y in 0..288 {
+    (old values)[y] <= values[y] <= max(floor, highest(old values, y))
+  }
+
   var carried = floor
-  for start in 0..256 by 16 {
+  for block in 0..16 {
+    invariant carried <= max(floor, highest(old values, 16 * block - 1))
+    invariant every y in 0..16 * block {
+      (old values)[y] <= values[y] <= max(floor, highest(old values, y))
+    }
+
+    invariant every y in 16 * block..288 { values[y] == (old values)[y] }
+
+    start = 16 * block
     var row = [u32(0); 16]
     for k in 0..16 { row[k] = values[start + k] }
+    proof highest_rises(old values)
     row = with_earlier(with_earlier(with_earlier(with_earlier(row, 1), 2), 4), 8)
+    prove every k in 0..16 {
+      (old values)[start + k] <= row[k] <= highest(old values, start + k)
+    }
+
     for k in 0..16 { values[start + k] = max(row[k], carried) }
     carried = max(carried, row[15])
   }

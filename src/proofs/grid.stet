@@ -454,3 +454,33 @@ pub proof fn part_can_be_made(sheet: Sheet, part: parts.Part, x: Int, y: Int) {
   position_is_in_range(sheet, :crosscut, x)
   position_is_in_range(sheet, :rip, y)
 }
+
+// A strip's first position in its band.
+pub spec fn Ruler.strip_start(self, strip: Int) -> Int {
+  opaque
+
+  claim if strip == 0 { result == 0 } else { strip < 0 or result > 0 }
+
+  strip * (1 << @strip_shift)
+}
+
+pub spec fn Ruler.strips(self, size: Int) -> Int { size.ceil_div(1 << @strip_shift) }
+
+pub proof fn strips_cover(ruler: Ruler, size: Int, strip: Int) {
+  require 0 <= strip, 0 <= size
+  claim ruler.strip_start(strip) == strip << ruler.strip_shift
+      and ruler.strip_start(strip) == strip * (1 << ruler.strip_shift)
+      and ruler.strip_start(strip + 1) == (strip + 1) * (1 << ruler.strip_shift)
+      and ruler.strip_start(strip) < ruler.strip_start(strip + 1)
+      and (strip < ruler.strips(size)) == (ruler.strip_start(strip) < size) by {
+    cases ruler.strip_shift
+  }
+}
+
+pub proof fn place_has_strip(ruler: Ruler, place: Int, strip: Int) {
+  require 0 <= place, 0 <= strip
+  claim (strip <= place >> ruler.strip_shift) == (ruler.strip_start(strip) <= place)
+      and (place >> ruler.strip_shift <= strip) == (place < ruler.strip_start(strip + 1)) by {
+    cases ruler.strip_shift
+  }
+}
