@@ -6,14 +6,15 @@
 //
 // A corner's first step is the one that solver.stet would choose: the first part that's listed, or
 // else the shortest rip, or else the shortest crosscut.
-part proofs/rack, proofs/rips
+part proofs/rack, proofs/rips, proofs/settling
 
 import masks
 import ./grid {
-  Grid, Ruler, Sheet, corner_has_step, first_band_is_worthless, part_is_best_step, strips_cover,
-  values_add,
+  Grid, Ruler, Sheet, cut_is_best_step, corner_has_step, first_band_is_worthless, part_is_best_step,
+  strips_cover, values_add,
 }
 import ./layout { Direction, Layout }
+import ./ranked_bits
 import ./shelf { BandSize, Offer, Piece, Scratch, Shelf, Values, lead_limit, limit_for }
 import ./tiles { Run }
 
@@ -67,7 +68,11 @@ type Chains { offers: List<Offer> = [], links: List<u32> = [], heads: [u32; 256]
 // can't be worth more than the row below.
 type Bests = [u64; 256]
 
-inline fn key_of(offer: Offer) -> u64 { (u64(offer.value) << 32) | u64(~offer.cut) }
+inline fn key_of(offer: Offer) -> u64 {
+  claim key_value(result) == offer.value and key_cut(result) == offer.cut
+
+  (u64(offer.value) << 32) | u64(~offer.cut)
+}
 
 // Seeds have to be in the order of the list of parts.
 pub fn solve(
@@ -223,6 +228,15 @@ inline fn with_earlier(row: [u32; 16], distance: Size) -> [u32; 16] {
   larger
 }
 
+// What settling a tile's rows carries from one to the next.
+type Settling {
+  stretches: List<Stretch> = [],
+  entered: Size = 0,  // the number of entering stretches that have been reached
+  crosscuts: Chains = Chains {},
+  best_rips: Bests = [0; 256],
+  best_crosscuts: Bests = [0; 256],
+}
+
 simd fn settle_rows(
   layout: Layout,
   grid: Grid,
@@ -232,119 +246,451 @@ simd fn settle_rows(
   edit rows: Rows,
   edit scratch: Scratch,
 ) -> List<Stretch> {
-  size = grid.lengths.size_of(columns.band)
-  origin = u16(columns.band * grid.lengths.band)
-  strip_size = 1 << grid.widths.strip_shift
-  var stretches = List<Stretch>(), crosscuts = Chains {}, entered = 0
-  var best_rips: Bests = [0; 256], best_crosscuts: Bests = [0; 256]
-  stretches.reserve(1024)
-  for strip, edit pieces in rows.shelves {
-    crosscuts.offers.clear()
-    pieces.search(columns.values, size, edit scratch, edit crosscuts.offers)
-    link_crosscuts(edit crosscuts)
-    columns.shelve_row(size, origin, edit pieces)
-
-    for y in strip * strip_size..min((strip + 1) * strip_size, grid.widths.size_of(rows.band)) {
-      if (rips.heads[y] | crosscuts.heads[y]) == 0 { continue }
-
-      // A bit marks each column in which some offer beats the row below.
-      var marks = [u64(0); 4]
-      var entering = Stretch { value: 0, code: 0, x: 0, last: 0, y: 0, limit: 0, is_corner: false }
-      gather(rips, u8(y), offer => offer.across, columns.values, edit best_rips, edit marks)
-      gather(
-        crosscuts,
-        u8(y),
-        offer => offer.along,
-        columns.values,
-        edit best_crosscuts,
-        edit marks,
-      )
-      if rows.entering.get(entered) is some(stretch) and stretch.y == y {
-        entering = stretch
-        columns.value_before = max(columns.value_before, stretch.value)
-        entered += 1
-      }
-
-      for word in 0..4 {
-        var waiting = marks[word]
-        while waiting != 0 {
-          x = u8(64 * word + waiting.trailing_zeros())
-          waiting = masks.clear_first_set_bit(waiting)
-          (rip_value, rip) = (u32(best_rips[x] >> 32), ~u16.wrap(best_rips[x]))
-          (crosscut_value, crosscut) = (u32(best_crosscuts[x] >> 32), ~u16.wrap(best_crosscuts[x]))
-          value = max(rip_value, crosscut_value)
-          if value <= columns.values[x] { continue }
-
-          last = raise_from(edit columns.values, x, value)
-          if value == entering.value {
-            stretches.push(Stretch { ..entering, last })
-            continue
-          }
-
-          is_rip = rip_value == value
-          var code = if is_rip {
-            layout.first_cut_code(:rip) + grid.widths.indexes[rip]
-          } else {
-            layout.first_cut_code(:crosscut) + grid.lengths.indexes[crosscut]
-          }
-
-          var limit = if is_rip { limit_for(rip) } else { lead_limit }
-          if is_rip & (rip == 0) {
-            seed = seeds.first_where(seed => seed.x == x and seed.y == y and seed.value == value)
-              else panic("only a part is offered with no cut")
-            (code, limit) = (seed.code, lead_limit)
-          }
-
-          stretches.push(Stretch { value, code, x, last, y: u8(y), limit, is_corner: true })
-          columns.limits[x] = if crosscut_value == value { limit_for(crosscut) } else { lead_limit }
-          pieces.add(Piece { value, position: origin + x, across: u8(y), limit: columns.limits[x] })
-        }
-      }
-    }
-
-    pieces.close_band()
+  spec tile = Tile {
+    sheet: Sheet { layout, grid },
+    column_band: old columns.band,
+    row_band: old rows.band,
   }
 
-  stretches
+  proved require tile.is_given(seeds, rips, rows.entering),
+    columns.is_ready(tile),
+    rows.is_ready(tile)
+  claim columns.band == tile.column_band
+    and rows.band == tile.row_band
+    and identical(columns.shelves, old columns.shelves)
+  claim tile.has_settled(tile.height(), columns, result)
+    and tile.has_shelves(:crosscut, rows.shelves, tile.column_band + 1)
+
+  var work = Settling {}
+  work.stretches.reserve(1024)
+  proof settling_begins(tile, columns, rows.entering, work)
+  for strip in 0..rows.shelves.size {
+    spec y = min(grid.widths.strip_start(strip), tile.height())
+
+    invariant columns.band == tile.column_band and identical(columns.shelves, old columns.shelves)
+    invariant rows.band == tile.row_band
+      and rows.entering == old rows.entering
+      and rows.shelves.size == old rows.shelves.size
+    invariant work.has_reached(tile, y, columns, rows.entering)
+      and every later in y..256 { work.crosscuts.heads[later] == 0 }
+    invariant every number, pieces in rows.shelves {
+      tile.rack(:crosscut, number).is_filled(pieces, tile.column_band + Int(number < strip))
+    }
+
+    proof strips_cover(grid.widths, tile.height(), strip)
+    settle_strip(
+      layout,
+      grid,
+      seeds,
+      rips,
+      rows.entering,
+      rows.band,
+      strip,
+      edit columns,
+      edit rows.shelves[strip],
+      edit work,
+      edit scratch,
+    )
+  }
+
+  proof strips_cover(grid.widths, tile.height(), rows.shelves.size)
+  work.stretches
 }
 
-inline fn link_crosscuts(edit crosscuts: Chains) {
+inline fn settle_strip(
+  layout: Layout,
+  grid: Grid,
+  seeds: [Seed],
+  rips: Chains,
+  entering: [Stretch],
+  row_band: Size,
+  strip: Size,
+  edit columns: Columns,
+  edit pieces: Shelf,
+  edit work: Settling,
+  edit scratch: Scratch,
+) {
+  spec tile = Tile { sheet: Sheet { layout, grid }, column_band: old columns.band, row_band }
+  spec first = grid.widths.strip_start(strip)
+  spec end = min(grid.widths.strip_start(strip + 1), tile.height())
+  proved require tile.is_given(seeds, rips, entering),
+    first < end,
+    tile.rack(:crosscut, strip).is_filled(pieces, tile.column_band)
+  proved require work.has_reached(tile, first, columns, entering),
+    every later in first..256 { work.crosscuts.heads[later] == 0 }
+  claim columns.band == old columns.band and identical(columns.shelves, old columns.shelves)
+  claim work.has_reached(tile, end, columns, entering)
+    and every later in end..256 { work.crosscuts.heads[later] == 0 }
+  claim tile.rack(:crosscut, strip).is_filled(pieces, tile.column_band + 1)
+
+  size = grid.lengths.size_of(columns.band)
+  origin = u16(columns.band * grid.lengths.band)
+  work.crosscuts.offers.clear()
+  pieces.search(columns.values, size, edit scratch, edit work.crosscuts.offers)
+  proof strip_has_crosscuts(tile, strip, pieces, columns.values, work.crosscuts.offers)
+  link_crosscuts(edit work.crosscuts, proof_only(first))
+  columns.shelve_row(size, origin, edit pieces, proof_only(Front { tile, strip, y: first, x: 0 }))
+
+  spec crosscuts = work.crosscuts
+  proof strips_cover(grid.widths, tile.height(), strip)
+  strip_size = 1 << grid.widths.strip_shift
+  for y in strip * strip_size..min((strip + 1) * strip_size, grid.widths.size_of(row_band)) {
+    spec front = Front { tile, strip, y, x: 0 }
+
+    invariant columns.band == old columns.band and identical(columns.shelves, old columns.shelves)
+    invariant work.crosscuts == crosscuts
+      and work.has_reached(tile, y, columns, entering)
+      and front.has_shelved(pieces)
+
+    if (rips.heads[y] | work.crosscuts.heads[y]) == 0 {
+      proof empty_row_is_settled(front, seeds, rips, entering, columns, pieces, work)
+      continue
+    }
+
+    settle_row(
+      layout,
+      grid,
+      seeds,
+      rips,
+      entering,
+      origin,
+      u8(y),
+      edit columns,
+      edit pieces,
+      edit work,
+      proof_only(front),
+    )
+  }
+
+  spec filled = pieces
+  pieces.close_band()
+  proof strip_is_shelved(Front { tile, strip, y: end, x: 0 }, filled, pieces)
+  proof later_rows_are_empty(tile, first, end, crosscuts)
+}
+
+inline fn settle_row(
+  layout: Layout,
+  grid: Grid,
+  seeds: [Seed],
+  rips: Chains,
+  entering_stretches: [Stretch],
+  origin: u16,
+  y: u8,
+  edit columns: Columns,
+  edit pieces: Shelf,
+  edit work: Settling,
+  front: ProofOnly<Front>,
+) {
+  spec tile = front.tile
+  proved require identical(tile.sheet, Sheet { layout, grid }),
+    origin == tile.left(),
+    front.y == y,
+    front.x == 0
+  proved require front.is_given(seeds, rips, entering_stretches, work.crosscuts)
+  proved require work.has_reached(tile, y, columns, entering_stretches), front.has_shelved(pieces)
+  claim columns.band == old columns.band
+    and identical(columns.shelves, old columns.shelves)
+    and work.crosscuts == old work.crosscuts
+  claim work.has_reached(tile, y + 1, columns, entering_stretches)
+    and Front { ..front, y: y + 1 }.has_shelved(pieces)
+
+  // A bit marks each column in which some offer beats the row below.
+  var marks = [u64(0); 4]
+  var entering = Stretch { value: 0, code: 0, x: 0, last: 0, y: 0, limit: 0, is_corner: false }
+  proof row_begins(front, seeds, rips, entering_stretches, columns, pieces, work)
+  gather(rips, :rip, y, columns.values, edit work.best_rips, edit marks, proof_only(tile))
+  gather(
+    work.crosscuts,
+    :crosscut,
+    y,
+    columns.values,
+    edit work.best_crosscuts,
+    edit marks,
+    proof_only(tile),
+  )
+  proof starts_are_gathered(front, seeds, rips, entering_stretches, work, columns.values, marks)
+  proof next_entering(tile, entering_stretches, y, work.entered)
+  if entering_stretches.get(work.entered) is some(stretch) and stretch.y == y {
+    entering = stretch
+    columns.value_before = max(columns.value_before, stretch.value)
+    work.entered += 1
+  }
+
+  spec (gathered, raised) = (work, columns)
+  spec var done = 0
+  for word in 0..4 {
+    invariant done == 64 * word
+      and Front { ..front, x: done }.is_reached(
+        columns.values, columns.limits, work.stretches, pieces,
+      )
+    invariant identical(work, Settling { ..gathered, stretches: work.stretches })
+    invariant identical(columns, Columns {
+      ..raised,
+      values: columns.values,
+      limits: columns.limits,
+    })
+
+    var waiting = marks[word]
+    while waiting != 0 {
+      invariant 64 * word <= done <= 64 * word + 64
+        and Front { ..front, x: done }.is_reached(
+          columns.values, columns.limits, work.stretches, pieces,
+        )
+      invariant every k in 0..64 {
+        has_bit(waiting, k) == (64 * word + k >= done and has_bit(marks[word], k))
+      }
+
+      invariant identical(work, Settling { ..gathered, stretches: work.stretches })
+      invariant identical(columns, Columns {
+        ..raised,
+        values: columns.values,
+        limits: columns.limits,
+      })
+
+      x = u8(64 * word + waiting.trailing_zeros())
+      prove every between in done..x { not is_marked(marks, between) }
+      proof front_skips(
+        Front { ..front, x: done },
+        x,
+        columns.values,
+        columns.limits,
+        work.stretches,
+        pieces,
+      )
+      waiting = masks.clear_first_set_bit(waiting)
+      settle_cell(
+        layout,
+        grid,
+        seeds,
+        entering,
+        origin,
+        x,
+        y,
+        work.best_rips[x],
+        work.best_crosscuts[x],
+        edit columns.values,
+        edit columns.limits,
+        edit work.stretches,
+        edit pieces,
+        proof_only(Front { ..front, x }),
+      )
+      spec done = x + 1
+    }
+
+    prove every between in done..64 * word + 64 { not is_marked(marks, between) }
+    proof front_skips(
+      Front { ..front, x: done },
+      64 * word + 64,
+      columns.values,
+      columns.limits,
+      work.stretches,
+      pieces,
+    )
+    spec done = 64 * word + 64
+  }
+
+  proof row_ends(Front { ..front, x: 256 }, columns.values, columns.limits, work.stretches, pieces)
+}
+
+// `best_rip` and `best_crosscut` are the keys of the cell's best offers.
+inline fn settle_cell(
+  layout: Layout,
+  grid: Grid,
+  seeds: [Seed],
+  entering: Stretch,
+  origin: u16,
+  x: u8,
+  y: u8,
+  best_rip: u64,
+  best_crosscut: u64,
+  edit values: Values,
+  edit limits: [u8; 256],
+  edit stretches: List<Stretch>,
+  edit pieces: Shelf,
+  front: ProofOnly<Front>,
+) {
+  spec tile = front.tile
+  proved require identical(tile.sheet, Sheet { layout, grid }),
+    origin == tile.left(),
+    front.y == y,
+    front.x == x,
+    tile.has_seeds(seeds)
+  proved require front.is_reached(values, limits, stretches, pieces),
+    tile.has_bests(x, y, best_rip, best_crosscut),
+    tile.is_entering_row(entering, y)
+  claim Front { ..front, x: x + 1 }.is_reached(values, limits, stretches, pieces)
+
+  spec (old_values, old_limits, old_stretches, old_pieces) = (values, limits, stretches, pieces)
+  (rip_value, rip) = (u32(best_rip >> 32), ~u16.wrap(best_rip))
+  (crosscut_value, crosscut) = (u32(best_crosscut >> 32), ~u16.wrap(best_crosscut))
+  value = max(rip_value, crosscut_value)
+  proof cell_begins(front, values, limits, stretches, pieces, best_rip, best_crosscut, entering)
+  if value <= values[x] {
+    proof front_skips(front, x + 1, values, limits, stretches, pieces)
+    return
+  }
+
+  last = raise_from(edit values, x, value)
+  if value == entering.value {
+    stretches.push(Stretch { ..entering, last })
+    proof limit_stays(
+      tile.sheet,
+      :rip,
+      tile.bottom() + y,
+      tile.left() - 1,
+      tile.left(),
+      value,
+      entering.limit,
+    )
+    proof start_is_settled(
+      front,
+      old_values,
+      old_limits,
+      old_stretches,
+      old_pieces,
+      Stretch { ..entering, last },
+      values,
+      limits,
+      pieces,
+    )
+    return
+  }
+
+  is_rip = rip_value == value
+  var code = if is_rip {
+    layout.first_cut_code(:rip) + grid.widths.indexes[rip]
+  } else {
+    layout.first_cut_code(:crosscut) + grid.lengths.indexes[crosscut]
+  }
+
+  var limit = if is_rip { limit_for(rip) } else { lead_limit }
+  if is_rip & (rip == 0) {
+    seed = seeds.first_where(seed => seed.x == x and seed.y == y and seed.value == value)
+      else panic("only a part is offered with no cut")
+    (code, limit) = (seed.code, lead_limit)
+    proof seed_is_best_step(tile, seeds, seed)
+  } else {
+    proof cut_is_best_step(
+      tile.sheet,
+      if is_rip { :rip } else { :crosscut },
+      tile.left() + x,
+      tile.bottom() + y,
+      if is_rip { rip } else { crosscut },
+    )
+  }
+
+  stretch = Stretch { value, code, x, last, y, limit, is_corner: true }
+  stretches.push(stretch)
+  limits[x] = if crosscut_value == value { limit_for(crosscut) } else { lead_limit }
+  pieces.add(Piece { value, position: origin + x, across: y, limit: limits[x] })
+  proof cut_has_limit(tile.sheet, :rip, tile.bottom() + y, tile.left() + x, value, rip, limit)
+  proof cut_has_limit(
+    tile.sheet,
+    :crosscut,
+    tile.left() + x,
+    tile.bottom() + y,
+    value,
+    crosscut,
+    limits[x],
+  )
+  proof start_is_settled(
+    front, old_values, old_limits, old_stretches, old_pieces, stretch, values, limits, pieces,
+  )
+}
+
+// The rows from `first` on have to have no offers yet.
+inline fn link_crosscuts(edit crosscuts: Chains, first: ProofOnly<Int>) {
+  proved require first >= 0,
+    every y in first..256 { crosscuts.heads[y] == 0 },
+    every offer in crosscuts.offers { offer.across >= first }
+  claim crosscuts.offers == old crosscuts.offers
+    and crosscuts.is_chained(:crosscut, first, crosscuts.offers.size)
+
   crosscuts.links.grow_to(crosscuts.offers.size, 0)
   edit links = crosscuts.links[..crosscuts.offers.size]
   for index, offer in crosscuts.offers {
+    invariant are_chained(crosscuts.offers, links, crosscuts.heads, :crosscut, first, index)
+
     links[index] = crosscuts.heads[offer.across]
     crosscuts.heads[offer.across] = u32(index + 1)
   }
 }
 
+inline fn column_of(offer: Offer, direction: Direction) -> u8 {
+  match direction {
+    :rip => offer.across
+    :crosscut => offer.along
+  }
+}
+
 inline fn gather(
   chains: Chains,
+  direction: Direction,
   y: u8,
-  column_of: fn(Offer) -> u8,
   below: Values,
   edit bests: Bests,
   edit marks: [u64; 4],
+  tile: ProofOnly<Tile>,
 ) {
+  proved require chains.is_chained(direction, y, chains.offers.size), tile.are_stale(bests, y)
+  proved require every offer in chains.offers { tile.is_offer(direction, offer) }
+  claim tile.are_bests(direction, y, bests)
+    and is_gathered(chains.offers, 0, direction, y, below, bests, marks)
+  claim every x in 0..256 {
+    if is_marked(old marks, x) { is_marked(marks, x) }
+  }
+
   offers = chains.offers[..]
   links = chains.links[..offers.size]
   var link = chains.heads[y]
   while link != 0 {
+    invariant link <= offers.size and (link == 0 or row_of(offers[link - 1], direction) == y)
+    invariant tile.are_bests(direction, y, bests)
+      and is_gathered(offers, link, direction, y, below, bests, marks)
+    invariant every x in 0..256 {
+      if is_marked(old marks, x) { is_marked(marks, x) }
+    }
+
+    spec (old_bests, old_marks) = (bests, marks)
     offer = offers[link - 1]
-    x = column_of(offer)
+    x = column_of(offer, direction)
     bests[x] = max(bests[x], key_of(offer))
     marks[x >> 6] |= u64(offer.value > below[x]) << (x & 63)
+    proof one_more_mark(old_marks, marks, x, offer.value > below[x])
+    prove every column in 0..256 { key_value(old_bests[column]) <= key_value(bests[column]) }
+    prove key_value(bests[x]) >= offer.value
     link = links[link - 1]
   }
 }
 
 // Raises the values from `x` on that are less than this one, and returns the last that it raised.
 inline fn raise_from(edit values: Values, x: u8, value: u32) -> u8 {
+  proved require values[x] < value, every at in x + 1..288 { values[at - 1] <= values[at] }
+  claim every at in 0..288 {
+    values[at] == if at < x { (old values)[at] } else { max((old values)[at], value) }
+  }
+
+  claim x <= result and (old values)[result] < value <= (old values)[result + 1]
+
+  spec given = values
+  prove every later in x..288 {
+    every at in x..=later { given[at] <= given[later] }
+  }
+
   var end = x
   loop {
+    invariant x <= end and (end == x or given[end - 1] < value)
+    invariant every at in 0..288 {
+      values[at] == if x <= at < end { value } else { given[at] }
+    }
+
     start = Int(end)
     var row = [u32(0); 32]
     for k in 0..32 { row[k] = values[start + k] }
-    raised = masks.bitmask_x32(k => row[k] < value).count_ones()
+    lower = masks.bitmask_x32(k => row[k] < value)
+    raised = lower.count_ones()
+    proof low_bits_are_counted(lower)
+    prove every k in 0..32 { (given[start + k] < value) == (k < raised) }
     for k in 0..32 { values[start + k] = max(row[k], value) }
     end += u8(raised)
     if raised < 32 { return end - 1 }
@@ -352,27 +698,71 @@ inline fn raise_from(edit values: Values, x: u8, value: u32) -> u8 {
 }
 
 // A strip of rows starts with the pieces that are best in the row below it.
-inline fn Columns.shelve_row(self, size: BandSize, origin: u16, edit pieces: Shelf) {
-  if @values[0] > @value_before {
-    pieces.add(Piece { value: @values[0], position: origin, across: 0, limit: @limits[0] })
-  }
+inline fn Columns.shelve_row(
+  self,
+  size: BandSize,
+  origin: u16,
+  edit pieces: Shelf,
+  front: ProofOnly<Front>,
+) {
+  spec tile = front.tile
+  proved require front.is_first(),
+    size == tile.width(),
+    origin == tile.left(),
+    front.rack().is_filling(pieces, tile.column_band)
+  proved require tile.has_row(front.y - 1, @values, @limits),
+    @value_before == tile.value(-1, front.y - 1)
+  claim front.has_shelved(pieces)
 
-  for start in 0..size - 1 by 32 {
+  if @values[0] > @value_before { @shelve(0, origin, edit pieces, front) }
+  prove front.has_shelved_below(pieces, 1)
+
+  for block in 0..(size + 30) / 32 {
+    invariant front.has_shelved_below(pieces, 32 * block + 1)
+
+    start = 32 * block
     row = @values[start..start + 33]
     var rises = masks.bitmask_x32(k => row[k + 1] > row[k])
+    spec var done = 0
     while rises != 0 {
-      x = start + 1 + rises.trailing_zeros()
-      rises &= rises - 1
-      if x < size {
-        pieces.add(Piece {
-          value: @values[x],
-          position: origin + u16(x),
-          across: 0,
-          limit: @limits[x],
-        })
+      invariant 0 <= done <= 32 and front.has_shelved_below(pieces, start + 1 + done)
+      invariant every k in 0..32 {
+        has_bit32(rises, k) == (k >= done and @values[start + k + 1] > @values[start + k])
       }
+
+      x = start + 1 + rises.trailing_zeros()
+      proof ranked_bits.lowest_one(rises)
+      prove every between in start + 1 + done..x { @values[between] <= @values[between - 1] } by {
+        prove not has_bit32(rises, between - start - 1)
+      }
+
+      prove front.has_shelved_below(pieces, x)
+      rises &= rises - 1
+      if x < size { @shelve(x, origin, edit pieces, front) }
+      spec done = x - start
+    }
+
+    prove every between in start + 1 + done..start + 33 {
+      @values[between] <= @values[between - 1]
+    } by {
+      prove not has_bit32(rises, between - start - 1)
     }
   }
+}
+
+inline fn Columns.shelve(self, x: Size, origin: u16, edit pieces: Shelf, front: ProofOnly<Front>) {
+  spec tile = front.tile
+  proved require front.is_first(),
+    x < tile.width(),
+    origin == tile.left(),
+    front.has_shelved_below(pieces, x)
+  proved require tile.has_row(front.y - 1, @values, @limits),
+    tile.value(x, front.y - 1) > tile.value(x - 1, front.y - 1)
+  claim front.has_shelved_below(pieces, x + 1)
+
+  piece = Piece { value: @values[x], position: origin + u16(x), across: 0, limit: @limits[x] }
+  proof piece_below_is_shelved(front, pieces.pieces, piece, x)
+  pieces.add(piece)
 }
 
 // Shelves each stretch in the strips of columns that it crosses, passes on those that reach the

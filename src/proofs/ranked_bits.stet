@@ -19,7 +19,7 @@ proof fn one_more_bit(word: u32, last: Int) {
   }
 }
 
-proof fn lowest_one(word: u32) {
+pub proof fn lowest_one(word: u32) {
   require word != 0
   claim word.trailing_zeros() < word_bits and has_bit32(word, word.trailing_zeros())
   claim every k in 0..word_bits {
