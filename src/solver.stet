@@ -9,7 +9,8 @@ part proofs/solver
 import parallel
 import ./axis
 import ./layout {
-  Layout, larger_is_no_worse, nothing_else_is_better, one_side_rounds_down, part_has_cell,
+  Layout, cells_rise, larger_is_no_worse, nothing_else_is_better, one_side_rounds_down,
+  part_has_cell,
 }
 import ./optimum { is_made_by }
 import ./packed

@@ -6,17 +6,18 @@
 //
 // A corner's first step is the one that solver.stet would choose: the first part that's listed, or
 // else the shortest rip, or else the shortest crosscut.
-part proofs/rack, proofs/rips, proofs/settling
+part proofs/rack, proofs/rips, proofs/settling, proofs/handing_on
 
 import masks
 import ./grid {
-  Grid, Ruler, Sheet, cut_is_best_step, corner_has_step, first_band_is_worthless, part_is_best_step,
+  Grid, Ruler, Sheet, bands_cover, index_has_position, indexes_rise, place_has_strip,
+  position_has_cell, cut_is_best_step, corner_has_step, first_band_is_worthless, part_is_best_step,
   strips_cover, values_add,
 }
-import ./layout { Direction, Layout }
+import ./layout { Direction, Layout, cells_rise, trim_is_best }
 import ./ranked_bits
 import ./shelf { BandSize, Offer, Piece, Scratch, Shelf, Values, lead_limit, limit_for }
-import ./tiles { Run }
+import ./tiles { Origin, Run }
 
 // A part that's exactly the size of a cell of the tile.
 pub data Seed { x: u8, y: u8, value: u32, code: u32 }
@@ -42,6 +43,8 @@ pub type Rows {
 }
 
 fn shelves_for(grid: Grid, across: Ruler, band: Size, along: Ruler) -> List<Shelf> {
+  claim are_new_shelves(result, across, band, along)
+
   List.filled_by(across.strip_count(band), strip => {
     end = min((strip + 1) << across.strip_shift, across.size_of(band))
     Shelf(along.band, grid.density * F64(band * across.band + end))
@@ -49,11 +52,15 @@ fn shelves_for(grid: Grid, across: Ruler, band: Size, along: Ruler) -> List<Shel
 }
 
 pub fn Columns.new(grid: Grid, band: Size) -> Columns {
+  claim result.is_new(grid, band)
+
   values = shelf.no_values(grid.lengths.size_of(band))
   Columns { band, shelves: shelves_for(grid, grid.lengths, band, grid.widths), values }
 }
 
 pub fn Rows.new(grid: Grid, band: Size) -> Rows {
+  claim result.is_new(grid, band)
+
   Rows { band, shelves: shelves_for(grid, grid.widths, band, grid.lengths) }
 }
 
@@ -82,10 +89,28 @@ pub fn solve(
   edit columns: Columns,
   edit rows: Rows,
 ) -> Solved {
+  spec tile = Tile {
+    sheet: Sheet { layout, grid },
+    column_band: old columns.band,
+    row_band: old rows.band,
+  }
+
+  proved require tile.is_right(), tile.has_seeds(seeds), columns.is_ready(tile), rows.is_ready(tile)
+  claim tile.has_right_runs(result.runs)
+  claim if tile.row_band + 1 < grid.widths.bands() {
+    columns.is_ready(Tile { ..tile, row_band: tile.row_band + 1 })
+  }
+
+  claim if tile.column_band + 1 < grid.lengths.bands() {
+    rows.is_ready(Tile { ..tile, column_band: tile.column_band + 1 })
+  }
+
   var scratch = Scratch()
   rips = find_rips(proof_only(layout), grid, seeds, columns, rows, edit scratch)
   stretches = settle_rows(layout, grid, seeds, rips, edit columns, edit rows, edit scratch)
   runs = hand_on(layout, grid, stretches, edit columns, edit rows)
+
+  proof next_tiles_are_ready(tile, columns, rows)
 
   // Nothing more will be built on a band's pieces once its last tile is done.
   if rows.band == grid.widths.band_count() - 1 { columns.shelves = [] }
@@ -774,33 +799,66 @@ fn hand_on(
   edit columns: Columns,
   edit rows: Rows,
 ) -> List<Run> {
+  spec tile = Tile {
+    sheet: Sheet { layout, grid },
+    column_band: old columns.band,
+    row_band: old rows.band,
+  }
+
+  proved require tile.is_right(),
+    tile.are_stretches(stretches, 0, tile.height()),
+    tile.has_shelves(:rip, columns.shelves, tile.row_band)
+  claim identical(columns, Columns { ..old columns, shelves: columns.shelves })
+    and identical(rows, Rows { ..old rows, entering: rows.entering })
+  claim tile.has_shelves(:rip, columns.shelves, tile.row_band + 1)
+    and tile.are_entering(rows.entering, tile.width())
+  claim tile.has_right_runs(result)
+
   (lengths, widths) = (grid.lengths, grid.widths)
   column_indexes = lengths.indexes[columns.band * lengths.band..]
   row_indexes = widths.indexes[rows.band * widths.band..]
   column_before = lengths.index_before(columns.band)
   row_before = widths.index_before(rows.band)
   edge = lengths.size_of(columns.band) - 1
+  prove column_before == tile.column(-1) and row_before == tile.row(-1)
 
   var runs = List<Run>()
   runs.reserve(stretches.size)
   rows.entering.clear()
+  proof stretches_are_spans(tile, stretches)
   for index, stretch in stretches {
+    invariant identical(columns, Columns { ..old columns, shelves: columns.shelves })
+      and identical(rows, Rows { ..old rows, entering: rows.entering })
+    invariant tile.has_shelved_stretches(columns.shelves, stretches, index)
+      and tile.has_passed_on(rows.entering, stretches, index)
+    invariant runs.size == index and every done, run in runs {
+      tile.is_run_of(run, stretches[done], last_of(stretches, done))
+    }
+
     Stretch { value, code, x, y, limit, is_corner, .. } = stretch
 
     // The next corner in the row takes over from there.
     next = stretches[min(index + 1, stretches.size - 1)]
     last = if (next.y == y) & (next.x > x) { min(stretch.last, next.x - 1) } else { stretch.last }
+    prove last == last_of(stretches, index)
 
+    spec (shelves, entering) = (columns.shelves, rows.entering)
     piece = Piece { value, position: u16(rows.band * widths.band + y), across: x, limit }
-    for strip in Int(x) >> lengths.strip_shift..=Int(last) >> lengths.strip_shift {
-      columns.shelves[strip].add(piece)
-    }
+    proof stretch_can_be_shelved(tile, shelves, stretches, index)
+    add_to_strips(
+      edit columns.shelves,
+      Int(x) >> lengths.strip_shift,
+      Int(last) >> lengths.strip_shift,
+      piece,
+    )
+    proof stretch_is_shelved(tile, shelves, columns.shelves, stretches, index, piece)
 
     if last == edge {
       trim = if is_corner { layout.first_cut_code(:crosscut) + column_indexes[x] } else { code }
       rows.entering.push(Stretch { ..stretch, code: trim, x: 0, is_corner: false })
     }
 
+    proof stretch_is_passed_on(tile, entering, rows.entering, stretches, index)
     runs.push(Run {
       row: u8(row_indexes[y] - row_before),
       first: if is_corner { u8(column_indexes[x] - column_before) } else { 0 },
@@ -809,6 +867,49 @@ fn hand_on(
     })
   }
 
-  for edit pieces in columns.shelves { pieces.close_band() }
+  close_strips(edit columns.shelves, proof_only(tile), proof_only(stretches))
+  proof all_are_passed_on(tile, rows.entering, stretches)
+  proof runs_are_right(tile, stretches, runs)
   runs
+}
+
+inline fn add_to_strips(edit shelves: [Shelf], first: Size, last: Size, piece: Piece) {
+  proved require every pieces in shelves {
+    pieces.is_open()
+      and pieces.target() * pieces.band <= piece.position < (pieces.target() + 1) * pieces.band
+  }
+
+  claim has_added(old shelves, shelves, first, last, piece)
+
+  for strip in first..last + 1 {
+    invariant has_added(old shelves, shelves, first, strip - 1, piece)
+    invariant every later in strip..shelves.size { identical(shelves[later], (old shelves)[later]) }
+
+    shelves[strip].add(piece)
+  }
+}
+
+inline fn close_strips(
+  edit shelves: [Shelf],
+  tile: ProofOnly<Tile>,
+  stretches: ProofOnly<List<Stretch>>,
+) {
+  proved require tile.is_right(),
+    tile.are_spans(stretches),
+    tile.has_shelved_stretches(shelves, stretches, stretches.size)
+  claim tile.has_shelves(:rip, shelves, tile.row_band + 1)
+
+  spec filled = shelves
+  for strip in 0..shelves.size {
+    invariant every number, pieces in shelves {
+      if number < strip {
+        tile.rack(:rip, number).is_filled(pieces, tile.row_band + 1)
+      } else {
+        identical(pieces, filled[number])
+      }
+    }
+
+    shelves[strip].close_band()
+    proof columns_are_shelved(tile, filled, stretches, strip, shelves[strip])
+  }
 }

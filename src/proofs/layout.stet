@@ -248,3 +248,22 @@ pub proof fn trim_is_best(layout: Layout, column: Int, row: Int, to_column: Int,
   unfold layout.is_best_step(column, row, to_row)
   unfold layout.is_best_step(column, row, rows + to_column)
 }
+
+pub proof fn cells_rise(layout: Layout, column: Int, row: Int, later_column: Int, later_row: Int) {
+  require column <= later_column < layout.lengths.sizes.size,
+    row <= later_row < layout.widths.sizes.size
+  claim layout.cell_worth(column, row) <= layout.cell_worth(later_column, later_row)
+
+  (lengths, widths) = (layout.lengths.sizes, layout.widths.sizes)
+  axis.sizes_rise(layout.lengths)
+  axis.sizes_rise(layout.widths)
+  if column >= 0 and row >= 0 {
+    larger_is_no_worse(
+      layout,
+      lengths[column],
+      widths[row],
+      lengths[later_column],
+      widths[later_row],
+    )
+  }
+}

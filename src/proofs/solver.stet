@@ -227,23 +227,6 @@ proof fn sown_strip_is_ready(layout: Layout, sown: [Columns], number: Int, sorte
   }
 }
 
-proof fn cells_rise(layout: Layout, column: Int, row: Int) {
-  require 0 <= column < layout.lengths.sizes.size, 0 <= row < layout.widths.sizes.size
-  claim layout.cell_worth(column, row - 1) <= layout.cell_worth(column, row)
-  claim layout.cell_worth(column - 1, row) <= layout.cell_worth(column, row)
-
-  axis.sizes_rise(layout.lengths)
-  axis.sizes_rise(layout.widths)
-  (length, width) = (layout.lengths.sizes[column], layout.widths.sizes[row])
-  if row > 0 {
-    larger_is_no_worse(layout, length, layout.widths.sizes[row - 1], length, width)
-  }
-
-  if column > 0 {
-    larger_is_no_worse(layout, layout.lengths.sizes[column - 1], width, length, width)
-  }
-}
-
 spec fn is_column_span(span: Span) -> Bool {
   span.direction is :rip
     and span.first >= 0
@@ -259,7 +242,7 @@ proof fn next_row_begins(span: Span, seeds: [Seed], best: Choices, row: Int) {
   claim every k in 0..lanes {
     is_sound(span.layout, span.index(k), row, best.values[k], best.codes[k])
   } by {
-    cells_rise(span.layout, span.index(k), row)
+    cells_rise(span.layout, span.index(k), row - 1, span.index(k), row)
   }
 }
 
@@ -391,7 +374,7 @@ proof fn cell_is_covered(
 
   (length, width) = (layout.lengths.sizes[column], layout.widths.sizes[row])
   unfold is_started(layout, column, row, other, code)
-  cells_rise(layout, column, row)
+  cells_rise(layout, column - 1, row, column, row)
   axis.sizes_rise(layout.lengths)
   one_side_rounds_down(layout, length - 1, width)
   prove layout.lengths.index_of(length - 1) == max(column - 1, 0)
@@ -454,7 +437,7 @@ proof fn rips_cover(span: Span, row: Int, rips: Choices, others: Choices) {
   prove every k in 0..lanes {
     span.worth_before(k, row) <= span.worth(k, span.axis().sizes[row])
   } by {
-    cells_rise(span.layout, span.index(k), row)
+    cells_rise(span.layout, span.index(k), row - 1, span.index(k), row)
   }
 }
 
