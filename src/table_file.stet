@@ -64,7 +64,7 @@ pub fn most_megabytes(layout: Layout) -> Size { rows_size(layout).ceil_div(megab
 
 // Solves the table and saves it. If that fails, any earlier file is kept.
 pub fn build(path: Path, layout: Layout) {
-  proved require layout.is_complete()
+  proved require layout.is_exact()
 
   if Grid.of(layout) is some(grid) and corners.is_worth_trying(layout, grid) {
     solved = corners.solve(layout, grid, progress => {

@@ -28,7 +28,7 @@ type Stretch { value: u32, code: u32, x: u8, last: u8, y: u8, limit: u8, is_corn
 
 // What a band of lengths carries up from one tile to the next.
 pub type Columns {
-  band: Size,
+  pub readonly band: Size,
   shelves: List<Shelf>,  // for rips
   values: Values,  // in the last row that was settled, and the largest u32 past the band
   limits: [u8; 256] = [0; 256],  // for the crosscut of each column's latest corner
@@ -37,7 +37,7 @@ pub type Columns {
 
 // What a band of widths carries from one tile to the one on its right.
 pub type Rows {
-  band: Size,
+  pub readonly band: Size,
   shelves: List<Shelf>,          // for crosscuts
   entering: List<Stretch> = [],  // those that reached the end of the last tile, in order
 }

@@ -95,6 +95,10 @@ spec fn Tile.has_row(self, y: Int, values: Values, limits: [u8; 256]) -> Bool {
 }
 
 pub spec fn Columns.is_ready(self, tile: Tile) -> Bool {
+  opaque
+
+  claim if result { @band == tile.column_band }
+
   @band == tile.column_band
     and tile.has_row(-1, @values, @limits)
     and @value_before == tile.value(-1, -1)
@@ -103,6 +107,10 @@ pub spec fn Columns.is_ready(self, tile: Tile) -> Bool {
 }
 
 pub spec fn Rows.is_ready(self, tile: Tile) -> Bool {
+  opaque
+
+  claim if result { @band == tile.row_band }
+
   @band == tile.row_band
     and tile.are_entering(@entering, 0)
     and @shelves.size == tile.sheet.grid.widths.strips(tile.height())
