@@ -173,9 +173,12 @@ pub fn Plan.keep(edit self, index: Size, part: Size) {
   @pieces[index].fate = :part(part)
 }
 
+// The listed values of the parts that it makes, added up.
+pub spec fn Plan.total(self) -> Int { @pieces.sum(piece => price(@parts, piece)) }
+
 // In cents.
 pub fn Plan.value(self) -> Int {
-  claim result == @pieces.sum(piece => price(@parts, piece))
+  claim result == @total()
   claim result <= worth(@parts, @kerf, @offcut.length, @offcut.width)
 
   @pieces.sum(piece => if piece.fate is :part(index) { Int(@parts[index].value) } else { 0 })

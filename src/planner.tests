@@ -4,6 +4,15 @@ import ./packed
 import ./parts { Part }
 import ./solver
 
+fn best_plan(layout: Layout, offcut: Dimensions, code_at: fn(Size, Size) -> u32) -> Plan {
+  var planner = Planner(layout, offcut)
+  while planner.next_cell(layout) is some(cell) {
+    planner.follow(layout, cell, code_at(cell.column, cell.row))
+  }
+
+  planner.plan
+}
+
 type Solved { layout: Layout, rows: List<List<u8>> }
 
 fn solved(shop: Shop) -> Solved {

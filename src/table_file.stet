@@ -7,6 +7,8 @@
 //   4 bytes    the header's CRC-32
 //   each row   its packed codes, padded to a whole byte, and then 4 bytes of CRC-32
 //   or tile    its packed runs (see tiles.stet), and then 4 bytes of CRC-32
+part proofs/table_file
+
 import bytes { Bytes }
 import crc
 import io
@@ -17,7 +19,7 @@ import ./grid { Grid }
 import ./layout { Layout, Shop }
 import ./packed
 import ./plan { Misfit, Plan }
-import ./planner
+import ./planner { Cell, Planner, is_best, is_for }
 import ./solver
 import ./tiles { Bands, Memo, Tiling }
 import ./units { Dimensions }
@@ -222,6 +224,7 @@ pub fn TableFile.load(edit self) {
 // The memo has to be new, or have been used with this table alone.
 pub fn TableFile.best_plan(self, offcut: Dimensions, edit memo: Memo) -> Plan {
   require offcut.fits_in(@layout.shop.largest)
+  claim if succeeds { is_for(result, @layout, offcut) }
 
   {
     tiled = @tiled else return @plan_from_rows(offcut)
@@ -233,18 +236,38 @@ pub fn TableFile.best_plan(self, offcut: Dimensions, edit memo: Memo) -> Plan {
 }
 
 fn TableFile.plan_from_rows(self, offcut: Dimensions) -> Plan {
-  var rows = Map<Size, List<u8>>()
+  claim if succeeds { is_for(result, @layout, offcut) }
+  claim not @has_read_right_rows() or (not fails Misfit and if succeeds { is_best(result) })
+
+  var rows = Map<Size, List<u8>>(), planner = Planner(@layout, offcut)
   size = row_size(@layout)
-  planner.best_plan(@layout, offcut, (column, row) => {
+  while planner.next_cell(@layout) is some(cell) {
+    invariant is_for(planner.plan, @layout, offcut)
+    invariant not @has_read_right_rows()
+      or (planner.is_on_course(@layout)
+        and every row, record in rows { is_right_row(@layout, row, record) })
+
+    Cell { column, row } = cell
     if not rows.has(row) { rows[row] = @read_record(row, row * size, size) }
-    packed.get(rows[row], @layout.code_width(), column)
-  })
+    planner.follow(@layout, cell, packed.get(rows[row], @layout.code_width(), column))
+  }
+
+  planner.plan
 }
 
 fn TableFile.plan_from_tiles(self, tiled: Tiled, edit memo: Memo, offcut: Dimensions) -> Plan {
-  var seen = Map<Size, List<u8>>()
-  planner.best_plan(@layout, offcut, (column, row) => {
-    tiled.tiling.code_at(@layout, edit memo, column, row, (number, x, y) => {
+  spec was_right = @layout.is_complete() and (old memo).is_right(@layout)
+  claim if succeeds { is_for(result, @layout, offcut) }
+  claim not (was_right and tiles.has_right_answers(tiled.tiling, @layout))
+    or (not fails Misfit and memo.is_right(@layout) and if succeeds { is_best(result) })
+
+  var seen = Map<Size, List<u8>>(), planner = Planner(@layout, offcut)
+  while planner.next_cell(@layout) is some(cell) {
+    invariant is_for(planner.plan, @layout, offcut)
+    invariant not (was_right and tiles.has_right_answers(tiled.tiling, @layout))
+      or (planner.is_on_course(@layout) and memo.is_right(@layout))
+
+    code = tiled.tiling.code_at(@layout, edit memo, cell.column, cell.row, (number, x, y) => {
       Place { start, run_count } = tiled.places[number]
       if not seen.has(number) {
         seen[number] =
@@ -253,7 +276,11 @@ fn TableFile.plan_from_tiles(self, tiled: Tiled, edit memo: Memo, offcut: Dimens
 
       tiles.find_run(seen[number], run_count, tiled.code_width, x, y)
     })
-  })
+
+    planner.follow(@layout, cell, code)
+  }
+
+  planner.plan
 }
 
 fn TableFile.plan_from_memory(
@@ -263,10 +290,73 @@ fn TableFile.plan_from_memory(
   edit memo: Memo,
   offcut: Dimensions,
 ) -> Plan {
-  planner.best_plan(@layout, offcut, (column, row) => {
-    tiled.tiling.code_at(@layout, edit memo, column, row, (number, x, y) => {
-      Place { start, run_count } = tiled.places[number]
-      tiles.find_run(loaded[start..], run_count, tiled.code_width, x, y)
-    })
-  })
+  spec is_right =
+    @layout.is_complete() and tiled.is_right(@layout, loaded) and (old memo).is_right(@layout)
+  claim if succeeds { is_for(result, @layout, offcut) }
+  claim if is_right { succeeds and is_best(result) and memo.is_right(@layout) }
+
+  var planner = Planner(@layout, offcut)
+  while planner.next_cell(@layout) is some(cell) {
+    invariant is_for(planner.plan, @layout, offcut)
+    invariant if is_right { planner.is_on_course(@layout) and memo.is_right(@layout) }
+    invariant not is_right or tiles.has_right_answers(tiled.tiling, @layout)
+
+    planner.follow(@layout, cell, tiled.code_in_memory(@layout, loaded, edit memo, cell))
+  }
+
+  planner.plan
+}
+
+inline fn Tiled.code_in_memory(
+  self,
+  layout: Layout,
+  loaded: [u8],
+  edit memo: Memo,
+  cell: Cell,
+) -> u32 {
+  spec was_right = (old memo).is_right(layout)
+    and cell.column < layout.column_count()
+    and cell.row < layout.row_count()
+  claim every tiles.ask(tile, x, y, _) returned found {
+    not @is_right(layout, loaded) or @tiling.is_right_answer(layout, tile, x, y, found)
+  }
+
+  claim not (was_right and tiles.has_right_answers(@tiling, layout))
+    or (memo.is_right(layout) and layout.is_best_step(cell.column, cell.row, result))
+
+  known: ProofOnly<Layout> = proof_only(layout)
+  @tiling.code_at(
+    layout,
+    edit memo,
+    cell.column,
+    cell.row,
+    (number, x, y) => @find_in_memory(known, loaded, number, x, y),
+  )
+}
+
+inline fn Tiled.find_in_memory(
+  self,
+  layout: ProofOnly<Layout>,
+  loaded: [u8],
+  number: Size,
+  x: u8,
+  y: u8,
+) -> tiles.Run? {
+  claim if @is_right(layout, loaded) { @tiling.is_right_answer(layout, number, x, y, result) }
+
+  Place { start, run_count } = @places[number]
+  found = tiles.find_run(loaded[start..], run_count, @code_width, x, y)
+  proof if @is_right(layout, loaded) {
+    tiles.search_is_right(
+      @tiling,
+      layout,
+      number,
+      tiles.runs_in(loaded[start..], run_count, @code_width),
+      x,
+      y,
+      found,
+    )
+  }
+
+  found
 }

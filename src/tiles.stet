@@ -263,12 +263,14 @@ pub inline fn Tiling.code_at<E>(
     invariant identical(memo, old memo)
       and row_band < @rows.befores.size
       and @rows.before(row_band) + row_in_tile <= row
+    invariant @rows.before(row_band) + row_in_tile <= @rows.before(row_band + 1)
     invariant not has_right_answers(self, layout)
       or layout.cell_worth(column, @rows.before(row_band) + row_in_tile)
         == layout.cell_worth(column, row)
 
-    if ask(column_band, row_band, @columns.befores.size, column_in_tile, row_in_tile, find)
-        is some(run) {
+    tile = row_band * @columns.befores.size + column_band
+    prove tile % @columns.count() == column_band and tile / @columns.count() == row_band
+    if ask(tile, column_in_tile, row_in_tile, find) is some(run) {
       run_row = @rows.befores[row_band] + run.row
       proof if was_right
           and layout.cell_worth(column, run_row) == layout.cell_worth(column, row) > 0
@@ -293,25 +295,41 @@ pub inline fn Tiling.code_at<E>(
 }
 
 // Every tile is searched through this, so that a claim can name what was found.
-inline fn ask<E>(
-  column_band: Size,
-  row_band: Size,
-  across: Size,
-  x: u8,
-  y: u8,
-  find: fn(Size, u8, u8) -> Run? fails E,
-) -> Run? {
-  find(row_band * across + column_band, x, y)
+inline fn ask<E>(tile: Size, x: u8, y: u8, find: fn(Size, u8, u8) -> Run? fails E) -> Run? {
+  find(tile, x, y)
 }
 
-spec fn has_right_answers(tiling: Tiling, layout: Layout) -> Bool {
-  every ask(column_band, row_band, _, x, y, _) returned found {
-    Origin {
-      layout,
-      column: tiling.columns.before(column_band),
-      row: tiling.rows.before(row_band),
-    }.is_right_answer(x, y, found)
-  }
+pub spec fn has_right_answers(tiling: Tiling, layout: Layout) -> Bool {
+  every ask(tile, x, y, _) returned found { tiling.is_right_answer(layout, tile, x, y, found) }
+}
+
+// Whether the run is the right one for the cell, if the tile has such a cell.
+pub spec fn Tiling.is_right_answer(
+  self,
+  layout: Layout,
+  tile: Int,
+  x: Int,
+  y: Int,
+  found: Run?,
+) -> Bool {
+  (origin, columns, rows) = @extent(layout, tile)
+  x > columns or y > rows or (x == 0 and origin.column > 0) or origin.is_right_answer(x, y, found)
+}
+
+pub spec fn Tiling.has_right_runs(self, layout: Layout, tile: Int, runs: [Run]) -> Bool {
+  (origin, columns, rows) = @extent(layout, tile)
+  origin.has_right_runs(columns, rows, runs)
+}
+
+// Where a tile is, and how many columns and rows it has.
+pub spec fn Tiling.extent(self, layout: Layout, tile: Int) -> (Origin, Int, Int) {
+  (column_band, row_band) = (tile % @columns.count(), tile / @columns.count())
+  origin = Origin { layout, column: @columns.before(column_band), row: @rows.before(row_band) }
+  (
+    origin,
+    @columns.before(column_band + 1) - origin.column,
+    @rows.before(row_band + 1) - origin.row,
+  )
 }
 
 // The column and the row that come just before a tile.
@@ -348,26 +366,4 @@ pub spec fn Origin.is_right_answer(self, x: Int, y: Int, found: Run?) -> Bool {
   } else {
     @worth(x, 0) == @worth(x, y)
   }
-}
-
-pub proof fn last_match_is_right(
-  origin: Origin,
-  columns: Int,
-  rows: Int,
-  runs: [Run],
-  x: Int,
-  y: Int,
-  found: Run?,
-) {
-  require origin.has_right_runs(columns, rows, runs), is_last_match(runs, x, y, found)
-  require 0 <= x <= columns, 0 <= y <= rows, x > 0 or origin.column == 0
-  claim origin.is_right_answer(x, y, found)
-
-  unfold origin.has_right_runs(columns, rows, runs)
-  lowest = if found is some(run) { Int(run.row) } else { 0 }
-  prove every run in runs {
-    if run.matches(x, y) { run.row <= lowest and found is not none }
-  }
-
-  prove every row in lowest..=y { origin.worth(x, row) == origin.worth(x, lowest) }
 }

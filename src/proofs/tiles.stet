@@ -27,3 +27,45 @@ pub proof fn runs_move(bytes: [u8], start: Int, tile: [u8], count: Size, code_wi
     run_in(bytes[start..], count, code_width, index) == run_in(tile, count, code_width, index)
   }
 }
+
+proof fn last_match_is_right(
+  origin: Origin,
+  columns: Int,
+  rows: Int,
+  runs: [Run],
+  x: Int,
+  y: Int,
+  found: Run?,
+) {
+  require origin.has_right_runs(columns, rows, runs), is_last_match(runs, x, y, found)
+  require 0 <= x <= columns, 0 <= y <= rows, x > 0 or origin.column == 0
+  claim origin.is_right_answer(x, y, found)
+
+  unfold origin.has_right_runs(columns, rows, runs)
+  lowest = if found is some(run) { Int(run.row) } else { 0 }
+  prove every run in runs {
+    if run.matches(x, y) { run.row <= lowest and found is not none }
+  }
+
+  prove every row in lowest..=y { origin.worth(x, row) == origin.worth(x, lowest) }
+}
+
+pub proof fn search_is_right(
+  tiling: Tiling,
+  layout: Layout,
+  tile: Int,
+  runs: [Run],
+  x: u8,
+  y: u8,
+  found: Run?,
+) {
+  require tiling.has_right_runs(layout, tile, runs),
+    not are_in_rows(runs) or is_last_match(runs, x, y, found)
+  claim tiling.is_right_answer(layout, tile, x, y, found)
+
+  (origin, columns, rows) = tiling.extent(layout, tile)
+  unfold origin.has_right_runs(columns, rows, runs)
+  if x <= columns and y <= rows and (x > 0 or origin.column == 0) and origin.column >= 0 {
+    last_match_is_right(origin, columns, rows, runs, x, y, found)
+  }
+}
