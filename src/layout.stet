@@ -174,7 +174,19 @@ pub fn Layout.first_cut_code(self, direction: Direction) -> u32 {
 
 pub fn Layout.part_code(self, index: Size) -> u32 { u32(@row_count() + @column_count() + index) }
 
-pub fn Layout.code_width(self) -> packed.Width { (@part_code(@shop.parts.size) - 1).bit_width() }
+pub fn Layout.code_width(self) -> packed.Width {
+  claim result == @code_bits()
+
+  (@part_code(@shop.parts.size) - 1).bit_width()
+}
+
+// The same, for claims, which need an answer even if there are too many codes.
+pub spec fn Layout.code_bits(self) -> packed.Width {
+  opaque
+
+  last_code = @widths.sizes.size + @lengths.sizes.size + @shop.parts.size - 1
+  u32(last_code.clamp(1, u32.max_value())).bit_width()
+}
 
 // Returns none if no entry has this code.
 pub fn Layout.entry(self, code: u32) -> Entry? {

@@ -129,9 +129,9 @@ inline fn pass_on<E>(codes: [u8], add_row: fn([u8]) fails E) { add_row(codes) }
 pub spec fn is_best_row(layout: Layout, row: Int, codes: [u8]) -> Bool {
   opaque
 
-  codes.size == (layout.column_count() * layout.code_width() + 7) / 8
+  codes.size == (layout.column_count() * layout.code_bits() + 7) / 8
     and every column in 0..layout.column_count() {
-      layout.is_best_step(column, row, packed.number_in(codes, layout.code_width(), column))
+      layout.is_best_step(column, row, packed.number_in(codes, layout.code_bits(), column))
     }
 }
 
@@ -350,7 +350,7 @@ fn pack_row(layout: Layout, columns: [Columns], row: Size) -> List<u8> {
 
   var writer = packed.Writer(layout.code_width())
   for number, strip in columns {
-    invariant writer.width == layout.code_width()
+    invariant writer.width == layout.code_bits()
       and writer.added.size == min(number * lanes, layout.column_count())
     invariant every column, code in writer.added { code == code_in(columns, column, row) }
 

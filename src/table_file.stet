@@ -15,12 +15,13 @@ import io
 import tasks
 import ./axis { Axis }
 import ./corners { PackedTile }
-import ./grid { Grid }
+import ./grid { Grid, Sheet, bands_cover }
 import ./layout { Layout, Shop }
 import ./packed
 import ./plan { Misfit, Plan }
 import ./planner { Cell, Planner, is_best, is_for }
 import ./solver
+import ./tile_solver { Tile }
 import ./tiles { Bands, Memo, Tiling }
 import ./units { Dimensions }
 
@@ -114,6 +115,8 @@ fn build_rows(path: Path, layout: Layout) {
 }
 
 fn save_tiles(path: Path, layout: Layout, grid: Grid, solved: [PackedTile]) {
+  proved require corners.are_right(Sheet { layout, grid }, solved)
+
   header = bytes.encode(TiledHeader {
     header: header_of(layout),
     column_bands: grid.lengths.band_sizes(),
@@ -201,6 +204,8 @@ fn TableFile.is_sound(self, number: Size, record: [u8]) -> Bool {
 }
 
 fn TableFile.read_record(self, number: Size, start: Size, size: Size) -> List<u8> {
+  claim if succeeds { result.size == size and @is_sound(number, result) }
+
   record = @file.read_exact(@records_start + start, size) else fail BadTable.damaged
   if not @is_sound(number, record) { fail BadTable.damaged }
   record
@@ -209,10 +214,17 @@ fn TableFile.read_record(self, number: Size, start: Size, size: Size) -> List<u8
 // Reads all the tiles at once, ahead of many plans. If any is damaged, they're left to be read one
 // by one, so that only a plan that needs that one is refused. Whole rows are too large to load.
 pub fn TableFile.load(edit self) {
+  claim @loaded == old @loaded
+    or (@tiled is some(tiled)
+      and @loaded is some(records)
+      and @are_sound(tiled, records, tiled.places.size))
+
   tiled = @tiled else return
   var contents = List.filled(tiled.size + tiles.padding, u8(0))
   if @file.read_at(@records_start, edit contents[..tiled.size]) < tiled.size { return }
   for number, place in tiled.places {
+    invariant @are_sound(tiled, contents, number)
+
     if not @is_sound(number, contents[place.start..place.start + tiled.record_size(number)]) {
       return
     }
@@ -224,6 +236,9 @@ pub fn TableFile.load(edit self) {
 // The memo has to be new, or have been used with this table alone.
 pub fn TableFile.best_plan(self, offcut: Dimensions, edit memo: Memo) -> Plan {
   require offcut.fits_in(@layout.shop.largest)
+
+  // Whatever a plan reads from the file has passed its checksum.
+  claim never uses files except [TableFile.read_record]
   claim if succeeds { is_for(result, @layout, offcut) }
 
   {

@@ -8,7 +8,7 @@ pub spec fn tile_number(sheet: Sheet, column_band: Int, row_band: Int) -> Int {
 pub spec fn PackedTile.is_right(self, tile: Tile) -> Bool {
   opaque
 
-  code_width = tile.sheet.layout.code_width()
+  code_width = tile.sheet.layout.code_bits()
   @bytes.size == 3 * @run_count + (@run_count * code_width + 7) / 8
     and tile.has_right_runs(tiles.runs_in(@bytes, @run_count, code_width))
 }

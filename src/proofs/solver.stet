@@ -161,9 +161,9 @@ spec fn code_in(columns: [Columns], column: Int, row: Int) -> Int {
 spec fn is_packed_row(layout: Layout, columns: [Columns], row: Int, codes: [u8]) -> Bool {
   opaque
 
-  codes.size == (layout.column_count() * layout.code_width() + 7) / 8
+  codes.size == (layout.column_count() * layout.code_bits() + 7) / 8
     and every column in 0..layout.column_count() {
-      packed.number_in(codes, layout.code_width(), column) == code_in(columns, column, row)
+      packed.number_in(codes, layout.code_bits(), column) == code_in(columns, column, row)
     }
 }
 
