@@ -39,6 +39,20 @@ pub type Plan {
   // Each cut runs from edge to edge, and loses the saw's width.
   claim every cut in @cuts { is_through_cut(cut, @pieces, @kerf) }
 
+  // The list of cuts is all there: each other piece comes from one of them.
+  claim every index in 1..@pieces.size {
+    any cut in @cuts { cut.near == index or cut.far == index }
+  }
+
+  // The cuts can be made in that order, since none is of a piece that's been sawn or that comes
+  // later.
+  claim every j, later in @cuts {
+    every i, cut in @cuts {
+      if i < j { cut.piece != later.piece and cut.piece < later.near }
+    }
+  }
+  claim every cut in @cuts { cut.far is none or cut.far == cut.near + 1 }
+
   // Each part comes out at its listed size, and isn't turned if its grain matters.
   claim every piece in @pieces {
     if piece.fate is :part(index) {
