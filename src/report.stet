@@ -2,10 +2,12 @@
 //
 // Each table is measured first. Its space is then filled with blanks, and the words are written
 // over those from left to right, eight bytes at a time.
+part proofs/report
+
 import unicode
 import ./layout { Direction }
 import ./parts { Part }
-import ./plan { Plan }
+import ./plan { Piece, Plan, price }
 import ./units { Dimensions }
 import ./words { Word }
 
@@ -31,6 +33,7 @@ pub type Printer {
   quantities: List<Size>,  // for each part
   made: List<Size> = [],   // the parts whose quantity isn't 0
 }
+  claim every index, quantity in @quantities { quantity == 0 or @made.has(index) }
 
 // A name is copied in blocks of this size.
 const block = 16
@@ -88,6 +91,10 @@ pub fn Printer.add_blank_line(edit self) { @text.push('\n') }
 pub fn Printer.add(edit self, plan: Plan) {
   require plan.parts.size == @quantities.size
 
+  // The heading has the value of the parts that the plan makes.
+  claim before put_total(_, _, cents) { cents == plan.total() }
+  claim put_total called
+
   @describe_pieces(plan)
   @add_heading(plan)
   if @made.is_empty() { return }
@@ -97,6 +104,9 @@ pub fn Printer.add(edit self, plan: Plan) {
 
 // Only a piece that will be sawn again gets a label. It says "piece", since shops letter parts too.
 fn Printer.describe_pieces(edit self, plan: Plan) {
+  proved require plan.parts.size == @quantities.size
+  claim is_tally(plan, @quantities, @made)
+
   first_label = 1 + plan.parts.size
   while @names.size < first_label + plan.cuts.size {
     @names.push(@spell("piece {label(@names.size - first_label)} ("))
@@ -110,6 +120,9 @@ fn Printer.describe_pieces(edit self, plan: Plan) {
   names = @names[..]
   var next_label = first_label, kept_count = 0
   for k, piece in plan.pieces {
+    invariant kept_count <= k and are_kept(kept[..kept_count], plan.pieces[..k], plan.parts.size)
+
+    spec earlier = kept[..kept_count]
     is_sawn = Int(piece.fate is :sawn)
     part_number = if piece.fate is :part(index) { index + 1 } else { 0 }
     Dimensions { length, width } = piece.size
@@ -121,19 +134,43 @@ fn Printer.describe_pieces(edit self, plan: Plan) {
     next_label += is_sawn
     kept[kept_count] = part_number
     kept_count += Int(part_number != 0)
+    proof one_more_piece(earlier, kept[..kept_count], plan.pieces, k, plan.parts.size)
   }
 
-  for index in @made { @quantities[index] = 0 }
-  @made.grow_to(kept_count, 0)
+  tally(kept[..kept_count], edit @quantities, edit @made)
+}
+
+// Counts each part afresh, and lists those that are made.
+inline fn tally(kept: [Size], edit quantities: [Size], edit made: List<Size>) {
+  proved require every index, quantity in quantities { quantity == 0 or made.has(index) }
+  claim every index, quantity in quantities { quantity == kept.count_of(index + 1) }
+  claim lists_each_once(made, quantities)
+
+  for done, index in made {
+    invariant every part, quantity in quantities { quantity == 0 or made[done..].has(part) }
+
+    quantities[index] = 0
+  }
+
+  made.grow_to(kept.size, 0)
   var made_count = 0
-  for part_number in kept[..kept_count] {
-    @made[made_count] = part_number - 1
-    made_count += Int(@quantities[part_number - 1] == 0)
-    @quantities[part_number - 1] += 1
+  for done, part_number in kept {
+    invariant every index, quantity in quantities { quantity == kept[..done].count_of(index + 1) }
+    invariant made_count <= done
+      and kept.size <= made.size
+      and lists_each_once(made[..made_count], quantities)
+
+    spec (earlier, counted) = (made[..made_count], quantities)
+    made[made_count] = part_number - 1
+    made_count += Int(quantities[part_number - 1] == 0)
+    quantities[part_number - 1] += 1
+    prove made[..made_count]
+      == if counted[part_number - 1] == 0 { earlier + [part_number - 1] } else { earlier }
+    prove kept[..done + 1] == kept[..done] + [part_number]
   }
 
-  @made.truncate(made_count)
-  @made.sort()
+  made.truncate(made_count)
+  made.sort()
 }
 
 // Adds blanks to the text, and returns where they start.
@@ -143,6 +180,10 @@ fn make_room(edit text: List<u8>, size: Size) -> Size {
 }
 
 fn Printer.add_heading(edit self, plan: Plan) {
+  proved require is_tally(plan, @quantities, @made)
+  claim before put_total(_, _, cents) { cents == plan.total() }
+
+  proof tally_has_total(plan, @quantities, @made)
   var at = make_room(edit @text, 2 * line_room)
   edit out = @text[..]
   at = put_text(edit out, at, "Offcut ")
@@ -157,11 +198,7 @@ fn Printer.add_heading(edit self, plan: Plan) {
   }
 
   at = put_text(edit out, at, ", value ")
-  at = words.put_money(
-    edit out,
-    at,
-    @made.sum(index => @quantities[index] * plan.parts[index].value),
-  )
+  at = put_total(edit out, at, @made.sum(index => @quantities[index] * plan.parts[index].value))
   @text.truncate(line_end.put(edit out, at))
 }
 
@@ -277,6 +314,11 @@ inline fn Name.put(self, spellings: [u8], edit out: [u8], at: Size) -> Size {
 inline fn put_text(edit out: [u8], at: Size, text: Str) -> Size {
   out[at..at + text.size].copy_from(text)
   at + text.size
+}
+
+// The heading's value goes through this, so that a claim can name it.
+inline fn put_total(edit out: [u8], at: Size, cents: Size) -> Size {
+  words.put_money(edit out, at, cents)
 }
 
 inline fn put_count(edit out: [u8], at: Size, count: Size, noun: Str) -> Size {
