@@ -83,6 +83,56 @@ test "so they do in full-sized tiles, with cuts too long for a limit to tell apa
   expect_same_first_steps(shop, 255)
 }
 
+fn turned(shop: Shop) -> Shop {
+  parts = shop.parts.map(part => Part { ..part, size: part.size.turned() })
+  Shop { ..shop, parts, largest: shop.largest.turned() }
+}
+
+// With the shortest part, a band is as large as it can be, and the last one has a single position.
+// With the longest, a pair's two positions and its cut are all near their limits.
+test "so they do with as many positions on a side as a grid can have" {
+  set_time_limit(120s)
+  lengths: List<units.Side> = each([253, 1_021, 7_919], [4_099, 21_843, 32_765, 32_766, 65_533])
+  parts = List.filled_by(lengths.size, index => {
+    size = Dimensions { length: lengths[index], width: 10 + index % 2 }
+    Part {
+      name: "p{index}",
+      size,
+      value: units.Value((size.length + 2) * (100 + index)),
+      grain: :length,
+    }
+  })
+
+  var shop = Shop { parts, kerf: 2, largest: Dimensions { length: 65_533, width: 24 } }
+  if each(false, true) { shop = turned(shop) }
+  grid = Grid.of(Layout(shop)) else panic("it's just inside the limit")
+  expect max(grid.lengths.indexes.size, grid.widths.indexes.size) == 65_536
+  expect_same_first_steps(shop, 255)
+}
+
+test "so they do when the offcut is worth nearly the limit" {
+  shop = model.scaled_to_grid_limit(model.competitive_shop(each(1, 2, 3), 7, Dimensions {
+    length: 170,
+    width: 130,
+  }))
+
+  expect Grid.of(Layout(shop)) is not none
+  expect model.best_values(shop)[170][130] > units.max_value / 10 * 9
+  expect_same_first_steps(shop, each(5, 255))
+}
+
+// The gauge's rate comes from the best part, so the others' wastes are far over a byte.
+test "so they do when parts are worth from a cent to millions" (seed: u64, max_band: SmallBand) {
+  var rng = random.new(seed)
+  var shop = model.competitive_shop(seed, 4, Dimensions { length: 50, width: 44 })
+  for edit part in shop.parts {
+    part.value = units.Value(1 + rng.below(10.pow(rng.below(8))))
+  }
+
+  expect Grid.of(Layout(shop)) is not none
+  expect_same_first_steps(shop, max_band)
+}
+
 test "it reports its progress, and gives up when it's told to" {
   layout = Layout(model.competitive_shop(1, 7, Dimensions { length: 60, width: 50 }))
   grid = Grid.of(layout) else panic("it's a small table")

@@ -1,4 +1,5 @@
 import ./layout { Shop }
+import ./model { SmallShop }
 import ./parts { Part }
 
 fn grid_for(length: units.Side, value: units.Value, largest_length: units.Side) -> Grid? {
@@ -23,4 +24,11 @@ test "there's no grid without a part, or for numbers that are too large" {
   expect grid_for(8, 6, 7) is none
   expect grid_for(9, 6, 65_533) is not none and grid_for(9, 6, 65_534) is none
   expect grid_for(8, units.max_value / 6, 35) is none
+}
+
+// The corner solver doesn't test its values, so only this keeps it from saving one over the limit.
+test "no offcut is worth over the limit if there's a grid" (small: SmallShop) {
+  if Grid.of(Layout(small.shop())) is none { return }
+  shop = model.scaled_to_grid_limit(small.shop())
+  expect model.best_values(shop)[small.length][small.width] <= units.max_value
 }

@@ -1,6 +1,7 @@
 // Small shops to test with, and a plain solver that shares no logic with the real one.
 import random
-import ./layout { Shop }
+import ./grid { Grid }
+import ./layout { Layout, Shop }
 import ./parts { Grain, Part }
 import ./units { Dimensions }
 
@@ -30,6 +31,24 @@ pub fn competitive_shop(seed: u64, shortest: units.Side, largest: Dimensions) ->
   })
 
   Shop { parts, kerf: rng.below(4), largest }
+}
+
+pub fn scaled(shop: Shop, factor: Int) -> Shop {
+  Shop {
+    ..shop,
+    parts: shop.parts.map(part => Part { ..part, value: units.Value(part.value * factor) }),
+  }
+}
+
+// The shop, with its values multiplied by the most that still leaves it a grid.
+pub fn scaled_to_grid_limit(shop: Shop) -> Shop {
+  var low = 1, high = units.max_value / (shop.parts.map(part => Int(part.value)).max() else 1)
+  while low < high {
+    middle = (low + high + 1) / 2
+    if Grid.of(Layout(scaled(shop, middle))) is none { high = middle - 1 } else { low = middle }
+  }
+
+  scaled(shop, low)
 }
 
 // The best value for each length and width, found by trying every part and every cut.

@@ -58,6 +58,24 @@ forty_parts 1 | awk -F , -v OFS=, 'NR > 1 { $4 = sprintf("%.2f", ($2 + 3) * ($3 
 [ "$(head -c 8 even.table)" = OFFCUTS1 ] && [ "$(head -c 8 coarse.table)" = OFFCUTS2 ] || exit 1
 expect_summary even.table 2440x1220 'Offcut .*, value 29876.85'
 
+# A side of 65,535 steps is the longest that's solved by corners. A table that's a step longer is
+# solved size by size, and has to give the same plans.
+"$PROGRAM" build fine.csv --largest 6550.3x160 --kerf 3.2 -o inside.table
+"$PROGRAM" build fine.csv --largest 6550.4x160 --kerf 3.2 -o outside.table
+[ "$(head -c 8 inside.table)" = OFFCUTS2 ] && [ "$(head -c 8 outside.table)" = OFFCUTS1 ] || exit 1
+awk 'BEGIN { for (i = 0; i < 2000; i++) printf "%.1fx%d\n", 6550.3 - i * i / 700, 160 - i % 97 }' > offcuts
+"$PROGRAM" plan inside.table < offcuts > plans
+"$PROGRAM" plan outside.table < offcuts | cmp - plans
+
+# Values 57,000 times as large are still solved by corners, and change no cut.
+awk -F , -v OFS=, 'NR > 1 { $4 = sprintf("%.2f", $4 * 57000) } 1' coarse.csv > dear.csv
+"$PROGRAM" build dear.csv --largest 2440x1220 --kerf 3 -o dear.table
+[ "$(head -c 8 dear.table)" = OFFCUTS2 ]
+expect_summary dear.table 2440x1220 'Offcut .*, value 18570030.00'
+awk 'BEGIN { for (i = 0; i < 2000; i++) print 2440 - i "x" 1220 - i * 7 % 1100 }' > offcuts
+"$PROGRAM" plan coarse.table < offcuts | grep ' at ' > plans
+"$PROGRAM" plan dear.table < offcuts | grep ' at ' | cmp - plans
+
 # A build that's stopped keeps the old table, and leaves nothing beside it.
 printf '%s\nspeck,0.1,0.1,0.01,any\n' "$header" > speck.csv
 mkdir stopped
