@@ -2,6 +2,7 @@
 import server/scenarios {
   CommandResult, check_all_or_nothing, read_file_bytes, run_command, write_file,
 }
+import ./model { SmallShop }
 
 const example_parts: [u8] = embed "../example/parts.csv"
 const header = "name,length,width,value,grain\n"
@@ -79,6 +80,51 @@ test "plan prints the cuts and the value" with scenarios {
       """
     expect run_command("plan t 203x120") == CommandResult { stdout: expected }
   })
+}
+
+// From the text of the list and the options to the printed headings, which no proof covers.
+fn expect_best_values(shop: Shop, kind: Str?) {
+  var list: Text = header
+  for part in shop.parts {
+    Dimensions { length, width } = part.size
+    cents = Int(part.value)
+    list.add(
+      "{part.name},{millimetres(length)},{millimetres(width)},{dollars(cents)},{part.grain.name}\n"
+    )
+  }
+
+  write_file("list.csv", list)
+  Dimensions { length, width } = shop.largest
+  largest = "{millimetres(length)}x{millimetres(width)}"
+  expect run_command(
+    "build list.csv --largest {largest} --kerf {millimetres(shop.kerf)} -o t"
+  ).exit_code == 0
+  if kind is some(magic) { expect (read_file_bytes("t") else []).starts_with(magic) }
+
+  offcuts = List.filled_by(40, i => (length - i * 7 % length, width - i * 11 % width))
+  input = offcuts.map(((x, y)) => "{millimetres(x)}x{millimetres(y)}\n").join("")
+  plans = run_command("plan t", input: input).stdout
+  best = model.best_values(shop)
+  expect plans.lines().filter_map(line => line.cut_text(", value ").1.map(value => "{value}"))
+    == offcuts.map(((x, y)) => dollars(best[x][y]))
+  expect plans.starts_with("{run_command("plan t {largest}").stdout}\n")
+}
+
+fn millimetres(tenths: Int) -> Text { "{tenths / 10}.{tenths % 10}" }
+
+fn dollars(cents: Int) -> Text { "{cents / 100}.{(cents % 100).zero_pad(2)}" }
+
+test "any list's plans are worth what a plain search finds" (small: SmallShop) with scenarios {
+  var shop = small.shop()
+  if shop.parts.is_empty() { shop = model.competitive_shop(1, 3, shop.largest) }
+  with_tool(() => expect_best_values(shop, none))
+}
+
+test "so are those of a list that's solved by corners" with scenarios {
+  set_time_limit(120s)
+  var shop = model.competitive_shop(each(1, 2), 40, Dimensions { length: 330, width: 290 })
+  shop.parts[0].value = shop.parts[0].value / 4 * 5
+  with_tool(() => expect_best_values(shop, "OFFCUTS2"))
 }
 
 test "plan refuses an offcut beyond the table, and a file that isn't a sound table" with scenarios {

@@ -101,6 +101,44 @@ test "a sound row in the wrong place is noticed" {
   expect plan_every_width(contents) fails BadTable.damaged
 }
 
+test "so is a sound tile" {
+  contents = saved_table(:tiles)
+  table = open("t")
+  tiled = table.tiled else panic("it was saved as tiles")
+  var swaps = 0
+  for number, place in tiled.places {
+    for other in tiled.places[..number] {
+      if place.run_count == 0 or other.run_count != place.run_count { continue }
+      var changed = copy contents
+      changed.copy_items(
+        table.records_start + other.start,
+        table.records_start + place.start,
+        tiled.record_size(number),
+      )
+      expect plan_every_width(changed, swaps % 2 == 0) fails BadTable.damaged
+      swaps += 1
+    }
+  }
+
+  expect swaps >= 2
+}
+
+// The other list has the same cuts, so only the checksums can tell.
+test "sound rows or tiles under another table's header are noticed" {
+  (kind, is_loaded) = each((Kind.rows, false), (Kind.tiles, false), (Kind.tiles, true))
+  contents = saved_table(kind)
+  start = open("t").records_start
+  var shop = model.competitive_shop(1, 6, panel)
+  shop.parts[0].name = "q0"
+  build_as(kind, Layout(shop))
+  other = io.read("t")
+  expect other.size == contents.size
+  expect plan_every_width(
+    concat([other[..start], contents[start..]]),
+    is_loaded,
+  ) fails BadTable.damaged
+}
+
 test "a table that's taken for the other kind is refused" {
   var contents = saved_table(each(Kind.all))
   contents[magic.size - 1] ^= '1' ^ '2'

@@ -24,3 +24,11 @@ test "so are those on either side of each power of ten" {
   power = 10.pow(each(0..=6))
   for n in max(power - 11, 0)..=min(power + 11, units.max_length) { expect_plain_text(n) }
 }
+
+// The printed value is proved only as far as these, and they look their digits up in a table.
+test "so is every number that has its own entry in the table" {
+  for n in 0..small_numbers {
+    expect_plain_text(n)
+    expect_plain_text(100 * n + n % 100)
+  }
+}
