@@ -77,10 +77,6 @@ pub fn Axis.new(sides: [Side], kerf: Length, limit: Side) -> Axis {
       if in_order[i] <= limit { is_sum[in_order[i]] }
     }
 
-    invariant every size in 1..=limit {
-      if is_sum[size] { is_explained(is_sum, sides, kerf, size) }
-    }
-
     // A side that's a sum of shorter ones adds nothing.
     if side > limit or is_sum[side] { continue }
     spec before = is_sum
@@ -88,10 +84,6 @@ pub fn Axis.new(sides: [Side], kerf: Length, limit: Side) -> Axis {
     step = side + kerf
     for sum in step..limit + 1 {
       invariant is_sum.size == limit + 1 and not is_sum[0]
-      invariant every size in 0..=limit {
-        is_sum[size]
-          == (before[size] or size == side or (step <= size < sum and is_sum[size - step]))
-      }
 
       is_sum[sum] |= is_sum[sum - step]
     }

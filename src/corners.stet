@@ -107,10 +107,6 @@ fn move_to(
 
   if diagonal < grid.lengths.band_count() {
     columns.push(Columns(grid, diagonal))
-    proof new_columns_are_ready(
-      Tile { sheet, column_band: diagonal, row_band: 0 },
-      columns[columns.size - 1],
-    )
   } else {
     _ = rows.pop()
   }

@@ -63,17 +63,6 @@ pub fn Grid.of(layout: Layout, max_band: BandSize = shelf.max_band) -> Grid? {
   typical_side = (F64(sizes.sum(size => size.length * size.width)) / F64(sizes.size)).sqrt()
   spacing = typical_side / (6.5 * F64(sizes.size).sqrt())
   stretch = (F64(shop.largest.length) / F64(shop.largest.width)).sqrt()
-  prove every length in 1..=units.max_length {
-    if shop.has_side(:crosscut, length) {
-      any size in sizes { size.length == length }
-    }
-  }
-
-  prove every width in 1..=units.max_length {
-    if shop.has_side(:rip, width) {
-      any size in sizes { size.width == width }
-    }
-  }
 
   lengths = try Ruler.of(layout, :crosscut, sizes, max_band, spacing * stretch)
   widths = try Ruler.of(layout, :rip, sizes, max_band, spacing / stretch)
@@ -169,10 +158,5 @@ pub fn Ruler.band_sizes(self) -> List<u8> {
     u8(@indexes[band * @band + @size_of(band) - 1] - @index_before(band))
   })
 
-  prove every band in 0..sizes.size { sizes[band] == @before(band + 1) - @before(band) } by {
-    bands_cover(self, band)
-  }
-
-  prove every band in 0..=sizes.size { tiles.total(sizes, band) == @before(band) }
   sizes
 }

@@ -31,15 +31,6 @@ pub fn Shop.all_orientations(self) -> List<Dimensions> {
   }
 
   sizes = @parts.flat_map(part => @orientations(part))
-  prove every part in @parts {
-    every size in @orientations(part) { sizes.has(size) }
-  }
-
-  prove every part in @parts {
-    @orientations(part).has(part.size) == @can_make(part, part.size.length, part.size.width)
-      and @orientations(part).has(part.size.turned())
-        == @can_make(part, part.size.width, part.size.length)
-  }
 
   sizes
 }

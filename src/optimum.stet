@@ -99,9 +99,6 @@ pub proof fn larger_is_no_worse(
 ) {
   require length <= longer, width <= wider
   claim worth(parts, kerf, length, width) <= worth(parts, kerf, longer, wider)
-
-  if 0 < length < longer { no_crosscut_is_better(parts, kerf, longer, width, length) }
-  if 0 < width < wider { no_rip_is_better(parts, kerf, longer, wider, width) }
 }
 
 // Some part or some first cut gives just that much.
@@ -123,13 +120,6 @@ pub proof fn worth_is_attained(parts: [Part], kerf: Length, length: Int, width: 
     best_crosscut(parts, kerf, length, width, last) == 0 or any at in 1..length {
       worth(parts, kerf, at, width) + worth(parts, kerf, length - at - kerf, width)
         == best_crosscut(parts, kerf, length, width, last)
-    }
-  }
-
-  prove every last in 0..width {
-    best_rip(parts, kerf, length, width, last) == 0 or any at in 1..width {
-      worth(parts, kerf, length, at) + worth(parts, kerf, length, width - at - kerf)
-        == best_rip(parts, kerf, length, width, last)
     }
   }
 }

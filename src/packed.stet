@@ -32,11 +32,7 @@ pub fn Writer.add(edit self, numbers: [u32]) {
 
   var pending = @pending, pending_bits = Int(@pending_bits)
   for done, number in numbers {
-    invariant pending_bits < 32
-      and has_written(@bytes, pending, pending_bits, @width, @added + numbers[..done])
-
     proof one_more_number(@bytes, pending, pending_bits, @width, @added + numbers[..done], number)
-    prove @added + numbers[..done] + [number] == @added + numbers[..done + 1]
     pending |= u64(number) << pending_bits
     pending_bits += @width
     if pending_bits >= 32 {
@@ -65,12 +61,7 @@ pub fn Writer.finish(take self) -> List<u8> {
   spec (before, pending, pending_bits, width, added) =
     (@bytes, @pending, @pending_bits, @width, @added)
   var bytes = take @bytes
-  for k in 0..(@pending_bits + 7) / 8 {
-    invariant bytes.size == before.size + k and bytes[..before.size] == before
-    invariant every j in 0..k { bytes[before.size + j] == byte_of(pending, j) }
-
-    bytes.push(u8.wrap(@pending >> (8 * k)))
-  }
+  for k in 0..(@pending_bits + 7) / 8 { bytes.push(u8.wrap(@pending >> (8 * k))) }
 
   proof last_bytes_move(before, bytes, pending, pending_bits, width, added)
   bytes

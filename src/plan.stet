@@ -177,13 +177,6 @@ pub fn Plan.keep(edit self, index: Size, part: Size) {
   claim succeeds == is_made_by(@parts[part], @pieces[index].size.length, @pieces[index].size.width)
 
   if not @parts[part].can_lie_as(@pieces[index].size) { fail Misfit {} }
-  proof optimum.no_part_is_better(
-    @parts,
-    @kerf,
-    part,
-    @pieces[index].size.length,
-    @pieces[index].size.width,
-  )
   @pieces[index].fate = :part(part)
 }
 

@@ -99,7 +99,6 @@ pub inline fn Planner.follow(edit self, layout: Layout, cell: Cell, code: u32) {
   spec before = self
   proof unfold before.is_on_course(layout)
   index = @waiting.pop() else panic("it asked for a cell")
-  spec rest = @waiting
   match next_step(layout, @plan.pieces[index].size, cell, code) {
     :leave => {}
     :keep(part) => @plan.keep(index, part)
@@ -110,14 +109,6 @@ pub inline fn Planner.follow(edit self, layout: Layout, cell: Cell, code: u32) {
       @waiting.push(cut.near)
     }
   }
-
-  prove every i in rest { @waiting.has(i) }
-  prove every i in before.waiting { i == index or rest.has(i) }
-  prove every i in 0..before.plan.pieces.size {
-    i == index or @plan.pieces[i] == before.plan.pieces[i]
-  }
-
-  prove every i in before.plan.pieces.size..@plan.pieces.size { @waiting.has(i) }
 }
 
 // Whether the step can be taken, and loses nothing.

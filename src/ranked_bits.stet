@@ -48,7 +48,6 @@ pub fn RankedBits.from_words(words: [u32]) -> RankedBits {
     ones += word.count_ones()
   }
 
-  prove words_in(blocks) == words
   RankedBits { blocks }
 }
 
@@ -60,14 +59,11 @@ pub fn RankedBits.from_flags(flags: [Bool]) -> RankedBits {
 
   var words = List.filled(flags.size.ceil_div(word_bits), u32(0))
   for position, is_set in flags {
-    invariant words.size == flags.size.ceil_div(word_bits)
     invariant every p in 0..words.size * word_bits {
       is_one(words, p) == (p < position and flags[p])
     }
 
-    spec word = words[position / word_bits]
     words[position / word_bits] |= u32(is_set) << (position % word_bits)
-    proof set_bit_if32(word, position % word_bits, is_set)
   }
 
   RankedBits.from_words(words)
@@ -95,8 +91,6 @@ pub fn RankedBits.ones(self) -> List<Length> {
 
   var positions = List<Length>()
   for index, block in @blocks {
-    invariant lists_ones(positions, @plain(), index * word_bits)
-
     var rest = block.word
     spec var done = 0
     while rest != 0 {

@@ -120,8 +120,6 @@ fn Printer.describe_pieces(edit self, plan: Plan) {
   names = @names[..]
   var next_label = first_label, kept_count = 0
   for k, piece in plan.pieces {
-    invariant kept_count <= k and are_kept(kept[..kept_count], plan.pieces[..k], plan.parts.size)
-
     spec earlier = kept[..kept_count]
     is_sawn = Int(piece.fate is :sawn)
     part_number = if piece.fate is :part(index) { index + 1 } else { 0 }
@@ -156,17 +154,10 @@ inline fn tally(kept: [Size], edit quantities: [Size], edit made: List<Size>) {
   var made_count = 0
   for done, part_number in kept {
     invariant every index, quantity in quantities { quantity == kept[..done].count_of(index + 1) }
-    invariant made_count <= done
-      and kept.size <= made.size
-      and lists_each_once(made[..made_count], quantities)
 
-    spec (earlier, counted) = (made[..made_count], quantities)
     made[made_count] = part_number - 1
     made_count += Int(quantities[part_number - 1] == 0)
     quantities[part_number - 1] += 1
-    prove made[..made_count]
-      == if counted[part_number - 1] == 0 { earlier + [part_number - 1] } else { earlier }
-    prove kept[..done + 1] == kept[..done] + [part_number]
   }
 
   made.truncate(made_count)

@@ -118,9 +118,7 @@ pub inline fn Shelf.add(edit self, piece: Piece) {
     and @target() == old @target()
     and @band == old @band
 
-  spec before = self
   @pieces.push(piece)
-  proof adding_keeps_order(before, self, piece)
 }
 
 // Makes the pieces that have been added ready to search, and moves on to the next band.
@@ -167,17 +165,13 @@ fn Shelf.sweep(edit self) {
 
     (start, end) = (@first_piece(band), @first_piece(band + 1))
     for index in start..end {
-      invariant identical(self, Shelf { ..before, pieces: @pieces })
       invariant is_packed_down(before, @pieces, ends, kept, index)
 
-      spec (earlier, was_kept) = (@pieces, kept)
       piece = copy @pieces[index]
       @pieces[kept] = piece
       kept += Int(piece.may_reach(target * @band))
-      proof one_more_piece(before, earlier, @pieces, ends, was_kept, kept, index)
     }
 
-    proof one_more_band(before, @pieces, ends, kept)
     ends.push(kept)
   }
 
@@ -198,9 +192,8 @@ fn Shelf.sweep(edit self) {
     @index_band(end)
   }
 
-  spec reindexed = self
   @swept = target - young_bands
-  prove @is_indexed() by { unfold reindexed.is_indexed() }
+  prove @is_indexed()
 }
 
 inline fn Shelf.first_piece(self, band: Size) -> Size {
@@ -214,19 +207,11 @@ simd fn Shelf.index_band(edit self, end: Size) {
   claim @is_indexed() and @indexed() == end and @target() == old @target() + 1
   claim @pieces == old @pieces and @band == old @band and @swept == old @swept
 
-  spec before = self
   origin = (@band_starts.size - 1) * @band
   var first = (@lane_bytes.size - lanes) / 3
   while first < end {
-    invariant first <= end and first == @indexed() and @has_right_blocks()
-    invariant before.blocks.is_prefix_of(@blocks)
-      and identical(self, Shelf { ..before, blocks: @blocks, lane_bytes: @lane_bytes })
-
     count = min(end - first, lanes)
     spec earlier = self
-    prove every index in first..end {
-      @pieces[index].position - origin == @pieces[index].position % @band
-    }
 
     @index_block(first, count, origin)
     proof one_more_block(earlier, self)
@@ -234,7 +219,6 @@ simd fn Shelf.index_band(edit self, end: Size) {
   }
 
   @band_starts.push(u32(@blocks.size))
-  proof one_more_start(before, self)
 }
 
 inline fn Shelf.index_block(edit self, first: Size, count: Size, origin: Size) {
@@ -253,14 +237,6 @@ inline fn Shelf.index_block(edit self, first: Size, count: Size, origin: Size) {
   var places = [u8(0); lanes], limits = [u8(0); lanes], full_wastes = [0; lanes]
   var least = Int.max_value()
   for k, piece in @pieces[first..first + count] {
-    invariant every i in 0..k {
-      earlier = @pieces[first + i]
-      places[i] == earlier.position - origin
-        and limits[i] == earlier.limit
-        and full_wastes[i] == gauge.waste_at(places[i], earlier.value)
-        and least <= full_wastes[i]
-    }
-
     places[k] = u8(piece.position - origin)
     limits[k] = piece.limit
     full_wastes[k] = gauge.waste(places[k], piece.value)
@@ -291,17 +267,10 @@ inline fn Shelf.index_block(edit self, first: Size, count: Size, origin: Size) {
   }
 
   prove every k in 0..count {
-    @lane_bytes[3 * first + k] == wastes[k]
-      and @lane_bytes[3 * first + count + k] == places[k]
-      and @lane_bytes[3 * first + 2 * count + k] == limits[k]
-  }
-
-  prove every k in 0..count {
     wastes[k] + block.least_waste
       <= gauge.waste_at(@pieces[first + k].position, @pieces[first + k].value)
   }
 
-  prove is_block(block, @pieces, @lane_bytes, @band, gauge)
   @blocks.push(block)
 }
 
@@ -366,9 +335,7 @@ pub fn Shelf.search(
   claim @has_offered_all(to_beat, size, offers)
 
   hit_count = @find_hits(to_beat, size, edit scratch)
-  spec hits = scratch.hits
   @check_hits(to_beat, edit scratch, hit_count, edit offers)
-  proof hits_are_offered(self, to_beat, size, hits, hit_count, offers)
 }
 
 inline fn lanes_at(bytes: [u8], at: Size) -> [u8; lanes] {
@@ -399,7 +366,6 @@ inline fn Shelf.allowances(self, to_beat: Values, size: BandSize) -> (Int, [u8; 
 
   for k in 0..lanes { most = max(most, groups[k]) }
   for k in 0..lanes { shortfalls[k] = u8((most - groups[k]).clamp(0, 255)) }
-  prove every k in 0..size { gauge.waste_at(k, to_beat[k]) == wastes[k] <= groups[k / 4] }
   prove every k in 0..lanes { groups[k] + shortfalls[k] <= most }
   (most + (@band_starts.size - 1) * @band * gauge.per_position + 1, shortfalls)
 }
@@ -426,15 +392,11 @@ simd fn Shelf.find_hits(self, to_beat: Values, size: BandSize, edit scratch: Scr
   // add up to more than a band.
   proof search_begins(self, to_beat, size, scratch.hits)
   for lead_band in 1..target / 2 + 1 {
-    invariant @has_hit_leads(to_beat, size, scratch.hits, hit_count, @band_start(lead_band))
-
     lead_origin = u16(lead_band * @band)
     carry_end = Int(starts[target - lead_band])
     far_start = Int(starts[max(lead_band, target - lead_band - 1)])
     far_end = Int(starts[target - lead_band + 1])
     for number in Int(starts[lead_band])..Int(starts[lead_band + 1]) {
-      invariant @has_hit_leads(to_beat, size, scratch.hits, hit_count, block_start(blocks, number))
-
       leads = blocks[number]
       proof block_begins(self, to_beat, size, scratch.hits, hit_count, lead_band, number)
       if leads.leads == 0 { continue }
@@ -548,10 +510,6 @@ inline fn try_blocks(
       and shifted[k] == if carries { places[k] -% band } else { places[k] }
   }
 
-  prove every k in 0..lanes {
-    if lead_lanes.wastes[k] <= room { rooms[k] >= min(room - lead_lanes.wastes[k], 255) }
-  }
-
   var found = 0
   while waiting != 0 {
     invariant 0 <= found <= hits.size and trial.has_hit(hits, 0, found, waiting)
@@ -576,11 +534,8 @@ inline fn try_blocks(
     } by {
       prove trial.passes(shortfalls, room, carries, lead, k)
       prove place == trial.byte(leads, 1, lead) and places[k] == trial.byte(fars, 1, k)
-      places_add(band, place, places[k], carries)
       prove shifted[k] +% place == place + places[k] - if carries { Int(band) } else { 0 }
       prove has_bit(in_room, k) and has_bit(in_order, k)
-      prove has_bit(in_band, k)
-      prove has_bit(filled, k)
     }
 
     hits[found] = Hit { mask, lead: leads.first + u32(lead), far: fars.first }
@@ -609,7 +564,6 @@ simd fn Shelf.check_hits(
   pieces = @pieces[..]
   var count = hit_count, offer_count = offers.size
   while count > 0 {
-    invariant offer_count <= offers.size and @has_real_offers(to_beat, given, offers, offer_count)
     invariant count >= 0
       and @is_checking(to_beat, found, hit_count, scratch.hits, 0, 0, count, offers, offer_count)
 
@@ -635,11 +589,6 @@ simd fn Shelf.check_hits(
       out,
     )
     for index in 0..hits.size {
-      invariant 0 <= kept <= index
-        and offer_count <= out.size
-        and @has_real_offers(to_beat, given, out, offer_count)
-      invariant @is_checking(to_beat, found, hit_count, hits, kept, index, count, out, offer_count)
-
       spec (was_hits, was_kept, was_out, was_count) = (hits, kept, out, offer_count)
       Hit { mask, lead: lead_index, far: first_far } = copy hits[index]
       lead = pieces[lead_index]
@@ -674,21 +623,5 @@ simd fn Shelf.check_hits(
     count = kept
   }
 
-  spec padded = offers
   offers.truncate(offer_count)
-  proof checking_moves(
-    self,
-    to_beat,
-    found,
-    hit_count,
-    scratch.hits,
-    0,
-    0,
-    0,
-    padded,
-    offer_count,
-    [],
-    0,
-    offers,
-  )
 }

@@ -47,8 +47,6 @@ pub fn solve<E>(layout: Layout, max_band_rows: Size = 128, add_row: fn([u8]) fai
   var columns = seeded_columns(layout), start = 0
   while start < layout.row_count() {
     invariant start <= layout.row_count() and pass_on.calls.size == start
-    invariant columns.size == strip_count(layout)
-    invariant every number, strip in columns { strip.is_ready(layout, number, start) }
 
     end = min(band_end(layout, start), start + max_band_rows)
     for row, codes in solve_band(layout, edit columns, start, end) {
@@ -79,7 +77,6 @@ fn solve_band(layout: Layout, edit columns: [Columns], start: Size, end: Size) -
   }
 
   columns.parallel_each((_, edit strip) => strip.try_rips(layout, start, end))
-  prove every number, strip in columns { strip.has_tried_rips(layout, number, start, end) }
   rows = solve_rows(layout, columns, start, end)
   columns.parallel_each((_, edit strip) => strip.settle(layout, start, end, rows))
   prove every number, strip in columns {
@@ -107,13 +104,6 @@ fn solve_rows(layout: Layout, columns: [Columns], start: Size, end: Size) -> Lis
     (end - start).ceil_div(lanes),
     group => try_crosscuts(layout, columns, start, end, group),
   )
-  prove every group, solved in rows {
-    if solved.size < layout.column_count() {
-      is_too_valuable(layout)
-    } else {
-      are_solved_rows(row_span(layout, start, end, group), solved)
-    }
-  }
 
   if rows.any(solved => solved.size < layout.column_count()) { fail TooValuable {} }
   rows
@@ -146,7 +136,6 @@ fn seeded_columns(layout: Layout) -> List<Columns> {
 
   // In reverse, so that of two equal parts the one that's listed first is reached first.
   for index, part in reverse layout.shop.parts {
-    invariant columns.size == strip_count(layout)
     invariant every number, strip in columns { strip.is_fresh(layout, number) }
     invariant every later in index..layout.shop.parts.size {
       every size in layout.shop.orientations(layout.shop.parts[later]) {
@@ -156,7 +145,6 @@ fn seeded_columns(layout: Layout) -> List<Columns> {
 
     sizes = layout.shop.orientations(part)
     for done, size in sizes {
-      invariant columns.size == strip_count(layout)
       invariant every number, strip in columns { strip.is_fresh(layout, number) }
       invariant every later in index + 1..layout.shop.parts.size {
         every other in layout.shop.orientations(layout.shop.parts[later]) {
@@ -207,14 +195,9 @@ fn Columns.try_rips(edit self, layout: Layout, start: Size, end: Size) {
   @rips.clear()
   @band.clear()
   for row in start..end {
-    invariant @has_tried_rips(layout, number, start, row)
-
     proof next_row_begins(span, @seeds, @best_parts, row)
     while @seeds.last() is some(seed) and seed.row == row {
       invariant are_sound_seeds(span, @seeds, row) and has_every_part(span, @seeds, @best_parts)
-      invariant every k in 0..lanes {
-        is_sound(layout, span.index(k), row, @best_parts.values[k], @best_parts.codes[k])
-      }
 
       proof seed_is_sound(span, seed)
       if seed.value > @best_parts.values[seed.lane] {
@@ -259,16 +242,12 @@ fn try_crosscuts(
   (first, end) = (group * lanes, min((group + 1) * lanes, band_end - band_start))
   var strip = Strip(layout.first_cut_code(:crosscut), layout.column_count()), best = List<Choices>()
   best.reserve(layout.column_count())
-  proof new_strip_is_right(strip, span)
   for column, length in layout.lengths.sizes {
     invariant strip.is_right(span) and strip.size_count() == column and best.size == column
-    invariant every earlier, choices in best { is_solved(span, earlier, choices) }
 
     others = transposed(columns[column / lanes].band[first..end], column % lanes)
     crosscuts = strip.best_divisions(layout.lengths, layout.shop.kerf, length)
     proof {
-      leads_are_in_order(strip, span)
-      axis.sizes_rise(layout.lengths)
       leads_give_best_divisions(strip, span, column, crosscuts)
       prove every k in 0..lanes {
         if first + k < end {
@@ -316,7 +295,6 @@ fn Columns.settle(edit self, layout: Layout, start: Size, end: Size, rows: [List
     rips = @rips[row]
     others = transposed(rows[row / lanes][first_column..end_column], row % lanes)
     proof {
-      leads_are_in_order(@strip, span)
       prove every k in 0..lanes {
         if first_column + k < end_column {
           is_found(layout, span.index(k), start + row, others.values[k], others.codes[k])

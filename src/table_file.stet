@@ -223,8 +223,6 @@ pub fn TableFile.load(edit self) {
   var contents = List.filled(tiled.size + tiles.padding, u8(0))
   if @file.read_at(@records_start, edit contents[..tiled.size]) < tiled.size { return }
   for number, place in tiled.places {
-    invariant @are_sound(tiled, contents, number)
-
     if not @is_sound(number, contents[place.start..place.start + tiled.record_size(number)]) {
       return
     }
@@ -257,7 +255,6 @@ fn TableFile.plan_from_rows(self, offcut: Dimensions) -> Plan {
   var rows = Map<Size, List<u8>>(), planner = Planner(@layout, offcut)
   size = row_size(@layout)
   while planner.next_cell(@layout) is some(cell) {
-    invariant is_for(planner.plan, @layout, offcut)
     invariant not @has_read_right_rows()
       or (planner.is_on_course(@layout)
         and every row, record in rows { is_right_row(@layout, row, record) })
@@ -278,7 +275,6 @@ fn TableFile.plan_from_tiles(self, tiled: Tiled, edit memo: Memo, offcut: Dimens
 
   var seen = Map<Size, List<u8>>(), planner = Planner(@layout, offcut)
   while planner.next_cell(@layout) is some(cell) {
-    invariant is_for(planner.plan, @layout, offcut)
     invariant not (was_right and tiles.has_right_answers(tiled.tiling, @layout))
       or (planner.is_on_course(@layout) and memo.is_right(@layout))
 
@@ -312,9 +308,7 @@ fn TableFile.plan_from_memory(
 
   var planner = Planner(@layout, offcut)
   while planner.next_cell(@layout) is some(cell) {
-    invariant is_for(planner.plan, @layout, offcut)
     invariant if is_right { planner.is_on_course(@layout) and memo.is_right(@layout) }
-    invariant not is_right or tiles.has_right_answers(tiled.tiling, @layout)
 
     planner.follow(@layout, cell, tiled.code_in_memory(@layout, loaded, edit memo, cell))
   }

@@ -140,9 +140,6 @@ simd fn find_rips(
   rips.links.reserve(4096)
   for done, stretch in rows.entering {
     invariant rips.offers.size == done
-    invariant every i, offer in rips.offers {
-      offer == Offer { value: rows.entering[i].value, cut: 0, along: rows.entering[i].y, across: 0 }
-    }
 
     rips.offers.push(Offer { value: stretch.value, cut: 0, along: stretch.y, across: 0 })
   }
@@ -151,7 +148,6 @@ simd fn find_rips(
   for strip, pieces in columns.shelves {
     spec x = grid.lengths.strip_start(strip)
 
-    invariant rips.links.size <= rips.offers.size and rips.is_chained(:rip, 0, rips.links.size)
     invariant tile.has_rips_before(x, rips.offers) and tile.is_beatable(x, to_beat)
 
     spec (unlinked, given) = (to_beat, rips.offers)
@@ -167,14 +163,9 @@ simd fn find_rips(
   }
 
   spec joined = rips
-  proof strips_cover(grid.lengths, tile.width(), columns.shelves.size)
   for done, seed in seeds {
     invariant rips.offers.size == joined.offers.size + done
       and joined.offers.is_prefix_of(rips.offers)
-    invariant every i in 0..done {
-      rips.offers[joined.offers.size + i]
-        == Offer { value: seeds[i].value, cut: 0, along: seeds[i].y, across: seeds[i].x }
-    }
 
     rips.offers.push(Offer { value: seed.value, cut: 0, along: seed.y, across: seed.x })
   }
@@ -186,7 +177,6 @@ simd fn find_rips(
     joined.offers,
     rips.offers,
   )
-  proof chains_stay(joined, rips, :rip)
   link_rips(edit rips, edit to_beat)
   rips
 }
@@ -204,9 +194,6 @@ inline fn link_rips(edit rips: Chains, edit to_beat: Values) {
   edit links = rips.links[..]
   offers = rips.offers[..links.size]
   for index in first..links.size {
-    invariant are_chained(offers, links, rips.heads, :rip, 0, index)
-      and is_raised_by(old to_beat, to_beat, offers)
-
     offer = offers[index]
     links[index] = rips.heads[offer.along]
     rips.heads[offer.along] = u32(index + 1)
@@ -223,9 +210,6 @@ inline fn spread_upward(edit values: Values, floor: u32) {
   var carried = floor
   for block in 0..16 {
     invariant carried <= max(floor, highest(old values, 16 * block - 1))
-    invariant every y in 0..16 * block {
-      (old values)[y] <= values[y] <= max(floor, highest(old values, y))
-    }
 
     invariant every y in 16 * block..288 { values[y] == (old values)[y] }
 
@@ -288,14 +272,9 @@ simd fn settle_rows(
 
   var work = Settling {}
   work.stretches.reserve(1024)
-  proof settling_begins(tile, columns, rows.entering, work)
   for strip in 0..rows.shelves.size {
     spec y = min(grid.widths.strip_start(strip), tile.height())
 
-    invariant columns.band == tile.column_band and identical(columns.shelves, old columns.shelves)
-    invariant rows.band == tile.row_band
-      and rows.entering == old rows.entering
-      and rows.shelves.size == old rows.shelves.size
     invariant work.has_reached(tile, y, columns, rows.entering)
       and every later in y..256 { work.crosscuts.heads[later] == 0 }
     invariant every number, pieces in rows.shelves {
@@ -362,7 +341,6 @@ inline fn settle_strip(
   for y in strip * strip_size..min((strip + 1) * strip_size, grid.widths.size_of(row_band)) {
     spec front = Front { tile, strip, y, x: 0 }
 
-    invariant columns.band == old columns.band and identical(columns.shelves, old columns.shelves)
     invariant work.crosscuts == crosscuts
       and work.has_reached(tile, y, columns, entering)
       and front.has_shelved(pieces)
@@ -390,7 +368,6 @@ inline fn settle_strip(
   spec filled = pieces
   pieces.close_band()
   proof strip_is_shelved(Front { tile, strip, y: end, x: 0 }, filled, pieces)
-  proof later_rows_are_empty(tile, first, end, crosscuts)
 }
 
 inline fn settle_row(
@@ -441,20 +418,8 @@ inline fn settle_row(
     work.entered += 1
   }
 
-  spec (gathered, raised) = (work, columns)
   spec var done = 0
   for word in 0..4 {
-    invariant done == 64 * word
-      and Front { ..front, x: done }.is_reached(
-        columns.values, columns.limits, work.stretches, pieces,
-      )
-    invariant identical(work, Settling { ..gathered, stretches: work.stretches })
-    invariant identical(columns, Columns {
-      ..raised,
-      values: columns.values,
-      limits: columns.limits,
-    })
-
     var waiting = marks[word]
     while waiting != 0 {
       invariant 64 * word <= done <= 64 * word + 64
@@ -464,13 +429,6 @@ inline fn settle_row(
       invariant every k in 0..64 {
         has_bit(waiting, k) == (64 * word + k >= done and has_bit(marks[word], k))
       }
-
-      invariant identical(work, Settling { ..gathered, stretches: work.stretches })
-      invariant identical(columns, Columns {
-        ..raised,
-        values: columns.values,
-        limits: columns.limits,
-      })
 
       x = u8(64 * word + waiting.trailing_zeros())
       prove every between in done..x { not is_marked(marks, between) }
@@ -634,8 +592,6 @@ inline fn link_crosscuts(edit crosscuts: Chains, first: ProofOnly<Int>) {
   crosscuts.links.grow_to(crosscuts.offers.size, 0)
   edit links = crosscuts.links[..crosscuts.offers.size]
   for index, offer in crosscuts.offers {
-    invariant are_chained(crosscuts.offers, links, crosscuts.heads, :crosscut, first, index)
-
     links[index] = crosscuts.heads[offer.across]
     crosscuts.heads[offer.across] = u32(index + 1)
   }
@@ -672,9 +628,6 @@ inline fn gather(
     invariant link <= offers.size and (link == 0 or row_of(offers[link - 1], direction) == y)
     invariant tile.are_bests(direction, y, bests)
       and is_gathered(offers, link, direction, y, below, bests, marks)
-    invariant every x in 0..256 {
-      if is_marked(old marks, x) { is_marked(marks, x) }
-    }
 
     spec (old_bests, old_marks) = (bests, marks)
     offer = offers[link - 1]
@@ -682,8 +635,6 @@ inline fn gather(
     bests[x] = max(bests[x], key_of(offer))
     marks[x >> 6] |= u64(offer.value > below[x]) << (x & 63)
     proof one_more_mark(old_marks, marks, x, offer.value > below[x])
-    prove every column in 0..256 { key_value(old_bests[column]) <= key_value(bests[column]) }
-    prove key_value(bests[x]) >= offer.value
     link = links[link - 1]
   }
 }
@@ -740,7 +691,6 @@ inline fn Columns.shelve_row(
   claim front.has_shelved(pieces)
 
   if @values[0] > @value_before { @shelve(0, origin, edit pieces, front) }
-  prove front.has_shelved_below(pieces, 1)
 
   for block in 0..(size + 30) / 32 {
     invariant front.has_shelved_below(pieces, 32 * block + 1)
@@ -757,20 +707,12 @@ inline fn Columns.shelve_row(
 
       x = start + 1 + rises.trailing_zeros()
       proof ranked_bits.lowest_one(rises)
-      prove every between in start + 1 + done..x { @values[between] <= @values[between - 1] } by {
-        prove not has_bit32(rises, between - start - 1)
-      }
+      prove every between in start + 1 + done..x { @values[between] <= @values[between - 1] }
 
       prove front.has_shelved_below(pieces, x)
       rises &= rises - 1
       if x < size { @shelve(x, origin, edit pieces, front) }
       spec done = x - start
-    }
-
-    prove every between in start + 1 + done..start + 33 {
-      @values[between] <= @values[between - 1]
-    } by {
-      prove not has_bit32(rises, between - start - 1)
     }
   }
 }
@@ -820,31 +762,23 @@ fn hand_on(
   column_before = lengths.index_before(columns.band)
   row_before = widths.index_before(rows.band)
   edge = lengths.size_of(columns.band) - 1
-  prove column_before == tile.column(-1) and row_before == tile.row(-1)
 
   var runs = List<Run>()
   runs.reserve(stretches.size)
   rows.entering.clear()
   proof stretches_are_spans(tile, stretches)
   for index, stretch in stretches {
-    invariant identical(columns, Columns { ..old columns, shelves: columns.shelves })
-      and identical(rows, Rows { ..old rows, entering: rows.entering })
     invariant tile.has_shelved_stretches(columns.shelves, stretches, index)
       and tile.has_passed_on(rows.entering, stretches, index)
-    invariant runs.size == index and every done, run in runs {
-      tile.is_run_of(run, stretches[done], last_of(stretches, done))
-    }
 
     Stretch { value, code, x, y, limit, is_corner, .. } = stretch
 
     // The next corner in the row takes over from there.
     next = stretches[min(index + 1, stretches.size - 1)]
     last = if (next.y == y) & (next.x > x) { min(stretch.last, next.x - 1) } else { stretch.last }
-    prove last == last_of(stretches, index)
 
     spec (shelves, entering) = (columns.shelves, rows.entering)
     piece = Piece { value, position: u16(rows.band * widths.band + y), across: x, limit }
-    proof stretch_can_be_shelved(tile, shelves, stretches, index)
     add_to_strips(
       edit columns.shelves,
       Int(x) >> lengths.strip_shift,
@@ -881,12 +815,7 @@ inline fn add_to_strips(edit shelves: [Shelf], first: Size, last: Size, piece: P
 
   claim has_added(old shelves, shelves, first, last, piece)
 
-  for strip in first..last + 1 {
-    invariant has_added(old shelves, shelves, first, strip - 1, piece)
-    invariant every later in strip..shelves.size { identical(shelves[later], (old shelves)[later]) }
-
-    shelves[strip].add(piece)
-  }
+  for strip in first..last + 1 { shelves[strip].add(piece) }
 }
 
 inline fn close_strips(
@@ -901,14 +830,6 @@ inline fn close_strips(
 
   spec filled = shelves
   for strip in 0..shelves.size {
-    invariant every number, pieces in shelves {
-      if number < strip {
-        tile.rack(:rip, number).is_filled(pieces, tile.row_band + 1)
-      } else {
-        identical(pieces, filled[number])
-      }
-    }
-
     shelves[strip].close_band()
     proof columns_are_shelved(tile, filled, stretches, strip, shelves[strip])
   }

@@ -50,9 +50,6 @@ pub fn pack(runs: [Run], code_width: packed.Width) -> List<u8> {
     (runs.map(run => run.row), runs.map(run => run.first), runs.map(run => run.last))
   codes = writer.finish()
   tile = concat([rows, firsts, lasts, codes])
-  prove tile == rows + firsts + lasts + codes
-  prove tile[3 * runs.size..] == codes
-  prove every index, run in runs { run == run_in(tile, runs.size, code_width, index) }
   tile
 }
 
@@ -170,10 +167,6 @@ pub fn Bands.of(sizes: [u8], index_count: Size) -> Bands? {
     == (index_count <= max_indexes
       and sizes.size > 0
       and total(sizes, sizes.size) == index_count - 1)
-
-  prove every count in 0..=sizes.size {
-    total(sizes, count) == sizes[..count].sum(size => Int(size))
-  }
 
   if index_count > max_indexes { return none }
   if sizes.is_empty() or sizes.sum(size => Int(size)) != index_count - 1 { return none }

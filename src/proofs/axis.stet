@@ -7,25 +7,7 @@ proof fn count_is_index(axis: Axis, measurement: Int) {
 
   words = axis.bits.plain()
   ranked_bits.counts_grow(words)
-  ranked_bits.count_grows(words, measurement + 1, max(measurement + 1, 32 * words.size))
   ranked_bits.count_over_zeros(words, 32 * words.size, max(measurement + 1, 32 * words.size))
-  prove every index in 1..axis.sizes.size {
-    is_one(words, axis.sizes[index])
-      and ones_below(words, axis.sizes[index]) == index - 1
-      and ones_below(words, axis.sizes[index] + 1) == index
-  } by {
-    prove axis.sizes[1..][index - 1] == axis.sizes[index]
-  }
-
-  prove every index in 1..axis.sizes.size {
-    (index <= count) == (axis.sizes[index] <= max(measurement, 0))
-  } by {
-    if axis.sizes[index] <= measurement {
-      ranked_bits.count_grows(words, axis.sizes[index] + 1, measurement + 1)
-    } else {
-      ranked_bits.count_grows(words, measurement + 1, axis.sizes[index])
-    }
-  }
 }
 
 // The sizes rise, and all but the first are sums.
@@ -33,8 +15,6 @@ pub proof fn size_is_sum(axis: Axis, index: Int) {
   require 0 <= index < axis.sizes.size
   claim axis.index_of(axis.sizes[index]) == index
   claim (index > 0) == axis.has(axis.sizes[index]) and (index > 0) == (axis.sizes[index] > 0)
-
-  if index > 0 { prove axis.sizes[1..][index - 1] == axis.sizes[index] }
 }
 
 pub proof fn sum_is_size(axis: Axis, size: Int) {
@@ -44,19 +24,11 @@ pub proof fn sum_is_size(axis: Axis, size: Int) {
   index = axis.index_of(size)
   words = axis.bits.plain()
   prove index == ones_below(words, size) + 1
-  prove axis.sizes[1..][index - 1] == axis.sizes[index]
-  if axis.sizes[index] < size { ranked_bits.count_grows(words, axis.sizes[index] + 1, size) }
 }
 
 pub proof fn sizes_rise(axis: Axis) {
   claim every j in 0..axis.sizes.size {
     every i in 0..j { axis.sizes[i] < axis.sizes[j] }
-  }
-
-  prove every j in 0..axis.sizes.size {
-    every i in 0..j { axis.sizes[i] < axis.sizes[j] }
-  } by {
-    size_is_sum(axis, i)
   }
 }
 
@@ -97,23 +69,6 @@ proof fn one_more_side(before: [Bool], after: [Bool], sides: [Side], side: Side,
     every b in 1..after.size {
       if after[a] and after[b] and a + kerf + b < after.size { after[a + kerf + b] }
     }
-  } by {
-    pair_is_sum(before, after, side, kerf, a, b)
-  }
-}
-
-proof fn pair_is_sum(before: [Bool], after: [Bool], side: Side, kerf: Length, a: Int, b: Int) {
-  require has_side_added(before, after, side, kerf), are_closed(before, kerf)
-  require 0 < a, 0 < b, a + kerf + b < after.size, after[a], after[b], not after[0]
-  claim after[a + kerf + b]
-  decreases a + b
-
-  if a != side and b != side {
-    if not before[a] {
-      pair_is_sum(before, after, side, kerf, a - side - kerf, b)
-    } else {
-      if not before[b] { pair_is_sum(before, after, side, kerf, a, b - side - kerf) }
-    }
   }
 }
 
@@ -124,15 +79,10 @@ pub proof fn rounded_pair_fits(axis: Axis, kerf: Length, limit: Int, a: Int, b: 
   claim axis.round_down(a) + kerf + axis.round_down(b) <= axis.round_down(whole)
 
   size_is_sum(axis, axis.index_of(a))
-  size_is_sum(axis, axis.index_of(b))
-  unfold axis.is_closed(kerf, limit)
   sum_is_size(axis, axis.round_down(a) + kerf + axis.round_down(b))
-  rounding_keeps_order(axis, axis.round_down(a) + kerf + axis.round_down(b), whole)
 }
 
 pub proof fn rounding_keeps_order(axis: Axis, a: Int, b: Int) {
   require a <= b
   claim axis.index_of(a) <= axis.index_of(b) and axis.round_down(a) <= axis.round_down(b)
-
-  sizes_rise(axis)
 }

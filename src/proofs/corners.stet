@@ -72,22 +72,6 @@ spec fn have_passed(sheet: Sheet, diagonal: Int, columns: [Columns], rows: [Rows
     and every k in 0..columns.size { has_passed(tile_on(sheet, diagonal, k), columns[k], rows[k]) }
 }
 
-proof fn numbers_differ(sheet: Sheet, column_band: Int, row_band: Int) {
-  spec across = sheet.grid.lengths.bands()
-
-  require 0 <= column_band < across, 0 <= row_band < sheet.grid.widths.bands()
-
-  claim 0 <= tile_number(sheet, column_band, row_band) < across * sheet.grid.widths.bands()
-  claim every other_row in 0..sheet.grid.widths.bands() {
-    every other_column in 0..across {
-      tile_number(sheet, other_column, other_row) != tile_number(sheet, column_band, row_band)
-        or (other_column == column_band and other_row == row_band)
-    }
-  } by {
-    cases other_row < row_band, other_row > row_band
-  }
-}
-
 proof fn one_more_tile(
   sheet: Sheet,
   solved: [PackedTile],
@@ -105,8 +89,6 @@ proof fn one_more_tile(
 
   claim 0 <= number < solved.size
     and are_solved_before(sheet, solved.with_item_at(number, packed), diagonal, column_band + 1)
-
-  numbers_differ(sheet, column_band, row_band)
 }
 
 spec fn seeds_of(seeds: Map<Size, List<Seed>>, number: Int) -> [Seed] {
@@ -191,11 +173,7 @@ proof fn one_more_seed(
   tile = Tile { sheet, column_band: x / lengths.band, row_band: y / widths.band }
   bands_cover(lengths, tile.column_band)
   bands_cover(widths, tile.row_band)
-  numbers_differ(sheet, tile.column_band, tile.row_band)
-  prove tile.left() + seed.x == x and tile.bottom() + seed.y == y
-  prove tile.is_seed(seed)
   prove seeds_of(after, number)[seeds_of(before, number).size] == seed
-  prove every earlier in seeds_of(before, number) { seeds_of(after, number).has(earlier) }
 }
 
 proof fn all_are_sown(sheet: Sheet, seeds: Map<Size, List<Seed>>) {
@@ -226,7 +204,6 @@ proof fn tile_is_sown(tile: Tile, seeds: Map<Size, List<Seed>>) {
 
   claim tile.has_seeds(own)
 
-  Grid { lengths, widths, .. } = sheet.grid
   prove every part in sheet.layout.shop.parts {
     every x in 0..tile.width() {
       every y in 0..tile.height() {
@@ -237,15 +214,6 @@ proof fn tile_is_sown(tile: Tile, seeds: Map<Size, List<Seed>>) {
     }
   } by {
     part_can_be_made(sheet, part, tile.left() + x, tile.bottom() + y)
-    prove is_sown(sheet, seeds, part, Dimensions {
-      length: lengths.size_at(tile.left() + x),
-      width: widths.size_at(tile.bottom() + y),
-    })
-
-    prove (tile.left() + x) / lengths.band == tile.column_band
-      and (tile.left() + x) % lengths.band == x
-    prove (tile.bottom() + y) / widths.band == tile.row_band
-      and (tile.bottom() + y) % widths.band == y
   }
 }
 
@@ -256,8 +224,6 @@ proof fn diagonal_has_tiles(sheet: Sheet, seeds: Map<Size, List<Seed>>, diagonal
     tile.is_right()
       and tile.has_seeds(seeds_of(seeds, tile_number(sheet, tile.column_band, tile.row_band)))
   } by {
-    unfold are_sown(sheet, seeds)
-    bands_cover(sheet.grid.lengths, tile_on(sheet, diagonal, k).column_band)
     bands_cover(sheet.grid.widths, tile_on(sheet, diagonal, k).row_band)
   }
 }

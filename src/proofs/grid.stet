@@ -29,8 +29,6 @@ pub proof fn bands_cover(ruler: Ruler, band: Int) {
 proof fn divides_too(n: Int, divisor: Int, smaller: Int) {
   require 0 <= n, 0 < divisor, 0 < smaller, n % divisor == 0, divisor % smaller == 0
   claim n % smaller == 0
-
-  prove n == n / divisor * (divisor / smaller) * smaller
 }
 
 // A layout with its grid.
@@ -118,7 +116,6 @@ pub proof fn values_add(sheet: Sheet, direction: Direction, a: Int, b: Int, acro
 
   ruler = sheet.ruler(direction)
   other = if direction is :crosscut { sheet.grid.widths } else { sheet.grid.lengths }
-  unfold ruler.measures(sheet.layout, direction)
   pair_is_no_better(
     sheet.layout,
     direction,
@@ -152,7 +149,6 @@ proof fn sum_has_position(sheet: Sheet, direction: Direction, size: Int) {
     if length != size {
       rest = size - ruler.kerf - length
       sum_has_position(sheet, direction, rest)
-      prove size + ruler.kerf == (ruler.position_of(rest) + ruler.position_of(length)) * ruler.step
     }
   }
 }
@@ -169,7 +165,6 @@ proof fn position_is_in_range(sheet: Sheet, direction: Direction, position: Int)
   }
 
   unfold ruler.measures(sheet.layout, direction)
-  axis.sizes_rise(sheet.sums(direction))
 }
 
 pub proof fn position_has_cell(sheet: Sheet, x: Int, y: Int) {
@@ -181,8 +176,6 @@ pub proof fn position_has_cell(sheet: Sheet, x: Int, y: Int) {
   claim sheet.value(x, y) == sheet.layout.cell_worth(column, row)
   claim column < sheet.layout.lengths.sizes.size and row < sheet.layout.widths.sizes.size
 
-  position_is_in_range(sheet, :crosscut, x)
-  position_is_in_range(sheet, :rip, y)
   only_sums_matter(sheet.layout, sheet.grid.lengths.size_at(x), sheet.grid.widths.size_at(y))
 }
 
@@ -192,10 +185,6 @@ pub proof fn indexes_rise(sheet: Sheet, direction: Direction, position: Int, lat
   require sheet.is_right(), position <= later < ruler.indexes.size
 
   claim ruler.index(position) <= ruler.index(later)
-
-  position_is_in_range(sheet, direction, position)
-  position_is_in_range(sheet, direction, later)
-  axis.rounding_keeps_order(sheet.sums(direction), ruler.size_at(position), ruler.size_at(later))
 }
 
 // The first position of a column or a row.
@@ -236,12 +225,9 @@ pub proof fn first_band_is_worthless(sheet: Sheet, x: Int, y: Int) {
   (column, row) = (sheet.grid.lengths.index(x), sheet.grid.widths.index(y))
   position_has_cell(sheet, x, y)
   index_has_position(sheet, :crosscut, column)
-  index_has_position(sheet, :rip, row)
   if x < sheet.position(:crosscut, column) {
     indexes_rise(sheet, :crosscut, x, sheet.position(:crosscut, column) - 1)
   }
-
-  if y < sheet.position(:rip, row) { indexes_rise(sheet, :rip, y, sheet.position(:rip, row) - 1) }
 }
 
 // The part of a piece that's past a whole number of steps is worthless.
@@ -259,17 +245,14 @@ proof fn only_steps_matter(sheet: Sheet, direction: Direction, size: Int, across
 
   sums = sheet.sums(direction)
   rounded = sums.round_down(size)
-  position_is_in_range(sheet, if direction is :crosscut { :rip } else { :crosscut }, across)
   if direction is :crosscut {
     one_side_rounds_down(sheet.layout, size, other.size_at(across))
   } else {
     one_side_rounds_down(sheet.layout, other.size_at(across), size)
   }
 
-  axis.size_is_sum(sums, sums.index_of(size))
   if rounded > 0 {
     sum_has_position(sheet, direction, rounded)
-    prove ruler.position_of(rounded) <= ruler.position_of(size)
     prove sheet.layout.worth_along(direction, rounded, other.size_at(across))
       == sheet.value_along(direction, ruler.position_of(rounded), across)
   }
@@ -287,7 +270,6 @@ pub proof fn corner_has_step(sheet: Sheet, x: Int, y: Int) {
   layout = sheet.layout
   (length, width, kerf) =
     (sheet.grid.lengths.size_at(x), sheet.grid.widths.size_at(y), layout.shop.kerf)
-  unfold sheet.value(x, y)
   optimum.worth_is_attained(layout.shop.parts, kerf, length, width)
   prove every at in 1..length {
     if layout.worth(at, width) + layout.worth(length - at - kerf, width) == sheet.value(x, y) {
@@ -323,16 +305,8 @@ proof fn cut_has_position(sheet: Sheet, direction: Direction, along: Int, across
 
   claim sheet.has_best_cut(direction, along, across)
 
-  unfold ruler.measures(sheet.layout, direction)
-  position_is_in_range(sheet, direction, along)
   only_steps_matter(sheet, direction, at, across)
   only_steps_matter(sheet, direction, rest, across)
-  (near, far) = (ruler.position_of(at), ruler.position_of(rest))
-  prove near + far <= along and near < along and far < along
-  prove sheet.value_along(direction, far, across)
-    <= sheet.value_along(direction, along - near, across)
-  prove sheet.value_along(direction, far, across) <= sheet.value_along(direction, along - 1, across)
-  prove sheet.is_cut(direction, along, across, near, value)
 }
 
 // A corner's best cut, or its part, is a best first step for its cell.
@@ -367,14 +341,11 @@ pub proof fn cut_is_best_step(sheet: Sheet, direction: Direction, x: Int, y: Int
   position_is_in_range(sheet, direction, along)
   position_is_in_range(sheet, direction, cut)
   position_is_in_range(sheet, direction, along - cut)
-  unfold ruler.measures(layout, direction)
-  unfold layout.is_complete()
   (near, far, whole) = (
     sums.sizes[ruler.index(cut)],
     sums.sizes[ruler.index(along - cut)],
     sums.sizes[ruler.index(along)],
   )
-  prove near > 0 and far > 0
   axis.rounded_pair_fits(
     sums,
     kerf,
@@ -391,8 +362,6 @@ pub proof fn cut_is_best_step(sheet: Sheet, direction: Direction, x: Int, y: Int
 
   longer_is_no_worse(layout, direction, far, whole - near - kerf, breadth)
   pair_is_no_better(layout, direction, near, whole - near - kerf, whole, breadth)
-  prove 0 < ruler.index(cut) < ruler.index(along)
-  unfold layout.is_best_step(column, row, first_code + ruler.index(cut))
 }
 
 pub proof fn part_is_best_step(sheet: Sheet, index: Int, x: Int, y: Int) {
@@ -412,12 +381,7 @@ pub proof fn part_is_best_step(sheet: Sheet, index: Int, x: Int, y: Int) {
   }
 
   (length, width) = (sheet.grid.lengths.size_at(x), sheet.grid.widths.size_at(y))
-  position_is_in_range(sheet, :crosscut, x)
-  position_is_in_range(sheet, :rip, y)
   part_has_cell(layout, layout.shop.parts[index], length, width)
-  optimum.no_part_is_better(layout.shop.parts, layout.shop.kerf, index, length, width)
-  unfold sheet.value(x, y)
-  unfold layout.is_best_step(column, row, code)
 }
 
 // The parts that can be made are just those that are at positions.
@@ -435,11 +399,8 @@ pub proof fn part_has_position(sheet: Sheet, part: parts.Part, length: Int, widt
     and sheet.grid.lengths.size_at(x) == length
     and sheet.grid.widths.size_at(y) == width
 
-  unfold sheet.layout.is_complete()
   sum_has_position(sheet, :crosscut, length)
   sum_has_position(sheet, :rip, width)
-  position_is_in_range(sheet, :crosscut, x)
-  position_is_in_range(sheet, :rip, y)
 }
 
 pub proof fn part_can_be_made(sheet: Sheet, part: parts.Part, x: Int, y: Int) {
@@ -450,9 +411,6 @@ pub proof fn part_can_be_made(sheet: Sheet, part: parts.Part, x: Int, y: Int) {
 
   claim sheet.layout.shop.can_make(part, length, width)
   claim sheet.grid.lengths.position_of(length) == x and sheet.grid.widths.position_of(width) == y
-
-  position_is_in_range(sheet, :crosscut, x)
-  position_is_in_range(sheet, :rip, y)
 }
 
 // A strip's first position in its band.
@@ -469,18 +427,14 @@ pub spec fn Ruler.strips(self, size: Int) -> Int { size.ceil_div(1 << @strip_shi
 pub proof fn strips_cover(ruler: Ruler, size: Int, strip: Int) {
   require 0 <= strip, 0 <= size
   claim ruler.strip_start(strip) == strip << ruler.strip_shift
-      and ruler.strip_start(strip) == strip * (1 << ruler.strip_shift)
-      and ruler.strip_start(strip + 1) == (strip + 1) * (1 << ruler.strip_shift)
-      and ruler.strip_start(strip) < ruler.strip_start(strip + 1)
-      and (strip < ruler.strips(size)) == (ruler.strip_start(strip) < size) by {
-    cases ruler.strip_shift
-  }
+    and ruler.strip_start(strip) == strip * (1 << ruler.strip_shift)
+    and ruler.strip_start(strip + 1) == (strip + 1) * (1 << ruler.strip_shift)
+    and ruler.strip_start(strip) < ruler.strip_start(strip + 1)
+    and (strip < ruler.strips(size)) == (ruler.strip_start(strip) < size)
 }
 
 pub proof fn place_has_strip(ruler: Ruler, place: Int, strip: Int) {
   require 0 <= place, 0 <= strip
   claim (strip <= place >> ruler.strip_shift) == (ruler.strip_start(strip) <= place)
-      and (place >> ruler.strip_shift <= strip) == (place < ruler.strip_start(strip + 1)) by {
-    cases ruler.strip_shift
-  }
+    and (place >> ruler.strip_shift <= strip) == (place < ruler.strip_start(strip + 1))
 }

@@ -115,7 +115,6 @@ proof fn stretches_are_spans(tile: Tile, stretches: [Stretch]) {
 
   unfold tile.are_stretches(stretches, 0, tile.height())
   prove every index, stretch in stretches { tile.is_span(stretch, last_of(stretches, index)) } by {
-    unfold tile.is_stretch(stretch)
     prove every x in stretch.x + 1..=last_of(stretches, index) {
       not has_stretch(stretches, x, stretch.y)
     }
@@ -143,23 +142,7 @@ proof fn cell_is_spanned(tile: Tile, stretches: [Stretch], x: Int, y: Int) {
   claim is_spanned(stretches, x, y)
   decreases x
 
-  unfold tile.are_stretches(stretches, 0, tile.height())
-  if tile.is_start(x, y) {
-    prove has_stretch(stretches, x, y)
-  } else {
-    cell_is_spanned(tile, stretches, x - 1, y)
-    prove every stretch in stretches { stretch.x != x or stretch.y != y } by {
-      unfold tile.is_stretch(stretch)
-    }
-
-    prove every index, stretch in stretches {
-      if stretch.y == y and stretch.x <= x - 1 <= last_of(stretches, index) {
-        x <= last_of(stretches, index)
-      }
-    } by {
-      unfold tile.is_stretch(stretch)
-    }
-  }
+  if tile.is_start(x, y) {} else { cell_is_spanned(tile, stretches, x - 1, y) }
 }
 
 spec fn has_added(before: [Shelf], after: [Shelf], first: Int, last: Int, piece: Piece) -> Bool {
@@ -210,18 +193,6 @@ spec fn Tile.has_shelved_stretches(
   }
 }
 
-proof fn stretch_can_be_shelved(tile: Tile, shelves: [Shelf], stretches: [Stretch], index: Int) {
-  require 0 <= index < stretches.size,
-    tile.is_stretch(stretches[index]),
-    tile.has_shelved_stretches(shelves, stretches, index)
-  claim every pieces in shelves {
-    pieces.is_open()
-      and pieces.target() * pieces.band
-        <= tile.bottom() + stretches[index].y
-        < (pieces.target() + 1) * pieces.band
-  }
-}
-
 proof fn stretch_is_shelved(
   tile: Tile,
   before: [Shelf],
@@ -251,18 +222,14 @@ proof fn stretch_is_shelved(
 
   claim tile.has_shelved_stretches(after, stretches, index + 1)
 
-  unfold tile.is_stretch(stretch)
   prove every strip, pieces in after {
     tile.rack(:rip, strip).is_filling(pieces, tile.row_band)
       and tile.has_crossing(strip, pieces.pieces, stretches, index + 1)
   } by {
     place_has_strip(lengths, stretch.x, strip)
     place_has_strip(lengths, last, strip)
-    prove tile.has_crossing(strip, before[strip].pieces, stretches, index)
     if stretch.x < lengths.strip_start(strip + 1) and lengths.strip_start(strip) <= last {
       adding_keeps_stock(tile.rack(:rip, strip), before[strip].pieces, piece, tile.bottom())
-      prove every earlier in before[strip].pieces { pieces.pieces.has(earlier) }
-      prove pieces.pieces[before[strip].pieces.size] == piece
     }
   }
 }
@@ -291,11 +258,6 @@ proof fn columns_are_shelved(
   } by {
     (x, y) = (across - tile.left(), along - tile.bottom())
     prove tile.value(x, y) > tile.value(x, y - 1) and is_spanned(stretches, x, y)
-    prove every index, stretch in stretches {
-      if stretch.y == y and stretch.x <= x <= last_of(stretches, index) {
-        stretch.value >= tile.value(x, y) and rack.has_piece(before, along, across)
-      }
-    }
   }
 
   closing_keeps_stock(rack, before, after.pieces, tile.bottom())
@@ -347,12 +309,6 @@ proof fn stretch_is_passed_on(
   claim tile.has_passed_on(after, stretches, index + 1)
 
   (sheet, edge) = (tile.sheet, tile.left() + tile.width() - 1)
-  prove tile.is_span(stretch, last_of(stretches, index))
-  prove every earlier in before { after.has(earlier) }
-  if index + 1 < stretches.size {
-    prove tile.is_span(stretches[index + 1], last_of(stretches, index + 1))
-    prove stretch.y + Int(reaches) <= stretches[index + 1].y
-  }
 
   if reaches {
     unfold tile.is_stretch(stretch)
@@ -368,7 +324,6 @@ proof fn stretch_is_passed_on(
     position_has_cell(sheet, tile.left() + stretch.x, tile.bottom() + stretch.y)
     indexes_rise(sheet, :crosscut, tile.left() + stretch.x, edge)
     indexes_rise(sheet, :crosscut, tile.left() - 1, edge)
-    prove tile.is_entering(after[before.size], tile.width())
   }
 }
 
@@ -407,7 +362,6 @@ proof fn runs_are_right(tile: Tile, stretches: [Stretch], runs: [Run]) {
   prove every j in 0..runs.size {
     every i in 0..j { runs[i].row <= runs[j].row }
   } by {
-    prove tile.is_span(stretches[j], last_of(stretches, j))
     indexes_rise(tile.sheet, :rip, tile.bottom() + stretches[i].y, tile.bottom() + stretches[j].y)
   }
 
@@ -423,8 +377,6 @@ proof fn runs_are_right(tile: Tile, stretches: [Stretch], runs: [Run]) {
   } by {
     cell_has_run(tile, stretches, runs, tile.column(-1) + x, tile.row(-1) + y)
   }
-
-  unfold origin.has_right_runs(columns, rows, runs)
 }
 
 // An index that comes after one position's, and not after another's, starts between the two.
@@ -439,12 +391,6 @@ proof fn index_is_between(sheet: Sheet, direction: Direction, index: Int, before
   claim before < position <= last
     and ruler.index(position) == index
     and ruler.index(position - 1) < index
-
-  if direction is :crosscut {
-    position_has_cell(sheet, last, 0)
-  } else {
-    position_has_cell(sheet, 0, last)
-  }
 
   index_has_position(sheet, direction, index)
   if position <= before { indexes_rise(sheet, direction, position, before) }
@@ -464,8 +410,6 @@ proof fn run_is_sound(tile: Tile, run: Run, stretch: Stretch, last: Int) {
   position_has_cell(sheet, left - 1, y)
   position_has_cell(sheet, left + stretch.x, y)
   position_has_cell(sheet, left + last, y)
-  prove tile.value(-1, stretch.y) <= tile.value(stretch.x - 1, stretch.y)
-  prove stretch.is_corner == (run.first > 0)
   corner = if stretch.is_corner {
     tile.column(stretch.x)
   } else {
@@ -514,7 +458,6 @@ proof fn cell_has_run(tile: Tile, stretches: [Stretch], runs: [Run], column: Int
         and runs[index].first <= column - tile.column(-1) <= runs[index].last
     }
   } by {
-    prove tile.is_span(stretch, last_of(stretches, index))
     indexes_rise(sheet, :crosscut, left + stretch.x, left + x)
     indexes_rise(sheet, :crosscut, left + x, left + last_of(stretches, index))
   }

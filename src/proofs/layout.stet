@@ -21,7 +21,6 @@ pub proof fn pair_is_no_better(
   Shop { parts, kerf, .. } = layout.shop
   longer_is_no_worse(layout, direction, a, whole, across)
   longer_is_no_worse(layout, direction, b, whole, across)
-  longer_is_no_worse(layout, direction, b, whole - a - kerf, across)
   if a > 0 and b > 0 {
     if direction is :crosscut {
       optimum.no_crosscut_is_better(parts, kerf, whole, across, a)
@@ -41,9 +40,6 @@ pub proof fn longer_is_no_worse(
   require along <= longer
   claim layout.worth_along(direction, along, across)
     <= layout.worth_along(direction, longer, across)
-
-  larger_is_no_worse(layout, along, across, longer, across)
-  larger_is_no_worse(layout, across, along, across, longer)
 }
 
 pub proof fn larger_is_no_worse(layout: Layout, length: Int, width: Int, longer: Int, wider: Int) {
@@ -60,7 +56,6 @@ pub proof fn part_has_cell(layout: Layout, part: Part, length: Int, width: Int) 
   claim layout.lengths.round_down(length) == length and layout.widths.round_down(width) == width
 
   axis.sum_is_size(layout.lengths, length)
-  axis.sum_is_size(layout.widths, width)
 }
 
 proof fn rounding_loses_nothing(layout: Layout, length: Int, width: Int) {
@@ -78,13 +73,6 @@ proof fn rounding_loses_nothing(layout: Layout, length: Int, width: Int) {
   best = layout.worth(cell_length, cell_width)
   larger_is_no_worse(layout, cell_length, cell_width, length, width)
   optimum.worth_is_attained(parts, kerf, length, width)
-
-  prove every index, part in parts {
-    if is_made_by(part, length, width) { part.value <= best }
-  } by {
-    part_has_cell(layout, part, length, width)
-    optimum.no_part_is_better(parts, kerf, index, length, width)
-  }
 
   prove every at in 1..length {
     layout.worth(at, width) + layout.worth(length - at - kerf, width) <= best
@@ -121,8 +109,6 @@ proof fn rounded_cut(
     <= layout.worth_along(direction, sums.round_down(whole), across)
 
   kerf = layout.shop.kerf
-  axis.rounding_keeps_order(sums, at, whole)
-  axis.rounding_keeps_order(sums, whole - at - kerf, whole)
   longer_is_no_worse(layout, direction, near, sums.round_down(whole), across)
   longer_is_no_worse(layout, direction, far, sums.round_down(whole), across)
   if near > 0 and far > 0 {
@@ -153,11 +139,7 @@ pub proof fn one_side_rounds_down(layout: Layout, length: Int, width: Int) {
   claim layout.worth(length, width) == layout.worth(layout.lengths.round_down(length), width)
   claim layout.worth(length, width) == layout.worth(length, layout.widths.round_down(width))
 
-  only_sums_matter(layout, length, width)
   only_sums_matter(layout, layout.lengths.round_down(length), width)
-  only_sums_matter(layout, length, layout.widths.round_down(width))
-  axis.size_is_sum(layout.lengths, layout.lengths.index_of(length))
-  axis.size_is_sum(layout.widths, layout.widths.index_of(width))
 }
 
 pub spec fn Layout.cell_worth(self, column: Int, row: Int) -> Int {
@@ -201,7 +183,6 @@ proof fn narrower_is_no_better(layout: Layout, length: Int, width: Int, value: I
     larger_is_no_worse(layout, length - at - kerf, narrower, length - at - kerf, width)
     larger_is_no_worse(layout, at, width, length - 1, width)
     larger_is_no_worse(layout, length - at - kerf, width, length - 1, width)
-    prove layout.worth_along(:crosscut, at, width) == layout.worth(at, width)
   }
 
   prove every at in 1..narrower {
@@ -210,7 +191,6 @@ proof fn narrower_is_no_better(layout: Layout, length: Int, width: Int, value: I
     narrower_is_no_better(layout, length, width, value, at)
     narrower_is_no_better(layout, length, width, value, narrower - at - kerf)
     larger_is_no_worse(layout, length, narrower - at - kerf, length, width - at - kerf)
-    prove layout.worth_along(:rip, at, length) == layout.worth(length, at)
   }
 }
 
@@ -228,7 +208,6 @@ pub proof fn trim_is_best(layout: Layout, column: Int, row: Int, to_column: Int,
 
   (lengths, widths, kerf) = (layout.lengths.sizes, layout.widths.sizes, layout.shop.kerf)
   axis.sizes_rise(layout.lengths)
-  axis.sizes_rise(layout.widths)
   pair_is_no_better(
     layout,
     :rip,
@@ -245,8 +224,6 @@ pub proof fn trim_is_best(layout: Layout, column: Int, row: Int, to_column: Int,
     lengths[column],
     widths[row],
   )
-  unfold layout.is_best_step(column, row, to_row)
-  unfold layout.is_best_step(column, row, rows + to_column)
 }
 
 pub proof fn cells_rise(layout: Layout, column: Int, row: Int, later_column: Int, later_row: Int) {
@@ -255,8 +232,6 @@ pub proof fn cells_rise(layout: Layout, column: Int, row: Int, later_column: Int
   claim layout.cell_worth(column, row) <= layout.cell_worth(later_column, later_row)
 
   (lengths, widths) = (layout.lengths.sizes, layout.widths.sizes)
-  axis.sizes_rise(layout.lengths)
-  axis.sizes_rise(layout.widths)
   if column >= 0 and row >= 0 {
     larger_is_no_worse(
       layout,

@@ -104,7 +104,6 @@ proof fn last_bytes_move(
 
   low_bits.flush_keeps_bits(after, before, before.size, pending, pending_bits, moved)
   prove every index, number in numbers { number_in(after, width, index) == number } by {
-    prove (index + 1) * width <= numbers.size * width
     low_bits.written_number_reads_back(after, before, before.size, pending, index * width, width)
   }
 }
@@ -115,7 +114,6 @@ pub proof fn numbers_move(bytes: [u8], start: Int, end: Int, width: Width, count
   claim every index in 0..count {
     number_in(bytes[start..], width, index) == number_in(bytes[start..end], width, index)
   } by {
-    prove (index + 1) * width <= count * width
     low_bits.slice_has_same_number(bytes, start, end, index * width, width)
     low_bits.slice_has_same_number(bytes, start, bytes.size, index * width, width)
   }

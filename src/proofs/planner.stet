@@ -29,7 +29,6 @@ proof fn cell_stands_for(layout: Layout, size: Dimensions) {
       layout.worth(size.length, at) + layout.worth(size.length, size.width - at - kerf) == best
     }
   } by {
-    only_sums_matter(layout, size.length, size.width)
     larger_is_no_worse(layout, length, at, size.length, at)
     larger_is_no_worse(layout, length, width - at - kerf, size.length, size.width - at - kerf)
     pair_is_no_better(layout, :rip, at, size.width - at - kerf, size.width, size.length)
@@ -42,8 +41,4 @@ proof fn cell_stands_for(layout: Layout, size: Dimensions) {
   claim every j in 0..layout.widths.sizes.size {
     every i in 0..j { layout.widths.sizes[i] < layout.widths.sizes[j] }
   }
-
-  only_sums_matter(layout, size.length, size.width)
-  axis.sizes_rise(layout.lengths)
-  axis.sizes_rise(layout.widths)
 }

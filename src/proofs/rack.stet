@@ -54,13 +54,6 @@ proof fn limit_stays(
 ) {
   require is_limit(sheet, direction, along, across, value, limit), across <= wider
   claim is_limit(sheet, direction, along, wider, value, limit)
-
-  unfold is_limit(sheet, direction, along, across, value, limit)
-  prove every cut in 1..along {
-    if sheet.is_cut(direction, along, across, cut, value) {
-      sheet.is_cut(direction, along, wider, cut, value)
-    }
-  }
 }
 
 spec fn Rack.is_piece(self, piece: Piece) -> Bool {
@@ -115,9 +108,6 @@ spec fn Rack.is_filled(self, pieces: Shelf, target: Int) -> Bool {
 proof fn adding_keeps_stock(rack: Rack, pieces: [Piece], piece: Piece, reach: Int) {
   require rack.is_stocked(pieces, reach), rack.is_piece(piece)
   claim rack.is_stocked(pieces + [piece], reach)
-
-  unfold rack.is_stocked(pieces, reach)
-  prove every earlier in pieces { (pieces + [piece]).has(earlier) }
 }
 
 proof fn closing_keeps_stock(rack: Rack, before: [Piece], after: [Piece], reach: Int) {
@@ -132,7 +122,6 @@ proof fn closing_keeps_stock(rack: Rack, before: [Piece], after: [Piece], reach:
 
   claim rack.is_stocked(after, next)
 
-  unfold rack.is_stocked(before, reach)
   prove every across in rack.first..rack.end {
     every along in 0..min(next, rack.size()) {
       every piece in before {
@@ -151,7 +140,6 @@ proof fn closing_keeps_stock(rack: Rack, before: [Piece], after: [Piece], reach:
       piece.value,
       piece.limit,
     )
-    unfold is_limit(rack.sheet, rack.direction, along, across, piece.value, piece.limit)
   }
 }
 
@@ -170,7 +158,6 @@ proof fn offer_is_cut(rack: Rack, pieces: Shelf, to_beat: Values, offer: Offer) 
   claim rack.sheet.is_cut(rack.direction, along, across, offer.cut, offer.value)
   claim across < rack.end and to_beat[offer.along] < offer.value <= rack.value(along, across)
 
-  unfold pieces.is_real(offer, to_beat)
   unfold rack.is_stocked(pieces.pieces, pieces.target() * rack.band())
   prove every lead in pieces.pieces {
     every far in pieces.pieces {
@@ -179,10 +166,6 @@ proof fn offer_is_cut(rack: Rack, pieces: Shelf, to_beat: Values, offer: Offer) 
           and across < rack.end
       }
     }
-  } by {
-    prove rack.is_piece(lead) and rack.is_piece(far)
-    prove lead.value <= rack.value(offer.cut, across)
-      and far.value <= rack.value(along - offer.cut, across)
   }
 
   values_add(rack.sheet, rack.direction, offer.cut, along - offer.cut, across)
@@ -224,7 +207,6 @@ proof fn corner_is_offered(
 
   claim has_offer(offers, along - pieces.target() * rack.band(), across - rack.origin, value)
 
-  unfold rack.sheet.has_best_cut(rack.direction, along, across)
   prove every cut in 1..along {
     if rack.sheet.is_cut(rack.direction, along, across, cut, value) {
       has_offer(offers, along - pieces.target() * rack.band(), across - rack.origin, value)
@@ -283,7 +265,6 @@ proof fn half_has_no_shorter_cut(rack: Rack, along: Int, across: Int, cut: Int, 
     not rack.sheet.is_cut(rack.direction, half, across, shorter, rack.value(half, across))
   } by {
     values_add(rack.sheet, rack.direction, half - shorter, along - half, across)
-    prove rack.sheet.is_cut(rack.direction, along, across, shorter, rack.value(along, across))
   }
 }
 
@@ -304,10 +285,8 @@ proof fn half_is_shelved(
 
   reach = pieces.target() * rack.band()
   (sheet, direction) = (rack.sheet, rack.direction)
-  values_add(sheet, direction, cut - 1, along - cut, across)
   values_add(sheet, direction, cut, along - cut - 1, across)
   prove rack.rises(cut, across) and rack.rises(along - cut, across)
-  prove sheet.is_cut(direction, along, across, along - cut, rack.value(along, across))
   if direction is :crosscut {
     first_band_is_worthless(sheet, cut, across)
   } else {
@@ -315,12 +294,8 @@ proof fn half_is_shelved(
   }
 
   half_has_no_shorter_cut(rack, along, across, cut, half)
-  prove half < reach and not rack.is_spent(along - cut, across, reach) by {
-    half_has_no_shorter_cut(rack, along, across, cut, along - cut)
-  }
 
   prove not rack.is_spent(half, across, reach)
-  unfold rack.is_stocked(pieces.pieces, reach)
 }
 
 proof fn limit_is_no_shorter(rack: Rack, along: Int, across: Int, cut: Int, piece: Piece) {
@@ -332,16 +307,6 @@ proof fn limit_is_no_shorter(rack: Rack, along: Int, across: Int, cut: Int, piec
     and (piece.position != cut or piece.limit == lead_limit)
 
   half_has_no_shorter_cut(rack, along, across, cut, piece.position)
-  limit_stays(
-    rack.sheet,
-    rack.direction,
-    piece.position,
-    rack.across(piece.across),
-    across,
-    piece.value,
-    piece.limit,
-  )
-  unfold is_limit(rack.sheet, rack.direction, piece.position, across, piece.value, piece.limit)
 }
 
 proof fn shortest_cut_is_offered(
@@ -365,9 +330,6 @@ proof fn shortest_cut_is_offered(
 
   half_is_shelved(rack, pieces, to_beat, size, along, across, cut, cut)
   half_is_shelved(rack, pieces, to_beat, size, along, across, cut, along - cut)
-  prove every piece in pieces.pieces { rack.is_piece(piece) } by {
-    unfold rack.is_stocked(pieces.pieces, pieces.target() * rack.band())
-  }
 
   prove every lead in pieces.pieces {
     every far in pieces.pieces {
@@ -381,13 +343,5 @@ proof fn shortest_cut_is_offered(
     prove pieces.is_worth_joining(lead, far, to_beat, size)
     wider = rack.across(max(lead.across, far.across))
     values_add(rack.sheet, rack.direction, cut, along - cut, wider)
-    prove lead.value <= rack.value(cut, wider) and far.value <= rack.value(along - cut, wider)
-    prove wider == across by {
-      if wider < across {
-        prove rack.value(along, wider) <= rack.value(along, across - 1)
-      }
-    }
-
-    unfold pieces.has_offered_all(to_beat, size, offers)
   }
 }

@@ -33,8 +33,6 @@ proof fn one_more_piece(before: [Size], after: [Size], pieces: [Piece], k: Int, 
   }
 
   claim are_kept(after, pieces[..k + 1], part_count)
-
-  prove pieces[..k + 1] == pieces[..k] + [pieces[k]]
 }
 
 spec fn value_made(parts: [Part], pieces: [Piece], index: Int) -> Int {
@@ -45,16 +43,7 @@ proof fn tally_has_total(plan: Plan, quantities: [Size], made: [Size]) {
   require is_tally(plan, quantities, made)
   claim made.sum(index => quantities[index] * plan.parts[index].value) == plan.total()
 
-  prove every piece in plan.pieces {
-    if piece.fate is :part(index) { count_made(plan.pieces, index) > 0 and made.has(index) }
-  }
-
   parts_add_up(plan.parts, plan.pieces, made)
-  sum_same(
-    made,
-    index => quantities[index] * plan.parts[index].value,
-    index => value_made(plan.parts, plan.pieces, index),
-  )
 }
 
 proof fn parts_add_up(parts: [Part], pieces: [Piece], made: [Size]) {
@@ -70,32 +59,13 @@ proof fn parts_add_up(parts: [Part], pieces: [Piece], made: [Size]) {
     == pieces.sum(piece => price(parts, piece))
   decreases pieces.size
 
-  if pieces.size == 0 {
-    sum_bounds(made, index => value_made(parts, pieces, index), 0, 0)
-    return
-  }
+  if pieces.size == 0 { return }
 
   (earlier, last) = (pieces[..pieces.size - 1], pieces[pieces.size - 1])
   parts_add_up(parts, earlier, made)
-  prove pieces == earlier + [last]
   prove every index in made {
     value_made(parts, pieces, index)
       == value_made(parts, earlier, index)
         + if last.fate is :part(kept) and kept == index { price(parts, last) } else { 0 }
-  }
-
-  if last.fate is :part(kept) and made.find(kept) is some(at) {
-    sum_differs_at(
-      made,
-      at,
-      index => value_made(parts, pieces, index),
-      index => value_made(parts, earlier, index),
-    )
-  } else {
-    sum_same(
-      made,
-      index => value_made(parts, pieces, index),
-      index => value_made(parts, earlier, index),
-    )
   }
 }

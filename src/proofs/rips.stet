@@ -283,11 +283,6 @@ proof fn rips_begin(tile: Tile, entering: [Stretch], offers: [Offer]) {
   }
 
   claim tile.has_rips_before(0, offers)
-
-  unfold tile.are_entering(entering, 0)
-  prove every i, stretch in entering { has_offer(offers, stretch.y, 0, stretch.value) } by {
-    prove offers[i].along == stretch.y
-  }
 }
 
 proof fn still_beatable(
@@ -308,11 +303,6 @@ proof fn still_beatable(
 
   claim tile.is_beatable(x, after)
 
-  prove every offer in offers { offer.value <= tile.value(x - 1, offer.along) } by {
-    unfold tile.has_rips_before(x, offers)
-  }
-
-  prove tile.is_beatable(x, linked)
   prove every y in 0..tile.height() {
     highest(linked, y) <= max(tile.value(x - 1, y), tile.value(x, -1))
   }
@@ -340,15 +330,10 @@ proof fn strip_has_rips(
 
   rack = tile.rack(:rip, strip)
   unfold tile.has_rips_before(first, before)
-  prove every offer in before { after.has(offer) }
   prove every index, offer in after {
     tile.is_offer(:rip, offer) and offer.value <= tile.value(end - 1, offer.along)
   } by {
-    if index < before.size {
-      prove before[index] == offer
-    } else {
-      offer_is_cut(rack, pieces, to_beat, offer)
-    }
+    if index < before.size {} else { offer_is_cut(rack, pieces, to_beat, offer) }
   }
 
   prove every x in first..min(end, tile.width()) {
@@ -384,17 +369,10 @@ proof fn rips_end(tile: Tile, end: Int, seeds: [Seed], before: [Offer], after: [
   claim tile.are_rips(after)
 
   layout = tile.sheet.layout
-  unfold tile.has_rips_before(end, before)
   unfold tile.has_seeds(seeds)
-  prove every offer in before { after.has(offer) }
-  prove every i, seed in seeds { has_offer(after, seed.y, seed.x, seed.value) } by {
-    prove after[before.size + i].along == seed.y
-  }
 
   prove every index, offer in after { tile.is_offer(:rip, offer) } by {
-    if index < before.size {
-      prove before[index] == offer
-    } else {
+    if index < before.size {} else {
       seed = seeds[index - before.size]
       part_is_best_step(
         tile.sheet,

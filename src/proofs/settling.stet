@@ -264,8 +264,6 @@ proof fn one_more_mark(before: [u64; 4], after: [u64; 4], x: u8, is_set: Bool) {
   claim every at in 0..256 {
     is_marked(after, at) == (is_marked(before, at) or (is_set and at == x))
   }
-
-  set_bit_if(before[x >> 6], x & 63, is_set)
 }
 
 proof fn low_bits_are_counted(mask: u32) {
@@ -298,19 +296,12 @@ proof fn seed_is_best_step(tile: Tile, seeds: [Seed], seed: Seed) {
   claim tile.sheet.layout.is_best_step(tile.column(seed.x), tile.row(seed.y), seed.code)
 
   layout = tile.sheet.layout
-  unfold tile.has_seeds(seeds)
   part_is_best_step(
     tile.sheet,
     seed.code - layout.widths.sizes.size - layout.lengths.sizes.size,
     tile.left() + seed.x,
     tile.bottom() + seed.y,
   )
-}
-
-proof fn settling_begins(tile: Tile, columns: Columns, entering: [Stretch], work: Settling) {
-  require columns.is_ready(tile), work.stretches.size == 0, work.entered == 0
-  require every x in 0..256 { work.best_rips[x] == 0 and work.best_crosscuts[x] == 0 }
-  claim work.has_reached(tile, 0, columns, entering)
 }
 
 proof fn strip_has_crosscuts(
@@ -359,13 +350,6 @@ proof fn strip_has_crosscuts(
   }
 }
 
-proof fn later_rows_are_empty(tile: Tile, first: Int, end: Int, crosscuts: Chains) {
-  require first <= end,
-    tile.are_crosscuts(crosscuts.offers, first, end),
-    crosscuts.is_chained(:crosscut, first, crosscuts.offers.size)
-  claim every later in end..256 { crosscuts.heads[later] == 0 }
-}
-
 proof fn piece_below_is_shelved(front: Front, pieces: [Piece], piece: Piece, x: Int) {
   spec tile = front.tile
 
@@ -390,9 +374,6 @@ proof fn piece_below_is_shelved(front: Front, pieces: [Piece], piece: Piece, x: 
     piece.value,
     piece.limit,
   )
-  adding_keeps_stock(front.rack(), pieces, piece, tile.left())
-  prove every earlier in pieces { (pieces + [piece]).has(earlier) }
-  prove (pieces + [piece])[pieces.size] == piece
 }
 
 proof fn strip_is_shelved(front: Front, before: Shelf, after: Shelf) {
@@ -429,8 +410,6 @@ proof fn row_begins(
   require work.has_reached(front.tile, front.y, columns, entering), front.has_shelved(pieces)
   claim front.is_reached(columns.values, columns.limits, work.stretches, pieces)
   claim every offer in rips.offers { front.tile.is_offer(:rip, offer) }
-
-  unfold front.tile.are_rips(rips.offers)
 }
 
 proof fn start_is_offered(
@@ -449,8 +428,6 @@ proof fn start_is_offered(
     or has_offer(crosscuts.offers, x, front.y, tile.value(x, front.y))
 
   unfold tile.are_rips(rips.offers)
-  unfold tile.are_crosscuts(crosscuts.offers, front.first(), front.end())
-  cases tile.is_corner(x, front.y)
 }
 
 proof fn starts_are_gathered(
@@ -494,8 +471,6 @@ proof fn next_entering(tile: Tile, entering: [Stretch], y: Int, count: Size) {
   } else {
     tile.value(-1, y) == tile.value(-1, y - 1)
   }
-
-  unfold tile.are_entering(entering, 0)
 }
 
 // Nothing changes at a cell that isn't a start.
@@ -534,12 +509,8 @@ proof fn front_steps(
   claim next.is_reached(values, limits, stretches, pieces)
 
   Front { tile, x, y, .. } = front
-  unfold front.is_reached(values, limits, stretches, pieces)
-  prove tile.are_stretches(stretches, x + 1, y) by { unfold tile.are_stretches(stretches, x, y) }
   if x < tile.width() and tile.value(x, y) > tile.value(x - 1, y) {
     prove tile.value(x, y) == tile.value(x, y - 1) > tile.value(x - 1, y - 1)
-    prove front.is_shelved(pieces.pieces, x, y - 1) and tile.has_limit(x, y - 1, limits[x])
-    prove front.is_shelved(pieces.pieces, x, y)
     limit_stays(
       tile.sheet,
       :crosscut,
@@ -551,7 +522,6 @@ proof fn front_steps(
     )
   }
 
-  prove next.has_values(values, limits)
   prove next.has_shelved(pieces)
 }
 
@@ -566,9 +536,6 @@ proof fn row_ends(
   claim front.tile.has_row(front.y, values, limits)
     and front.tile.are_stretches(stretches, 0, front.y + 1)
   claim Front { ..front, x: 0, y: front.y + 1 }.has_shelved(pieces)
-
-  unfold front.is_reached(values, limits, stretches, pieces)
-  unfold front.tile.are_stretches(stretches, 256, front.y)
 }
 
 proof fn empty_row_is_settled(
@@ -597,7 +564,6 @@ proof fn empty_row_is_settled(
 
   prove tile.value(-1, y) == tile.value(-1, y - 1) by { unfold tile.are_rips(rips.offers) }
   next_entering(tile, entering, y, work.entered)
-  row_begins(front, seeds, rips, entering, columns, pieces, work)
   front_skips(front, 256, columns.values, columns.limits, work.stretches, pieces)
   row_ends(Front { ..front, x: 256 }, columns.values, columns.limits, work.stretches, pieces)
 }
@@ -630,8 +596,6 @@ proof fn cell_begins(
   }
 
   claim every at in x + 1..288 { values[at - 1] <= values[at] }
-
-  unfold front.is_reached(values, limits, stretches, pieces)
 }
 
 proof fn start_is_settled(
@@ -680,14 +644,10 @@ proof fn start_is_settled(
   claim next.is_reached(values, limits, stretches + [stretch], pieces)
 
   unfold front.is_reached(old_values, old_limits, stretches, old_pieces)
-  prove tile.is_stretch(stretch)
   one_more_stretch(tile, stretches, stretch)
-  prove next.has_values(values, limits)
   if stretch.is_corner {
     piece = pieces.pieces[old_pieces.pieces.size]
     adding_keeps_stock(front.rack(), old_pieces.pieces, piece, tile.left())
-    prove every earlier in old_pieces.pieces { pieces.pieces.has(earlier) }
-    prove front.rack().stands_for(piece, tile.left() + x, tile.bottom() + y)
   }
 
   prove next.has_shelved(pieces)
@@ -696,8 +656,4 @@ proof fn start_is_settled(
 proof fn one_more_stretch(tile: Tile, stretches: [Stretch], stretch: Stretch) {
   require tile.are_stretches(stretches, stretch.x, stretch.y), tile.is_stretch(stretch)
   claim tile.are_stretches(stretches + [stretch], stretch.x + 1, stretch.y)
-
-  unfold tile.are_stretches(stretches, stretch.x, stretch.y)
-  prove every earlier in stretches { (stretches + [stretch]).has(earlier) }
-  prove (stretches + [stretch])[stretches.size] == stretch
 }

@@ -109,9 +109,6 @@ proof fn bands_are_in_order(shelf: Shelf) {
   claim every later in 0..=shelf.target() {
     every band in 0..=later { shelf.band_start(band) <= shelf.band_start(later) }
   }
-
-  unfold shelf.is_indexed()
-  blocks_are_in_order(shelf)
 }
 
 // Blocks only depend on their own pieces and bytes.
@@ -138,29 +135,7 @@ proof fn blocks_stay(before: Shelf, after: Shelf, count: Int) {
       and is_block(block, after.pieces, after.lane_bytes, after.band, after.gauge)
   } by {
     blocks_are_in_order(before)
-    prove block_start(before.blocks, number + 1) <= end
-    unfold is_block(
-      before.blocks[number],
-      before.pieces,
-      before.lane_bytes,
-      before.band,
-      before.gauge,
-    )
-    unfold is_block(before.blocks[number], after.pieces, after.lane_bytes, after.band, after.gauge)
   }
-}
-
-proof fn adding_keeps_order(before: Shelf, after: Shelf, piece: Piece) {
-  require before.is_open(),
-    before.target() * before.band <= piece.position < (before.target() + 1) * before.band
-  require after.pieces == before.pieces + [piece],
-    identical(after, Shelf { ..before, pieces: after.pieces })
-  claim after.is_open()
-
-  unfold before.is_indexed()
-  blocks_stay(before, after, before.blocks.size)
-  prove piece.position / before.band == before.target()
-  unfold after.is_indexed()
 }
 
 spec fn has_one_more_block(before: Shelf, after: Shelf) -> Bool {
@@ -182,39 +157,6 @@ proof fn one_more_block(before: Shelf, after: Shelf) {
     has_one_more_block(before, after),
     after.blocks[before.blocks.size].first == before.indexed()
   claim after.has_right_blocks()
-
-  blocks_stay(before, after, before.blocks.size)
-  unfold is_block(
-    after.blocks[before.blocks.size],
-    after.pieces,
-    after.lane_bytes,
-    after.band,
-    after.gauge,
-  )
-}
-
-proof fn one_more_start(before: Shelf, after: Shelf) {
-  require before.is_indexed(),
-    after.has_right_blocks(),
-    before.blocks.is_prefix_of(after.blocks),
-    before.indexed() <= after.indexed()
-  require after.pieces == before.pieces, after.band == before.band
-  require after.target() == before.target() + 1,
-    before.band_starts.is_prefix_of(after.band_starts),
-    after.band_starts[after.target()] == after.blocks.size
-  require every index in before.indexed()..after.indexed() {
-    after.pieces[index].position / after.band == before.target()
-  }
-
-  claim after.is_indexed()
-
-  bands_are_in_order(before)
-  prove every band in 0..=before.target() {
-    after.band_start(band) == before.band_start(band) <= before.indexed()
-  }
-
-  prove after.band_start(after.target()) == after.indexed()
-  prove after.has_right_bands()
 }
 
 // A sweep has looked at the pieces before `next`, and moved those that it keeps down to before
@@ -240,36 +182,6 @@ spec fn is_packed_down(shelf: Shelf, pieces: [Piece], ends: [Size], kept: Int, n
     }
 }
 
-proof fn one_more_piece(
-  shelf: Shelf,
-  before: [Piece],
-  after: [Piece],
-  ends: [Size],
-  was_kept: Int,
-  kept: Int,
-  index: Int,
-) {
-  require is_packed_down(shelf, before, ends, was_kept, index), index < before.size
-  require shelf.pieces[index].position / shelf.band == shelf.swept + ends.size
-  require after == before.with_item_at(was_kept, before[index])
-  require kept == was_kept + Int(not before[index].is_spent(shelf.target() * shelf.band))
-  claim is_packed_down(shelf, after, ends, kept, index + 1)
-
-  prove after[..was_kept] == before[..was_kept]
-  prove shelf.pieces[..index + 1] == shelf.pieces[..index] + [before[index]]
-
-  if kept > was_kept { prove after[..kept] == before[..was_kept] + [before[index]] }
-  prove is_swept(shelf.pieces[..index + 1], after[..kept], shelf.target() * shelf.band)
-}
-
-proof fn one_more_band(shelf: Shelf, pieces: [Piece], ends: [Size], kept: Size) {
-  spec next = shelf.band_start(shelf.swept + ends.size + 1)
-
-  require is_packed_down(shelf, pieces, ends, kept, next)
-
-  claim is_packed_down(shelf, pieces, ends + [kept], kept, next)
-}
-
 proof fn truncating_keeps_order(
   before: Shelf,
   packed: [Piece],
@@ -289,13 +201,5 @@ proof fn truncating_keeps_order(
 
   claim after.is_indexed() and after.indexed() == first
 
-  bands_are_in_order(before)
   blocks_stay(before, after, after.blocks.size)
-  prove every number in 0..=after.blocks.size {
-    block_start(after.blocks, number) == block_start(before.blocks, number)
-  }
-
-  prove every band in 0..=before.swept { after.band_start(band) == before.band_start(band) }
-  prove after.has_right_blocks()
-  prove after.has_right_bands()
 }

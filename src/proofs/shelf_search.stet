@@ -5,15 +5,6 @@ part of shelf
 proof fn credits_add(gauge: Gauge, a: u32, b: u32, beaten: u32) {
   require a + b > beaten
   claim gauge.credit(a) + gauge.credit(b) + 1 >= gauge.credit(beaten)
-
-  prove a * gauge.per_cent + b * gauge.per_cent >= beaten * gauge.per_cent
-
-  shifts_add(a * gauge.per_cent, b * gauge.per_cent, beaten * gauge.per_cent, gauge.shift + 1)
-}
-
-proof fn shifts_add(a: Int, b: Int, sum: Int, shift: Int) {
-  require 0 <= a, 0 <= b, 0 <= sum <= a + b, 0 <= shift <= 64
-  claim (a >> shift) + (b >> shift) + 1 >= sum >> shift by { cases shift }
 }
 
 spec fn Shelf.allows(
@@ -168,44 +159,12 @@ proof fn block_has_band(shelf: Shelf, number: Int, band: Int) {
       }
   }
 
-  bands_are_in_order(shelf)
   blocks_are_in_order(shelf)
-  block = shelf.blocks[number]
-  unfold is_block(block, shelf.pieces, shelf.lane_bytes, shelf.band, shelf.gauge)
-  prove shelf.band_start(band) <= block.first
-    and block_start(shelf.blocks, number + 1) <= shelf.band_start(band + 1)
-  prove every k in 0..block.count { shelf.pieces[block.first + k].position / shelf.band == band }
-}
-
-// A wanted pair's lead is in the first half of the bands, and its far piece is in one of two.
-proof fn wanted_pair_has_bands(shelf: Shelf, to_beat: Values, size: BandSize, lead: Int, far: Int) {
-  spec lead_band = shelf.pieces[lead].position / shelf.band
-  spec far_band = shelf.pieces[far].position / shelf.band
-
-  require shelf.is_wanted(to_beat, size, lead, far), size <= shelf.band
-
-  claim 1 <= lead_band <= far_band and shelf.target() - 1 <= lead_band + far_band <= shelf.target()
-  claim shelf.pieces[lead].limit == lead_limit
-
-  unfold shelf.is_wanted(to_beat, size, lead, far)
-  bands_add(shelf.pieces[lead].position, shelf.pieces[far].position, shelf.band, shelf.target())
-}
-
-proof fn bands_add(a: Int, b: Int, band: BandSize, target: Int) {
-  require band <= a <= b, target * band <= a + b < target * band + band
-  claim 1 <= a / band <= b / band and target - 1 <= a / band + b / band <= target
 }
 
 proof fn search_begins(shelf: Shelf, to_beat: Values, size: BandSize, hits: [Hit]) {
   require shelf.is_closed(), size <= shelf.band
   claim shelf.has_hit_leads(to_beat, size, hits, 0, shelf.band_start(1))
-
-  bands_are_in_order(shelf)
-  prove every lead in 0..shelf.band_start(1) {
-    every far in 0..shelf.pieces.size { not shelf.is_wanted(to_beat, size, lead, far) }
-  } by {
-    wanted_pair_has_bands(shelf, to_beat, size, lead, far)
-  }
 }
 
 proof fn search_ends(shelf: Shelf, to_beat: Values, size: BandSize, hits: [Hit], count: Int) {
@@ -217,14 +176,9 @@ proof fn search_ends(shelf: Shelf, to_beat: Values, size: BandSize, hits: [Hit],
 
   claim shelf.has_hit_leads(to_beat, size, hits, count, shelf.pieces.size)
 
-  bands_are_in_order(shelf)
   prove every lead in end..shelf.pieces.size {
     every far in 0..shelf.pieces.size { not shelf.is_wanted(to_beat, size, lead, far) }
-  } by {
-    wanted_pair_has_bands(shelf, to_beat, size, lead, far)
   }
-
-  unfold shelf.has_hit_leads(to_beat, size, hits, count, end)
 }
 
 proof fn block_begins(
@@ -262,20 +216,14 @@ proof fn block_begins(
         == band * shelf.band + shelf.lane_bytes[3 * block.first + block.count + k]
   }
 
-  bands_are_in_order(shelf)
   block_has_band(shelf, number, band)
   block = shelf.blocks[number]
-  unfold is_block(block, shelf.pieces, shelf.lane_bytes, shelf.band, shelf.gauge)
-  unfold shelf.has_hit_leads(to_beat, size, hits, count, block.first)
   prove every lead in block.first..block.first + block.count {
     every far in 0..shelf.pieces.size {
       if shelf.is_wanted(to_beat, size, lead, far) {
         far >= far_start and has_bit(block.leads, lead - block.first)
       }
     }
-  } by {
-    wanted_pair_has_bands(shelf, to_beat, size, lead, far)
-    prove shelf.pieces[block.first + (lead - block.first)].position / shelf.band == band
   }
 }
 
@@ -300,17 +248,7 @@ proof fn block_ends(
 
   claim shelf.has_hit_leads(to_beat, size, hits, count, block_start(shelf.blocks, number + 1))
 
-  bands_are_in_order(shelf)
   block_has_band(shelf, number, band)
-  block = shelf.blocks[number]
-  unfold shelf.has_hit_leads(to_beat, size, hits, count, block.first)
-  unfold shelf.has_hit_block(to_beat, size, hits, count, block, far_end)
-  prove every lead in block.first..block.first + block.count {
-    every far in far_end..shelf.pieces.size { not shelf.is_wanted(to_beat, size, lead, far) }
-  } by {
-    wanted_pair_has_bands(shelf, to_beat, size, lead, far)
-    prove shelf.pieces[block.first + (lead - block.first)].position / shelf.band == band
-  }
 }
 
 proof fn wanted_pairs_pass(
@@ -384,23 +322,12 @@ proof fn wanted_pair_passes(
     far,
   )
 
-  unfold shelf.is_wanted(
-    trial.to_beat,
-    trial.size,
-    trial.leads.first + lead,
-    trial.fars.first + far,
-  )
-  unfold is_block(trial.leads, shelf.pieces, shelf.lane_bytes, shelf.band, shelf.gauge)
-  unfold is_block(trial.fars, shelf.pieces, shelf.lane_bytes, shelf.band, shelf.gauge)
   along = near_piece.position + far_piece.position - shelf.target() * shelf.band
   prove along
     == trial.byte(trial.leads, 1, lead)
       + trial.byte(trial.fars, 1, far)
       - if carries { shelf.band } else { 0 }
   credits_add(shelf.gauge, near_piece.value, far_piece.value, trial.to_beat[along])
-  prove shelf.gauge.waste_at(near_piece.position, near_piece.value)
-      + shelf.gauge.waste_at(far_piece.position, far_piece.value)
-    <= shelf.gauge.waste_at(shelf.target() * shelf.band + along, trial.to_beat[along]) + 1
 }
 
 proof fn one_more_lead(
@@ -453,19 +380,6 @@ proof fn one_more_trial(trial: Trial, before: [Hit], was_count: Int, after: [Hit
     trial.leads,
     trial.fars.first + trial.fars.count,
   )
-
-  (leads, fars) = (trial.leads, trial.fars)
-  unfold shelf.has_hit_leads(trial.to_beat, trial.size, before, was_count, leads.first)
-  unfold shelf.has_hit_block(trial.to_beat, trial.size, before, was_count, leads, fars.first)
-  prove every lead in leads.first..leads.first + leads.count {
-    every far in fars.first..fars.first + fars.count {
-      if shelf.is_wanted(trial.to_beat, trial.size, lead, far) {
-        is_hit(after, 0, count, lead, far)
-      }
-    }
-  } by {
-    prove trial.is_wanted(lead - leads.first, far - fars.first)
-  }
 }
 
 spec fn Shelf.has_real_offers(
@@ -548,8 +462,6 @@ proof fn checking_moves(
   require every index in 0..new_end { new_hits[index] == hits[index] },
     every index in 0..count { new_offers[index] == offers[index] }
   claim shelf.is_checking(to_beat, found, found_count, new_hits, 0, 0, new_end, new_offers, count)
-
-  unfold shelf.is_checking(to_beat, found, found_count, hits, kept, next, end, offers, count)
 }
 
 proof fn one_more_pair(
@@ -597,9 +509,6 @@ proof fn one_more_pair(
     count,
   )
 
-  unfold shelf.is_checking(
-    to_beat, found, found_count, was_hits, was_kept, next, was_hits.size, was_offers, was_count,
-  )
   prove every k in 0..lanes {
     if has_bit(hit.mask, k) {
       k == hit.mask.trailing_zeros() or (has_bit(rest, k) and rest != 0)
@@ -612,42 +521,5 @@ proof fn one_more_pair(
         shelf.is_offered(offers, count, lead, other) or is_hit(hits, 0, kept, lead, other)
       }
     }
-  } by {
-    if other != far { prove hits[was_kept].has(lead, other) }
   }
-}
-
-proof fn hits_are_offered(
-  shelf: Shelf,
-  to_beat: Values,
-  size: BandSize,
-  hits: [Hit],
-  count: Int,
-  offers: [Offer],
-) {
-  require shelf.has_hit_leads(to_beat, size, hits, count, shelf.pieces.size)
-  require shelf.is_checking(to_beat, hits, count, [], 0, 0, 0, offers, offers.size)
-  claim shelf.has_offered_all(to_beat, size, offers)
-
-  unfold shelf.has_hit_leads(to_beat, size, hits, count, shelf.pieces.size)
-  unfold shelf.is_checking(to_beat, hits, count, [], 0, 0, 0, offers, offers.size)
-  prove every lead, near_piece in shelf.pieces {
-    every far, far_piece in shelf.pieces {
-      if shelf.is_worth_joining(near_piece, far_piece, to_beat, size) {
-        shelf.is_offered(offers, offers.size, lead, far)
-      }
-    }
-  } by {
-    prove shelf.is_wanted(to_beat, size, lead, far) and shelf.beats(to_beat, lead, far)
-  }
-}
-
-// Sums modulo 256 give a pair's true place, and show whether it carries.
-proof fn places_add(band: u8, lead: u8, far: u8, carries: Bool) {
-  spec along = lead + far - if carries { Int(band) } else { 0 }
-
-  require lead < band, far < band, 0 <= along < band
-
-  claim (if carries { far -% band } else { far }) +% lead == along
-    and (lead < band -% far) != carries
 }

@@ -208,8 +208,6 @@ proof fn sown_strip_is_ready(layout: Layout, sown: [Columns], number: Int, sorte
 
   span = column_span(layout, number)
   new_strip_is_right(sorted.strip, span)
-  prove every seed in sorted.seeds { sown[number].seeds.has(seed) }
-  prove every seed in sown[number].seeds { sorted.seeds.has(seed) }
   prove every part in layout.shop.parts {
     every k in 0..lanes {
       every row, width in layout.widths.sizes {
@@ -220,10 +218,7 @@ proof fn sown_strip_is_ready(layout: Layout, sown: [Columns], number: Int, sorte
     }
   } by {
     size = units.Dimensions { length: span.across(k), width }
-    prove layout.shop.orientations(part).has(size)
     prove is_sown(layout, sown, part, size)
-    axis.size_is_sum(layout.lengths, span.index(k))
-    axis.size_is_sum(layout.widths, row)
   }
 }
 
@@ -249,17 +244,6 @@ proof fn next_row_begins(span: Span, seeds: [Seed], best: Choices, row: Int) {
 proof fn seed_is_sound(span: Span, seed: Seed) {
   require is_column_span(span), is_seed(span, seed)
   claim is_sound(span.layout, span.index(seed.lane), seed.row, seed.value, seed.code)
-
-  layout = span.layout
-  index = seed.code - layout.widths.sizes.size - layout.lengths.sizes.size
-  optimum.no_part_is_better(
-    layout.shop.parts,
-    layout.shop.kerf,
-    index,
-    span.across(seed.lane),
-    layout.widths.sizes[seed.row],
-  )
-  unfold layout.is_best_step(span.index(seed.lane), seed.row, seed.code)
 }
 
 proof fn row_is_started(
@@ -289,7 +273,6 @@ proof fn row_is_started(
 
   layout = span.layout
   width = layout.widths.sizes[row]
-  prove every seed in seeds { seed.row > row }
   prove every k in 0..lanes {
     every part in layout.shop.parts {
       every narrower in 1..=width {
@@ -298,19 +281,6 @@ proof fn row_is_started(
     }
   } by {
     part_has_cell(layout, part, span.across(k), narrower)
-    axis.rounding_keeps_order(layout.widths, narrower, width)
-    axis.size_is_sum(layout.widths, row)
-    prove not has_seed(seeds, k, layout.widths.index_of(narrower), part.value)
-  }
-
-  prove every k in 0..lanes {
-    is_started(layout, span.index(k), row, started.values[k], started.codes[k])
-  } by {
-    unfold layout.is_best_step(span.index(k), row, rips.codes[k])
-    prove is_sound(layout, span.index(k), row, started.values[k], started.codes[k])
-    prove layout.beats_divisions(:rip, width, span.across(k), rips.values[k])
-    prove layout.beats_divisions(:rip, width, span.across(k), started.values[k])
-    prove layout.beats_parts(span.across(k), width, started.values[k])
   }
 }
 
@@ -373,11 +343,8 @@ proof fn cell_is_covered(
     == max(layout.cell_worth(column - 1, row), max(other, crosscut))
 
   (length, width) = (layout.lengths.sizes[column], layout.widths.sizes[row])
-  unfold is_started(layout, column, row, other, code)
   cells_rise(layout, column - 1, row, column, row)
-  axis.sizes_rise(layout.lengths)
   one_side_rounds_down(layout, length - 1, width)
-  prove layout.lengths.index_of(length - 1) == max(column - 1, 0)
   nothing_else_is_better(
     layout,
     length,
@@ -389,15 +356,6 @@ proof fn cell_is_covered(
 proof fn crosscuts_solve(span: Span, column: Int, others: Choices, best: Choices) {
   require are_started(span, column, others), span.is_settled(column, others, best)
   claim is_solved(span, column, best)
-
-  prove every k in 0..lanes {
-    if span.first + k < span.end {
-      is_found(span.layout, column, span.first + k, best.values[k], best.codes[k])
-    }
-  } by {
-    unfold is_started(span.layout, column, span.first + k, others.values[k], others.codes[k])
-    unfold span.layout.is_best_step(column, span.first + k, best.codes[k])
-  }
 }
 
 proof fn cell_is_found(
@@ -413,10 +371,6 @@ proof fn cell_is_found(
   claim if column < layout.lengths.sizes.size {
     choices = rows[row / lanes][column]
     is_found(layout, column, start + row, choices.values[row % lanes], choices.codes[row % lanes])
-  }
-
-  if column < layout.lengths.sizes.size {
-    unfold is_solved(row_span(layout, start, end, row / lanes), column, rows[row / lanes][column])
   }
 }
 
@@ -444,12 +398,6 @@ proof fn rips_cover(span: Span, row: Int, rips: Choices, others: Choices) {
 proof fn rips_solve(span: Span, row: Int, others: Choices, best: Choices) {
   require are_found(span, row, others), span.is_settled(row, others, best)
   claim has_best_codes(span, row, best)
-
-  prove every k in 0..lanes {
-    if span.first + k < span.end { span.layout.is_best_step(span.first + k, row, best.codes[k]) }
-  } by {
-    unfold span.layout.is_best_step(span.first + k, row, best.codes[k])
-  }
 }
 
 proof fn packed_row_is_best(
@@ -465,16 +413,6 @@ proof fn packed_row_is_best(
     is_packed_row(layout, columns, row, codes)
   require every number, strip in columns { strip.has_best_steps(layout, number, start, end) }
   claim is_best_row(layout, start + row, codes)
-
-  prove every column in 0..layout.column_count() {
-    layout.is_best_step(column, start + row, code_in(columns, column, row))
-  } by {
-    prove has_best_codes(
-      column_span(layout, column / lanes),
-      start + row,
-      columns[column / lanes].band[row],
-    )
-  }
 }
 
 proof fn largest_is_too_valuable(span: Span, column: Int, crosscuts: Choices, others: Choices) {

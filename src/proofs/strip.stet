@@ -286,7 +286,6 @@ proof fn lane_has_best_division(
   claim value <= span.worth(k, span.axis().sizes[index])
   claim value == 0 or span.is_cut(k, index, value, code)
 
-  unfold strip.is_right(span)
   (sums, kerf) = (span.axis(), span.layout.shop.kerf)
   size = sums.sizes[index]
   axis.sizes_rise(sums)
@@ -298,11 +297,6 @@ proof fn lane_has_best_division(
   } by {
     lane_rounds_down(span, k, size - kerf - lead.size, index)
     cut_is_no_better(span, k, size, lead.size)
-    prove sums.index_of(size - kerf - lead.size) < strip.values.size
-  }
-
-  prove every lead in strip.leads {
-    if 2 * lead.size + kerf <= size { span.worth_of_cut(k, size, lead.size) <= value }
   }
 
   prove every at in 1..size {
@@ -325,12 +319,9 @@ proof fn short_half_has_lead(strip: Strip, span: Span, index: Int, k: Int, value
 
   claim span.worth_of_cut(k, span.axis().sizes[index], at) <= value
 
-  unfold strip.is_right(span)
   (sums, kerf) = (span.axis(), span.layout.shop.kerf)
   (size, near) = (sums.sizes[index], sums.round_down(at))
-  axis.sizes_rise(sums)
   lane_rounds_down(span, k, at, index)
-  prove 0 < sums.index_of(at) < strip.values.size
   layout.longer_is_no_worse(
     span.layout,
     span.direction,
@@ -398,7 +389,6 @@ pub proof fn settling_is_right(
   claim after.is_right(span) and after.size_count() == before.size_count() + 1
   claim span.is_settled(before.size_count(), others, best)
 
-  unfold before.is_right(span)
   (sizes, index) = (span.axis().sizes, before.values.size)
   size = sizes[index]
   axis.sizes_rise(span.axis())
@@ -409,13 +399,6 @@ pub proof fn settling_is_right(
     if best.values[k] > 0 and best.values[k] == span.worth_before(k, index) {
       span.is_cut(k, index, best.values[k], before.trim_codes[k]) and trim > 0
     }
-  } by {
-    cut_is_no_better(span, k, size, sizes[before.trim_codes[k] - before.first_cut_code])
-  }
-
-  prove every lead in before.leads { after.leads.has(lead) }
-  prove every i in 0..index {
-    every k in 0..lanes { span.begins_with_lead(after.leads, k, sizes[i]) }
   }
 
   prove every k in 0..lanes { span.begins_with_lead(after.leads, k, size) } by {
@@ -429,13 +412,10 @@ pub proof fn settling_is_right(
           divisions.codes[k] - span.first_code()
         }
 
-        prove span.begins_with_lead(after.leads, k, sizes[at])
         lead_carries_on(span, after.leads, k, index, at)
       }
     }
   }
-
-  unfold after.is_right(span)
 }
 
 proof fn lead_carries_on(span: Span, leads: [Lead], k: Int, index: Int, at: Int) {

@@ -41,9 +41,6 @@ spec fn TableFile.are_sound(self, tiled: Tiled, records: [u8], count: Int) -> Bo
 pub proof fn saved_row_is_right(layout: Layout, row: Int, codes: [u8], record: [u8]) {
   require solver.is_best_row(layout, row, codes), codes.is_prefix_of(record)
   claim is_right_row(layout, row, record)
-
-  unfold solver.is_best_row(layout, row, codes)
-  packed.numbers_move(record, 0, codes.size, layout.code_bits(), layout.column_count())
 }
 
 // So do the corner solver's tiles, if they're read back with the bands and the counts that they

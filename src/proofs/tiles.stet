@@ -21,11 +21,6 @@ pub proof fn runs_move(bytes: [u8], start: Int, tile: [u8], count: Size, code_wi
   claim runs_in(bytes[start..], count, code_width) == runs_in(tile, count, code_width)
 
   packed.numbers_move(bytes, start + 3 * count, start + tile.size, code_width, count)
-  prove bytes[start..][3 * count..] == bytes[start + 3 * count..]
-  prove tile[3 * count..] == bytes[start + 3 * count..start + tile.size]
-  prove every index in 0..count {
-    run_in(bytes[start..], count, code_width, index) == run_in(tile, count, code_width, index)
-  }
 }
 
 proof fn last_match_is_right(
@@ -64,7 +59,6 @@ pub proof fn search_is_right(
   claim tiling.is_right_answer(layout, tile, x, y, found)
 
   (origin, columns, rows) = tiling.extent(layout, tile)
-  unfold origin.has_right_runs(columns, rows, runs)
   if x <= columns and y <= rows and (x > 0 or origin.column == 0) and origin.column >= 0 {
     last_match_is_right(origin, columns, rows, runs, x, y, found)
   }
