@@ -51,15 +51,32 @@ For offcuts of up to 2440 x 1220 and a 3.2 mm kerf, on four cores (test/load.sh)
 | 200 parts, to 1 mm | 63 million | 0.09 s | 38 MB | 4.1 MB | 0.04 s |
 
 ## What's proved
-These hold for every plan that's worked out, whatever is in the table's cells (src/plan.stet, src/planner.stet):
-- Every piece lies inside the offcut, with at least the saw's width between any two that the worker ends up with.
-- Every cut runs from edge to edge of a piece, and the saw's width comes out of the far side.
-- Every part has its listed size, and one with a required grain direction is never turned.
+The claims stand beside the code, and their lemmas are in src/proofs/. `stet doc FILE --code` prints a file without them.
 
-A plan with no cuts would meet all three, and they don't cover reading the list or printing the plan.
+**For every plan, whatever is in the table** (src/plan.stet):
+- Every piece lies inside the offcut that was asked for, with at least the saw's width between any two that the worker ends up with.
+- Every cut runs from edge to edge of a piece, and the saw's width comes out of the far side. No cut is left out, and they can be made in their order.
+- Every part has its listed size, and one with a required grain direction is never turned.
+- The value that's worked out for the heading is the sum of the listed values of the parts that the plan makes (src/report.stet).
+
+**For every list, kerf and largest offcut, the plan is the best one.** An offcut's *worth* is defined by trying every part and every cut, to a tenth of a millimetre (src/optimum.stet). These steps are each proved:
+1. The two bit vectors mark just the sums of part sizes, and map a measurement to the largest one that fits in it. Rounding an offcut down to those loses nothing (src/ranked_bits.stet, src/axis.stet, src/layout.stet).
+2. Both solvers give every cell a first step that some best plan starts with (src/solver.stet, src/corners.stet). For the corners that covers the rough test in bytes and the sweeping of old pieces, however the floating-point density is rounded.
+3. Packing keeps the codes and the runs. A lookup in the runs gives a best first step, whatever was looked up before it (src/packed.stet, src/tiles.stet).
+4. A plan that follows such steps makes parts that add up to the offcut's whole worth, and no step of it is refused as a misfit, which a worker would be told is damage (src/planner.stet, src/table_file.stet).
+5. No other way of sawing that offcut, or any smaller one, gets more. So a larger offcut never gets a less valuable plan (`no_plan_beats_the_best`).
+
+Where the proofs stop:
+- **At the file.** Steps 3 and 4 suppose that the list, the bit vectors and each row or tile are read back as they were solved. Saving them, finding them again in the file and keeping them between lookups are only tested.
+- **At the text.** They start from the list and the offcut once those have been read, and end before the plan is turned into characters.
+- **At a panic.** They're about calls that return. A number that didn't fit the corner solver's 8, 16 or 32 bits would stop the build, and couldn't give a wrong table. That none does is only tested, as is that a build or a plan comes to an end.
+
+## What's checked at run time
+A damaged table is refused by checksums, on the header and on each row or tile. It's proved that a plan uses no row or tile that hasn't passed its check. That the checks notice damage is tested: a flipped bit in each byte, a short or long file, and sound rows or tiles in the wrong place or table.
 
 ## What's only tested
-- That the plan is the most valuable one, and that a larger offcut never gets a less valuable plan. Generated shops are solved cell by cell and compared, at every offcut size, with a plain search of every cut. The corners then have to give every cell the same first cut.
+- The whole way from a list's text, through the file, to the printed value. Generated shops are compared with a plain search of every cut.
 - That a worker who follows the printed steps gets the printed parts and value. The fast printer is compared with a plain one.
-- Reading the list, the bit vectors, the packing, and that lines are answered in order.
-- That a failed or stopped build keeps the old table, and that a damaged table is refused. Checksums on the header, and on each row or tile that a plan reads, are checked at run time.
+- That both solvers choose the very same step among equally good ones, also with 65,536 positions on a side and with offcuts worth nearly 20,000,000.00.
+- That a build fails if an offcut would be worth more than that. It's proved that it doesn't fail that way otherwise.
+- Reading the list, that lines are answered in order, and that a failed or stopped build keeps the old table.

@@ -98,6 +98,7 @@ pub spec fn Layout.has_only_sums(self, direction: Direction) -> Bool {
   }
 }
 
+// Whether it has all of those sizes, and no others.
 pub spec fn Layout.is_exact(self) -> Bool {
   @is_complete() and @has_only_sums(:crosscut) and @has_only_sums(:rip)
 }

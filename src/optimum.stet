@@ -61,11 +61,6 @@ spec fn best_rip(parts: [Part], kerf: Length, length: Int, width: Int, at: Int) 
   max(here, best_rip(parts, kerf, length, width, at - 1))
 }
 
-pub proof fn no_part_is_better(parts: [Part], kerf: Length, index: Int, length: Int, width: Int) {
-  require 0 <= index < parts.size, is_made_by(parts[index], length, width)
-  claim parts[index].value <= worth(parts, kerf, length, width)
-}
-
 pub proof fn no_crosscut_is_better(parts: [Part], kerf: Length, length: Int, width: Int, at: Int) {
   require 0 < at < length
   claim worth(parts, kerf, at, width) + worth(parts, kerf, length - at - kerf, width)

@@ -26,7 +26,7 @@ type Seed { row: Size, lane: Size, value: u32, code: u32 }
 
 // A strip of columns, with its work on the current band.
 type Columns {
-  number: Size,
+  number: Size,  // its place among the strips
   strip: Strip,
   seeds: List<Seed> = [],            // those not yet reached, last row first
   best_parts: Choices = Choices {},  // the best of those that have been

@@ -1,3 +1,4 @@
+// Why counting ones gives a size's index, and why adding one side at a time finds every sum.
 part of axis
 
 proof fn count_is_index(axis: Axis, measurement: Int) {
@@ -80,9 +81,4 @@ pub proof fn rounded_pair_fits(axis: Axis, kerf: Length, limit: Int, a: Int, b: 
 
   size_is_sum(axis, axis.index_of(a))
   sum_is_size(axis, axis.round_down(a) + kerf + axis.round_down(b))
-}
-
-pub proof fn rounding_keeps_order(axis: Axis, a: Int, b: Int) {
-  require a <= b
-  claim axis.index_of(a) <= axis.index_of(b) and axis.round_down(a) <= axis.round_down(b)
 }

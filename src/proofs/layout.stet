@@ -1,3 +1,4 @@
+// Facts about what a layout's pieces and cells are worth, which both solvers and the planner use.
 part of layout
 
 // The worth of a piece whose side is `along` in the direction that such a cut is measured in.

@@ -1,3 +1,4 @@
+// Why the bits that a writer has put out, or is holding, are always the numbers that it was given.
 part of packed
 
 // Whether the bytes and then the pending bits are just these numbers.

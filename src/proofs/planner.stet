@@ -1,3 +1,4 @@
+// Why a cell's first step is also right for a piece that's a little larger.
 part of planner
 
 // Any cut that's a best one for a cell, and a trim to the cell, is a best one for a piece that's in

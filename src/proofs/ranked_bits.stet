@@ -1,3 +1,4 @@
+// How a word's own count of ones relates to the count over the whole vector.
 part of ranked_bits
 
 proof fn count_in_word(words: [u32], index: Int, last: Int) {
@@ -34,11 +35,6 @@ pub proof fn lowest_one(word: u32) {
 pub proof fn count_over_zeros(words: [u32], start: Int, end: Int) {
   require start <= end, every position in start..end { not is_one(words, position) }
   claim ones_below(words, end) == ones_below(words, start)
-}
-
-pub proof fn count_grows(words: [u32], start: Int, end: Int) {
-  require start <= end
-  claim ones_below(words, start) <= ones_below(words, end)
 }
 
 pub proof fn counts_grow(words: [u32]) {

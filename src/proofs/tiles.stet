@@ -1,3 +1,4 @@
+// Why a search of a tile's bytes finds the run that its cell needs.
 part of tiles
 
 proof fn highest_bit(mask: u64, count: Int) {
