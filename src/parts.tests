@@ -18,6 +18,15 @@ test "a bad row is refused, with its line" {
   expect_refused(each("b,1,1,1,", "b,1,1,1,yes"), :bad_grain)
 }
 
+test "a name that can't be seen, or told from an earlier one, is refused" {
+  expect_refused(each("\u{a0},1,1,1,any", "\u{200b},1,1,1,any"), :bad_name)
+  expect_refused("a\u{a0},2,2,2,any", :repeated_name)
+  expect read_list("{header}k\u{f6}k,1,1,1,any\nko\u{308}k,2,2,2,any\n") fails BadList.bad_row(
+    3,
+    :repeated_name,
+  )
+}
+
 test "a list needs a part, and the grain is never assumed" {
   expect read_list(header) fails BadList.no_parts
   expect read_list("name,length,width,value\na,1,1,1\n") fails csv.RecordError { .. }
