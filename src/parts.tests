@@ -1,3 +1,5 @@
+import unicode
+
 const header = "name,length,width,value,grain\n"
 
 test "a list from a spreadsheet, with its columns in any order" {
@@ -25,6 +27,62 @@ test "a name that can't be seen, or told from an earlier one, is refused" {
     3,
     :repeated_name,
   )
+}
+
+// Every character that has this Unicode property.
+fn chars_with(property: Str) -> List<Char> {
+  ranges = unicode.property_ranges(property) else panic("Unicode has that property")
+  var chars = List<Char>()
+  for at in 0..ranges.size by 2 {
+    for code in ranges[at]..=ranges[at + 1] { chars.push(Char.of(u32(code)) else continue) }
+  }
+
+  chars
+}
+
+fn accepts(names: [Str]) -> Bool {
+  rows = names.map(name => "\"{name.replace("\"", "\"\"")}\",1,1,1,any\n")
+  _ = read_list(header + rows.join("")) catch BadList.bad_row(_, _) { return false }
+  true
+}
+
+test "nothing that leaves no ink makes a name, or makes one differ" {
+  expect accepts(["top rail", "toprail"])
+  for space in chars_with("White_Space") {
+    expect not accepts(["{space}"])
+    for name in ["{space}top rail", "top{space}rail", "top {space}rail", "top rail{space}"] {
+      expect not accepts(["top rail", name]) and not accepts([name, "top rail"])
+    }
+  }
+
+  for unseen in chars_with("Default_Ignorable_Code_Point") {
+    expect not accepts(["{unseen} {unseen}"])
+    for name in ["{unseen} k\u{f6}k", "ko{unseen}\u{308}k", "k\u{f6}k{unseen}"] {
+      expect not accepts(["k\u{f6}k", name])
+    }
+  }
+}
+
+test "nor does the way that a letter is typed" {
+  for letter in chars_with("Letter") {
+    (whole, apart) = ("{letter}", unicode.nfd("{letter}"))
+    if apart != whole { expect accepts([whole]) and not accepts([whole, apart]) }
+  }
+}
+
+test "names that can be told apart are kept as they were typed" {
+  names = [
+    "rail",
+    "Rail",
+    "r\u{e1}il",
+    "ra il",
+    "rail 2",
+    "rail\u{a0}\u{b2}",
+    "棚板",
+    "👩\u{200d}🔧",
+  ]
+  list = read_list(header + names.map(name => "{name},1,1,1,any\n").join(""))
+  expect list.map(part => part.name).join(",") == names.join(",")
 }
 
 test "a list needs a part, and the grain is never assumed" {
