@@ -1,5 +1,6 @@
 // The shop's standing list of parts, and the CSV file that it's kept in.
 import csv
+import unicode
 import ./units { Dimensions, Value }
 
 // With `length`, the offcut's grain has to run along the part's length.
@@ -18,6 +19,17 @@ pub fn Part.orientations(self) -> List<Dimensions> {
 // Whether this is one of its orientations.
 pub inline fn Part.can_lie_as(self, size: Dimensions) -> Bool {
   size == @size or (@grain is :any and size == @size.turned())
+}
+
+// What a worker can make out of a printed name: its words, without any invisible characters, and
+// with each letter spelled in one way.
+fn as_read(name: Str) -> Text {
+  var visible = ""
+  for c in name.chars {
+    if not unicode.is_default_ignorable(c) { visible.push_char(c) }
+  }
+
+  unicode.words(unicode.nfc(visible)).join(" ")
 }
 
 pub type BadList = no_parts | bad_row(line: Size, problem: Problem)
@@ -44,7 +56,10 @@ data Row { name: Text, length: Text, width: Text, value: Text, grain: Text }
 Row is csv.Csv
 
 fn Row.part(self) -> Part {
-  if @name.is_empty() or @name.chars.any(c => c.is_unsafe_to_print()) { fail Problem.bad_name }
+  if as_read(@name).is_empty() or @name.chars.any(c => c.is_unsafe_to_print()) {
+    fail Problem.bad_name
+  }
+
   length = units.read_side(@length) else fail Problem.bad_side
   width = units.read_side(@width) else fail Problem.bad_side
   value = units.read_value(@value) else fail Problem.bad_value
@@ -59,8 +74,7 @@ pub fn read_list(text: Str) -> List<Part> {
   while reader.next() {
     row = reader.decode<Row>(csv.RecordOptions { trim_cells: true })
     part = row.part() catch problem { fail BadList.bad_row(reader.line, problem) }
-    if names.has(part.name) { fail BadList.bad_row(reader.line, :repeated_name) }
-    names.add(part.name)
+    if not names.add(as_read(part.name)) { fail BadList.bad_row(reader.line, :repeated_name) }
     parts.push(part)
   }
 
