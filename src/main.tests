@@ -82,6 +82,25 @@ test "plan prints the cuts and the value" with scenarios {
   })
 }
 
+test "a finished part isn't called what a piece to saw is" with scenarios {
+  with_tool(() => {
+    write_file("b.csv", "{header}piece B,100,100,1.50,any\n")
+    expect run_command("build b.csv --largest 400x250 --kerf 3 -o t").exit_code == 0
+    expect run_command("plan t 203x120").stdout.lines()[3..5] == [
+      "   1  rip piece A at 100       piece C (203 x 100)  scrap (203 x 17)",
+      "   2  crosscut piece C at 100  piece B (100 x 100)  piece B (100 x 100)",
+    ]
+  })
+}
+
+test "nor what's thrown away" with scenarios {
+  with_tool(() => {
+    write_file("waste.csv", "{header}{each("scrap", "Dust")},100,100,1.50,any\n")
+    expect run_command("build waste.csv --largest 400x250 --kerf 3 -o t")
+      == refusal("waste.csv: line 2: the name can't be scrap or dust, which plans use for waste")
+  })
+}
+
 // From the text of the list and the options to the printed headings, which no proof covers.
 fn expect_best_values(shop: Shop, kind: Str?) {
   var list: Text = header
