@@ -1,4 +1,5 @@
 import system { FakeDisk }
+import unicode
 import ./layout { Layout, Shop }
 import ./model { SmallShop }
 import ./parts { Part }
@@ -165,11 +166,15 @@ fn Worker.follow(edit self, step: Str) {
   @put_down(leaves.strip_suffix(" ({far})") else panic("a size is wrong"), far)
 }
 
-fn expect_worker_gets_best_value(shop: Shop) {
+fn printed_plan(shop: Shop) -> Text {
   table_file.build("t", Layout(shop))
   table = table_file.open("t")
   var memo = tiles.Memo(1)
-  printed = text(table.best_plan(shop.largest, edit memo))
+  text(table.best_plan(shop.largest, edit memo))
+}
+
+fn expect_worker_gets_best_value(shop: Shop) {
+  printed = printed_plan(shop)
   best = model.best_values(shop)[shop.largest.length][shop.largest.width]
   expect printed.lines()[0].ends_with("value {units.money_text(best)}")
   if best == 0 { return }
@@ -198,4 +203,46 @@ test "a worker who follows the printed steps gets the printed parts" (small: Sma
 test "so does one whose plan mixes many parts" {
   largest = Dimensions { length: 110, width: 75 }
   expect_worker_gets_best_value(model.competitive_shop(each(1, 2, 3, 4, 5), 6, largest))
+}
+
+// What each step says that it gives and leaves, without the sizes.
+fn things_named(printed: Str) -> List<Text> {
+  steps = printed.lines().filter(line => line.contains(" at "))
+  steps.flat_map(step => {
+    cells = step.split_text("  ").filter(cell => not cell.is_blank())
+    cells[2..].map(cell => "{cell.trim().cut_text(" (").0}")
+  })
+}
+
+// Each of these is the same name to a worker.
+fn spellings_of(name: Str) -> List<Text> {
+  ["{name}", name.upper_ascii(), "{name.replace(" ", "\u{a0}")}\u{200b}"]
+}
+
+// The names come from the plan itself, so this also covers any word that a later printer uses.
+test "whatever a list may call its parts, a step means one thing by each name" (
+  small: SmallShop,
+  picks: List<(u8, u8)>,
+) {
+  var shop = small.shop()
+  before = things_named(printed_plan(shop))
+  if before.is_empty() { return }
+
+  for index, (pick, way) in picks.first_items(shop.parts.size) {
+    name = spellings_of(before[pick % before.size])[way % 3]
+    _ = parts.read_list("name,length,width,value,grain\n{name},1,1,1,any\n") catch _ { continue }
+    if shop.parts.any(part => as_heard(part.name) == as_heard(name)) { continue }
+    shop.parts[index].name = name
+  }
+
+  // Renaming changes no cut, so the same things are named in the same order.
+  after = things_named(printed_plan(shop)).map(name => as_heard(name))
+  expect after.size == before.size
+  for i, name in after {
+    for j in 0..i { expect (after[j] == name) == (before[j] == before[i]) }
+  }
+}
+
+fn as_heard(name: Str) -> Text {
+  unicode.lower(name.replace("\u{a0}", " ").replace("\u{200b}", ""))
 }
