@@ -21,6 +21,7 @@
 - A build fails if some offcut would be worth over 20,000,000.00. The table's size has no limit but memory, and before it starts, `build` prints how many sizes there are and the most that the file could take. It usually takes far less.
 - A part needs a name of its own, a value above 0 and a stated grain. Other columns are ignored.
 - Names count as the same if they differ only in the kind or length of their spaces, in invisible characters or in how an accent was typed. Case does tell them apart, and so do look-alike letters from different alphabets.
+- No part may be called scrap or dust, in any case. If one is called "piece B", plans pass over that letter when they label the pieces that are still to be sawn.
 - A part that doesn't fit in the largest offcut gets a warning, and the build goes on.
 - A table that an earlier version built still opens, and gives the same plans. An earlier version takes most new tables for some other kind of file.
 - `build` won't save the table over the list of parts.

@@ -32,10 +32,14 @@ fn as_read(name: Str) -> Text {
   unicode.words(unicode.nfc(visible)).join(" ")
 }
 
+// The same in lower case, for telling whether it could be taken for a plan's own words.
+pub fn as_spoken(name: Str) -> Text { unicode.lower(as_read(name)) }
+
 pub type BadList = no_parts | bad_row(line: Size, problem: Problem)
 
 pub table Problem | message: Str {
   bad_name        | "the name must be one line of text, and not blank"
+  name_for_waste  | "the name can't be scrap or dust, which plans use for waste"
   repeated_name   | "an earlier part has the same name"
   bad_side        | "the length and width must be in mm, from 0.1 to 100000, to a tenth at most"
   bad_value       | "the value must be from 0.01 to 20000000, to a cent at most"
@@ -60,6 +64,7 @@ fn Row.part(self) -> Part {
     fail Problem.bad_name
   }
 
+  if as_spoken(@name) is "scrap" | "dust" { fail Problem.name_for_waste }
   length = units.read_side(@length) else fail Problem.bad_side
   width = units.read_side(@width) else fail Problem.bad_side
   value = units.read_value(@value) else fail Problem.bad_value

@@ -1,5 +1,6 @@
 // The plain way to print a plan, which report.tests compares with the fast one.
 import unicode
+import ./parts { as_spoken }
 import ./plan { Plan }
 import ./units { length_text, money_text }
 
@@ -36,7 +37,9 @@ fn label(number: Size) -> Text {
 // Only a piece that will be sawn again gets a label. It says "piece", since shops letter parts too.
 fn piece_names(plan: Plan) -> List<Text> {
   var names = List<Text>(), labelled = 0
+  listed = plan.parts.map(part => as_spoken(part.name))
   for piece in plan.pieces {
+    while listed.has(as_spoken("piece {label(labelled)}")) { labelled += 1 }
     names.push(match piece.fate {
       :spare => "scrap"
       :part(index) => plan.parts[index].name

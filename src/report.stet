@@ -6,7 +6,7 @@ part proofs/report
 
 import unicode
 import ./layout { Direction }
-import ./parts { Part }
+import ./parts { Part, as_spoken }
 import ./plan { Piece, Plan, price }
 import ./units { Dimensions }
 import ./words { Word }
@@ -26,6 +26,10 @@ pub type Printer {
   // As the steps have them: scrap, the parts, and then as many labels as have been needed.
   names: List<Name> = [],
   longest: Size = 0,  // no name has more bytes, or takes more columns
+
+  // A label is passed over if a part is called that.
+  taken_labels: Set<Text> = Set(),
+  labels_tried: Size = 0,
 
   // These are about the plan that's being added.
   cells: List<Cell> = [],  // for each piece
@@ -53,6 +57,9 @@ pub fn Printer.new(parts: [Part]) -> Printer {
   for part in parts {
     printer.listed_names.push(printer.spell(part.name))
     printer.names.push(printer.spell("{part.name} ("))
+    if as_spoken(part.name).strip_prefix("piece ") is some(rest) {
+      printer.taken_labels.add(rest.upper_ascii())
+    }
   }
 
   printer
@@ -109,7 +116,9 @@ fn Printer.describe_pieces(edit self, plan: Plan) {
 
   first_label = 1 + plan.parts.size
   while @names.size < first_label + plan.cuts.size {
-    @names.push(@spell("piece {label(@names.size - first_label)} ("))
+    letters = label(@labels_tried)
+    @labels_tried += 1
+    if not @taken_labels.has(letters) { @names.push(@spell("piece {letters} (")) }
   }
 
   // No piece's fate can be guessed from the last one's, so this loop doesn't branch on it.
