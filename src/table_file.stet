@@ -140,8 +140,12 @@ pub type TableFile {
   header_checksum: u32,
   records_start: Size,
   tiled: Tiled?,
-  loaded: List<u8>? = none,  // all the tiles, checked and then padded
+  loaded: List<u8>? = none,  // all the tiles, and then padding
 }
+  // However they got there, tiles in memory have passed their checksums.
+  claim if @loaded is some(records) {
+    @tiled is some(tiled) and tiled.are_sound(@header_checksum, records)
+  }
 
 // `start` is counted from the first tile.
 type Place { start: Size, run_count: u16 }
@@ -198,32 +202,33 @@ fn layout_of(header: Header) -> Layout? {
   Layout { shop: header.shop, lengths, widths }
 }
 
-fn TableFile.is_sound(self, number: Size, record: [u8]) -> Bool {
+fn is_sound(header_checksum: u32, number: Size, record: [u8]) -> Bool {
   end = record.size - checksum_size
-  record.load_le32(end) == record_checksum(@header_checksum, number, record[..end])
+  record.load_le32(end) == record_checksum(header_checksum, number, record[..end])
 }
 
 fn TableFile.read_record(self, number: Size, start: Size, size: Size) -> List<u8> {
-  claim if succeeds { result.size == size and @is_sound(number, result) }
+  claim if succeeds {
+    result.size == size and is_sound(@header_checksum, number, result)
+  }
 
   record = @file.read_exact(@records_start + start, size) else fail BadTable.damaged
-  if not @is_sound(number, record) { fail BadTable.damaged }
+  if not is_sound(@header_checksum, number, record) { fail BadTable.damaged }
   record
 }
 
 // Reads all the tiles at once, ahead of many plans. If any is damaged, they're left to be read one
 // by one, so that only a plan that needs that one is refused. Whole rows are too large to load.
 pub fn TableFile.load(edit self) {
-  claim @loaded == old @loaded
-    or (@tiled is some(tiled)
-      and @loaded is some(records)
-      and @are_sound(tiled, records, tiled.places.size))
-
   tiled = @tiled else return
   var contents = List.filled(tiled.size + tiles.padding, u8(0))
   if @file.read_at(@records_start, edit contents[..tiled.size]) < tiled.size { return }
   for number, place in tiled.places {
-    if not @is_sound(number, contents[place.start..place.start + tiled.record_size(number)]) {
+    if not is_sound(
+      @header_checksum,
+      number,
+      contents[place.start..place.start + tiled.record_size(number)],
+    ) {
       return
     }
   }

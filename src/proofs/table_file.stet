@@ -27,13 +27,11 @@ spec fn TableFile.has_read_right_rows(self) -> Bool {
     }
 }
 
-// Whether the first `count` tiles pass their checksums.
-spec fn TableFile.are_sound(self, tiled: Tiled, records: [u8], count: Int) -> Bool {
-  every number, place in tiled.places {
-    end = place.start + tiled.record_size(number)
-    if number < count {
-      end <= records.size and @is_sound(number, records[place.start..end])
-    }
+// Whether all the tiles pass their checksums.
+spec fn Tiled.are_sound(self, header_checksum: u32, records: [u8]) -> Bool {
+  every number, place in @places {
+    end = place.start + @record_size(number)
+    end <= records.size and is_sound(header_checksum, number, records[place.start..end])
   }
 }
 
