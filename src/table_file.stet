@@ -272,31 +272,59 @@ fn TableFile.plan_from_rows(self, offcut: Dimensions) -> Plan {
   planner.plan
 }
 
+// The tiles that one plan has read, by their numbers.
+type SeenTiles = Map<Size, Frozen<List<u8>>>
+
 fn TableFile.plan_from_tiles(self, tiled: Tiled, edit memo: Memo, offcut: Dimensions) -> Plan {
   spec was_right = @layout.is_complete() and (old memo).is_right(@layout)
   claim if succeeds { is_for(result, @layout, offcut) }
-  claim not (was_right and tiles.has_right_answers(tiled.tiling, @layout))
+  claim not (was_right and tiled.has_read_right_tiles(@layout))
     or (not fails Misfit and memo.is_right(@layout) and if succeeds { is_best(result) })
 
-  var seen = Map<Size, List<u8>>(), planner = Planner(@layout, offcut)
+  var seen: SeenTiles = Map(), planner = Planner(@layout, offcut)
   while planner.next_cell(@layout) is some(cell) {
-    invariant not (was_right and tiles.has_right_answers(tiled.tiling, @layout))
+    invariant not (was_right and tiled.has_read_right_tiles(@layout))
       or (planner.is_on_course(@layout) and memo.is_right(@layout))
 
-    code = tiled.tiling.code_at(@layout, edit memo, cell.column, cell.row, (number, x, y) => {
-      Place { start, run_count } = tiled.places[number]
-      if not seen.has(number) {
-        seen[number] =
-          @read_record(number, start, tiled.record_size(number)) + [u8(0); tiles.padding]
-      }
-
-      tiles.find_run(seen[number], run_count, tiled.code_width, x, y)
-    })
-
-    planner.follow(@layout, cell, code)
+    planner.follow(@layout, cell, @code_in_file(tiled, edit seen, edit memo, cell))
   }
 
   planner.plan
+}
+
+inline fn TableFile.code_in_file(
+  self,
+  tiled: Tiled,
+  edit seen: SeenTiles,
+  edit memo: Memo,
+  cell: Cell,
+) -> u32 {
+  spec was_right = (old memo).is_right(@layout)
+    and cell.column < @layout.column_count()
+    and cell.row < @layout.row_count()
+  claim every tiles.ask(tile, x, y, _) returned found {
+    not tiled.has_read_right_tiles(@layout)
+      or tiled.tiling.is_right_answer(@layout, tile, x, y, found)
+  }
+
+  claim not (was_right and tiles.has_right_answers(tiled.tiling, @layout))
+    or (memo.is_right(@layout)
+      and if succeeds { @layout.is_best_step(cell.column, cell.row, result) })
+
+  known: ProofOnly<Layout> = proof_only(@layout)
+  tiled.tiling.code_at(@layout, edit memo, cell.column, cell.row, (number, x, y) => {
+    tiled.search(known, @read_tile(tiled, edit seen, number), number, x, y)
+  })
+}
+
+// Returns the tile with padding after it. One that's in `seen` isn't read again.
+fn TableFile.read_tile(self, tiled: Tiled, edit seen: SeenTiles, number: Size) -> Frozen<List<u8>> {
+  if not seen.has(number) {
+    record = @read_record(number, tiled.places[number].start, tiled.record_size(number))
+    seen[number] = Frozen.of(record + [u8(0); tiles.padding])
+  }
+
+  seen[number]
 }
 
 fn TableFile.plan_from_memory(
@@ -344,32 +372,28 @@ inline fn Tiled.code_in_memory(
     edit memo,
     cell.column,
     cell.row,
-    (number, x, y) => @find_in_memory(known, loaded, number, x, y),
+    (number, x, y) => @search(known, loaded[@places[number].start..], number, x, y),
   )
 }
 
-inline fn Tiled.find_in_memory(
+// `tile` starts with the bytes of the tile that has this number.
+inline fn Tiled.search(
   self,
   layout: ProofOnly<Layout>,
-  loaded: [u8],
+  tile: [u8],
   number: Size,
   x: u8,
   y: u8,
 ) -> tiles.Run? {
-  claim if @is_right(layout, loaded) { @tiling.is_right_answer(layout, number, x, y, result) }
+  claim if @is_right_tile(layout, number, tile) {
+    @tiling.is_right_answer(layout, number, x, y, result)
+  }
 
-  Place { start, run_count } = @places[number]
-  found = tiles.find_run(loaded[start..], run_count, @code_width, x, y)
-  proof if @is_right(layout, loaded) {
-    tiles.search_is_right(
-      @tiling,
-      layout,
-      number,
-      tiles.runs_in(loaded[start..], run_count, @code_width),
-      x,
-      y,
-      found,
-    )
+  run_count = @places[number].run_count
+  found = tiles.find_run(tile, run_count, @code_width, x, y)
+  proof if @is_right_tile(layout, number, tile) {
+    runs = tiles.runs_in(tile, run_count, @code_width)
+    tiles.search_is_right(@tiling, layout, number, runs, x, y, found)
   }
 
   found

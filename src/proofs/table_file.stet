@@ -5,13 +5,19 @@ spec fn Tiled.is_right(self, layout: Layout, records: [u8]) -> Bool {
   opaque
 
   every number, place in @places {
-    place.start <= records.size
-      and @tiling.has_right_runs(
-        layout,
-        number,
-        tiles.runs_in(records[place.start..], place.run_count, @code_width),
-      )
+    place.start <= records.size and @is_right_tile(layout, number, records[place.start..])
   }
+}
+
+spec fn Tiled.is_right_tile(self, layout: Layout, number: Int, tile: [u8]) -> Bool {
+  opaque
+
+  @places.get(number) is some(place)
+    and @tiling.has_right_runs(layout, number, tiles.runs_in(tile, place.run_count, @code_width))
+}
+
+spec fn Tiled.has_read_right_tiles(self, layout: Layout) -> Bool {
+  every TableFile.read_tile(_, _, _, number) returned tile { @is_right_tile(layout, number, tile) }
 }
 
 spec fn is_right_row(layout: Layout, row: Int, record: [u8]) -> Bool {
