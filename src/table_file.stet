@@ -244,6 +244,14 @@ pub fn TableFile.best_plan(self, offcut: Dimensions, edit memo: Memo) -> Plan {
   claim never uses files except [TableFile.read_record]
   claim if succeeds { is_for(result, @layout, offcut) }
 
+  // If what it read is what was solved, the plan is the best one. Only a bad read refuses it.
+  claim not (@has_read_right_records() and (old memo).is_right(@layout))
+    or if succeeds {
+      is_best(result) and memo.is_right(@layout)
+    } else {
+      TableFile.read_record failed _
+    }
+
   {
     tiled = @tiled else return @plan_from_rows(offcut)
     loaded = @loaded else return @plan_from_tiles(tiled, edit memo, offcut)
@@ -256,6 +264,7 @@ pub fn TableFile.best_plan(self, offcut: Dimensions, edit memo: Memo) -> Plan {
 fn TableFile.plan_from_rows(self, offcut: Dimensions) -> Plan {
   claim if succeeds { is_for(result, @layout, offcut) }
   claim not @has_read_right_rows() or (not fails Misfit and if succeeds { is_best(result) })
+  claim succeeds or fails Misfit or TableFile.read_record failed _
 
   var rows = Map<Size, List<u8>>(), planner = Planner(@layout, offcut)
   size = row_size(@layout)
@@ -280,6 +289,7 @@ fn TableFile.plan_from_tiles(self, tiled: Tiled, edit memo: Memo, offcut: Dimens
   claim if succeeds { is_for(result, @layout, offcut) }
   claim not (was_right and tiled.has_read_right_tiles(@layout))
     or (not fails Misfit and memo.is_right(@layout) and if succeeds { is_best(result) })
+  claim succeeds or fails Misfit or TableFile.read_record failed _
 
   var seen: SeenTiles = Map(), planner = Planner(@layout, offcut)
   while planner.next_cell(@layout) is some(cell) {
@@ -337,11 +347,14 @@ fn TableFile.plan_from_memory(
   spec is_right =
     @layout.is_complete() and tiled.is_right(@layout, loaded) and (old memo).is_right(@layout)
   claim if succeeds { is_for(result, @layout, offcut) }
-  claim if is_right { succeeds and is_best(result) and memo.is_right(@layout) }
+  claim not (is_right and tiles.has_right_answers(tiled.tiling, @layout))
+    or (succeeds and is_best(result) and memo.is_right(@layout))
+  claim not tiled.is_right(@layout, loaded) or tiles.has_right_answers(tiled.tiling, @layout)
 
   var planner = Planner(@layout, offcut)
   while planner.next_cell(@layout) is some(cell) {
-    invariant if is_right { planner.is_on_course(@layout) and memo.is_right(@layout) }
+    invariant not (is_right and tiles.has_right_answers(tiled.tiling, @layout))
+      or (planner.is_on_course(@layout) and memo.is_right(@layout))
 
     planner.follow(@layout, cell, tiled.code_in_memory(@layout, loaded, edit memo, cell))
   }

@@ -33,6 +33,15 @@ spec fn TableFile.has_read_right_rows(self) -> Bool {
     }
 }
 
+// The same for a table of any kind, whether or not it's been loaded.
+spec fn TableFile.has_read_right_records(self) -> Bool {
+  match (@tiled, @loaded) {
+    (none, _) => @has_read_right_rows()
+    (some(tiled), none) => @layout.is_complete() and tiled.has_read_right_tiles(@layout)
+    (some(tiled), some(records)) => @layout.is_complete() and tiled.is_right(@layout, records)
+  }
+}
+
 // Whether all the tiles pass their checksums.
 spec fn Tiled.are_sound(self, header_checksum: u32, records: [u8]) -> Bool {
   every number, place in @places {
