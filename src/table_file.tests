@@ -197,3 +197,36 @@ test "tiles of nonsense with sound checksums give a plan or are refused, and nev
   table = open("t")
   _ = table.only_plan(layout.shop.largest) catch BadTable.damaged { return }
 }
+
+// The same bytes, with every checksum made to pass again.
+fn resealed(table: TableFile, contents: [u8]) -> List<u8> {
+  header = contents[header_start..table.records_start - checksum_size]
+  sizes = if table.tiled is some(tiled) {
+    List.filled_by(tiled.places.size, number => tiled.record_size(number))
+  } else {
+    List.filled(table.layout.row_count(), row_size(table.layout))
+  }
+
+  var sealed = concat([contents[..header_start], header, crc.crc32(0, header).le_bytes()])
+  for number, size in sizes {
+    record = contents[sealed.size..sealed.size + size - checksum_size]
+    sealed.extend(record)
+    sealed.put_le32(record_checksum(crc.crc32(0, header), number, record))
+  }
+
+  sealed
+}
+
+test "so does a header of nonsense" (kind: Kind, is_loaded: Bool, changes: List<(u16, u8)>) {
+  var contents = saved_table(kind)
+  original = open("t")
+  expect resealed(original, contents) == contents
+
+  header_size = original.records_start - header_start - checksum_size
+  for (at, byte) in changes.first_items(3) { contents[header_start + at % header_size] = byte }
+  io.save("changed", resealed(original, contents))
+
+  var table = open("changed") catch BadTable.damaged { return }
+  if is_loaded { table.load() }
+  _ = table.only_plan(table.layout.shop.largest) catch BadTable.damaged { return }
+}
