@@ -34,7 +34,7 @@ Given no size, `plan` reads one offcut on each line, for a worker at the saw.
 - Sizes are in millimetres, to a tenth. **The length comes first, and runs along the grain,** even if it's the shorter side.
 - A rip runs along the grain, and a crosscut across it. "At 310" is the size of the piece that the cut gives, so the blade goes on the far side of the mark.
 - The list is a CSV file with the columns `name`, `length`, `width`, `value` and `grain`. The grain is `length` if it has to run along the part's length, or `any` if the part may be turned. Build the table again when the list or the blade changes.
-- The exit code is 2 for a wrong command line, and 1 for any other failure.
+- The exit code is 2 for a wrong command line, 102 if memory runs out, and 1 for any other failure.
 
 ## How it works
 The best plan can only change at a sum of part sizes with a kerf between each two. One ranked bit vector marks those lengths and another those widths (src/axis.stet), so counting ones turns a measurement into a column or a row. The table holds just each cell's first cut, and no values (src/layout.stet). A plan follows those cuts, and reads only the parts of the file that they lead to.
@@ -63,20 +63,21 @@ The claims stand beside the code, and their lemmas are in src/proofs/. `stet doc
 1. The two bit vectors mark just the sums of part sizes, and map a measurement to the largest one that fits in it. Rounding an offcut down to those loses nothing (src/ranked_bits.stet, src/axis.stet, src/layout.stet).
 2. Both solvers give every cell a first step that some best plan starts with (src/solver.stet, src/corners.stet). For the corners that covers the rough test in bytes and the sweeping of old pieces, however the floating-point density is rounded.
 3. Packing keeps the codes and the runs. A lookup in the runs gives a best first step, whatever was looked up before it (src/packed.stet, src/tiles.stet).
-4. A plan that follows such steps makes parts that add up to the offcut's whole worth, and no step of it is refused as a misfit, which a worker would be told is damage (src/planner.stet, src/table_file.stet).
+4. A plan that follows such steps makes parts that add up to the offcut's whole worth, and it's only refused if a row or a tile can't be read or fails its checksum. That holds for each kind of table, read piece by piece or all at once (src/planner.stet, src/table_file.stet).
 5. No other way of sawing that offcut, or any smaller one, gets more. So a larger offcut never gets a less valuable plan (`no_plan_beats_the_best`).
 
 Where the proofs stop:
 - **At the file.** Steps 3 and 4 suppose that the list, the bit vectors and each row or tile are read back as they were solved. Saving them, finding them again in the file and keeping them between lookups are only tested.
-- **At the text.** They start from the list and the offcut once those have been read, and end before the plan is turned into characters.
+- **At the text.** They start from the list and the offcut once those have been read and handed over, and end before the plan is turned into characters.
 - **At a panic.** They're about calls that return. A number that didn't fit the corner solver's 8, 16 or 32 bits would stop the build, and couldn't give a wrong table. That none does is only tested, as is that a build or a plan comes to an end.
 
 ## What's checked at run time
-A damaged table is refused by checksums, on the header and on each row or tile. It's proved that a plan uses no row or tile that hasn't passed its check. That the checks notice damage is tested: a flipped bit in each byte, a short or long file, and sound rows or tiles in the wrong place or table.
+A damaged table is refused by checksums, on the header and on each row or tile. It's proved that a plan uses no row or tile that hasn't passed its check. That the checks notice damage is tested: a flipped bit in each byte, a short or long file, and sound rows or tiles in the wrong place or table. A file that was changed on purpose, checksums and all, may get a poor plan, which still fits its own list and kerf.
 
 ## What's only tested
 - The whole way from a list's text, through the file, to the printed value. Generated shops are compared with a plain search of every cut.
 - That a worker who follows the printed steps gets the printed parts and value. The fast printer is compared with a plain one.
+- That no two things in a plan go by the same name, whatever the parts are called.
 - That both solvers choose the very same step among equally good ones, also with 65,536 positions on a side and with offcuts worth nearly 20,000,000.00.
-- That a build fails if an offcut would be worth more than that. It's proved that it doesn't fail that way otherwise.
+- That a build fails if an offcut would be worth more than that. It's proved that the solver doesn't fail that way otherwise.
 - Reading the list, that lines are answered in order, and that a failed or stopped build keeps the old table.
