@@ -96,8 +96,6 @@ pub inline fn Planner.follow(edit self, layout: Layout, cell: Cell, code: u32) {
     succeeds and @is_on_course(layout)
   }
 
-  spec before = self
-  proof unfold before.is_on_course(layout)
   index = @waiting.pop() else panic("it asked for a cell")
   match next_step(layout, @plan.pieces[index].size, cell, code) {
     :leave => {}

@@ -564,6 +564,7 @@ simd fn Shelf.check_hits(
   pieces = @pieces[..]
   var count = hit_count, offer_count = offers.size
   while count > 0 {
+    // Each pair that passed the rough test has been checked, or is in the first `count` hits.
     invariant count >= 0
       and @is_checking(to_beat, found, hit_count, scratch.hits, 0, 0, count, offers, offer_count)
 
@@ -607,8 +608,6 @@ simd fn Shelf.check_hits(
       rest = masks.clear_first_set_bit(mask)
       hits[kept] = Hit { mask: rest, lead: lead_index, far: first_far }
       kept += Int(rest != 0)
-      prove @is_join(out[was_count], lead, far)
-      prove if offer_count > was_count { @is_real(out[was_count], to_beat) }
       proof one_more_pair(
         self, to_beat, found, hit_count, was_hits, was_kept, index, was_out, was_count, hits, kept,
         out, offer_count,

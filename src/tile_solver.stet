@@ -138,9 +138,7 @@ simd fn find_rips(
   var rips = Chains {}, to_beat = shelf.no_values(size)
   rips.offers.reserve(4096)
   rips.links.reserve(4096)
-  for done, stretch in rows.entering {
-    invariant rips.offers.size == done
-
+  for stretch in rows.entering {
     rips.offers.push(Offer { value: stretch.value, cut: 0, along: stretch.y, across: 0 })
   }
 
@@ -151,15 +149,12 @@ simd fn find_rips(
     invariant tile.has_rips_before(x, rips.offers) and tile.is_beatable(x, to_beat)
 
     spec (unlinked, given) = (to_beat, rips.offers)
-    proof strips_cover(grid.lengths, tile.width(), strip)
     link_rips(edit rips, edit to_beat)
     spec linked = to_beat
     spread_upward(edit to_beat, columns.values[strip << grid.lengths.strip_shift])
     proof still_beatable(tile, x, given, unlinked, linked, to_beat)
-    spec chained = rips
     pieces.search(to_beat, size, edit scratch, edit rips.offers)
     proof strip_has_rips(tile, strip, pieces, to_beat, given, rips.offers)
-    proof chains_stay(chained, rips, :rip)
   }
 
   spec joined = rips
@@ -399,7 +394,6 @@ inline fn settle_row(
   // A bit marks each column in which some offer beats the row below.
   var marks = [u64(0); 4]
   var entering = Stretch { value: 0, code: 0, x: 0, last: 0, y: 0, limit: 0, is_corner: false }
-  proof row_begins(front, seeds, rips, entering_stretches, columns, pieces, work)
   gather(rips, :rip, y, columns.values, edit work.best_rips, edit marks, proof_only(tile))
   gather(
     work.crosscuts,

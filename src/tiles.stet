@@ -173,7 +173,6 @@ pub fn Bands.of(sizes: [u8], index_count: Size) -> Bands? {
   var befores = List<u32>(), band_of: List<u32> = [0]
   for band, size in sizes {
     invariant befores.size == band and band_of.size == total(sizes, band) + 1 and band_of[0] == 0
-    invariant every earlier, before in befores { before == total(sizes, earlier) }
     invariant every index in 1..band_of.size {
       band_of[index] < band
         and total(sizes, band_of[index]) < index <= total(sizes, band_of[index] + 1)

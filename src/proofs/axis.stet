@@ -65,12 +65,6 @@ proof fn one_more_side(before: [Bool], after: [Bool], sides: [Side], side: Side,
   claim every size in 1..after.size {
     if after[size] { is_explained(after, sides, kerf, size) }
   }
-
-  prove every a in 1..after.size {
-    every b in 1..after.size {
-      if after[a] and after[b] and a + kerf + b < after.size { after[a + kerf + b] }
-    }
-  }
 }
 
 // Two pieces that fit side by side still do once all three sizes are rounded down.
@@ -79,6 +73,5 @@ pub proof fn rounded_pair_fits(axis: Axis, kerf: Length, limit: Int, a: Int, b: 
   require axis.round_down(a) > 0, axis.round_down(b) > 0
   claim axis.round_down(a) + kerf + axis.round_down(b) <= axis.round_down(whole)
 
-  size_is_sum(axis, axis.index_of(a))
   sum_is_size(axis, axis.round_down(a) + kerf + axis.round_down(b))
 }

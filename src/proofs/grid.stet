@@ -139,7 +139,6 @@ proof fn sum_has_position(sheet: Sheet, direction: Direction, size: Int) {
   sums = sheet.sums(direction)
   axis.sum_is_size(sums, size)
   unfold ruler.measures(sheet.layout, direction)
-  unfold sheet.layout.has_only_sums(direction)
   prove every length in 1..=size {
     if sheet.layout.shop.has_side(direction, length)
         and (length == size or sums.has(size - ruler.kerf - length)) {
@@ -163,8 +162,6 @@ proof fn position_is_in_range(sheet: Sheet, direction: Direction, position: Int)
   claim if position < ruler.indexes.size {
     ruler.index(position) == sheet.sums(direction).index_of(ruler.size_at(position))
   }
-
-  unfold ruler.measures(sheet.layout, direction)
 }
 
 pub proof fn position_has_cell(sheet: Sheet, x: Int, y: Int) {

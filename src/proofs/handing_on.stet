@@ -226,8 +226,6 @@ proof fn stretch_is_shelved(
     tile.rack(:rip, strip).is_filling(pieces, tile.row_band)
       and tile.has_crossing(strip, pieces.pieces, stretches, index + 1)
   } by {
-    place_has_strip(lengths, stretch.x, strip)
-    place_has_strip(lengths, last, strip)
     if stretch.x < lengths.strip_start(strip + 1) and lengths.strip_start(strip) <= last {
       adding_keeps_stock(tile.rack(:rip, strip), before[strip].pieces, piece, tile.bottom())
     }

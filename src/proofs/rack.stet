@@ -340,7 +340,6 @@ proof fn shortest_cut_is_offered(
   } by {
     limit_is_no_shorter(rack, along, across, cut, lead)
     limit_is_no_shorter(rack, along, across, cut, far)
-    prove pieces.is_worth_joining(lead, far, to_beat, size)
     wider = rack.across(max(lead.across, far.across))
     values_add(rack.sheet, rack.direction, cut, along - cut, wider)
   }

@@ -181,13 +181,6 @@ spec fn Chains.is_chained(self, direction: Direction, first: Int, count: Int) ->
   are_chained(@offers, @links, @heads, direction, first, count)
 }
 
-proof fn chains_stay(before: Chains, after: Chains, direction: Direction) {
-  require before.is_chained(direction, 0, before.links.size),
-    before.offers.is_prefix_of(after.offers)
-  require after.links == before.links, after.heads == before.heads
-  claim after.is_chained(direction, 0, after.links.size)
-}
-
 // Whether the cell can have this value by this cut. A rip at 0 stands for any other way.
 spec fn Tile.is_choice(self, direction: Direction, x: Int, y: Int, value: Int, cut: Int) -> Bool {
   value <= @value(x, y)
@@ -369,7 +362,6 @@ proof fn rips_end(tile: Tile, end: Int, seeds: [Seed], before: [Offer], after: [
   claim tile.are_rips(after)
 
   layout = tile.sheet.layout
-  unfold tile.has_seeds(seeds)
 
   prove every index, offer in after { tile.is_offer(:rip, offer) } by {
     if index < before.size {} else {

@@ -397,21 +397,6 @@ proof fn strip_is_shelved(front: Front, before: Shelf, after: Shelf) {
   closing_keeps_stock(rack, before.pieces, after.pieces, tile.left())
 }
 
-proof fn row_begins(
-  front: Front,
-  seeds: [Seed],
-  rips: Chains,
-  entering: [Stretch],
-  columns: Columns,
-  pieces: Shelf,
-  work: Settling,
-) {
-  require front.is_given(seeds, rips, entering, work.crosscuts), front.x == 0
-  require work.has_reached(front.tile, front.y, columns, entering), front.has_shelved(pieces)
-  claim front.is_reached(columns.values, columns.limits, work.stretches, pieces)
-  claim every offer in rips.offers { front.tile.is_offer(:rip, offer) }
-}
-
 proof fn start_is_offered(
   front: Front,
   seeds: [Seed],
@@ -562,7 +547,7 @@ proof fn empty_row_is_settled(
     start_is_offered(front, seeds, rips, entering, work.crosscuts, x)
   }
 
-  prove tile.value(-1, y) == tile.value(-1, y - 1) by { unfold tile.are_rips(rips.offers) }
+  prove tile.value(-1, y) == tile.value(-1, y - 1)
   next_entering(tile, entering, y, work.entered)
   front_skips(front, 256, columns.values, columns.limits, work.stretches, pieces)
   row_ends(Front { ..front, x: 256 }, columns.values, columns.limits, work.stretches, pieces)

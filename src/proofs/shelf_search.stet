@@ -217,14 +217,6 @@ proof fn block_begins(
   }
 
   block_has_band(shelf, number, band)
-  block = shelf.blocks[number]
-  prove every lead in block.first..block.first + block.count {
-    every far in 0..shelf.pieces.size {
-      if shelf.is_wanted(to_beat, size, lead, far) {
-        far >= far_start and has_bit(block.leads, lead - block.first)
-      }
-    }
-  }
 }
 
 proof fn block_ends(
