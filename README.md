@@ -77,7 +77,7 @@ A damaged table is refused by checksums, on the header and on each row or tile. 
 ## What's only tested
 - The whole way from a list's text, through the file, to the printed value. Generated shops are compared with a plain search of every cut.
 - That a worker who follows the printed steps gets the printed parts and value. The fast printer is compared with a plain one.
-- That no two things in a plan go by the same name, whatever the parts are called.
+- That a plan never gives a part's name to another part, to a piece that's still to be sawn, or to waste.
 - That both solvers choose the very same step among equally good ones, also with 65,536 positions on a side and with offcuts worth nearly 20,000,000.00.
 - That a build fails if an offcut would be worth more than that. It's proved that the solver doesn't fail that way otherwise.
 - Reading the list, that lines are answered in order, and that a failed or stopped build keeps the old table.
