@@ -1,22 +1,21 @@
 # Notes
 
 ## Open questions
-- **May the blade run off the edge?** A 100 mm part comes out of a 101 mm offcut with a 3 mm saw: the cut takes the spare millimetre as dust and leaves no second piece. Asking for a whole kerf there would give the 101 mm offcut a worse plan than a 100 mm one, which the spec forbids.
-- **Are millimetres, to a tenth, the right unit?** The spec names none. A shop that works in inches has to convert, rounding parts and the kerf up and offcuts down.
-- **Does the shop want any number of each part?** The list is taken as standing, with no quotas, so a plan may be all one part.
-- **May the packed table leave its trims implicit?** The spec has it hold the first cut for each size. It still answers with each one, and holds no values, but a run of sizes whose first cut only trims them to the same smaller size is stored once.
-- **Should a plan say which saw it's for?** It doesn't print the kerf, so a worker can't tell that a table was built for a thinner blade, with which the last part of a row would come out short. The heading could give it, which would change every plan's text.
-- **Should a build that's far too large be refused?** It prints its size and starts, even if that's terabytes, and runs until it's stopped or the memory or the disk runs out. A limit would have to come from the shop.
+- **Which way should `--left` err if the power fails between saving it and printing the plan?** The two can't be one act. The file is saved first, so after a power cut or `kill -9` at just that moment it counts one plan that wasn't printed, and the shop is short of those parts. The other way round, it could get too many, which rule 7 forbids.
 
 ## Rules that must always hold
 1. Every plan fits inside my offcut, with the saw's width allowed at each cut.
 2. Every cut is straight and runs from edge to edge of the piece in my hands, and every part comes out at its listed size.
 3. A part with a required grain direction is never turned.
-4. A larger offcut never gets a less valuable plan.
-5. No other way of sawing the offcut with such cuts is worth more, and the value that I'm told is that of the parts that I get.
+4. A larger offcut never gets a less valuable plan. With an order of any size, that holds while the same counts are still wanted.
+5. No other way of sawing the offcut with such cuts is worth more, and the value that I'm told is that of the parts that I get. With an order, the plan is the best within the counts if the counts still wanted, each plus one, multiply to 2,000 or less, or if the plan without an order keeps within them. Otherwise it may fall a little short.
 6. A damaged table is refused, and never gives me a wrong plan.
+7. Over a whole stack, I never get more of a part than I asked for.
+8. The total, and what's left, agree exactly with the plans that were printed.
 
 ## Other rules
+- The blade may run off the edge. A 100 mm part comes out of a 101 mm offcut with a 3 mm saw, and the spare millimetre is dust.
+- A plan's heading doesn't give the kerf.
 - An offcut that's longer or wider than the table's largest is refused. It's never turned or planned in part.
 - An offcut in which no part fits is not a failure. It gets a plan worth 0.00.
 - Sides are from 0.1 mm to 100 m, and the kerf may be 0. A measurement finer than a tenth, or a value finer than a cent, is refused and not rounded.
@@ -29,3 +28,10 @@
 - `build` won't save the table over the list of parts. One that's killed, or runs out of memory, leaves a hidden file beside the table, which the next build there removes.
 - A piece is trimmed to what its plan uses before it's divided. Among plans of equal value, the one that's printed needn't have the fewest cuts.
 - When `plan` reads lines, it skips blank ones, and reports a bad one and carries on, ending with exit code 1. A damaged table ends it at the first offcut that needs the damaged part.
+- An order is read as the list of parts is, and its names are matched as that list tells them apart. A count is just digits, from 0 to 1000000, and a part that isn't named isn't wanted. An unknown or repeated name, a bad count or an order with no rows is refused before any plan.
+- If an old table has two names that now count as the same, an order's name means the part that's spelled just that way, or else the first.
+- With an order, a plan that makes nothing says "no wanted part fits". A refused line takes nothing off the counts.
+- The total counts only the offcuts that gave a part, and has a row for each part whose count began above 0, in the list's order. It's printed even if lines were refused, there were none or nothing is wanted. It isn't if the run fails, as it does when the one offcut on the command line is beyond the table.
+- `--left` needs `--wanted`, and may be the same file, but not the table. It keeps the order's rows in their order, zeros too, with just the name, as the list spells it, and the count. It's saved before the first plan and with each one, and is never half written.
+- A plan whose counts can't be saved isn't printed. If it can't be printed, or Ctrl-C comes first, its parts are put back in `--left`.
+- A `--left` file is for one run at a time. Two runs at once don't see each other's plans.
