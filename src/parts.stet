@@ -23,7 +23,7 @@ pub inline fn Part.can_lie_as(self, size: Dimensions) -> Bool {
 
 // What a worker can make out of a printed name: its words, without any invisible characters, and
 // with each letter spelled in one way.
-fn as_read(name: Str) -> Text {
+pub fn as_read(name: Str) -> Text {
   var visible = ""
   for c in name.chars {
     if not unicode.is_default_ignorable(c) { visible.push_char(c) }

@@ -1,0 +1,62 @@
+// How many of each part the shop wants, and the CSV file that says so.
+import csv
+import ./parts { Part, as_read }
+
+pub type Count = Int where 0 <= it <= 1_000_000
+
+pub type Order {
+  pub readonly parts: [Part],
+  pub readonly wanted: List<Count>,  // for each part
+  named: List<Size>,                 // the part on each row of the file
+}
+  claim @wanted.size == @parts.size
+
+pub type BadOrder = no_rows | bad_row(line: Size, problem: Problem)
+
+pub table Problem | message: Str {
+  unknown_name    | "the table has no part with this name"
+  repeated_name   | "an earlier row has the same name"
+  bad_count       | "the count must be a whole number from 0 to 1000000"
+}
+
+pub BadOrder is Shown {
+  fn text(self) -> Text {
+    match self {
+      :no_rows => "it lists no parts"
+      :bad_row(line, problem) => "line {line}: {problem.message}"
+    }
+  }
+}
+
+data Row { name: Text, count: Text }
+
+Row is csv.Csv
+
+// Each part's index, by its name as it's spelled and as it's read. Both are needed for a table that
+// was built when two names could still look the same.
+fn index_by_name(parts: [Part]) -> Map<Text, Size> {
+  var indexes = Map<Text, Size>()
+  for index, part in reverse parts { indexes[as_read(part.name)] = index }
+  for index, part in reverse parts { indexes[part.name] = index }
+  indexes
+}
+
+fn read_count(text: Str) -> Count? { Count.of(try text.parse_digits(10)) }
+
+pub fn read_order(parts: [Part], text: Str) -> Order {
+  indexes = index_by_name(parts)
+  var wanted = List.filled(parts.size, Count(0)), named = Set<Size>()
+  var reader = csv.named_reader(text, ',')
+  reader.rename_columns(name => name.trim().lower_ascii())
+  while reader.next() {
+    row = reader.decode<Row>(csv.RecordOptions { trim_cells: true })
+    index = indexes.get(row.name)
+      else indexes.get(as_read(row.name))
+      else fail BadOrder.bad_row(reader.line, :unknown_name)
+    if not named.add(index) { fail BadOrder.bad_row(reader.line, :repeated_name) }
+    wanted[index] = read_count(row.count) else fail BadOrder.bad_row(reader.line, :bad_count)
+  }
+
+  if named.is_empty() { fail BadOrder.no_rows }
+  Order { parts, wanted, named: named.keys() }
+}

@@ -1,0 +1,40 @@
+import ./units { Dimensions }
+
+fn parts_named(names: [Str]) -> List<Part> {
+  size = Dimensions { length: 10, width: 10 }
+  names.map(name => Part { name, size, value: 150, grain: :any })
+}
+
+const stock: List<Part> = parts_named(["top rail", "k\u{f6}k", "cleat, small", "block"])
+
+test "an order from a spreadsheet, in which a part that isn't named isn't wanted" {
+  text = "\u{feff}Count, Name,Job\r\n1000000,block,\r\n\r\n 007 ,\"cleat, small\",hall\r\n"
+  expect read_order(stock, text).wanted == [0, 0, 7, 1_000_000]
+}
+
+test "names are matched as a worker would read them" {
+  expect read_order(stock, "name,count\n top\u{a0} rail\u{200b},2\nko\u{308}k,3\n").wanted
+    == [2, 3, 0, 0]
+}
+
+test "an old table's look-alike names can each be ordered" {
+  old_stock = parts_named(["rail\u{a0}", "rail", "rail\u{200b}"])
+  expect read_order(old_stock, "name,count\nrail,1\nrail\u{200b},2\nrail\u{a0},3\n").wanted
+    == [3, 1, 2]
+}
+
+fn expect_refused(row: Str, problem: Problem) {
+  expect read_order(stock, "name,count\nblock,0\n{row}\n") fails BadOrder.bad_row(3, problem)
+}
+
+test "a bad row is refused, with its line" {
+  expect_refused(each("Block,1", "toprail,1", ",1", ","), :unknown_name)
+  expect_refused(each("block,1", "block\u{a0},0"), :repeated_name)
+  count = each("", "-1", "1.5", "1e3", "two", "\"1,000\"", "1000001", "99999999999999999999")
+  expect_refused("top rail,{count}", :bad_count)
+}
+
+test "an order needs a row, and both columns" {
+  expect read_order(stock, each("", "name,count\n", "name,count\n\n")) fails BadOrder.no_rows
+  expect read_order(stock, each("name\nblock\n", "count\n1\n")) fails csv.RecordError { .. }
+}
