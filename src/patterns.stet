@@ -43,6 +43,13 @@ pub fn Patterns.join(edit self, direction: Direction, one: Size, other: Size) ->
   @add(Pattern { size, content: :pair(direction, near, far) })
 }
 
+// A line of `count` copies, with such a cut between each two.
+pub fn Patterns.repeat(edit self, direction: Direction, one: Size, count: Size) -> Size {
+  var line = one
+  for _ in 1..count { line = @join(direction, one, line) }
+  line
+}
+
 // Saws the pattern out of the offcut, which it has to fit in. With none, the offcut is left whole.
 pub fn Patterns.plan(self, whole: Size?, layout: Layout, offcut: Dimensions) -> Plan {
   from layout

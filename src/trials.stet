@@ -1,0 +1,295 @@
+// Tries many ways of filling a piece with wanted parts. Each trial puts a block of one part in the
+// piece's corner, and fills the two spaces that are left in the same way. The next trial changes
+// one block at random, and keeps as much of the rest as still fits.
+//
+// Inside a trial, each side has a kerf added, so that sides simply add up.
+import random { Rng }
+import ./layout { Direction, Shop }
+import ./order { Count }
+import ./parts { Part }
+import ./patterns { Patterns }
+import ./units { Dimensions, Length }
+
+// A wanted part, lying in one way.
+type Shape { part: Size, size: Dimensions, value: Size }
+
+pub type Demand {
+  parts: [Part],
+  counts: [Count],
+  kerf: Length,
+  wanted: List<Size>,   // the parts, from the most valuable for its area to the least
+  shapes: List<Shape>,  // in the same order
+}
+
+fn area(size: Dimensions, kerf: Length) -> Size { (size.length + kerf) * (size.width + kerf) }
+
+pub fn Demand.new(shop: Shop, counts: [Count]) -> Demand {
+  Shop { parts, kerf, .. } = shop
+  var wanted = List<Size>.filled_by(parts.size, index => index).filter(index => counts[index] > 0)
+  wanted.sort_with((a, b) => {
+    i128(parts[a].value) * area(parts[b].size, kerf)
+      > i128(parts[b].value) * area(parts[a].size, kerf)
+  })
+
+  shapes = wanted.flat_map(part => {
+    shop.orientations(parts[part]).map(size => Shape { part, size, value: parts[part].value })
+  })
+
+  Demand { parts: shop.parts, counts, kerf, wanted, shapes }
+}
+
+// How many pieces of this size fit in the other, if they all lie the same way.
+fn grid_count(size: Dimensions, piece: Dimensions, kerf: Length) -> Size {
+  ((piece.length + kerf) / (size.length + kerf)) * ((piece.width + kerf) / (size.width + kerf))
+}
+
+// No plan within the counts gets more from the piece. It's what the piece's area would be worth if
+// it were shared out among the wanted parts that fit, with no waste.
+pub fn Demand.ceiling(self, piece: Dimensions) -> Int {
+  var room = area(piece, @kerf), value = 0
+  for index in @wanted {
+    part = @parts[index]
+    upright = grid_count(part.size, piece, @kerf)
+    can_turn = part.grain is :any and part.size.length != part.size.width
+    turned = if can_turn { grid_count(part.size.turned(), piece, @kerf) } else { 0 }
+
+    // A mixture of the two ways can hold more than either does.
+    count = if upright > 0 and turned > 0 {
+      @counts[index]
+    } else {
+      min(@counts[index], upright + turned)
+    }
+
+    each_takes = area(part.size, @kerf)
+    if count * each_takes > room {
+      return value
+        + (room.mul_div(part.value, each_takes, :floor) else panic("it's under the count's"))
+    }
+
+    room -= count * each_takes
+    value += count * part.value
+  }
+
+  value
+}
+
+// `first_cut` runs right across the block's space, and the other cut then frees the block.
+// `next` has the blocks in the two spaces that leaves: beyond the block's end, and along its side.
+type Block {
+  shape: Size,
+  columns: Size,
+  rows: Size,
+  first_cut: Direction,
+  next: [Size?; 2] = [none, none],
+}
+
+// `length` and `width` are those of the smallest piece that holds it. A block comes before those in
+// the spaces that it leaves.
+pub type Trial {
+  pub readonly value: Int = 0,
+  length: Int = 0,
+  width: Int = 0,
+  blocks: List<Block> = [],
+}
+
+pub fn Trial.empty() -> Trial { Trial {} }
+
+pub fn Trial.fits_in(self, piece: Dimensions) -> Bool {
+  @length <= piece.length and @width <= piece.width
+}
+
+fn Trial.is_no_worse_than(self, other: Trial) -> Bool {
+  @value >= other.value and @length <= other.length and @width <= other.width
+}
+
+// `earlier` is the block that was here in the trial that's being changed. `source` is the block
+// that left this space, and which of its two this is.
+type Space { x: Int, y: Int, length: Int, width: Int, earlier: Size?, source: (Size, Size)? }
+
+// What's kept from one trial to the next, so that a trial needn't allocate.
+type Bench { rng: Rng, left: List<Int>, spaces: List<Space> = [], choices: List<Size> = [] }
+
+inline fn Demand.can_go_in(self, shape: Shape, space: Space, left: [Int]) -> Bool {
+  (shape.size.length + @kerf <= space.length) & (shape.size.width + @kerf <= space.width)
+    and left[shape.part] > 0
+}
+
+// As many as the space has room for, or one time in four, any number up to that.
+fn some_of(most: Size, edit rng: Rng) -> Size {
+  if rng.below(4) == 0 { 1 + rng.below(most) } else { most }
+}
+
+// The shape is the most valuable for its area of `draws` that are drawn from those that fit.
+fn Demand.random_block(self, space: Space, draws: Size, edit bench: Bench) -> Block? {
+  bench.choices.clear()
+  for index, shape in @shapes {
+    if @can_go_in(shape, space, bench.left) { bench.choices.push(index) }
+  }
+
+  if bench.choices.is_empty() { return none }
+  var drawn = bench.rng.below(bench.choices.size)
+  for _ in 1..draws { drawn = min(drawn, bench.rng.below(bench.choices.size)) }
+
+  shape = bench.choices[drawn]
+  Shape { part, size, .. } = @shapes[shape]
+  var columns = some_of(space.length / (size.length + @kerf), edit bench.rng)
+  rows = min(some_of(space.width / (size.width + @kerf), edit bench.rng), bench.left[part])
+
+  // If too few are wanted to fill the block, it keeps either its columns or its rows whole.
+  if bench.rng.below(2) == 0 { columns = min(columns, bench.left[part] / rows) }
+  Block { shape, columns, rows, first_cut: if bench.rng.below(2) == 0 { :crosscut } else { :rip } }
+}
+
+// The block for a space, which may yet have to shrink. Its `next` are blocks of `base`.
+inline fn Demand.block_for(
+  self,
+  space: Space,
+  base: Trial,
+  changed: Size,
+  edit bench: Bench,
+) -> Block? {
+  index = space.earlier else return @random_block(space, 3, edit bench)
+  earlier = base.blocks[index]
+  can_stay = @can_go_in(@shapes[earlier.shape], space, bench.left)
+  if index != changed {
+    if can_stay { return earlier }
+    return Block { ..try @random_block(space, 3, edit bench), next: earlier.next }
+  }
+
+  change = bench.rng.below(4)
+  if change == 0 and can_stay {
+    return Block { ..earlier, first_cut: if earlier.first_cut is :rip { :crosscut } else { :rip } }
+  }
+
+  block = try @random_block(space, 1, edit bench)
+  if change == 1 { block } else { Block { ..block, next: earlier.next } }
+}
+
+// Makes `trial` a variation of `base`.
+fn Demand.vary(self, base: Trial, piece: Dimensions, edit bench: Bench, edit trial: Trial) {
+  changed = bench.rng.below(max(base.blocks.size, 1))
+  (trial.value, trial.length, trial.width) = (0, 0, 0)
+  trial.blocks.clear()
+  bench.spaces.push(Space {
+    x: 0,
+    y: 0,
+    length: piece.length + @kerf,
+    width: piece.width + @kerf,
+    earlier: if base.blocks.is_empty() { none } else { 0 },
+    source: none,
+  })
+
+  while bench.spaces.pop() is some(space) {
+    if @block_for(space, base, changed, edit bench) is some(block) {
+      @place(block, space, edit bench, edit trial)
+    }
+  }
+
+  for block in trial.blocks {
+    bench.left[@shapes[block.shape].part] += block.columns * block.rows
+  }
+}
+
+// Adds as much of the block as fits and is still wanted.
+inline fn Demand.place(self, block: Block, space: Space, edit bench: Bench, edit trial: Trial) {
+  Shape { part, size, value } = @shapes[block.shape]
+  columns = min(min(block.columns, space.length / (size.length + @kerf)), bench.left[part])
+  rows = min(min(block.rows, space.width / (size.width + @kerf)), bench.left[part] / columns)
+  (length, width) = (columns * (size.length + @kerf), rows * (size.width + @kerf))
+  bench.left[part] -= columns * rows
+  trial.value += columns * rows * value
+  trial.length = max(trial.length, space.x + length - @kerf)
+  trial.width = max(trial.width, space.y + width - @kerf)
+
+  index = trial.blocks.size
+  trial.blocks.push(Block { shape: block.shape, columns, rows, first_cut: block.first_cut })
+  if space.source is some((source, side)) { trial.blocks[source].next[side] = index }
+
+  is_ripped = block.first_cut is :rip
+  bench.spaces.push(Space {
+    x: space.x + length,
+    y: space.y,
+    length: space.length - length,
+    width: if is_ripped { width } else { space.width },
+    earlier: block.next[0],
+    source: (index, 0),
+  })
+
+  bench.spaces.push(Space {
+    x: space.x,
+    y: space.y + width,
+    length: if is_ripped { space.length } else { length },
+    width: space.width - width,
+    earlier: block.next[1],
+    source: (index, 1),
+  })
+
+  // The strip that's cut off with the block is filled first.
+  if is_ripped {
+    bench.spaces.swap(bench.spaces.size - 2, bench.spaces.size - 1)
+  }
+}
+
+// More shapes need more trials, but each trial then takes longer, since each block looks at them
+// all.
+const trials_per_shape = 500
+const max_looks = 30_000_000
+
+// The trials in a piece that no other beats in value, length and width. They depend on nothing
+// else: not on the clock, and not on which offcut they're wanted for.
+pub fn Demand.trials(self, piece: Dimensions) -> List<Trial> {
+  seed = u64(piece.length * units.max_length + piece.width)
+  var bench = Bench { rng: random.new(seed), left: @counts.map(count => Int(count)) }
+  var base = Trial {}, trial = Trial {}
+  @vary(Trial {}, piece, edit bench, edit base)
+
+  var kept: List<Trial> = [base]
+  count = min(trials_per_shape * @shapes.size, max_looks / (1 + base.blocks.size * @shapes.size))
+  for done in 0..count {
+    @vary(base, piece, edit bench, edit trial)
+    if not kept.any(other => other.is_no_worse_than(trial)) {
+      kept.retain(other => not trial.is_no_worse_than(other))
+      kept.insert(0, trial)
+    }
+
+    // To get out of a dead end, a loss of 2% is allowed at first, and none by the end.
+    if base.value - trial.value <= base.value / 50 * (count - done) / count {
+      swap(edit base, edit trial)
+    }
+  }
+
+  kept
+}
+
+// A trial for each shape by itself.
+pub fn Demand.singles(self) -> List<Trial> {
+  List.filled_by(@shapes.size, shape => {
+    Shape { size, value, .. } = @shapes[shape]
+    blocks = [Block { shape, columns: 1, rows: 1, first_cut: :rip }]
+    Trial { value, length: size.length, width: size.width, blocks }
+  })
+}
+
+// Adds the trial's pattern, unless it's empty.
+pub fn Demand.add_pattern(self, trial: Trial, edit patterns: Patterns) -> Size? {
+  var wholes = List<Size>.filled(trial.blocks.size, 0)
+  for index, block in reverse trial.blocks {
+    Shape { part, size, .. } = @shapes[block.shape]
+    one = patterns.add_part(part, size)
+    row = patterns.repeat(:crosscut, one, block.columns)
+    var whole = patterns.repeat(:rip, row, block.rows)
+    cuts = if block.first_cut is :rip {
+      [Direction.crosscut, :rip]
+    } else {
+      [Direction.rip, :crosscut]
+    }
+
+    for cut in cuts {
+      if block.next[Int(cut)] is some(next) { whole = patterns.join(cut, whole, wholes[next]) }
+    }
+
+    wholes[index] = whole
+  }
+
+  wholes.first()
+}

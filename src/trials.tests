@@ -1,0 +1,40 @@
+import ./layout { Layout }
+import ./model { TinyOrder }
+
+test "no way of sawing gets more than the ceiling" (tiny: TinyOrder) {
+  (shop, counts, best) = (tiny.shop(), tiny.counts(), tiny.best_values())
+  demand = Demand(shop, counts)
+  for piece in model.every_offcut(shop) {
+    expect demand.ceiling(piece) >= best[piece.length][piece.width]
+  }
+}
+
+test "a part that can be turned may fit more often than in either grid" {
+  part = Part { name: "a", size: Dimensions { length: 3, width: 2 }, value: 1, grain: :any }
+  shop = Shop { parts: [part], kerf: 0, largest: Dimensions { length: 6, width: 5 } }
+  counts = [Count(9)]
+  demand = Demand(shop, counts)
+  expect demand.ceiling(shop.largest) == 5
+  expect demand.trials(shop.largest).map(trial => trial.value).max() == 5
+}
+
+// Each trial is sawn out of a piece of just the size that it says it needs.
+fn expect_sound_trials(shop: Shop, counts: [Count]) {
+  (layout, demand) = (Layout(shop), Demand(shop, counts))
+  for trial in demand.trials(shop.largest) + demand.singles() {
+    expect trial.fits_in(shop.largest)
+    var patterns = Patterns(shop.kerf)
+    whole = demand.add_pattern(trial, edit patterns)
+    piece = Dimensions { length: max(trial.length, 1), width: max(trial.width, 1) }
+    expect model.value_within(patterns.plan(whole, layout, piece), counts) == trial.value
+  }
+}
+
+test "a trial can be sawn, keeps within the counts and is worth what it says" (tiny: TinyOrder) {
+  expect_sound_trials(tiny.shop(), tiny.counts())
+}
+
+test "so is one with many blocks, or large ones" {
+  shop = model.competitive_shop(each(1, 2), 4, Dimensions { length: 150, width: 110 })
+  expect_sound_trials(shop, List.filled(12, Count(each(1, 5, 17, 1_000_000))))
+}
