@@ -1,6 +1,7 @@
 // How many of each part the shop wants, and the CSV file that says so.
 import csv
 import ./parts { Part, as_read }
+import ./plan { Plan }
 
 pub type Count = Int where 0 <= it <= 1_000_000
 
@@ -59,4 +60,17 @@ pub fn read_order(parts: [Part], text: Str) -> Order {
 
   if named.is_empty() { fail BadOrder.no_rows }
   Order { parts, wanted, named: named.keys() }
+}
+
+// Whether the plan makes no more of any part than its count.
+pub fn is_within(plan: Plan, counts: [Count]) -> Bool {
+  var made = List.filled(counts.size, 0)
+  for piece in plan.pieces {
+    if piece.fate is :part(index) {
+      if made[index] == counts[index] { return false }
+      made[index] += 1
+    }
+  }
+
+  true
 }

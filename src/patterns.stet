@@ -50,6 +50,24 @@ pub fn Patterns.repeat(edit self, direction: Direction, one: Size, count: Size) 
   line
 }
 
+// The pattern of the parts that a plan makes, if it makes any.
+pub fn Patterns.add_plan(edit self, plan: Plan) -> Size? {
+  var held = List<Size?>()
+  for piece in plan.pieces {
+    held.push(if piece.fate is :part(index) { @add_part(index, piece.size) } else { none })
+  }
+
+  for cut in reverse plan.cuts {
+    far = if cut.far is some(index) { held[index] } else { none }
+    held[cut.piece] = match (held[cut.near], far) {
+      (some(one), some(other)) => @join(cut.direction, one, other)
+      (one, other) => one else other
+    }
+  }
+
+  held[0]
+}
+
 // Saws the pattern out of the offcut, which it has to fit in. With none, the offcut is left whole.
 pub fn Patterns.plan(self, whole: Size?, layout: Layout, offcut: Dimensions) -> Plan {
   from layout

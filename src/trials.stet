@@ -15,7 +15,7 @@ type Shape { part: Size, size: Dimensions, value: Size }
 
 pub type Demand {
   parts: [Part],
-  counts: [Count],
+  pub readonly counts: [Count],
   kerf: Length,
   wanted: List<Size>,   // the parts, from the most valuable for its area to the least
   shapes: List<Shape>,  // in the same order

@@ -1,0 +1,87 @@
+import io
+import system { FakeDisk }
+import ./layout { Layout, Shop }
+import ./model { SmallShop, TinyOrder }
+import ./plain_report
+
+with Fs, Disk, FileInfo, FileControl = FakeDisk.new()
+
+fn table_for(shop: Shop) -> TableFile {
+  table_file.build("t", Layout(shop))
+  var table = table_file.open("t")
+  table.load()
+  table
+}
+
+// The usual plan's value if it keeps within the counts, or else 0.
+fn usual_value(table: TableFile, counts: [Count], offcut: Dimensions, edit memo: Memo) -> Int {
+  plan = table.best_plan(offcut, edit memo)
+  for index, quantity in plain_report.quantities_made(plan) {
+    if quantity > counts[index] { return 0 }
+  }
+
+  plan.value()
+}
+
+test "a small order gets the best plan, whether or not that's the usual one" (tiny: TinyOrder) {
+  (table, counts, best) = (table_for(tiny.shop()), tiny.counts(), tiny.best_values())
+  var memo = Memo(8)
+  for offcut in model.every_offcut(table.layout.shop) {
+    expect model.value_within(plan_within(table, counts, offcut, edit memo), counts)
+      == best[offcut.length][offcut.width]
+  }
+}
+
+// Looks up every offcut, and compares every `stride`th with all that are no larger.
+fn expect_no_usual_plan_is_missed(shop: Shop, counts: [Count], stride: Size) {
+  (table, demand) = (table_for(shop), Demand(shop, counts))
+  var memo = Memo(8), best = List.filled(shop.largest.width + 1, 0)
+  for number, offcut in model.every_offcut(shop) {
+    usual = usual_value(table, counts, offcut, edit memo)
+    best[offcut.width] = max(usual, max(best[offcut.width], best[offcut.width - 1]))
+    if number % stride != 0 { continue }
+
+    var patterns = Patterns(shop.kerf)
+    found = best_usual_plan(table, demand, offcut, 0, edit memo)
+    whole = if found is some(plan) { patterns.add_plan(plan) } else { none }
+    expect model.value_within(patterns.plan(whole, table.layout, offcut), counts)
+      == best[offcut.width]
+  }
+}
+
+test "no smaller offcut's usual plan is missed" (small: SmallShop, seed: u8, do_all_tie: Bool) {
+  var shop = small.shop()
+  if do_all_tie {
+    for edit part in shop.parts {
+      part.value = units.Value((part.size.length + shop.kerf) * (part.size.width + shop.kerf))
+    }
+  }
+
+  counts = List.filled_by(shop.parts.size, index => Count((Int(seed) * (index + 1) + index) % 7))
+  expect_no_usual_plan_is_missed(shop, counts, 13)
+}
+
+test "nor in a table of corners" {
+  set_time_limit(120s)
+  shop = model.competitive_shop(1, 40, Dimensions { length: 330, width: 290 })
+  expect_no_usual_plan_is_missed(shop, List.filled(12, Count(each(2, 9))), 4001)
+  expect io.read("t").starts_with("OFFCUTS2")
+}
+
+test "a large order gets the usual plan's value where it can, and no less from a larger offcut" {
+  set_time_limit(120s)
+  table = table_for(model.competitive_shop(each(1, 2), 6, Dimensions { length: 120, width: 90 }))
+  var memo = Memo(8), counts = List.filled(12, Count(0)), last = 0
+
+  // Just enough for the usual plan of an offcut halfway along, and then too many to be a small
+  // order.
+  halfway = table.best_plan(Dimensions { length: 110, width: 85 }, edit memo)
+  for index, quantity in plain_report.quantities_made(halfway) { counts[index] = quantity }
+  counts[counts.find(0) else panic("no plan has all twelve")] = 2000
+  for step in 0..=20 {
+    offcut = Dimensions { length: 100 + step, width: 80 + step / 2 }
+    value = model.value_within(plan_within(table, counts, offcut, edit memo), counts)
+    expect value >= last and value >= usual_value(table, counts, offcut, edit memo)
+    last = value
+  }
+}
