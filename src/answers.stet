@@ -1,10 +1,12 @@
 // Answers the offcuts that are asked for, one or many.
 import cores
 import io
+import ./order { Order }
 import ./report { Printer }
 import ./table_file { TableFile }
 import ./tiles { Memo }
 import ./units { Dimensions }
+import ./wanted
 
 // An offcut that can't be planned, with the message for the user.
 pub data Mistake { message: Text }
@@ -12,12 +14,15 @@ pub data Mistake { message: Text }
 // What one core keeps from one plan to the next.
 type Desk { printer: Printer, memo: Memo = Memo(13) }
 
-fn add_plan(table: TableFile, edit desk: Desk, offcut: Dimensions) {
+fn check_size(table: TableFile, offcut: Dimensions) {
   largest = table.layout.shop.largest
   if not offcut.fits_in(largest) {
     fail Mistake { message: "{offcut} is beyond this table, which goes up to {largest}" }
   }
+}
 
+fn add_plan(table: TableFile, edit desk: Desk, offcut: Dimensions) {
+  check_size(table, offcut)
   desk.printer.add(table.best_plan(offcut, edit desk.memo))
 }
 
@@ -27,10 +32,16 @@ pub fn print_plan(table: TableFile, offcut: Dimensions) {
   io.write_stdout(desk.printer.take_text())
 }
 
-fn answer(table: TableFile, edit desk: Desk, line: [u8]) {
-  if line.trim().is_empty() { return }
+// Returns none for a blank line.
+fn read_offcut(line: [u8]) -> Dimensions? {
+  if line.trim().is_empty() { return none }
   typed = line.utf8_lossy()
   offcut = Dimensions.read(typed) else fail Mistake { message: "\"{typed}\" {Dimensions.misfit}" }
+  offcut
+}
+
+fn answer(table: TableFile, edit desk: Desk, line: [u8]) {
+  offcut = read_offcut(line) else return
   add_plan(table, edit desk, offcut)
   desk.printer.add_blank_line()
 }
@@ -146,3 +157,37 @@ pub fn print_each_line(table: TableFile) -> Size {
 
   mistake_count
 }
+
+// An order that's being worked through. Each plan depends on those before it, so one core does all.
+pub type Job { order: Order, desk: Desk }
+
+pub fn Job.new(take order: Order) -> Job {
+  Job { desk: Desk { printer: Printer(order.parts, is_for_order: true) }, order }
+}
+
+pub fn Job.print_plan(edit self, table: TableFile, offcut: Dimensions) {
+  check_size(table, offcut)
+  plan = wanted.plan_within(table, @order.left, offcut, edit @desk.memo)
+  @order.deduct(plan)
+  @desk.printer.add(plan)
+  @desk.printer.add_blank_line()
+  io.write_stdout(@desk.printer.take_text())
+}
+
+// Answers the lines of standard input as `print_each_line` does.
+pub fn Job.print_each_line(edit self, table: TableFile) -> Size {
+  var input = Input {}, mistake_count = Size(0)
+  while input.next_batch() is some(batch) {
+    for line in batch.lines() {
+      {
+        if read_offcut(line) is some(offcut) { @print_plan(table, offcut) }
+      } catch Mistake(mistake) {
+        report_mistake(mistake, edit mistake_count)
+      }
+    }
+  }
+
+  mistake_count
+}
+
+pub fn Job.print_total(self) { io.write_stdout(@order.total_text()) }

@@ -1,8 +1,9 @@
 import cli
 import io
 import sockets
-import ./answers { Mistake }
+import ./answers { Job, Mistake }
 import ./layout { Layout, Shop }
+import ./order
 import ./parts
 import ./strip { TooValuable }
 import ./table_file { BadTable }
@@ -12,7 +13,8 @@ import ./units { Dimensions, Kerf }
 // LENGTHxWIDTH, and the length runs along the grain.
 type Command =
   | build(parts: cli.File, Build)  // solve every offcut for a list of parts, and save the table
-  | plan(table: cli.File, offcut: Dimensions?)  // print an offcut's cuts, or read offcuts by lines
+  // print an offcut's cuts, or read offcuts by lines
+  | plan(table: cli.File, offcut: Dimensions?, Quota)
 
 data Build {
   largest: Dimensions,  // the largest offcut to cover, such as 2440x1220
@@ -20,11 +22,17 @@ data Build {
   out: cli.File,        // where to save the table
 }
 
+data Quota {
+  wanted: cli.File?,  // make no more than this order, a CSV file of name and count
+}
+
 Command is cli.Cli
 
 Build is cli.Cli {
   largest as "--largest SIZE", kerf as "--kerf MM", out as "-o --out TABLE"
 }
+
+Quota is cli.Cli { wanted as "--wanted FILE" }
 
 // A failure with the message for the user.
 type Failure { message: Text }
@@ -65,14 +73,37 @@ fn plan(path: Path, offcut: Dimensions?) -> u8 {
     return 0
   }
 
+  ask_for_offcuts()
+  table.load()
+  if answers.print_each_line(table) == 0 { 0 } else { 1 }
+}
+
+fn plan_order(path: Path, offcut: Dimensions?, order_file: cli.File) -> u8 {
+  var table = table_file.open(path)
+  table.load()
+  text = io.read_text(order_file.path())
+  wanted = order.read_order(table.layout.shop.parts, text) catch e {
+    fail Failure { message: "{order_file.text()}: {e}" }
+  }
+
+  var job = Job(wanted), mistake_count = 0
+  if offcut is some(size) {
+    job.print_plan(table, size) catch Mistake { message } { fail Failure { message } }
+  } else {
+    ask_for_offcuts()
+    mistake_count = job.print_each_line(table)
+  }
+
+  job.print_total()
+  if mistake_count == 0 { 0 } else { 1 }
+}
+
+fn ask_for_offcuts() {
   if Terminal.is_terminal(:input) {
     io.print_error(
       "Enter each offcut as LENGTHxWIDTH, with the grain along the length. Ctrl-D ends."
     )
   }
-
-  table.load()
-  if answers.print_each_line(table) == 0 { 0 } else { 1 }
 }
 
 fn warn(message: Str) { io.print_error("offcut: {message}") }
@@ -86,8 +117,13 @@ fn run(command: Command) -> u8 {
       if received is some(signal) { Signals.exit_with_signal(signal) }
       0
     }
-    :plan(file, offcut) => plan(file.path(), offcut) catch BadTable(problem) {
-      fail Failure { message: "{file.text()}: {problem.message}" }
+    :plan(file, offcut, quota) => {
+      {
+        order_file = quota.wanted else return plan(file.path(), offcut)
+        plan_order(file.path(), offcut, order_file)
+      } catch BadTable(problem) {
+        fail Failure { message: "{file.text()}: {problem.message}" }
+      }
     }
   }
 }

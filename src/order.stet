@@ -1,16 +1,21 @@
-// How many of each part the shop wants, and the CSV file that says so.
+// How many of each part the shop wants, the CSV file that says so, and how far the work has got.
 import csv
+import unicode
 import ./parts { Part, as_read }
 import ./plan { Plan }
+import ./units
 
 pub type Count = Int where 0 <= it <= 1_000_000
 
 pub type Order {
   pub readonly parts: [Part],
-  pub readonly wanted: List<Count>,  // for each part
-  named: List<Size>,                 // the part on each row of the file
+  pub readonly wanted: List<Count>,    // for each part
+  pub readonly left: List<Count>,      // the same, less what's been made
+  named: List<Size>,                   // the part on each row of the file
+  pub readonly offcut_count: Int = 0,  // those that gave a part
+  pub readonly value: Int = 0,         // of all that's been made, in cents
 }
-  claim @wanted.size == @parts.size
+  claim @wanted.size == @parts.size and @left.size == @parts.size
 
 pub type BadOrder = no_rows | bad_row(line: Size, problem: Problem)
 
@@ -59,7 +64,7 @@ pub fn read_order(parts: [Part], text: Str) -> Order {
   }
 
   if named.is_empty() { fail BadOrder.no_rows }
-  Order { parts, wanted, named: named.keys() }
+  Order { parts, wanted, left: wanted, named: named.keys() }
 }
 
 // Whether the plan makes no more of any part than its count.
@@ -73,4 +78,32 @@ pub fn is_within(plan: Plan, counts: [Count]) -> Bool {
   }
 
   true
+}
+
+// Takes the plan's parts off the counts. Nothing is printed without this, so its `require` checks
+// whatever chose the plan.
+pub fn Order.deduct(edit self, plan: Plan) {
+  require is_within(plan, @left)
+
+  for piece in plan.pieces {
+    if piece.fate is :part(index) { @left[index] -= 1 }
+  }
+
+  @offcut_count += Int(plan.pieces.any(piece => piece.fate is :part(_)))
+  @value += plan.value()
+}
+
+pub fn Order.total_text(self) -> Text {
+  var rows: List<List<Text>> = [["Wanted", "Made", "Left", "Part"]], part_count = 0
+  for index, wanted in @wanted {
+    made = wanted - @left[index]
+    part_count += made
+    if wanted > 0 {
+      rows.push(["{wanted}", "{made}", "{@left[index]}", @parts[index].name])
+    }
+  }
+
+  counts = "{part_count.with_noun("part")} from {@offcut_count.with_noun("offcut")}"
+  table = unicode.format_table(rows, [:right, :right, :right])
+  "Total: {counts}, value {units.money_text(@value)}\n\n{table}"
 }

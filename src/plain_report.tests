@@ -4,11 +4,12 @@ import ./parts { as_spoken }
 import ./plan { Plan }
 import ./units { length_text, money_text }
 
-pub fn text(plan: Plan) -> Text {
+pub fn text(plan: Plan, is_for_order: Bool = false) -> Text {
   quantities = quantities_made(plan)
   part_count = quantities.sum()
   if part_count == 0 {
-    return "Offcut {plan.offcut}: no part fits, value {money_text(0)}\n"
+    kind = if is_for_order { "wanted part" } else { "part" }
+    return "Offcut {plan.offcut}: no {kind} fits, value {money_text(0)}\n"
   }
 
   counts = "{part_count.with_noun("part", "parts")} in {plan.cuts.size.with_noun("cut", "cuts")}"

@@ -19,6 +19,7 @@ type Cell { name: Name, sides: [Word; 2] }
 
 // Collects the text of plans that all have the same list of parts.
 pub type Printer {
+  is_for_order: Bool,
   text: List<u8> = [],
   spellings: List<u8> = [],
   listed_names: List<Name> = [],  // for each part, as the table of parts has it
@@ -51,8 +52,8 @@ const close = Word(")")
 const line_end = Word("\n")
 const gap = 2
 
-pub fn Printer.new(parts: [Part]) -> Printer {
-  var printer = Printer { quantities: List.filled(parts.size, 0) }
+pub fn Printer.new(parts: [Part], is_for_order: Bool = false) -> Printer {
+  var printer = Printer { is_for_order, quantities: List.filled(parts.size, 0) }
   printer.names.push(printer.spell("scrap ("))
   for part in parts {
     printer.listed_names.push(printer.spell(part.name))
@@ -189,7 +190,11 @@ fn Printer.add_heading(edit self, plan: Plan) {
   at = put_text(edit out, at, "Offcut ")
   at = @cells[0].put_size(edit out, at)
   if @made.is_empty() {
-    at = put_text(edit out, at, ": no part fits")
+    at = put_text(
+      edit out,
+      at,
+      if @is_for_order { ": no wanted part fits" } else { ": no part fits" },
+    )
   } else {
     at = put_text(edit out, at, ": ")
     at = put_count(edit out, at, @made.sum(index => @quantities[index]), "part")

@@ -22,11 +22,11 @@ fn plan_for(length: units.Side, width: units.Side) -> Plan {
 }
 
 // Every plan that's printed here is compared with the plain version too.
-fn text(plan: Plan) -> Text {
-  var printer = Printer(plan.parts)
+fn text(plan: Plan, is_for_order: Bool = false) -> Text {
+  var printer = Printer(plan.parts, is_for_order)
   printer.add(plan)
   printed = printer.take_text().into_text() else panic("a plan is printed as UTF-8")
-  expect printed == plain_report.text(plan)
+  expect printed == plain_report.text(plan, is_for_order)
   printed
 }
 
@@ -54,6 +54,7 @@ test "the cuts in order, and then the parts" {
 test "an offcut that's too small, and one that's already a part" {
   var plan = plan_for(405, 100)
   expect text(plan) == "Offcut 40.5 x 10: no part fits, value 0.00\n"
+  expect text(plan, is_for_order: true) == "Offcut 40.5 x 10: no wanted part fits, value 0.00\n"
 
   plan.keep(0, 1)
   expect text(plan)
