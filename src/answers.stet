@@ -1,6 +1,7 @@
 // Answers the offcuts that are asked for, one or many.
 import cores
 import io
+import sockets
 import ./order { Order }
 import ./report { Printer }
 import ./table_file { TableFile }
@@ -159,19 +160,54 @@ pub fn print_each_line(table: TableFile) -> Size {
 }
 
 // An order that's being worked through. Each plan depends on those before it, so one core does all.
-pub type Job { order: Order, desk: Desk }
+pub type Job { order: Order, desk: Desk, left_file: Path? }
 
-pub fn Job.new(take order: Order) -> Job {
-  Job { desk: Desk { printer: Printer(order.parts, is_for_order: true) }, order }
+pub fn Job.start(take order: Order, left_file: Path?) -> Job {
+  if left_file is some(path) { io.save(path, order.left_text()) }
+  Job { desk: Desk { printer: Printer(order.parts, is_for_order: true) }, order, left_file }
 }
 
 pub fn Job.print_plan(edit self, table: TableFile, offcut: Dimensions) {
   check_size(table, offcut)
   plan = wanted.plan_within(table, @order.left, offcut, edit @desk.memo)
-  @order.deduct(plan)
+  var after = @order
+  after.deduct(plan)
   @desk.printer.add(plan)
   @desk.printer.add_blank_line()
-  io.write_stdout(@desk.printer.take_text())
+  text = @desk.printer.take_text()
+  if @left_file is some(path) {
+    (_, received) = sockets.until_signal(
+      [:int, :term, :hup],
+      30s,
+      () => save_and_print(path, @order, after, text),
+    )
+    if received is some(signal) { Signals.exit_with_signal(signal) }
+  } else {
+    io.write_stdout(text)
+  }
+
+  @order = after
+}
+
+// The counts are saved first, so that even after a power cut no printed plan is still wanted. If
+// the plan then isn't printed, they're put back. A save that fails may have happened, so that
+// counts too.
+fn save_and_print(path: Path, before: Order, after: Order, text: [u8]) {
+  {
+    io.save(path, after.left_text())
+    io.write_stdout(text)
+  } catch e {
+    as_cleanup(() => put_back(path, before))
+    fail e
+  }
+}
+
+fn put_back(path: Path, before: Order) {
+  text = before.left_text()
+  if (io.read(path) catch _ { [] }) == text.bytes { return }
+  io.save(path, text) catch e {
+    io.print_error("offcut: {e.unquoted()}, so it may count a plan that wasn't printed")
+  }
 }
 
 // Answers the lines of standard input as `print_each_line` does.

@@ -24,7 +24,8 @@ data Build {
 
 data Quota {
   wanted: cli.File?,  // make no more than this order, a CSV file of name and count
-}
+  left: cli.File?,    // keep what's still wanted here, as an order to carry on with
+} where wanted is not none or left is none, "--left needs --wanted"
 
 Command is cli.Cli
 
@@ -32,7 +33,7 @@ Build is cli.Cli {
   largest as "--largest SIZE", kerf as "--kerf MM", out as "-o --out TABLE"
 }
 
-Quota is cli.Cli { wanted as "--wanted FILE" }
+Quota is cli.Cli { wanted as "--wanted FILE", left as "--left FILE" }
 
 // A failure with the message for the user.
 type Failure { message: Text }
@@ -78,7 +79,11 @@ fn plan(path: Path, offcut: Dimensions?) -> u8 {
   if answers.print_each_line(table) == 0 { 0 } else { 1 }
 }
 
-fn plan_order(path: Path, offcut: Dimensions?, order_file: cli.File) -> u8 {
+fn plan_order(path: Path, offcut: Dimensions?, order_file: cli.File, left_file: Path?) -> u8 {
+  if left_file is some(left) and io.is_same_file(left, path) {
+    fail Failure { message: "what's left of the order would replace the table" }
+  }
+
   var table = table_file.open(path)
   table.load()
   text = io.read_text(order_file.path())
@@ -86,7 +91,7 @@ fn plan_order(path: Path, offcut: Dimensions?, order_file: cli.File) -> u8 {
     fail Failure { message: "{order_file.text()}: {e}" }
   }
 
-  var job = Job(wanted), mistake_count = 0
+  var job = Job.start(wanted, left_file), mistake_count = 0
   if offcut is some(size) {
     job.print_plan(table, size) catch Mistake { message } { fail Failure { message } }
   } else {
@@ -120,7 +125,7 @@ fn run(command: Command) -> u8 {
     :plan(file, offcut, quota) => {
       {
         order_file = quota.wanted else return plan(file.path(), offcut)
-        plan_order(file.path(), offcut, order_file)
+        plan_order(file.path(), offcut, order_file, quota.left?.path())
       } catch BadTable(problem) {
         fail Failure { message: "{file.text()}: {problem.message}" }
       }

@@ -1,6 +1,6 @@
 // These tests run the real main on a simulated machine.
 import server/scenarios {
-  CommandResult, check_all_or_nothing, read_file_bytes, run_command, write_file,
+  CommandResult, check_all_or_nothing, read_file, read_file_bytes, run_command, write_file,
 }
 import ./model { SmallShop }
 
@@ -392,5 +392,100 @@ test "there's no total after a failure" with scenarios {
       ..refusal("t: the table is damaged, so build it again"),
       stdout: "{run_command("plan t 80x80").stdout}\n",
     }
+  })
+}
+
+test "what's left is an order to carry on with, in the same file" with scenarios {
+  with_shop(() => {
+    write_file("week.csv", week)
+    expect run_command("plan shop.table --wanted week.csv --left left.csv", input: week_stack)
+      == week_result
+    expect read_file("left.csv") == "name,count\nrail,1\nblock,0\n"
+      and read_file("week.csv") == week
+
+    expected = """
+      Offcut 603 x 100: 1 part in 1 cut, value 5.00
+
+      Step  Cut                      Gives             Leaves
+         1  crosscut piece A at 300  rail (300 x 100)  scrap (300 x 100)
+
+      Make  Part  Value
+         1  rail   5.00
+
+      Offcut 603 x 100: no wanted part fits, value 0.00
+
+      Total: 1 part from 1 offcut, value 5.00
+
+      Wanted  Made  Left  Part
+           1     1     0  rail
+
+      """
+    again = "plan shop.table --wanted left.csv --left left.csv"
+    expect run_command(again, input: "603x100\n603x100\n") == CommandResult { stdout: expected }
+    expect read_file("left.csv") == "name,count\nrail,0\nblock,0\n"
+  })
+}
+
+test "--left needs an order, and a place that isn't the table" with scenarios {
+  with_shop(() => {
+    write_file("week.csv", week)
+    table = read_file_bytes("shop.table")
+    command = "plan shop.table 603x100 --wanted week.csv --left"
+    expect run_command("{command} {each("shop.table", "./shop.table")}")
+      == refusal("what's left of the order would replace the table")
+    expect read_file_bytes("shop.table") == table
+
+    expect run_command("{command} no/left.csv") == refusal("no/left.csv: no such file or folder")
+    expect run_command("plan shop.table 603x100 --left left.csv").exit_code == 2
+    expect run_command("plan shop.table --wanted parts.csv --left left.csv").exit_code == 1
+    expect read_file("left.csv") is none
+  })
+}
+
+// Returns once the first plan of a stack has been printed, with the input still open.
+fn start_week() -> scenarios.HostProcess {
+  write_file("week.csv", week)
+  session = scenarios.start_command("plan shop.table --wanted week.csv --left left.csv")
+  expect scenarios.becomes_true(1s, () => read_file("left.csv") == week)
+  session.type_text("603x100\n")
+  expect scenarios.becomes_true(1s, () => session.stdout().contains("rail"))
+  session
+}
+
+const after_one_plan = "name,count\nrail,1\nblock,1\n"
+
+test "a run that's stopped has kept every plan that it printed" with scenarios {
+  with_shop(() => {
+    session = start_week()
+    session.signal(each(:int, :term, :kill))
+    expect session.wait_for_exit(1s) is not none and not session.stdout().contains("Total")
+    expect read_file("left.csv") == after_one_plan
+  })
+}
+
+test "a plan that can't be printed takes nothing off" with scenarios {
+  with_shop(() => {
+    session = start_week()
+    session.close_output()
+    session.type_text("603x100\n")
+    expect session.wait_for_exit(1s) == 1 and read_file("left.csv") == after_one_plan
+  })
+}
+
+test "a plan that can't be taken off isn't printed" with scenarios {
+  with_shop(() => {
+    session = start_week()
+    printed = session.stdout()
+    scenarios.main_host().edit_disk(disk => { disk.free_bytes = 0 })
+    session.type_text("603x100\n")
+    expect session.wait_for_exit(1s) == 1 and session.stdout() == printed
+    expect read_file("left.csv") == after_one_plan
+  })
+}
+
+test "whatever fails, the order's own file is the old one or the new one" with scenarios {
+  with_shop(() => {
+    write_file("one.csv", "name,count\nrail,1\nblock,1\n")
+    check_all_or_nothing("plan shop.table 603x100 --wanted one.csv --left one.csv")
   })
 }

@@ -107,3 +107,11 @@ pub fn Order.total_text(self) -> Text {
   table = unicode.format_table(rows, [:right, :right, :right])
   "Total: {counts}, value {units.money_text(@value)}\n\n{table}"
 }
+
+// What's still wanted, as an order with the same rows.
+pub fn Order.left_text(self) -> Text {
+  var writer = csv.Writer.for_programs(',', line_ending: :lf)
+  writer.write_row(["name", "count"])
+  for index in @named { writer.write_row([@parts[index].name, "{@left[index]}"]) }
+  writer.take_text()
+}
