@@ -17,8 +17,8 @@ pub type Demand {
   parts: [Part],
   pub readonly counts: [Count],
   kerf: Length,
-  wanted: List<Size>,   // the parts, from the most valuable for its area to the least
-  shapes: List<Shape>,  // in the same order
+  wanted: List<Size>,  // the parts, from the most valuable for its area to the least
+  shapes: List<Shape>,
 }
 
 fn area(size: Dimensions, kerf: Length) -> Size { (size.length + kerf) * (size.width + kerf) }
@@ -119,18 +119,27 @@ fn some_of(most: Size, edit rng: Rng) -> Size {
   if rng.below(4) == 0 { 1 + rng.below(most) } else { most }
 }
 
-// The shape is the most valuable for its area of `draws` that are drawn from those that fit.
-fn Demand.random_block(self, space: Space, draws: Size, edit bench: Bench) -> Block? {
+// What the space would be worth if it were filled with this shape, however few are wanted.
+inline fn Demand.promise(self, shape: Size, space: Space) -> Int {
+  Shape { size, value, .. } = @shapes[shape]
+  value * (space.length / (size.length + @kerf)) * (space.width / (size.width + @kerf))
+}
+
+// A choosy block has the most promising of several shapes that are drawn from those that fit.
+fn Demand.random_block(self, space: Space, edit bench: Bench, is_choosy: Bool) -> Block? {
   bench.choices.clear()
   for index, shape in @shapes {
     if @can_go_in(shape, space, bench.left) { bench.choices.push(index) }
   }
 
   if bench.choices.is_empty() { return none }
-  var drawn = bench.rng.below(bench.choices.size)
-  for _ in 1..draws { drawn = min(drawn, bench.rng.below(bench.choices.size)) }
+  var shape = 0, most_promise = -1
+  for _ in 0..if is_choosy { 2 + bench.choices.size / 2 } else { 1 } {
+    drawn = bench.choices[bench.rng.below(bench.choices.size)]
+    promise = @promise(drawn, space)
+    if promise > most_promise { (shape, most_promise) = (drawn, promise) }
+  }
 
-  shape = bench.choices[drawn]
   Shape { part, size, .. } = @shapes[shape]
   var columns = some_of(space.length / (size.length + @kerf), edit bench.rng)
   rows = min(some_of(space.width / (size.width + @kerf), edit bench.rng), bench.left[part])
@@ -148,12 +157,12 @@ inline fn Demand.block_for(
   changed: Size,
   edit bench: Bench,
 ) -> Block? {
-  index = space.earlier else return @random_block(space, 3, edit bench)
+  index = space.earlier else return @random_block(space, edit bench, is_choosy: true)
   earlier = base.blocks[index]
   can_stay = @can_go_in(@shapes[earlier.shape], space, bench.left)
   if index != changed {
     if can_stay { return earlier }
-    return Block { ..try @random_block(space, 3, edit bench), next: earlier.next }
+    return Block { ..try @random_block(space, edit bench, is_choosy: true), next: earlier.next }
   }
 
   change = bench.rng.below(4)
@@ -161,7 +170,7 @@ inline fn Demand.block_for(
     return Block { ..earlier, first_cut: if earlier.first_cut is :rip { :crosscut } else { :rip } }
   }
 
-  block = try @random_block(space, 1, edit bench)
+  block = try @random_block(space, edit bench, is_choosy: false)
   if change == 1 { block } else { Block { ..block, next: earlier.next } }
 }
 
