@@ -1,7 +1,6 @@
 // Answers the offcuts that are asked for, one or many.
 import cores
 import io
-import sockets
 import ./order { Order }
 import ./report { Printer }
 import ./table_file { TableFile }
@@ -176,12 +175,7 @@ pub fn Job.print_plan(edit self, table: TableFile, offcut: Dimensions) {
   @desk.printer.add_blank_line()
   text = @desk.printer.take_text()
   if @left_file is some(path) {
-    (_, received) = sockets.until_signal(
-      [:int, :term, :hup],
-      30s,
-      () => save_and_print(path, @order, after, text),
-    )
-    if received is some(signal) { Signals.exit_with_signal(signal) }
+    save_and_print(path, @order, after, text)
   } else {
     io.write_stdout(text)
   }

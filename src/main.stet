@@ -113,19 +113,25 @@ fn ask_for_offcuts() {
 
 fn warn(message: Str) { io.print_error("offcut: {message}") }
 
+fn until_stopped<R, E>(work: fn() -> R fails E) -> R {
+  (outcome, received) = sockets.until_signal([:int, :term, :hup], 30s, work)
+  if received is some(signal) { Signals.exit_with_signal(signal) }
+  outcome
+}
+
 fn run(command: Command) -> u8 {
   match command {
     :build(parts_file, options) => {
       // A signal cancels the build, which removes its unfinished and maybe very large file.
-      (_, received) =
-        sockets.until_signal([:int, :term, :hup], 30s, () => build(parts_file, options))
-      if received is some(signal) { Signals.exit_with_signal(signal) }
+      until_stopped(() => build(parts_file, options))
       0
     }
     :plan(file, offcut, quota) => {
       {
         order_file = quota.wanted else return plan(file.path(), offcut)
-        plan_order(file.path(), offcut, order_file, quota.left?.path())
+
+        // A signal cancels the plan that's on its way, which puts its parts back in what's left.
+        until_stopped(() => plan_order(file.path(), offcut, order_file, quota.left?.path()))
       } catch BadTable(problem) {
         fail Failure { message: "{file.text()}: {problem.message}" }
       }

@@ -60,15 +60,16 @@ awk '/^Offcut.* in / { parts += $5; offcuts++; cents += int($NF * 100 + 0.5) }
 # They still agree if the run is stopped, which is nearly always in the middle of a save.
 order 1000000 1000000 1000000 1000000 1000000 1000000 1000000 1000000 > order.csv
 mkdir stopped
-for signal in TERM HUP TERM HUP TERM HUP; do
+yes 600x400 | head -n 20000 > stack
+for try in $(seq 40); do
   : > plans
-  yes 600x400 | "$PROGRAM" plan shop.table --wanted order.csv --left stopped/left.csv > plans 2> /dev/null &
+  "$PROGRAM" plan shop.table --wanted order.csv --left stopped/left.csv < stack > plans 2> /dev/null &
   run=$!
-  while [ ! -s plans ] && kill -0 "$run"; do sleep 0.05; done
-  kill -s "$signal" "$run"
-  sleep 0.2
-  kill "$run" 2> /dev/null || true  # Under nohup, the first is ignored.
-  if wait "$run"; then exit 1; fi
+  while [ ! -s plans ] && kill -0 "$run"; do sleep 0.02; done
+  kill "$run"
+  code=0
+  wait "$run" || code=$?
+  [ "$code" = 143 ] && ! grep -q Total plans || { echo "signal $try didn't stop the run"; exit 1; }
   left_after order.csv plans | cmp - stopped/left.csv
   [ "$(ls -A stopped)" = left.csv ]
 done
