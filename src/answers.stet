@@ -2,6 +2,7 @@
 import cores
 import io
 import ./order { Order }
+import ./planner { is_for }
 import ./report { Printer }
 import ./table_file { TableFile }
 import ./tiles { Memo }
@@ -167,6 +168,22 @@ pub fn Job.start(take order: Order, left_file: Path?) -> Job {
 }
 
 pub fn Job.print_plan(edit self, table: TableFile, offcut: Dimensions) {
+  // One plan is printed, it's for this offcut, and it's the one that comes off the order.
+  claim if succeeds {
+    any Printer.add(_, plan) returned _ {
+      is_for(plan, table.layout, offcut) and @order.follows(old @order, plan)
+    }
+  }
+
+  claim Printer.add.calls.size <= 1 and io.write_stdout.calls.size <= 1
+  claim if succeeds { io.write_stdout returned _ } else { @order == old @order }
+
+  // It isn't printed until the order that's left has been saved.
+  claim before io.write_stdout(_) { (old @left_file) is none or io.save returned _ }
+  claim before save_and_print(_, before, after, _) {
+    before == old @order and any Printer.add(_, plan) returned _ { after.follows(before, plan) }
+  }
+
   check_size(table, offcut)
   plan = wanted.plan_within(table, @order.left, offcut, edit @desk.memo)
   var after = @order
@@ -187,6 +204,16 @@ pub fn Job.print_plan(edit self, table: TableFile, offcut: Dimensions) {
 // the plan then isn't printed, they're put back. A save that fails may have happened, so that
 // counts too.
 fn save_and_print(path: Path, before: Order, after: Order, text: [u8]) {
+  claim before io.write_stdout(_) {
+    any io.save(file, saved, _) returned _ { file == path and saved == after.left_text().bytes }
+  }
+
+  claim if succeeds {
+    put_back never called
+  } else {
+    any put_back(file, restored) returned _ { file == path and restored == before }
+  }
+
   {
     io.save(path, after.left_text())
     io.write_stdout(text)

@@ -2,7 +2,7 @@
 import csv
 import unicode
 import ./parts { Part, as_read }
-import ./plan { Plan }
+import ./plan { Plan, count_made }
 import ./units
 
 pub type Count = Int where 0 <= it <= 1_000_000
@@ -16,6 +16,9 @@ pub type Order {
   pub readonly value: Int = 0,         // of all that's been made, in cents
 }
   claim @wanted.size == @parts.size and @left.size == @parts.size
+
+  // What's been made is the difference, which is never more than was asked for.
+  claim every index, count in @left { 0 <= count <= @wanted[index] }
 
 pub type BadOrder = no_rows | bad_row(line: Size, problem: Problem)
 
@@ -50,6 +53,13 @@ fn index_by_name(parts: [Part]) -> Map<Text, Size> {
 fn read_count(text: Str) -> Count? { Count.of(try text.parse_digits(10)) }
 
 pub fn read_order(parts: [Part], text: Str) -> Order {
+  claim if succeeds {
+    result.parts == parts
+      and result.left == result.wanted
+      and result.offcut_count == 0
+      and result.value == 0
+  }
+
   indexes = index_by_name(parts)
   var wanted = List.filled(parts.size, Count(0)), named = Set<Size>()
   var reader = csv.named_reader(text, ',')
@@ -69,8 +79,14 @@ pub fn read_order(parts: [Part], text: Str) -> Order {
 
 // Whether the plan makes no more of any part than its count.
 pub fn is_within(plan: Plan, counts: [Count]) -> Bool {
+  claim result == every part, count in counts { count_made(plan.pieces, part) <= count }
+
   var made = List.filled(counts.size, 0)
-  for piece in plan.pieces {
+  for done, piece in plan.pieces {
+    invariant made.size == counts.size and every part, count in counts {
+      made[part] == count_made(plan.pieces[..done], part) and made[part] <= count
+    }
+
     if piece.fate is :part(index) {
       if made[index] == counts[index] { return false }
       made[index] += 1
@@ -80,12 +96,29 @@ pub fn is_within(plan: Plan, counts: [Count]) -> Bool {
   true
 }
 
+// Whether this is the earlier order with just that plan's parts, value and offcut counted.
+pub spec fn Order.follows(self, earlier: Order, plan: Plan) -> Bool {
+  @parts == earlier.parts
+    and @wanted == earlier.wanted
+    and @named == earlier.named
+    and (every part, count in @left { count == earlier.left[part] - count_made(plan.pieces, part) })
+    and @value == earlier.value + plan.total()
+    and @offcut_count
+      == earlier.offcut_count
+        + if any piece in plan.pieces { piece.fate is :part(_) } { 1 } else { 0 }
+}
+
 // Takes the plan's parts off the counts. Nothing is printed without this, so its `require` checks
 // whatever chose the plan.
 pub fn Order.deduct(edit self, plan: Plan) {
   require is_within(plan, @left)
+  claim @follows(old self, plan)
 
-  for piece in plan.pieces {
+  for done, piece in plan.pieces {
+    invariant @left.size == (old @left).size and every part, count in @left {
+      count == (old @left)[part] - count_made(plan.pieces[..done], part)
+    }
+
     if piece.fate is :part(index) { @left[index] -= 1 }
   }
 

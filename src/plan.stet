@@ -115,6 +115,11 @@ pub spec fn price(parts: [Part], piece: Piece) -> Int {
   if piece.fate is :part(index) and index < parts.size { parts[index].value } else { 0 }
 }
 
+// How many of these pieces are kept as that part.
+pub spec fn count_made(pieces: [Piece], part: Int) -> Int {
+  pieces.count(piece => piece.fate is :part(index) and index == part)
+}
+
 // A step that the piece doesn't allow.
 pub data Misfit {}
 

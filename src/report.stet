@@ -7,7 +7,7 @@ part proofs/report
 import unicode
 import ./layout { Direction }
 import ./parts { Part, as_spoken }
-import ./plan { Piece, Plan, price }
+import ./plan { Piece, Plan, count_made, price }
 import ./units { Dimensions }
 import ./words { Word }
 

@@ -15,6 +15,13 @@ pub fn plan_within(table: TableFile, counts: [Count], offcut: Dimensions, edit m
   from table, counts
   claim if succeeds { is_for(result, table.layout, offcut) }
 
+  // If the usual plan keeps within the counts, that's the one.
+  claim if succeeds {
+    any TableFile.best_plan(_, size, _) returned usual {
+      size == offcut and (not is_within(usual, counts) or result == usual)
+    }
+  }
+
   usual = table.best_plan(offcut, edit memo)
   if is_within(usual, counts) { return usual }
   if bundles.are_few(counts) { return bundles.best_plan(table.layout, counts, offcut) }

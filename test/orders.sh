@@ -68,7 +68,7 @@ for try in $(seq 40); do
   while [ ! -s plans ] && kill -0 "$run"; do sleep 0.02; done
   kill "$run"
   code=0
-  wait "$run" || code=$?
+  wait "$run" 2> /dev/null || code=$?
   [ "$code" = 143 ] && ! grep -q Total plans || { echo "signal $try didn't stop the run"; exit 1; }
   left_after order.csv plans | cmp - stopped/left.csv
   [ "$(ls -A stopped)" = left.csv ]

@@ -1,10 +1,6 @@
 // Why the printer's own tally of the parts adds up to the plan's value.
 part of report
 
-spec fn count_made(pieces: [Piece], index: Int) -> Int {
-  pieces.count(piece => piece.fate is :part(made) and made == index)
-}
-
 spec fn are_kept(kept: [Size], pieces: [Piece], part_count: Size) -> Bool {
   every index in 0..part_count { kept.count_of(index + 1) == count_made(pieces, index) }
 }
