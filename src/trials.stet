@@ -247,6 +247,8 @@ const max_looks = 30_000_000
 // The trials in a piece that no other beats in value, length and width. They depend on nothing
 // else: not on the clock, and not on which offcut they're wanted for.
 pub fn Demand.trials(self, piece: Dimensions) -> List<Trial> {
+  claim every trial in result { trial.value <= @ceiling(piece) }
+
   seed = u64(piece.length * units.max_length + piece.width)
   var bench = Bench { rng: random.new(seed), left: @counts.map(count => Int(count)) }
   var base = Trial {}, trial = Trial {}
@@ -267,6 +269,10 @@ pub fn Demand.trials(self, piece: Dimensions) -> List<Trial> {
     }
   }
 
+  // The search passes over pieces by their ceilings, which would be wrong if a trial could beat
+  // one.
+  ceiling = @ceiling(piece)
+  if kept.any(each_trial => each_trial.value > ceiling) { panic("no trial beats the ceiling") }
   kept
 }
 
