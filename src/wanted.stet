@@ -64,7 +64,8 @@ fn best_usual_plan(
     Region { least, length, width } = region
     if length < least.length or width < least.width { continue }
     largest = Dimensions { length, width }
-    if demand.ceiling(largest) <= best_value { continue }
+    ceiling = demand.ceiling(largest)
+    if ceiling <= best_value { continue }
 
     plan = table.best_plan(largest, edit memo)
     value = plan.value()
@@ -74,7 +75,7 @@ fn best_usual_plan(
       continue
     }
 
-    corner = size_used(plan)
+    corner = size_worth_over(ceiling, table, plan, edit memo) else size_used(plan)
     regions.push(Region { ..region, length: corner.length - 1 })
     regions.push(Region {
       least: Dimensions { ..least, length: max(least.length, corner.length) },
@@ -84,6 +85,24 @@ fn best_usual_plan(
   }
 
   best
+}
+
+// If the plan is worth more than the ceiling, this looks for a smaller size that is too. No plan
+// from there up can keep within the counts. That saves looking at thousands of plans, each full of
+// some small part that isn't wanted.
+fn size_worth_over(ceiling: Int, table: TableFile, plan: Plan, edit memo: Memo) -> Dimensions? {
+  if plan.value() <= ceiling { return none }
+
+  // Value goes roughly by area, so a square root would leave no margin.
+  share = (F64(ceiling) / F64(plan.value())).pow(1.0 / 3.0)
+  Dimensions { length, width } = plan.offcut
+  guess = Dimensions {
+    length: (share * F64(length)).to_int_clamped(1, length),
+    width: (share * F64(width)).to_int_clamped(1, width),
+  }
+
+  smaller = table.best_plan(guess, edit memo)
+  if smaller.value() > ceiling { size_used(smaller) } else { none }
 }
 
 // How far the plan's parts reach.

@@ -85,3 +85,18 @@ test "a large order gets the usual plan's value where it can, and no less from a
     last = value
   }
 }
+
+// The program wrote this before it had tiles, from the example's list.
+const old_table: [u8] = embed "../test/old.table"
+
+test "an old table serves an order as a new one does" {
+  io.save("old", old_table)
+  old_file = table_file.open("old")
+  new_file = table_for(old_file.layout.shop)
+  counts: List<Count> = each([1, 0, 0, 0, 1, 3, 2, 1], [1, 4, 1, 2, 2, 10, 6, 1])
+  var old_memo = Memo(8), new_memo = Memo(8)
+  offcut = old_file.layout.shop.largest
+  plan = plan_within(old_file, counts, offcut, edit old_memo)
+  expect model.value_within(plan, counts) > 0
+  expect plan == plan_within(new_file, counts, offcut, edit new_memo)
+}

@@ -78,6 +78,13 @@ done
 if "$PROGRAM" plan shop.table 600x400 --wanted order.csv --left left.csv > /dev/full 2> /dev/null; then exit 1; fi
 cmp order.csv left.csv
 
+# A small and valuable part that isn't wanted fills all the usual plans, and mustn't slow the others.
+echo 'plug,2,2,0.01,any' >> parts.csv
+"$PROGRAM" build parts.csv --largest 2440x1220 --kerf 1 -o plug.table > /dev/null
+order 0 0 1000000 1000000 0 0 0 0 0 > order.csv
+timeout 10 "$PROGRAM" plan plug.table 2440x1220 --wanted order.csv > plans
+head -n 1 plans | grep -q 'value 294.00'
+
 # The largest offcut and the largest counts.
 printf 'name,length,width,value,grain\ntile,100,100,1.50,any\nslab,203,100,2.50,any\n' > parts.csv
 "$PROGRAM" build parts.csv --largest 100000x100000 --kerf 3 -o tile.table > /dev/null
