@@ -100,3 +100,23 @@ test "an old table serves an order as a new one does" {
   expect model.value_within(plan, counts) > 0
   expect plan == plan_within(new_file, counts, offcut, edit new_memo)
 }
+
+test "where the search alone falls short of a smaller offcut's usual plan, that's made up" {
+  set_time_limit(120s)
+  table = table_for(model.competitive_shop(1, 6, Dimensions { length: 120, width: 90 }))
+  var memo = Memo(8), shortfalls = 0
+  for length in 100..120 by 3 {
+    usual = table.best_plan(Dimensions { length, width: 87 }, edit memo)
+    var counts = plain_report.quantities_made(usual).map(quantity => Count(quantity))
+    counts[counts.find(0) else panic("no plan has all twelve")] = 2000
+    offcut = Dimensions { length: length + 1, width: 87 }
+    found = search.good_plan(table.layout, Demand(table.layout.shop, counts), offcut)
+    shortfalls += Int(
+      found.value() < usual.value() and usual_value(table, counts, offcut, edit memo) == 0
+    )
+    expect model.value_within(plan_within(table, counts, offcut, edit memo), counts)
+      >= usual.value()
+  }
+
+  expect shortfalls > 0
+}
