@@ -33,5 +33,5 @@
 - With an order, a plan that makes nothing says "no wanted part fits". A refused line takes nothing off the counts.
 - The total counts only the offcuts that gave a part, and has a row for each part whose count began above 0, in the list's order. It's printed even if lines were refused, there were none or nothing is wanted. It isn't if the run fails, as it does when the one offcut on the command line is beyond the table.
 - `--left` needs `--wanted`, and may be the same file, but not the table. It keeps the order's rows in their order, zeros too, with just the name, as the list spells it, and the count. It's saved before the first plan and with each one, and is never half written.
-- A plan whose counts can't be saved isn't printed. If it can't be printed, or Ctrl-C comes first, its parts are put back in `--left`.
+- A plan whose counts can't be saved isn't printed. If it can't be printed, or Ctrl-C comes first, its parts are put back in `--left`. With an order, a first Ctrl-C takes effect once the plan that's being worked out is ready.
 - A `--left` file is for one run at a time. Two runs at once don't see each other's plans.

@@ -36,6 +36,26 @@ Given no size, `plan` reads one offcut on each line, for a worker at the saw.
 - The list is a CSV file with the columns `name`, `length`, `width`, `value` and `grain`. The grain is `length` if it has to run along the part's length, or `any` if the part may be turned. Build the table again when the list or the blade changes.
 - The exit code is 2 for a wrong command line, 102 if memory runs out, and 1 for any other failure.
 
+### Making only what's wanted
+An order is a CSV file with the columns `name` and `count`. With `--wanted`, no plan makes more of a part than is still wanted, each plan's parts come off the counts before the next, and a total follows the last. Any table serves any order.
+
+    $ tmp/offcut plan tmp/shop.table 700x330 --wanted example/order.csv --left tmp/left.csv
+    Offcut 700 x 330: 6 parts in 9 cuts, value 22.10
+    ...
+    Total: 6 parts from 1 offcut, value 22.10
+
+    Wanted  Made  Left  Part
+         2     1     1  door panel
+         2     2     0  corner block
+         3     3     0  cleat
+
+`--left` keeps what's still wanted, plan by plan. To carry on later, give that file to both options.
+
+- The plan is the best one within the counts if the usual plan, without an order, keeps within them. It also is for a *small* order, where the counts that are still wanted, each plus one, multiply to 2,000 or less.
+- **Otherwise it may fall a little short of the best.** With the example list and counts of 2, 4, 1, 2, 2, 10, 6 and 1, forty offcuts of up to 1500 x 700 averaged 99.7% of their best, and the worst got 98%. A whole sheet with dozens of different parts may fall further short.
+- With the same counts, a larger offcut still never gets a less valuable plan.
+- With the example list, a plan takes up to a third of a second for those offcuts, and under a second for a whole sheet. An order for hundreds of different parts takes a second or two.
+
 ## How it works
 The best plan can only change at a sum of part sizes with a kerf between each two. One ranked bit vector marks those lengths and another those widths (src/axis.stet), so counting ones turns a measurement into a column or a row. The table holds just each cell's first cut, and no values (src/layout.stet). A plan follows those cuts, and reads only the parts of the file that they lead to.
 
@@ -50,6 +70,8 @@ For offcuts of up to 2440 x 1220 and a 3.2 mm kerf, on four cores (test/load.sh)
 | 60 parts, to 0.1 mm | 235 million | 0.08 s | 24 MB | 2.7 MB | 0.05 s |
 | 200 parts, to 1 mm | 63 million | 0.09 s | 38 MB | 4.1 MB | 0.04 s |
 
+With an order, `plan` first tries the usual plan (src/wanted.stet). If that makes too many, a small order is solved exactly, by finding the tightest ways to lay out each choice of parts (src/bundles.stet). A large one is filled by thousands of trials (src/trials.stet), in pieces of fixed sizes, so that a larger offcut only has more trials to choose from (src/search.stet). The table is then searched for a smaller offcut whose usual plan keeps within the counts and is worth more.
+
 ## What's proved
 The claims stand beside the code, and their lemmas are in src/proofs/. `stet doc FILE --code` prints a file without them.
 
@@ -59,20 +81,28 @@ The claims stand beside the code, and their lemmas are in src/proofs/. `stet doc
 - Every part has its listed size, and one with a required grain direction is never turned.
 - The value that's worked out for the heading is the sum of the listed values of the parts that the plan makes (src/report.stet).
 
-**For every list, kerf and largest offcut, the plan is the best one.** An offcut's *worth* is defined by trying every part and every cut, to a tenth of a millimetre (src/optimum.stet). These steps are each proved:
+**For every list, kerf and largest offcut, the plan without an order is the best one.** An offcut's *worth* is defined by trying every part and every cut, to a tenth of a millimetre (src/optimum.stet). These steps are each proved:
 1. The two bit vectors mark just the sums of part sizes, and map a measurement to the largest one that fits in it. Rounding an offcut down to those loses nothing (src/ranked_bits.stet, src/axis.stet, src/layout.stet).
 2. Both solvers give every cell a first step that some best plan starts with (src/solver.stet, src/corners.stet). For the corners that covers the rough test in bytes and the sweeping of old pieces, however the floating-point density is rounded.
 3. Packing keeps the codes and the runs. A lookup in the runs gives a best first step, whatever was looked up before it (src/packed.stet, src/tiles.stet).
 4. A plan that follows such steps makes parts that add up to the offcut's whole worth, and it's only refused if a row or a tile can't be read or fails its checksum. That holds for each kind of table, read piece by piece or all at once (src/planner.stet, src/table_file.stet).
 5. No other way of sawing that offcut, or any smaller one, gets more. So a larger offcut never gets a less valuable plan (`no_plan_beats_the_best`).
 
+**With an order,** all that's said of every plan still holds, and:
+- The plan that's handed to the printer is for the offcut that was asked for, and just its parts and value come off the order. An offcut is counted if it gave a part. One that's refused, or whose plan can't be printed, changes no count (src/order.stet, src/answers.stet).
+- With `--left`, a plan isn't printed until the counts after it have been saved. If either step fails, the program tries to put the earlier counts back.
+- If the usual plan keeps within the counts, that's the plan (src/wanted.stet).
+- Of a large order's trials, the best that fits is never worth less in a larger offcut (src/search.stet). That's only part of the rule about larger offcuts, and the rest is tested.
+
 Where the proofs stop:
 - **At the file.** Steps 3 and 4 suppose that the list, the bit vectors and each row or tile are read back as they were solved. Saving them, finding them again in the file and keeping them between lookups are only tested.
-- **At the text.** They start from the list and the offcut once those have been read and handed over, and end before the plan is turned into characters.
+- **At the text.** They start from the list and the offcut once those have been read and handed over, and end before the plan, the total or what's left is turned into characters.
 - **At a panic.** They're about calls that return. A number that didn't fit the corner solver's 8, 16 or 32 bits would stop the build, and couldn't give a wrong table. That none does is only tested, as is that a build or a plan comes to an end.
 
 ## What's checked at run time
 A damaged table is refused by checksums, on the header and on each row or tile. It's proved that a plan uses no row or tile that hasn't passed its check. That the checks notice damage is tested: a flipped bit in each byte, a short or long file, and sound rows or tiles in the wrong place or table. A file that was changed on purpose, checksums and all, may get a poor plan, which still fits its own list and kerf.
+
+That no plan makes more of a part than is still wanted is checked on every call, before the plan is printed, and it's proved that the check counts rightly. A trial is also checked against the ceiling by which the search passes over pieces. A failure of either check would stop the program.
 
 ## What's only tested
 - The whole way from a list's text, through the file, to the printed value. Generated shops are compared with a plain search of every cut.
@@ -81,3 +111,7 @@ A damaged table is refused by checksums, on the header and on each row or tile. 
 - That both solvers choose the very same step among equally good ones, also with 65,536 positions on a side and with offcuts worth nearly 20,000,000.00.
 - That a build fails if an offcut would be worth more than that. It's proved that the solver doesn't fail that way otherwise.
 - Reading the list, that lines are answered in order, and that a failed or stopped build keeps the old table.
+- That a small order gets the best plan. Generated orders are compared with a plain list of all that every cut can yield.
+- That with any order a larger offcut never gets a less valuable plan: that the chosen trial is sawn for its whole value, that no smaller offcut's usual plan is missed, and that values rise as offcuts grow.
+- How close a large order comes to the best, and how long it takes (test/orders.sh).
+- Reading an order, and that the printed total and the `--left` file agree with the printed plans, also after a signal, a full disk or a closed pipe. The file is never half written, but after `kill -9` or a power cut it may count one plan that wasn't printed (see NOTES.md).
