@@ -4,7 +4,7 @@ import ./parts { as_spoken }
 import ./plan { Plan }
 import ./units { length_text, money_text }
 
-pub fn text(plan: Plan, is_for_order: Bool = false) -> Text {
+pub fn text(plan: Plan, is_for_order: Bool = false, copies: Int? = none) -> Text {
   quantities = quantities_made(plan)
   part_count = quantities.sum()
   if part_count == 0 {
@@ -14,6 +14,12 @@ pub fn text(plan: Plan, is_for_order: Bool = false) -> Text {
 
   counts = "{part_count.with_noun("part", "parts")} in {plan.cuts.size.with_noun("cut", "cuts")}"
   var sections: List<Text> = ["Offcut {plan.offcut}: {counts}, value {money_text(plan.value())}\n"]
+  if copies is some(number) {
+    all_parts = (number * part_count).with_noun("part", "parts")
+    all_value = money_text(number * plan.value())
+    sections[0].add("Saw {number.with_commas()} like this: {all_parts}, value {all_value}\n")
+  }
+
   if not plan.cuts.is_empty() { sections.push(cuts_table(plan)) }
   sections.push(parts_table(plan, quantities))
   sections.join("\n")

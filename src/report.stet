@@ -8,7 +8,7 @@ import unicode
 import ./layout { Direction }
 import ./parts { Part, as_spoken }
 import ./plan { Piece, Plan, count_made, price }
-import ./units { Dimensions }
+import ./units { Copies, Dimensions }
 import ./words { Word }
 
 // Text that's kept in a printer's `spellings`, and takes up `width` columns on a terminal.
@@ -96,7 +96,8 @@ pub fn Printer.take_text(edit self) -> List<u8> { @text.take() }
 
 pub fn Printer.add_blank_line(edit self) { @text.push('\n') }
 
-pub fn Printer.add(edit self, plan: Plan) {
+// Given `copies`, it also says to saw that many, unless the plan makes nothing.
+pub fn Printer.add(edit self, plan: Plan, copies: Copies? = none) {
   require plan.parts.size == @quantities.size
 
   // The heading has the value of the parts that the plan makes.
@@ -106,6 +107,7 @@ pub fn Printer.add(edit self, plan: Plan) {
   @describe_pieces(plan)
   @add_heading(plan)
   if @made.is_empty() { return }
+  if copies is some(number) { @add_copies(plan, number) }
   if not plan.cuts.is_empty() { @add_cuts(plan) }
   @add_parts(plan)
 }
@@ -205,6 +207,24 @@ fn Printer.add_heading(edit self, plan: Plan) {
   at = put_text(edit out, at, ", value ")
   at = put_total(edit out, at, @made.sum(index => @quantities[index] * plan.parts[index].value))
   @text.truncate(line_end.put(edit out, at))
+}
+
+fn Printer.add_copies(edit self, plan: Plan, copies: Copies) {
+  part_count = @made.sum(index => @quantities[index])
+  cents = @made.sum(index => @quantities[index] * plan.parts[index].value)
+  add_saw_line(edit @text, copies, copies * part_count, copies * cents)
+}
+
+fn add_saw_line(edit text: List<u8>, copies: Copies, part_count: Size, cents: Size) {
+  var at = make_room(edit text, line_room)
+  edit out = text[..]
+  at = put_text(edit out, at, "Saw ")
+  at = put_text(edit out, at, copies.with_commas())
+  at = put_text(edit out, at, " like this: ")
+  at = put_count(edit out, at, part_count, "part")
+  at = put_text(edit out, at, ", value ")
+  at = words.put_money(edit out, at, cents)
+  text.truncate(line_end.put(edit out, at))
 }
 
 fn Printer.add_cuts(edit self, plan: Plan) {

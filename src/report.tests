@@ -22,11 +22,11 @@ fn plan_for(length: units.Side, width: units.Side) -> Plan {
 }
 
 // Every plan that's printed here is compared with the plain version too.
-fn text(plan: Plan, is_for_order: Bool = false) -> Text {
+fn text(plan: Plan, is_for_order: Bool = false, copies: Copies? = none) -> Text {
   var printer = Printer(plan.parts, is_for_order)
-  printer.add(plan)
+  printer.add(plan, copies)
   printed = printer.take_text().into_text() else panic("a plan is printed as UTF-8")
-  expect printed == plain_report.text(plan, is_for_order)
+  expect printed == plain_report.text(plan, is_for_order, copies)
   printed
 }
 
@@ -110,7 +110,21 @@ test "counts, lengths and values of every number of digits" {
   )
 
   part = Part { ..slat, size: Dimensions { length, width: length }, value: units.Value(value) }
-  _ = text(row_of([part], count))
+  _ = text(row_of([part], count), copies: each(none, 1, 999, 1000))
+}
+
+test "the line for several offcuts is under the heading, unless the plan makes nothing" {
+  var plan = plan_for(405, 100)
+  expect text(plan, copies: 12) == "Offcut 40.5 x 10: no part fits, value 0.00\n"
+
+  plan.keep(0, 1)
+  (copies, line) = each(
+    (1, "Saw 1 like this: 1 part, value 0.75"),
+    (12, "Saw 12 like this: 12 parts, value 9.00"),
+    (1000, "Saw 1,000 like this: 1,000 parts, value 750.00"),
+  )
+
+  expect text(plan, copies: copies) == text(plan).replace("\n\n", "\n{line}\n\n")
 }
 
 test "one plan leaves nothing behind for the next" {

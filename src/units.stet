@@ -17,6 +17,9 @@ pub data Dimensions { length: Side, width: Side }
 pub const max_value = 2_000_000_000
 pub type Value = u32 where it <= max_value
 
+// How many offcuts there are of one size, or are sawn by one plan.
+pub type Copies = Int where 1 <= it <= 1000
+
 pub fn read_length(text: Str) -> Length? { Length.of((try Millimetres.read(text)).units) }
 
 pub fn read_side(text: Str) -> Side? { Side.of(try read_length(text)) }
