@@ -171,7 +171,7 @@ pub fn Job.print_plan(edit self, table: TableFile, offcut: Dimensions) {
   // One plan is printed, it's for this offcut, and it's the one that comes off the order.
   claim if succeeds {
     any Printer.add(_, plan) returned _ {
-      is_for(plan, table.layout, offcut) and @order.follows(old @order, plan)
+      is_for(plan, table.layout, offcut) and @order.follows(old @order, plan, 1)
     }
   }
 
@@ -181,13 +181,13 @@ pub fn Job.print_plan(edit self, table: TableFile, offcut: Dimensions) {
   // It isn't printed until the order that's left has been saved.
   claim before io.write_stdout(_) { (old @left_file) is none or io.save returned _ }
   claim before save_and_print(_, before, after, _) {
-    before == old @order and any Printer.add(_, plan) returned _ { after.follows(before, plan) }
+    before == old @order and any Printer.add(_, plan) returned _ { after.follows(before, plan, 1) }
   }
 
   check_size(table, offcut)
   plan = wanted.plan_within(table, @order.left, offcut, edit @desk.memo)
   var after = @order
-  after.deduct(plan)
+  after.deduct(plan, 1)
   @desk.printer.add(plan)
   @desk.printer.add_blank_line()
   text = @desk.printer.take_text()

@@ -3,7 +3,7 @@ import csv
 import unicode
 import ./parts { Part, as_read }
 import ./plan { Plan, count_made }
-import ./units
+import ./units { Copies }
 
 pub type Count = Int where 0 <= it <= 1_000_000
 
@@ -77,53 +77,66 @@ pub fn read_order(parts: [Part], text: Str) -> Order {
   Order { parts, wanted, left: wanted, named: named.keys() }
 }
 
-// Whether the plan makes no more of any part than its count.
-pub fn is_within(plan: Plan, counts: [Count]) -> Bool {
-  claim result == every part, count in counts { count_made(plan.pieces, part) <= count }
+// Whether that many copies of the plan make no more of any part than its count.
+pub fn is_within(plan: Plan, counts: [Count], copies: Copies = 1) -> Bool {
+  claim result == every part, count in counts { copies * count_made(plan.pieces, part) <= count }
 
   var made = List.filled(counts.size, 0)
   for done, piece in plan.pieces {
     invariant made.size == counts.size and every part, count in counts {
-      made[part] == count_made(plan.pieces[..done], part) and made[part] <= count
+      made[part] == copies * count_made(plan.pieces[..done], part) and made[part] <= count
     }
 
     if piece.fate is :part(index) {
-      if made[index] == counts[index] { return false }
-      made[index] += 1
+      made[index] += copies
+      if made[index] > counts[index] { return false }
     }
   }
 
   true
 }
 
-// Whether this is the earlier order with just that plan's parts, value and offcut counted.
-pub spec fn Order.follows(self, earlier: Order, plan: Plan) -> Bool {
+// How many of `most` offcuts can be sawn by a plan that keeps within the counts once.
+pub fn Order.copies_allowed(self, plan: Plan, most: Copies) -> Copies {
+  var low = 1, high = Int(most)
+  while low < high {
+    middle = (low + high + 1) / 2
+    if is_within(plan, @left, middle) { low = middle } else { high = middle - 1 }
+  }
+
+  low
+}
+
+// Whether this is the earlier order with just those copies' parts, value and offcuts counted.
+pub spec fn Order.follows(self, earlier: Order, plan: Plan, copies: Int) -> Bool {
   @parts == earlier.parts
     and @wanted == earlier.wanted
     and @named == earlier.named
-    and (every part, count in @left { count == earlier.left[part] - count_made(plan.pieces, part) })
-    and @value == earlier.value + plan.total()
+    and (every part, count in @left {
+      count == earlier.left[part] - copies * count_made(plan.pieces, part)
+    })
+    and @value == earlier.value + copies * plan.total()
     and @offcut_count
       == earlier.offcut_count
-        + if any piece in plan.pieces { piece.fate is :part(_) } { 1 } else { 0 }
+        + if any piece in plan.pieces { piece.fate is :part(_) } { copies } else { 0 }
 }
 
-// Takes the plan's parts off the counts. Nothing is printed without this, so its `require` checks
+// Takes each copy's parts off the counts. Nothing is printed without this, so its `require` checks
 // whatever chose the plan.
-pub fn Order.deduct(edit self, plan: Plan) {
-  require is_within(plan, @left)
-  claim @follows(old self, plan)
+pub fn Order.deduct(edit self, plan: Plan, copies: Copies) {
+  require is_within(plan, @left, copies)
+  claim @follows(old self, plan, copies)
 
   for done, piece in plan.pieces {
     invariant @left.size == (old @left).size and every part, count in @left {
-      count == (old @left)[part] - count_made(plan.pieces[..done], part)
+      count == (old @left)[part] - copies * count_made(plan.pieces[..done], part)
     }
 
-    if piece.fate is :part(index) { @left[index] -= 1 }
+    if piece.fate is :part(index) { @left[index] -= copies }
   }
 
-  @offcut_count += Int(plan.pieces.any(piece => piece.fate is :part(_)))
-  @value += plan.value()
+  @offcut_count += copies * Int(plan.pieces.any(piece => piece.fate is :part(_)))
+  @value += copies * plan.value()
 }
 
 pub fn Order.total_text(self) -> Text {

@@ -45,3 +45,33 @@ test "what's left has the order's rows, and reads back the same" {
   expect order.left_text() == "name,count\nblock,0\n\"=1\"\" dowel\",2\nk\u{f6}k,3\n"
   expect read_order(list, order.left_text()) == order
 }
+
+// Makes two of the first part and one of the last.
+fn three_parts() -> Plan {
+  var plan = Plan(stock, 0, Dimensions { length: 30, width: 10 })
+  _ = plan.saw(0, :crosscut, 10)
+  _ = plan.saw(2, :crosscut, 10)
+  for (piece, part) in [(1, 0), (3, 3), (4, 0)] { plan.keep(piece, part) }
+  plan
+}
+
+test "a plan is sawn until the offcuts or one of its parts run out" (most: Copies) {
+  (rails, blocks) = (each(2, 3, 23, 24, 1999, 1_000_000), each(1, 12, 1000))
+  var order = read_order(stock, "name,count\ntop rail,{rails}\nblock,{blocks}\n")
+  copies = order.copies_allowed(three_parts(), most)
+  expect copies == min(most, min(rails / 2, blocks))
+
+  order.deduct(three_parts(), copies)
+  expect order.left == [rails - 2 * copies, 0, 0, blocks - copies]
+  expect order.offcut_count == copies and order.value == 450 * copies
+}
+
+test "a plan that makes nothing does for all the offcuts, and counts none" {
+  before = read_order(stock, "name,count\nblock,0\n")
+  plan = Plan(stock, 0, Dimensions { length: 30, width: 10 })
+  expect before.copies_allowed(plan, 12) == 12
+
+  var after = copy before
+  after.deduct(plan, 12)
+  expect after == before
+}
