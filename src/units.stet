@@ -51,6 +51,21 @@ pub Dimensions is FromText {
   }
 }
 
+// Offcuts that are all one size, as in 603x100:12.
+pub data Lot { size: Dimensions, count: Copies }
+
+pub fn read_lot(text: Str) -> Lot? {
+  (size, number) = text.cut(':')
+  count = if number is some(digits) { try digits.trim().parse_digits(10) } else { 1 }
+  Lot { size: try Dimensions.read(size), count: try Copies.of(count) }
+}
+
+// The right form for what `read_lot` has refused.
+pub fn lot_misfit(text: Str) -> Str {
+  if not text.has(':') { return Dimensions.misfit }
+  "must be LENGTHxWIDTH:NUMBER, with each side from 0.1 to 100000 mm and a whole number from 1 to 1000, as in 600x412.5:12"
+}
+
 // The saw's width, as it's given on the command line.
 pub data Kerf { length: Length }
 

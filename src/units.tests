@@ -20,3 +20,21 @@ test "dimensions are a length and then a width" {
 test "dimensions read back as they print" (dimensions: Dimensions) {
   expect Dimensions.read("{dimensions}") == dimensions
 }
+
+test "a size may be followed by how many there are" {
+  size = Dimensions { length: 6030, width: 1000 }
+  expect read_lot(each("603x100", "603x100:1")) == Lot { size, count: 1 }
+  expect read_lot(each("603x100:12", " 603 X 100 : 12 ", "603x100:00012"))
+    == Lot { size, count: 12 }
+  expect read_lot("603x100:1000") == Lot { size, count: 1000 }
+}
+
+test "the number is just digits, from 1 to 1000" {
+  number = each("", " ", "0", "1001", "-1", "+2", "2.5", "2.0", "1e2", "1,000", "1_0", "1 2", "2:3")
+  expect read_lot("603x100:{number}") is none
+  expect read_lot(each(":2", "603:2", "603:2x100", "603x100:18446744073709551618")) is none
+}
+
+test "text with no colon is read as a size alone is" (text: Text) {
+  if not text.has(':') { expect read_lot(text)?.size == Dimensions.read(text) }
+}
