@@ -6,7 +6,7 @@ import ./planner { is_for }
 import ./report { Printer }
 import ./table_file { TableFile }
 import ./tiles { Memo }
-import ./units { Dimensions }
+import ./units { Copies, Dimensions, Lot }
 import ./wanted
 
 // An offcut that can't be planned, with the message for the user.
@@ -22,28 +22,34 @@ fn check_size(table: TableFile, offcut: Dimensions) {
   }
 }
 
-fn add_plan(table: TableFile, edit desk: Desk, offcut: Dimensions) {
-  check_size(table, offcut)
-  desk.printer.add(table.best_plan(offcut, edit desk.memo))
+// The number for a plan's "Saw" line. Among several offcuts it's given even if it's 1, or the
+// worker would saw them all that way.
+fn number_to_show(lot: Lot, copies: Copies) -> Copies? {
+  if lot.count > 1 { copies } else { none }
 }
 
-pub fn print_plan(table: TableFile, offcut: Dimensions) {
+fn add_plan(table: TableFile, edit desk: Desk, lot: Lot) {
+  check_size(table, lot.size)
+  desk.printer.add(table.best_plan(lot.size, edit desk.memo), number_to_show(lot, lot.count))
+}
+
+pub fn print_plan(table: TableFile, lot: Lot) {
   var desk = Desk { printer: Printer(table.layout.shop.parts) }
-  add_plan(table, edit desk, offcut)
+  add_plan(table, edit desk, lot)
   io.write_stdout(desk.printer.take_text())
 }
 
 // Returns none for a blank line.
-fn read_offcut(line: [u8]) -> Dimensions? {
+fn read_offcuts(line: [u8]) -> Lot? {
   if line.trim().is_empty() { return none }
   typed = line.utf8_lossy()
-  offcut = Dimensions.read(typed) else fail Mistake { message: "\"{typed}\" {Dimensions.misfit}" }
-  offcut
+  lot = units.read_lot(typed) else fail Mistake { message: "\"{typed}\" {units.lot_misfit(typed)}" }
+  lot
 }
 
 fn answer(table: TableFile, edit desk: Desk, line: [u8]) {
-  offcut = read_offcut(line) else return
-  add_plan(table, edit desk, offcut)
+  lot = read_offcuts(line) else return
+  add_plan(table, edit desk, lot)
   desk.printer.add_blank_line()
 }
 
@@ -167,11 +173,19 @@ pub fn Job.start(take order: Order, left_file: Path?) -> Job {
   Job { desk: Desk { printer: Printer(order.parts, is_for_order: true) }, order, left_file }
 }
 
-pub fn Job.print_plan(edit self, table: TableFile, offcut: Dimensions) {
+// One plan does for the whole lot, unless that would make more than is wanted. Then it's for as
+// many as the counts allow, and the rest are planned afresh.
+pub fn Job.print_plans(edit self, table: TableFile, lot: Lot) {
+  var rest = Int(lot.count)
+  while rest > 0 { rest -= @print_plan(table, lot, rest) }
+}
+
+// Returns how many of the `rest` of the lot this plan is for.
+fn Job.print_plan(edit self, table: TableFile, lot: Lot, rest: Copies) -> Copies {
   // One plan is printed, it's for this offcut, and it's the one that comes off the order.
   claim if succeeds {
-    any Printer.add(_, plan) returned _ {
-      is_for(plan, table.layout, offcut) and @order.follows(old @order, plan, 1)
+    any Printer.add(_, plan, shown) returned _ {
+      is_for(plan, table.layout, lot.size) and @order.follows(old @order, plan, shown else 1)
     }
   }
 
@@ -181,14 +195,16 @@ pub fn Job.print_plan(edit self, table: TableFile, offcut: Dimensions) {
   // It isn't printed until the order that's left has been saved.
   claim before io.write_stdout(_) { (old @left_file) is none or io.save returned _ }
   claim before save_and_print(_, before, after, _) {
-    before == old @order and any Printer.add(_, plan) returned _ { after.follows(before, plan, 1) }
+    before == old @order
+      and any Printer.add(_, plan, shown) returned _ { after.follows(before, plan, shown else 1) }
   }
 
-  check_size(table, offcut)
-  plan = wanted.plan_within(table, @order.left, offcut, edit @desk.memo)
+  check_size(table, lot.size)
+  plan = wanted.plan_within(table, @order.left, lot.size, edit @desk.memo)
+  copies = @order.copies_allowed(plan, rest)
   var after = @order
-  after.deduct(plan, 1)
-  @desk.printer.add(plan)
+  after.deduct(plan, copies)
+  @desk.printer.add(plan, number_to_show(lot, copies))
   @desk.printer.add_blank_line()
   text = @desk.printer.take_text()
   if @left_file is some(path) {
@@ -198,6 +214,7 @@ pub fn Job.print_plan(edit self, table: TableFile, offcut: Dimensions) {
   }
 
   @order = after
+  copies
 }
 
 // The counts are saved first, so that even after a power cut no printed plan is still wanted. If
@@ -237,7 +254,7 @@ pub fn Job.print_each_line(edit self, table: TableFile) -> Size {
   while input.next_batch() is some(batch) {
     for line in batch.lines() {
       {
-        if read_offcut(line) is some(offcut) { @print_plan(table, offcut) }
+        if read_offcuts(line) is some(lot) { @print_plans(table, lot) }
       } catch Mistake(mistake) {
         report_mistake(mistake, edit mistake_count)
       }

@@ -1,20 +1,22 @@
 import cli
 import io
 import sockets
+import system
 import ./answers { Job, Mistake }
 import ./layout { Layout, Shop }
 import ./order
 import ./parts
 import ./strip { TooValuable }
 import ./table_file { BadTable }
-import ./units { Dimensions, Kerf }
+import ./units { Dimensions, Kerf, Lot }
 
 // Works out the most valuable way to saw an offcut into stock parts. Sizes are in millimetres, as
-// LENGTHxWIDTH, and the length runs along the grain.
+// LENGTHxWIDTH, and the length runs along the grain. For several offcuts of one size, add a colon
+// and their number, from 1 to 1000, as in 603x100:12.
 type Command =
   | build(parts: cli.File, Build)  // solve every offcut for a list of parts, and save the table
-  // print an offcut's cuts, or read offcuts by lines
-  | plan(table: cli.File, offcut: Dimensions?, Quota)
+  // print the cuts for LENGTHxWIDTH[:NUMBER], as in 603x100:12, or read offcuts by lines
+  | plan(table: cli.File, offcut: Text?, Quota)
 
 data Build {
   largest: Dimensions,  // the largest offcut to cover, such as 2440x1220
@@ -67,10 +69,10 @@ fn build(parts_file: cli.File, options: Build) {
   }
 }
 
-fn plan(path: Path, offcut: Dimensions?) -> u8 {
+fn plan(path: Path, offcuts: Lot?) -> u8 {
   var table = table_file.open(path)
-  if offcut is some(size) {
-    answers.print_plan(table, size) catch Mistake { message } { fail Failure { message } }
+  if offcuts is some(lot) {
+    answers.print_plan(table, lot) catch Mistake { message } { fail Failure { message } }
     return 0
   }
 
@@ -79,7 +81,7 @@ fn plan(path: Path, offcut: Dimensions?) -> u8 {
   if answers.print_each_line(table) == 0 { 0 } else { 1 }
 }
 
-fn plan_order(path: Path, offcut: Dimensions?, order_file: cli.File, left_file: Path?) -> u8 {
+fn plan_order(path: Path, offcuts: Lot?, order_file: cli.File, left_file: Path?) -> u8 {
   if left_file is some(left) and io.is_same_file(left, path) {
     fail Failure { message: "what's left of the order would replace the table" }
   }
@@ -92,8 +94,8 @@ fn plan_order(path: Path, offcut: Dimensions?, order_file: cli.File, left_file: 
   }
 
   var job = Job.start(wanted, left_file), mistake_count = 0
-  if offcut is some(size) {
-    job.print_plan(table, size) catch Mistake { message } { fail Failure { message } }
+  if offcuts is some(lot) {
+    job.print_plans(table, lot) catch Mistake { message } { fail Failure { message } }
   } else {
     ask_for_offcuts()
     mistake_count = job.print_each_line(table)
@@ -109,6 +111,10 @@ fn ask_for_offcuts() {
       "Enter each offcut as LENGTHxWIDTH, with the grain along the length. Ctrl-D ends."
     )
   }
+}
+
+fn refuse_offcut(typed: Str) -> u8 {
+  cli.report(cli.invalid("offcut", "OFFCUT {system.unquoted_line(units.lot_misfit(typed))}"))
 }
 
 fn warn(message: Str) { io.print_error("offcut: {message}") }
@@ -127,11 +133,16 @@ fn run(command: Command) -> u8 {
       0
     }
     :plan(file, offcut, quota) => {
+      var offcuts: Lot? = none
+      if offcut is some(typed) {
+        offcuts = units.read_lot(typed) else return refuse_offcut(typed)
+      }
+
       {
-        order_file = quota.wanted else return plan(file.path(), offcut)
+        order_file = quota.wanted else return plan(file.path(), offcuts)
 
         // A signal cancels the plan that's on its way, which puts its parts back in what's left.
-        until_stopped(() => plan_order(file.path(), offcut, order_file, quota.left?.path()))
+        until_stopped(() => plan_order(file.path(), offcuts, order_file, quota.left?.path()))
       } catch BadTable(problem) {
         fail Failure { message: "{file.text()}: {problem.message}" }
       }
