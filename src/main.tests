@@ -667,3 +667,80 @@ test "a plan is for only as many as the order allows, and the rest get their own
     expect read_file("left.csv") == "name,count\nrail,0\n"
   })
 }
+
+type FewWanted = Int where 0 <= it <= 60
+type FewCopies = Int where 2 <= it <= 15
+
+const shop_names: List<Text> = ["rail", "block", "panel", "stile"]
+
+fn order_text(counts: [Int]) -> Text {
+  "name,count\n" + List.filled_by(counts.size, i => "{shop_names[i]},{counts[i]}\n").join("")
+}
+
+// Reads the plans as the worker would, without knowing how the offcuts were shared among them.
+test "a worker who saws as many as each plan says gets just what's counted" (
+  counts: [FewWanted; 4],
+  number: FewCopies,
+  pick: u8,
+) with scenarios {
+  set_time_limit(120s)
+  with_shop(() => {
+    size = ["603x100", "506x260", "1000x400", "50x50"][pick % 4]
+    var left = counts.map(count => Int(count)), sawn = 0, all_parts = 0, all_cents = 0
+    write_file("o.csv", order_text(left))
+    printed = run_command("plan shop.table {size}:{number} --wanted o.csv --left left.csv").stdout
+    (plans, some(total)) = printed.cut_text("Total: ") else panic("there's a total")
+    for plan in plans.split_text("Offcut ").list()[1..] {
+      // It's the plan that one offcut would get at this point.
+      write_file("o.csv", order_text(left))
+      alone = run_command("plan shop.table {size} --wanted o.csv").stdout
+      (_, some(made)) = plan.cut_text("Value\n") else {
+        expect alone.starts_with("Offcut {plan}") and sawn < number
+        continue
+      }
+
+      saw_line = plan.lines()[1]
+      expect alone.starts_with("Offcut {plan.replace("{saw_line}\n", "")}")
+      copies = saw_line.words().get(1)?.to_int() else panic("it says how many")
+      var part_count = 0, cents = 0, could_repeat = true
+      for row in made.trim().lines() {
+        [digits, name, _] = row.words().list() else panic("not a part")
+        quantity = digits.to_int() else panic("not a count")
+        index = shop_names.find(name) else panic("not on the list")
+        left[index] -= copies * quantity
+        could_repeat = could_repeat and left[index] >= quantity
+        part_count += copies * quantity
+        cents += copies * quantity * [500, 100, 600, 300][index]
+      }
+
+      expect saw_line
+        == "Saw {copies} like this: {part_count.with_noun("part")}, value {dollars(cents)}"
+      (sawn, all_parts, all_cents) = (sawn + copies, all_parts + part_count, all_cents + cents)
+      expect left.all(count => count >= 0) and (sawn == number or not could_repeat)
+    }
+
+    expect sawn <= number and plans.count("no wanted part fits") == Int(sawn < number)
+    expect total.lines()[0]
+      == "{all_parts.with_noun("part")} from {sawn.with_noun("offcut")}, value {dollars(all_cents)}"
+    expect read_file("left.csv") == order_text(left)
+  })
+}
+
+test "a plan for several that can't be printed takes none of them off" with scenarios {
+  with_shop(() => {
+    write_file("o.csv", "name,count\nrail,40\n")
+    session = scenarios.start_command("plan shop.table --wanted o.csv --left o.csv")
+    session.type_text("603x100:5\n")
+    expect scenarios.becomes_true(1s, () => session.stdout().contains("Saw 5"))
+    session.close_output()
+    session.type_text("603x100:{each(12, 20)}\n")
+    expect session.wait_for_exit(1s) == 1 and read_file("o.csv") == "name,count\nrail,30\n"
+  })
+}
+
+test "whatever fails, a plan's offcuts come off the order all at once" with scenarios {
+  with_shop(() => {
+    write_file("o.csv", "name,count\nrail,40\n")
+    check_all_or_nothing("plan shop.table 603x100:12 --wanted o.csv --left o.csv")
+  })
+}

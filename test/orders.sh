@@ -26,7 +26,9 @@ order() {
 left_after() {
   awk 'NR == FNR { if (FNR > 1) { split($0, cell, ","); name[++n] = cell[1]; left[cell[1]] = cell[2] }; next }
     /^$/ { is_made = 0 }
-    is_made { part = $0; sub(/^ *[0-9]+  /, "", part); sub(/ +[0-9.]+$/, "", part); left[part] -= $1 }
+    /^Offcut/ { copies = 1 }
+    /^Saw/ { copies = $2; sub(",", "", copies) }
+    is_made { part = $0; sub(/^ *[0-9]+  /, "", part); sub(/ +[0-9.]+$/, "", part); left[part] -= copies * $1 }
     /^ *Make/ { is_made = 1 }
     END { print "name,count"; for (i = 1; i <= n; i++) { print name[i] "," left[name[i]]; if (left[name[i]] < 0) exit 1 } }' "$1" "$2"
 }
@@ -56,6 +58,13 @@ tail -n +2 left.csv | cut -d , -f 2 | cmp - totals
 awk '/^Offcut.* in / { parts += $5; offcuts++; cents += int($NF * 100 + 0.5) }
   /^Total/ { gsub(",", ""); agrees = $2 == parts && $5 == offcuts && int($NF * 100 + 0.5) == cents }
   END { exit !agrees }' plans
+
+# So they do when there are several of each size, and the counts run out among them.
+awk '{ print $0 ":" 1 + NR * NR % 40 }' stack > lots
+order 400 800 200 600 400 2000 1000 1000000 > order.csv
+"$PROGRAM" plan shop.table --wanted order.csv --left left.csv < lots > plans
+left_after order.csv plans | cmp - left.csv
+[ "$(grep -c ',0$' left.csv)" = 7 ] && [ "$(grep -c ^Offcut plans)" -gt 500 ] || exit 1
 
 # They still agree if the run is stopped, which is nearly always in the middle of a save.
 order 1000000 1000000 1000000 1000000 1000000 1000000 1000000 1000000 > order.csv
@@ -97,3 +106,10 @@ expect_total() {
 expect_total '1999 0' '1,999 parts from 1 offcut, value 2998.50'
 expect_total '500003 7' '500,010 parts from 1 offcut, value 750022.00'
 expect_total '0 1000000' '470,450 parts from 1 offcut, value 1176125.00'
+
+# And the most of them.
+"$PROGRAM" plan tile.table 100000x100000:1000 > plans
+[ "$(sed -n 2p plans)" = 'Saw 1,000 like this: 940,900,000 parts, value 1411350000.00' ]
+order 1000000 1000000 > order.csv
+"$PROGRAM" plan tile.table 100000x100000:1000 --wanted order.csv > plans
+grep -qx 'Total: 2,000,000 parts from 4 offcuts, value 4000000.00' plans
