@@ -2,6 +2,7 @@
 import cores
 import io
 import ./order { Order }
+import ./plan { count_made }
 import ./planner { is_for }
 import ./report { Printer }
 import ./table_file { TableFile }
@@ -29,6 +30,10 @@ fn number_to_show(lot: Lot, copies: Copies) -> Copies? {
 }
 
 fn add_plan(table: TableFile, edit desk: Desk, lot: Lot) {
+  claim before Printer.add(_, _, shown) {
+    shown == if lot.count == 1 { none } else { lot.count }
+  }
+
   check_size(table, lot.size)
   desk.printer.add(table.best_plan(lot.size, edit desk.memo), number_to_show(lot, lot.count))
 }
@@ -182,6 +187,8 @@ pub fn Job.print_plans(edit self, table: TableFile, lot: Lot) {
 
 // Returns how many of the `rest` of the lot this plan is for.
 fn Job.print_plan(edit self, table: TableFile, lot: Lot, rest: Copies) -> Copies {
+  require rest <= lot.count
+
   // One plan is printed, it's for this offcut, and it's the one that comes off the order.
   claim if succeeds {
     any Printer.add(_, plan, shown) returned _ {
@@ -189,6 +196,18 @@ fn Job.print_plan(edit self, table: TableFile, lot: Lot, rest: Copies) -> Copies
     }
   }
 
+  // It's for no more offcuts than there are, and for all of them unless the counts would run out.
+  claim if succeeds {
+    result <= rest
+      and any Printer.add(_, plan, shown) returned _ {
+        (shown else 1) == result
+          and (shown is none) == (lot.count == 1)
+          and (result == rest
+            or any part, count in @order.left { count < count_made(plan.pieces, part) })
+      }
+  }
+
+  claim if succeeds { io.save.calls.size <= 1 }
   claim Printer.add.calls.size <= 1 and io.write_stdout.calls.size <= 1
   claim if succeeds { io.write_stdout returned _ } else { @order == old @order }
 

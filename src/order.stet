@@ -98,8 +98,17 @@ pub fn is_within(plan: Plan, counts: [Count], copies: Copies = 1) -> Bool {
 
 // How many of `most` offcuts can be sawn by a plan that keeps within the counts once.
 pub fn Order.copies_allowed(self, plan: Plan, most: Copies) -> Copies {
+  claim result <= most and (result == 1 or is_within(plan, @left, result))
+
+  // It only stops short if one more would make too many of some part.
+  claim result == most
+    or any part, count in @left { (result + 1) * count_made(plan.pieces, part) > count }
+
   var low = 1, high = Int(most)
   while low < high {
+    invariant 1 <= low <= high <= most and (low == 1 or is_within(plan, @left, low))
+    invariant high == most or not is_within(plan, @left, high + 1)
+
     middle = (low + high + 1) / 2
     if is_within(plan, @left, middle) { low = middle } else { high = middle - 1 }
   }

@@ -185,6 +185,9 @@ pub fn Plan.keep(edit self, index: Size, part: Size) {
   @pieces[index].fate = :part(part)
 }
 
+// How many parts it makes.
+pub spec fn Plan.part_count(self) -> Int { @pieces.count(piece => piece.fate is :part(_)) }
+
 // The listed values of the parts that it makes, added up.
 pub spec fn Plan.total(self) -> Int { @pieces.sum(piece => price(@parts, piece)) }
 

@@ -104,8 +104,16 @@ pub fn Printer.add(edit self, plan: Plan, copies: Copies? = none) {
   claim before put_total(_, _, cents) { cents == plan.total() }
   claim put_total called
 
+  // The "Saw" line has the plan's parts and value, times the number on that line.
+  claim before add_saw_line(_, number, part_count, cents) {
+    copies == number and part_count == number * plan.part_count() and cents == number * plan.total()
+  }
+
+  claim add_saw_line.calls.size == if copies is not none and plan.part_count() > 0 { 1 } else { 0 }
+
   @describe_pieces(plan)
   @add_heading(plan)
+  proof tally_has_part_count(plan, @quantities, @made)
   if @made.is_empty() { return }
   if copies is some(number) { @add_copies(plan, number) }
   if not plan.cuts.is_empty() { @add_cuts(plan) }
@@ -210,6 +218,15 @@ fn Printer.add_heading(edit self, plan: Plan) {
 }
 
 fn Printer.add_copies(edit self, plan: Plan, copies: Copies) {
+  proved require is_tally(plan, @quantities, @made)
+  claim before add_saw_line(_, number, all_parts, all_cents) {
+    number == copies
+      and all_parts == copies * plan.part_count()
+      and all_cents == copies * plan.total()
+  }
+
+  proof tally_has_total(plan, @quantities, @made)
+  proof tally_has_part_count(plan, @quantities, @made)
   part_count = @made.sum(index => @quantities[index])
   cents = @made.sum(index => @quantities[index] * plan.parts[index].value)
   add_saw_line(edit @text, copies, copies * part_count, copies * cents)

@@ -65,3 +65,34 @@ proof fn parts_add_up(parts: [Part], pieces: [Piece], made: [Size]) {
         + if last.fate is :part(kept) and kept == index { price(parts, last) } else { 0 }
   }
 }
+
+proof fn tally_has_part_count(plan: Plan, quantities: [Size], made: [Size]) {
+  require is_tally(plan, quantities, made)
+  claim made.sum(index => quantities[index]) == plan.part_count()
+  claim made.is_empty() == (plan.part_count() == 0)
+
+  counts_add_up(plan.pieces, made)
+}
+
+proof fn counts_add_up(pieces: [Piece], made: [Size]) {
+  require every j in 0..made.size {
+    every i in 0..j { made[i] != made[j] }
+  }
+
+  require every piece in pieces {
+    if piece.fate is :part(index) { made.has(index) }
+  }
+
+  claim made.sum(index => count_made(pieces, index))
+    == pieces.count(piece => piece.fate is :part(_))
+  decreases pieces.size
+
+  if pieces.size == 0 { return }
+
+  (earlier, last) = (pieces[..pieces.size - 1], pieces[pieces.size - 1])
+  counts_add_up(earlier, made)
+  prove every index in made {
+    count_made(pieces, index)
+      == count_made(earlier, index) + if last.fate is :part(kept) and kept == index { 1 } else { 0 }
+  }
+}
