@@ -106,6 +106,7 @@ pub fn Order.copies_allowed(self, plan: Plan, most: Copies) -> Copies {
 
   var low = 1, high = Int(most)
   while low < high {
+    // `low` copies fit, and no more than `high` are allowed.
     invariant 1 <= low <= high <= most and (low == 1 or is_within(plan, @left, low))
     invariant high == most or not is_within(plan, @left, high + 1)
 

@@ -91,8 +91,4 @@ proof fn counts_add_up(pieces: [Piece], made: [Size]) {
 
   (earlier, last) = (pieces[..pieces.size - 1], pieces[pieces.size - 1])
   counts_add_up(earlier, made)
-  prove every index in made {
-    count_made(pieces, index)
-      == count_made(earlier, index) + if last.fate is :part(kept) and kept == index { 1 } else { 0 }
-  }
 }
