@@ -36,6 +36,16 @@ Given no size, `plan` reads one offcut on each line, for a worker at the saw.
 - The list is a CSV file with the columns `name`, `length`, `width`, `value` and `grain`. The grain is `length` if it has to run along the part's length, or `any` if the part may be turned. Build the table again when the list or the blade changes.
 - The exit code is 2 for a wrong command line, 102 if memory runs out, and 1 for any other failure.
 
+### Several offcuts of one size
+Follow the size with a colon and their number, from 1 to 1000, on the command line or on a line. The plan is printed once, and is for one offcut, but for the line under its heading.
+
+    $ tmp/offcut plan tmp/shop.table 700x330:12
+    Offcut 700 x 330: 8 parts in 12 cuts, value 22.35
+    Saw 12 like this: 96 parts, value 268.20
+    ...
+
+With an order, the parts from all twelve come off the counts. **If that would be more than is wanted, the "Saw" line has a smaller number,** and the rest of the twelve get further plans from what's left. Any that can give nothing more get one line, "no wanted part fits".
+
 ### Making only what's wanted
 An order is a CSV file with the columns `name` and `count`. With `--wanted`, no plan makes more of a part than is still wanted, each plan's parts come off the counts before the next, and a total follows the last. Any table serves any order.
 
@@ -80,6 +90,7 @@ The claims stand beside the code, and their lemmas are in src/proofs/. `stet doc
 - Every cut runs from edge to edge of a piece, and the saw's width comes out of the far side. No cut is left out, and they can be made in their order.
 - Every part has its listed size, and one with a required grain direction is never turned.
 - The value that's worked out for the heading is the sum of the listed values of the parts that the plan makes (src/report.stet).
+- The parts and the value that are worked out for a "Saw" line are the plan's, times the number on that line. A plan that makes nothing has no such line, and nor has a size with no number (src/report.stet, src/answers.stet).
 
 **For every list, kerf and largest offcut, the plan without an order is the best one.** An offcut's *worth* is defined by trying every part and every cut, to a tenth of a millimetre (src/optimum.stet). These steps are each proved:
 1. The two bit vectors mark just the sums of part sizes, and map a measurement to the largest one that fits in it. Rounding an offcut down to those loses nothing (src/ranked_bits.stet, src/axis.stet, src/layout.stet).
@@ -89,8 +100,9 @@ The claims stand beside the code, and their lemmas are in src/proofs/. `stet doc
 5. No other way of sawing that offcut, or any smaller one, gets more. So a larger offcut never gets a less valuable plan (`no_plan_beats_the_best`).
 
 **With an order,** all that's said of every plan still holds, and:
-- The plan that's handed to the printer is for the offcut that was asked for, and just its parts and value come off the order. An offcut is counted if it gave a part. One that's refused, or whose plan can't be printed, changes no count (src/order.stet, src/answers.stet).
-- With `--left`, a plan isn't printed until the counts after it have been saved. If either step fails, the program tries to put the earlier counts back.
+- The plan that's handed to the printer is for the offcut that was asked for, and just its parts and value come off the order, as many times as its "Saw" line says. An offcut is counted if it gave a part. One that's refused, or whose plan can't be printed, changes no count (src/order.stet, src/answers.stet).
+- A plan is for all of the offcuts that it's asked to cover, unless one more would make too many of some part, and it's never for more. Going on to the rest of them is only tested.
+- With `--left`, a plan isn't printed until the counts after it have been saved, which takes one save. If either step fails, the program tries to put the earlier counts back.
 - If the usual plan keeps within the counts, that's the plan (src/wanted.stet).
 - Of a large order's trials, the best that fits is never worth less in a larger offcut (src/search.stet). That's only part of the rule about larger offcuts, and the rest is tested.
 
@@ -102,7 +114,7 @@ Where the proofs stop:
 ## What's checked at run time
 A damaged table is refused by checksums, on the header and on each row or tile. It's proved that a plan uses no row or tile that hasn't passed its check. That the checks notice damage is tested: a flipped bit in each byte, a short or long file, and sound rows or tiles in the wrong place or table. A file that was changed on purpose, checksums and all, may get a poor plan, which still fits its own list and kerf.
 
-That no plan makes more of a part than is still wanted is checked on every call, before the plan is printed, and it's proved that the check counts rightly. A trial is also checked against the ceiling by which the search passes over pieces. A failure of either check would stop the program.
+That no plan, with all of its offcuts, makes more of a part than is still wanted is checked on every call, before the plan is printed, and it's proved that the check counts rightly. A trial is also checked against the ceiling by which the search passes over pieces. A failure of either check would stop the program.
 
 ## What's only tested
 - The whole way from a list's text, through the file, to the printed value. Generated shops are compared with a plain search of every cut.
@@ -110,7 +122,8 @@ That no plan makes more of a part than is still wanted is checked on every call,
 - That a plan never gives a part's name to another part, to a piece that's still to be sawn, or to waste.
 - That both solvers choose the very same step among equally good ones, also with 65,536 positions on a side and with offcuts worth nearly 20,000,000.00.
 - That a build fails if an offcut would be worth more than that. It's proved that the solver doesn't fail that way otherwise.
-- Reading the list, that lines are answered in order, and that a failed or stopped build keeps the old table.
+- That several offcuts share out an order rightly: each plan is the one that a single offcut would get, none is left out, and a worker who saws as many as the lines say gets what's counted.
+- Reading the list and an offcut's number, that lines are answered in order, and that a failed or stopped build keeps the old table.
 - That a small order gets the best plan. Generated orders are compared with a plain list of all that every cut can yield.
 - That with any order a larger offcut never gets a less valuable plan: that the chosen trial is sawn for its whole value, that no smaller offcut's usual plan is missed, and that values rise as offcuts grow.
 - How close a large order comes to the best, and how long it takes (test/orders.sh).

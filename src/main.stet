@@ -15,7 +15,7 @@ import ./units { Dimensions, Kerf, Lot }
 // and their number, from 1 to 1000, as in 603x100:12.
 type Command =
   | build(parts: cli.File, Build)  // solve every offcut for a list of parts, and save the table
-  // print the cuts for LENGTHxWIDTH[:NUMBER], as in 603x100:12, or read offcuts by lines
+  // print the cuts for an offcut, or several as 603x100:12, or read them by lines
   | plan(table: cli.File, offcut: Text?, Quota)
 
 data Build {
