@@ -83,33 +83,37 @@ For offcuts of up to 2440 x 1220 and a 3.2 mm kerf, on four cores (test/load.sh)
 With an order, `plan` first tries the usual plan (src/wanted.stet). If that makes too many, a small order is solved exactly, by finding the tightest ways to lay out each choice of parts (src/bundles.stet). A large one is filled by thousands of trials (src/trials.stet), in pieces of fixed sizes, so that a larger offcut only has more trials to choose from (src/search.stet). The table is then searched for a smaller offcut whose usual plan keeps within the counts and is worth more.
 
 ## What's proved
-The claims stand beside the code, and their lemmas are in src/proofs/. `stet doc FILE --code` prints a file without them.
+The proofs are about working a plan out. Reading your files, saving the table and printing the answer are only tested, as "Where the proofs stop" says below. The claims stand beside the code, and their lemmas are in src/proofs/. `stet doc FILE --code` prints a file without them.
 
-**For every plan, whatever is in the table** (src/plan.stet):
+**For every plan, with or without an order, whatever is in the table** (src/plan.stet):
 - Every piece lies inside the offcut that was asked for, with at least the saw's width between any two that the worker ends up with.
 - Every cut runs from edge to edge of a piece, and the saw's width comes out of the far side. No cut is left out, and they can be made in their order.
 - Every part has its listed size, and one with a required grain direction is never turned.
 - The value that's worked out for the heading is the sum of the listed values of the parts that the plan makes (src/report.stet).
 - The parts and the value that are worked out for a "Saw" line are the plan's, times the number on that line. A plan that makes nothing has no such line, and nor has a size with no number (src/report.stet, src/answers.stet).
 
-**For every list, kerf and largest offcut, the plan without an order is the best one.** An offcut's *worth* is defined by trying every part and every cut, to a tenth of a millimetre (src/optimum.stet). These steps are each proved:
+**Without an order, the plan is the best one, so a larger offcut never gets a less valuable plan.** That's proved for every list, kerf and largest offcut, provided that the table is read back as it was solved. An offcut's *worth* is the most that any cuts from edge to edge can get from it, to a tenth of a millimetre (src/optimum.stet). These steps are each proved:
 1. The two bit vectors mark just the sums of part sizes, and map a measurement to the largest one that fits in it. Rounding an offcut down to those loses nothing (src/ranked_bits.stet, src/axis.stet, src/layout.stet).
-2. Both solvers give every cell a first step that some best plan starts with (src/solver.stet, src/corners.stet). For the corners that covers the rough test in bytes and the sweeping of old pieces, however the floating-point density is rounded.
+2. Both solvers give every cell a first step that some best plan starts with. That includes the shortcuts that make the corner solver fast (src/solver.stet, src/corners.stet).
 3. Packing keeps the codes and the runs. A lookup in the runs gives a best first step, whatever was looked up before it (src/packed.stet, src/tiles.stet).
 4. A plan that follows such steps makes parts that add up to the offcut's whole worth, and it's only refused if a row or a tile can't be read or fails its checksum. That holds for each kind of table, read piece by piece or all at once (src/planner.stet, src/table_file.stet).
-5. No other way of sawing that offcut, or any smaller one, gets more. So a larger offcut never gets a less valuable plan (`no_plan_beats_the_best`).
+5. No other way of sawing that offcut, or any smaller one, gets more (`no_plan_beats_the_best`).
 
-**With an order,** all that's said of every plan still holds, and:
-- The plan that's handed to the printer is for the offcut that was asked for, and just its parts and value come off the order, as many times as its "Saw" line says. An offcut is counted if it gave a part. One that's refused, or whose plan can't be printed, changes no count (src/order.stet, src/answers.stet).
-- A plan is for all of the offcuts that it's asked to cover, unless one more would make too many of some part, and it's never for more. Going on to the rest of them is only tested.
-- With `--left`, a plan isn't printed until the counts after it have been saved, which takes one save. If either step fails, the program tries to put the earlier counts back.
-- If the usual plan keeps within the counts, that's the plan (src/wanted.stet).
-- Of a large order's trials, the best that fits is never worth less in a larger offcut (src/search.stet). That's only part of the rule about larger offcuts, and the rest is tested.
+**With an order** (src/order.stet, src/answers.stet):
+- A plan is for the offcut that was asked for. Just its parts and value come off the order, as many times as its "Saw" line says, or once if it has none. An offcut is counted if it gave a part.
+- An offcut that's beyond the table, or whose plan can't be printed, changes none of the counts that the run works from.
+- One plan does for all the offcuts of a size, unless one more would make too many of some part. It's never for more offcuts than there are. Planning the rest of them is only tested.
+- With `--left`, a plan isn't printed until the counts after it have been saved, which takes one save. That the file gets its earlier counts back if saving or printing fails is only tested.
+- If the plan without an order keeps within the counts, that's the plan (src/wanted.stet). **Otherwise, how good the plan is isn't proved.** That a small order gets the best one is only tested.
+- With the same counts, a larger offcut never gets a less valuable plan. Just one part of that is proved: a large order's search never finds less in a larger offcut (src/search.stet). The rest is only tested.
+
+Never making more than is wanted is checked at run time, as the next section says.
 
 Where the proofs stop:
-- **At the file.** Steps 3 and 4 suppose that the list, the bit vectors and each row or tile are read back as they were solved. Saving them, finding them again in the file and keeping them between lookups are only tested.
-- **At the text.** They start from the list and the offcut once those have been read and handed over, and end before the plan, the total or what's left is turned into characters.
-- **At a panic.** They're about calls that return. A number that didn't fit the corner solver's 8, 16 or 32 bits would stop the build, and couldn't give a wrong table. That none does is only tested, as is that a build or a plan comes to an end.
+- **At the file.** Saving the table, finding its list, bit vectors, rows and tiles again in the file, and keeping them between lookups are only tested.
+- **At the text.** Reading the list, the order and the offcut, and handing them to the code that plans, are only tested. So is turning the plan, the total and what's left into characters.
+- **At a crash.** It isn't proved that the program never crashes. A number that didn't fit the corner solver's 8, 16 or 32 bits would stop the build, and couldn't give a wrong table. That none does is only tested.
+- **At the time it takes.** It isn't proved that a build or a plan is quick, or even that it ends. Some orders take minutes for one plan (see REVIEWS.md).
 
 ## What's checked at run time
 A damaged table is refused by checksums, on the header and on each row or tile. It's proved that a plan uses no row or tile that hasn't passed its check. That the checks notice damage is tested: a flipped bit in each byte, a short or long file, and sound rows or tiles in the wrong place or table. A file that was changed on purpose, checksums and all, may get a poor plan, which still fits its own list and kerf.
