@@ -1,0 +1,54 @@
+#!/bin/sh
+# Plans some jobs of a few panels and many small parts with the built program, $PROGRAM. Each job's
+# file is both its list and its order.
+set -eu
+export LC_ALL=C
+
+# A plan should take under five seconds on four cores, but here other scripts share them.
+seconds=${PLAN_SECONDS:-15}
+header='name,length,width,value,grain,count'
+
+# Takes the job, the kerf, the offcut and the value.
+expect_value() {
+  "$PROGRAM" build "$1" --largest 2440x1220 --kerf "$2" -o job.table > /dev/null
+  timeout -s KILL "$seconds" "$PROGRAM" plan job.table "$3" --wanted "$1" > plan ||
+    { echo "$1 with a kerf of $2 had no plan in $seconds s"; exit 1; }
+  head -n 1 plan | grep -q "value $4$" || { echo "$1 should give $4: $(head -n 1 plan)"; exit 1; }
+}
+
+cat > doors.csv <<END
+$header
+door,990,650,86.33,length,4
+top,930,690,48.33,any,4
+side,1050,640,55.38,length,12
+back,1140,650,72.99,length,12
+cleat,85,19,0.19,any,100
+batten,75,17,0.15,any,100
+block,52,36,0.13,any,100
+END
+expect_value doors.csv 3.2 2440x1220 229.99
+
+cat > sides.csv <<END
+$header
+side,840,620,55.91,any,40
+top,710,670,65.56,any,4
+back,1170,680,63.39,any,24
+cleat,72,26,0.23,any,100
+batten,75,28,0.16,any,100
+pad,20,18,0.05,any,20
+END
+expect_value sides.csv 3.2 2440x1220 236.68
+
+# A sheet holds only one of these tops.
+cat > tops.csv <<END
+$header
+desk top,1250,620,80.00,length,1
+table top,1300,650,85.00,length,1
+bench top,1400,620,88.00,length,1
+END
+awk 'BEGIN { for (i = 1; i <= 20; i++) {
+  l = 60 + i * 37 % 140; w = 30 + i * 17 % 60
+  printf "part %d,%d,%d,%.2f,any,2\n", i, l, w, l * w / 10000
+} }' >> tops.csv
+expect_value tops.csv 3 2440x1220 119.82
+expect_value tops.csv 3.2 2440x1220 119.82
