@@ -40,6 +40,18 @@ for counts in '0 0 0 0 0 43 44 0' '0 0 0 0 0 19 99 0' '10 10 10 10 10 10 10 10' 
   left_after order.csv plans > /dev/null
 done
 
+# A hundred large orders, each with an offcut, get as much in all as the first search for them did.
+awk 'function between(low, high) { seed = seed * 48271 % 2147483647; return low + seed % (high - low + 1) }
+  BEGIN { seed = 1; for (i = 0; i < 100; i++) {
+    l = between(400, 2440); printf "%dx%d", l, between(200, 1220)
+    for (part = 0; part < 8; part++) printf " %d", between(2, i % 2 ? 6 : 30)
+    print ""
+  } }' | while read -r offcut counts; do
+  order "$counts" > order.csv
+  "$PROGRAM" plan shop.table "$offcut" --wanted order.csv
+done > plans
+awk '/^Offcut/ { cents += int($NF * 100 + 0.5) } END { exit cents < 1042695 }' plans
+
 # As an offcut grows by small steps, its value never falls.
 order 6 4 3 2 2 30 12 2 > order.csv
 awk 'BEGIN { for (i = 0; i < 120; i++) printf "%.1fx%.1f\n", 500 + i * 7.3, 300 + i * 3.1 }' |
