@@ -16,7 +16,7 @@ import tasks
 import ./axis { Axis }
 import ./corners { PackedTile }
 import ./grid { Grid, Sheet, bands_cover }
-import ./layout { Layout, Shop }
+import ./layout { Entry, Layout, Shop }
 import ./packed
 import ./plan { Misfit, Plan }
 import ./planner { Cell, Planner, is_best, is_for }
@@ -410,4 +410,31 @@ inline fn Tiled.search(
   }
 
   found
+}
+
+// What's been read of one table, for looking up more cells than a plan does.
+pub type Records { rows: List<List<u8>>, tiles: SeenTiles = Map(), memo: Memo = Memo(13) }
+
+pub fn Records.new(table: TableFile) -> Records {
+  Records { rows: List.filled(table.layout.row_count(), []) }
+}
+
+// The cell's first step. No row or tile is read twice.
+pub inline fn TableFile.entry(self, cell: Cell, edit records: Records) -> Entry {
+  claim never uses files except [TableFile.read_record]
+
+  code = match (@tiled, @loaded) {
+    (some(tiled), some(loaded)) => tiled.code_in_memory(@layout, loaded, edit records.memo, cell)
+    (some(tiled), none) => @code_in_file(tiled, edit records.tiles, edit records.memo, cell)
+    (none, _) => {
+      edit record = records.rows[cell.row]
+      if record.is_empty() {
+        record = @read_record(cell.row, cell.row * row_size(@layout), row_size(@layout))
+      }
+
+      packed.get(record, @layout.code_width(), cell.column)
+    }
+  }
+
+  @layout.entry(code) else fail BadTable.damaged
 }

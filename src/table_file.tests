@@ -47,6 +47,33 @@ fn lengths_to_try(table: TableFile) -> List<units.Side> {
   if table.tiled is none { [panel.length] } else { [1, 7, 13, 19, 25, 31, 37, panel.length] }
 }
 
+test "a cell's entry is the same in each kind of table" (small: SmallShop, is_loaded: Bool) {
+  layout = Layout(small.shop())
+  entries = Kind.all.map(kind => {
+    build_as(kind, layout)
+    var table = open("t")
+    if is_loaded { table.load() }
+    var records = Records(table)
+    List.filled_by(layout.column_count() * layout.row_count(), number => {
+      cell = Cell { column: number / layout.row_count(), row: number % layout.row_count() }
+      table.entry(cell, edit records)
+    })
+  })
+
+  expect entries[0] == entries[1]
+}
+
+test "an entry in a damaged row or tile is refused" (kind: Kind) {
+  var contents = saved_table(kind)
+  contents[contents.size - 5] ^= 1
+  io.save("t", contents)
+  var table = open("t")
+  table.load()
+  var records = Records(table)
+  last = Cell { column: table.layout.column_count() - 1, row: table.layout.row_count() - 1 }
+  expect table.entry(last, edit records) fails BadTable.damaged
+}
+
 test "a saved table gives the best plans" (small: SmallShop, kind: Kind, is_loaded: Bool) {
   shop = small.shop()
   build_as(kind, Layout(shop))

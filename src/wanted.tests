@@ -2,6 +2,7 @@ import io
 import system { FakeDisk }
 import ./layout { Layout, Shop }
 import ./model { SmallShop, TinyOrder }
+import ./parts { Part }
 import ./plain_report
 
 with Fs, Disk, FileInfo, FileControl = FakeDisk.new()
@@ -42,10 +43,17 @@ fn expect_no_usual_plan_is_missed(shop: Shop, counts: [Count], stride: Size) {
     if number % stride != 0 { continue }
 
     var patterns = Patterns(shop.kerf)
-    found = best_usual_plan(table, demand, offcut, 0, edit memo)
+    found = census.best_plan(table, demand, offcut, 0, edit memo)
     whole = if found is some(plan) { patterns.add_plan(plan) } else { none }
     expect model.value_within(patterns.plan(whole, table.layout, offcut), counts)
       == best[offcut.width]
+
+    // A value to beat lets it pass over most sizes, but not that one.
+    expect census.best_plan(table, demand, offcut, best[offcut.width], edit memo) is none
+    if found is not none {
+      expect census.best_plan(table, demand, offcut, best[offcut.width] - 1, edit memo)?.value()
+        == best[offcut.width]
+    }
   }
 }
 
@@ -66,6 +74,17 @@ test "nor in a table of corners" {
   shop = model.competitive_shop(1, 40, Dimensions { length: 330, width: 290 })
   expect_no_usual_plan_is_missed(shop, List.filled(12, Count(each(2, 9))), 4001)
   expect io.read("t").starts_with("OFFCUTS2")
+}
+
+test "nor one with a very long chain of cuts" {
+  set_time_limit(120s)
+  pin = Part { name: "pin", size: Dimensions { length: 1, width: 1 }, value: 1, grain: :any }
+  offcut = Dimensions { length: 50_000, width: 1 }
+  table = table_for(Shop { parts: [pin], kerf: 0, largest: offcut })
+  var memo = Memo(8)
+  counts = [Count(49_000)]
+  found = census.best_plan(table, Demand(table.layout.shop, counts), offcut, 48_990, edit memo)
+  expect found?.value() == 49_000
 }
 
 test "a large order gets the usual plan's value where it can, and no less from a larger offcut" {
