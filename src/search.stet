@@ -4,6 +4,7 @@
 // only ever made in pieces of fixed sizes, and an offcut gets the best trial that fits in it, from
 // all those pieces up to the next size above its own. A larger offcut has all of the same trials to
 // choose from, and more.
+import parallel
 import ./axis { Axis }
 import ./layout { Layout }
 import ./patterns { Patterns }
@@ -46,6 +47,45 @@ fn keep_best(edit best: Trial, trials: [Trial], offcut: Dimensions) {
   }
 }
 
+// The pieces that an offcut may take a trial from, with the largest last.
+fn pieces_for(lengths: [Side], widths: [Side], offcut: Dimensions) -> List<Dimensions> {
+  claim every piece: Dimensions {
+    result.has(piece)
+      == (marks_to(lengths, offcut.length).has(piece.length)
+        and marks_to(widths, offcut.width).has(piece.width))
+  }
+
+  tried_widths = marks_to(widths, offcut.width)
+  marks_to(lengths, offcut.length)
+    .flat_map(length => tried_widths.map(width => Dimensions { length, width }))
+    .sorted_by(piece => piece.length * piece.width)
+}
+
+// This many pieces are tried side by side. It doesn't depend on the cores, so nor does the plan.
+const batch_size = 8
+
+// Takes pieces off the end, until it has a batch of those that might beat this value.
+fn next_batch(
+  demand: Demand,
+  pieces: [Dimensions],
+  edit end: Size,
+  value: Int,
+) -> List<Dimensions> {
+  require 0 < end <= pieces.size
+  claim end < old end and every piece in result { pieces.has(piece) }
+  claim every index in end..old end {
+    result.has(pieces[index]) or demand.ceiling(pieces[index]) <= value
+  }
+
+  var batch = List<Dimensions>()
+  while end > 0 and batch.size < batch_size {
+    end -= 1
+    if demand.ceiling(pieces[end]) > value { batch.push(pieces[end]) }
+  }
+
+  batch
+}
+
 fn best_trial(demand: Demand, lengths: [Side], widths: [Side], offcut: Dimensions) -> Trial {
   // It's the best of all the trials that fit, from every piece, whether that was tried or not.
   claim result.value >= 0 and are_at_most(demand.singles(), offcut, result.value)
@@ -68,31 +108,16 @@ fn best_trial(demand: Demand, lengths: [Side], widths: [Side], offcut: Dimension
   keep_best(edit best, demand.singles(), offcut)
 
   // The largest pieces come first, and then most of the others can't do better.
-  (tried_lengths, tried_widths) = (marks_to(lengths, offcut.length), marks_to(widths, offcut.width))
-  for i, length in reverse tried_lengths {
-    invariant every a in i..tried_lengths.size {
-      every width in tried_widths {
-        are_at_most(
-          demand.trials(Dimensions { length: tried_lengths[a], width }),
-          offcut,
-          best.value,
-        )
-      }
+  pieces = pieces_for(lengths, widths, offcut)
+  var end: Size = pieces.size
+  while end > 0 {
+    invariant end <= pieces.size and every index in end..pieces.size {
+      are_at_most(demand.trials(pieces[index]), offcut, best.value)
     }
 
-    spec earlier = best.value
-    for j, width in reverse tried_widths {
-      invariant best.value >= earlier
-      invariant every b in j..tried_widths.size {
-        are_at_most(
-          demand.trials(Dimensions { length, width: tried_widths[b] }),
-          offcut,
-          best.value,
-        )
-      }
-
-      piece = Dimensions { length, width }
-      if demand.ceiling(piece) > best.value { keep_best(edit best, demand.trials(piece), offcut) }
+    batch = next_batch(demand, pieces, edit end, best.value)
+    for found in parallel.map(batch, piece => demand.trials(piece)) {
+      keep_best(edit best, found, offcut)
     }
   }
 
