@@ -19,6 +19,7 @@ pub type Demand {
   kerf: Length,
   wanted: List<Size>,  // the parts, from the most valuable for its area to the least
   shapes: List<Shape>,
+  least: Dimensions,  // no shape is shorter, or narrower
 }
 
 fn area(size: Dimensions, kerf: Length) -> Size { (size.length + kerf) * (size.width + kerf) }
@@ -35,8 +36,15 @@ pub fn Demand.new(shop: Shop, counts: [Count]) -> Demand {
     shop.orientations(parts[part]).map(size => Shape { part, size, value: parts[part].value })
   })
 
-  Demand { parts: shop.parts, counts, kerf, wanted, shapes }
+  least = Dimensions {
+    length: shapes.map(shape => shape.size.length).min() else 1,
+    width: shapes.map(shape => shape.size.width).min() else 1,
+  }
+
+  Demand { parts: shop.parts, counts, kerf, wanted, shapes, least }
 }
+
+fn indexes(shapes: [Shape]) -> List<Size> { List.filled_by(shapes.size, index => index) }
 
 // How many pieces of this size fit in the other, if they all lie the same way.
 fn grid_count(size: Dimensions, piece: Dimensions, kerf: Length) -> Size {
@@ -107,7 +115,18 @@ fn Trial.is_no_worse_than(self, other: Trial) -> Bool {
 type Space { x: Int, y: Int, length: Int, width: Int, earlier: Size?, source: (Size, Size)? }
 
 // What's kept from one trial to the next, so that a trial needn't allocate.
-type Bench { rng: Rng, left: List<Int>, spaces: List<Space> = [], choices: List<Size> = [] }
+type Bench {
+  rng: Rng,
+  left: List<Int>,
+  shapes: List<Size>,  // those that a random block may have
+  spaces: List<Space> = [],
+  choices: List<Size> = [],
+  work: Int = 0,  // so far, where looking at one shape counts as 1
+}
+
+inline fn Demand.is_too_small(self, space: Space) -> Bool {
+  space.length < @least.length + @kerf or space.width < @least.width + @kerf
+}
 
 inline fn Demand.can_go_in(self, shape: Shape, space: Space, left: [Int]) -> Bool {
   (shape.size.length + @kerf <= space.length) & (shape.size.width + @kerf <= space.width)
@@ -127,11 +146,13 @@ inline fn Demand.promise(self, shape: Size, space: Space) -> Int {
 
 // A choosy block has the most promising of several shapes that are drawn from those that fit.
 fn Demand.random_block(self, space: Space, edit bench: Bench, is_choosy: Bool) -> Block? {
+  if @is_too_small(space) { return none }
   bench.choices.clear()
-  for index, shape in @shapes {
-    if @can_go_in(shape, space, bench.left) { bench.choices.push(index) }
+  for index in bench.shapes {
+    if @can_go_in(@shapes[index], space, bench.left) { bench.choices.push(index) }
   }
 
+  bench.work += bench.shapes.size + 3 * bench.choices.size
   if bench.choices.is_empty() { return none }
   var shape = 0, most_promise = -1
   for _ in 0..if is_choosy { 2 + bench.choices.size / 2 } else { 1 } {
@@ -179,21 +200,29 @@ fn Demand.vary(self, base: Trial, piece: Dimensions, edit bench: Bench, edit tri
   changed = bench.rng.below(max(base.blocks.size, 1))
   (trial.value, trial.length, trial.width) = (0, 0, 0)
   trial.blocks.clear()
-  bench.spaces.push(Space {
-    x: 0,
-    y: 0,
-    length: piece.length + @kerf,
-    width: piece.width + @kerf,
-    earlier: if base.blocks.is_empty() { none } else { 0 },
-    source: none,
-  })
-
+  bench.spaces.push(@whole_space(piece, base))
   while bench.spaces.pop() is some(space) {
     if @block_for(space, base, changed, edit bench) is some(block) {
       @place(block, space, edit bench, edit trial)
     }
   }
 
+  @put_back(trial, edit bench)
+}
+
+fn Demand.whole_space(self, piece: Dimensions, base: Trial) -> Space {
+  Space {
+    x: 0,
+    y: 0,
+    length: piece.length + @kerf,
+    width: piece.width + @kerf,
+    earlier: if base.blocks.is_empty() { none } else { 0 },
+    source: none,
+  }
+}
+
+// Makes the trial's parts wanted again, for the next one.
+fn Demand.put_back(self, trial: Trial, edit bench: Bench) {
   for block in trial.blocks {
     bench.left[@shapes[block.shape].part] += block.columns * block.rows
   }
@@ -206,6 +235,7 @@ inline fn Demand.place(self, block: Block, space: Space, edit bench: Bench, edit
   rows = min(min(block.rows, space.width / (size.width + @kerf)), bench.left[part] / columns)
   (length, width) = (columns * (size.length + @kerf), rows * (size.width + @kerf))
   bench.left[part] -= columns * rows
+  bench.work += 20
   trial.value += columns * rows * value
   trial.length = max(trial.length, space.x + length - @kerf)
   trial.width = max(trial.width, space.y + width - @kerf)
@@ -239,41 +269,74 @@ inline fn Demand.place(self, block: Block, space: Space, edit bench: Bench, edit
   }
 }
 
-// More shapes need more trials, but each trial then takes longer, since each block looks at them
-// all.
-const trials_per_shape = 500
-const max_looks = 30_000_000
+// Trials that no other beats in value, length and width, with the most valuable first.
+type Kept { trials: List<Trial> = [Trial {}] }
+
+fn Kept.best(self) -> read Trial { @trials[0] }
+
+fn Kept.offer(edit self, trial: Trial) {
+  if @trials.any(other => other.is_no_worse_than(trial)) { return }
+  @trials.retain(other => not trial.is_no_worse_than(other))
+  @trials.insert(@trials.count(other => other.value > trial.value), trial)
+}
+
+// More shapes need more trials, but each then takes longer, so there's a limit on the work too.
+const trials_per_shape = 1000
+
+// About two milliseconds. Where the ceilings are loose, the search tries over a thousand pieces.
+const short_work = 1_000_000
+
+// This is only for a piece that comes close to its ceiling, since the search tries few of those.
+const long_work = 12_000_000
+
+// Varies the best trial again and again, until it's worth `goal` or the `work` is spent.
+fn Demand.improve(
+  self,
+  edit kept: Kept,
+  piece: Dimensions,
+  goal: Int,
+  work: Int,
+  edit bench: Bench,
+) {
+  var base = copy kept.best(), trial = Trial {}
+  (count, start) = (trials_per_shape * bench.shapes.size, bench.work)
+  for done in 0..count {
+    permille_left = 1000 - max(1000 * done / count, 1000 * (bench.work - start) / work)
+    if permille_left <= 0 or base.value >= goal { return }
+    @vary(base, piece, edit bench, edit trial)
+    kept.offer(trial)
+
+    // To get out of a dead end, a loss of 2% is allowed at first, or less among many blocks, and
+    // none by the end.
+    first_loss = base.value / max(50, 8 * base.blocks.size)
+    if base.value - trial.value <= first_loss * permille_left / 1000 { swap(edit base, edit trial) }
+  }
+}
+
+// A bench at which only the parts with these shapes are wanted.
+fn Demand.bench(self, take shapes: List<Size>, piece: Dimensions) -> Bench {
+  var left = List.filled(@counts.size, 0)
+  for shape in shapes { left[@shapes[shape].part] = @counts[@shapes[shape].part] }
+  Bench { rng: random.new(piece.length * units.max_length + piece.width), left, shapes }
+}
 
 // The trials in a piece that no other beats in value, length and width. They depend on nothing
 // else: not on the clock, and not on which offcut they're wanted for.
 pub fn Demand.trials(self, piece: Dimensions) -> List<Trial> {
   claim every trial in result { trial.value <= @ceiling(piece) }
 
-  seed = u64(piece.length * units.max_length + piece.width)
-  var bench = Bench { rng: random.new(seed), left: @counts.map(count => Int(count)) }
-  var base = Trial {}, trial = Trial {}
-  @vary(Trial {}, piece, edit bench, edit base)
-
-  var kept: List<Trial> = [base]
-  count = min(trials_per_shape * @shapes.size, max_looks / (1 + base.blocks.size * @shapes.size))
-  for done in 0..count {
-    @vary(base, piece, edit bench, edit trial)
-    if not kept.any(other => other.is_no_worse_than(trial)) {
-      kept.retain(other => not trial.is_no_worse_than(other))
-      kept.insert(0, trial)
-    }
-
-    // To get out of a dead end, a loss of 2% is allowed at first, and none by the end.
-    if base.value - trial.value <= base.value / 50 * (count - done) / count {
-      swap(edit base, edit trial)
-    }
+  ceiling = @ceiling(piece)
+  shapes = indexes(@shapes).filter(shape => @shapes[shape].size.fits_in(piece))
+  var kept = Kept {}, bench = @bench(shapes, piece)
+  @improve(edit kept, piece, ceiling, short_work, edit bench)
+  if kept.best().value >= ceiling - ceiling / 8 {
+    @improve(edit kept, piece, ceiling, long_work, edit bench)
   }
 
   // The search passes over pieces by their ceilings, which would be wrong if a trial could beat
   // one.
-  ceiling = @ceiling(piece)
-  if kept.any(each_trial => each_trial.value > ceiling) { panic("no trial beats the ceiling") }
-  kept
+  if kept.trials.any(trial => trial.value > ceiling) { panic("no trial beats the ceiling") }
+  kept.trials
 }
 
 // A trial for each shape by itself.
