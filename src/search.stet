@@ -147,8 +147,29 @@ pub fn good_plan(layout: Layout, demand: Demand, offcut: Dimensions) -> Plan {
   from layout
   claim is_for(result, layout, offcut)
 
-  best = best_trial(demand, marks(layout.lengths), marks(layout.widths), offcut)
+  plan_of(
+    best_trial(demand, marks(layout.lengths), marks(layout.widths), offcut),
+    layout,
+    demand,
+    offcut,
+  )
+}
+
+// A plan that's worth the offcut's ceiling, so that none is better, if trials in the offcut itself
+// find one.
+pub fn perfect_plan(layout: Layout, demand: Demand, offcut: Dimensions) -> Plan? {
+  from layout
+  claim if result is some(plan) { is_for(plan, layout, offcut) }
+
+  (found, ceiling) = (demand.trials(offcut), demand.ceiling(offcut))
+  plan_of(try found.first_where(trial => trial.value == ceiling), layout, demand, offcut)
+}
+
+fn plan_of(trial: Trial, layout: Layout, demand: Demand, offcut: Dimensions) -> Plan {
+  from layout
+  claim is_for(result, layout, offcut)
+
   var patterns = Patterns(layout.shop.kerf)
-  whole = demand.add_pattern(best, edit patterns)
+  whole = demand.add_pattern(trial, edit patterns)
   patterns.plan(whole, layout, offcut)
 }

@@ -25,10 +25,18 @@ pub fn plan_within(table: TableFile, counts: [Count], offcut: Dimensions, edit m
 
   usual = table.best_plan(offcut, edit memo)
   if is_within(usual, counts) { return usual }
-  if bundles.are_few(counts) { return bundles.best_plan(table.layout, counts, offcut) }
+
+  demand = Demand(table.layout.shop, counts)
+  if bundles.are_few(counts) {
+    if bundles.may_be_slow(counts)
+        and search.perfect_plan(table.layout, demand, offcut) is some(plan) {
+      return plan
+    }
+
+    return bundles.best_plan(table.layout, counts, offcut)
+  }
 
   // A smaller offcut whose usual plan keeps within the counts gets it, so this one can't get less.
-  demand = Demand(table.layout.shop, counts)
   found = search.good_plan(table.layout, demand, offcut)
   smaller = census.best_plan(table, demand, offcut, found.value(), edit memo) else return found
   var patterns = Patterns(table.layout.shop.kerf)

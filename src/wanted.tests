@@ -33,6 +33,19 @@ test "a small order gets the best plan, whether or not that's the usual one" (ti
   }
 }
 
+test "so does one for hundreds of a part, whether or not they all fit" {
+  set_time_limit(120s)
+  pin = Part { name: "pin", size: Dimensions { length: 3, width: 2 }, value: 7, grain: :any }
+  top = Part { name: "top", size: Dimensions { length: 23, width: 17 }, value: 400, grain: :any }
+  table =
+    table_for(Shop { parts: [pin, top], kerf: 0, largest: Dimensions { length: 60, width: 35 } })
+  counts: List<Count> = [200, 1]
+  offcut = Dimensions { length: each(41, 45, 46, 60), width: 35 }
+  var memo = Memo(8)
+  expect model.value_within(plan_within(table, counts, offcut, edit memo), counts)
+    == bundles.best_plan(table.layout, counts, offcut).value()
+}
+
 // Looks up every offcut, and compares every `stride`th with all that are no larger.
 fn expect_no_usual_plan_is_missed(shop: Shop, counts: [Count], stride: Size) {
   (table, demand) = (table_for(shop), Demand(shop, counts))

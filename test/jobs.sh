@@ -52,3 +52,7 @@ awk 'BEGIN { for (i = 1; i <= 20; i++) {
 } }' >> tops.csv
 expect_value tops.csv 3 2440x1220 119.82
 expect_value tops.csv 3.2 2440x1220 119.82
+
+# This order is just small enough that its plan has to be the best one.
+printf '%s\nplug,11.2,11.8,0.56,any,1999\n' "$header" > plugs.csv
+expect_value plugs.csv 3 2440x1220 1119.44
