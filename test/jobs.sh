@@ -56,3 +56,13 @@ expect_value tops.csv 3.2 2440x1220 119.82
 # This order is just small enough that its plan has to be the best one.
 printf '%s\nplug,11.2,11.8,0.56,any,1999\n' "$header" > plugs.csv
 expect_value plugs.csv 3 2440x1220 1119.44
+
+# All of this fits, just by placing the largest first.
+printf '%s\nside,1198,523,51.58,any,1\nback,576,520,30.98,any,1\n' "$header" > kit.csv
+awk 'BEGIN { for (i = 1; i <= 200; i++) {
+  l = 50 + i * 37 % 51; w = 20 + i * 17 % 31
+  printf "part %d,%d,%d,%.2f,any,1\n", i, l, w, l * w / 10000
+} }' >> kit.csv
+
+# That's from 130.00 to 133.98, which can't be had without both panels.
+expect_value kit.csv 3 1800x900 '13[0-3]\...'
