@@ -1,6 +1,7 @@
 // Tries many ways of filling a piece with wanted parts. Each trial puts a block of one part in the
 // piece's corner, and fills the two spaces that are left in the same way. The next trial changes
-// one block at random, and keeps as much of the rest as still fits.
+// one block at random, and keeps as much of the rest as still fits. The first trials place the
+// parts in turn, mostly with the largest first.
 //
 // Inside a trial, each side has a kerf added, so that sides simply add up.
 import random { Rng }
@@ -20,7 +21,11 @@ pub type Demand {
   wanted: List<Size>,  // the parts, from the most valuable for its area to the least
   shapes: List<Shape>,
   least: Dimensions,  // no shape is shorter, or narrower
+  queues: List<Queue>,
 }
+
+// The wanted parts, in an order to place them in. Each is given by its one or two shapes.
+type Queue = List<List<Size>>
 
 fn area(size: Dimensions, kerf: Length) -> Size { (size.length + kerf) * (size.width + kerf) }
 
@@ -41,7 +46,19 @@ pub fn Demand.new(shop: Shop, counts: [Count]) -> Demand {
     width: shapes.map(shape => shape.size.width).min() else 1,
   }
 
-  Demand { parts: shop.parts, counts, kerf, wanted, shapes, least }
+  Demand { parts: shop.parts, counts, kerf, wanted, shapes, least, queues: queues(shapes, kerf) }
+}
+
+// The widest first, the largest first, the longest first, and the most valuable for its area first.
+fn queues(shapes: [Shape], kerf: Length) -> List<Queue> {
+  by_value = indexes(shapes).chunks_by(shape => shapes[shape].part).map(ways => ways.list())
+  by_area = by_value.sorted_by(ways => -area(shapes[ways[0]].size, kerf))
+  [
+    by_area.sorted_by(ways => ways.map(shape => -shapes[shape].size.width).max() else 0),
+    by_area,
+    by_area.sorted_by(ways => ways.map(shape => -shapes[shape].size.length).min() else 0),
+    by_value,
+  ]
 }
 
 fn indexes(shapes: [Shape]) -> List<Size> { List.filled_by(shapes.size, index => index) }
@@ -269,6 +286,71 @@ inline fn Demand.place(self, block: Block, space: Space, edit bench: Bench, edit
   }
 }
 
+// A way of placing the parts in turn. Each goes in the smallest gap that holds it, or else the one
+// where a side fits most closely. Its first cut leaves whole the larger leftover, by area or else
+// by depth.
+type Style { queue: Size, takes_smallest_gap: Bool, cuts_by_area: Bool }
+
+const styles: List<Style> = List.filled_by(16, number => {
+  Style { queue: number / 2 % 4, takes_smallest_gap: number % 2 == 1, cuts_by_area: number < 8 }
+})
+
+// The gap and the shape that suit each other best.
+fn Demand.best_gap(self, gaps: [Space], ways: [Size], style: Style) -> (Size, Size)? {
+  var best: (Size, Size)? = none, least_waste = Int.max_value()
+  for shape in ways {
+    size = @shapes[shape].size
+    for index, gap in gaps {
+      slack = min(gap.length - size.length, gap.width - size.width) - @kerf
+      waste = slack + if style.takes_smallest_gap { gap.length * gap.width } else { 0 }
+      if (slack >= 0) & (waste < least_waste) { (best, least_waste) = ((index, shape), waste) }
+    }
+  }
+
+  best
+}
+
+// As many of the shape as are `wanted` and fit, in whole lines across the gap's tighter side.
+fn Demand.block_in(self, gap: Space, shape: Size, wanted: Int, style: Style) -> Block {
+  size = @shapes[shape].size
+  (length, width) = (size.length + @kerf, size.width + @kerf)
+  var columns = min(gap.length / length, wanted), rows = min(gap.width / width, wanted)
+  if gap.width - width < gap.length - length {
+    columns = min(columns, wanted / rows)
+  } else {
+    rows = min(rows, wanted / columns)
+  }
+
+  (end, side) = (gap.length - columns * length, gap.width - rows * width)
+  is_ripped = if style.cuts_by_area {
+    end * rows * width < side * columns * length
+  } else {
+    end < side
+  }
+
+  Block { shape, columns, rows, first_cut: if is_ripped { :rip } else { :crosscut } }
+}
+
+// Places the parts in turn.
+fn Demand.fill(self, piece: Dimensions, style: Style, edit bench: Bench) -> Trial {
+  var trial = Trial {}, gaps: List<Space> = [@whole_space(piece, Trial {})]
+  for ways in @queues[style.queue] {
+    part = @shapes[ways[0]].part
+    while bench.left[part] > 0 {
+      bench.work += ways.size * gaps.size
+      (index, shape) = @best_gap(gaps, ways, style) else break
+      gap = gaps.swap_remove(index)
+      @place(@block_in(gap, shape, bench.left[part], style), gap, edit bench, edit trial)
+      while bench.spaces.pop() is some(space) {
+        if not @is_too_small(space) { gaps.push(space) }
+      }
+    }
+  }
+
+  @put_back(trial, edit bench)
+  trial
+}
+
 // Trials that no other beats in value, length and width, with the most valuable first.
 type Kept { trials: List<Trial> = [Trial {}] }
 
@@ -313,6 +395,16 @@ fn Demand.improve(
   }
 }
 
+// Fills the piece in each style, until it's worth `goal` or the work is spent.
+fn Demand.try_styles(self, edit kept: Kept, piece: Dimensions, goal: Int, edit bench: Bench) {
+  start = bench.work
+  for style in styles {
+    trial = @fill(piece, style, edit bench)
+    kept.offer(trial)
+    if trial.value >= goal or bench.work - start >= short_work / 4 { return }
+  }
+}
+
 // A bench at which only the parts with these shapes are wanted.
 fn Demand.bench(self, take shapes: List<Size>, piece: Dimensions) -> Bench {
   var left = List.filled(@counts.size, 0)
@@ -328,6 +420,7 @@ pub fn Demand.trials(self, piece: Dimensions) -> List<Trial> {
   ceiling = @ceiling(piece)
   shapes = indexes(@shapes).filter(shape => @shapes[shape].size.fits_in(piece))
   var kept = Kept {}, bench = @bench(shapes, piece)
+  @try_styles(edit kept, piece, ceiling, edit bench)
   @improve(edit kept, piece, ceiling, short_work, edit bench)
   if kept.best().value >= ceiling - ceiling / 8 {
     @improve(edit kept, piece, ceiling, long_work, edit bench)

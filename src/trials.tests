@@ -18,16 +18,18 @@ test "a part that can be turned may fit more often than in either grid" {
   expect demand.trials(shop.largest).map(trial => trial.value).max() == 5
 }
 
-// Each trial is sawn out of a piece of just the size that it says it needs.
+// The trial is sawn out of a piece of just the size that it says it needs.
+fn expect_sound(shop: Shop, demand: Demand, trial: Trial) {
+  expect trial.fits_in(shop.largest)
+  var patterns = Patterns(shop.kerf)
+  whole = demand.add_pattern(trial, edit patterns)
+  piece = Dimensions { length: max(trial.length, 1), width: max(trial.width, 1) }
+  expect model.value_within(patterns.plan(whole, Layout(shop), piece), demand.counts) == trial.value
+}
+
 fn expect_sound_trials(shop: Shop, counts: [Count]) {
-  (layout, demand) = (Layout(shop), Demand(shop, counts))
-  for trial in demand.trials(shop.largest) + demand.singles() {
-    expect trial.fits_in(shop.largest)
-    var patterns = Patterns(shop.kerf)
-    whole = demand.add_pattern(trial, edit patterns)
-    piece = Dimensions { length: max(trial.length, 1), width: max(trial.width, 1) }
-    expect model.value_within(patterns.plan(whole, layout, piece), counts) == trial.value
-  }
+  demand = Demand(shop, counts)
+  for trial in demand.trials(shop.largest) + demand.singles() { expect_sound(shop, demand, trial) }
 }
 
 test "a trial can be sawn, keeps within the counts and is worth what it says" (tiny: TinyOrder) {
@@ -37,4 +39,16 @@ test "a trial can be sawn, keeps within the counts and is worth what it says" (t
 test "so is one with many blocks, or large ones" {
   shop = model.competitive_shop(each(1, 2), 4, Dimensions { length: 150, width: 110 })
   expect_sound_trials(shop, List.filled(12, Count(each(1, 5, 17, 1_000_000))))
+}
+
+test "placing the parts in turn makes all that a roomy piece holds, in every style" {
+  shop = model.competitive_shop(each(1, 2), 4, Dimensions { length: 300, width: 200 })
+  counts = List.filled_by(12, index => Count(index % 5))
+  demand = Demand(shop, counts)
+  var bench = demand.bench(indexes(demand.shapes), shop.largest)
+  for style in styles {
+    trial = demand.fill(shop.largest, style, edit bench)
+    expect trial.value == demand.ceiling(shop.largest)
+    expect_sound(shop, demand, trial)
+  }
 }
