@@ -20,7 +20,7 @@ fn marks(axis: Axis) -> List<Side> {
     if axis.sizes.get(index + 1) is some(next) and next <= reach { continue }
     size = axis.sizes[index]
     kept.push(size)
-    reach = size + size / 50
+    reach = trials.step_up(size)
   }
 
   kept

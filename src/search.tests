@@ -46,6 +46,23 @@ test "a plan is only empty if no wanted part fits" {
   expect value_from(layout, counts, Dimensions { length: 999, width: 10 }) == 0
 }
 
+test "panels that only just fit are made, wherever the offcut falls between the marks" {
+  set_time_limit(120s)
+  offcut = Dimensions { length: each(300..307), width: 100 }
+  side = Part {
+    name: "side",
+    size: Dimensions { length: 200, width: 90 },
+    value: 9000,
+    grain: :length,
+  }
+
+  back = Part { ..side, name: "back", size: Dimensions { length: offcut.length - 201, width: 90 } }
+  pin = Part { name: "pin", size: Dimensions { length: 10, width: 8 }, value: 50, grain: :length }
+  largest = Dimensions { length: 400, width: 100 }
+  layout = Layout(Shop { parts: [side, back, pin], kerf: 1, largest })
+  expect value_from(layout, [1, 1, 20], offcut) == 2 * 9000 + 20 * 50
+}
+
 test "passing over pieces by their ceiling changes no value" (tiny: TinyOrder) {
   (layout, counts) = (Layout(tiny.shop()), tiny.counts())
   demand = Demand(layout.shop, counts)

@@ -1,7 +1,8 @@
 // Tries many ways of filling a piece with wanted parts. Each trial puts a block of one part in the
 // piece's corner, and fills the two spaces that are left in the same way. The next trial changes
-// one block at random, and keeps as much of the rest as still fits. The first trials place the
-// parts in turn, mostly with the largest first.
+// one block at random, and keeps as much of the rest as still fits. That would seldom find room for
+// a panel among small parts, so the panels are laid out first, and the others are placed around
+// them.
 //
 // Inside a trial, each side has a kerf added, so that sides simply add up.
 import random { Rng }
@@ -184,7 +185,11 @@ fn Demand.random_block(self, space: Space, edit bench: Bench, is_choosy: Bool) -
 
   // If too few are wanted to fill the block, it keeps either its columns or its rows whole.
   if bench.rng.below(2) == 0 { columns = min(columns, bench.left[part] / rows) }
-  Block { shape, columns, rows, first_cut: if bench.rng.below(2) == 0 { :crosscut } else { :rip } }
+  Block { shape, columns, rows, first_cut: random_cut(edit bench.rng) }
+}
+
+fn random_cut(edit rng: Rng) -> Direction {
+  if rng.below(2) == 0 { :crosscut } else { :rip }
 }
 
 // The block for a space, which may yet have to shrink. Its `next` are blocks of `base`.
@@ -331,9 +336,22 @@ fn Demand.block_in(self, gap: Space, shape: Size, wanted: Int, style: Style) -> 
   Block { shape, columns, rows, first_cut: if is_ripped { :rip } else { :crosscut } }
 }
 
-// Places the parts in turn.
-fn Demand.fill(self, piece: Dimensions, style: Style, edit bench: Bench) -> Trial {
-  var trial = Trial {}, gaps: List<Space> = [@whole_space(piece, Trial {})]
+// Keeps the blocks of `base`, which has to fit in the piece, and places the other parts in turn.
+fn Demand.fill(self, base: Trial, piece: Dimensions, style: Style, edit bench: Bench) -> Trial {
+  var trial = Trial {}, gaps = List<Space>()
+  bench.spaces.push(@whole_space(piece, base))
+  while bench.spaces.pop() is some(space) {
+    index = space.earlier else {
+      gaps.push(space)
+      continue
+    }
+
+    // With nothing beyond it, a block can be freed in either way.
+    var block = base.blocks[index]
+    if block.next == [none, none] { block.first_cut = random_cut(edit bench.rng) }
+    @place(block, space, edit bench, edit trial)
+  }
+
   for ways in @queues[style.queue] {
     part = @shapes[ways[0]].part
     while bench.left[part] > 0 {
@@ -395,11 +413,18 @@ fn Demand.improve(
   }
 }
 
-// Fills the piece in each style, until it's worth `goal` or the work is spent.
-fn Demand.try_styles(self, edit kept: Kept, piece: Dimensions, goal: Int, edit bench: Bench) {
+// Fills the piece around `base` in each style, until it's worth `goal` or the work is spent.
+fn Demand.try_styles(
+  self,
+  edit kept: Kept,
+  base: Trial,
+  piece: Dimensions,
+  goal: Int,
+  edit bench: Bench,
+) {
   start = bench.work
   for style in styles {
-    trial = @fill(piece, style, edit bench)
+    trial = @fill(base, piece, style, edit bench)
     kept.offer(trial)
     if trial.value >= goal or bench.work - start >= short_work / 4 { return }
   }
@@ -412,6 +437,40 @@ fn Demand.bench(self, take shapes: List<Size>, piece: Dimensions) -> Bench {
   Bench { rng: random.new(piece.length * units.max_length + piece.width), left, shapes }
 }
 
+// A panel takes at least a fiftieth of the piece.
+fn Demand.is_panel(self, shape: Size, piece: Dimensions) -> Bool {
+  50 * area(@shapes[shape].size, @kerf) >= area(piece, @kerf)
+}
+
+// The trials with just the panels among these shapes.
+fn Demand.lay_out_panels(self, shapes: [Size], piece: Dimensions) -> Kept {
+  var kept = Kept {}, bench = @bench(shapes.filter(shape => @is_panel(shape, piece)), piece)
+
+  // There's no goal, since a tighter layout of the same panels is worth having.
+  @try_styles(edit kept, Trial {}, piece, Int.max_value(), edit bench)
+  @improve(edit kept, piece, Int.max_value(), short_work, edit bench)
+  kept
+}
+
+// The value of all that's wanted of the other parts among these shapes.
+fn Demand.value_of_others(self, shapes: [Size], piece: Dimensions) -> Int {
+  parts = shapes.filter(shape => not @is_panel(shape, piece)).map(shape => @shapes[shape].part)
+  Set.of(parts).keys().sum(part => @counts[part] * @parts[part].value)
+}
+
+// The search's pieces are no further apart than this, wherever there's a size between them.
+pub fn step_up(side: Int) -> Int { side + side / 50 }
+
+// The piece, cut down to the panels on each side where they come within a step of its edge. An
+// offcut that's just large enough for them may be too small for the piece, while the piece that's a
+// step smaller has no room for them.
+fn close_around(panels: Trial, piece: Dimensions) -> Dimensions {
+  Dimensions {
+    length: if step_up(panels.length) >= piece.length { panels.length } else { piece.length },
+    width: if step_up(panels.width) >= piece.width { panels.width } else { piece.width },
+  }
+}
+
 // The trials in a piece that no other beats in value, length and width. They depend on nothing
 // else: not on the clock, and not on which offcut they're wanted for.
 pub fn Demand.trials(self, piece: Dimensions) -> List<Trial> {
@@ -419,11 +478,20 @@ pub fn Demand.trials(self, piece: Dimensions) -> List<Trial> {
 
   ceiling = @ceiling(piece)
   shapes = indexes(@shapes).filter(shape => @shapes[shape].size.fits_in(piece))
-  var kept = Kept {}, bench = @bench(shapes, piece)
-  @try_styles(edit kept, piece, ceiling, edit bench)
-  @improve(edit kept, piece, ceiling, short_work, edit bench)
+  (panels, others) = (@lay_out_panels(shapes, piece), @value_of_others(shapes, piece))
+  var kept = copy panels, bench = @bench(shapes, piece)
+  close = panels.trials.filter(layout => close_around(layout, piece) != piece)
+  for layout in close.first_items(4) {
+    @try_styles(edit kept, layout, close_around(layout, piece), layout.value + others, edit bench)
+  }
+
+  // Once all the other parts are in with the best of the panels, there's no more to look for.
+  goal = min(ceiling, panels.best().value + others)
+  @try_styles(edit kept, panels.best(), piece, goal, edit bench)
+  @try_styles(edit kept, Trial {}, piece, goal, edit bench)
+  @improve(edit kept, piece, goal, short_work, edit bench)
   if kept.best().value >= ceiling - ceiling / 8 {
-    @improve(edit kept, piece, ceiling, long_work, edit bench)
+    @improve(edit kept, piece, goal, long_work, edit bench)
   }
 
   // The search passes over pieces by their ceilings, which would be wrong if a trial could beat

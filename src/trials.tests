@@ -47,7 +47,7 @@ test "placing the parts in turn makes all that a roomy piece holds, in every sty
   demand = Demand(shop, counts)
   var bench = demand.bench(indexes(demand.shapes), shop.largest)
   for style in styles {
-    trial = demand.fill(shop.largest, style, edit bench)
+    trial = demand.fill(Trial {}, shop.largest, style, edit bench)
     expect trial.value == demand.ceiling(shop.largest)
     expect_sound(shop, demand, trial)
   }
