@@ -61,8 +61,10 @@ fn pieces_for(lengths: [Side], widths: [Side], offcut: Dimensions) -> List<Dimen
     .sorted_by(piece => piece.length * piece.width)
 }
 
-// This many pieces are tried side by side. It doesn't depend on the cores, so nor does the plan.
-const batch_size = 8
+// How many pieces are tried side by side, once this many have been seen. A larger batch keeps the
+// cores busier, but the first ones decide which of the rest are worth trying. It doesn't depend on
+// the cores, so nor does the plan.
+fn batch_size(seen: Size) -> Size { 8 + seen / 4 }
 
 // Takes pieces off the end, until it has a batch of those that might beat this value.
 fn next_batch(
@@ -77,8 +79,9 @@ fn next_batch(
     result.has(pieces[index]) or demand.ceiling(pieces[index]) <= value
   }
 
+  size = batch_size(pieces.size - end)
   var batch = List<Dimensions>()
-  while end > 0 and batch.size < batch_size {
+  while end > 0 and batch.size < size {
     end -= 1
     if demand.ceiling(pieces[end]) > value { batch.push(pieces[end]) }
   }
