@@ -744,3 +744,53 @@ test "whatever fails, a plan's offcuts come off the order all at once" with scen
     check_all_or_nothing("plan shop.table 603x100:12 --wanted o.csv --left o.csv")
   })
 }
+
+const job_order = "name,count,job\nrail,4,hall\nblock,1,stock\n"
+
+const two_rails = """
+  Offcut 603 x 100: 2 parts in 1 cut, value 10.00
+
+  Step  Cut                      Gives             Leaves
+     1  crosscut piece A at 300  rail (300 x 100)  rail (300 x 100)
+
+  Make  Part  Value
+     2  rail  10.00
+
+  Total: 2 parts from 1 offcut, value 10.00
+
+  Wanted  Made  Left  Part
+
+  """
+
+fn taken(name: Str) -> CommandResult {
+  refusal(
+    "{name}: it's already there. To carry on from it, give it to --wanted too. "
+      + "To start afresh, remove it or give --left a new name"
+  )
+}
+
+test "--left takes only the order's own counts, or what it would first save" with scenarios {
+  with_shop(() => {
+    write_file("order.csv", job_order)
+    write_file("left.csv", "name,count\nrail,4\nblock,1\n")
+    list = read_file("parts.csv")
+    command = "plan shop.table 603x100 --wanted order.csv --left"
+    block = "     1     0     1  block\n"
+    expect run_command("{command} left.csv")
+      == CommandResult { stdout: "{two_rails}     4     2     2  rail\n{block}" }
+    expect run_command("{command} left.csv") == taken("left.csv")
+    expect run_command("plan shop.table 1001x100 --wanted order.csv --left left.csv")
+      == taken("left.csv")
+    expect run_command("plan shop.table 603x100 --wanted left.csv --left ./left.csv")
+      == CommandResult { stdout: "{two_rails}     2     2     0  rail\n{block}" }
+
+    expect run_command("{command} parts.csv") == taken("parts.csv")
+    expect run_command("{command} order.csv")
+      == refusal("order.csv: its other columns would be lost, so give --left a new name")
+    expect read_file("parts.csv") == list and read_file("order.csv") == job_order
+
+    // This is how the shell leaves a file that the plans are sent to.
+    write_file("out.txt", "")
+    expect run_command("{command} out.txt") == taken("out.txt") and read_file("out.txt") == ""
+  })
+}
