@@ -794,3 +794,79 @@ test "--left takes only the order's own counts, or what it would first save" wit
     expect run_command("{command} out.txt") == taken("out.txt") and read_file("out.txt") == ""
   })
 }
+
+// Ways for a file to differ from an order, or not to.
+type Likeness =
+  | same
+  | other_count
+  | other_column
+  | unnamed_column
+  | from_a_spreadsheet
+  | rows_swapped
+  | cut_short(u8)
+  | added_to(u8, List<u8>)
+  | unrelated(List<u8>)
+
+const plain_order = "name,count\nrail,4\nblock,1\n"
+
+fn Likeness.contents(self) -> List<u8> {
+  match self {
+    :same => concat([plain_order])
+    :other_count => concat(["name,count\nrail,2\nblock,1\n"])
+    :other_column => concat([job_order])
+    :unnamed_column => concat(["name,count,\nrail,4,hall\nblock,1,\n"])
+    :from_a_spreadsheet => concat(["\u{feff}Count, Name\r\n04,\"rail\"\r\n1,block"])
+    :rows_swapped => concat(["name,count\nblock,1\nrail,4\n"])
+    :cut_short(size) => concat([plain_order.first_bytes(size % plain_order.size)])
+    :added_to(first, rest) => concat([plain_order, [first], rest])
+    :unrelated(bytes) => bytes
+  }
+}
+
+test "whatever a file holds, and whenever it got there, --left only brings counts up to date" (
+  likeness: Likeness,
+  is_mid_run: Bool,
+) with scenarios {
+  set_time_limit(120s)
+  with_shop(() => {
+    write_file("order.csv", plain_order)
+    contents = likeness.contents()
+    if not is_mid_run { write_file("left.csv", contents) }
+    session = scenarios.start_command("plan shop.table --wanted order.csv --left left.csv")
+    if is_mid_run {
+      expect scenarios.becomes_true(1s, () => read_file("left.csv") == plain_order)
+      scenarios.wait(1s)
+      write_file("left.csv", contents)
+    }
+
+    session.type_text("603x100\n")
+    if contents == plain_order.bytes {
+      expect scenarios.becomes_true(1s, () => session.stdout().contains("2  rail"))
+      expect read_file("left.csv") == "name,count\nrail,2\nblock,1\n"
+      session.signal(:kill)
+    } else {
+      expect session.wait_for_exit(1s) == 1 and session.stdout() == ""
+      expect read_file_bytes("left.csv") == contents
+    }
+  })
+}
+
+test "and the order's own file is only replaced if it has nothing but counts" with scenarios {
+  with_shop(() => {
+    (likeness, is_taken) = each(
+      (Likeness.same, true),
+      (Likeness.from_a_spreadsheet, true),
+      (Likeness.other_column, false),
+      (Likeness.unnamed_column, false),
+    )
+
+    write_file("order.csv", likeness.contents())
+    result = run_command("plan shop.table 603x100 --wanted order.csv --left ./order.csv")
+    if is_taken {
+      expect result.exit_code == 0 and read_file("order.csv") == "name,count\nrail,2\nblock,1\n"
+    } else {
+      expect result.exit_code == 1 and result.stdout == "" and result.stderr.contains("columns")
+      expect read_file_bytes("order.csv") == likeness.contents()
+    }
+  })
+}
