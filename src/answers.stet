@@ -1,6 +1,7 @@
 // Answers the offcuts that are asked for, one or many.
 import cores
 import io
+import ./left_file { LeftFile }
 import ./order { Order }
 import ./plan { count_made }
 import ./planner { is_for }
@@ -171,10 +172,9 @@ pub fn print_each_line(table: TableFile) -> Size {
 }
 
 // An order that's being worked through. Each plan depends on those before it, so one core does all.
-pub type Job { order: Order, desk: Desk, left_file: Path? }
+pub type Job { order: Order, desk: Desk, left_file: LeftFile? }
 
-pub fn Job.start(take order: Order, left_file: Path?) -> Job {
-  if left_file is some(path) { io.save(path, order.left_text()) }
+pub fn Job.start(take order: Order, take left_file: LeftFile?) -> Job {
   Job { desk: Desk { printer: Printer(order.parts, is_for_order: true) }, order, left_file }
 }
 
@@ -207,12 +207,12 @@ fn Job.print_plan(edit self, table: TableFile, lot: Lot, rest: Copies) -> Copies
       }
   }
 
-  claim if succeeds { io.save.calls.size <= 1 }
+  claim if succeeds { LeftFile.save.calls.size <= 1 }
   claim Printer.add.calls.size <= 1 and io.write_stdout.calls.size <= 1
   claim if succeeds { io.write_stdout returned _ } else { @order == old @order }
 
   // It isn't printed until the order that's left has been saved.
-  claim before io.write_stdout(_) { (old @left_file) is none or io.save returned _ }
+  claim before io.write_stdout(_) { (old @left_file) is none or LeftFile.save returned _ }
   claim before save_and_print(_, before, after, _) {
     before == old @order
       and any Printer.add(_, plan, shown) returned _ { after.follows(before, plan, shown else 1) }
@@ -226,8 +226,8 @@ fn Job.print_plan(edit self, table: TableFile, lot: Lot, rest: Copies) -> Copies
   @desk.printer.add(plan, number_to_show(lot, copies))
   @desk.printer.add_blank_line()
   text = @desk.printer.take_text()
-  if @left_file is some(path) {
-    save_and_print(path, @order, after, text)
+  if @left_file is some(file) {
+    save_and_print(file, @order, after, text)
   } else {
     io.write_stdout(text)
   }
@@ -238,32 +238,24 @@ fn Job.print_plan(edit self, table: TableFile, lot: Lot, rest: Copies) -> Copies
 
 // The counts are saved first, so that even after a power cut no printed plan is still wanted. If
 // the plan then isn't printed, they're put back. A save that fails may have happened, so that
-// counts too.
-fn save_and_print(path: Path, before: Order, after: Order, text: [u8]) {
+// counts too, unless it refused the file.
+fn save_and_print(file: LeftFile, before: Order, after: Order, text: [u8]) {
   claim before io.write_stdout(_) {
-    any io.save(file, saved, _) returned _ { file == path and saved == after.left_text().bytes }
+    any LeftFile.save(_, replaced, saved) returned _ { replaced == before and saved == after }
   }
 
-  claim if succeeds {
-    put_back never called
+  claim if fails io.Error(_) {
+    any LeftFile.put_back(_, restored, _) returned _ { restored == before }
   } else {
-    any put_back(file, restored) returned _ { file == path and restored == before }
+    LeftFile.put_back never called
   }
 
   {
-    io.save(path, after.left_text())
+    file.save(before, after)
     io.write_stdout(text)
-  } catch e {
-    as_cleanup(() => put_back(path, before))
-    fail e
-  }
-}
-
-fn put_back(path: Path, before: Order) {
-  text = before.left_text()
-  if (io.read(path) catch _ { [] }) == text.bytes { return }
-  io.save(path, text) catch e {
-    io.print_error("offcut: {e.unquoted()}, so it may count a plan that wasn't printed")
+  } catch io.Error(error) {
+    as_cleanup(() => file.put_back(before, after))
+    fail error
   }
 }
 

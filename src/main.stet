@@ -4,6 +4,7 @@ import sockets
 import system
 import ./answers { Job, Mistake }
 import ./layout { Layout, Shop }
+import ./left_file { BadLeft, LeftFile }
 import ./order
 import ./parts
 import ./strip { TooValuable }
@@ -81,8 +82,8 @@ fn plan(path: Path, offcuts: Lot?) -> u8 {
   if answers.print_each_line(table) == 0 { 0 } else { 1 }
 }
 
-fn plan_order(path: Path, offcuts: Lot?, order_file: cli.File, left_file: Path?) -> u8 {
-  if left_file is some(left) and io.is_same_file(left, path) {
+fn plan_order(path: Path, offcuts: Lot?, order_file: cli.File, left_path: Path?) -> u8 {
+  if left_path is some(at) and io.is_same_file(at, path) {
     fail Failure { message: "what's left of the order would replace the table" }
   }
 
@@ -93,7 +94,8 @@ fn plan_order(path: Path, offcuts: Lot?, order_file: cli.File, left_file: Path?)
     fail Failure { message: "{order_file.text()}: {e}" }
   }
 
-  var job = Job.start(wanted, left_file), mistake_count = 0
+  left = left_path.map(at => LeftFile.start(at, order_file.path(), text, wanted))
+  var job = Job.start(wanted, left), mistake_count = 0
   if offcuts is some(lot) {
     job.print_plans(table, lot) catch Mistake { message } { fail Failure { message } }
   } else {
@@ -155,6 +157,7 @@ fn main() -> u8 {
   run(command) catch e {
     match e {
       Failure(failure) => warn(failure.message)
+      BadLeft(bad) => warn("{bad.name}: {bad.problem.message}")
       io.Error(error) => warn(error.unquoted())
     }
 

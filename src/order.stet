@@ -77,6 +77,12 @@ pub fn read_order(parts: [Part], text: Str) -> Order {
   Order { parts, wanted, left: wanted, named: named.keys() }
 }
 
+// Whether an order that's been read has any columns but its name and its count.
+pub fn has_other_columns(text: Str) -> Bool {
+  reader = csv.named_reader(text, ',') catch _ { panic("it's been read") }
+  reader.names.size > 2
+}
+
 // Whether that many copies of the plan make no more of any part than its count.
 pub fn is_within(plan: Plan, counts: [Count], copies: Copies = 1) -> Bool {
   claim result == every part, count in counts { copies * count_made(plan.pieces, part) <= count }

@@ -74,6 +74,7 @@ awk '/^Offcut.* in / { parts += $5; offcuts++; cents += int($NF * 100 + 0.5) }
 # So they do when there are several of each size, and the counts run out among them.
 awk '{ print $0 ":" 1 + NR * NR % 40 }' stack > lots
 order 400 800 200 600 400 2000 1000 1000000 > order.csv
+rm left.csv
 "$PROGRAM" plan shop.table --wanted order.csv --left left.csv < lots > plans
 left_after order.csv plans | cmp - left.csv
 [ "$(grep -c ',0$' left.csv)" = 7 ] && [ "$(grep -c ^Offcut plans)" -gt 500 ] || exit 1
@@ -84,6 +85,7 @@ mkdir stopped
 yes 600x400 | head -n 20000 > stack
 for try in $(seq 40); do
   : > plans
+  rm -f stopped/left.csv
   "$PROGRAM" plan shop.table --wanted order.csv --left stopped/left.csv < stack > plans 2> /dev/null &
   run=$!
   while [ ! -s plans ] && kill -0 "$run"; do sleep 0.02; done
@@ -96,8 +98,19 @@ for try in $(seq 40); do
 done
 
 # A plan that can't be printed isn't taken off.
+rm left.csv
 if "$PROGRAM" plan shop.table 600x400 --wanted order.csv --left left.csv > /dev/full 2> /dev/null; then exit 1; fi
 cmp order.csv left.csv
+
+# Nor are plans sent to the file that's about to be replaced, or the counts to what isn't a file.
+if "$PROGRAM" plan shop.table 600x400 --wanted left.csv --left left.csv >> left.csv 2> /dev/null; then exit 1; fi
+cmp order.csv left.csv
+mkfifo pipe
+for left in pipe stopped /dev/null; do
+  code=0
+  timeout 10 "$PROGRAM" plan shop.table 600x400 --wanted order.csv --left "$left" > plans 2> error || code=$?
+  [ "$code" = 1 ] && [ ! -s plans ] && grep -q "$left: it's already there" error || exit 1
+done
 
 # A small and valuable part that isn't wanted fills all the usual plans, and mustn't slow the others.
 echo 'plug,2,2,0.01,any' >> parts.csv
