@@ -870,3 +870,30 @@ test "and the order's own file is only replaced if it has nothing but counts" wi
     }
   })
 }
+
+const four_rails = "name,count\nrail,4\n"
+const share_rails = "plan shop.table --wanted o.csv --left o.csv"
+
+fn in_use(name: Str) -> CommandResult { refusal("{name}: it's in use by another run") }
+
+test "a second run on one --left file is refused until the first has ended" with scenarios {
+  with_shop(() => {
+    write_file("o.csv", four_rails)
+    first = scenarios.start_command(share_rails)
+    scenarios.wait(1s)
+    expect run_command(share_rails, input: "603x100:2\n") == in_use("o.csv")
+
+    first.type_text("603x100\n")
+    expect scenarios.becomes_true(1s, () => first.stdout().contains("2  rail"))
+    expect run_command(share_rails, input: "603x100:2\n") == in_use("o.csv")
+
+    // Runs with another file, or with none, go on beside it.
+    expect run_command("plan shop.table 603x100 --wanted o.csv").exit_code == 0
+    expect run_command("plan shop.table 603x100 --wanted o.csv --left other.csv").exit_code == 0
+
+    first.signal(each(:int, :kill))
+    expect first.wait_for_exit(1s) is not none
+    expect run_command(share_rails, input: "603x100:2\n").stdout.contains("Saw 1 like this")
+    expect read_file("o.csv") == "name,count\nrail,0\n"
+  })
+}
