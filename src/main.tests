@@ -897,3 +897,61 @@ test "a second run on one --left file is refused until the first has ended" with
     expect read_file("o.csv") == "name,count\nrail,0\n"
   })
 }
+
+test "however two runs on one file overlap, it's as if they took turns" with scenarios {
+  set_time_limit(120s)
+  with_shop(() => {
+    write_file("o.csv", "name,count\nrail,5\n")
+    second = "plan shop.table 603x100:2 --wanted o.csv --left ./o.csv"
+    scenarios.check_concurrent(share_rails, second, busy: ["in use"], first_input: "603x100\n")
+  })
+}
+
+type Turn = start(is_from_the_order: Bool) | saw(FewCopies) | finish | kill
+
+// The rails in the plans, as the worker would count them.
+fn rails_in(printed: Str) -> Int {
+  printed.lines().sum(line => {
+    if line.starts_with("Saw ") { line.words().get(4)?.to_int() else panic("no count") } else { 0 }
+  })
+}
+
+test "one run at a time has the file, and all their plans add up to what's come off it" (
+  turns: [Turn; 8],
+) with scenarios {
+  set_time_limit(120s)
+  with_shop(() => {
+    whole = "name,count\nrail,60\n"
+    write_file("order.csv", whole)
+    write_file("o.csv", whole)
+    var runs = List<scenarios.HostProcess>(), holder: scenarios.HostProcess? = none
+    for turn in turns {
+      match (turn, holder) {
+        (:start(is_from_the_order), _) => {
+          may_start = holder is none and (not is_from_the_order or read_file("o.csv") == whole)
+          wanted = if is_from_the_order { "order.csv" } else { "o.csv" }
+          run = scenarios.start_command("plan shop.table --wanted {wanted} --left o.csv")
+          runs.push(run)
+          expect run.wait_for_exit(1s) == if may_start { none } else { 1 }
+          expect run.stderr().contains("in use") == (holder is not none)
+          if may_start { holder = run }
+        }
+        (:saw(copies), some(run)) => {
+          run.type_text("603x100:{copies}\n")
+          expect run.wait_for_exit(1s) is none
+        }
+        (:finish | :kill, some(run)) => {
+          if turn is :kill { run.signal(:kill) } else { run.close_input() }
+          expect run.wait_for_exit(1s) is not none
+          holder = none
+        }
+        (_, none) => {}
+      }
+
+      made = runs.sum(run => rails_in(run.stdout()))
+      expect made <= 60 and read_file("o.csv") == "name,count\nrail,{60 - made}\n"
+    }
+
+    if holder is some(run) { run.signal(:kill) }
+  })
+}

@@ -112,6 +112,27 @@ for left in pipe stopped /dev/null; do
   [ "$code" = 1 ] && [ ! -s plans ] && grep -q "$left: it's already there" error || exit 1
 done
 
+# While a run is open its file is in use, by any path, and once it's been killed the file is free.
+mkdir held links
+cp order.csv held/left.csv
+ln -s ../held/left.csv links/soft.csv
+ln held/left.csv links/hard.csv
+"$PROGRAM" plan shop.table --wanted links/soft.csv --left links/soft.csv < pipe > plans &
+run=$!
+exec 3> pipe
+echo 600x400 >&3
+while [ ! -s plans ] && kill -0 "$run"; do sleep 0.02; done
+for left in held/left.csv "$PWD/links/../held/left.csv" links/soft.csv links/hard.csv; do
+  code=0
+  "$PROGRAM" plan shop.table 600x400 --wanted "$left" --left "$left" > others 2> error || code=$?
+  [ "$code" = 1 ] && [ ! -s others ] && grep -q 'in use' error || { echo "$left wasn't in use"; exit 1; }
+done
+kill -9 "$run"
+wait "$run" 2> /dev/null || true
+exec 3>&-
+"$PROGRAM" plan shop.table 600x400 --wanted held/left.csv --left held/left.csv >> plans
+left_after order.csv plans | cmp - links/soft.csv
+
 # A small and valuable part that isn't wanted fills all the usual plans, and mustn't slow the others.
 echo 'plug,2,2,0.01,any' >> parts.csv
 "$PROGRAM" build parts.csv --largest 2440x1220 --kerf 1 -o plug.table > /dev/null
