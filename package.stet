@@ -2,5 +2,7 @@ stet 55 sha384:26ddffcae810c9e652173bd82c143449b901fbec22662ef3d37be99e9c436ea6b
 
 // All that this program may access. If its code needs more, stet check says what to add.
 limits src/main.stet
-  may read args, /dev/stdout
-  may edit $--out, $--left
+  // The lock for --left is beside that file, wherever its links lead, which no narrower line can
+  // name. So just two modules may change files: one saves the table, and the other keeps --left.
+  may edit anything
+  only src/table_file, src/left_file may use files except files.read

@@ -1,39 +1,60 @@
-// The file that --left names. Nothing in it is ever replaced but counts that this run has read or
-// saved.
+// The file that --left names. One run has it at a time, and nothing in it is ever replaced but
+// counts that the run has read or saved.
+import file_details
 import io
 import ./order { Order }
 
 pub data BadLeft { name: Text, problem: Problem }
 
 pub table Problem | message: Str {
+  in_use          | "it's in use by another run"
   taken           | "it's already there. To carry on from it, give it to --wanted too. To start afresh, remove it or give --left a new name"
   other_columns   | "its other columns would be lost, so give --left a new name"
-  printed_to      | "the plans are being sent to it, and would be lost"
+  printed_to      | "the plans are being sent to it, and would be lost. To carry on from it, send them elsewhere and give it to --wanted too. To start afresh, give --left a new name"
   changed         | "something else has changed it during this run, so it's been left as it is"
 }
 
 fn refusal(path: Path, problem: Problem) -> BadLeft { BadLeft { name: "{path}", problem } }
 
-pub type LeftFile { path: Path }
+// The locks last until this is dropped, or the run is killed.
+pub type LeftFile { path: Path, beside: io.File, original: io.Lock? }
+
+// A save puts a new file at the name, so the lock that keeps other runs out is on a hidden file
+// beside it. The file itself is locked too, for a run that comes by a hard link.
+pub fn LeftFile.lock(path: Path) -> LeftFile {
+  if io.stat(path) is some(stat) and stat.kind is not :file { fail refusal(path, :taken) }
+  if io.is_same_file(path, "/dev/stdout") { fail refusal(path, :printed_to) }
+
+  {
+    beside = open_beside(path)
+    beside.lock(wait: 0s)
+    LeftFile {
+      path,
+      beside,
+      original: if io.stat(path) is not none { io.lock(path, wait: 0s) } else { none },
+    }
+  } catch error {
+    if error.reason is :busy { fail refusal(path, :in_use) }
+    fail io.error(path, error.reason)
+  }
+}
+
+// The hidden file is never removed, since another run may have it open and be about to lock it.
+// Its name can't be over 255 bytes.
+fn open_beside(path: Path) -> io.File {
+  file_details.with_parent(file_details.resolve_link(path), (folder, name) => {
+    folder.open_to_write(".{name.first_bytes(249)}.lock", durable: false)
+  })
+}
 
 // Saves the whole order, which was read from `order_text` in `order_file`.
-pub fn LeftFile.start(path: Path, order_file: Path, order_text: Str, wanted: Order) -> LeftFile {
-  stat = io.stat(path)
-  if stat is some(found) and found.kind is not :file { fail refusal(path, :taken) }
-  is_own = io.is_same_file(path, order_file)
-  if is_own and order.has_other_columns(order_text) { fail refusal(path, :other_columns) }
+pub fn LeftFile.start(self, order_file: Path, order_text: Str, wanted: Order) {
+  is_own = io.is_same_file(@path, order_file)
+  if is_own and order.has_other_columns(order_text) { fail refusal(@path, :other_columns) }
 
   first = wanted.left_text()
   expected: Str = if is_own { order_text } else { first }
-
-  // A shell's `>` leaves the file empty, which is refused below, but its `>>` doesn't.
-  if stat?.size == expected.size and io.is_same_file(path, "/dev/stdout") {
-    fail refusal(path, :printed_to)
-  }
-
-  file = LeftFile { path }
-  file.replace(expected, first) catch BadLeft { .. } { fail refusal(path, :taken) }
-  file
+  @replace(expected, first) catch BadLeft { .. } { fail refusal(@path, :taken) }
 }
 
 // Fails unless the file holds `before`, or is gone.

@@ -83,18 +83,22 @@ fn plan(path: Path, offcuts: Lot?) -> u8 {
 }
 
 fn plan_order(path: Path, offcuts: Lot?, order_file: cli.File, left_path: Path?) -> u8 {
+  // Until the file is locked, another run could still be changing the order.
+  claim before io.read_text(_, _) { left_path is none or LeftFile.lock returned _ }
+
   if left_path is some(at) and io.is_same_file(at, path) {
     fail Failure { message: "what's left of the order would replace the table" }
   }
 
   var table = table_file.open(path)
+  left = left_path.map(at => LeftFile.lock(at))
   table.load()
   text = io.read_text(order_file.path())
   wanted = order.read_order(table.layout.shop.parts, text) catch e {
     fail Failure { message: "{order_file.text()}: {e}" }
   }
 
-  left = left_path.map(at => LeftFile.start(at, order_file.path(), text, wanted))
+  if left is some(file) { file.start(order_file.path(), text, wanted) }
   var job = Job.start(wanted, left), mistake_count = 0
   if offcuts is some(lot) {
     job.print_plans(table, lot) catch Mistake { message } { fail Failure { message } }

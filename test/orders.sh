@@ -94,7 +94,7 @@ for try in $(seq 40); do
   wait "$run" 2> /dev/null || code=$?
   [ "$code" = 143 ] && ! grep -q Total plans || { echo "signal $try didn't stop the run"; exit 1; }
   left_after order.csv plans | cmp - stopped/left.csv
-  [ "$(ls -A stopped)" = left.csv ]
+  [ "$(ls -A stopped | paste -sd ' ')" = '.left.csv.lock left.csv' ]
 done
 
 # A plan that can't be printed isn't taken off.
@@ -105,6 +105,8 @@ cmp order.csv left.csv
 # Nor are plans sent to the file that's about to be replaced, or the counts to what isn't a file.
 if "$PROGRAM" plan shop.table 600x400 --wanted left.csv --left left.csv >> left.csv 2> /dev/null; then exit 1; fi
 cmp order.csv left.csv
+if "$PROGRAM" plan shop.table 600x400 --wanted order.csv --left plans > plans 2> /dev/null; then exit 1; fi
+[ ! -s plans ]
 mkfifo pipe
 for left in pipe stopped /dev/null; do
   code=0
@@ -132,6 +134,11 @@ wait "$run" 2> /dev/null || true
 exec 3>&-
 "$PROGRAM" plan shop.table 600x400 --wanted held/left.csv --left held/left.csv >> plans
 left_after order.csv plans | cmp - links/soft.csv
+
+# A link to a file that isn't there yet is a new name.
+ln -s ../held/new.csv links/new.csv
+"$PROGRAM" plan shop.table 600x400 --wanted order.csv --left links/new.csv > plans
+left_after order.csv plans | cmp - held/new.csv
 
 # A small and valuable part that isn't wanted fills all the usual plans, and mustn't slow the others.
 echo 'plug,2,2,0.01,any' >> parts.csv
