@@ -59,12 +59,24 @@ An order is a CSV file with the columns `name` and `count`. With `--wanted`, no 
          2     2     0  corner block
          3     3     0  cleat
 
-`--left` keeps what's still wanted, plan by plan. To carry on later, give that file to both options.
+`--left` keeps what's still wanted, plan by plan. To carry on later, give that file to both options. It takes a file that's already there in just two cases, and refuses any other with exit code 1:
+- It's the `--wanted` file itself, and has no columns but `name` and `count`.
+- It holds exactly what this run would first save, as after a mistyped offcut.
 
+One run has a `--left` file at a time, and a second is refused at once. The file is free again when the first has ended, even by being killed. The lock is on a hidden file beside it.
+
+How good and how quick a plan is:
 - The plan is the best one within the counts if the usual plan, without an order, keeps within them. It also is for a *small* order, where the counts that are still wanted, each plus one, multiply to 2,000 or less.
-- **Otherwise it may fall a little short of the best.** With the example list and counts of 2, 4, 1, 2, 2, 10, 6 and 1, forty offcuts of up to 1500 x 700 averaged 99.7% of their best, and the worst got 98%. A whole sheet with dozens of different parts may fall further short.
+- **Otherwise it may fall short of the best. The worst that was measured is 91.5%,** for the example list's `731x558` with 2 drawer fronts, 100 toe kicks, 1 corner block, 1 cleat and 8 jig bases. The best is only known for some orders, so others may fall further short:
+
+  | Orders | Average | Worst |
+  |-|-|-|
+  | 500 from the example list, against an exact solution | 99.9% | 91.8% |
+  | 499 offcuts that were cut into 12 to 200 pieces, which were then ordered | 97.9% | 93.1% |
+  | 600 jobs of 1 to 14 kinds of panel and up to 200 small parts, in an offcut that only just holds them by placing the largest first. None lost a panel | 99.9% | 97.8% |
+
 - With the same counts, a larger offcut still never gets a less valuable plan.
-- With the example list, a plan takes up to a third of a second for those offcuts, and under a second for a whole sheet. An order for hundreds of different parts takes a second or two.
+- On four cores, a plan from the example list usually takes under half a second. Of 360 drawn jobs of 1 to 8 panels and 3 to 200 kinds of small part, the slowest took 1.9 s for a whole sheet (slow/jobs.sh). **The slowest that was measured is 3.4 s,** for three tops and five small parts measured to 0.1 mm, whose table is 535 MB. A large order may read the whole table into memory.
 
 ## How it works
 The best plan can only change at a sum of part sizes with a kerf between each two. One ranked bit vector marks those lengths and another those widths (src/axis.stet), so counting ones turns a measurement into a column or a row. The table holds just each cell's first cut, and no values (src/layout.stet). A plan follows those cuts, and reads only the parts of the file that they lead to.
@@ -80,7 +92,7 @@ For offcuts of up to 2440 x 1220 and a 3.2 mm kerf, on four cores (test/load.sh)
 | 60 parts, to 0.1 mm | 235 million | 0.08 s | 24 MB | 2.7 MB | 0.05 s |
 | 200 parts, to 1 mm | 63 million | 0.09 s | 38 MB | 4.1 MB | 0.04 s |
 
-With an order, `plan` first tries the usual plan (src/wanted.stet). If that makes too many, a small order is solved exactly, by finding the tightest ways to lay out each choice of parts (src/bundles.stet). A large one is filled by thousands of trials (src/trials.stet), in pieces of fixed sizes, so that a larger offcut only has more trials to choose from (src/search.stet). The table is then searched for a smaller offcut whose usual plan keeps within the counts and is worth more.
+With an order, `plan` first tries the usual plan (src/wanted.stet). If that makes too many, a small order is solved exactly, by finding the tightest ways to lay out each choice of parts (src/bundles.stet). A large one is filled by trials, which lay out the panels first, place the other parts around them, and then vary the result for a limited amount of work (src/trials.stet). They're made in pieces of fixed sizes, on every core, so that a larger offcut only has more trials to choose from (src/search.stet). The table is then searched for a smaller offcut whose usual plan keeps within the counts and is worth more, by counting each corner's parts once (src/census.stet).
 
 ## What's proved
 The proofs are about working a plan out. Reading your files, saving the table and printing the answer are only tested, as "Where the proofs stop" says below. The claims stand beside the code, and their lemmas are in src/proofs/. `stet doc FILE --code` prints a file without them.
@@ -103,7 +115,7 @@ The proofs are about working a plan out. Reading your files, saving the table an
 - A plan is for the offcut that was asked for. Just its parts and value come off the order, as many times as its "Saw" line says, or once if it has none. An offcut is counted if it gave a part.
 - An offcut that's beyond the table, or whose plan can't be printed, changes none of the counts that the run works from.
 - One plan does for all the offcuts of a size, unless one more would make too many of some part. It's never for more offcuts than there are. Planning the rest of them is only tested.
-- With `--left`, a plan isn't printed until the counts after it have been saved, which takes one save. That the file gets its earlier counts back if saving or printing fails is only tested.
+- With `--left`, the order isn't read until the file has been locked (src/main.stet), and a plan isn't printed until the counts after it have been handed to one save that succeeded (src/left_file.stet). What the lock and the save do to the files is only tested, and so is that the file gets its earlier counts back if saving or printing fails.
 - If the plan without an order keeps within the counts, that's the plan (src/wanted.stet). **Otherwise, how good the plan is isn't proved.** That a small order gets the best one is only tested.
 - With the same counts, a larger offcut never gets a less valuable plan. Just one part of that is proved: a large order's search never finds less in a larger offcut (src/search.stet). The rest is only tested.
 
@@ -113,7 +125,7 @@ Where the proofs stop:
 - **At the file.** Saving the table, finding its list, bit vectors, rows and tiles again in the file, and keeping them between lookups are only tested.
 - **At the text.** Reading the list, the order and the offcut, and handing them to the code that plans, are only tested. So is turning the plan, the total and what's left into characters.
 - **At a crash.** It isn't proved that the program never crashes. A number that didn't fit the corner solver's 8, 16 or 32 bits would stop the build, and couldn't give a wrong table. That none does is only tested.
-- **At the time it takes.** It isn't proved that a build or a plan is quick, or even that it ends. Some orders take minutes for one plan (see REVIEWS.md).
+- **At the time it takes.** It isn't proved that a build or a plan is quick, or even that it ends.
 
 ## What's checked at run time
 A damaged table is refused by checksums, on the header and on each row or tile. It's proved that a plan uses no row or tile that hasn't passed its check. That the checks notice damage is tested: a flipped bit in each byte, a short or long file, and sound rows or tiles in the wrong place or table. A file that was changed on purpose, checksums and all, may get a poor plan, which still fits its own list and kerf.
@@ -130,5 +142,7 @@ That no plan, with all of its offcuts, makes more of a part than is still wanted
 - Reading the list and an offcut's number, that lines are answered in order, and that a failed or stopped build keeps the old table.
 - That a small order gets the best plan. Generated orders are compared with a plain list of all that every cut can yield.
 - That with any order a larger offcut never gets a less valuable plan: that the chosen trial is sawn for its whole value, that no smaller offcut's usual plan is missed, and that values rise as offcuts grow.
-- How close a large order comes to the best, and how long it takes (test/orders.sh).
+- How close a large order comes to the best, that it keeps panels that fit, and how long it takes (test/orders.sh, test/panels.sh, test/jobs.sh and test/drawn_jobs.sh). slow/jobs.sh draws more jobs, and holds each timed one to five seconds.
+- That `--left` replaces nothing but its own counts, whatever a file holds and whenever it got there. A change by another program in the instant of a save can still be lost.
+- That runs which share a `--left` file take turns, in every overlap, by any path and after a kill.
 - Reading an order, and that the printed total and the `--left` file agree with the printed plans, also after a signal, a full disk or a closed pipe. The file is never half written, but after `kill -9` or a power cut it may count one plan that wasn't printed (see NOTES.md).

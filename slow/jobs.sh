@@ -1,6 +1,6 @@
 #!/bin/sh
 # Holds the jobs in test/ to five seconds a plan, and draws many more. Run it by itself on four
-# cores, with the built program's whole path in PROGRAM. It takes about a quarter of an hour.
+# cores, with the built program's whole path in PROGRAM. It takes about ten minutes.
 set -eu
 
 tests=$(cd "$(dirname "$0")/../test" && pwd)
