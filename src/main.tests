@@ -16,6 +16,15 @@ fn refusal(message: Str) -> CommandResult {
   CommandResult { exit_code: 1, stderr: "offcut: {message}\n" }
 }
 
+// Flips a bit just before the last checksum, which only the largest offcuts' plans need.
+fn damage_table() {
+  var contents = read_file_bytes("t") else panic("the table was built")
+  contents[contents.size - 5] ^= 1
+  write_file("t", contents)
+}
+
+const damaged = refusal("t: the table is damaged, so build it again")
+
 test "build says how large the table is, and which parts can't be made" with scenarios {
   with_tool(() => {
     write_file("two.csv", "{header}tile,100,100,1,any\nrail,50,400,1,length\n")
@@ -158,10 +167,8 @@ test "plan refuses an offcut beyond the table, and a file that isn't a sound tab
     expect run_command("plan parts.csv 9x9")
       == refusal("parts.csv: it isn't a table of cutting plans")
 
-    var contents = read_file_bytes("t") else panic("the table was built")
-    contents[contents.size - 5] ^= 1
-    write_file("t", contents)
-    expect run_command("plan t 900x500") == refusal("t: the table is damaged, so build it again")
+    damage_table()
+    expect run_command("plan t 900x500") == damaged
   })
 }
 
@@ -214,13 +221,9 @@ test "a byte-order mark is only dropped from the very start of a list" with scen
 test "a damaged table ends a list at the first offcut that needs the damaged part" with scenarios {
   with_tool(() => {
     expect run_command(build_example).exit_code == 0
-    var contents = read_file_bytes("t") else panic("the table was built")
-    contents[contents.size - 5] ^= 1
-    write_file("t", contents)
-    expect run_command("plan t", input: "80x80\n900x500\n80x80\n") == CommandResult {
-      ..refusal("t: the table is damaged, so build it again"),
-      stdout: "{run_command("plan t 80x80").stdout}\n",
-    }
+    damage_table()
+    expect run_command("plan t", input: "80x80\n900x500\n80x80\n")
+      == CommandResult { ..damaged, stdout: "{run_command("plan t 80x80").stdout}\n" }
   })
 }
 
@@ -235,7 +238,7 @@ test "a worker at a terminal gets each plan at once" with scenarios {
   })
 }
 
-// The shop in the cases of the ticket that asked for orders.
+// A shop of four parts in round sizes, whose table is shop.table.
 fn with_shop(scene: fn()) {
   with_tool(() => {
     rows = "rail,300,100,5.00,length\nblock,100,100,1.00,any\n"
@@ -248,6 +251,19 @@ fn with_shop(scene: fn()) {
 
     scene()
   })
+}
+
+// That shop's usual plan for 603x100, with a "Saw" line if one is given.
+fn two_rails(saw_line: Str? = none) -> Text {
+  """
+    Offcut 603 x 100: 2 parts in 1 cut, value 10.00
+    {saw_line.map(line => "{line}\n") else ""}
+    Step  Cut                      Gives             Leaves
+       1  crosscut piece A at 300  rail (300 x 100)  rail (300 x 100)
+
+    Make  Part  Value
+       2  rail  10.00
+    """
 }
 
 test "a plan makes no more than is wanted, and the total follows it" with scenarios {
@@ -310,13 +326,7 @@ const week = "name,count\nrail,3\nblock,1\n"
 const week_stack = "603x100\n1001x100\n100x300\n100x300\n"
 
 const week_plans = """
-  Offcut 603 x 100: 2 parts in 1 cut, value 10.00
-
-  Step  Cut                      Gives             Leaves
-     1  crosscut piece A at 300  rail (300 x 100)  rail (300 x 100)
-
-  Make  Part  Value
-     2  rail  10.00
+  {two_rails()}
 
   Offcut 100 x 300: 1 part in 1 cut, value 1.00
 
@@ -385,13 +395,9 @@ test "there's no total after a failure" with scenarios {
     expect run_command("plan t 901x9 --wanted o.csv")
       == refusal("901 x 9 is beyond this table, which goes up to 900 x 500")
 
-    var contents = read_file_bytes("t") else panic("the table was built")
-    contents[contents.size - 5] ^= 1
-    write_file("t", contents)
-    expect run_command("plan t --wanted o.csv", input: "80x80\n900x500\n80x80\n") == CommandResult {
-      ..refusal("t: the table is damaged, so build it again"),
-      stdout: "{run_command("plan t 80x80").stdout}\n",
-    }
+    damage_table()
+    expect run_command("plan t --wanted o.csv", input: "80x80\n900x500\n80x80\n")
+      == CommandResult { ..damaged, stdout: "{run_command("plan t 80x80").stdout}\n" }
   })
 }
 
@@ -493,14 +499,7 @@ test "whatever fails, the order's own file is the old one or the new one" with s
 test "several offcuts of one size get one plan" with scenarios {
   with_shop(() => {
     expected = """
-      Offcut 603 x 100: 2 parts in 1 cut, value 10.00
-      Saw 12 like this: 24 parts, value 120.00
-
-      Step  Cut                      Gives             Leaves
-         1  crosscut piece A at 300  rail (300 x 100)  rail (300 x 100)
-
-      Make  Part  Value
-         2  rail  10.00
+      {two_rails("Saw 12 like this: 24 parts, value 120.00")}
 
       """
     expect run_command("plan shop.table 603x100:12") == CommandResult { stdout: expected }
@@ -529,13 +528,7 @@ test "so do those on a line" with scenarios {
 
       Offcut 50 x 50: no part fits, value 0.00
 
-      Offcut 603 x 100: 2 parts in 1 cut, value 10.00
-
-      Step  Cut                      Gives             Leaves
-         1  crosscut piece A at 300  rail (300 x 100)  rail (300 x 100)
-
-      Make  Part  Value
-         2  rail  10.00
+      {two_rails()}
 
 
       """
@@ -586,14 +579,7 @@ test "the parts from all of them come off an order" with scenarios {
   with_shop(() => {
     write_file("week.csv", "name,count\nrail,40\nblock,1\n")
     first = """
-      Offcut 603 x 100: 2 parts in 1 cut, value 10.00
-      Saw 12 like this: 24 parts, value 120.00
-
-      Step  Cut                      Gives             Leaves
-         1  crosscut piece A at 300  rail (300 x 100)  rail (300 x 100)
-
-      Make  Part  Value
-         2  rail  10.00
+      {two_rails("Saw 12 like this: 24 parts, value 120.00")}
 
       Offcut 50 x 50: no wanted part fits, value 0.00
 
@@ -636,14 +622,7 @@ test "a plan is for only as many as the order allows, and the rest get their own
   with_shop(() => {
     write_file("five.csv", "name,count\nrail,5\n")
     expected = """
-      Offcut 603 x 100: 2 parts in 1 cut, value 10.00
-      Saw 2 like this: 4 parts, value 20.00
-
-      Step  Cut                      Gives             Leaves
-         1  crosscut piece A at 300  rail (300 x 100)  rail (300 x 100)
-
-      Make  Part  Value
-         2  rail  10.00
+      {two_rails("Saw 2 like this: 4 parts, value 20.00")}
 
       Offcut 603 x 100: 1 part in 1 cut, value 5.00
       Saw 1 like this: 1 part, value 5.00
@@ -747,14 +726,8 @@ test "whatever fails, a plan's offcuts come off the order all at once" with scen
 
 const job_order = "name,count,job\nrail,4,hall\nblock,1,stock\n"
 
-const two_rails = """
-  Offcut 603 x 100: 2 parts in 1 cut, value 10.00
-
-  Step  Cut                      Gives             Leaves
-     1  crosscut piece A at 300  rail (300 x 100)  rail (300 x 100)
-
-  Make  Part  Value
-     2  rail  10.00
+const two_rails_and_total = """
+  {two_rails()}
 
   Total: 2 parts from 1 offcut, value 10.00
 
@@ -777,12 +750,12 @@ test "--left takes only the order's own counts, or what it would first save" wit
     command = "plan shop.table 603x100 --wanted order.csv --left"
     block = "     1     0     1  block\n"
     expect run_command("{command} left.csv")
-      == CommandResult { stdout: "{two_rails}     4     2     2  rail\n{block}" }
+      == CommandResult { stdout: "{two_rails_and_total}     4     2     2  rail\n{block}" }
     expect run_command("{command} left.csv") == taken("left.csv")
     expect run_command("plan shop.table 1001x100 --wanted order.csv --left left.csv")
       == taken("left.csv")
     expect run_command("plan shop.table 603x100 --wanted left.csv --left ./left.csv")
-      == CommandResult { stdout: "{two_rails}     2     2     0  rail\n{block}" }
+      == CommandResult { stdout: "{two_rails_and_total}     2     2     0  rail\n{block}" }
 
     expect run_command("{command} parts.csv") == taken("parts.csv")
     expect run_command("{command} order.csv")

@@ -16,7 +16,7 @@ test "marks are the sums, but no closer than is needed to be within 2% of each" 
   expect [1, 100, 101, 400].map(side => marks_to([100, 203, 306], side).size) == [1, 1, 2, 3]
 }
 
-test "the ticket's offcuts average at least 97% of their best" {
+test "a large order from the example list averages at least 97% of three offcuts' best values" {
   set_time_limit(120s)
   list = parts.read_list(example_parts.utf8() else panic("the example is text"))
   largest = Dimensions { length: 24400, width: 12200 }
