@@ -3,6 +3,7 @@ import server/scenarios {
   CommandResult, check_all_or_nothing, read_file_bytes, run_command, write_file,
 }
 import ../main { build_example, header, refusal, with_tool }
+import ./shop { with_awkward_shop }
 
 test "build says how large the table is, and which parts can't be made" with scenarios {
   with_tool(() => {
@@ -56,5 +57,15 @@ test "a part can't be called what's thrown away" with scenarios {
     write_file("waste.csv", "{header}{each("scrap", "Dust")},100,100,1.50,any\n")
     expect run_command("build waste.csv --largest 400x250 --kerf 3 -o t")
       == refusal("waste.csv: line 2: the name can't be scrap or dust, which plans use for waste")
+  })
+}
+
+test "a list that's refused leaves the table as it was" with scenarios {
+  with_awkward_shop(() => {
+    table = read_file_bytes("shop.table")
+    write_file("bad.csv", "{header}rail,300,100,5.00,length\nScrap,60,60,0.30,any\n")
+    expect run_command("build bad.csv --largest 700x400 --kerf 3.2 --out shop.table")
+      == refusal("bad.csv: line 3: the name can't be scrap or dust, which plans use for waste")
+    expect read_file_bytes("shop.table") == table
   })
 }

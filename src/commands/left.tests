@@ -3,7 +3,7 @@ import server/scenarios {
   CommandResult, check_all_or_nothing, read_file, read_file_bytes, run_command, write_file,
 }
 import ../main { refusal }
-import ./shop { FewCopies, two_rails, week, week_result, week_stack, with_shop }
+import ./shop { FewCopies, two_rails, week, week_result, week_stack, with_awkward_shop, with_shop }
 
 test "what's left is an order to carry on with, in the same file" with scenarios {
   with_shop(() => {
@@ -33,6 +33,28 @@ test "what's left is an order to carry on with, in the same file" with scenarios
     again = "plan shop.table --wanted left.csv --left left.csv"
     expect run_command(again, input: "603x100\n603x100\n") == CommandResult { stdout: expected }
     expect read_file("left.csv") == "name,count\nrail,0\nblock,0\n"
+  })
+}
+
+test "an order from a spreadsheet is saved in the plain form" with scenarios {
+  with_awkward_shop(() => {
+    write_file("sheet.csv", "\u{feff}Count, Name\r\n03,\"rail\"\r\n0,block\r\n")
+    expected = """
+      Offcut 300 x 100: 1 part in 0 cuts, value 5.00
+      Saw 2 like this: 2 parts, value 10.00
+
+      Make  Part  Value
+         1  rail   5.00
+
+      Total: 2 parts from 2 offcuts, value 10.00
+
+      Wanted  Made  Left  Part
+           3     2     1  rail
+
+      """
+    expect run_command("plan shop.table 300x100:2 --wanted sheet.csv --left sheet.csv")
+      == CommandResult { stdout: expected }
+    expect read_file("sheet.csv") == "name,count\nrail,1\nblock,0\n"
   })
 }
 
@@ -116,6 +138,19 @@ test "--left needs an order, and a place that isn't the table" with scenarios {
     expect run_command("plan shop.table 603x100 --left left.csv").exit_code == 2
     expect run_command("plan shop.table --wanted parts.csv --left left.csv").exit_code == 1
     expect read_file("left.csv") is none
+  })
+}
+
+test "the table is refused as --left before it's opened, and a bad one before the lock"
+    with scenarios {
+  with_shop(() => {
+    write_file("week.csv", week)
+    command = "plan parts.csv 603x100 --wanted week.csv --left"
+    expect run_command("{command} parts.csv")
+      == refusal("what's left of the order would replace the table")
+    expect run_command("{command} left.csv")
+      == refusal("parts.csv: it isn't a table of cutting plans")
+    expect read_file(".parts.csv.lock") is none and read_file(".left.csv.lock") is none
   })
 }
 

@@ -1,7 +1,7 @@
 // Plans with --wanted, and their total.
 import server/scenarios { CommandResult, run_command, write_file }
 import ../main { build_example, damage_table, damaged, refusal, with_tool }
-import ./shop { week, week_result, week_stack, with_shop }
+import ./shop { week, week_result, week_stack, with_awkward_shop, with_shop }
 
 test "a plan makes no more than is wanted, and the total follows it" with scenarios {
   with_shop(() => {
@@ -55,6 +55,63 @@ test "the total has the parts that were wanted, in the list's order" with scenar
 
       """
     expect run_command("plan shop.table 603x100 --wanted job.csv")
+      == CommandResult { stdout: expected }
+  })
+}
+
+test "a small order for hundreds of one part gets these very cuts" with scenarios {
+  with_awkward_shop(() => {
+    write_file("many.csv", "name,count\nblock,200\n")
+    expected = """
+      Offcut 186.4 x 80: 3 parts in 3 cuts, value 0.90
+
+      Step  Cut                     Gives                 Leaves
+         1  rip piece A at 60       piece C (186.4 x 60)  scrap (186.4 x 16.8)
+         2  crosscut piece C at 60  block (60 x 60)       piece D (123.2 x 60)
+         3  crosscut piece D at 60  block (60 x 60)       block (60 x 60)
+
+      Make  Part   Value
+         3  block   0.90
+
+      Total: 3 parts from 1 offcut, value 0.90
+
+      Wanted  Made  Left  Part
+         200     3   197  block
+
+      """
+    expect run_command("plan shop.table 186.4x80 --wanted many.csv")
+      == CommandResult { stdout: expected }
+  })
+}
+
+test "a large order gets these very cuts" with scenarios {
+  with_awkward_shop(() => {
+    write_file("large.csv", "name,count\nrail,1\npiece B,1\nblock,1000\n")
+    expected = """
+      Offcut 603.2 x 100: 4 parts in 6 cuts, value 6.85
+
+      Step  Cut                        Gives                  Leaves
+         1  crosscut piece A at 550.1  piece C (550.1 x 100)  scrap (49.9 x 100)
+         2  crosscut piece C at 246.9  piece D (246.9 x 100)  rail (300 x 100)
+         3  rip piece D at 80          piece E (246.9 x 80)   scrap (246.9 x 16.8)
+         4  crosscut piece E at 120.5  piece B (120.5 x 80)   piece F (123.2 x 80)
+         5  rip piece F at 60          piece G (123.2 x 60)   scrap (123.2 x 16.8)
+         6  crosscut piece G at 60     block (60 x 60)        block (60 x 60)
+
+      Make  Part     Value
+         1  rail      5.00
+         1  piece B   1.25
+         2  block     0.60
+
+      Total: 4 parts from 1 offcut, value 6.85
+
+      Wanted  Made  Left  Part
+           1     1     0  rail
+           1     1     0  piece B
+        1000     2   998  block
+
+      """
+    expect run_command("plan shop.table 603.2x100 --wanted large.csv")
       == CommandResult { stdout: expected }
   })
 }

@@ -4,6 +4,7 @@ import ../main { build_example, damage_table, damaged, dollars, header, refusal,
 import ../layout { Shop }
 import ../model { SmallShop }
 import ../units { Dimensions }
+import ./shop { with_awkward_shop }
 
 test "plan prints the cuts and the value" with scenarios {
   with_tool(() => {
@@ -32,6 +33,42 @@ test "a finished part isn't called what a piece to saw is" with scenarios {
       "   1  rip piece A at 100       piece C (203 x 100)  scrap (203 x 17)",
       "   2  crosscut piece C at 100  piece B (100 x 100)  piece B (100 x 100)",
     ]
+  })
+}
+
+test "the blade may run off the edge, and only a part whose grain is free is turned"
+    with scenarios {
+  with_awkward_shop(() => {
+    expected = """
+      Offcut 301 x 100: 1 part in 1 cut, value 5.00
+
+      Step  Cut                      Gives             Leaves
+         1  crosscut piece A at 300  rail (300 x 100)  dust
+
+      Make  Part  Value
+         1  rail   5.00
+
+      Offcut 100 x 300: 2 parts in 3 cuts, value 2.50
+
+      Step  Cut                     Gives                  Leaves
+         1  rip piece A at 244.2    piece C (100 x 244.2)  scrap (100 x 52.6)
+         2  crosscut piece C at 80  piece D (80 x 244.2)   scrap (16.8 x 244.2)
+         3  rip piece D at 120.5    piece B (80 x 120.5)   piece B (80 x 120.5)
+
+      Make  Part     Value
+         2  piece B   2.50
+
+
+      """
+    expect run_command("plan shop.table", input: "301x100\n100x300\n")
+      == CommandResult { stdout: expected }
+  })
+}
+
+test "the list of parts isn't taken for its table" with scenarios {
+  with_awkward_shop(() => {
+    expect run_command("plan parts.csv 300x100")
+      == refusal("parts.csv: it isn't a table of cutting plans")
   })
 }
 

@@ -60,3 +60,19 @@ pub const week_result = CommandResult {
 }
 
 pub type FewCopies = Int where 2 <= it <= 15
+
+// A shop that's measured in tenths, with a part that's named like a piece and one that's too long.
+pub fn with_awkward_shop(scene: fn()) {
+  with_tool(() => {
+    rows = "rail,300,100,5.00,length\npiece B,120.5,80,1.25,any\n"
+      + "block,60,60,0.30,any\nplank,1200,100,20.00,length\n"
+    write_file("parts.csv", header + rows)
+    expect run_command("build parts.csv --largest 700x400 --kerf 3.2 --out shop.table")
+      == CommandResult {
+        stdout: "Solving 190 lengths by 53 widths, for a table of up to about 1 MB\n",
+        stderr: "offcut: plank doesn't fit in 700 x 400, so no plan will make it\n",
+      }
+
+    scene()
+  })
+}
