@@ -11,6 +11,5 @@ cd "$folder"
 export PLAN_SECONDS=5
 sh "$tests/jobs.sh"
 JOB_COUNT=300 KERF=3 sh "$tests/drawn_jobs.sh"
-rm times
 JOB_COUNT=60 KERF=3.2 sh "$tests/drawn_jobs.sh"
 JOB_COUNT=300 sh "$tests/panels.sh"

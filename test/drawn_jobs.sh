@@ -1,24 +1,19 @@
 #!/bin/sh
 # Draws jobs of a few panels and up to 200 kinds of small part, and times a whole sheet's plan for
 # each with the built program, $PROGRAM. slow/jobs.sh draws many more.
-set -eu
-export LC_ALL=C
-
-# A plan should take under five seconds on four cores, but here other scripts share them.
-seconds=${PLAN_SECONDS:-15}
+. "$(dirname "$0")/common.sh"
 
 # The panels are of any size, or so large that a sheet holds just one or two, and they may be worth
 # far more than the small parts for their area. Those may be few, plentiful or not wanted at all.
 job() {
-  awk -v seed="$1" '
-    function between(low, high) { seed = seed * 48271 % 2147483647; return low + seed % (high - low + 1) }
+  awk -v seed="$1" -v header="$job_header" "$between"'
     function one_of(words, choices) { return choices[between(1, split(words, choices, " "))] }
     function part(name, l, w, percent, grain, count) {
       printf "%s,%d,%d,%.2f,%s,%d\n", name, l, w, l * w * percent / 1000000, grain, count
     }
     BEGIN {
       seed = seed * 1000003 % 2147483647
-      print "name,length,width,value,grain,count"
+      print header
       shortest = one_of("400 815 1221"); worth = one_of("100 100 300")
       for (i = between(1, 8); i > 0; i--) {
         l = between(shortest, shortest == 400 ? 1400 : shortest + 150)
@@ -35,13 +30,14 @@ job() {
     }'
 }
 
+longest=0 slowest=0
 for number in $(seq "${JOB_COUNT:-20}"); do
   job "$number" > job.csv
-  "$PROGRAM" build job.csv --largest 2440x1220 --kerf "${KERF:-3}" -o job.table > /dev/null
+  build_job job.csv "${KERF:-3}"
   start=$(date +%s%3N)
-  timeout -s KILL "$seconds" "$PROGRAM" plan job.table 2440x1220 --wanted job.csv > plan ||
-    { echo "job $number had no plan in $seconds s"; exit 1; }
-  echo "$(($(date +%s%3N) - start)) ms for job $number" >> times
+  timed_plan job.csv 2440x1220 "job $number"
+  took=$(($(date +%s%3N) - start))
+  if [ "$took" -gt "$longest" ]; then longest=$took slowest=$number; fi
 done
 
-echo "The slowest took $(sort -n times | tail -n 1)."
+echo "The slowest took $longest ms for job $slowest."

@@ -1,23 +1,16 @@
 #!/bin/sh
-# Plans some jobs of a few panels and many small parts with the built program, $PROGRAM. Each job's
-# file is both its list and its order.
-set -eu
-export LC_ALL=C
-
-# A plan should take under five seconds on four cores, but here other scripts share them.
-seconds=${PLAN_SECONDS:-15}
-header='name,length,width,value,grain,count'
+# Plans some jobs of a few panels and many small parts with the built program, $PROGRAM.
+. "$(dirname "$0")/common.sh"
 
 # Takes the job, the kerf, the offcut and the value.
 expect_value() {
-  "$PROGRAM" build "$1" --largest 2440x1220 --kerf "$2" -o job.table > /dev/null
-  timeout -s KILL "$seconds" "$PROGRAM" plan job.table "$3" --wanted "$1" > plan ||
-    { echo "$1 with a kerf of $2 had no plan in $seconds s"; exit 1; }
+  build_job "$1" "$2"
+  timed_plan "$1" "$3" "$1 with a kerf of $2"
   head -n 1 plan | grep -q "value $4$" || { echo "$1 should give $4: $(head -n 1 plan)"; exit 1; }
 }
 
 cat > doors.csv <<END
-$header
+$job_header
 door,990,650,86.33,length,4
 top,930,690,48.33,any,4
 side,1050,640,55.38,length,12
@@ -29,7 +22,7 @@ END
 expect_value doors.csv 3.2 2440x1220 229.99
 
 cat > sides.csv <<END
-$header
+$job_header
 side,840,620,55.91,any,40
 top,710,670,65.56,any,4
 back,1170,680,63.39,any,24
@@ -41,7 +34,7 @@ expect_value sides.csv 3.2 2440x1220 236.68
 
 # A sheet holds only one of these tops.
 cat > tops.csv <<END
-$header
+$job_header
 desk top,1250,620,80.00,length,1
 table top,1300,650,85.00,length,1
 bench top,1400,620,88.00,length,1
@@ -54,11 +47,11 @@ expect_value tops.csv 3 2440x1220 119.82
 expect_value tops.csv 3.2 2440x1220 119.82
 
 # This order is just small enough that its plan has to be the best one.
-printf '%s\nplug,11.2,11.8,0.56,any,1999\n' "$header" > plugs.csv
+printf '%s\nplug,11.2,11.8,0.56,any,1999\n' "$job_header" > plugs.csv
 expect_value plugs.csv 3 2440x1220 1119.44
 
 # All of this fits, just by placing the largest first.
-printf '%s\nside,1198,523,51.58,any,1\nback,576,520,30.98,any,1\n' "$header" > kit.csv
+printf '%s\nside,1198,523,51.58,any,1\nback,576,520,30.98,any,1\n' "$job_header" > kit.csv
 awk 'BEGIN { for (i = 1; i <= 200; i++) {
   l = 50 + i * 37 % 51; w = 20 + i * 17 % 31
   printf "part %d,%d,%d,%.2f,any,1\n", i, l, w, l * w / 10000

@@ -1,14 +1,13 @@
 #!/bin/sh
 # Builds a full sheet's table for two lists with the built program, $PROGRAM, and plans 50,000
 # offcuts from each. It's also the load to time: stet profile OLD NEW --command 'sh test/load.sh'
-set -eu
-export LC_ALL=C
+. "$(dirname "$0")/common.sh"
 
 folder=$(mktemp -d)
 trap 'rm -rf "$folder"' EXIT
 
-# Every awk has a different rand(), so this is Park and Miller's.
-between='function between(low, high) { seed = seed * 16807 % 2147483647; return low + seed % (high - low + 1) }'
+# The checksums below, and the times in README.md, are for what this multiplier draws.
+between=$(between_by 16807)
 
 # $1 parts in units of 1/$2 mm, each worth its area give or take a fifth.
 parts() {

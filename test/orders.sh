@@ -1,7 +1,6 @@
 #!/bin/sh
 # Works through orders with the built program, $PROGRAM, at full size and with real signals.
-set -eu
-export LC_ALL=C
+. "$(dirname "$0")/common.sh"
 
 cat > parts.csv <<END
 name,length,width,value,grain
@@ -41,7 +40,7 @@ for counts in '0 0 0 0 0 43 44 0' '0 0 0 0 0 19 99 0' '10 10 10 10 10 10 10 10' 
 done
 
 # A hundred large orders, each with an offcut, get as much in all as the first search for them did.
-awk 'function between(low, high) { seed = seed * 48271 % 2147483647; return low + seed % (high - low + 1) }
+awk "$between"'
   BEGIN { seed = 1; for (i = 0; i < 100; i++) {
     l = between(400, 2440); printf "%dx%d", l, between(200, 1220)
     for (part = 0; part < 8; part++) printf " %d", between(2, i % 2 ? 6 : 30)

@@ -2,13 +2,11 @@
 # Draws jobs of panels and small parts, each with an offcut that's only just long enough for all of
 # it by a plain way of placing the largest first. The built program, $PROGRAM, has to make every
 # panel, and at least 97% of the job's value. slow/jobs.sh draws many more.
-set -eu
-export LC_ALL=C
+. "$(dirname "$0")/common.sh"
 
 # Writes job.csv, and prints its offcut and its whole value in cents. Sides here include the kerf.
 draw() {
-  awk -v seed="$1" '
-    function between(low, high) { seed = seed * 48271 % 2147483647; return low + seed % (high - low + 1) }
+  awk -v seed="$1" -v header="$job_header" "$between"'
     function add(name, l, w, percent, can_turn,   cents, i) {
       cents = int(l * w * percent / 10000 + 0.5); total += cents
       printf "%s,%d,%d,%.2f,%s,1\n", name, l, w, cents / 100, can_turn ? "any" : "length" > "job.csv"
@@ -42,7 +40,7 @@ draw() {
       seed = seed * 1000003 % 2147483647
       do {
         close("job.csv"); count = total = 0
-        print "name,length,width,value,grain,count" > "job.csv"
+        print header > "job.csv"
         for (n = between(1, 6); n > 0; n--) {
           l = between(300, 1300); w = between(250, 650); percent = between(75, 140)
           add("panel " n, l, w, percent, between(0, 1))
@@ -66,7 +64,7 @@ draw() {
 : > shares
 for number in $(seq "${JOB_COUNT:-25}"); do
   set -- $(draw "$number")
-  "$PROGRAM" build job.csv --largest 2440x1220 --kerf 3 -o job.table > /dev/null
+  build_job job.csv 3
   "$PROGRAM" plan job.table "$1" --wanted job.csv > plan
   if grep '^ *1  *0  *1  panel' plan; then echo "job $number has lost a panel in $1"; exit 1; fi
   awk -v whole="$2" 'NR == 1 { printf "%.1f\n", 10000 * $NF / whole; exit 10000 * $NF < 97 * whole }' plan >> shares ||

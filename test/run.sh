@@ -1,7 +1,6 @@
 #!/bin/sh
 # Tries the built program, $PROGRAM, at full size, on real cores and with real vector instructions.
-set -eu
-export LC_ALL=C
+. "$(dirname "$0")/common.sh"
 
 header='name,length,width,value,grain'
 
