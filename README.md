@@ -142,7 +142,7 @@ That no plan, with all of its offcuts, makes more of a part than is still wanted
 - Reading the list and an offcut's number, that lines are answered in order, and that a failed or stopped build keeps the old table.
 - That a small order gets the best plan. Generated orders are compared with a plain list of all that every cut can yield.
 - That with any order a larger offcut never gets a less valuable plan: that the chosen trial is sawn for its whole value, that no smaller offcut's usual plan is missed, and that values rise as offcuts grow.
-- How close a large order comes to the best, that it keeps panels that fit, and how long it takes (test/orders.sh, test/panels.sh, test/jobs.sh and test/drawn_jobs.sh). slow/jobs.sh draws more jobs, and holds each timed one to five seconds.
+- How close a large order comes to the best, that it keeps panels that fit, and how long it takes (test/order_quality.sh, test/order_speed.sh, test/panels.sh, test/jobs.sh and test/drawn_jobs.sh). slow/jobs.sh draws more jobs, and holds each timed one to five seconds.
 - That `--left` replaces nothing but its own counts, whatever a file holds and whenever it got there. A change by another program in the instant of a save can still be lost.
 - That runs which share a `--left` file take turns, in every overlap, by any path and after a kill.
 - Reading an order, and that the printed total and the `--left` file agree with the printed plans, also after a signal, a full disk or a closed pipe. The file is never half written, but after `kill -9` or a power cut it may count one plan that wasn't printed (see NOTES.md).
