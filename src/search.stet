@@ -5,31 +5,13 @@
 // all those pieces up to the next size above its own. A larger offcut has all of the same trials to
 // choose from, and more.
 import parallel
-import ./axis { Axis }
 import ./layout { Layout }
 import ./patterns { Patterns }
 import ./plan { Plan }
 import ./planner { is_for }
+import ./spacing { marks, marks_to }
 import ./trials { Demand, Trial }
 import ./units { Dimensions, Side }
-
-// The axis's sizes, thinned out wherever they're under 2% apart. The last is always kept.
-fn marks(axis: Axis) -> List<Side> {
-  var kept = List<Side>(), reach = 0
-  for index in 1..axis.sizes.size {
-    if axis.sizes.get(index + 1) is some(next) and next <= reach { continue }
-    size = axis.sizes[index]
-    kept.push(size)
-    reach = trials.step_up(size)
-  }
-
-  kept
-}
-
-// The marks as far as the first one that's at least this long.
-fn marks_to(all: [Side], side: Side) -> [Side] {
-  all.first_items(all.count(mark => mark < side) + 1)
-}
 
 // Whether none of these that fits in the offcut is worth more than that.
 spec fn are_at_most(trials: [Trial], offcut: Dimensions, value: Int) -> Bool {

@@ -9,13 +9,6 @@ fn value_from(layout: Layout, counts: [Count], offcut: Dimensions) -> Int {
   model.value_within(good_plan(layout, Demand(layout.shop, counts), offcut), counts)
 }
 
-test "marks are the sums, but no closer than is needed to be within 2% of each" {
-  expect marks(Axis([100], 3, 400)) == [100, 203, 306]
-  expect marks(Axis([1], 0, 210)).last_items(5) == [198, 201, 205, 209, 210]
-  expect marks(Axis([500], 0, 210)) == []
-  expect [1, 100, 101, 400].map(side => marks_to([100, 203, 306], side).size) == [1, 1, 2, 3]
-}
-
 test "a large order from the example list averages at least 97% of three offcuts' best values" {
   set_time_limit(120s)
   list = parts.read_list(example_parts.utf8() else panic("the example is text"))

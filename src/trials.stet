@@ -10,6 +10,7 @@ import ./layout { Direction, Shop }
 import ./order { Count }
 import ./parts { Part }
 import ./patterns { Patterns }
+import ./spacing { step_up }
 import ./units { Dimensions, Length }
 
 // A wanted part, lying in one way.
@@ -457,9 +458,6 @@ fn Demand.value_of_others(self, shapes: [Size], piece: Dimensions) -> Int {
   parts = shapes.filter(shape => not @is_panel(shape, piece)).map(shape => @shapes[shape].part)
   Set.of(parts).keys().sum(part => @counts[part] * @parts[part].value)
 }
-
-// The search's pieces are no further apart than this, wherever there's a size between them.
-pub fn step_up(side: Int) -> Int { side + side / 50 }
 
 // The piece, cut down to the panels on each side where they come within a step of its edge. An
 // offcut that's just large enough for them may be too small for the piece, while the piece that's a
