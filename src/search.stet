@@ -11,21 +11,22 @@ import ./plan { Plan }
 import ./planner { is_for }
 import ./spacing { marks, marks_to }
 import ./trials { Demand, Trial }
+import ./trials/footprint { Footprint }
 import ./units { Dimensions, Side }
 
-// Whether none of these that fits in the offcut is worth more than that.
-spec fn are_at_most(trials: [Trial], offcut: Dimensions, value: Int) -> Bool {
+// Whether none of these that fits in the room is worth more than that.
+spec fn are_at_most(trials: [Trial], room: Footprint, value: Int) -> Bool {
   every trial in trials {
-    if trial.fits_in(offcut) { trial.value <= value }
+    if trial.fits_in(room) { trial.value <= value }
   }
 }
 
-fn keep_best(edit best: Trial, trials: [Trial], offcut: Dimensions) {
-  claim best.value >= old best.value and are_at_most(trials, offcut, best.value)
-  claim best == old best or (trials.has(best) and best.fits_in(offcut))
+fn keep_best(edit best: Trial, trials: [Trial], room: Footprint) {
+  claim best.value >= old best.value and are_at_most(trials, room, best.value)
+  claim best == old best or (trials.has(best) and best.fits_in(room))
 
   for trial in trials {
-    if trial.value > best.value and trial.fits_in(offcut) { best = trial }
+    if trial.value > best.value and trial.fits_in(room) { best = trial }
   }
 }
 
@@ -72,37 +73,41 @@ fn next_batch(
 }
 
 fn best_trial(demand: Demand, lengths: [Side], widths: [Side], offcut: Dimensions) -> Trial {
+  spec offcut_room = demand.footprint(offcut)
+
   // It's the best of all the trials that fit, from every piece, whether that was tried or not.
-  claim result.value >= 0 and are_at_most(demand.singles(), offcut, result.value)
+  claim result.value >= 0 and are_at_most(demand.singles(), offcut_room, result.value)
   claim every length in marks_to(lengths, offcut.length) {
     every width in marks_to(widths, offcut.width) {
-      are_at_most(demand.trials(Dimensions { length, width }), offcut, result.value)
+      are_at_most(demand.trials(Dimensions { length, width }), offcut_room, result.value)
     }
   }
 
   claim result.value == 0
-    or (result.fits_in(offcut)
+    or (result.fits_in(offcut_room)
       and (demand.singles().has(result) or any length in marks_to(lengths, offcut.length) {
         any width in marks_to(widths, offcut.width) {
           demand.trials(Dimensions { length, width }).has(result)
         }
       }))
 
+  room = demand.footprint(offcut)
+
   // With these, the plan is only empty if no wanted part fits.
   var best = Trial.empty()
-  keep_best(edit best, demand.singles(), offcut)
+  keep_best(edit best, demand.singles(), room)
 
   // The largest pieces come first, and then most of the others can't do better.
   pieces = pieces_for(lengths, widths, offcut)
   var end: Size = pieces.size
   while end > 0 {
     invariant end <= pieces.size and every index in end..pieces.size {
-      are_at_most(demand.trials(pieces[index]), offcut, best.value)
+      are_at_most(demand.trials(pieces[index]), room, best.value)
     }
 
     batch = next_batch(demand, pieces, edit end, best.value)
     for found in parallel.map(batch, piece => demand.trials(piece)) {
-      keep_best(edit best, found, offcut)
+      keep_best(edit best, found, room)
     }
   }
 

@@ -3,18 +3,17 @@
 // one block at random, and keeps as much of the rest as still fits. That would seldom find room for
 // a panel among small parts, so the panels are laid out first, and the others are placed around
 // them.
-//
-// Inside a trial, each side has a kerf added, so that sides simply add up.
 import random { Rng }
 import ./layout { Direction, Shop }
 import ./order { Count }
 import ./parts { Part }
 import ./patterns { Patterns }
 import ./spacing { step_up }
+import ./trials/footprint { Footprint }
 import ./units { Dimensions, Length }
 
 // A wanted part, lying in one way.
-type Shape { part: Size, size: Dimensions, value: Size }
+type Shape { part: Size, footprint: Footprint, value: Size }
 
 pub type Demand {
   parts: [Part],
@@ -22,63 +21,60 @@ pub type Demand {
   kerf: Length,
   wanted: List<Size>,  // the parts, from the most valuable for its area to the least
   shapes: List<Shape>,
-  least: Dimensions,  // no shape is shorter, or narrower
+  least: Footprint,  // no shape is shorter, or narrower
   queues: List<Queue>,
 }
 
 // The wanted parts, in an order to place them in. Each is given by its one or two shapes.
 type Queue = List<List<Size>>
 
-fn area(size: Dimensions, kerf: Length) -> Size { (size.length + kerf) * (size.width + kerf) }
-
 pub fn Demand.new(shop: Shop, counts: [Count]) -> Demand {
   Shop { parts, kerf, .. } = shop
+  areas = parts.map(part => Footprint.of(part.size, kerf).area())
   var wanted = List<Size>.filled_by(parts.size, index => index).filter(index => counts[index] > 0)
-  wanted.sort_with((a, b) => {
-    i128(parts[a].value) * area(parts[b].size, kerf)
-      > i128(parts[b].value) * area(parts[a].size, kerf)
-  })
+  wanted.sort_with((a, b) => i128(parts[a].value) * areas[b] > i128(parts[b].value) * areas[a])
 
   shapes = wanted.flat_map(part => {
-    shop.orientations(parts[part]).map(size => Shape { part, size, value: parts[part].value })
+    shop.orientations(parts[part]).map(size => {
+      Shape { part, footprint: Footprint.of(size, kerf), value: parts[part].value }
+    })
   })
 
-  least = Dimensions {
-    length: shapes.map(shape => shape.size.length).min() else 1,
-    width: shapes.map(shape => shape.size.width).min() else 1,
+  least = Footprint {
+    length: shapes.map(shape => shape.footprint.length).min() else 1,
+    width: shapes.map(shape => shape.footprint.width).min() else 1,
   }
 
-  Demand { parts: shop.parts, counts, kerf, wanted, shapes, least, queues: queues(shapes, kerf) }
+  Demand { parts: shop.parts, counts, kerf, wanted, shapes, least, queues: queues(shapes) }
 }
 
+pub fn Demand.footprint(self, size: Dimensions) -> Footprint { Footprint.of(size, @kerf) }
+
 // The widest first, the largest first, the longest first, and the most valuable for its area first.
-fn queues(shapes: [Shape], kerf: Length) -> List<Queue> {
+fn queues(shapes: [Shape]) -> List<Queue> {
   by_value = indexes(shapes).chunks_by(shape => shapes[shape].part).map(ways => ways.list())
-  by_area = by_value.sorted_by(ways => -area(shapes[ways[0]].size, kerf))
+  by_area = by_value.sorted_by(ways => -shapes[ways[0]].footprint.area())
   [
-    by_area.sorted_by(ways => ways.map(shape => -shapes[shape].size.width).max() else 0),
+    by_area.sorted_by(ways => ways.map(shape => -shapes[shape].footprint.width).max() else 0),
     by_area,
-    by_area.sorted_by(ways => ways.map(shape => -shapes[shape].size.length).min() else 0),
+    by_area.sorted_by(ways => ways.map(shape => -shapes[shape].footprint.length).min() else 0),
     by_value,
   ]
 }
 
 fn indexes(shapes: [Shape]) -> List<Size> { List.filled_by(shapes.size, index => index) }
 
-// How many pieces of this size fit in the other, if they all lie the same way.
-fn grid_count(size: Dimensions, piece: Dimensions, kerf: Length) -> Size {
-  ((piece.length + kerf) / (size.length + kerf)) * ((piece.width + kerf) / (size.width + kerf))
-}
-
 // No plan within the counts gets more from the piece. It's what the piece's area would be worth if
 // it were shared out among the wanted parts that fit, with no waste.
 pub fn Demand.ceiling(self, piece: Dimensions) -> Int {
-  var room = area(piece, @kerf), value = 0
+  room = @footprint(piece)
+  var area_left = room.area(), value = 0
   for index in @wanted {
     part = @parts[index]
-    upright = grid_count(part.size, piece, @kerf)
+    footprint = @footprint(part.size)
+    upright = footprint.count_in(room)
     can_turn = part.grain is :any and part.size.length != part.size.width
-    turned = if can_turn { grid_count(part.size.turned(), piece, @kerf) } else { 0 }
+    turned = if can_turn { footprint.turned().count_in(room) } else { 0 }
 
     // A mixture of the two ways can hold more than either does.
     count = if upright > 0 and turned > 0 {
@@ -87,13 +83,13 @@ pub fn Demand.ceiling(self, piece: Dimensions) -> Int {
       min(@counts[index], upright + turned)
     }
 
-    each_takes = area(part.size, @kerf)
-    if count * each_takes > room {
+    each_takes = footprint.area()
+    if count * each_takes > area_left {
       return value
-        + (room.mul_div(part.value, each_takes, :floor) else panic("it's under the count's"))
+        + (area_left.mul_div(part.value, each_takes, :floor) else panic("it's under the count's"))
     }
 
-    room -= count * each_takes
+    area_left -= count * each_takes
     value += count * part.value
   }
 
@@ -110,28 +106,25 @@ type Block {
   next: [Size?; 2] = [none, none],
 }
 
-// `length` and `width` are those of the smallest piece that holds it. A block comes before those in
-// the spaces that it leaves.
+// `extent` is the least room that holds it. A block comes before those in the spaces that it
+// leaves.
 pub type Trial {
   pub readonly value: Int = 0,
-  length: Int = 0,
-  width: Int = 0,
+  extent: Footprint = Footprint { length: 0, width: 0 },
   blocks: List<Block> = [],
 }
 
 pub fn Trial.empty() -> Trial { Trial {} }
 
-pub fn Trial.fits_in(self, piece: Dimensions) -> Bool {
-  @length <= piece.length and @width <= piece.width
-}
+pub fn Trial.fits_in(self, room: Footprint) -> Bool { @extent.fits_in(room) }
 
 fn Trial.is_no_worse_than(self, other: Trial) -> Bool {
-  @value >= other.value and @length <= other.length and @width <= other.width
+  @value >= other.value and @fits_in(other.extent)
 }
 
 // `earlier` is the block that was here in the trial that's being changed. `source` is the block
 // that left this space, and which of its two this is.
-type Space { x: Int, y: Int, length: Int, width: Int, earlier: Size?, source: (Size, Size)? }
+type Space { x: Int, y: Int, room: Footprint, earlier: Size?, source: (Size, Size)? }
 
 // What's kept from one trial to the next, so that a trial needn't allocate.
 type Bench {
@@ -143,13 +136,10 @@ type Bench {
   work: Int = 0,  // so far, where looking at one shape counts as 1
 }
 
-inline fn Demand.is_too_small(self, space: Space) -> Bool {
-  space.length < @least.length + @kerf or space.width < @least.width + @kerf
-}
+inline fn Demand.is_too_small(self, space: Space) -> Bool { not @least.fits_in(space.room) }
 
-inline fn Demand.can_go_in(self, shape: Shape, space: Space, left: [Int]) -> Bool {
-  (shape.size.length + @kerf <= space.length) & (shape.size.width + @kerf <= space.width)
-    and left[shape.part] > 0
+inline fn can_go_in(shape: Shape, space: Space, left: [Int]) -> Bool {
+  shape.footprint.fits_in(space.room) and left[shape.part] > 0
 }
 
 // As many as the space has room for, or one time in four, any number up to that.
@@ -159,8 +149,8 @@ fn some_of(most: Size, edit rng: Rng) -> Size {
 
 // What the space would be worth if it were filled with this shape, however few are wanted.
 inline fn Demand.promise(self, shape: Size, space: Space) -> Int {
-  Shape { size, value, .. } = @shapes[shape]
-  value * (space.length / (size.length + @kerf)) * (space.width / (size.width + @kerf))
+  Shape { footprint, value, .. } = @shapes[shape]
+  value * footprint.count_in(space.room)
 }
 
 // A choosy block has the most promising of several shapes that are drawn from those that fit.
@@ -168,7 +158,7 @@ fn Demand.random_block(self, space: Space, edit bench: Bench, is_choosy: Bool) -
   if @is_too_small(space) { return none }
   bench.choices.clear()
   for index in bench.shapes {
-    if @can_go_in(@shapes[index], space, bench.left) { bench.choices.push(index) }
+    if can_go_in(@shapes[index], space, bench.left) { bench.choices.push(index) }
   }
 
   bench.work += bench.shapes.size + 3 * bench.choices.size
@@ -180,9 +170,9 @@ fn Demand.random_block(self, space: Space, edit bench: Bench, is_choosy: Bool) -
     if promise > most_promise { (shape, most_promise) = (drawn, promise) }
   }
 
-  Shape { part, size, .. } = @shapes[shape]
-  var columns = some_of(space.length / (size.length + @kerf), edit bench.rng)
-  rows = min(some_of(space.width / (size.width + @kerf), edit bench.rng), bench.left[part])
+  Shape { part, footprint, .. } = @shapes[shape]
+  var columns = some_of(footprint.columns_in(space.room), edit bench.rng)
+  rows = min(some_of(footprint.rows_in(space.room), edit bench.rng), bench.left[part])
 
   // If too few are wanted to fill the block, it keeps either its columns or its rows whole.
   if bench.rng.below(2) == 0 { columns = min(columns, bench.left[part] / rows) }
@@ -203,7 +193,7 @@ inline fn Demand.block_for(
 ) -> Block? {
   index = space.earlier else return @random_block(space, edit bench, is_choosy: true)
   earlier = base.blocks[index]
-  can_stay = @can_go_in(@shapes[earlier.shape], space, bench.left)
+  can_stay = can_go_in(@shapes[earlier.shape], space, bench.left)
   if index != changed {
     if can_stay { return earlier }
     return Block { ..try @random_block(space, edit bench, is_choosy: true), next: earlier.next }
@@ -219,11 +209,11 @@ inline fn Demand.block_for(
 }
 
 // Makes `trial` a variation of `base`.
-fn Demand.vary(self, base: Trial, piece: Dimensions, edit bench: Bench, edit trial: Trial) {
+fn Demand.vary(self, base: Trial, room: Footprint, edit bench: Bench, edit trial: Trial) {
   changed = bench.rng.below(max(base.blocks.size, 1))
-  (trial.value, trial.length, trial.width) = (0, 0, 0)
+  (trial.value, trial.extent) = (0, Footprint { length: 0, width: 0 })
   trial.blocks.clear()
-  bench.spaces.push(@whole_space(piece, base))
+  bench.spaces.push(whole_space(room, base))
   while bench.spaces.pop() is some(space) {
     if @block_for(space, base, changed, edit bench) is some(block) {
       @place(block, space, edit bench, edit trial)
@@ -233,15 +223,8 @@ fn Demand.vary(self, base: Trial, piece: Dimensions, edit bench: Bench, edit tri
   @put_back(trial, edit bench)
 }
 
-fn Demand.whole_space(self, piece: Dimensions, base: Trial) -> Space {
-  Space {
-    x: 0,
-    y: 0,
-    length: piece.length + @kerf,
-    width: piece.width + @kerf,
-    earlier: if base.blocks.is_empty() { none } else { 0 },
-    source: none,
-  }
+fn whole_space(room: Footprint, base: Trial) -> Space {
+  Space { x: 0, y: 0, room, earlier: if base.blocks.is_empty() { none } else { 0 }, source: none }
 }
 
 // Makes the trial's parts wanted again, for the next one.
@@ -253,15 +236,15 @@ fn Demand.put_back(self, trial: Trial, edit bench: Bench) {
 
 // Adds as much of the block as fits and is still wanted.
 inline fn Demand.place(self, block: Block, space: Space, edit bench: Bench, edit trial: Trial) {
-  Shape { part, size, value } = @shapes[block.shape]
-  columns = min(min(block.columns, space.length / (size.length + @kerf)), bench.left[part])
-  rows = min(min(block.rows, space.width / (size.width + @kerf)), bench.left[part] / columns)
-  (length, width) = (columns * (size.length + @kerf), rows * (size.width + @kerf))
+  Shape { part, footprint, value } = @shapes[block.shape]
+  columns = min(min(block.columns, footprint.columns_in(space.room)), bench.left[part])
+  rows = min(min(block.rows, footprint.rows_in(space.room)), bench.left[part] / columns)
+  Footprint { length, width } = footprint.times(columns, rows)
   bench.left[part] -= columns * rows
   bench.work += 20
   trial.value += columns * rows * value
-  trial.length = max(trial.length, space.x + length - @kerf)
-  trial.width = max(trial.width, space.y + width - @kerf)
+  trial.extent.length = max(trial.extent.length, space.x + length)
+  trial.extent.width = max(trial.extent.width, space.y + width)
 
   index = trial.blocks.size
   trial.blocks.push(Block { shape: block.shape, columns, rows, first_cut: block.first_cut })
@@ -271,8 +254,10 @@ inline fn Demand.place(self, block: Block, space: Space, edit bench: Bench, edit
   bench.spaces.push(Space {
     x: space.x + length,
     y: space.y,
-    length: space.length - length,
-    width: if is_ripped { width } else { space.width },
+    room: Footprint {
+      length: space.room.length - length,
+      width: if is_ripped { width } else { space.room.width },
+    },
     earlier: block.next[0],
     source: (index, 0),
   })
@@ -280,8 +265,10 @@ inline fn Demand.place(self, block: Block, space: Space, edit bench: Bench, edit
   bench.spaces.push(Space {
     x: space.x,
     y: space.y + width,
-    length: if is_ripped { space.length } else { length },
-    width: space.width - width,
+    room: Footprint {
+      length: if is_ripped { space.room.length } else { length },
+      width: space.room.width - width,
+    },
     earlier: block.next[1],
     source: (index, 1),
   })
@@ -305,10 +292,10 @@ const styles: List<Style> = List.filled_by(16, number => {
 fn Demand.best_gap(self, gaps: [Space], ways: [Size], style: Style) -> (Size, Size)? {
   var best: (Size, Size)? = none, least_waste = Int.max_value()
   for shape in ways {
-    size = @shapes[shape].size
+    Footprint { length, width } = @shapes[shape].footprint
     for index, gap in gaps {
-      slack = min(gap.length - size.length, gap.width - size.width) - @kerf
-      waste = slack + if style.takes_smallest_gap { gap.length * gap.width } else { 0 }
+      slack = min(gap.room.length - length, gap.room.width - width)
+      waste = slack + if style.takes_smallest_gap { gap.room.area() } else { 0 }
       if (slack >= 0) & (waste < least_waste) { (best, least_waste) = ((index, shape), waste) }
     }
   }
@@ -317,30 +304,26 @@ fn Demand.best_gap(self, gaps: [Space], ways: [Size], style: Style) -> (Size, Si
 }
 
 // As many of the shape as are `wanted` and fit, in whole lines across the gap's tighter side.
-fn Demand.block_in(self, gap: Space, shape: Size, wanted: Int, style: Style) -> Block {
-  size = @shapes[shape].size
-  (length, width) = (size.length + @kerf, size.width + @kerf)
-  var columns = min(gap.length / length, wanted), rows = min(gap.width / width, wanted)
-  if gap.width - width < gap.length - length {
+fn Demand.block_in(self, gap: Footprint, shape: Size, wanted: Int, style: Style) -> Block {
+  one = @shapes[shape].footprint
+  var columns = min(one.columns_in(gap), wanted), rows = min(one.rows_in(gap), wanted)
+  if gap.width - one.width < gap.length - one.length {
     columns = min(columns, wanted / rows)
   } else {
     rows = min(rows, wanted / columns)
   }
 
-  (end, side) = (gap.length - columns * length, gap.width - rows * width)
-  is_ripped = if style.cuts_by_area {
-    end * rows * width < side * columns * length
-  } else {
-    end < side
-  }
+  Footprint { length, width } = one.times(columns, rows)
+  (end, side) = (gap.length - length, gap.width - width)
+  is_ripped = if style.cuts_by_area { end * width < side * length } else { end < side }
 
   Block { shape, columns, rows, first_cut: if is_ripped { :rip } else { :crosscut } }
 }
 
-// Keeps the blocks of `base`, which has to fit in the piece, and places the other parts in turn.
-fn Demand.fill(self, base: Trial, piece: Dimensions, style: Style, edit bench: Bench) -> Trial {
+// Keeps the blocks of `base`, which has to fit in the room, and places the other parts in turn.
+fn Demand.fill(self, base: Trial, room: Footprint, style: Style, edit bench: Bench) -> Trial {
   var trial = Trial {}, gaps = List<Space>()
-  bench.spaces.push(@whole_space(piece, base))
+  bench.spaces.push(whole_space(room, base))
   while bench.spaces.pop() is some(space) {
     index = space.earlier else {
       gaps.push(space)
@@ -359,7 +342,7 @@ fn Demand.fill(self, base: Trial, piece: Dimensions, style: Style, edit bench: B
       bench.work += ways.size * gaps.size
       (index, shape) = @best_gap(gaps, ways, style) else break
       gap = gaps.swap_remove(index)
-      @place(@block_in(gap, shape, bench.left[part], style), gap, edit bench, edit trial)
+      @place(@block_in(gap.room, shape, bench.left[part], style), gap, edit bench, edit trial)
       while bench.spaces.pop() is some(space) {
         if not @is_too_small(space) { gaps.push(space) }
       }
@@ -391,20 +374,13 @@ const short_work = 1_000_000
 const long_work = 12_000_000
 
 // Varies the best trial again and again, until it's worth `goal` or the `work` is spent.
-fn Demand.improve(
-  self,
-  edit kept: Kept,
-  piece: Dimensions,
-  goal: Int,
-  work: Int,
-  edit bench: Bench,
-) {
+fn Demand.improve(self, edit kept: Kept, room: Footprint, goal: Int, work: Int, edit bench: Bench) {
   var base = copy kept.best(), trial = Trial {}
   (count, start) = (trials_per_shape * bench.shapes.size, bench.work)
   for done in 0..count {
     permille_left = 1000 - max(1000 * done / count, 1000 * (bench.work - start) / work)
     if permille_left <= 0 or base.value >= goal { return }
-    @vary(base, piece, edit bench, edit trial)
+    @vary(base, room, edit bench, edit trial)
     kept.offer(trial)
 
     // To get out of a dead end, a loss of 2% is allowed at first, or less among many blocks, and
@@ -414,18 +390,18 @@ fn Demand.improve(
   }
 }
 
-// Fills the piece around `base` in each style, until it's worth `goal` or the work is spent.
+// Fills the room around `base` in each style, until it's worth `goal` or the work is spent.
 fn Demand.try_styles(
   self,
   edit kept: Kept,
   base: Trial,
-  piece: Dimensions,
+  room: Footprint,
   goal: Int,
   edit bench: Bench,
 ) {
   start = bench.work
   for style in styles {
-    trial = @fill(base, piece, style, edit bench)
+    trial = @fill(base, room, style, edit bench)
     kept.offer(trial)
     if trial.value >= goal or bench.work - start >= short_work / 4 { return }
   }
@@ -440,7 +416,7 @@ fn Demand.bench(self, take shapes: List<Size>, piece: Dimensions) -> Bench {
 
 // A panel takes at least a fiftieth of the piece.
 fn Demand.is_panel(self, shape: Size, piece: Dimensions) -> Bool {
-  50 * area(@shapes[shape].size, @kerf) >= area(piece, @kerf)
+  50 * @shapes[shape].footprint.area() >= @footprint(piece).area()
 }
 
 // The trials with just the panels among these shapes.
@@ -448,8 +424,9 @@ fn Demand.lay_out_panels(self, shapes: [Size], piece: Dimensions) -> Kept {
   var kept = Kept {}, bench = @bench(shapes.filter(shape => @is_panel(shape, piece)), piece)
 
   // There's no goal, since a tighter layout of the same panels is worth having.
-  @try_styles(edit kept, Trial {}, piece, Int.max_value(), edit bench)
-  @improve(edit kept, piece, Int.max_value(), short_work, edit bench)
+  room = @footprint(piece)
+  @try_styles(edit kept, Trial {}, room, Int.max_value(), edit bench)
+  @improve(edit kept, room, Int.max_value(), short_work, edit bench)
   kept
 }
 
@@ -462,7 +439,8 @@ fn Demand.value_of_others(self, shapes: [Size], piece: Dimensions) -> Int {
 // The piece, cut down to the panels on each side where they come within a step of its edge. An
 // offcut that's just large enough for them may be too small for the piece, while the piece that's a
 // step smaller has no room for them.
-fn close_around(panels: Trial, piece: Dimensions) -> Dimensions {
+fn Demand.close_around(self, layout: Trial, piece: Dimensions) -> Dimensions {
+  panels = layout.extent.size(@kerf) else return piece
   Dimensions {
     length: if step_up(panels.length) >= piece.length { panels.length } else { piece.length },
     width: if step_up(panels.width) >= piece.width { panels.width } else { piece.width },
@@ -474,22 +452,23 @@ fn close_around(panels: Trial, piece: Dimensions) -> Dimensions {
 pub fn Demand.trials(self, piece: Dimensions) -> List<Trial> {
   claim every trial in result { trial.value <= @ceiling(piece) }
 
-  ceiling = @ceiling(piece)
-  shapes = indexes(@shapes).filter(shape => @shapes[shape].size.fits_in(piece))
+  (ceiling, room) = (@ceiling(piece), @footprint(piece))
+  shapes = indexes(@shapes).filter(shape => @shapes[shape].footprint.fits_in(room))
   (panels, others) = (@lay_out_panels(shapes, piece), @value_of_others(shapes, piece))
   var kept = copy panels, bench = @bench(shapes, piece)
-  close = panels.trials.filter(layout => close_around(layout, piece) != piece)
+  close = panels.trials.filter(layout => @close_around(layout, piece) != piece)
   for layout in close.first_items(4) {
-    @try_styles(edit kept, layout, close_around(layout, piece), layout.value + others, edit bench)
+    close_room = @footprint(@close_around(layout, piece))
+    @try_styles(edit kept, layout, close_room, layout.value + others, edit bench)
   }
 
   // Once all the other parts are in with the best of the panels, there's no more to look for.
   goal = min(ceiling, panels.best().value + others)
-  @try_styles(edit kept, panels.best(), piece, goal, edit bench)
-  @try_styles(edit kept, Trial {}, piece, goal, edit bench)
-  @improve(edit kept, piece, goal, short_work, edit bench)
+  @try_styles(edit kept, panels.best(), room, goal, edit bench)
+  @try_styles(edit kept, Trial {}, room, goal, edit bench)
+  @improve(edit kept, room, goal, short_work, edit bench)
   if kept.best().value >= ceiling - ceiling / 8 {
-    @improve(edit kept, piece, goal, long_work, edit bench)
+    @improve(edit kept, room, goal, long_work, edit bench)
   }
 
   // The search passes over pieces by their ceilings, which would be wrong if a trial could beat
@@ -501,9 +480,9 @@ pub fn Demand.trials(self, piece: Dimensions) -> List<Trial> {
 // A trial for each shape by itself.
 pub fn Demand.singles(self) -> List<Trial> {
   List.filled_by(@shapes.size, shape => {
-    Shape { size, value, .. } = @shapes[shape]
+    Shape { footprint, value, .. } = @shapes[shape]
     blocks = [Block { shape, columns: 1, rows: 1, first_cut: :rip }]
-    Trial { value, length: size.length, width: size.width, blocks }
+    Trial { value, extent: footprint, blocks }
   })
 }
 
@@ -511,8 +490,8 @@ pub fn Demand.singles(self) -> List<Trial> {
 pub fn Demand.add_pattern(self, trial: Trial, edit patterns: Patterns) -> Size? {
   var wholes = List<Size>.filled(trial.blocks.size, 0)
   for index, block in reverse trial.blocks {
-    Shape { part, size, .. } = @shapes[block.shape]
-    one = patterns.add_part(part, size)
+    Shape { part, footprint, .. } = @shapes[block.shape]
+    one = patterns.add_part(part, footprint.size(@kerf) else panic("it's a part's footprint"))
     row = patterns.repeat(:crosscut, one, block.columns)
     var whole = patterns.repeat(:rip, row, block.rows)
     cuts = if block.first_cut is :rip {

@@ -20,10 +20,10 @@ test "a part that can be turned may fit more often than in either grid" {
 
 // The trial is sawn out of a piece of just the size that it says it needs.
 fn expect_sound(shop: Shop, demand: Demand, trial: Trial) {
-  expect trial.fits_in(shop.largest)
+  expect trial.fits_in(demand.footprint(shop.largest))
   var patterns = Patterns(shop.kerf)
   whole = demand.add_pattern(trial, edit patterns)
-  piece = Dimensions { length: max(trial.length, 1), width: max(trial.width, 1) }
+  piece = trial.extent.size(shop.kerf) else Dimensions { length: 1, width: 1 }
   expect model.value_within(patterns.plan(whole, Layout(shop), piece), demand.counts) == trial.value
 }
 
@@ -47,7 +47,7 @@ test "placing the parts in turn makes all that a roomy piece holds, in every sty
   demand = Demand(shop, counts)
   var bench = demand.bench(indexes(demand.shapes), shop.largest)
   for style in styles {
-    trial = demand.fill(Trial {}, shop.largest, style, edit bench)
+    trial = demand.fill(Trial {}, demand.footprint(shop.largest), style, edit bench)
     expect trial.value == demand.ceiling(shop.largest)
     expect_sound(shop, demand, trial)
   }
