@@ -21,12 +21,15 @@ pub type Demand {
   kerf: Length,
   wanted: List<Size>,  // the parts, from the most valuable for its area to the least
   shapes: List<Shape>,
-  least: Footprint,  // no shape is shorter, or narrower
-  queues: List<Queue>,
+  least: Footprint,     // no shape is shorter, or narrower
+  queues: List<Queue>,  // one for each of `Priority.all`
 }
 
 // The wanted parts, in an order to place them in. Each is given by its one or two shapes.
 type Queue = List<List<Size>>
+
+// Which parts come first in a queue. The dearest are the most valuable for their area.
+type Priority = widest | largest | longest | dearest
 
 pub fn Demand.new(shop: Shop, counts: [Count]) -> Demand {
   Shop { parts, kerf, .. } = shop
@@ -45,22 +48,27 @@ pub fn Demand.new(shop: Shop, counts: [Count]) -> Demand {
     width: shapes.map(shape => shape.footprint.width).min() else 1,
   }
 
-  Demand { parts: shop.parts, counts, kerf, wanted, shapes, least, queues: queues(shapes) }
+  queues = Priority.all.map(priority => queue_for(priority, shapes))
+  Demand { parts: shop.parts, counts, kerf, wanted, shapes, least, queues }
 }
 
 pub fn Demand.footprint(self, size: Dimensions) -> Footprint { Footprint.of(size, @kerf) }
 
-// The widest first, the largest first, the longest first, and the most valuable for its area first.
-fn queues(shapes: [Shape]) -> List<Queue> {
+// The shapes have the dearest first, and each part's are together.
+fn queue_for(priority: Priority, shapes: [Shape]) -> Queue {
   by_value = indexes(shapes).chunks_by(shape => shapes[shape].part).map(ways => ways.list())
   by_area = by_value.sorted_by(ways => -shapes[ways[0]].footprint.area())
-  [
-    by_area.sorted_by(ways => ways.map(shape => -shapes[shape].footprint.width).max() else 0),
-    by_area,
-    by_area.sorted_by(ways => ways.map(shape => -shapes[shape].footprint.length).min() else 0),
-    by_value,
-  ]
+  match priority {
+    :widest =>
+      by_area.sorted_by(ways => ways.map(shape => -shapes[shape].footprint.width).max() else 0)
+    :largest => by_area
+    :longest =>
+      by_area.sorted_by(ways => ways.map(shape => -shapes[shape].footprint.length).min() else 0)
+    :dearest => by_value
+  }
 }
+
+fn Demand.queue(self, priority: Priority) -> read Queue { @queues[Int(priority)] }
 
 fn indexes(shapes: [Shape]) -> List<Size> { List.filled_by(shapes.size, index => index) }
 
@@ -96,15 +104,15 @@ pub fn Demand.ceiling(self, piece: Dimensions) -> Int {
   value
 }
 
-// `first_cut` runs right across the block's space, and the other cut then frees the block.
-// `next` has the blocks in the two spaces that leaves: beyond the block's end, and along its side.
-type Block {
-  shape: Size,
-  columns: Size,
-  rows: Size,
-  first_cut: Direction,
-  next: [Size?; 2] = [none, none],
-}
+// Columns and rows of one shape, in the corner of a space. `first_cut` runs right across the space,
+// and the other cut then frees the block.
+type Block { shape: Size, columns: Size, rows: Size, first_cut: Direction, next: Next = Next {} }
+
+// The two spaces that a block leaves: beyond its end, and along its side.
+type Leftover = end | side
+
+// The blocks in those spaces.
+type Next { end: Size? = none, side: Size? = none }
 
 // `extent` is the least room that holds it. A block comes before those in the spaces that it
 // leaves.
@@ -124,7 +132,7 @@ fn Trial.is_no_worse_than(self, other: Trial) -> Bool {
 
 // `earlier` is the block that was here in the trial that's being changed. `source` is the block
 // that left this space, and which of its two this is.
-type Space { x: Int, y: Int, room: Footprint, earlier: Size?, source: (Size, Size)? }
+type Space { x: Int, y: Int, room: Footprint, earlier: Size?, source: (Size, Leftover)? }
 
 // What's kept from one trial to the next, so that a trial needn't allocate.
 type Bench {
@@ -133,8 +141,27 @@ type Bench {
   shapes: List<Size>,  // those that a random block may have
   spaces: List<Space> = [],
   choices: List<Size> = [],
-  work: Int = 0,  // so far, where looking at one shape counts as 1
+  work: Int = 0,  // so far
 }
+
+// Trials are limited by a count of their work and not by the clock, so that every machine gives the
+// same plan. Looking at one shape or gap counts as 1, and the other steps have rough weights. A
+// change to any of these numbers changes some plans.
+
+// Drawing a shape and judging it, for each of those that fit.
+const choice_work = 3
+
+// Placing a block takes several divisions and makes two new spaces, however few shapes there are.
+const block_work = 20
+
+// About two milliseconds. Where the ceilings are loose, the search tries over a thousand pieces.
+const short_work = 1_000_000
+
+// For a piece that comes close to its ceiling.
+const long_work = 12_000_000
+
+// For one round of the styles.
+const round_work = short_work / 4
 
 inline fn Demand.is_too_small(self, space: Space) -> Bool { not @least.fits_in(space.room) }
 
@@ -161,7 +188,7 @@ fn Demand.random_block(self, space: Space, edit bench: Bench, is_choosy: Bool) -
     if can_go_in(@shapes[index], space, bench.left) { bench.choices.push(index) }
   }
 
-  bench.work += bench.shapes.size + 3 * bench.choices.size
+  bench.work += bench.shapes.size + choice_work * bench.choices.size
   if bench.choices.is_empty() { return none }
   var shape = 0, most_promise = -1
   for _ in 0..if is_choosy { 2 + bench.choices.size / 2 } else { 1 } {
@@ -241,14 +268,18 @@ inline fn Demand.place(self, block: Block, space: Space, edit bench: Bench, edit
   rows = min(min(block.rows, footprint.rows_in(space.room)), bench.left[part] / columns)
   Footprint { length, width } = footprint.times(columns, rows)
   bench.left[part] -= columns * rows
-  bench.work += 20
+  bench.work += block_work
   trial.value += columns * rows * value
   trial.extent.length = max(trial.extent.length, space.x + length)
   trial.extent.width = max(trial.extent.width, space.y + width)
 
   index = trial.blocks.size
   trial.blocks.push(Block { shape: block.shape, columns, rows, first_cut: block.first_cut })
-  if space.source is some((source, side)) { trial.blocks[source].next[side] = index }
+  match space.source {
+    some((source, :end)) => trial.blocks[source].next.end = index
+    some((source, :side)) => trial.blocks[source].next.side = index
+    none => {}
+  }
 
   is_ripped = block.first_cut is :rip
   bench.spaces.push(Space {
@@ -258,8 +289,8 @@ inline fn Demand.place(self, block: Block, space: Space, edit bench: Bench, edit
       length: space.room.length - length,
       width: if is_ripped { width } else { space.room.width },
     },
-    earlier: block.next[0],
-    source: (index, 0),
+    earlier: block.next.end,
+    source: (index, :end),
   })
 
   bench.spaces.push(Space {
@@ -269,8 +300,8 @@ inline fn Demand.place(self, block: Block, space: Space, edit bench: Bench, edit
       length: if is_ripped { space.room.length } else { length },
       width: space.room.width - width,
     },
-    earlier: block.next[1],
-    source: (index, 1),
+    earlier: block.next.side,
+    source: (index, :side),
   })
 
   // The strip that's cut off with the block is filled first.
@@ -279,13 +310,21 @@ inline fn Demand.place(self, block: Block, space: Space, edit bench: Bench, edit
   }
 }
 
-// A way of placing the parts in turn. Each goes in the smallest gap that holds it, or else the one
-// where a side fits most closely. Its first cut leaves whole the larger leftover, by area or else
-// by depth.
-type Style { queue: Size, takes_smallest_gap: Bool, cuts_by_area: Bool }
+// A way of placing the parts in turn.
+type Style { priority: Priority, gap_rule: GapRule, cut_rule: CutRule }
 
-const styles: List<Style> = List.filled_by(16, number => {
-  Style { queue: number / 2 % 4, takes_smallest_gap: number % 2 == 1, cuts_by_area: number < 8 }
+// A part goes in the gap where one of its sides fits most closely, or in the smallest that holds
+// it.
+type GapRule = closest_side | smallest
+
+// Its first cut leaves whole the larger leftover, as measured in this way.
+type CutRule = by_area | by_depth
+
+// Every combination, in the order that they're tried.
+const styles: List<Style> = CutRule.all.flat_map(cut_rule => {
+  Priority.all.flat_map(priority => {
+    GapRule.all.map(gap_rule => Style { priority, gap_rule, cut_rule })
+  })
 })
 
 // The gap and the shape that suit each other best.
@@ -295,7 +334,7 @@ fn Demand.best_gap(self, gaps: [Space], ways: [Size], style: Style) -> (Size, Si
     Footprint { length, width } = @shapes[shape].footprint
     for index, gap in gaps {
       slack = min(gap.room.length - length, gap.room.width - width)
-      waste = slack + if style.takes_smallest_gap { gap.room.area() } else { 0 }
+      waste = slack + if style.gap_rule is :smallest { gap.room.area() } else { 0 }
       if (slack >= 0) & (waste < least_waste) { (best, least_waste) = ((index, shape), waste) }
     }
   }
@@ -315,7 +354,10 @@ fn Demand.block_in(self, gap: Footprint, shape: Size, wanted: Int, style: Style)
 
   Footprint { length, width } = one.times(columns, rows)
   (end, side) = (gap.length - length, gap.width - width)
-  is_ripped = if style.cuts_by_area { end * width < side * length } else { end < side }
+  is_ripped = match style.cut_rule {
+    :by_area => end * width < side * length
+    :by_depth => end < side
+  }
 
   Block { shape, columns, rows, first_cut: if is_ripped { :rip } else { :crosscut } }
 }
@@ -332,11 +374,11 @@ fn Demand.fill(self, base: Trial, room: Footprint, style: Style, edit bench: Ben
 
     // With nothing beyond it, a block can be freed in either way.
     var block = base.blocks[index]
-    if block.next == [none, none] { block.first_cut = random_cut(edit bench.rng) }
+    if block.next == Next {} { block.first_cut = random_cut(edit bench.rng) }
     @place(block, space, edit bench, edit trial)
   }
 
-  for ways in @queues[style.queue] {
+  for ways in @queue(style.priority) {
     part = @shapes[ways[0]].part
     while bench.left[part] > 0 {
       bench.work += ways.size * gaps.size
@@ -366,12 +408,6 @@ fn Kept.offer(edit self, trial: Trial) {
 
 // More shapes need more trials, but each then takes longer, so there's a limit on the work too.
 const trials_per_shape = 1000
-
-// About two milliseconds. Where the ceilings are loose, the search tries over a thousand pieces.
-const short_work = 1_000_000
-
-// This is only for a piece that comes close to its ceiling, since the search tries few of those.
-const long_work = 12_000_000
 
 // Varies the best trial again and again, until it's worth `goal` or the `work` is spent.
 fn Demand.improve(self, edit kept: Kept, room: Footprint, goal: Int, work: Int, edit bench: Bench) {
@@ -403,7 +439,7 @@ fn Demand.try_styles(
   for style in styles {
     trial = @fill(base, room, style, edit bench)
     kept.offer(trial)
-    if trial.value >= goal or bench.work - start >= short_work / 4 { return }
+    if trial.value >= goal or bench.work - start >= round_work { return }
   }
 }
 
@@ -447,6 +483,14 @@ fn Demand.close_around(self, layout: Trial, piece: Dimensions) -> Dimensions {
   }
 }
 
+// The best layouts that come close to the piece's edge each get a round of the styles. There are
+// only as many as take one `short_work` between them.
+const most_close_layouts = short_work / round_work
+
+// A trial that gets seven eighths of its ceiling has the search pass over every piece whose ceiling
+// is lower. So few pieces are that promising, and they can have far more work.
+fn is_promising(value: Int, ceiling: Int) -> Bool { value >= ceiling - ceiling / 8 }
+
 // The trials in a piece that no other beats in value, length and width. They depend on nothing
 // else: not on the clock, and not on which offcut they're wanted for.
 pub fn Demand.trials(self, piece: Dimensions) -> List<Trial> {
@@ -457,7 +501,7 @@ pub fn Demand.trials(self, piece: Dimensions) -> List<Trial> {
   (panels, others) = (@lay_out_panels(shapes, piece), @value_of_others(shapes, piece))
   var kept = copy panels, bench = @bench(shapes, piece)
   close = panels.trials.filter(layout => @close_around(layout, piece) != piece)
-  for layout in close.first_items(4) {
+  for layout in close.first_items(most_close_layouts) {
     close_room = @footprint(@close_around(layout, piece))
     @try_styles(edit kept, layout, close_room, layout.value + others, edit bench)
   }
@@ -467,7 +511,7 @@ pub fn Demand.trials(self, piece: Dimensions) -> List<Trial> {
   @try_styles(edit kept, panels.best(), room, goal, edit bench)
   @try_styles(edit kept, Trial {}, room, goal, edit bench)
   @improve(edit kept, room, goal, short_work, edit bench)
-  if kept.best().value >= ceiling - ceiling / 8 {
+  if is_promising(kept.best().value, ceiling) {
     @improve(edit kept, room, goal, long_work, edit bench)
   }
 
@@ -493,19 +537,20 @@ pub fn Demand.add_pattern(self, trial: Trial, edit patterns: Patterns) -> Size? 
     Shape { part, footprint, .. } = @shapes[block.shape]
     one = patterns.add_part(part, footprint.size(@kerf) else panic("it's a part's footprint"))
     row = patterns.repeat(:crosscut, one, block.columns)
-    var whole = patterns.repeat(:rip, row, block.rows)
-    cuts = if block.first_cut is :rip {
-      [Direction.crosscut, :rip]
-    } else {
-      [Direction.rip, :crosscut]
-    }
+    grid = patterns.repeat(:rip, row, block.rows)
+    (end, side) =
+      (block.next.end.map(next => wholes[next]), block.next.side.map(next => wholes[next]))
 
-    for cut in cuts {
-      if block.next[Int(cut)] is some(next) { whole = patterns.join(cut, whole, wholes[next]) }
+    // A pattern is built from the inside out, so the first cut is the last join.
+    wholes[index] = match block.first_cut {
+      :rip => joined(edit patterns, :rip, joined(edit patterns, :crosscut, grid, end), side)
+      :crosscut => joined(edit patterns, :crosscut, joined(edit patterns, :rip, grid, side), end)
     }
-
-    wholes[index] = whole
   }
 
   wholes.first()
+}
+
+fn joined(edit patterns: Patterns, cut: Direction, one: Size, other: Size?) -> Size {
+  patterns.join(cut, one, other else return one)
 }
