@@ -9,7 +9,7 @@ import ./plan { Plan }
 import ./planner { Cell }
 import ./table_file { BadTable, Records, TableFile }
 import ./tiles { Memo }
-import ./trials { Demand }
+import ./trials/demand { Demand }
 import ./units { Dimensions }
 
 // How many a plan makes of each part that it makes at all, in the list's order.

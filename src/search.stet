@@ -10,7 +10,8 @@ import ./patterns { Patterns }
 import ./plan { Plan }
 import ./planner { is_for }
 import ./spacing { marks, marks_to }
-import ./trials { Demand, Trial }
+import ./trials { Trial, add_pattern, singles, trials_in }
+import ./trials/demand { Demand }
 import ./trials/footprint { Footprint }
 import ./units { Dimensions, Side }
 
@@ -76,18 +77,18 @@ fn best_trial(demand: Demand, lengths: [Side], widths: [Side], offcut: Dimension
   spec offcut_room = demand.footprint(offcut)
 
   // It's the best of all the trials that fit, from every piece, whether that was tried or not.
-  claim result.value >= 0 and are_at_most(demand.singles(), offcut_room, result.value)
+  claim result.value >= 0 and are_at_most(singles(demand), offcut_room, result.value)
   claim every length in marks_to(lengths, offcut.length) {
     every width in marks_to(widths, offcut.width) {
-      are_at_most(demand.trials(Dimensions { length, width }), offcut_room, result.value)
+      are_at_most(trials_in(demand, Dimensions { length, width }), offcut_room, result.value)
     }
   }
 
   claim result.value == 0
     or (result.fits_in(offcut_room)
-      and (demand.singles().has(result) or any length in marks_to(lengths, offcut.length) {
+      and (singles(demand).has(result) or any length in marks_to(lengths, offcut.length) {
         any width in marks_to(widths, offcut.width) {
-          demand.trials(Dimensions { length, width }).has(result)
+          trials_in(demand, Dimensions { length, width }).has(result)
         }
       }))
 
@@ -95,18 +96,18 @@ fn best_trial(demand: Demand, lengths: [Side], widths: [Side], offcut: Dimension
 
   // With these, the plan is only empty if no wanted part fits.
   var best = Trial.empty()
-  keep_best(edit best, demand.singles(), room)
+  keep_best(edit best, singles(demand), room)
 
   // The largest pieces come first, and then most of the others can't do better.
   pieces = pieces_for(lengths, widths, offcut)
   var end: Size = pieces.size
   while end > 0 {
     invariant end <= pieces.size and every index in end..pieces.size {
-      are_at_most(demand.trials(pieces[index]), room, best.value)
+      are_at_most(trials_in(demand, pieces[index]), room, best.value)
     }
 
     batch = next_batch(demand, pieces, edit end, best.value)
-    for found in parallel.map(batch, piece => demand.trials(piece)) {
+    for found in parallel.map(batch, piece => trials_in(demand, piece)) {
       keep_best(edit best, found, room)
     }
   }
@@ -126,7 +127,7 @@ pub proof fn larger_gets_no_less(
   require best_trial(demand, lengths, widths, smaller) returns _,
     best_trial(demand, lengths, widths, larger) returns _
   require every length in lengths {
-    every width in widths { demand.trials(Dimensions { length, width }) returns _ }
+    every width in widths { trials_in(demand, Dimensions { length, width }) returns _ }
   }
 
   claim best_trial(demand, lengths, widths, smaller).value
@@ -151,7 +152,7 @@ pub fn perfect_plan(layout: Layout, demand: Demand, offcut: Dimensions) -> Plan?
   from layout
   claim if result is some(plan) { is_for(plan, layout, offcut) }
 
-  (found, ceiling) = (demand.trials(offcut), demand.ceiling(offcut))
+  (found, ceiling) = (trials_in(demand, offcut), demand.ceiling(offcut))
   plan_of(try found.first_where(trial => trial.value == ceiling), layout, demand, offcut)
 }
 
@@ -160,6 +161,6 @@ fn plan_of(trial: Trial, layout: Layout, demand: Demand, offcut: Dimensions) -> 
   claim is_for(result, layout, offcut)
 
   var patterns = Patterns(layout.shop.kerf)
-  whole = demand.add_pattern(trial, edit patterns)
+  whole = add_pattern(demand, trial, edit patterns)
   patterns.plan(whole, layout, offcut)
 }

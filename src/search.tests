@@ -63,7 +63,11 @@ test "passing over pieces by their ceiling changes no value" (tiny: TinyOrder) {
   var best = Trial.empty()
   for length in marks_to(marks(layout.lengths), offcut.length) {
     for width in marks_to(marks(layout.widths), offcut.width) {
-      keep_best(edit best, demand.trials(Dimensions { length, width }), demand.footprint(offcut))
+      keep_best(
+        edit best,
+        trials_in(demand, Dimensions { length, width }),
+        demand.footprint(offcut),
+      )
     }
   }
 

@@ -4,105 +4,12 @@
 // a panel among small parts, so the panels are laid out first, and the others are placed around
 // them.
 import random { Rng }
-import ./layout { Direction, Shop }
-import ./order { Count }
-import ./parts { Part }
+import ./layout { Direction }
 import ./patterns { Patterns }
 import ./spacing { step_up }
+import ./trials/demand { Demand, Priority, Shape }
 import ./trials/footprint { Footprint }
-import ./units { Dimensions, Length }
-
-// A wanted part, lying in one way.
-type Shape { part: Size, footprint: Footprint, value: Size }
-
-pub type Demand {
-  parts: [Part],
-  pub readonly counts: [Count],
-  kerf: Length,
-  wanted: List<Size>,  // the parts, from the most valuable for its area to the least
-  shapes: List<Shape>,
-  least: Footprint,     // no shape is shorter, or narrower
-  queues: List<Queue>,  // one for each of `Priority.all`
-}
-
-// The wanted parts, in an order to place them in. Each is given by its one or two shapes.
-type Queue = List<List<Size>>
-
-// Which parts come first in a queue. The dearest are the most valuable for their area.
-type Priority = widest | largest | longest | dearest
-
-pub fn Demand.new(shop: Shop, counts: [Count]) -> Demand {
-  Shop { parts, kerf, .. } = shop
-  areas = parts.map(part => Footprint.of(part.size, kerf).area())
-  var wanted = List<Size>.filled_by(parts.size, index => index).filter(index => counts[index] > 0)
-  wanted.sort_with((a, b) => i128(parts[a].value) * areas[b] > i128(parts[b].value) * areas[a])
-
-  shapes = wanted.flat_map(part => {
-    shop.orientations(parts[part]).map(size => {
-      Shape { part, footprint: Footprint.of(size, kerf), value: parts[part].value }
-    })
-  })
-
-  least = Footprint {
-    length: shapes.map(shape => shape.footprint.length).min() else 1,
-    width: shapes.map(shape => shape.footprint.width).min() else 1,
-  }
-
-  queues = Priority.all.map(priority => queue_for(priority, shapes))
-  Demand { parts: shop.parts, counts, kerf, wanted, shapes, least, queues }
-}
-
-pub fn Demand.footprint(self, size: Dimensions) -> Footprint { Footprint.of(size, @kerf) }
-
-// The shapes have the dearest first, and each part's are together.
-fn queue_for(priority: Priority, shapes: [Shape]) -> Queue {
-  by_value = indexes(shapes).chunks_by(shape => shapes[shape].part).map(ways => ways.list())
-  by_area = by_value.sorted_by(ways => -shapes[ways[0]].footprint.area())
-  match priority {
-    :widest =>
-      by_area.sorted_by(ways => ways.map(shape => -shapes[shape].footprint.width).max() else 0)
-    :largest => by_area
-    :longest =>
-      by_area.sorted_by(ways => ways.map(shape => -shapes[shape].footprint.length).min() else 0)
-    :dearest => by_value
-  }
-}
-
-fn Demand.queue(self, priority: Priority) -> read Queue { @queues[Int(priority)] }
-
-fn indexes(shapes: [Shape]) -> List<Size> { List.filled_by(shapes.size, index => index) }
-
-// No plan within the counts gets more from the piece. It's what the piece's area would be worth if
-// it were shared out among the wanted parts that fit, with no waste.
-pub fn Demand.ceiling(self, piece: Dimensions) -> Int {
-  room = @footprint(piece)
-  var area_left = room.area(), value = 0
-  for index in @wanted {
-    part = @parts[index]
-    footprint = @footprint(part.size)
-    upright = footprint.count_in(room)
-    can_turn = part.grain is :any and part.size.length != part.size.width
-    turned = if can_turn { footprint.turned().count_in(room) } else { 0 }
-
-    // A mixture of the two ways can hold more than either does.
-    count = if upright > 0 and turned > 0 {
-      @counts[index]
-    } else {
-      min(@counts[index], upright + turned)
-    }
-
-    each_takes = footprint.area()
-    if count * each_takes > area_left {
-      return value
-        + (area_left.mul_div(part.value, each_takes, :floor) else panic("it's under the count's"))
-    }
-
-    area_left -= count * each_takes
-    value += count * part.value
-  }
-
-  value
-}
+import ./units { Dimensions }
 
 // Columns and rows of one shape, in the corner of a space. `first_cut` runs right across the space,
 // and the other cut then frees the block.
@@ -163,7 +70,9 @@ const long_work = 12_000_000
 // For one round of the styles.
 const round_work = short_work / 4
 
-inline fn Demand.is_too_small(self, space: Space) -> Bool { not @least.fits_in(space.room) }
+inline fn is_too_small(demand: Demand, space: Space) -> Bool {
+  not demand.least.fits_in(space.room)
+}
 
 inline fn can_go_in(shape: Shape, space: Space, left: [Int]) -> Bool {
   shape.footprint.fits_in(space.room) and left[shape.part] > 0
@@ -175,17 +84,17 @@ fn some_of(most: Size, edit rng: Rng) -> Size {
 }
 
 // What the space would be worth if it were filled with this shape, however few are wanted.
-inline fn Demand.promise(self, shape: Size, space: Space) -> Int {
-  Shape { footprint, value, .. } = @shapes[shape]
+inline fn promise(demand: Demand, shape: Size, space: Space) -> Int {
+  Shape { footprint, value, .. } = demand.shapes[shape]
   value * footprint.count_in(space.room)
 }
 
 // A choosy block has the most promising of several shapes that are drawn from those that fit.
-fn Demand.random_block(self, space: Space, edit bench: Bench, is_choosy: Bool) -> Block? {
-  if @is_too_small(space) { return none }
+fn random_block(demand: Demand, space: Space, edit bench: Bench, is_choosy: Bool) -> Block? {
+  if is_too_small(demand, space) { return none }
   bench.choices.clear()
   for index in bench.shapes {
-    if can_go_in(@shapes[index], space, bench.left) { bench.choices.push(index) }
+    if can_go_in(demand.shapes[index], space, bench.left) { bench.choices.push(index) }
   }
 
   bench.work += bench.shapes.size + choice_work * bench.choices.size
@@ -193,11 +102,11 @@ fn Demand.random_block(self, space: Space, edit bench: Bench, is_choosy: Bool) -
   var shape = 0, most_promise = -1
   for _ in 0..if is_choosy { 2 + bench.choices.size / 2 } else { 1 } {
     drawn = bench.choices[bench.rng.below(bench.choices.size)]
-    promise = @promise(drawn, space)
+    promise = promise(demand, drawn, space)
     if promise > most_promise { (shape, most_promise) = (drawn, promise) }
   }
 
-  Shape { part, footprint, .. } = @shapes[shape]
+  Shape { part, footprint, .. } = demand.shapes[shape]
   var columns = some_of(footprint.columns_in(space.room), edit bench.rng)
   rows = min(some_of(footprint.rows_in(space.room), edit bench.rng), bench.left[part])
 
@@ -211,19 +120,22 @@ fn random_cut(edit rng: Rng) -> Direction {
 }
 
 // The block for a space, which may yet have to shrink. Its `next` are blocks of `base`.
-inline fn Demand.block_for(
-  self,
+inline fn block_for(
+  demand: Demand,
   space: Space,
   base: Trial,
   changed: Size,
   edit bench: Bench,
 ) -> Block? {
-  index = space.earlier else return @random_block(space, edit bench, is_choosy: true)
+  index = space.earlier else return random_block(demand, space, edit bench, is_choosy: true)
   earlier = base.blocks[index]
-  can_stay = can_go_in(@shapes[earlier.shape], space, bench.left)
+  can_stay = can_go_in(demand.shapes[earlier.shape], space, bench.left)
   if index != changed {
     if can_stay { return earlier }
-    return Block { ..try @random_block(space, edit bench, is_choosy: true), next: earlier.next }
+    return Block {
+      ..try random_block(demand, space, edit bench, is_choosy: true),
+      next: earlier.next,
+    }
   }
 
   change = bench.rng.below(4)
@@ -231,23 +143,23 @@ inline fn Demand.block_for(
     return Block { ..earlier, first_cut: if earlier.first_cut is :rip { :crosscut } else { :rip } }
   }
 
-  block = try @random_block(space, edit bench, is_choosy: false)
+  block = try random_block(demand, space, edit bench, is_choosy: false)
   if change == 1 { block } else { Block { ..block, next: earlier.next } }
 }
 
 // Makes `trial` a variation of `base`.
-fn Demand.vary(self, base: Trial, room: Footprint, edit bench: Bench, edit trial: Trial) {
+fn vary(demand: Demand, base: Trial, room: Footprint, edit bench: Bench, edit trial: Trial) {
   changed = bench.rng.below(max(base.blocks.size, 1))
   (trial.value, trial.extent) = (0, Footprint { length: 0, width: 0 })
   trial.blocks.clear()
   bench.spaces.push(whole_space(room, base))
   while bench.spaces.pop() is some(space) {
-    if @block_for(space, base, changed, edit bench) is some(block) {
-      @place(block, space, edit bench, edit trial)
+    if block_for(demand, space, base, changed, edit bench) is some(block) {
+      place(demand, block, space, edit bench, edit trial)
     }
   }
 
-  @put_back(trial, edit bench)
+  put_back(demand, trial, edit bench)
 }
 
 fn whole_space(room: Footprint, base: Trial) -> Space {
@@ -255,15 +167,15 @@ fn whole_space(room: Footprint, base: Trial) -> Space {
 }
 
 // Makes the trial's parts wanted again, for the next one.
-fn Demand.put_back(self, trial: Trial, edit bench: Bench) {
+fn put_back(demand: Demand, trial: Trial, edit bench: Bench) {
   for block in trial.blocks {
-    bench.left[@shapes[block.shape].part] += block.columns * block.rows
+    bench.left[demand.shapes[block.shape].part] += block.columns * block.rows
   }
 }
 
 // Adds as much of the block as fits and is still wanted.
-inline fn Demand.place(self, block: Block, space: Space, edit bench: Bench, edit trial: Trial) {
-  Shape { part, footprint, value } = @shapes[block.shape]
+inline fn place(demand: Demand, block: Block, space: Space, edit bench: Bench, edit trial: Trial) {
+  Shape { part, footprint, value } = demand.shapes[block.shape]
   columns = min(min(block.columns, footprint.columns_in(space.room)), bench.left[part])
   rows = min(min(block.rows, footprint.rows_in(space.room)), bench.left[part] / columns)
   Footprint { length, width } = footprint.times(columns, rows)
@@ -328,10 +240,10 @@ const styles: List<Style> = CutRule.all.flat_map(cut_rule => {
 })
 
 // The gap and the shape that suit each other best.
-fn Demand.best_gap(self, gaps: [Space], ways: [Size], style: Style) -> (Size, Size)? {
+fn best_gap(demand: Demand, gaps: [Space], ways: [Size], style: Style) -> (Size, Size)? {
   var best: (Size, Size)? = none, least_waste = Int.max_value()
   for shape in ways {
-    Footprint { length, width } = @shapes[shape].footprint
+    Footprint { length, width } = demand.shapes[shape].footprint
     for index, gap in gaps {
       slack = min(gap.room.length - length, gap.room.width - width)
       waste = slack + if style.gap_rule is :smallest { gap.room.area() } else { 0 }
@@ -343,8 +255,8 @@ fn Demand.best_gap(self, gaps: [Space], ways: [Size], style: Style) -> (Size, Si
 }
 
 // As many of the shape as are `wanted` and fit, in whole lines across the gap's tighter side.
-fn Demand.block_in(self, gap: Footprint, shape: Size, wanted: Int, style: Style) -> Block {
-  one = @shapes[shape].footprint
+fn block_in(demand: Demand, gap: Footprint, shape: Size, wanted: Int, style: Style) -> Block {
+  one = demand.shapes[shape].footprint
   var columns = min(one.columns_in(gap), wanted), rows = min(one.rows_in(gap), wanted)
   if gap.width - one.width < gap.length - one.length {
     columns = min(columns, wanted / rows)
@@ -363,7 +275,7 @@ fn Demand.block_in(self, gap: Footprint, shape: Size, wanted: Int, style: Style)
 }
 
 // Keeps the blocks of `base`, which has to fit in the room, and places the other parts in turn.
-fn Demand.fill(self, base: Trial, room: Footprint, style: Style, edit bench: Bench) -> Trial {
+fn fill(demand: Demand, base: Trial, room: Footprint, style: Style, edit bench: Bench) -> Trial {
   var trial = Trial {}, gaps = List<Space>()
   bench.spaces.push(whole_space(room, base))
   while bench.spaces.pop() is some(space) {
@@ -375,23 +287,29 @@ fn Demand.fill(self, base: Trial, room: Footprint, style: Style, edit bench: Ben
     // With nothing beyond it, a block can be freed in either way.
     var block = base.blocks[index]
     if block.next == Next {} { block.first_cut = random_cut(edit bench.rng) }
-    @place(block, space, edit bench, edit trial)
+    place(demand, block, space, edit bench, edit trial)
   }
 
-  for ways in @queue(style.priority) {
-    part = @shapes[ways[0]].part
+  for ways in demand.queue(style.priority) {
+    part = demand.shapes[ways[0]].part
     while bench.left[part] > 0 {
       bench.work += ways.size * gaps.size
-      (index, shape) = @best_gap(gaps, ways, style) else break
+      (index, shape) = best_gap(demand, gaps, ways, style) else break
       gap = gaps.swap_remove(index)
-      @place(@block_in(gap.room, shape, bench.left[part], style), gap, edit bench, edit trial)
+      place(
+        demand,
+        block_in(demand, gap.room, shape, bench.left[part], style),
+        gap,
+        edit bench,
+        edit trial,
+      )
       while bench.spaces.pop() is some(space) {
-        if not @is_too_small(space) { gaps.push(space) }
+        if not is_too_small(demand, space) { gaps.push(space) }
       }
     }
   }
 
-  @put_back(trial, edit bench)
+  put_back(demand, trial, edit bench)
   trial
 }
 
@@ -410,13 +328,20 @@ fn Kept.offer(edit self, trial: Trial) {
 const trials_per_shape = 1000
 
 // Varies the best trial again and again, until it's worth `goal` or the `work` is spent.
-fn Demand.improve(self, edit kept: Kept, room: Footprint, goal: Int, work: Int, edit bench: Bench) {
+fn improve(
+  demand: Demand,
+  edit kept: Kept,
+  room: Footprint,
+  goal: Int,
+  work: Int,
+  edit bench: Bench,
+) {
   var base = copy kept.best(), trial = Trial {}
   (count, start) = (trials_per_shape * bench.shapes.size, bench.work)
   for done in 0..count {
     permille_left = 1000 - max(1000 * done / count, 1000 * (bench.work - start) / work)
     if permille_left <= 0 or base.value >= goal { return }
-    @vary(base, room, edit bench, edit trial)
+    vary(demand, base, room, edit bench, edit trial)
     kept.offer(trial)
 
     // To get out of a dead end, a loss of 2% is allowed at first, or less among many blocks, and
@@ -427,8 +352,8 @@ fn Demand.improve(self, edit kept: Kept, room: Footprint, goal: Int, work: Int, 
 }
 
 // Fills the room around `base` in each style, until it's worth `goal` or the work is spent.
-fn Demand.try_styles(
-  self,
+fn try_styles(
+  demand: Demand,
   edit kept: Kept,
   base: Trial,
   room: Footprint,
@@ -437,46 +362,52 @@ fn Demand.try_styles(
 ) {
   start = bench.work
   for style in styles {
-    trial = @fill(base, room, style, edit bench)
+    trial = fill(demand, base, room, style, edit bench)
     kept.offer(trial)
     if trial.value >= goal or bench.work - start >= round_work { return }
   }
 }
 
 // A bench at which only the parts with these shapes are wanted.
-fn Demand.bench(self, take shapes: List<Size>, piece: Dimensions) -> Bench {
-  var left = List.filled(@counts.size, 0)
-  for shape in shapes { left[@shapes[shape].part] = @counts[@shapes[shape].part] }
+fn bench_for(demand: Demand, take shapes: List<Size>, piece: Dimensions) -> Bench {
+  var left = List.filled(demand.counts.size, 0)
+  for shape in shapes {
+    left[demand.shapes[shape].part] = demand.counts[demand.shapes[shape].part]
+  }
+
   Bench { rng: random.new(piece.length * units.max_length + piece.width), left, shapes }
 }
 
 // A panel takes at least a fiftieth of the piece.
-fn Demand.is_panel(self, shape: Size, piece: Dimensions) -> Bool {
-  50 * @shapes[shape].footprint.area() >= @footprint(piece).area()
+fn is_panel(demand: Demand, shape: Size, piece: Dimensions) -> Bool {
+  50 * demand.shapes[shape].footprint.area() >= demand.footprint(piece).area()
 }
 
 // The trials with just the panels among these shapes.
-fn Demand.lay_out_panels(self, shapes: [Size], piece: Dimensions) -> Kept {
-  var kept = Kept {}, bench = @bench(shapes.filter(shape => @is_panel(shape, piece)), piece)
+fn lay_out_panels(demand: Demand, shapes: [Size], piece: Dimensions) -> Kept {
+  var kept = Kept {}
+  var bench = bench_for(demand, shapes.filter(shape => is_panel(demand, shape, piece)), piece)
 
   // There's no goal, since a tighter layout of the same panels is worth having.
-  room = @footprint(piece)
-  @try_styles(edit kept, Trial {}, room, Int.max_value(), edit bench)
-  @improve(edit kept, room, Int.max_value(), short_work, edit bench)
+  room = demand.footprint(piece)
+  try_styles(demand, edit kept, Trial {}, room, Int.max_value(), edit bench)
+  improve(demand, edit kept, room, Int.max_value(), short_work, edit bench)
   kept
 }
 
 // The value of all that's wanted of the other parts among these shapes.
-fn Demand.value_of_others(self, shapes: [Size], piece: Dimensions) -> Int {
-  parts = shapes.filter(shape => not @is_panel(shape, piece)).map(shape => @shapes[shape].part)
-  Set.of(parts).keys().sum(part => @counts[part] * @parts[part].value)
+fn value_of_others(demand: Demand, shapes: [Size], piece: Dimensions) -> Int {
+  parts = shapes
+    .filter(shape => not is_panel(demand, shape, piece))
+    .map(shape => demand.shapes[shape].part)
+  Set.of(parts).keys().sum(part => demand.counts[part] * demand.parts[part].value)
 }
 
 // The piece, cut down to the panels on each side where they come within a step of its edge. An
 // offcut that's just large enough for them may be too small for the piece, while the piece that's a
 // step smaller has no room for them.
-fn Demand.close_around(self, layout: Trial, piece: Dimensions) -> Dimensions {
-  panels = layout.extent.size(@kerf) else return piece
+fn close_around(demand: Demand, layout: Trial, piece: Dimensions) -> Dimensions {
+  panels = layout.extent.size(demand.kerf) else return piece
   Dimensions {
     length: if step_up(panels.length) >= piece.length { panels.length } else { piece.length },
     width: if step_up(panels.width) >= piece.width { panels.width } else { piece.width },
@@ -493,26 +424,26 @@ fn is_promising(value: Int, ceiling: Int) -> Bool { value >= ceiling - ceiling /
 
 // The trials in a piece that no other beats in value, length and width. They depend on nothing
 // else: not on the clock, and not on which offcut they're wanted for.
-pub fn Demand.trials(self, piece: Dimensions) -> List<Trial> {
-  claim every trial in result { trial.value <= @ceiling(piece) }
+pub fn trials_in(demand: Demand, piece: Dimensions) -> List<Trial> {
+  claim every trial in result { trial.value <= demand.ceiling(piece) }
 
-  (ceiling, room) = (@ceiling(piece), @footprint(piece))
-  shapes = indexes(@shapes).filter(shape => @shapes[shape].footprint.fits_in(room))
-  (panels, others) = (@lay_out_panels(shapes, piece), @value_of_others(shapes, piece))
-  var kept = copy panels, bench = @bench(shapes, piece)
-  close = panels.trials.filter(layout => @close_around(layout, piece) != piece)
+  (ceiling, room) = (demand.ceiling(piece), demand.footprint(piece))
+  shapes = demand.shapes_that_fit(room)
+  (panels, others) = (lay_out_panels(demand, shapes, piece), value_of_others(demand, shapes, piece))
+  var kept = copy panels, bench = bench_for(demand, shapes, piece)
+  close = panels.trials.filter(layout => close_around(demand, layout, piece) != piece)
   for layout in close.first_items(most_close_layouts) {
-    close_room = @footprint(@close_around(layout, piece))
-    @try_styles(edit kept, layout, close_room, layout.value + others, edit bench)
+    close_room = demand.footprint(close_around(demand, layout, piece))
+    try_styles(demand, edit kept, layout, close_room, layout.value + others, edit bench)
   }
 
   // Once all the other parts are in with the best of the panels, there's no more to look for.
   goal = min(ceiling, panels.best().value + others)
-  @try_styles(edit kept, panels.best(), room, goal, edit bench)
-  @try_styles(edit kept, Trial {}, room, goal, edit bench)
-  @improve(edit kept, room, goal, short_work, edit bench)
+  try_styles(demand, edit kept, panels.best(), room, goal, edit bench)
+  try_styles(demand, edit kept, Trial {}, room, goal, edit bench)
+  improve(demand, edit kept, room, goal, short_work, edit bench)
   if is_promising(kept.best().value, ceiling) {
-    @improve(edit kept, room, goal, long_work, edit bench)
+    improve(demand, edit kept, room, goal, long_work, edit bench)
   }
 
   // The search passes over pieces by their ceilings, which would be wrong if a trial could beat
@@ -522,20 +453,20 @@ pub fn Demand.trials(self, piece: Dimensions) -> List<Trial> {
 }
 
 // A trial for each shape by itself.
-pub fn Demand.singles(self) -> List<Trial> {
-  List.filled_by(@shapes.size, shape => {
-    Shape { footprint, value, .. } = @shapes[shape]
+pub fn singles(demand: Demand) -> List<Trial> {
+  List.filled_by(demand.shapes.size, shape => {
+    Shape { footprint, value, .. } = demand.shapes[shape]
     blocks = [Block { shape, columns: 1, rows: 1, first_cut: :rip }]
     Trial { value, extent: footprint, blocks }
   })
 }
 
 // Adds the trial's pattern, unless it's empty.
-pub fn Demand.add_pattern(self, trial: Trial, edit patterns: Patterns) -> Size? {
+pub fn add_pattern(demand: Demand, trial: Trial, edit patterns: Patterns) -> Size? {
   var wholes = List<Size>.filled(trial.blocks.size, 0)
   for index, block in reverse trial.blocks {
-    Shape { part, footprint, .. } = @shapes[block.shape]
-    one = patterns.add_part(part, footprint.size(@kerf) else panic("it's a part's footprint"))
+    Shape { part, footprint, .. } = demand.shapes[block.shape]
+    one = patterns.add_part(part, footprint.size(demand.kerf) else panic("it's a part's footprint"))
     row = patterns.repeat(:crosscut, one, block.columns)
     grid = patterns.repeat(:rip, row, block.rows)
     (end, side) =

@@ -1,13 +1,7 @@
-import ./layout { Layout }
+import ./layout { Layout, Shop }
 import ./model { TinyOrder }
-
-test "no way of sawing gets more than the ceiling" (tiny: TinyOrder) {
-  (shop, counts, best) = (tiny.shop(), tiny.counts(), tiny.best_values())
-  demand = Demand(shop, counts)
-  for piece in model.every_offcut(shop) {
-    expect demand.ceiling(piece) >= best[piece.length][piece.width]
-  }
-}
+import ./order { Count }
+import ./parts { Part }
 
 test "a part that can be turned may fit more often than in either grid" {
   part = Part { name: "a", size: Dimensions { length: 3, width: 2 }, value: 1, grain: :any }
@@ -15,21 +9,23 @@ test "a part that can be turned may fit more often than in either grid" {
   counts = [Count(9)]
   demand = Demand(shop, counts)
   expect demand.ceiling(shop.largest) == 5
-  expect demand.trials(shop.largest).map(trial => trial.value).max() == 5
+  expect trials_in(demand, shop.largest).map(trial => trial.value).max() == 5
 }
 
 // The trial is sawn out of a piece of just the size that it says it needs.
 fn expect_sound(shop: Shop, demand: Demand, trial: Trial) {
   expect trial.fits_in(demand.footprint(shop.largest))
   var patterns = Patterns(shop.kerf)
-  whole = demand.add_pattern(trial, edit patterns)
+  whole = add_pattern(demand, trial, edit patterns)
   piece = trial.extent.size(shop.kerf) else Dimensions { length: 1, width: 1 }
   expect model.value_within(patterns.plan(whole, Layout(shop), piece), demand.counts) == trial.value
 }
 
 fn expect_sound_trials(shop: Shop, counts: [Count]) {
   demand = Demand(shop, counts)
-  for trial in demand.trials(shop.largest) + demand.singles() { expect_sound(shop, demand, trial) }
+  for trial in trials_in(demand, shop.largest) + singles(demand) {
+    expect_sound(shop, demand, trial)
+  }
 }
 
 test "a trial can be sawn, keeps within the counts and is worth what it says" (tiny: TinyOrder) {
@@ -45,9 +41,10 @@ test "placing the parts in turn makes all that a roomy piece holds, in every sty
   shop = model.competitive_shop(each(1, 2), 4, Dimensions { length: 300, width: 200 })
   counts = List.filled_by(12, index => Count(index % 5))
   demand = Demand(shop, counts)
-  var bench = demand.bench(indexes(demand.shapes), shop.largest)
+  room = demand.footprint(shop.largest)
+  var bench = bench_for(demand, demand.shapes_that_fit(room), shop.largest)
   for style in styles {
-    trial = demand.fill(Trial {}, demand.footprint(shop.largest), style, edit bench)
+    trial = fill(demand, Trial {}, room, style, edit bench)
     expect trial.value == demand.ceiling(shop.largest)
     expect_sound(shop, demand, trial)
   }

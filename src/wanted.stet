@@ -8,7 +8,7 @@ import ./planner { is_for }
 import ./search
 import ./table_file { TableFile }
 import ./tiles { Memo }
-import ./trials { Demand }
+import ./trials/demand { Demand }
 import ./units { Dimensions }
 
 // The memo has to be new, or have been used with this table alone.
