@@ -6,13 +6,14 @@
 // choose from, and more.
 import parallel
 import ./layout { Layout }
-import ./patterns { Patterns }
 import ./plan { Plan }
 import ./planner { is_for }
 import ./spacing { marks, marks_to }
-import ./trials { Trial, add_pattern, singles, trials_in }
+import ./trials { singles, trials_in }
 import ./trials/demand { Demand }
 import ./trials/footprint { Footprint }
+import ./trials/sawing { plan_of }
+import ./trials/trial { Trial }
 import ./units { Dimensions, Side }
 
 // Whether none of these that fits in the room is worth more than that.
@@ -154,13 +155,4 @@ pub fn perfect_plan(layout: Layout, demand: Demand, offcut: Dimensions) -> Plan?
 
   (found, ceiling) = (trials_in(demand, offcut), demand.ceiling(offcut))
   plan_of(try found.first_where(trial => trial.value == ceiling), layout, demand, offcut)
-}
-
-fn plan_of(trial: Trial, layout: Layout, demand: Demand, offcut: Dimensions) -> Plan {
-  from layout
-  claim is_for(result, layout, offcut)
-
-  var patterns = Patterns(layout.shop.kerf)
-  whole = add_pattern(demand, trial, edit patterns)
-  patterns.plan(whole, layout, offcut)
 }

@@ -2,6 +2,7 @@ import ./layout { Layout, Shop }
 import ./model { TinyOrder }
 import ./order { Count }
 import ./parts { Part }
+import ./trials/sawing { plan_of }
 
 test "a part that can be turned may fit more often than in either grid" {
   part = Part { name: "a", size: Dimensions { length: 3, width: 2 }, value: 1, grain: :any }
@@ -15,10 +16,9 @@ test "a part that can be turned may fit more often than in either grid" {
 // The trial is sawn out of a piece of just the size that it says it needs.
 fn expect_sound(shop: Shop, demand: Demand, trial: Trial) {
   expect trial.fits_in(demand.footprint(shop.largest))
-  var patterns = Patterns(shop.kerf)
-  whole = add_pattern(demand, trial, edit patterns)
   piece = trial.extent.size(shop.kerf) else Dimensions { length: 1, width: 1 }
-  expect model.value_within(patterns.plan(whole, Layout(shop), piece), demand.counts) == trial.value
+  expect model.value_within(plan_of(trial, Layout(shop), demand, piece), demand.counts)
+    == trial.value
 }
 
 fn expect_sound_trials(shop: Shop, counts: [Count]) {
@@ -42,9 +42,9 @@ test "placing the parts in turn makes all that a roomy piece holds, in every sty
   counts = List.filled_by(12, index => Count(index % 5))
   demand = Demand(shop, counts)
   room = demand.footprint(shop.largest)
-  var bench = bench_for(demand, demand.shapes_that_fit(room), shop.largest)
+  var bench = Bench(demand, demand.shapes_that_fit(room), shop.largest)
   for style in styles {
-    trial = fill(demand, Trial {}, room, style, edit bench)
+    trial = fill(Trial.empty(), room, style, edit bench)
     expect trial.value == demand.ceiling(shop.largest)
     expect_sound(shop, demand, trial)
   }

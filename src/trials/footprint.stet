@@ -3,7 +3,9 @@
 // its footprint. So trials work in these, and never have to think of the saw.
 import ../units { Dimensions, Length, Side }
 
-pub data Footprint { length: Size, width: Size }
+type Span = Int where 0 <= it <= 2 * units.max_length
+
+pub data Footprint { length: Span, width: Span }
 
 pub fn Footprint.of(size: Dimensions, kerf: Length) -> Footprint {
   Footprint { length: size.length + kerf, width: size.width + kerf }
