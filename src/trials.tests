@@ -1,8 +1,8 @@
-import ./layout { Layout, Shop }
+import ./layout { Shop }
 import ./model { TinyOrder }
 import ./order { Count }
 import ./parts { Part }
-import ./trials/sawing { plan_of }
+import ./trials/sawing { expect_sound }
 
 test "a part that can be turned may fit more often than in either grid" {
   part = Part { name: "a", size: Dimensions { length: 3, width: 2 }, value: 1, grain: :any }
@@ -11,14 +11,6 @@ test "a part that can be turned may fit more often than in either grid" {
   demand = Demand(shop, counts)
   expect demand.ceiling(shop.largest) == 5
   expect trials_in(demand, shop.largest).map(trial => trial.value).max() == 5
-}
-
-// The trial is sawn out of a piece of just the size that it says it needs.
-fn expect_sound(shop: Shop, demand: Demand, trial: Trial) {
-  expect trial.fits_in(demand.footprint(shop.largest))
-  piece = trial.extent.size(shop.kerf) else Dimensions { length: 1, width: 1 }
-  expect model.value_within(plan_of(trial, Layout(shop), demand, piece), demand.counts)
-    == trial.value
 }
 
 fn expect_sound_trials(shop: Shop, counts: [Count]) {
@@ -35,17 +27,4 @@ test "a trial can be sawn, keeps within the counts and is worth what it says" (t
 test "so is one with many blocks, or large ones" {
   shop = model.competitive_shop(each(1, 2), 4, Dimensions { length: 150, width: 110 })
   expect_sound_trials(shop, List.filled(12, Count(each(1, 5, 17, 1_000_000))))
-}
-
-test "placing the parts in turn makes all that a roomy piece holds, in every style" {
-  shop = model.competitive_shop(each(1, 2), 4, Dimensions { length: 300, width: 200 })
-  counts = List.filled_by(12, index => Count(index % 5))
-  demand = Demand(shop, counts)
-  room = demand.footprint(shop.largest)
-  var bench = Bench(demand, demand.shapes_that_fit(room), shop.largest)
-  for style in styles {
-    trial = fill(Trial.empty(), room, style, edit bench)
-    expect trial.value == demand.ceiling(shop.largest)
-    expect_sound(shop, demand, trial)
-  }
 }
