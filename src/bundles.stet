@@ -20,9 +20,6 @@ pub fn are_few(counts: [Count]) -> Bool {
   true
 }
 
-// Hundreds of one part have very many patterns, which can take seconds to join.
-pub fn may_be_slow(counts: [Count]) -> Bool { counts.any(count => count >= 200) }
-
 // A bundle's number has a digit for each wanted part, so two that add up to it have numbers that do
 // too. `unit` is the number of the bundle that's just one of the part.
 type Digit { part: Size, count: Count, unit: Size }

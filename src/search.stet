@@ -146,13 +146,3 @@ pub fn good_plan(layout: Layout, demand: Demand, offcut: Dimensions) -> Plan {
     offcut,
   )
 }
-
-// A plan that's worth the offcut's ceiling, so that none is better, if trials in the offcut itself
-// find one.
-pub fn perfect_plan(layout: Layout, demand: Demand, offcut: Dimensions) -> Plan? {
-  from layout
-  claim if result is some(plan) { is_for(plan, layout, offcut) }
-
-  (found, ceiling) = (trials_in(demand, offcut), demand.ceiling(offcut))
-  plan_of(try found.first_where(trial => trial.value == ceiling), layout, demand, offcut)
-}

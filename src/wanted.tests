@@ -1,6 +1,6 @@
 import io
 import system { FakeDisk }
-import ./layout { Layout, Shop }
+import ./layout { Shop }
 import ./model { SmallShop, TinyOrder }
 import ./parts { Part }
 import ./plain_report
@@ -22,6 +22,13 @@ fn usual_value(table: TableFile, counts: [Count], offcut: Dimensions, edit memo:
   }
 
   plan.value()
+}
+
+test kind_of {
+  [199, 9]  => :small
+  [200, 8]  => :small_with_hundreds
+  [1999, 0] => :small_with_hundreds
+  [200, 9]  => :large
 }
 
 test "a small order gets the best plan, whether or not that's the usual one" (tiny: TinyOrder) {
