@@ -15,7 +15,7 @@ import ./wanted
 pub data Mistake { message: Text }
 
 // What one core keeps from one plan to the next.
-type Desk { printer: Printer, memo: Memo = Memo(13) }
+type Desk { printer: Printer, memo: Memo = Memo() }
 
 fn check_size(table: TableFile, offcut: Dimensions) {
   largest = table.layout.shop.largest

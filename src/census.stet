@@ -64,11 +64,11 @@ inline fn Census.corner_of(edit self, table: TableFile, start: Cell) -> Corner {
     end = if direction is :crosscut { cell.column } else { cell.row }
     if index >= end { fail BadTable.damaged }
 
-    // A cut that's at most halfway divides the piece.
-    rest = axis.sizes[end] - axis.sizes[index] - table.layout.shop.kerf
+    (at, side) = (axis.sizes[index], axis.sizes[end])
     near = moved(cell, direction, index)
-    if rest >= axis.sizes[index] {
-      return Corner { cell, content: :pair(near, moved(cell, direction, axis.index(rest))) }
+    if not table.layout.is_trim(at, side) {
+      far = moved(cell, direction, axis.index(side - at - table.layout.shop.kerf))
+      return Corner { cell, content: :pair(near, far) }
     }
 
     cell = near

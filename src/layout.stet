@@ -55,8 +55,7 @@ pub spec fn Shop.has_side(self, direction: Direction, side: Int) -> Bool {
 pub type Direction = crosscut | rip
 
 // The first thing to do with a piece. A cut gives the column or row of the size that it leaves on
-// the near side. One that's at most halfway divides the piece, and one that's further only trims
-// it.
+// the near side, and either divides the piece or only trims it (see `is_trim`).
 pub type Entry = scrap | part(index: Size) | cut(direction: Direction, index: Size)
 
 pub data Layout { shop: Shop, lengths: Axis, widths: Axis }
@@ -154,6 +153,10 @@ pub fn Layout.axis(self, direction: Direction) -> read Axis {
     :rip => @widths
   }
 }
+
+// Whether the table's cut at `at` only trims a side this long, and leaves nothing to be used beyond
+// it. One that divides the piece has the smaller half on its near side.
+pub inline fn Layout.is_trim(self, at: Length, side: Length) -> Bool { 2 * at + @shop.kerf > side }
 
 // Entries are numbered with a rip for each row, a crosscut for each column, and then the parts.
 // A cut at size 0 would keep nothing, so it stands for scrap.

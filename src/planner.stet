@@ -151,8 +151,8 @@ fn next_step(layout: Layout, size: Dimensions, cell: Cell, code: u32) -> Step {
 
   // The table's own trim also takes off whatever the piece has over the table's size.
   is_trim = match step {
-    :saw(:crosscut, at) => 2 * at + layout.shop.kerf > length
-    :saw(:rip, at) => 2 * at + layout.shop.kerf > width
+    :saw(:crosscut, at) => layout.is_trim(at, length)
+    :saw(:rip, at) => layout.is_trim(at, width)
     :leave | :keep(_) => false
   }
 

@@ -413,7 +413,7 @@ inline fn Tiled.search(
 }
 
 // What's been read of one table, for looking up more cells than a plan does.
-pub type Records { rows: List<List<u8>>, tiles: SeenTiles = Map(), memo: Memo = Memo(13) }
+pub type Records { rows: List<List<u8>>, tiles: SeenTiles = Map(), memo: Memo = Memo() }
 
 pub fn Records.new(table: TableFile) -> Records {
   Records { rows: List.filled(table.layout.row_count(), []) }

@@ -204,8 +204,12 @@ pub spec fn Memo.is_right(self, layout: Layout) -> Bool {
   }
 }
 
+// That's 8,192 cells in 64 KB, which is little enough to stay in a core's own cache, and to make
+// afresh for each batch of lines.
+const usual_memo_bits = 13
+
 // It has room for 2 to the power of `bits` cells.
-pub fn Memo.new(bits: Int) -> Memo {
+pub fn Memo.new(bits: Int = usual_memo_bits) -> Memo {
   require 0 < bits < 32
   claim every layout: Layout { result.is_right(layout) }
 
