@@ -7,7 +7,8 @@ import ./layout { Direction }
 import ./order { Count, is_within }
 import ./plan { Plan }
 import ./planner { Cell }
-import ./table_file { BadTable, Records, TableFile }
+import ./records { Records }
+import ./table_file { BadTable, TableFile }
 import ./tiles { Memo }
 import ./trials/demand { Demand }
 import ./units { Dimensions }
@@ -44,8 +45,9 @@ type Content = scrap | part(index: Size) | pair(near: Cell, far: Cell)
 // What's known of the corners that have been counted.
 type Census {
   counts: [Count],
-  records: Records,
   over: List<List<u64>>,  // for each row, a bit for each corner that makes too many
+  records: Records = Records(),
+  memo: Memo = Memo(),
   within: Map<Cell, Tally> = Map(),
   waiting: List<Corner> = [],
 }
@@ -54,7 +56,7 @@ type Census {
 inline fn Census.corner_of(edit self, table: TableFile, start: Cell) -> Corner {
   var cell = start
   loop {
-    (direction, index) = match table.entry(cell, edit @records) {
+    (direction, index) = match table.entry(cell, edit @records, edit @memo) {
       :scrap => return Corner { cell: Cell { column: 0, row: 0 }, content: :scrap }
       :part(part) => return Corner { cell, content: :part(part) }
       :cut(direction, index) => (direction, index)
@@ -150,7 +152,7 @@ pub fn best_plan(
   last_row = table.layout.widths.index(offcut.width)
   (band_columns, band_rows) = (1 + last_column / band_count, 1 + last_row / band_count)
   over = List.filled(last_row + 1, List<u64>())
-  var seen = Census { counts: demand.counts, records: Records(table), over }
+  var seen = Census { counts: demand.counts, over }
   var best: Cell? = none, best_value = to_beat, passed = last_column
   for bottom in 1..=last_row by band_rows {
     // In this band, nothing beats `to_beat` in the columns up to `passed`.

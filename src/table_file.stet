@@ -20,6 +20,7 @@ import ./layout { Entry, Layout, Shop }
 import ./packed
 import ./plan { Misfit, Plan }
 import ./planner { Cell, Planner, is_best, is_for }
+import ./records { Records }
 import ./solver
 import ./tile_solver { Tile }
 import ./tiles { Bands, Memo, Tiling }
@@ -139,13 +140,13 @@ pub type TableFile {
   file: io.File,
   header_checksum: u32,
   records_start: Size,
-  tiled: Tiled?,
-  loaded: List<u8>? = none,  // all the tiles, and then padding
+  storage: Storage,
 }
   // However they got there, tiles in memory have passed their checksums.
-  claim if @loaded is some(records) {
-    @tiled is some(tiled) and tiled.are_sound(@header_checksum, records)
-  }
+  claim if @storage is :tiles_in_memory(tiled, loaded) { tiled.are_sound(@header_checksum, loaded) }
+
+// Where a cell's code is found. The bytes in memory are all the tiles, and then padding.
+type Storage = rows | tiles_on_disk(Tiled) | tiles_in_memory(Tiled, List<u8>)
 
 // `start` is counted from the first tile.
 type Place { start: Size, run_count: u16 }
@@ -171,7 +172,8 @@ pub fn open(path: Path) -> TableFile {
 
   (layout, tiled) = read_header(checked[..header_size], is_tiled) else fail BadTable.damaged
   if file.size() != records_start + (tiled?.size else rows_size(layout)) { fail BadTable.damaged }
-  TableFile { layout, file, header_checksum, records_start, tiled }
+  storage: Storage = if tiled is some(index) { :tiles_on_disk(index) } else { :rows }
+  TableFile { layout, file, header_checksum, records_start, storage }
 }
 
 fn read_header(encoded: [u8], is_tiled: Bool) -> (Layout, Tiled?)? {
@@ -207,11 +209,21 @@ fn is_sound(header_checksum: u32, number: Size, record: [u8]) -> Bool {
   record.load_le32(end) == record_checksum(header_checksum, number, record[..end])
 }
 
-fn TableFile.read_record(self, number: Size, start: Size, size: Size) -> List<u8> {
+// Where a row or a tile starts, counting from the first, and its size.
+fn TableFile.extent(self, number: Size) -> (Size, Size) {
+  match @storage {
+    :rows => (number * row_size(@layout), row_size(@layout))
+    :tiles_on_disk(tiled) | :tiles_in_memory(tiled, _) =>
+      (tiled.places[number].start, tiled.record_size(number))
+  }
+}
+
+fn TableFile.read_record(self, number: Size) -> List<u8> {
   claim if succeeds {
-    result.size == size and is_sound(@header_checksum, number, result)
+    result.size == @extent(number).1 and is_sound(@header_checksum, number, result)
   }
 
+  (start, size) = @extent(number)
   record = @file.read_exact(@records_start + start, size) else fail BadTable.damaged
   if not is_sound(@header_checksum, number, record) { fail BadTable.damaged }
   record
@@ -220,7 +232,7 @@ fn TableFile.read_record(self, number: Size, start: Size, size: Size) -> List<u8
 // Reads all the tiles at once, ahead of many plans. If any is damaged, they're left to be read one
 // by one, so that only a plan that needs that one is refused. Whole rows are too large to load.
 pub fn TableFile.load(edit self) {
-  tiled = @tiled else return
+  :tiles_on_disk(tiled) = @storage else return
   var contents = List.filled(tiled.size + tiles.padding, u8(0))
   if @file.read_at(@records_start, edit contents[..tiled.size]) < tiled.size { return }
   for number, place in tiled.places {
@@ -233,7 +245,7 @@ pub fn TableFile.load(edit self) {
     }
   }
 
-  @loaded = contents
+  @storage = :tiles_in_memory(tiled, contents)
 }
 
 // The memo has to be new, or have been used with this table alone.
@@ -252,60 +264,70 @@ pub fn TableFile.best_plan(self, offcut: Dimensions, edit memo: Memo) -> Plan {
       TableFile.read_record failed _
     }
 
-  {
-    tiled = @tiled else return @plan_from_rows(offcut)
-    loaded = @loaded else return @plan_from_tiles(tiled, edit memo, offcut)
-    @plan_from_memory(tiled, loaded, edit memo, offcut)
-  } catch Misfit {} {
-    fail BadTable.damaged
-  }
-}
+  claim if @storage is :tiles_in_memory(_, _) { TableFile.read_record never called }
 
-fn TableFile.plan_from_rows(self, offcut: Dimensions) -> Plan {
-  claim if succeeds { is_for(result, @layout, offcut) }
-  claim not @has_read_right_rows() or (not fails Misfit and if succeeds { is_best(result) })
-  claim succeeds or fails Misfit or TableFile.read_record failed _
-
-  var rows = Map<Size, List<u8>>(), planner = Planner(@layout, offcut)
-  size = row_size(@layout)
+  // Records are only kept for one plan, since whole rows can add up to the whole table.
+  var records = Records(), planner = Planner(@layout, offcut)
   while planner.next_cell(@layout) is some(cell) {
-    invariant not @has_read_right_rows()
-      or (planner.is_on_course(@layout)
-        and every row, record in rows { is_right_row(@layout, row, record) })
+    invariant not (@has_read_right_records() and (old memo).is_right(@layout))
+      or (planner.is_on_course(@layout) and memo.is_right(@layout) and @has_right_rows(records))
 
-    Cell { column, row } = cell
-    if not rows.has(row) { rows[row] = @read_record(row, row * size, size) }
-    planner.follow(@layout, cell, packed.get(rows[row], @layout.code_width(), column))
+    code = @code_at(cell, edit records, edit memo)
+    planner.follow(@layout, cell, code) catch Misfit {} { fail BadTable.damaged }
   }
 
   planner.plan
 }
 
-// The tiles that one plan has read, by their numbers.
-type SeenTiles = Map<Size, Frozen<List<u8>>>
+// The cell's first step, for looking up more cells than a plan does.
+pub inline fn TableFile.entry(self, cell: Cell, edit records: Records, edit memo: Memo) -> Entry {
+  claim never uses files except [TableFile.read_record]
 
-fn TableFile.plan_from_tiles(self, tiled: Tiled, edit memo: Memo, offcut: Dimensions) -> Plan {
-  spec was_right = @layout.is_complete() and (old memo).is_right(@layout)
-  claim if succeeds { is_for(result, @layout, offcut) }
-  claim not (was_right and tiled.has_read_right_tiles(@layout))
-    or (not fails Misfit and memo.is_right(@layout) and if succeeds { is_best(result) })
-  claim succeeds or fails Misfit or TableFile.read_record failed _
-
-  var seen: SeenTiles = Map(), planner = Planner(@layout, offcut)
-  while planner.next_cell(@layout) is some(cell) {
-    invariant not (was_right and tiled.has_read_right_tiles(@layout))
-      or (planner.is_on_course(@layout) and memo.is_right(@layout))
-
-    planner.follow(@layout, cell, @code_in_file(tiled, edit seen, edit memo, cell))
-  }
-
-  planner.plan
+  @layout.entry(@code_at(cell, edit records, edit memo)) else fail BadTable.damaged
 }
 
-inline fn TableFile.code_in_file(
+// Every lookup comes through here, whatever the storage.
+inline fn TableFile.code_at(self, cell: Cell, edit records: Records, edit memo: Memo) -> u32 {
+  spec was_right = (old memo).is_right(@layout)
+    and @has_right_rows(old records)
+    and cell.column < @layout.column_count()
+    and cell.row < @layout.row_count()
+  claim not (was_right and @has_read_right_records())
+    or (memo.is_right(@layout)
+      and @has_right_rows(records)
+      and if succeeds { @layout.is_best_step(cell.column, cell.row, result) })
+  claim succeeds or TableFile.read_record failed _
+
+  match @storage {
+    :rows => @code_in_row(edit records, cell)
+    :tiles_on_disk(tiled) => @code_in_file(tiled, edit records, edit memo, cell)
+    :tiles_in_memory(tiled, loaded) => tiled.code_in_memory(@layout, loaded, edit memo, cell)
+  }
+}
+
+// Reads the row or the tile into `records`, unless it's there already. A tile gets padding.
+inline fn TableFile.fetch(self, edit records: Records, number: Size) {
+  if records.has(number) { return }
+  var record = @read_record(number)
+  if @storage is not :rows { record.grow_by(tiles.padding, 0) }
+  records.put(number, record)
+}
+
+inline fn TableFile.code_in_row(self, edit records: Records, cell: Cell) -> u32 {
+  claim not (@storage is :rows and @has_read_right_rows() and @has_right_rows(old records))
+    or (@has_right_rows(records)
+      and if succeeds {
+        cell.column >= @layout.column_count() or @layout.is_best_step(cell.column, cell.row, result)
+      })
+
+  @fetch(edit records, cell.row)
+  packed.get(records.get(cell.row), @layout.code_width(), cell.column)
+}
+
+fn TableFile.code_in_file(
   self,
   tiled: Tiled,
-  edit seen: SeenTiles,
+  edit records: Records,
   edit memo: Memo,
   cell: Cell,
 ) -> u32 {
@@ -320,46 +342,13 @@ inline fn TableFile.code_in_file(
   claim not (was_right and tiles.has_right_answers(tiled.tiling, @layout))
     or (memo.is_right(@layout)
       and if succeeds { @layout.is_best_step(cell.column, cell.row, result) })
+  claim succeeds or TableFile.read_record failed _
 
   known: ProofOnly<Layout> = proof_only(@layout)
   tiled.tiling.code_at(@layout, edit memo, cell.column, cell.row, (number, x, y) => {
-    tiled.search(known, @read_tile(tiled, edit seen, number), number, x, y)
+    @fetch(edit records, number)
+    tiled.search(known, records.get(number), number, x, y)
   })
-}
-
-// Returns the tile with padding after it. One that's in `seen` isn't read again.
-fn TableFile.read_tile(self, tiled: Tiled, edit seen: SeenTiles, number: Size) -> Frozen<List<u8>> {
-  if not seen.has(number) {
-    record = @read_record(number, tiled.places[number].start, tiled.record_size(number))
-    seen[number] = Frozen.of(record + [u8(0); tiles.padding])
-  }
-
-  seen[number]
-}
-
-fn TableFile.plan_from_memory(
-  self,
-  tiled: Tiled,
-  loaded: [u8],
-  edit memo: Memo,
-  offcut: Dimensions,
-) -> Plan {
-  spec is_right =
-    @layout.is_complete() and tiled.is_right(@layout, loaded) and (old memo).is_right(@layout)
-  claim if succeeds { is_for(result, @layout, offcut) }
-  claim not (is_right and tiles.has_right_answers(tiled.tiling, @layout))
-    or (succeeds and is_best(result) and memo.is_right(@layout))
-  claim not tiled.is_right(@layout, loaded) or tiles.has_right_answers(tiled.tiling, @layout)
-
-  var planner = Planner(@layout, offcut)
-  while planner.next_cell(@layout) is some(cell) {
-    invariant not (is_right and tiles.has_right_answers(tiled.tiling, @layout))
-      or (planner.is_on_course(@layout) and memo.is_right(@layout))
-
-    planner.follow(@layout, cell, tiled.code_in_memory(@layout, loaded, edit memo, cell))
-  }
-
-  planner.plan
 }
 
 inline fn Tiled.code_in_memory(
@@ -410,31 +399,4 @@ inline fn Tiled.search(
   }
 
   found
-}
-
-// What's been read of one table, for looking up more cells than a plan does.
-pub type Records { rows: List<List<u8>>, tiles: SeenTiles = Map(), memo: Memo = Memo() }
-
-pub fn Records.new(table: TableFile) -> Records {
-  Records { rows: List.filled(table.layout.row_count(), []) }
-}
-
-// The cell's first step. No row or tile is read twice.
-pub inline fn TableFile.entry(self, cell: Cell, edit records: Records) -> Entry {
-  claim never uses files except [TableFile.read_record]
-
-  code = match (@tiled, @loaded) {
-    (some(tiled), some(loaded)) => tiled.code_in_memory(@layout, loaded, edit records.memo, cell)
-    (some(tiled), none) => @code_in_file(tiled, edit records.tiles, edit records.memo, cell)
-    (none, _) => {
-      edit record = records.rows[cell.row]
-      if record.is_empty() {
-        record = @read_record(cell.row, cell.row * row_size(@layout), row_size(@layout))
-      }
-
-      packed.get(record, @layout.code_width(), cell.column)
-    }
-  }
-
-  @layout.entry(code) else fail BadTable.damaged
 }

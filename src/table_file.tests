@@ -44,7 +44,7 @@ fn plan_every_width(contents: [u8], is_loaded: Bool = false) -> List<Int> {
 
 // No part is under 6, so neither is a band.
 fn lengths_to_try(table: TableFile) -> List<units.Side> {
-  if table.tiled is none { [panel.length] } else { [1, 7, 13, 19, 25, 31, 37, panel.length] }
+  if table.storage is :rows { [panel.length] } else { [1, 7, 13, 19, 25, 31, 37, panel.length] }
 }
 
 test "a cell's entry is the same in each kind of table" (small: SmallShop, is_loaded: Bool) {
@@ -53,10 +53,10 @@ test "a cell's entry is the same in each kind of table" (small: SmallShop, is_lo
     build_as(kind, layout)
     var table = open("t")
     if is_loaded { table.load() }
-    var records = Records(table)
+    var records = Records(), memo = Memo()
     List.filled_by(layout.column_count() * layout.row_count(), number => {
       cell = Cell { column: number / layout.row_count(), row: number % layout.row_count() }
-      table.entry(cell, edit records)
+      table.entry(cell, edit records, edit memo)
     })
   })
 
@@ -69,9 +69,9 @@ test "an entry in a damaged row or tile is refused" (kind: Kind) {
   io.save("t", contents)
   var table = open("t")
   table.load()
-  var records = Records(table)
+  var records = Records(), memo = Memo()
   last = Cell { column: table.layout.column_count() - 1, row: table.layout.row_count() - 1 }
-  expect table.entry(last, edit records) fails BadTable.damaged
+  expect table.entry(last, edit records, edit memo) fails BadTable.damaged
 }
 
 test "a saved table gives the best plans" (small: SmallShop, kind: Kind, is_loaded: Bool) {
@@ -131,7 +131,7 @@ test "a sound row in the wrong place is noticed" {
 test "so is a sound tile" {
   contents = saved_table(:tiles)
   table = open("t")
-  tiled = table.tiled else panic("it was saved as tiles")
+  :tiles_on_disk(tiled) = table.storage else panic("it was saved as tiles")
   var swaps = 0
   for number, place in tiled.places {
     for other in tiled.places[..number] {
@@ -228,7 +228,7 @@ test "tiles of nonsense with sound checksums give a plan or are refused, and nev
 // The same bytes, with every checksum made to pass again.
 fn resealed(table: TableFile, contents: [u8]) -> List<u8> {
   header = contents[header_start..table.records_start - checksum_size]
-  sizes = if table.tiled is some(tiled) {
+  sizes = if table.storage is :tiles_on_disk(tiled) {
     List.filled_by(tiled.places.size, number => tiled.record_size(number))
   } else {
     List.filled(table.layout.row_count(), row_size(table.layout))

@@ -17,7 +17,7 @@ spec fn Tiled.is_right_tile(self, layout: Layout, number: Int, tile: [u8]) -> Bo
 }
 
 spec fn Tiled.has_read_right_tiles(self, layout: Layout) -> Bool {
-  every TableFile.read_tile(_, _, _, number) returned tile { @is_right_tile(layout, number, tile) }
+  every Records.get(_, number) returned tile { @is_right_tile(layout, number, tile) }
 }
 
 spec fn is_right_row(layout: Layout, row: Int, record: [u8]) -> Bool {
@@ -28,17 +28,21 @@ spec fn is_right_row(layout: Layout, row: Int, record: [u8]) -> Bool {
 
 spec fn TableFile.has_read_right_rows(self) -> Bool {
   @layout.is_complete()
-    and every TableFile.read_record(_, row, _, _) returned record {
-      is_right_row(@layout, row, record)
-    }
+    and every TableFile.read_record(_, row) returned record { is_right_row(@layout, row, record) }
 }
 
 // The same for a table of any kind, whether or not it's been loaded.
 spec fn TableFile.has_read_right_records(self) -> Bool {
-  match (@tiled, @loaded) {
-    (none, _) => @has_read_right_rows()
-    (some(tiled), none) => @layout.is_complete() and tiled.has_read_right_tiles(@layout)
-    (some(tiled), some(records)) => @layout.is_complete() and tiled.is_right(@layout, records)
+  match @storage {
+    :rows => @has_read_right_rows()
+    :tiles_on_disk(tiled) => @layout.is_complete() and tiled.has_read_right_tiles(@layout)
+    :tiles_in_memory(tiled, loaded) => @layout.is_complete() and tiled.is_right(@layout, loaded)
+  }
+}
+
+spec fn TableFile.has_right_rows(self, records: Records) -> Bool {
+  @storage is not :rows or every row: Size {
+    if records.has(row) { is_right_row(@layout, row, records.get(row)) }
   }
 }
 
