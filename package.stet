@@ -5,4 +5,4 @@ limits src/main.stet
   // The lock for --left is beside that file, wherever its links lead, which no narrower line can
   // name. So just two modules may change files: one saves the table, and the other keeps --left.
   may edit anything
-  only src/table_file, src/left_file may use files except files.read
+  only src/table_builder, src/left_file may use files except files.read

@@ -8,6 +8,7 @@ import ./left_file { BadLeft, LeftFile }
 import ./order
 import ./parts
 import ./strip { TooValuable }
+import ./table_builder
 import ./table_file { BadTable }
 import ./units { Dimensions, Kerf, Lot }
 
@@ -59,10 +60,10 @@ fn build(parts_file: cli.File, options: Build) {
   layout = Layout(shop)
   lengths = (layout.column_count() - 1).with_noun("length", "lengths")
   widths = (layout.row_count() - 1).with_noun("width", "widths")
-  megabytes = table_file.most_megabytes(layout)
+  megabytes = table_builder.most_megabytes(layout)
   io.write_stdout("Solving {lengths} by {widths}, for a table of up to about {megabytes} MB\n")
 
-  table_file.build(options.out.path(), layout) catch TooValuable {} {
+  table_builder.build(options.out.path(), layout) catch TooValuable {} {
     limit = units.money_text(units.max_value)
     fail Failure {
       message: "an offcut would be worth over {limit}, so give values in a larger unit",

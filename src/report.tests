@@ -4,6 +4,7 @@ import ./layout { Layout, Shop }
 import ./model { SmallShop }
 import ./parts { Part }
 import ./plain_report
+import ./table_builder
 import ./table_file
 import ./tiles
 import ./units { Dimensions }
@@ -182,7 +183,7 @@ fn Worker.follow(edit self, step: Str) {
 }
 
 fn printed_plan(shop: Shop) -> Text {
-  table_file.build("t", Layout(shop))
+  table_builder.build("t", Layout(shop))
   table = table_file.open("t")
   var memo = tiles.Memo(1)
   text(table.best_plan(shop.largest, edit memo))

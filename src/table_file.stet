@@ -1,138 +1,24 @@
-// A solved table on disk. A plan reads only the rows or tiles that it needs, so a large table is as
-// quick to use as a small one. Numbers are little-endian.
-//
-//   8 bytes    "OFFCUTS1" for a table of whole rows, or "OFFCUTS2" for one of tiles
-//   4 bytes    the size of the header
-//   header     the shop and the two bit vectors, and for tiles, their sizes and numbers of runs
-//   4 bytes    the header's CRC-32
-//   each row   its packed codes, padded to a whole byte, and then 4 bytes of CRC-32
-//   or tile    its packed runs (see tiles.stet), and then 4 bytes of CRC-32
+// Reads a solved table. A plan reads only the rows or tiles that it needs, so a large table is as
+// quick to use as a small one.
 part proofs/table_file
 
-import bytes { Bytes }
 import crc
 import io
-import tasks
-import ./axis { Axis }
-import ./corners { PackedTile }
-import ./grid { Grid, Sheet, bands_cover }
-import ./layout { Entry, Layout, Shop }
+import ./layout { Entry, Layout }
 import ./packed
 import ./plan { Misfit, Plan }
 import ./planner { Cell, Planner, is_best, is_for }
 import ./records { Records }
-import ./solver
-import ./tile_solver { Tile }
-import ./tiles { Bands, Memo, Tiling }
-import ./units { Dimensions }
-
-const magic = "OFFCUTS1"
-const tiled_magic = "OFFCUTS2"
-const header_start = 12
-const checksum_size = 4
-
-data Header { shop: Shop, lengths: List<u32>, widths: List<u32> }
-
-data TiledHeader {
-  header: Header,
-  column_bands: List<u8>,
-  row_bands: List<u8>,
-  run_counts: List<u16>,
+import ./table_format {
+  Tiled, checksum_size, header_start, is_right_row, is_sound, magic, read_header, row_size,
+  rows_size, tiled_magic,
 }
-
-Header is Bytes { is_saved = true }
-TiledHeader is Bytes { is_saved = true }
+import ./tiles { Memo }
+import ./units { Dimensions }
 
 pub table BadTable | message: Str {
   not_a_table      | "it isn't a table of cutting plans"
   damaged          | "the table is damaged, so build it again"
-}
-
-// A record is a row or a tile. Its checksum also depends on its place and its header, so a stray
-// one doesn't pass.
-fn record_checksum(header_checksum: u32, number: Size, contents: [u8]) -> u32 {
-  crc.crc32(header_checksum ^ u32(number), contents)
-}
-
-fn row_size(layout: Layout) -> Size {
-  packed.byte_size(layout.column_count(), layout.code_width()) + checksum_size
-}
-
-// The bytes in all the rows.
-fn rows_size(layout: Layout) -> Size { layout.row_count() * row_size(layout) }
-
-const megabyte = 1_000_000
-
-// Apart from its header, a table takes no more than this, which is what whole rows would.
-pub fn most_megabytes(layout: Layout) -> Size { rows_size(layout).ceil_div(megabyte) }
-
-// Solves the table and saves it. If that fails, any earlier file is kept.
-pub fn build(path: Path, layout: Layout) {
-  proved require layout.is_exact()
-
-  if Grid.of(layout) is some(grid) and corners.is_worth_trying(layout, grid) {
-    solved = corners.solve(layout, grid, progress => {
-      stop_if_canceled(path)
-      progress.is_paying(layout)
-    })
-
-    if solved is some(all)
-        and all.sum(tile => tile.bytes.size + checksum_size) <= most_megabytes(layout) * megabyte {
-      return save_tiles(path, layout, grid, all)
-    }
-  }
-
-  build_rows(path, layout)
-}
-
-// Solving never waits, so this is where it learns of Ctrl-C.
-fn stop_if_canceled(path: Path) {
-  if not tasks.yield_now() { fail io.error(path, :canceled) }
-}
-
-fn header_of(layout: Layout) -> Header {
-  Header { shop: layout.shop, lengths: layout.lengths.words(), widths: layout.widths.words() }
-}
-
-fn framed(kind: Str, header: [u8]) -> List<u8> {
-  concat([kind, u32(header.size).le_bytes(), header, crc.crc32(0, header).le_bytes()])
-}
-
-fn build_rows(path: Path, layout: Layout) {
-  proved require layout.is_complete()
-
-  header = bytes.encode(header_of(layout))
-  header_checksum = crc.crc32(0, header)
-  io.save_with(path, add => {
-    add(framed(magic, header))
-    var row = 0
-    solver.solve(layout, add_row: codes => {
-      add(codes)
-      add(record_checksum(header_checksum, row, codes).le_bytes())
-      row += 1
-      stop_if_canceled(path)
-    })
-  })
-}
-
-fn save_tiles(path: Path, layout: Layout, grid: Grid, solved: [PackedTile]) {
-  proved require corners.are_right(Sheet { layout, grid }, solved)
-
-  header = bytes.encode(TiledHeader {
-    header: header_of(layout),
-    column_bands: grid.lengths.band_sizes(),
-    row_bands: grid.widths.band_sizes(),
-    run_counts: solved.map(tile => tile.run_count),
-  })
-
-  header_checksum = crc.crc32(0, header)
-  io.save_with(path, add => {
-    add(framed(tiled_magic, header))
-    for number, tile in solved {
-      add(tile.bytes)
-      add(record_checksum(header_checksum, number, tile.bytes).le_bytes())
-    }
-  })
 }
 
 pub type TableFile {
@@ -147,15 +33,6 @@ pub type TableFile {
 
 // Where a cell's code is found. The bytes in memory are all the tiles, and then padding.
 type Storage = rows | tiles_on_disk(Tiled) | tiles_in_memory(Tiled, List<u8>)
-
-// `start` is counted from the first tile.
-type Place { start: Size, run_count: u16 }
-
-type Tiled { tiling: Tiling, code_width: packed.Width, places: List<Place>, size: Size }
-
-fn Tiled.record_size(self, number: Size) -> Size {
-  tiles.byte_size(@places[number].run_count, @code_width) + checksum_size
-}
 
 pub fn open(path: Path) -> TableFile {
   file = io.open(path)
@@ -174,39 +51,6 @@ pub fn open(path: Path) -> TableFile {
   if file.size() != records_start + (tiled?.size else rows_size(layout)) { fail BadTable.damaged }
   storage: Storage = if tiled is some(index) { :tiles_on_disk(index) } else { :rows }
   TableFile { layout, file, header_checksum, records_start, storage }
-}
-
-fn read_header(encoded: [u8], is_tiled: Bool) -> (Layout, Tiled?)? {
-  if not is_tiled {
-    return (try layout_of(try bytes.try_decode<Header>(encoded)), none)
-  }
-
-  header = try bytes.try_decode<TiledHeader>(encoded)
-  layout = try layout_of(header.header)
-  tiling = Tiling {
-    columns: try Bands.of(header.column_bands, layout.column_count()),
-    rows: try Bands.of(header.row_bands, layout.row_count()),
-  }
-
-  if header.run_counts.size != tiling.tile_count() { return none }
-  var tiled = Tiled { tiling, code_width: layout.code_width(), places: [], size: 0 }
-  for number, run_count in header.run_counts {
-    tiled.places.push(Place { start: tiled.size, run_count })
-    tiled.size += tiled.record_size(number)
-  }
-
-  (layout, tiled)
-}
-
-fn layout_of(header: Header) -> Layout? {
-  lengths = try Axis.from_words(header.lengths, header.shop.largest.length)
-  widths = try Axis.from_words(header.widths, header.shop.largest.width)
-  Layout { shop: header.shop, lengths, widths }
-}
-
-fn is_sound(header_checksum: u32, number: Size, record: [u8]) -> Bool {
-  end = record.size - checksum_size
-  record.load_le32(end) == record_checksum(header_checksum, number, record[..end])
 }
 
 // Where a row or a tile starts, counting from the first, and its size.
@@ -301,7 +145,7 @@ inline fn TableFile.code_at(self, cell: Cell, edit records: Records, edit memo: 
   match @storage {
     :rows => @code_in_row(edit records, cell)
     :tiles_on_disk(tiled) => @code_in_file(tiled, edit records, edit memo, cell)
-    :tiles_in_memory(tiled, loaded) => tiled.code_in_memory(@layout, loaded, edit memo, cell)
+    :tiles_in_memory(tiled, loaded) => code_in_memory(tiled, @layout, loaded, edit memo, cell)
   }
 }
 
@@ -335,7 +179,7 @@ fn TableFile.code_in_file(
     and cell.column < @layout.column_count()
     and cell.row < @layout.row_count()
   claim every tiles.ask(tile, x, y, _) returned found {
-    not tiled.has_read_right_tiles(@layout)
+    not has_read_right_tiles(tiled, @layout)
       or tiled.tiling.is_right_answer(@layout, tile, x, y, found)
   }
 
@@ -351,8 +195,8 @@ fn TableFile.code_in_file(
   })
 }
 
-inline fn Tiled.code_in_memory(
-  self,
+inline fn code_in_memory(
+  tiled: Tiled,
   layout: Layout,
   loaded: [u8],
   edit memo: Memo,
@@ -362,41 +206,18 @@ inline fn Tiled.code_in_memory(
     and cell.column < layout.column_count()
     and cell.row < layout.row_count()
   claim every tiles.ask(tile, x, y, _) returned found {
-    not @is_right(layout, loaded) or @tiling.is_right_answer(layout, tile, x, y, found)
+    not tiled.is_right(layout, loaded) or tiled.tiling.is_right_answer(layout, tile, x, y, found)
   }
 
-  claim not (was_right and tiles.has_right_answers(@tiling, layout))
+  claim not (was_right and tiles.has_right_answers(tiled.tiling, layout))
     or (memo.is_right(layout) and layout.is_best_step(cell.column, cell.row, result))
 
   known: ProofOnly<Layout> = proof_only(layout)
-  @tiling.code_at(
+  tiled.tiling.code_at(
     layout,
     edit memo,
     cell.column,
     cell.row,
-    (number, x, y) => @search(known, loaded[@places[number].start..], number, x, y),
+    (number, x, y) => tiled.search(known, loaded[tiled.places[number].start..], number, x, y),
   )
-}
-
-// `tile` starts with the bytes of the tile that has this number.
-inline fn Tiled.search(
-  self,
-  layout: ProofOnly<Layout>,
-  tile: [u8],
-  number: Size,
-  x: u8,
-  y: u8,
-) -> tiles.Run? {
-  claim if @is_right_tile(layout, number, tile) {
-    @tiling.is_right_answer(layout, number, x, y, result)
-  }
-
-  run_count = @places[number].run_count
-  found = tiles.find_run(tile, run_count, @code_width, x, y)
-  proof if @is_right_tile(layout, number, tile) {
-    runs = tiles.runs_in(tile, run_count, @code_width)
-    tiles.search_is_right(@tiling, layout, number, runs, x, y, found)
-  }
-
-  found
 }

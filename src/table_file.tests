@@ -1,6 +1,10 @@
 import random
 import system { FakeDisk }
+import ./corners { PackedTile }
+import ./grid { Grid }
 import ./model { SmallShop }
+import ./table_builder { Kind, build_as, save_as_tiles }
+import ./table_format { record_checksum }
 
 with Fs, Disk, FileInfo, FileControl = FakeDisk.new()
 
@@ -9,18 +13,6 @@ const panel = Dimensions { length: 40, width: 30 }
 fn TableFile.only_plan(self, offcut: Dimensions) -> Plan {
   var memo = Memo(1)
   @best_plan(offcut, edit memo)
-}
-
-type Kind = rows | tiles
-
-// A table that's this small would always be saved as rows.
-fn build_as(kind: Kind, layout: Layout) {
-  if kind is :tiles and Grid.of(layout) is some(grid) {
-    solved = corners.solve(layout, grid, _ => true) else panic("it wasn't told to give up")
-    save_tiles("t", layout, grid, solved)
-  } else {
-    build_rows("t", layout)
-  }
 }
 
 fn saved_table(kind: Kind) -> List<u8> {
@@ -172,24 +164,6 @@ test "a table that's taken for the other kind is refused" {
   expect plan_every_width(contents) fails BadTable.damaged
 }
 
-test "a table is saved as tiles if its corners are few, and as rows if they're many" {
-  var shop = model.competitive_shop(1, 30, Dimensions { length: 700, width: 600 })
-
-  // With one part worth far more than the rest, few mixtures can compete.
-  shop.parts[0].value *= 5
-  build("t", Layout(shop))
-  expect io.read("t").starts_with(tiled_magic) and io.read("t").size < rows_size(Layout(shop))
-
-  for edit part in shop.parts {
-    part.value = units.Value((part.size.length + shop.kerf) * (part.size.width + shop.kerf))
-  }
-
-  layout = Layout(shop)
-  expect Grid.of(layout) is some(grid) and corners.is_worth_trying(layout, grid)
-  build("t", layout)
-  expect io.read("t").starts_with(magic)
-}
-
 // The program wrote this before it had tiles, from the example's list.
 const old_table: [u8] = embed "../test/old.table"
 
@@ -220,7 +194,7 @@ test "tiles of nonsense with sound checksums give a plan or are refused, and nev
     }
   })
 
-  save_tiles("t", layout, grid, nonsense)
+  save_as_tiles(layout, grid, nonsense)
   table = open("t")
   _ = table.only_plan(layout.shop.largest) catch BadTable.damaged { return }
 }

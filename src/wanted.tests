@@ -4,11 +4,12 @@ import ./layout { Shop }
 import ./model { SmallShop, TinyOrder }
 import ./parts { Part }
 import ./plain_report
+import ./table_builder
 
 with Fs, Disk, FileInfo, FileControl = FakeDisk.new()
 
 fn table_for(shop: Shop) -> TableFile {
-  table_file.build("t", Layout(shop))
+  table_builder.build("t", Layout(shop))
   var table = table_file.open("t")
   table.load()
   table
