@@ -213,7 +213,7 @@ fn Job.print_plan(edit self, table: TableFile, lot: Lot, rest: Copies) -> Copies
 
   // It isn't printed until the order that's left has been saved.
   claim before io.write_stdout(_) { (old @left_file) is none or LeftFile.save returned _ }
-  claim before save_and_print(_, before, after, _) {
+  claim before LeftFile.save_and_print(_, before, after, _) {
     before == old @order
       and any Printer.add(_, plan, shown) returned _ { after.follows(before, plan, shown else 1) }
   }
@@ -227,36 +227,13 @@ fn Job.print_plan(edit self, table: TableFile, lot: Lot, rest: Copies) -> Copies
   @desk.printer.add_blank_line()
   text = @desk.printer.take_text()
   if @left_file is some(file) {
-    save_and_print(file, @order, after, text)
+    file.save_and_print(@order, after, text)
   } else {
     io.write_stdout(text)
   }
 
   @order = after
   copies
-}
-
-// The counts are saved first, so that even after a power cut no printed plan is still wanted. If
-// the plan then isn't printed, they're put back. A save that fails may have happened, so that
-// counts too, unless it refused the file.
-fn save_and_print(file: LeftFile, before: Order, after: Order, text: [u8]) {
-  claim before io.write_stdout(_) {
-    any LeftFile.save(_, replaced, saved) returned _ { replaced == before and saved == after }
-  }
-
-  claim if fails io.Error(_) {
-    any LeftFile.put_back(_, restored, _) returned _ { restored == before }
-  } else {
-    LeftFile.put_back never called
-  }
-
-  {
-    file.save(before, after)
-    io.write_stdout(text)
-  } catch io.Error(error) {
-    as_cleanup(() => file.put_back(before, after))
-    fail error
-  }
 }
 
 // Answers the lines of standard input as `print_each_line` does.

@@ -1,10 +1,11 @@
-// The file that --left names. One run has it at a time, and nothing in it is ever replaced but
-// counts that the run has read or saved.
+// The file that --left names, and all the rules for it. One run has it at a time, and nothing in it
+// is ever replaced but counts that the run has read or saved. A run calls `refuse_table`, `lock`
+// and `start`, and then `save_and_print` for each plan.
 import file_details
 import io
 import ./order { Order }
 
-pub data BadLeft { name: Text, problem: Problem }
+pub type BadLeft = is_the_table | refused(name: Text, problem: Problem)
 
 pub table Problem | message: Str {
   in_use          | "it's in use by another run"
@@ -14,7 +15,21 @@ pub table Problem | message: Str {
   changed         | "something else has changed it during this run, so it's been left as it is"
 }
 
-fn refusal(path: Path, problem: Problem) -> BadLeft { BadLeft { name: "{path}", problem } }
+pub BadLeft is Shown {
+  fn text(self) -> Text {
+    match self {
+      :is_the_table => "what's left of the order would replace the table"
+      :refused(name, problem) => "{name}: {problem.message}"
+    }
+  }
+}
+
+fn refusal(path: Path, problem: Problem) -> BadLeft { :refused("{path}", problem) }
+
+// This is apart from `lock`, since it comes before the table is opened, and the lock comes after.
+pub fn refuse_table(path: Path, table: Path) {
+  if io.is_same_file(path, table) { fail BadLeft.is_the_table }
+}
 
 // The locks last until this is dropped, or the run is killed.
 pub type LeftFile { path: Path, beside: io.File, original: io.Lock? }
@@ -50,11 +65,34 @@ fn open_beside(path: Path) -> io.File {
 // Saves the whole order, which was read from `order_text` in `order_file`.
 pub fn LeftFile.start(self, order_file: Path, order_text: Str, wanted: Order) {
   is_own = io.is_same_file(@path, order_file)
-  if is_own and order.has_other_columns(order_text) { fail refusal(@path, :other_columns) }
+  if is_own and wanted.has_other_columns { fail refusal(@path, :other_columns) }
 
   first = wanted.left_text()
   expected: Str = if is_own { order_text } else { first }
-  @replace(expected, first) catch BadLeft { .. } { fail refusal(@path, :taken) }
+  @replace(expected, first) catch BadLeft(_) { fail refusal(@path, :taken) }
+}
+
+// The counts are saved first, so that even after a power cut no printed plan is still wanted. If
+// the plan then isn't printed, they're put back. A save that fails may have happened, so that
+// counts too, unless it refused the file.
+pub fn LeftFile.save_and_print(self, before: Order, after: Order, text: [u8]) {
+  claim before io.write_stdout(_) {
+    any LeftFile.save(_, replaced, saved) returned _ { replaced == before and saved == after }
+  }
+
+  claim if fails io.Error(_) {
+    any LeftFile.put_back(_, restored, _) returned _ { restored == before }
+  } else {
+    LeftFile.put_back never called
+  }
+
+  {
+    @save(before, after)
+    io.write_stdout(text)
+  } catch io.Error(error) {
+    as_cleanup(() => @put_back(before, after))
+    fail error
+  }
 }
 
 // Fails unless the file holds `before`, or is gone.
@@ -71,7 +109,7 @@ fn LeftFile.replace(self, before: Str, after: Str) {
   }
 }
 
-pub fn LeftFile.save(self, before: Order, after: Order) {
+fn LeftFile.save(self, before: Order, after: Order) {
   claim if succeeds {
     any LeftFile.replace(_, held, saved) returned _ {
       held == before.left_text() and saved == after.left_text()
@@ -82,7 +120,7 @@ pub fn LeftFile.save(self, before: Order, after: Order) {
 }
 
 // Undoes `save`, if that happened.
-pub fn LeftFile.put_back(self, before: Order, after: Order) {
+fn LeftFile.put_back(self, before: Order, after: Order) {
   if (io.read(@path) catch _ { [] }) == before.left_text().bytes { return }
   @save(before: after, after: before) catch e {
     if e is io.Error(error) {

@@ -87,10 +87,7 @@ fn plan_order(path: Path, offcuts: Lot?, order_file: cli.File, left_path: Path?)
   // Until the file is locked, another run could still be changing the order.
   claim before io.read_text(_, _) { left_path is none or LeftFile.lock returned _ }
 
-  if left_path is some(at) and io.is_same_file(at, path) {
-    fail Failure { message: "what's left of the order would replace the table" }
-  }
-
+  if left_path is some(at) { left_file.refuse_table(at, path) }
   var table = table_file.open(path)
   left = left_path.map(at => LeftFile.lock(at))
   table.load()
@@ -162,7 +159,7 @@ fn main() -> u8 {
   run(command) catch e {
     match e {
       Failure(failure) => warn(failure.message)
-      BadLeft(bad) => warn("{bad.name}: {bad.problem.message}")
+      BadLeft(bad) => warn("{bad}")
       io.Error(error) => warn(error.unquoted())
     }
 

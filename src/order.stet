@@ -9,11 +9,12 @@ pub type Count = Int where 0 <= it <= 1_000_000
 
 pub type Order {
   pub readonly parts: [Part],
-  pub readonly wanted: List<Count>,    // for each part
-  pub readonly left: List<Count>,      // the same, less what's been made
-  named: List<Size>,                   // the part on each row of the file
-  pub readonly offcut_count: Int = 0,  // those that gave a part
-  pub readonly value: Int = 0,         // of all that's been made, in cents
+  pub readonly wanted: List<Count>,      // for each part
+  pub readonly left: List<Count>,        // the same, less what's been made
+  named: List<Size>,                     // the part on each row of the file
+  pub readonly has_other_columns: Bool,  // whether the file has more than a name and a count
+  pub readonly offcut_count: Int = 0,    // those that gave a part
+  pub readonly value: Int = 0,           // of all that's been made, in cents
 }
   claim @wanted.size == @parts.size and @left.size == @parts.size
 
@@ -74,13 +75,13 @@ pub fn read_order(parts: [Part], text: Str) -> Order {
   }
 
   if named.is_empty() { fail BadOrder.no_rows }
-  Order { parts, wanted, left: wanted, named: named.keys() }
-}
-
-// Whether an order that's been read has any columns but its name and its count.
-pub fn has_other_columns(text: Str) -> Bool {
-  reader = csv.named_reader(text, ',') catch _ { panic("it's been read") }
-  reader.names.size > 2
+  Order {
+    parts,
+    wanted,
+    left: wanted,
+    named: named.keys(),
+    has_other_columns: reader.names.size > 2,
+  }
 }
 
 // Whether that many copies of the plan make no more of any part than its count.

@@ -43,7 +43,8 @@ test "what's left has the order's rows, and reads back the same" {
   list = stock + parts_named(["=1\" dowel"])
   order = read_order(list, "job,count,name\n,0,block\n,2,\"=1\"\" dowel\"\n,3,ko\u{308}k\n")
   expect order.left_text() == "name,count\nblock,0\n\"=1\"\" dowel\",2\nk\u{f6}k,3\n"
-  expect read_order(list, order.left_text()) == order
+  expect read_order(list, order.left_text()) == Order { ..order, has_other_columns: false }
+  expect order.has_other_columns
 }
 
 // Makes two of the first part and one of the last.
