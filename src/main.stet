@@ -2,7 +2,9 @@ import cli
 import io
 import sockets
 import system
-import ./answers { Job, Mistake }
+import ./answers { Mistake }
+import ./batches
+import ./job { Job }
 import ./layout { Layout, Shop }
 import ./left_file { BadLeft, LeftFile }
 import ./order
@@ -80,7 +82,7 @@ fn plan(path: Path, offcuts: Lot?) -> u8 {
 
   ask_for_offcuts()
   table.load()
-  if answers.print_each_line(table) == 0 { 0 } else { 1 }
+  if batches.print_each_line(table) == 0 { 0 } else { 1 }
 }
 
 fn plan_order(path: Path, offcuts: Lot?, order_file: cli.File, left_path: Path?) -> u8 {
