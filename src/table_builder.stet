@@ -19,6 +19,10 @@ pub fn most_megabytes(layout: Layout) -> Size { rows_size(layout).ceil_div(megab
 pub fn build(path: Path, layout: Layout) {
   proved require layout.is_exact()
 
+  // The limits can't keep this module to one file, so these do.
+  claim never uses files except [io.save_with]
+  claim before io.save_with(saved, _, _) { saved == path }
+
   if Grid.of(layout) is some(grid) and corners.is_worth_trying(layout, grid) {
     solved = corners.solve(layout, grid, progress => {
       stop_if_canceled(path)
