@@ -1,11 +1,15 @@
 // The rows or the tiles that have been read from one table, by their numbers. A census looks up
-// millions of cells, which a Map would slow down by a fifth, while a plan reads only a few dozen
-// records, and mustn't pay much for the others.
+// millions of cells, which a Map would slow down by a fifth. A plan reads only a few dozen records,
+// of up to a million, so the places are in pages that are only filled as they're needed.
+const page_size = 1024
+
 pub type Records {
-  places: List<u32> = [],  // for each number, 1 more than its index in `contents`, or else 0
+  pages: List<List<u32>> = [],  // for each number, 1 more than its index in `contents`, or else 0
   contents: List<List<u8>> = [],
 }
-  claim every place in @places { place <= @contents.size }
+  claim every page in @pages {
+    every place in page { place <= @contents.size }
+  }
 
 pub fn Records.new() -> Records {
   claim every number: Size { not result.has(number) }
@@ -13,11 +17,14 @@ pub fn Records.new() -> Records {
   Records {}
 }
 
-pub inline fn Records.has(self, number: Size) -> Bool {
-  number < @places.size and @places[number] > 0
+inline fn Records.place(self, number: Size) -> u32 {
+  page = @pages.get(number / page_size) else return 0
+  page.get(number % page_size) else 0
 }
 
-pub inline fn Records.get(self, number: Size) -> [u8] { @contents[@places[number] - 1] }
+pub inline fn Records.has(self, number: Size) -> Bool { @place(number) > 0 }
+
+pub inline fn Records.get(self, number: Size) -> [u8] { @contents[@place(number) - 1] }
 
 pub fn Records.put(edit self, number: Size, take record: List<u8>) {
   claim @has(number) and @get(number) == old record
@@ -28,6 +35,8 @@ pub fn Records.put(edit self, number: Size, take record: List<u8>) {
   }
 
   @contents.push(record)
-  @places.grow_to(number + 1, 0)
-  @places[number] = u32(@contents.size)
+  @pages.grow_to(number / page_size + 1, [])
+  edit page = @pages[number / page_size]
+  page.grow_to(number % page_size + 1, 0)
+  page[number % page_size] = u32(@contents.size)
 }

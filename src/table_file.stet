@@ -23,11 +23,14 @@ pub table BadTable | message: Str {
 
 pub type TableFile {
   pub readonly layout: Layout,
+  code_width: packed.Width,  // the layout's, which is slow to work out for each lookup
   file: io.File,
   header_checksum: u32,
   records_start: Size,
   storage: Storage,
 }
+  claim @code_width == @layout.code_bits()
+
   // However they got there, tiles in memory have passed their checksums.
   claim if @storage is :tiles_in_memory(tiled, loaded) { tiled.are_sound(@header_checksum, loaded) }
 
@@ -50,7 +53,14 @@ pub fn open(path: Path) -> TableFile {
   (layout, tiled) = read_header(checked[..header_size], is_tiled) else fail BadTable.damaged
   if file.size() != records_start + (tiled?.size else rows_size(layout)) { fail BadTable.damaged }
   storage: Storage = if tiled is some(index) { :tiles_on_disk(index) } else { :rows }
-  TableFile { layout, file, header_checksum, records_start, storage }
+  TableFile {
+    layout,
+    code_width: layout.code_width(),
+    file,
+    header_checksum,
+    records_start,
+    storage,
+  }
 }
 
 // Where a row or a tile starts, counting from the first, and its size.
@@ -165,7 +175,7 @@ inline fn TableFile.code_in_row(self, edit records: Records, cell: Cell) -> u32 
       })
 
   @fetch(edit records, cell.row)
-  packed.get(records.get(cell.row), @layout.code_width(), cell.column)
+  packed.get(records.get(cell.row), @code_width, cell.column)
 }
 
 fn TableFile.code_in_file(
