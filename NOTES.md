@@ -1,7 +1,7 @@
 # Notes
 
 ## Open questions
-None.
+- Would you accept a limit on how deep `--left` can be, such as 16 folders? package.stet could then list a pattern for the lock at each depth (`/*/.*.lock`, `/*/*/.*.lock` and so on) in place of `may edit anything`, and paths would be checked at run time again. That would refuse a deeper file that works today, so it hasn't been done.
 
 ## Rules that must always hold
 1. Every plan fits inside my offcut, with the saw's width allowed at each cut.
@@ -33,7 +33,7 @@ For several offcuts of one size, rules 4 and 5 are about the plan for one of the
 - A piece is trimmed to what its plan uses before it's divided. Among plans of equal value, the one that's printed needn't have the fewest cuts.
 - An offcut that's longer or wider than the table's largest is refused, once however many there are. It's never turned or planned in part.
 - An offcut in which no part fits is not a failure. It gets a plan worth 0.00, which with an order says "no wanted part fits".
-- When `plan` reads lines, it skips blank ones, and reports a bad one and carries on, ending with exit code 1. A damaged table ends it at the first offcut that needs the damaged part.
+- When `plan` reads lines, it answers them in order and skips blank ones. It reports a bad one, which takes nothing off an order, and carries on, ending with exit code 1. A damaged table ends it at the first offcut that needs the damaged part.
 - The number after an offcut's colon is just digits, and may have leading zeros. A badly written offcut is shown the form with a number if it has a colon, and the plain form if not. `--largest` takes no number.
 - A plan has a "Saw" line just when it makes something and the offcut's number is above 1, even if an order allows only "Saw 1 like this". Each plan for several offcuts is the one that a single offcut would get at that point, for as many as the counts allow. With 5 rails wanted, `603x100:12` gets "Saw 2" of two rails, "Saw 1" of one rail, and one "no wanted part fits" for the other nine.
 
