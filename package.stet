@@ -3,8 +3,8 @@ stet 55 sha384:26ddffcae810c9e652173bd82c143449b901fbec22662ef3d37be99e9c436ea6b
 // All that this program may access. If its code needs more, stet check says what to add.
 limits src/main.stet
   // The lock for --left is beside that file, in whatever folder its links lead to. A pattern only
-  // names folders of one depth, so no narrower line allows all of those. Paths aren't checked at run
-  // time, then, and it's the lines below that limit them, as the program is built.
+  // names folders of one depth, so no narrower line allows all of those. Paths aren't checked at
+  // run time, then, and it's the lines below that limit them, as the program is built.
   may edit anything
 
   // main reads the list and the order, table_builder saves the table, table_file reads it, and
@@ -14,6 +14,6 @@ limits src/main.stet
   only src/left_file may use file_details.resolve_link, file_details.with_parent
 
   // Only main gives those modules a path, which it has from the command line. No data can name one.
-  only src/main may use src/table_builder.build, src/table_file.open
-  only src/main may use src/left_file.refuse_table, src/left_file.LeftFile.lock, src/left_file.LeftFile.start
+  only src/main may use src/table_builder.build, src/table_file.open, src/left_file.refuse_table
+  only src/main may use src/left_file.LeftFile.lock, src/left_file.LeftFile.start
   nobody may use other opt-outs
